@@ -1,0 +1,16 @@
+# Notes
+
+## Open questions about the spec
+- **What does a crossing that's backward or out of order do?** Here it's allowed and doesn't count, so that a course can cross itself or double back. Forbidding it would raise some pars.
+- **How does the program know that a shortcut is unintended?** Here the designer draws ground that's off the course with its own symbols, and a shortcut is such ground that a perfect lap uses. A gap that was drawn as part of the course only shows on the map of used cells.
+- **How do ice and deep snow alter the limits?** Here the cell where a turn starts decides. On ice the velocity can't change, and deep snow drags it down to a crawl. A fast sled can skim over either.
+- **Does a cell that a lap only slides over count as used?** Here it does, and the map tells it from a cell where a turn ends.
+
+## Rules that must always hold
+1. A sled never goes through a wall or clips one, even at a corner or after the finish line.
+2. A sled never changes its velocity by more than the ground under it allows.
+3. A lap crosses every checkpoint, in order and in the right direction, even when one move crosses two.
+4. The racing line is a legal lap, and takes exactly the par.
+5. No legal lap takes fewer turns than the par, and a track that has a lap is never said to have none.
+6. The map marks every cell that some perfect lap uses, and no other.
+7. A shortcut is reported exactly when some perfect lap leaves the course.
