@@ -1,0 +1,105 @@
+// Reads a track file, which is a drawing and then the lap, as in `lap: A east, F north`.
+import unicode
+import ./track { Cell, Checkpoint, Direction, Ground, Point, Track, blank }
+
+const lap_prefix = "lap:"
+const start_symbol: Char = '@'
+
+pub type Mistake =
+  | unknown_symbol(Point)
+  | no_start
+  | no_lap
+  | bad_checkpoint(Text)
+  | not_drawn(Char)
+  | not_a_line(Char, Direction)
+  | not_in_lap(Char)
+
+pub fn Mistake.message(self) -> Text {
+  match self {
+    :unknown_symbol(at) => "the symbol at {at.label()} is unknown"
+    :no_start => "there's no start: draw one as {start_symbol}"
+    :no_lap => "the drawing needs a line below it such as `lap: A east, F north`"
+    :bad_checkpoint(entry) =>
+      "expected a capital letter and north, east, south or west, but found `{entry}`"
+    :not_drawn(name) => "checkpoint {name} is in the lap but isn't drawn"
+    :not_a_line(name, direction) => {
+      shape = if direction.x == 0 { "row" } else { "column" }
+      "checkpoint {name} is crossed going {direction.name}, so draw it as one unbroken {shape}"
+    }
+    :not_in_lap(name) => "checkpoint {name} is drawn but isn't in the lap"
+  }
+}
+
+pub fn parse(file: Str) -> Track {
+  lines = file.trim_prefix("\u{feff}").lines()
+  lap_row = lines.find_where(line => line.starts_with(lap_prefix)) else fail Mistake.no_lap
+  rows = lines[..lap_row]
+  width = rows.map(row => row.char_count()).max() else 0
+
+  var cells = List<Cell>(), starts = List<Point>(), marks = Map<Char, List<Point>>()
+  for y, row in rows {
+    for x, symbol in row.char_list() {
+      at = Point { x, y }
+      cells.push(cell_of(symbol) else fail Mistake.unknown_symbol(at))
+      if symbol == start_symbol { starts.push(at) }
+      if unicode.is_upper(symbol) { marks.get_or_insert(symbol, []).push(at) }
+    }
+
+    cells.grow_to((y + 1) * width, blank)
+  }
+
+  if starts.is_empty() { fail Mistake.no_start }
+  checkpoints = parse_lap(lines[lap_row..], marks)
+  for name, _ in marks {
+    if not checkpoints.any(checkpoint => checkpoint.name == name) { fail Mistake.not_in_lap(name) }
+  }
+
+  Track { width, height: rows.size, cells, starts, checkpoints }
+}
+
+fn cell_of(symbol: Char) -> Cell? {
+  ground: Ground = match symbol {
+    '#' | ' ' => :wall
+    '.' => :packed_snow
+    '~' => :ice
+    '*' => :deep_snow
+    else => if symbol == start_symbol or unicode.is_upper(symbol) {
+      :packed_snow
+    } else {
+      return none
+    }
+  }
+
+  Cell { symbol, ground }
+}
+
+// Commas or line breaks separate the checkpoints, and a semicolon starts a comment.
+fn parse_lap(lines: [Str], marks: Map<Char, List<Point>>) -> List<Checkpoint> {
+  var checkpoints = List<Checkpoint>()
+  for line in lines {
+    (entries, _) = line.trim_prefix(lap_prefix).cut(';')
+    for entry in entries.split(',') {
+      if not entry.is_blank() { checkpoints.push(parse_checkpoint(entry.trim(), marks)) }
+    }
+  }
+
+  if checkpoints.is_empty() { fail Mistake.no_lap }
+  checkpoints
+}
+
+// The marks are the cells that have each letter, in reading order.
+fn parse_checkpoint(entry: Str, marks: Map<Char, List<Point>>) -> Checkpoint {
+  [letter, heading] = entry.words().list() else fail Mistake.bad_checkpoint(entry)
+  [name] = letter.char_list() else fail Mistake.bad_checkpoint(entry)
+  if not unicode.is_upper(name) { fail Mistake.bad_checkpoint(entry) }
+  direction = Direction.from_name(heading) else fail Mistake.bad_checkpoint(entry)
+
+  points = marks.get(name) else fail Mistake.not_drawn(name)
+  first = points[0]
+  for i, point in points {
+    expected = Point { x: first.x + i * direction.y.abs(), y: first.y + i * direction.x.abs() }
+    if point != expected { fail Mistake.not_a_line(name, direction) }
+  }
+
+  Checkpoint { name, direction, first, last: points[points.size - 1] }
+}

@@ -1,0 +1,54 @@
+fn mistake_in(file: Str) -> Text {
+  _ = parse(file) catch mistake { return mistake.message() }
+  "none"
+}
+
+test "a drawing gives the ground, the starts and the checkpoints" {
+  course = parse("#@.A\n@~*A\nFF\nlap: A east, F south\n")
+  expect course.width == 4 and course.height == 3
+  expect course.starts == [Point { x: 1, y: 0 }, Point { x: 0, y: 1 }]
+  expect List.filled_by(4, x => course.cell(x, 1).ground)
+    == [:packed_snow, :ice, :deep_snow, :packed_snow]
+  expect course.checkpoints == [
+    Checkpoint {
+      name: 'A',
+      direction: :east,
+      first: Point { x: 3, y: 0 },
+      last: Point { x: 3, y: 1 },
+    },
+    Checkpoint {
+      name: 'F',
+      direction: :south,
+      first: Point { x: 0, y: 2 },
+      last: Point { x: 1, y: 2 },
+    },
+  ]
+}
+
+test "whatever isn't drawn is wall" {
+  course = parse("@ A\n.\nlap: A east")
+  (x, y) = each((1, 0), (1, 1), (-1, 1), (3, 0), (0, -1), (0, 2))
+  expect course.cell(x, y).ground == :wall
+}
+
+test "a lap can take several lines, have comments and use a checkpoint again" {
+  course = parse("\u{feff}@AΩ\r\nlap: A east,\r\n  Ω east ; out, and then\r\n\r\nA west\r\n")
+  expect course.checkpoints.map(each => "{each.name} {each.direction.name}")
+    == ["A east", "Ω east", "A west"]
+}
+
+test mistake_in {
+  ""                        => "the drawing needs a line below it such as `lap: A east, F north`"
+  "@A\nlap: ; later"        => "the drawing needs a line below it such as `lap: A east, F north`"
+  "@A\n.\t.\nlap: A east"   => "the symbol at 2,2 is unknown"
+  ".A\nlap: A east"         => "there's no start: draw one as @"
+  "lap: A east"             => "there's no start: draw one as @"
+  "@A\nlap: A up"           => "expected a capital letter and north, east, south or west, but found `A up`"
+  "@A\nlap: a east"         => "expected a capital letter and north, east, south or west, but found `a east`"
+  "@A\nlap: AA east"        => "expected a capital letter and north, east, south or west, but found `AA east`"
+  "@A\nlap: A"              => "expected a capital letter and north, east, south or west, but found `A`"
+  "@A\nlap: A east, B east" => "checkpoint B is in the lap but isn't drawn"
+  "@AB\nlap: A east"        => "checkpoint B is drawn but isn't in the lap"
+  "@AA\nlap: A east"        => "checkpoint A is crossed going east, so draw it as one unbroken column"
+  "@A.A\nlap: A north"      => "checkpoint A is crossed going north, so draw it as one unbroken row"
+}

@@ -1,0 +1,25 @@
+// These tests run the real main on a simulated machine.
+import server/scenarios { CommandResult, run_command }
+
+const sprint = "@....F\nlap: F east\n"
+
+fn with_tool(scene: fn()) {
+  scenarios.run(main, autostart: false, files: [("sprint", sprint)], scene)
+}
+
+test "a track comes from a file or from standard input" with scenarios {
+  with_tool(() => {
+    expected = CommandResult { stdout: "6 by 1, 1 checkpoint\n" }
+    expect run_command("sprint") == expected
+    expect run_command("", input: sprint) == expected
+  })
+}
+
+test "bad input exits with 2" with scenarios {
+  with_tool(() => {
+    expect run_command("x")
+      == CommandResult { exit_code: 2, stderr: "laps: \"x\": no such file or folder\n" }
+    expect run_command("", input: "@?F\nlap: F east")
+      == CommandResult { exit_code: 2, stderr: "laps: the symbol at 2,1 is unknown\n" }
+  })
+}
