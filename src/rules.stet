@@ -1,0 +1,205 @@
+// The rules of the race, for one sled at a time. The search works on whole bitboards, and these
+// rules referee the racing line that it finds.
+import ./track { Checkpoint, Ground, Point, Track }
+
+// In cells per turn, to the east and to the south.
+pub data Velocity { x: Int, y: Int }
+
+// A sled between turns. It has crossed that many of the lap's checkpoints.
+pub data Sled { at: Point, velocity: Velocity, crossed: Size }
+
+// A time within a move, which is `part / whole` of the way through it.
+pub data Instant { part: Int, whole: Int }
+
+pub const at_rest = Velocity { x: 0, y: 0 }
+pub const start_of_move = Instant { part: 0, whole: 1 }
+
+pub fn Instant.is_before(self, other: Instant) -> Bool { @part * other.whole < other.part * @whole }
+
+// The ground is that of the cell where the turn starts.
+pub fn can_steer(ground: Ground, from: Velocity, to: Velocity) -> Bool {
+  can_change(ground, from.x, to.x) and can_change(ground, from.y, to.y)
+}
+
+// Says whether one part of a velocity may change so in one turn.
+pub fn can_change(ground: Ground, from: Int, to: Int) -> Bool {
+  claim if ground is :packed_snow { result == (from - 1 <= to <= from + 1) }
+  claim if ground is :ice { result == (to == from) }
+  claim if ground is :deep_snow and result { -1 <= to <= 1 or to * to < from * from }
+
+  // Whatever the ground, a sled gains at most 1, loses at most 2, and stops before it turns back.
+  claim if result and from >= 0 { from - 2 <= to <= from + 1 and (to >= 0 or from == 0) }
+  claim if result and from <= 0 { from - 1 <= to <= from + 2 and (to <= 0 or from == 0) }
+
+  match ground {
+    :wall => false
+    :packed_snow => (to - from).abs() <= 1
+    :ice => to == from
+    :deep_snow => if from.abs() <= 1 {
+      (to - from).abs() <= 1 and to.abs() <= 1
+    } else {
+      to == from - from.sign() or to == from - 2 * from.sign()
+    }
+  }
+}
+
+// A move is a straight line between the centers of two cells. It's clear if it touches no wall, not
+// even at a corner.
+pub fn is_clear(track: Track, from: Point, move: Velocity) -> Bool {
+  claim result == every y in min(move.y, 0)..=max(move.y, 0) {
+    every x in min(move.x, 0)..=max(move.x, 0) {
+      not (touches(move, x, y) and is_wall(track, from.x + x, from.y + y))
+    }
+  }
+
+  reach = move.x.abs() + move.y.abs()
+  for y in min(move.y, 0)..=max(move.y, 0) {
+    for x in min(move.x, 0)..=max(move.x, 0) {
+      is_on_path = 2 * (move.x * y - move.y * x).abs() <= reach
+      if is_on_path and track.cell(from.x + x, from.y + y).ground is :wall { return false }
+    }
+  }
+
+  true
+}
+
+spec fn is_wall(track: Track, x: Int, y: Int) -> Bool {
+  if not (0 <= x < track.width and 0 <= y < track.height) { return true }
+  cell = track.cells.get(y * track.width + x) else return true
+  cell.ground is :wall
+}
+
+// Says whether a move touches the cell that's (x, y) away from where it starts.
+spec fn touches(move: Velocity, x: Int, y: Int) -> Bool {
+  min(move.x, 0) <= x <= max(move.x, 0)
+    and min(move.y, 0) <= y <= max(move.y, 0)
+    and 2 * (move.x * y - move.y * x).abs() <= move.x.abs() + move.y.abs()
+}
+
+// Says whether the sled is in that cell or on its edge, `part / whole` of the way through a move.
+spec fn is_over(move: Velocity, part: Int, whole: Int, x: Int, y: Int) -> Bool {
+  0 <= part <= whole
+    and whole > 0
+    and -whole <= 2 * (move.x * part - x * whole) <= whole
+    and -whole <= 2 * (move.y * part - y * whole) <= whole
+}
+
+// At no instant of a clear move is the sled in a wall or on the edge of one.
+pub proof fn never_clips(
+  track: Track,
+  from: Point,
+  move: Velocity,
+  part: Int,
+  whole: Int,
+  x: Int,
+  y: Int,
+) {
+  require is_over(move, part, whole, x, y)
+  claim if is_clear(track, from, move) { not is_wall(track, from.x + x, from.y + y) }
+
+  prove touches(move, x, y)
+}
+
+// Returns when a move reaches a checkpoint's line from behind, if it does.
+pub fn crossing(checkpoint: Checkpoint, from: Point, move: Velocity) -> Instant? {
+  claim if result is not none {
+    match checkpoint.direction {
+      :north => from.y > checkpoint.first.y >= from.y + move.y
+      :east => from.x < checkpoint.first.x <= from.x + move.x
+      :south => from.y < checkpoint.first.y <= from.y + move.y
+      :west => from.x > checkpoint.first.x >= from.x + move.x
+    }
+  }
+
+  Checkpoint { direction, first, last, .. } = checkpoint
+  speed = move.x * direction.x + move.y * direction.y
+  distance = (first.x - from.x) * direction.x + (first.y - from.y) * direction.y
+  if not (0 < distance <= speed) { return none }
+
+  // The line's ends and the sled's drift along it, measured from where the move starts.
+  (low, high, drift) = if direction.x == 0 {
+    (first.x - from.x, last.x - from.x, move.x)
+  } else {
+    (first.y - from.y, last.y - from.y, move.y)
+  }
+
+  if not ((2 * low - 1) * speed <= 2 * drift * distance <= (2 * high + 1) * speed) { return none }
+  Instant { part: distance, whole: speed }
+}
+
+// Returns how many checkpoints have been crossed after a move. Each one counts only if the move
+// reaches it after the one before it.
+pub fn progress(checkpoints: [Checkpoint], crossed: Size, from: Point, move: Velocity) -> Size {
+  require crossed <= checkpoints.size
+  claim crossed <= result <= checkpoints.size
+  claim every i in crossed..result { is_next(checkpoints, crossed, i, from, move) }
+  claim result == checkpoints.size or not is_next(checkpoints, crossed, result, from, move)
+
+  var now = start_of_move
+  for i in crossed..checkpoints.size {
+    reached = crossing(checkpoints[i], from, move) else return i
+    if not now.is_before(reached) { return i }
+    now = reached
+  }
+
+  checkpoints.size
+}
+
+// Says whether a move crosses checkpoint i, and later than checkpoint i - 1 if it needs that too.
+spec fn is_next(
+  checkpoints: [Checkpoint],
+  crossed: Int,
+  i: Int,
+  from: Point,
+  move: Velocity,
+) -> Bool {
+  this = crossing(checkpoints[i], from, move) else return false
+  if i == crossed { return true }
+  previous = crossing(checkpoints[i - 1], from, move) else return false
+  previous.part * this.whole < this.part * previous.whole
+}
+
+// Returns the sled after a turn at the given velocity, or none if that's illegal.
+pub fn take_turn(track: Track, sled: Sled, move: Velocity) -> Sled? {
+  claim if result is some(next) {
+    can_steer(track.cell(sled.at.x, sled.at.y).ground, sled.velocity, move)
+      and is_clear(track, sled.at, move)
+      and next.at.x == sled.at.x + move.x
+      and next.at.y == sled.at.y + move.y
+      and next.velocity == move
+      and next.crossed == progress(track.checkpoints, sled.crossed, sled.at, move)
+  }
+
+  if not can_steer(track.cell(sled.at.x, sled.at.y).ground, sled.velocity, move) { return none }
+  if not is_clear(track, sled.at, move) { return none }
+  Sled {
+    at: Point { x: sled.at.x + move.x, y: sled.at.y + move.y },
+    velocity: move,
+    crossed: progress(track.checkpoints, sled.crossed, sled.at, move),
+  }
+}
+
+// A line lists the sled at the start and after each turn.
+pub fn is_lap(track: Track, line: [Sled]) -> Bool {
+  claim if result {
+    line.size > 0
+      and track.starts.has(line[0].at)
+      and line[0].velocity == at_rest
+      and line[0].crossed == 0
+      and line[line.size - 1].crossed == track.checkpoints.size
+      and every turn in 1..line.size {
+        take_turn(track, line[turn - 1], line[turn].velocity) == line[turn]
+      }
+  }
+
+  start = line.first() else return false
+  if not track.starts.has(start.at) or start.velocity != at_rest or start.crossed != 0 {
+    return false
+  }
+
+  for turn in 1..line.size {
+    if take_turn(track, line[turn - 1], line[turn].velocity) != line[turn] { return false }
+  }
+
+  line[line.size - 1].crossed == track.checkpoints.size
+}
