@@ -1,0 +1,86 @@
+// A tile is 8 by 8 cells in one word. Sleds spread in narrow bands that run in every direction, and
+// a band fills far more of a square word than of a word that's one row of 64.
+
+pub const side = 8
+
+// A set of a tile's cells. The cell at (x, y) is bit 8 * y + x.
+pub type Cells = u64
+
+// A column or a row of a tile.
+pub type Offset = Int where 0 <= it < side
+
+// One of the nine lines between and around a tile's columns, or its rows.
+type Edge = Int where 0 <= it <= side
+
+// A tile's cells after a shift, which can spill into three of its neighbors.
+pub data Spill { here: Cells, east: Cells, south: Cells, south_east: Cells }
+
+const first_column: Cells = 0x0101_0101_0101_0101
+
+pub inline fn single(x: Offset, y: Offset) -> Cells { u64(1) << (side * y + x) }
+
+// Moves every cell east by `right` and south by `down`.
+pub inline fn shift(cells: Cells, right: Offset, down: Offset) -> Spill {
+  claim every y in 0..8 {
+    every x in 0..8 {
+      has(result.here, x, y) == has(cells, x - right, y - down)
+        and has(result.east, x, y) == has(cells, x + side - right, y - down)
+        and has(result.south, x, y) == has(cells, x - right, y + side - down)
+        and has(result.south_east, x, y) == has(cells, x + side - right, y + side - down)
+    }
+  } by bits
+
+  staying = columns_before(side - right)
+  west = (cells & staying) <<% right
+  east = (cells & ~staying) >> (side - right)
+
+  // It takes two shifts to move a word by as much as all 64 of its bits.
+  up = 63 - side * down
+  Spill {
+    here: west <<% (side * down),
+    east: east <<% (side * down),
+    south: (west >> 1) >> up,
+    south_east: (east >> 1) >> up,
+  }
+}
+
+// Returns the part of a rectangle that's inside the tile. Its four limits are inclusive.
+pub inline fn rectangle(left: Int, top: Int, right: Int, bottom: Int) -> Cells {
+  claim every y in 0..8 {
+    every x in 0..8 {
+      has(result, x, y) == (left <= x <= right and top <= y <= bottom)
+    }
+  } by bits
+
+  columns = columns_before(right.clamp(-1, side - 1) + 1) & ~columns_before(left.clamp(0, side))
+  rows = rows_before(bottom.clamp(-1, side - 1) + 1) & ~rows_before(top.clamp(0, side))
+  columns & rows
+}
+
+inline fn columns_before(edge: Edge) -> Cells { first_column * ((u64(1) << edge) - 1) }
+
+inline fn rows_before(edge: Edge) -> Cells {
+  if edge == side { u64.max_value() } else { (u64(1) << (side * edge)) - 1 }
+}
+
+spec fn has(cells: Cells, x: Int, y: Int) -> Bool {
+  0 <= x < 8 and 0 <= y < 8 and (cells >> (8 * y + x)) & 1 == 1
+}
+
+test "a shift carries cells over the tile's edges" {
+  corners = single(0, 0) | single(7, 0) | single(0, 7) | single(7, 7)
+  expect shift(corners, 0, 0) == Spill { here: corners, east: 0, south: 0, south_east: 0 }
+  expect shift(corners, 2, 1) == Spill {
+    here: single(2, 1),
+    east: single(1, 1),
+    south: single(2, 0),
+    south_east: single(1, 0),
+  }
+}
+
+test rectangle {
+  1, 0, 2, 1    => 0x0606
+  -5, 7, 20, 30 => 0xff00_0000_0000_0000
+  3, 0, 2, 7    => 0
+  8, 0, 9, 7    => 0
+}
