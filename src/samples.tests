@@ -1,0 +1,54 @@
+// Random tracks for tests.
+import random
+import ./drawing
+import ./track { Direction, Track }
+
+// Each style lists the symbols that its cells are picked from.
+const styles: List<Text> = [
+  "........................................#",
+  "............#",
+  "..............................~~~***##",
+  "....~~~~~~~~~~~~*",
+  "....********~",
+]
+
+// Checkpoints never overlap each other or a start, so the file is always a valid one.
+pub fn random_file(seed: u64, max_width: Int, max_height: Int) -> Text {
+  var rng = random.new(seed)
+  (width, height) = (3 + rng.below(max_width - 2), 3 + rng.below(max_height - 2))
+  style = styles[rng.below(styles.size)]
+  var rows = List.filled_by(height, _ => List.filled_by(width, _ => style[rng.below(style.size)]))
+
+  var entries = List<Text>()
+  for name in "ABCD".bytes[..1 + rng.below(4)] {
+    is_column = rng.below(2) == 0
+    (x, y) = (rng.below(width), rng.below(height))
+    room = if is_column { height - y } else { width - x }
+    line = List.filled_by(1 + rng.below(room), i => if is_column { (x, y + i) } else { (x + i, y) })
+    if line.any(((column, row)) => rows[row][column].is_letter()) { continue }
+    for (column, row) in line { rows[row][column] = name }
+
+    ways: [Direction; 2] = if is_column { [:east, :west] } else { [:north, :south] }
+    times = if rng.below(5) == 0 { 2 } else { 1 }
+    for _ in 0..times { entries.push("{Char(name)} {ways[rng.below(2)].name}") }
+  }
+
+  for _ in 0..1 + rng.below(2) {
+    var free = List<(Int, Int)>()
+    for y, row in rows {
+      for x, symbol in row {
+        if not symbol.is_letter() { free.push((x, y)) }
+      }
+    }
+
+    (x, y) = rng.choice(free) else return random_file(seed +% 1, max_width, max_height)
+    rows[y][x] = '@'
+  }
+
+  rng.shuffle(edit entries)
+  "{rows.map(row => row.utf8_lossy()).join("\n")}\nlap: {entries.join(", ")}\n"
+}
+
+pub fn random_track(seed: u64, max_width: Int, max_height: Int) -> Track {
+  drawing.parse(random_file(seed, max_width, max_height))
+}
