@@ -1,3 +1,3 @@
 # laps
 
-A solver for grid racing with momentum. So far it reads a drawn track and checks it for mistakes.
+A solver for grid racing with momentum. So far it reads a drawn track and prints its par.

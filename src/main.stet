@@ -1,16 +1,19 @@
 // laps [TRACK]
 //
-// Reads a drawn racetrack, and says what it found there.
+// Reads a drawn racetrack, and prints its par.
 import cli
 import io
 import system
 import ./drawing
+import ./search
+import ./terrain { Terrain }
 
-// Reads a drawn racetrack, from standard input if there's no file.
+// Finds a drawn racetrack's fastest lap. It reads standard input if there's no file.
 data Options { file: cli.File? }
 
 Options is cli.Cli { file as "TRACK" }
 
+const no_lap = 1
 const bad_input = 2
 const lost_output = 3
 
@@ -29,7 +32,15 @@ fn main() -> u8 {
     return complain(bad_input, mistake.message())
   }
 
-  output = "{course.width} by {course.height}, {course.checkpoints.size.with_noun("checkpoint", "checkpoints")}\n"
+  par = search.explore(course, Terrain(course), _ => {}) catch stuck {
+    missed = course.checkpoints[stuck.crossed]
+    return complain(
+      no_lap,
+      "there's no lap: no sled can cross checkpoint {stuck.crossed + 1}, {missed.name} going {missed.direction.name}",
+    )
+  }
+
+  output = "Par: {par.with_noun("turn", "turns")}\n"
   io.with_stdout(add => add(output)) catch e {
     return complain(lost_output, "the output is incomplete: {e}")
   }

@@ -9,7 +9,7 @@ fn with_tool(scene: fn()) {
 
 test "a track comes from a file or from standard input" with scenarios {
   with_tool(() => {
-    expected = CommandResult { stdout: "6 by 1, 1 checkpoint\n" }
+    expected = CommandResult { stdout: "Par: 3 turns\n" }
     expect run_command("sprint") == expected
     expect run_command("", input: sprint) == expected
   })
@@ -21,5 +21,13 @@ test "bad input exits with 2" with scenarios {
       == CommandResult { exit_code: 2, stderr: "laps: \"x\": no such file or folder\n" }
     expect run_command("", input: "@?F\nlap: F east")
       == CommandResult { exit_code: 2, stderr: "laps: the symbol at 2,1 is unknown\n" }
+  })
+}
+
+test "a track with no lap exits with 1" with scenarios {
+  with_tool(() => {
+    stderr = "laps: there's no lap: no sled can cross checkpoint 2, F going east\n"
+    expect run_command("", input: "@A#F\nlap: A east, F east")
+      == CommandResult { exit_code: 1, stderr }
   })
 }

@@ -11,6 +11,9 @@ pub data Sled { at: Point, velocity: Velocity, crossed: Size }
 // A time within a move, which is `part / whole` of the way through it.
 pub data Instant { part: Int, whole: Int }
 
+// No ground lets either part of a velocity change by more than this in a turn.
+pub const max_change = 2
+
 pub const at_rest = Velocity { x: 0, y: 0 }
 pub const start_of_move = Instant { part: 0, whole: 1 }
 
@@ -26,6 +29,7 @@ pub fn can_change(ground: Ground, from: Int, to: Int) -> Bool {
   claim if ground is :packed_snow { result == (from - 1 <= to <= from + 1) }
   claim if ground is :ice { result == (to == from) }
   claim if ground is :deep_snow and result { -1 <= to <= 1 or to * to < from * from }
+  claim if result { (to - from).abs() <= max_change }
 
   // Whatever the ground, a sled gains at most 1, loses at most 2, and stops before it turns back.
   claim if result and from >= 0 { from - 2 <= to <= from + 1 and (to >= 0 or from == 0) }

@@ -80,8 +80,15 @@ pub fn Terrain.footing(self, from: Velocity, to: Velocity) -> Footing {
 // Returns each tile's cells that have one of those kinds of ground.
 pub fn Terrain.mask(self, footing: Footing) -> [Cells] { @masks[footing] }
 
+// Returns each tile's cells that aren't wall.
+pub fn Terrain.open_cells(self) -> [Cells] { @masks[@drawn] }
+
+pub fn Terrain.has_room_for(self, move: Velocity) -> Bool {
+  move.x.abs() <= @top_speed.x and move.y.abs() <= @top_speed.y
+}
+
 pub fn Terrain.route(self, move: Velocity) -> Route {
-  require move.x.abs() <= @top_speed.x, move.y.abs() <= @top_speed.y
+  require @has_room_for(move)
 
   Route { offsets: path_of(move).map(step => step.x * @column_size + step.y) }
 }

@@ -20,7 +20,7 @@ expect_text() {
 
 printf '@....F\nlap: F east\n' > sprint
 expect_exit 0 "$PROGRAM" sprint
-expect_text out '6 by 1'
+expect_text out 'Par: 3 turns'
 
 expect_exit 2 "$PROGRAM" missing
 expect_text err 'no such file or folder'

@@ -1,0 +1,101 @@
+// A plain solver, written from the rules in README.md. It follows one sled at a time, keeps every
+// state, and watches each move in small ticks. It uses none of the program's rules or geometry.
+import ./track { Ground, Track }
+
+data State { x: Int, y: Int, east: Int, south: Int, crossed: Int }
+
+// The par is none if there's no lap.
+pub data Answer { par: Int?, most_crossed: Int }
+
+fn speeds_after(ground: Ground, speed: Int) -> List<Int> {
+  match (ground, speed) {
+    (:wall, _) => panic("a sled is in a wall")
+    (:ice, _) => [speed]
+    (:packed_snow, _) | (:deep_snow, 0) => [speed - 1, speed, speed + 1]
+    (:deep_snow, 1) => [0, 1]
+    (:deep_snow, -1) => [0, -1]
+    (:deep_snow, _) => if speed > 0 { [speed - 1, speed - 2] } else { [speed + 1, speed + 2] }
+  }
+}
+
+// With this many ticks, a sled meets each cell's edge and center lines exactly on one.
+fn ticks_in(east: Int, south: Int) -> Int { 2 * max(east.abs(), 1) * max(south.abs(), 1) }
+
+// Returns the cells that a move from (0, 0) is in, or on the edge of, at any tick.
+fn cells_under(east: Int, south: Int) -> List<(Int, Int)> {
+  ticks = ticks_in(east, south)
+  var cells = List<(Int, Int)>()
+  for tick in 0..=ticks {
+    for a in [ticks / 2 - 1, ticks / 2] {
+      for b in [ticks / 2 - 1, ticks / 2] {
+        cells.push_unique(((east * tick + a).floor_div(ticks), (south * tick + b).floor_div(ticks)))
+      }
+    }
+  }
+
+  cells
+}
+
+fn crossed_after(track: Track, from: State, east: Int, south: Int) -> Int {
+  ticks = ticks_in(east, south)
+  var crossed = from.crossed
+  for tick in 1..=ticks {
+    next = track.checkpoints.get(crossed) else break
+    (x, y) = (from.x * ticks + east * tick, from.y * ticks + south * tick)
+    is_on_column = x == next.first.x * ticks
+      and next.first.y * ticks - ticks / 2 <= y <= next.last.y * ticks + ticks / 2
+    is_on_row = y == next.first.y * ticks
+      and next.first.x * ticks - ticks / 2 <= x <= next.last.x * ticks + ticks / 2
+    counts = match next.direction {
+      :north => is_on_row and south < 0
+      :east => is_on_column and east > 0
+      :south => is_on_row and south > 0
+      :west => is_on_column and east < 0
+    }
+
+    if counts { crossed += 1 }
+  }
+
+  crossed
+}
+
+type Paths = Map<(Int, Int), List<(Int, Int)>>
+
+fn next_states(track: Track, edit paths: Paths, from: State) -> List<State> {
+  ground = track.cell(from.x, from.y).ground
+  var states = List<State>()
+  for east in speeds_after(ground, from.east) {
+    for south in speeds_after(ground, from.south) {
+      path = paths.get_or_insert_by((east, south), () => cells_under(east, south))
+      if path.any(((x, y)) => track.cell(from.x + x, from.y + y).ground is :wall) { continue }
+      crossed = crossed_after(track, from, east, south)
+      states.push(State { x: from.x + east, y: from.y + south, east, south, crossed })
+    }
+  }
+
+  states
+}
+
+pub fn solve(track: Track) -> Answer {
+  finish = track.checkpoints.size
+  var paths: Paths = Map(), turns = 0, most_crossed = 0
+  var layer = track.starts.map(at => State { x: at.x, y: at.y, east: 0, south: 0, crossed: 0 })
+  var seen = Set.of(layer)
+  while most_crossed < finish {
+    if layer.is_empty() { return Answer { par: none, most_crossed } }
+    var next = List<State>()
+    for from in layer {
+      for state in next_states(track, edit paths, from) {
+        if seen.has(state) { continue }
+        seen.add(state)
+        next.push(state)
+        most_crossed = max(most_crossed, state.crossed)
+      }
+    }
+
+    layer = next
+    turns += 1
+  }
+
+  Answer { par: turns, most_crossed }
+}
