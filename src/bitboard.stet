@@ -77,3 +77,7 @@ pub inline fn Bitboard.drain(edit self, visit: fn(Tile, Cells)) {
   for at in @occupied[..@occupied_count] { visit(at, replace(edit @tiles[at], 0)) }
   @occupied_count = 0
 }
+
+pub fn Bitboard.clear(edit self) {
+  @drain((_, _) => {})
+}

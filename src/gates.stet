@@ -21,6 +21,31 @@ pub inline fn split(
   split_after(start_of_move, checkpoints, corner, patch, move, edit ahead)
 }
 
+// The reverse of `split`. The patch has where some sleds are before the move, and their count after
+// it. They're added to `before` once for each count that would lead to that one.
+pub fn unsplit(
+  checkpoints: [Checkpoint],
+  grid: Grid,
+  patch: Patch,
+  move: Velocity,
+  edit before: List<Patch>,
+) {
+  corner = grid.corner(patch.tile)
+  var outcomes = List<Patch>()
+  for crossed in reverse 0..=patch.crossed {
+    if crossed < patch.crossed and not is_in_reach(checkpoints[crossed], corner, move) { break }
+    guess = Patch { ..patch, crossed }
+    behind = split_after(start_of_move, checkpoints, corner, guess, move, edit outcomes)
+    var cells = if crossed == patch.crossed { behind } else { 0 }
+    for outcome in outcomes {
+      if outcome.crossed == patch.crossed { cells |= outcome.cells }
+    }
+
+    outcomes.clear()
+    if cells != 0 { before.push(Patch { ..guess, cells }) }
+  }
+}
+
 // Most tiles are far from the checkpoint, which their bounding boxes show.
 inline fn is_in_reach(checkpoint: Checkpoint, corner: Point, move: Velocity) -> Bool {
   (corner.x + min(move.x, 0) <= checkpoint.last.x)

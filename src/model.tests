@@ -5,7 +5,12 @@ import ./track { Ground, Track }
 data State { x: Int, y: Int, east: Int, south: Int, crossed: Int }
 
 // The par is none if there's no lap.
-pub data Answer { par: Int?, most_crossed: Int }
+pub data Answer {
+  par: Int?,
+  most_crossed: Int,
+  stops: Set<(Int, Int)> = Set(),
+  used: Set<(Int, Int)> = Set(),
+}
 
 fn speeds_after(ground: Ground, speed: Int) -> List<Int> {
   match (ground, speed) {
@@ -78,24 +83,33 @@ fn next_states(track: Track, edit paths: Paths, from: State) -> List<State> {
 
 pub fn solve(track: Track) -> Answer {
   finish = track.checkpoints.size
-  var paths: Paths = Map(), turns = 0, most_crossed = 0
+  var paths: Paths = Map(), most_crossed = 0, history = List<List<(State, State)>>()
   var layer = track.starts.map(at => State { x: at.x, y: at.y, east: 0, south: 0, crossed: 0 })
   var seen = Set.of(layer)
   while most_crossed < finish {
     if layer.is_empty() { return Answer { par: none, most_crossed } }
-    var next = List<State>()
+    var moves = List<(State, State)>()
     for from in layer {
-      for state in next_states(track, edit paths, from) {
-        if seen.has(state) { continue }
-        seen.add(state)
-        next.push(state)
-        most_crossed = max(most_crossed, state.crossed)
+      for to in next_states(track, edit paths, from) {
+        if not seen.has(to) { moves.push((from, to)) }
+        most_crossed = max(most_crossed, to.crossed)
       }
     }
 
-    layer = next
-    turns += 1
+    layer = Set.of(moves.map(move => move.1)).keys()
+    seen.extend(layer)
+    history.push(moves)
   }
 
-  Answer { par: turns, most_crossed }
+  var perfect = Set.of(layer.filter(state => state.crossed == finish)), used = Set<(Int, Int)>()
+  for moves in reverse history {
+    for (from, to) in moves {
+      if not perfect.has(to) { continue }
+      perfect.add(from)
+      for (x, y) in cells_under(to.east, to.south) { used.add((from.x + x, from.y + y)) }
+    }
+  }
+
+  stops = Set.of(perfect.map(state => (state.x, state.y)))
+  Answer { par: history.size, most_crossed, stops, used }
 }
