@@ -1,12 +1,13 @@
 // laps [TRACK]
 //
-// Reads a drawn racetrack, and prints its par.
+// Reads a drawn racetrack, and prints its par, a racing line and every cell that some perfect lap
+// uses.
 import cli
 import io
 import system
 import ./drawing
-import ./search
-import ./terrain { Terrain }
+import ./perfect { Laps }
+import ./report
 
 // Finds a drawn racetrack's fastest lap. It reads standard input if there's no file.
 data Options { file: cli.File? }
@@ -32,15 +33,8 @@ fn main() -> u8 {
     return complain(bad_input, mistake.message())
   }
 
-  par = search.explore(course, Terrain(course), _ => {}) catch stuck {
-    missed = course.checkpoints[stuck.crossed]
-    return complain(
-      no_lap,
-      "there's no lap: no sled can cross checkpoint {stuck.crossed + 1}, {missed.name} going {missed.direction.name}",
-    )
-  }
-
-  output = "Par: {par.with_noun("turn", "turns")}\n"
+  laps = Laps.find(course) catch stuck { return complain(no_lap, report.no_lap(course, stuck)) }
+  output = report.write(course, laps)
   io.with_stdout(add => add(output)) catch e {
     return complain(lost_output, "the output is incomplete: {e}")
   }

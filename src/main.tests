@@ -3,13 +3,30 @@ import server/scenarios { CommandResult, run_command }
 
 const sprint = "@....F\nlap: F east\n"
 
+const sprint_report = """
+  Par: 3 turns
+
+  A racing line, with the last digit of each turn where it ends:
+  @1+2+3
+
+  turn  velocity  cell  crosses
+     0       0,0   1,1
+     1       1,0   2,1
+     2       2,0   4,1
+     3       2,0   6,1  F east
+
+  Perfect laps use 6 cells. They stop on o and pass over +:
+  oo+o+o
+
+  """
+
 fn with_tool(scene: fn()) {
   scenarios.run(main, autostart: false, files: [("sprint", sprint)], scene)
 }
 
 test "a track comes from a file or from standard input" with scenarios {
   with_tool(() => {
-    expected = CommandResult { stdout: "Par: 3 turns\n" }
+    expected = CommandResult { stdout: sprint_report }
     expect run_command("sprint") == expected
     expect run_command("", input: sprint) == expected
   })
@@ -26,7 +43,7 @@ test "bad input exits with 2" with scenarios {
 
 test "a track with no lap exits with 1" with scenarios {
   with_tool(() => {
-    stderr = "laps: there's no lap: no sled can cross checkpoint 2, F going east\n"
+    stderr = "laps: there's no lap: no sled can cross checkpoint 2, F east\n"
     expect run_command("", input: "@A#F\nlap: A east, F east")
       == CommandResult { exit_code: 1, stderr }
   })

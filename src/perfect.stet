@@ -1,16 +1,18 @@
 // The backward pass, which keeps just the sleds that are on some perfect lap.
 import ./bitboard { Bitboard, Grid }
 import ./gates { Patch }
-import ./rules { Velocity, max_change }
+import ./rules { Sled, Velocity, at_rest, max_change }
 import ./search { Board, Layer }
 import ./terrain { Terrain }
-import ./track { Checkpoint, Track }
+import ./track { Checkpoint, Point, Track }
 
 // A layer for the start and for each turn. Every sled in one is on a lap that takes the par.
 pub type Laps { grid: Grid, layers: List<Layer> }
 
 // `stops` has the cells where a perfect lap starts or ends a turn, and `used` all that one touches.
-pub data Footprint { stops: Bitboard, used: Bitboard }
+pub type Footprint { grid: Grid, stops: Bitboard, used: Bitboard }
+
+pub type Use = unused | passed_over | stopped_on
 
 pub fn Laps.find(track: Track) -> Laps {
   terrain = Terrain(track)
@@ -35,6 +37,43 @@ pub fn Laps.find(track: Track) -> Laps {
 
 pub fn Laps.par(self) -> Int { @layers.size - 1 }
 
+// Returns one perfect lap. The referee checks it, so a mistake in the bitboards can't be printed as
+// a legal line.
+pub fn Laps.racing_line(self, track: Track) -> List<Sled> {
+  claim rules.is_lap(track, result) and result.size == @par() + 1
+
+  starts = track.starts.map(at => Sled { at, velocity: at_rest, crossed: 0 })
+  start = starts.first_where(sled => @has(0, sled)) else panic("a perfect lap has a start")
+  var line: List<Sled> = [start]
+  for turn in 1..@layers.size { line.push(@gentlest_turn(track, line[turn - 1], turn)) }
+
+  if not rules.is_lap(track, line) { panic("the referee refused the racing line") }
+  line
+}
+
+// Returns the sled after the smallest change of velocity that keeps it on a perfect lap.
+fn Laps.gentlest_turn(self, track: Track, sled: Sled, turn: Size) -> Sled {
+  now = sled.velocity
+  var choices = List<Sled>()
+  for y in now.y - max_change..=now.y + max_change {
+    for x in now.x - max_change..=now.x + max_change {
+      next = rules.take_turn(track, sled, Velocity { x, y }) else continue
+      if @has(turn, next) { choices.push(next) }
+    }
+  }
+
+  choices.min_by(next => (next.velocity.x - now.x).abs() + (next.velocity.y - now.y).abs())
+    else panic("a sled on a perfect lap can stay on one")
+}
+
+fn Laps.has(self, turn: Size, sled: Sled) -> Bool {
+  board = @layers[turn].first_where(each => each.velocity == sled.velocity) else return false
+  (at, cell) = @grid.locate(sled.at)
+  board.patches.any(patch => {
+    patch.tile == at and patch.crossed == sled.crossed and patch.cells & cell != 0
+  })
+}
+
 pub fn Laps.footprint(self) -> Footprint {
   var stops = Bitboard(@grid), used = Bitboard(@grid)
   for layer in @layers {
@@ -47,7 +86,13 @@ pub fn Laps.footprint(self) -> Footprint {
     }
   }
 
-  Footprint { stops, used }
+  Footprint { grid: @grid, stops, used }
+}
+
+pub fn Footprint.use_of(self, point: Point) -> Use {
+  (at, cell) = @grid.locate(point)
+  if @stops.get(at) & cell != 0 { return :stopped_on }
+  if @used.get(at) & cell != 0 { :passed_over } else { :unused }
 }
 
 // Returns every sled that one turn would take into the layer, whether or not a race can reach it.
