@@ -60,9 +60,9 @@ pub fn parse(file: Str) -> Track {
 fn cell_of(symbol: Char) -> Cell? {
   ground: Ground = match symbol {
     '#' | ' ' => :wall
-    '.' => :packed_snow
-    '~' => :ice
-    '*' => :deep_snow
+    '.' | ',' => :packed_snow
+    '~' | '-' => :ice
+    '*' | ':' => :deep_snow
     else => if symbol == start_symbol or unicode.is_upper(symbol) {
       :packed_snow
     } else {
@@ -70,7 +70,7 @@ fn cell_of(symbol: Char) -> Cell? {
     }
   }
 
-  Cell { symbol, ground }
+  Cell { symbol, ground, is_off_course: symbol is ',' | '-' | ':' }
 }
 
 // Commas or line breaks separate the checkpoints, and a semicolon starts a comment.

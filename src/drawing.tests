@@ -25,6 +25,13 @@ test "a drawing gives the ground, the starts and the checkpoints" {
   ]
 }
 
+test "each kind of ground has a symbol for off the course" {
+  course = parse(".~*,-:@A\nlap: A east")
+  x = each(0..3)
+  expect course.cell(x + 3, 0).ground == course.cell(x, 0).ground
+  expect course.cell(x + 3, 0).is_off_course and not course.cell(x, 0).is_off_course
+}
+
 test "whatever isn't drawn is wall" {
   course = parse("@ A\n.\nlap: A east")
   (x, y) = each((1, 0), (1, 1), (-1, 1), (3, 0), (0, -1), (0, 2))

@@ -18,6 +18,8 @@ const sprint_report = """
   Perfect laps use 6 cells. They stop on o and pass over +:
   oo+o+o
 
+  Shortcuts: none. No perfect lap leaves the course.
+
   """
 
 fn with_tool(scene: fn()) {

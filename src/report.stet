@@ -3,19 +3,23 @@ import unicode
 import ./perfect { Footprint, Laps }
 import ./rules { Sled, Velocity }
 import ./search { NoLap }
+import ./shortcuts { is_shortcut }
 import ./terrain
 import ./track { Checkpoint, Point, Track }
 
 const passed_mark: Char = '+'
 const stop_mark: Char = 'o'
+const shortcut_mark: Char = '!'
 
 pub fn write(track: Track, laps: Laps) -> Text {
   line = laps.racing_line(track)
+  footprint = laps.footprint()
   sections: List<Text> = [
     "Par: {turns(laps.par())}\n",
     line_map(track, line),
     line_table(track, line),
-    footprint_map(track, laps.footprint()),
+    footprint_map(track, footprint),
+    shortcut_list(track, footprint, laps.par()),
   ]
 
   sections.join("\n")
@@ -67,6 +71,7 @@ fn footprint_map(track: Track, footprint: Footprint) -> Text {
   picture = draw(track, at => {
     use = footprint.use_of(at)
     if use is not :unused { count += 1 }
+    if is_shortcut(track, footprint, at) { return shortcut_mark }
     match use {
       :unused => none
       :passed_over => passed_mark
@@ -76,6 +81,25 @@ fn footprint_map(track: Track, footprint: Footprint) -> Text {
 
   cells = count.with_noun("cell", "cells")
   "Perfect laps use {cells}. They stop on {stop_mark} and pass over {passed_mark}:\n{picture}"
+}
+
+fn shortcut_list(track: Track, footprint: Footprint, par: Int) -> Text {
+  found = shortcuts.find(track, footprint)
+  if found.is_empty() {
+    return "Shortcuts: none. No perfect lap leaves the course.\n"
+  }
+
+  var text = "Shortcuts, where a perfect lap leaves the course, are marked {shortcut_mark} above:\n"
+  for shortcut in found {
+    text.add("  {shortcut.size.with_noun("cell", "cells")} at {shortcut.first.label()}\n")
+  }
+
+  text + match shortcuts.par_on_course(track) {
+    none => "No lap stays on the course.\n"
+    some(honest) if honest == par =>
+      "They save nothing, since a lap on the course also takes the par.\n"
+    some(honest) => "They save {turns(honest - par)}. The best lap on the course takes {honest}.\n"
+  }
 }
 
 // Returns the designer's drawing, with marks in place of some of its symbols.

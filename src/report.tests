@@ -12,7 +12,31 @@ test "a move that crosses two checkpoints lists both, in order" {
 test "the line takes one way round an island, and the map shows both" {
   report = report_on(".....F\n@.##.F\n.....F\n##\nlap: F east")
   expect report.contains("ends:\n+1+2+3\n@+##.F\n.....F\n##\n\n")
-  expect report.ends_with(
+  expect report.contains(
     "use 16 cells. They stop on o and pass over +:\n+o+o+o\no+##+o\n+o+o+o\n##\n"
   )
+}
+
+test "a shortcut is marked, with what it saves" {
+  expect report_on("@,..F\n.##..\n.....\nlap: F east").ends_with("""
+    o!ooo
+    .##..
+    .....
+
+    Shortcuts, where a perfect lap leaves the course, are marked ! above:
+      1 cell at 2,1
+    They save 4 turns. The best lap on the course takes 7.
+
+    """)
+}
+
+test "a shortcut may only tie, or be the only way round" {
+  expect report_on("...,.F\n@.##.F\n.....F\nlap: F east")
+    .ends_with("1 cell at 4,1\nThey save nothing, since a lap on the course also takes the par.\n")
+  expect report_on("@::F\nlap: F east").ends_with("2 cells at 2,1\nNo lap stays on the course.\n")
+}
+
+test "ground off the course that's too slow isn't a shortcut" {
+  expect report_on("@....F\n::::::\nlap: F east")
+    .ends_with("Shortcuts: none. No perfect lap leaves the course.\n")
 }

@@ -10,6 +10,7 @@ const styles: List<Text> = [
   "..............................~~~***##",
   "....~~~~~~~~~~~~*",
   "....********~",
+  "........................,,-:",
 ]
 
 // Checkpoints never overlap each other or a start, so the file is always a valid one.

@@ -8,8 +8,9 @@ pub fn Point.label(self) -> Text { "{@x + 1},{@y + 1}" }
 
 pub type Ground = wall | packed_snow | ice | deep_snow
 
-// The symbol is the one that the designer drew.
-pub data Cell { symbol: Char, ground: Ground }
+// The symbol is the one that the designer drew. Sleds may use ground that's off the course, but the
+// designer doesn't mean them to.
+pub data Cell { symbol: Char, ground: Ground, is_off_course: Bool = false }
 
 pub table Direction | x: Int | y: Int {
   north             | 0      | -1
