@@ -53,6 +53,8 @@ pub fn Bitboard.new(grid: Grid) -> Bitboard {
 
 pub inline fn Bitboard.get(self, at: Tile) -> Cells { @tiles[at] }
 
+pub inline fn Bitboard.occupied_tiles(self) -> [Tile] { @occupied[..@occupied_count] }
+
 // A branch here would be hard to predict. So the tile is always written after the end of the list,
 // which only grows to include it if it's new.
 pub inline fn Bitboard.add(edit self, at: Tile, cells: Cells) {

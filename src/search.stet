@@ -1,13 +1,15 @@
 // The forward search, which holds a bitboard of positions for every velocity and advances them all
 // a turn at a time, until a sled finishes.
 //
-// Each velocity gathers the sleds that can steer into it, masks out those that would clip a wall,
-// and shifts the rest. It only reads the last turn's boards and only writes its own, so velocities
-// are shared among the cores with no locks, and the answer is the same on every run.
+// Each velocity gathers the sleds that can steer into it, shifts them, and masks out those that
+// have clipped a wall or been beaten there. It only reads the last turn's boards and only writes
+// its own, so velocities are shared among the cores with no locks, and the answer is the same on
+// every run.
 import ./bitboard { Bitboard }
 import ./gates { Patch }
 import ./rules { Velocity, at_rest }
 import ./terrain { Footing, Route, Terrain }
+import ./tile { Cells }
 import ./track { Checkpoint, Track }
 import ./visits { Layout, Visits }
 
@@ -83,7 +85,7 @@ fn Worker.advance(edit self, index: Int, race: Race, layer: [Board]) {
     while @scratch.lowest_count(lane.sources, layer) is some(crossed) {
       @scratch.gather(edit lane.sources, race, layer, crossed)
       @scratch.move_sleds(race, velocity, lane.route, crossed)
-      @scratch.admit(edit lane.visits, race.layout, crossed)
+      @scratch.admit(edit lane, race, crossed)
     }
 
     lane.sources.clear()
@@ -132,20 +134,32 @@ fn Scratch.lowest_count(self, sources: [Source], layer: [Board]) -> u32? {
 fn Scratch.gather(edit self, edit sources: [Source], race: Race, layer: [Board], crossed: u32) {
   for edit source in sources {
     mask = race.terrain.mask(source.footing)
-    rest = layer[source.board].patches[source.next..]
-    count = rest.partition_point(patch => patch.crossed == crossed)
-    for patch in rest[..count] { @launch.add(patch.tile, patch.cells & mask[patch.tile]) }
-    source.next += count
+    source.next += add_level(
+      edit @launch,
+      layer[source.board].patches[source.next..],
+      mask,
+      crossed,
+    )
   }
+}
+
+// Adds the masked patches up to the first with another count, and returns how many there were.
+fn add_level(edit board: Bitboard, patches: [Patch], mask: [Cells], crossed: u32) -> Size {
+  for i, patch in patches {
+    if patch.crossed != crossed { return i }
+    board.add(patch.tile, patch.cells & mask[patch.tile])
+  }
+
+  patches.size
 }
 
 fn Scratch.move_sleds(edit self, race: Race, move: Velocity, route: Route, crossed: u32) {
   grid = race.terrain.grid
   shift = grid.shift_by(move)
   @launch.drain((tile, cells) => {
-    clear = Patch { cells: cells & race.terrain.clear_from(tile, route), tile, crossed }
-    if clear.cells == 0 { return }
-    behind = gates.split(race.checkpoints, grid, clear, move, edit @ahead)
+    moving = Patch { cells: cells & race.terrain.lands_from(tile, route), tile, crossed }
+    if moving.cells == 0 { return }
+    behind = gates.split(race.checkpoints, grid, moving, move, edit @ahead)
     if behind != 0 { @landing.add_shifted(tile, behind, shift) }
   })
 
@@ -156,9 +170,11 @@ fn Scratch.move_sleds(edit self, race: Race, move: Velocity, route: Route, cross
   @ahead.retain(patch => patch.crossed > crossed)
 }
 
-fn Scratch.admit(edit self, edit seen: Visits, layout: Layout, crossed: u32) {
+fn Scratch.admit(edit self, edit lane: Lane, race: Race, crossed: u32) {
+  for tile in @landing.occupied_tiles() { lane.visits.prefetch(race.layout, tile) }
   @landing.drain((tile, arrived) => {
-    cells = seen.admit(layout, tile, arrived, crossed)
-    if cells != 0 { @admitted.push(Patch { cells, tile, crossed }) }
+    patch = Patch { cells: arrived, tile, crossed }
+    cells = lane.visits.admit(race.layout, patch, () => race.terrain.clear_into(tile, lane.route))
+    if cells != 0 { @admitted.push(Patch { ..patch, cells }) }
   })
 }

@@ -23,8 +23,9 @@ pub type Terrain {
   column_size: Int,
 }
 
-// The cells that a move touches, as distances in `windows` from the one where it starts.
-pub type Route { offsets: List<Int> }
+// A move, as distances in `windows`: from its start to its end, and from its end back to each cell
+// that it touches.
+pub type Route { to_end: Int, path: List<Int> }
 
 pub fn Terrain.new(track: Track) -> Terrain {
   grid = Grid.new(track.width, track.height)
@@ -90,7 +91,8 @@ pub fn Terrain.has_room_for(self, move: Velocity) -> Bool {
 pub fn Terrain.route(self, move: Velocity) -> Route {
   require @has_room_for(move)
 
-  Route { offsets: path_of(move).map(step => step.x * @column_size + step.y) }
+  to_end = move.x * @column_size + move.y
+  Route { to_end, path: path_of(move).map(step => step.x * @column_size + step.y - to_end) }
 }
 
 // Returns the cells that a move from (0, 0) touches, by following it from each into the next.
@@ -109,11 +111,21 @@ pub fn path_of(move: Velocity) -> List<Point> {
   path.map(step => Point { x: step.x * move.x.sign(), y: step.y * move.y.sign() })
 }
 
-// Returns the cells of a tile from which a move touches no wall. The tile can't be in the border.
-pub inline fn Terrain.clear_from(self, at: Tile, route: Route) -> Cells {
-  corner = @grid.corner(at)
-  start = (corner.x + @top_speed.x) * @column_size + corner.y + @top_speed.y
+// Returns the cells of a tile from which a move wouldn't end in a wall.
+pub inline fn Terrain.lands_from(self, at: Tile, route: Route) -> Cells {
+  @windows.load_le64(@window_of(at) + route.to_end)
+}
+
+// Returns the cells of a tile where a move can end without having touched a wall.
+pub inline fn Terrain.clear_into(self, at: Tile, route: Route) -> Cells {
+  end = @window_of(at)
   var clear = u64.max_value()
-  for offset in route.offsets { clear &= @windows.load_le64(start + offset) }
+  for offset in route.path { clear &= @windows.load_le64(end + offset) }
   clear
+}
+
+// The tile can't be in the grid's border.
+inline fn Terrain.window_of(self, at: Tile) -> Int {
+  corner = @grid.corner(at)
+  (corner.x + @top_speed.x) * @column_size + corner.y + @top_speed.y
 }

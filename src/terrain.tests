@@ -14,7 +14,7 @@ test top_speed_in {
 // Picks a speed from -top to top.
 fn speed_up_to(top: Int, choice: u8) -> Int { Int(choice) % (2 * top + 1) - top }
 
-test "the wall mask agrees with the referee" (seed: u64, east: u8, south: u8) {
+test "the wall masks agree with the referee" (seed: u64, east: u8, south: u8) {
   course = random_track(seed, 30, 24)
   terrain = Terrain(course)
   move = Velocity {
@@ -26,8 +26,10 @@ test "the wall mask agrees with the referee" (seed: u64, east: u8, south: u8) {
   for y in 0..course.height {
     for x in 0..course.width {
       (at, cell) = terrain.grid.locate(Point { x, y })
-      is_in_mask = terrain.clear_from(at, route) & cell != 0
-      expect is_in_mask == rules.is_clear(course, Point { x, y }, move)
+      is_clear = rules.is_clear(course, Point { x: x - move.x, y: y - move.y }, move)
+      lands = course.cell(x + move.x, y + move.y).ground is not :wall
+      expect (terrain.clear_into(at, route) & cell != 0) == is_clear
+      expect (terrain.lands_from(at, route) & cell != 0) == lands
     }
   }
 }

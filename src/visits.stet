@@ -4,6 +4,7 @@
 // since that one could copy all of its later moves and finish sooner. So one number for each cell
 // is enough. The numbers are stored a bit at a time, in planes, so that 64 are compared at once.
 import ./bitboard { Grid, Tile }
+import ./gates { Patch }
 import ./tile { Cells }
 
 // Sleds of one velocity reach only part of a track, so memory is taken a page of tiles at a time.
@@ -43,24 +44,41 @@ pub fn Visits.new(layout: Layout) -> Visits {
   Visits { pages: List.filled(layout.page_count, u32(0)) }
 }
 
+// Starts fetching a tile's planes, which are seldom in the cache.
+pub inline fn Visits.prefetch(self, layout: Layout, at: Tile) {
+  slot = layout.slots[at]
+  page = @pages[slot / page_tiles]
+  if page != 0 { @planes.prefetch(layout.start_of(page, slot)) }
+}
+
 // Records sleds that have arrived, and returns those that are worth following. Within a turn, call
 // it with the lower counts first, since a sled that's level with a better one may still tie.
+//
+// `clear` gives the tile's cells that this velocity reaches without clipping a wall. That's slow to
+// work out, so the first arrival gives all the others the highest number, which no sled can beat.
 pub inline fn Visits.admit(
   edit self,
   layout: Layout,
-  at: Tile,
-  cells: Cells,
-  crossed: u32,
+  arrived: Patch,
+  clear: fn() -> Cells,
 ) -> Cells {
-  slot = layout.slots[at]
+  slot = layout.slots[arrived.tile]
   edit page = @pages[slot / page_tiles]
   if page == 0 {
     @planes.grow_by(page_tiles * layout.plane_count, 0)
     page = u32(@planes.size / (page_tiles * layout.plane_count))
   }
 
-  start = (Int(page - 1) * page_tiles + slot % page_tiles) * layout.plane_count
-  raise(edit @planes[start..start + layout.plane_count], cells, u64(crossed) + 1)
+  start = layout.start_of(page, slot)
+  edit planes = @planes[start..start + layout.plane_count]
+  var known: Cells = 0
+  for plane in planes { known |= plane }
+  if known == 0 { planes.fill(~clear()) }
+  raise(edit planes, arrived.cells, u64(arrived.crossed) + 1)
+}
+
+inline fn Layout.start_of(self, page: u32, slot: Slot) -> Int {
+  (Int(page - 1) * page_tiles + slot % page_tiles) * @plane_count
 }
 
 // Raises the given cells' numbers to `number`, and returns those that were lower.
