@@ -33,7 +33,8 @@ pub fn Mistake.message(self) -> Text {
 pub fn parse(file: Str) -> Track {
   lines = file.trim_prefix("\u{feff}").lines()
   lap_row = lines.find_where(line => line.starts_with(lap_prefix)) else fail Mistake.no_lap
-  rows = lines[..lap_row]
+  last_row = lines[..lap_row].find_last_where(row => not row.is_blank()) else fail Mistake.no_start
+  rows = lines[..last_row + 1]
   width = rows.map(row => row.char_count()).max() else 0
 
   var cells = List<Cell>(), starts = List<Point>(), marks = Map<Char, List<Point>>()

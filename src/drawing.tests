@@ -32,6 +32,10 @@ test "each kind of ground has a symbol for off the course" {
   expect course.cell(x + 3, 0).is_off_course and not course.cell(x, 0).is_off_course
 }
 
+test "blank lines above the lap aren't part of the drawing" {
+  expect parse("\n@A\n\n  \nlap: A east").height == 2
+}
+
 test "whatever isn't drawn is wall" {
   course = parse("@ A\n.\nlap: A east")
   (x, y) = each((1, 0), (1, 1), (-1, 1), (3, 0), (0, -1), (0, 2))
