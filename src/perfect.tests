@@ -1,11 +1,13 @@
+import ./drawing
 import ./model
 import ./samples { random_track }
 
-test "it marks the same cells as the plain solver, and its line is a perfect lap" (seed: u64) {
-  course = random_track(seed, 18, 12)
+const glacier: Str = embed "../tracks/glacier.txt"
+
+fn check_against_model(course: Track) {
   expected = model.solve(course)
-  laps = Laps.find(course) catch _ {
-    expect expected.par is none
+  laps = Laps.find(course) catch stuck {
+    expect expected.par is none and expected.most_crossed == stuck.crossed
     return
   }
 
@@ -19,4 +21,44 @@ test "it marks the same cells as the plain solver, and its line is a perfect lap
       expect (use is not :unused) == expected.used.has((x, y))
     }
   }
+}
+
+test "it marks the same cells as the plain solver, and its line is a perfect lap" (seed: u64) {
+  check_against_model(random_track(seed, 18, 12))
+}
+
+test "it agrees with the plain solver on the sample track" {
+  set_time_limit(120s)
+  check_against_model(drawing.parse(glacier))
+}
+
+// The small random tracks have no room for a move that's longer than a tile.
+test "it agrees with the plain solver at high speed, in all four directions" {
+  set_time_limit(120s)
+  straight = ".".repeat(50)
+  rows = ["@.{straight}~~*.ABC{straight}#", "F.{straight}.#~.ABC{straight}."]
+  columns = List.filled_by(rows[0].size, x => "{Char(rows[0][x])}{Char(rows[1][x])}")
+  file = each(
+    "{rows.join("\n")}\nlap: A east, B east, C east, B west, A west, F west",
+    "{columns.join("\n")}\nlap: A south, B south, C south, B north, A north, F north",
+    "{rows.join("\n").replace("F", ".")}\nlap: A east, C east, B east",
+  )
+
+  check_against_model(drawing.parse(file))
+}
+
+test "it agrees with the plain solver when a move has to cross several checkpoints" {
+  lap = each(
+    "A east, B east, C south, D east",
+    "B east, A east, D east, C south",
+    "D east, D west, C north, B west, A west",
+  )
+
+  check_against_model(
+    drawing.parse("@......AB...D.\n.......AB...D.\n.......ABCCCD.\n............D.\nlap: {lap}")
+  )
+}
+
+test "it agrees with the plain solver over a race of many laps" {
+  check_against_model(drawing.parse("..F@..\n.####.\n..A~..\nlap: {"A west, F east, ".repeat(9)}"))
 }

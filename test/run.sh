@@ -22,6 +22,15 @@ printf '@....F\nlap: F east\n' > sprint
 expect_exit 0 "$PROGRAM" sprint
 expect_text out 'Par: 3 turns'
 
+printf '@#F\nlap: F east\n' > blocked
+expect_exit 1 "$PROGRAM" blocked
+expect_text err 'no lap'
+
+if [ -w /dev/full ]; then
+  expect_exit 3 sh -c '"$PROGRAM" sprint > /dev/full'
+  expect_text err 'the output is incomplete'
+fi
+
 expect_exit 2 "$PROGRAM" missing
 expect_text err 'no such file or folder'
 

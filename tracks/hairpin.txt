@@ -1,0 +1,9 @@
+##############################
+#@.........~~~~.........***###
+#@.........~~~~...........**##
+###########::::######.......*#
+#F.........::::######........#
+#F.................~~.......##
+#F.................~~.....####
+##############################
+lap: F west
