@@ -115,6 +115,8 @@ pub fn crossing(checkpoint: Checkpoint, from: Point, move: Velocity) -> Instant?
     }
   }
 
+  claim if result is some(time) { is_crossing(checkpoint, from, move, time.part, time.whole) }
+
   Checkpoint { direction, first, last, .. } = checkpoint
   speed = move.x * direction.x + move.y * direction.y
   distance = (first.x - from.x) * direction.x + (first.y - from.y) * direction.y
@@ -129,6 +131,29 @@ pub fn crossing(checkpoint: Checkpoint, from: Point, move: Velocity) -> Instant?
 
   if not ((2 * low - 1) * speed <= 2 * drift * distance <= (2 * high + 1) * speed) { return none }
   Instant { part: distance, whole: speed }
+}
+
+// Says whether the sled is on a checkpoint's line and heading the right way, `part / whole` of the
+// way through a move.
+spec fn is_crossing(
+  checkpoint: Checkpoint,
+  from: Point,
+  move: Velocity,
+  part: Int,
+  whole: Int,
+) -> Bool {
+  (first, last) = (checkpoint.first, checkpoint.last)
+  (x, y) = (from.x * whole + move.x * part, from.y * whole + move.y * part)
+  is_on_row =
+    y == first.y * whole and (2 * first.x - 1) * whole <= 2 * x <= (2 * last.x + 1) * whole
+  is_on_column =
+    x == first.x * whole and (2 * first.y - 1) * whole <= 2 * y <= (2 * last.y + 1) * whole
+  0 < part <= whole and match checkpoint.direction {
+    :north => is_on_row and move.y < 0
+    :east => is_on_column and move.x > 0
+    :south => is_on_row and move.y > 0
+    :west => is_on_column and move.x < 0
+  }
 }
 
 // Returns how many checkpoints have been crossed after a move. Each one counts only if the move
