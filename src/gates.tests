@@ -49,3 +49,30 @@ test "it agrees with the referee where one move crosses several checkpoints" {
     for x in -7..=7 { check_every_cell(course, 0, Velocity { x, y }) }
   }
 }
+
+test "going back gives just the counts that the referee would take to this one" (
+  x: Speed,
+  y: Speed,
+) {
+  course =
+    drawing.parse("@A.B..\n.A.B..\n.A.BCC\n.A.B..\nlap: A east, B east, C south, B west, A west")
+  (grid, move) = (Grid.new(course.width, course.height), Velocity { x: x / 2, y: y / 5 })
+  (at, _) = grid.locate(course.starts[0])
+  for after in 0..=course.checkpoints.size {
+    var parts = List<Patch>()
+    unsplit(
+      course.checkpoints,
+      grid,
+      Patch { cells: u64.max_value(), tile: at, crossed: u32(after) },
+      move,
+      edit parts,
+    )
+    for bit in 0..64 {
+      from = Point { x: bit % side, y: bit / side }
+      counts = parts.filter(part => (part.cells >> bit) & 1 == 1).map(part => Int(part.crossed))
+      expect counts.sorted() == List.filled_by(after + 1, i => i).filter(before => {
+        rules.progress(course.checkpoints, before, from, move) == after
+      })
+    }
+  }
+}
