@@ -14,3 +14,11 @@
 5. No legal lap takes fewer turns than the par, and a track that has a lap is never said to have none.
 6. The map marks every cell that some perfect lap uses, and no other.
 7. A shortcut is reported exactly when some perfect lap leaves the course.
+
+## Other rules
+- Starts and checkpoints are on packed snow that's part of the course.
+- Stopping on a checkpoint's line counts as crossing it, and so does touching its very end. Two checkpoints that are reached at the same instant don't both count.
+- A letter that's drawn but isn't in the lap is a mistake, and so is one that's in the lap but isn't drawn. A capital letter from any alphabet will do.
+- The racing line begins at the first start, in reading order, that has a perfect lap, and each turn it changes its velocity as little as it can.
+- A used cell is one that a perfect lap touches, even at a corner, so a wall there would spoil that lap.
+- A shortcut is a connected group of used cells off the course, named by its first cell in reading order. It's reported even if it only ties with a lap on the course, and the saving that's printed is for all shortcuts together.
