@@ -21,6 +21,9 @@ pub fn Instant.is_before(self, other: Instant) -> Bool { @part * other.whole < o
 
 // The ground is that of the cell where the turn starts.
 pub fn can_steer(ground: Ground, from: Velocity, to: Velocity) -> Bool {
+  claim if result { can_change(ground, from.x, to.x) }
+  claim if result { can_change(ground, from.y, to.y) }
+
   can_change(ground, from.x, to.x) and can_change(ground, from.y, to.y)
 }
 
