@@ -1,9 +1,10 @@
 // Reads a track file, which is a drawing and then the lap, as in `lap: A east, F north`.
 import unicode
-import ./track { Cell, Checkpoint, Direction, Ground, Point, Track, blank }
+import ./track { Checkpoint, Direction, Point, Track, blank, wide_letter }
 
 const lap_prefix = "lap:"
 const start_symbol: Char = '@'
+const ground_symbols = ascii_set("# .,~-*:")
 
 pub type Mistake =
   | unknown_symbol(Point)
@@ -37,16 +38,29 @@ pub fn parse(file: Str) -> Track {
   rows = lines[..last_row + 1]
   width = rows.map(row => row.char_count()).max() else 0
 
-  var cells = List<Cell>(), starts = List<Point>(), marks = Map<Char, List<Point>>()
+  var symbols = List<u8>(), starts = List<Point>(), marks = Map<Char, List<Point>>()
+  symbols.reserve(width * rows.size)
   for y, row in rows {
-    for x, symbol in row.char_list() {
-      at = Point { x, y }
-      cells.push(cell_of(symbol) else fail Mistake.unknown_symbol(at))
-      if symbol == start_symbol { starts.push(at) }
-      if unicode.is_upper(symbol) { marks.get_or_insert(symbol, []).push(at) }
+    var rest = row.bytes
+    loop {
+      run = rest.skip(0, ground_symbols)
+      symbols.extend(rest[..run])
+      (symbol, size) = rest.decode_char(run) else break
+      rest = rest[run + size..]
+
+      at = Point { x: symbols.size - y * width, y }
+      if symbol == start_symbol {
+        starts.push(at)
+      } else if unicode.is_upper(symbol) {
+        marks.get_or_insert(symbol, []).push(at)
+      } else {
+        fail Mistake.unknown_symbol(at)
+      }
+
+      symbols.push(if size == 1 { u8(Int(symbol)) } else { wide_letter })
     }
 
-    cells.grow_to((y + 1) * width, blank)
+    symbols.grow_to((y + 1) * width, blank)
   }
 
   if starts.is_empty() { fail Mistake.no_start }
@@ -55,23 +69,7 @@ pub fn parse(file: Str) -> Track {
     if not checkpoints.any(checkpoint => checkpoint.name == name) { fail Mistake.not_in_lap(name) }
   }
 
-  Track { width, height: rows.size, cells, starts, checkpoints }
-}
-
-fn cell_of(symbol: Char) -> Cell? {
-  ground: Ground = match symbol {
-    '#' | ' ' => :wall
-    '.' | ',' => :packed_snow
-    '~' | '-' => :ice
-    '*' | ':' => :deep_snow
-    else => if symbol == start_symbol or unicode.is_upper(symbol) {
-      :packed_snow
-    } else {
-      return none
-    }
-  }
-
-  Cell { symbol, ground, is_off_course: symbol is ',' | '-' | ':' }
+  Track { width, height: rows.size, symbols, starts, checkpoints }
 }
 
 // Commas or line breaks separate the checkpoints, and a semicolon starts a comment.

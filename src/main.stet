@@ -8,6 +8,7 @@ import system
 import ./drawing
 import ./perfect { Laps }
 import ./report
+import ./track { Track }
 
 // Finds a drawn racetrack's fastest lap. It reads standard input if there's no file.
 data Options { file: cli.File? }
@@ -23,19 +24,21 @@ fn complain(exit_code: u8, message: Str) -> u8 {
   io.report(exit_code, "laps: {system.unquoted_line(message)}")
 }
 
+fn read_track(file: cli.File?) -> Track {
+  drawing.parse(io.reader_or_stdin(file?.path()).read_all().into_text_lossy())
+}
+
 fn main() -> u8 {
   options = cli.read<Options>("laps") catch e { return cli.report(e) }
-  file = io.reader_or_stdin(options.file?.path()).read_all() catch e {
-    return complain(bad_input, "{e}")
-  }
-
-  course = drawing.parse(file.utf8_lossy()) catch mistake {
-    return complain(bad_input, mistake.message())
+  course = read_track(options.file) catch e {
+    return match e {
+      io.Error(reason) => complain(bad_input, "{reason}")
+      drawing.Mistake(mistake) => complain(bad_input, mistake.message())
+    }
   }
 
   laps = Laps.find(course) catch stuck { return complain(no_lap, report.no_lap(course, stuck)) }
-  output = report.write(course, laps)
-  io.with_stdout(add => add(output)) catch e {
+  io.with_stdout(add => report.write(course, laps, add)) catch e {
     return complain(lost_output, "the output is incomplete: {e}")
   }
 

@@ -9,10 +9,8 @@ import ./track { Checkpoint, Point, Track }
 // A layer for the start and for each turn. Every sled in one is on a lap that takes the par.
 pub type Laps { grid: Grid, layers: List<Layer> }
 
-// `stops` has the cells where a perfect lap starts or ends a turn, and `used` all that one touches.
-pub type Footprint { grid: Grid, stops: Bitboard, used: Bitboard }
-
-pub type Use = unused | passed_over | stopped_on
+// A cell that a perfect lap touches. It's a stop if one starts or ends a turn there.
+pub data UsedCell { at: Point, is_stop: Bool }
 
 pub fn Laps.find(track: Track) -> Laps {
   terrain = Terrain(track)
@@ -74,7 +72,8 @@ fn Laps.has(self, turn: Size, sled: Sled) -> Bool {
   })
 }
 
-pub fn Laps.footprint(self) -> Footprint {
+// Returns the cells that perfect laps use, in reading order.
+pub fn Laps.footprint(self) -> List<UsedCell> {
   var stops = Bitboard(@grid), used = Bitboard(@grid)
   for layer in @layers {
     for board in layer {
@@ -86,13 +85,18 @@ pub fn Laps.footprint(self) -> Footprint {
     }
   }
 
-  Footprint { grid: @grid, stops, used }
-}
+  var cells = List<UsedCell>()
+  used.drain((tile, touched) => {
+    corner = @grid.corner(tile)
+    for bit in 0..64 {
+      if (touched >> bit) & 1 == 0 { continue }
+      at = Point { x: corner.x + bit % 8, y: corner.y + bit / 8 }
+      cells.push(UsedCell { at, is_stop: (stops.get(tile) >> bit) & 1 == 1 })
+    }
+  })
 
-pub fn Footprint.use_of(self, point: Point) -> Use {
-  (at, cell) = @grid.locate(point)
-  if @stops.get(at) & cell != 0 { return :stopped_on }
-  if @used.get(at) & cell != 0 { :passed_over } else { :unused }
+  cells.sort_by_int(cell => cell.at.y * 8 * @grid.columns + cell.at.x)
+  cells
 }
 
 // Returns every sled that one turn would take into the layer, whether or not a race can reach it.

@@ -14,13 +14,11 @@ fn check_against_model(course: Track) {
   expect expected.par == laps.par()
   expect expected.par == laps.racing_line(course).size - 1
   footprint = laps.footprint()
-  for y in 0..course.height {
-    for x in 0..course.width {
-      use = footprint.use_of(Point { x, y })
-      expect (use is :stopped_on) == expected.stops.has((x, y))
-      expect (use is not :unused) == expected.used.has((x, y))
-    }
-  }
+  expect footprint == expected.used.keys().sorted_by(((x, y)) => (y, x)).map(((x, y)) => {
+    UsedCell { at: Point { x, y }, is_stop: expected.stops.has((x, y)) }
+  })
+
+  expect footprint.count(cell => cell.is_stop) == expected.stops.size
 }
 
 test "it marks the same cells as the plain solver, and its line is a perfect lap" (seed: u64) {

@@ -1,28 +1,36 @@
 // Writes what the solver found, for the track's designer.
 import unicode
-import ./perfect { Footprint, Laps }
+import ./perfect { Laps, UsedCell }
 import ./rules { Sled, Velocity }
 import ./search { NoLap }
-import ./shortcuts { is_shortcut }
+import ./shortcuts
 import ./terrain
-import ./track { Checkpoint, Point, Track }
+import ./track { Checkpoint, Point, Track, blank, wide_letter }
 
-const passed_mark: Char = '+'
-const stop_mark: Char = 'o'
-const shortcut_mark: Char = '!'
+const passed_mark: u8 = '+'
+const stop_mark: u8 = 'o'
+const shortcut_mark: u8 = '!'
 
-pub fn write(track: Track, laps: Laps) -> Text {
+// A drawing is passed on in pieces of about this many bytes.
+const piece_size = 1 << 16
+
+// What to draw in place of a cell's symbol.
+data Mark { at: Point, symbol: u8 }
+
+// Passes the report to `add`, a piece at a time. The first comes only when all of it is known.
+pub fn write<E>(track: Track, laps: Laps, add: fn([u8]) fails E) {
   line = laps.racing_line(track)
   footprint = laps.footprint()
-  sections: List<Text> = [
-    "Par: {turns(laps.par())}\n",
-    line_map(track, line),
-    line_table(track, line),
-    footprint_map(track, footprint),
-    shortcut_list(track, footprint, laps.par()),
-  ]
+  ending = shortcut_list(track, footprint, laps.par())
 
-  sections.join("\n")
+  add("Par: {turns(laps.par())}\n\n")
+  add("A racing line, with the last digit of each turn where it ends:\n")
+  draw(track, line_marks(line), add)
+  add("\n{line_table(track, line)}\n")
+  add("Perfect laps use {footprint.size.with_noun("cell", "cells")}. ")
+  add("They stop on {Char(stop_mark)} and pass over {Char(passed_mark)}:\n")
+  draw(track, footprint.map(cell => footprint_mark(track, cell)), add)
+  add("\n{ending}")
 }
 
 pub fn no_lap(track: Track, stuck: NoLap) -> Text {
@@ -35,19 +43,22 @@ fn turns(count: Int) -> Text { count.with_noun("turn", "turns") }
 fn describe(checkpoint: Checkpoint) -> Text { "{checkpoint.name} {checkpoint.direction.name}" }
 
 // Where the line crosses itself, a later turn's digit covers an earlier one.
-fn line_map(track: Track, line: [Sled]) -> Text {
-  var marks = Map<Point, Char>()
+fn line_marks(line: [Sled]) -> List<Mark> {
+  var marks = List<Mark>()
   for turn in 1..line.size {
     from = line[turn - 1].at
     for step in terrain.path_of(line[turn].velocity) {
       at = Point { x: from.x + step.x, y: from.y + step.y }
-      if at != line[0].at and not marks.has(at) { marks[at] = passed_mark }
+      if at != line[0].at { marks.push(Mark { at, symbol: passed_mark }) }
     }
-
-    marks[line[turn].at] = Char("0123456789"[turn % 10])
   }
 
-  "A racing line, with the last digit of each turn where it ends:\n{draw(track, at => marks.get(at))}"
+  for turn in 1..line.size {
+    marks.push(Mark { at: line[turn].at, symbol: "0123456789"[turn % 10] })
+  }
+
+  marks.sort_by_int(mark => mark.at.y)
+  marks
 }
 
 fn line_table(track: Track, line: [Sled]) -> Text {
@@ -66,30 +77,20 @@ fn line_table(track: Track, line: [Sled]) -> Text {
   unicode.format_table(rows, [:right, :right, :right])
 }
 
-fn footprint_map(track: Track, footprint: Footprint) -> Text {
-  var count = 0
-  picture = draw(track, at => {
-    use = footprint.use_of(at)
-    if use is not :unused { count += 1 }
-    if is_shortcut(track, footprint, at) { return shortcut_mark }
-    match use {
-      :unused => none
-      :passed_over => passed_mark
-      :stopped_on => stop_mark
-    }
-  })
-
-  cells = count.with_noun("cell", "cells")
-  "Perfect laps use {cells}. They stop on {stop_mark} and pass over {passed_mark}:\n{picture}"
+fn footprint_mark(track: Track, cell: UsedCell) -> Mark {
+  at = cell.at
+  if track.cell(at.x, at.y).is_off_course { return Mark { at, symbol: shortcut_mark } }
+  Mark { at, symbol: if cell.is_stop { stop_mark } else { passed_mark } }
 }
 
-fn shortcut_list(track: Track, footprint: Footprint, par: Int) -> Text {
+fn shortcut_list(track: Track, footprint: [UsedCell], par: Int) -> Text {
   found = shortcuts.find(track, footprint)
   if found.is_empty() {
     return "Shortcuts: none. No perfect lap leaves the course.\n"
   }
 
-  var text = "Shortcuts, where a perfect lap leaves the course, are marked {shortcut_mark} above:\n"
+  var text =
+    "Shortcuts, where a perfect lap leaves the course, are marked {Char(shortcut_mark)} above:\n"
   for shortcut in found {
     text.add("  {shortcut.size.with_noun("cell", "cells")} at {shortcut.first.label()}\n")
   }
@@ -102,17 +103,49 @@ fn shortcut_list(track: Track, footprint: Footprint, par: Int) -> Text {
   }
 }
 
-// Returns the designer's drawing, with marks in place of some of its symbols.
-fn draw(track: Track, mark: fn(Point) -> Char?) -> Text {
-  var picture = ""
+// Writes the designer's drawing with the marks, which are sorted by row. A later one covers an
+// earlier one.
+fn draw<E>(track: Track, marks: [Mark], add: fn([u8]) fails E) {
+  wide_letters = wide_letters_of(track)
+  var piece = List<u8>(), next: Size = 0
   for y in 0..track.height {
-    var row = ""
-    for x in 0..track.width {
-      row.push_char(mark(Point { x, y }) else track.cell(x, y).symbol)
+    start = piece.size
+    piece.extend(track.row(y))
+    while next < marks.size and marks[next].at.y == y {
+      piece[start + marks[next].at.x] = marks[next].symbol
+      next += 1
     }
 
-    picture.add("{row.trim_end()}\n")
+    while piece.size > start and piece[piece.size - 1] == blank { piece.pop() }
+    if not wide_letters.is_empty() {
+      for x, symbol in piece.split_off(start) {
+        if symbol == wide_letter {
+          piece.extend("{wide_letters[Point { x, y }]}")
+        } else {
+          piece.push(symbol)
+        }
+      }
+    }
+
+    piece.push('\n')
+    if piece.size >= piece_size {
+      add(piece)
+      piece.clear()
+    }
   }
 
-  picture
+  add(piece)
+}
+
+// Returns the cells of the checkpoints whose letters aren't ASCII.
+fn wide_letters_of(track: Track) -> Map<Point, Char> {
+  var letters = Map<Point, Char>()
+  for Checkpoint { name, first, last, .. } in track.checkpoints {
+    if name.utf8_size() == 1 { continue }
+    for y in first.y..=last.y {
+      for x in first.x..=last.x { letters[Point { x, y }] = name }
+    }
+  }
+
+  letters
 }

@@ -2,7 +2,13 @@ import ./drawing
 
 fn report_on(file: Str) -> Text {
   course = drawing.parse(file)
-  write(course, Laps.find(course))
+  var report = List<u8>()
+  write(course, Laps.find(course), piece => report.extend(piece))
+  report.utf8_lossy()
+}
+
+test "letters from any alphabet are drawn again, and trailing blanks aren't" {
+  expect report_on("@ΩЖ  \n#ΩЖ#\nlap: Ω east, Ж east").contains("ends:\n@12\n#ΩЖ#\n\n")
 }
 
 test "a move that crosses two checkpoints lists both, in order" {

@@ -72,8 +72,8 @@ pub fn is_clear(track: Track, from: Point, move: Velocity) -> Bool {
 
 spec fn is_wall(track: Track, x: Int, y: Int) -> Bool {
   if not (0 <= x < track.width and 0 <= y < track.height) { return true }
-  cell = track.cells.get(y * track.width + x) else return true
-  cell.ground is :wall
+  symbol = track.symbols.get(y * track.width + x) else return true
+  symbol == '#' or symbol == ' '
 }
 
 // Says whether a move touches the cell that's (x, y) away from where it starts.

@@ -8,9 +8,8 @@ pub fn Point.label(self) -> Text { "{@x + 1},{@y + 1}" }
 
 pub type Ground = wall | packed_snow | ice | deep_snow
 
-// The symbol is the one that the designer drew. Sleds may use ground that's off the course, but the
-// designer doesn't mean them to.
-pub data Cell { symbol: Char, ground: Ground, is_off_course: Bool = false }
+// Sleds may use ground that's off the course, but the designer doesn't mean them to.
+pub data Cell { ground: Ground, is_off_course: Bool }
 
 pub table Direction | x: Int | y: Int {
   north             | 0      | -1
@@ -23,18 +22,39 @@ pub table Direction | x: Int | y: Int {
 // at right angles to the direction in which it has to be crossed.
 pub data Checkpoint { name: Char, direction: Direction, first: Point, last: Point }
 
-// The cells are listed row by row, and the checkpoints in order, with the finish last.
+// There's a symbol for each cell, row by row. The checkpoints are in order, with the finish last.
 pub data Track {
   width: Size,
   height: Size,
-  cells: List<Cell>,
+  symbols: List<u8>,
   starts: List<Point>,
   checkpoints: List<Checkpoint>,
 }
 
-pub const blank = Cell { symbol: ' ', ground: :wall }
+pub const blank: u8 = ' '
+
+// This stands for a checkpoint's letter that isn't ASCII, so that every cell takes one byte.
+pub const wide_letter: u8 = '?'
+
+pub inline fn is_wall(symbol: u8) -> Bool { (symbol == '#') | (symbol == blank) }
+pub inline fn is_ice(symbol: u8) -> Bool { (symbol == '~') | (symbol == '-') }
+pub inline fn is_deep_snow(symbol: u8) -> Bool { (symbol == '*') | (symbol == ':') }
+
+pub inline fn is_off_course(symbol: u8) -> Bool {
+  (symbol == ',') | (symbol == '-') | (symbol == ':')
+}
+
+// Starts and checkpoints are on packed snow.
+pub fn ground_of(symbol: u8) -> Ground {
+  if is_wall(symbol) { return :wall }
+  if is_ice(symbol) { return :ice }
+  if is_deep_snow(symbol) { :deep_snow } else { :packed_snow }
+}
 
 // Everything beyond the drawing is wall.
 pub fn Track.cell(self, x: Int, y: Int) -> Cell {
-  if 0 <= x < @width and 0 <= y < @height { @cells[y * @width + x] } else { blank }
+  symbol = if 0 <= x < @width and 0 <= y < @height { @symbols[y * @width + x] } else { blank }
+  Cell { ground: ground_of(symbol), is_off_course: is_off_course(symbol) }
 }
+
+pub fn Track.row(self, y: Size) -> [u8] { @symbols[y * @width..(y + 1) * @width] }
