@@ -1,5 +1,6 @@
 // A tile is 8 by 8 cells in one word. Sleds spread in narrow bands that run in every direction, and
 // a band fills far more of a square word than of a word that's one row of 64.
+import masks
 
 pub const side = 8
 
@@ -10,12 +11,22 @@ pub type Cells = u64
 pub type Offset = Int where 0 <= it < side
 
 // One of the nine lines between and around a tile's columns, or its rows.
-type Edge = Int where 0 <= it <= side
+pub type Edge = Int where 0 <= it <= side
+
+pub type Bit = Int where 0 <= it < 64
 
 // A tile's cells after a shift, which can spill into three of its neighbors.
 pub data Spill { here: Cells, east: Cells, south: Cells, south_east: Cells }
 
 const first_column: Cells = 0x0101_0101_0101_0101
+const column_of = for_each_bit(1)
+const row_of = for_each_bit(side)
+
+fn for_each_bit(divisor: Int) -> [i32; 64] {
+  var values = [i32(0); 64]
+  for bit in 0..64 { values[bit] = i32(bit / divisor % side) }
+  values
+}
 
 pub inline fn single(x: Offset, y: Offset) -> Cells { u64(1) << (side * y + x) }
 
@@ -41,6 +52,50 @@ pub inline fn shift(cells: Cells, right: Offset, down: Offset) -> Spill {
     east: east <<% (side * down),
     south: (west >> 1) >> up,
     south_east: (east >> 1) >> up,
+  }
+}
+
+// Returns the 8 by 8 cells that begin `right` columns into a tile, and go on into the next.
+pub inline fn across(west: Cells, east: Cells, right: Edge) -> Cells {
+  tested claim every y in 0..8 {
+    every x in 0..8 {
+      has(result, x, y) == (has(west, x + right, y) or has(east, x + right - side, y))
+    }
+  }
+
+  from_west = columns_before(side - right)
+  ((west >> right) & from_west) | ((east <<% (side - right)) & ~from_west)
+}
+
+// Returns the 8 by 8 cells that begin `down` rows into a tile, and go on into the one below.
+pub inline fn below(north: Cells, south: Cells, down: Edge) -> Cells {
+  tested claim every y in 0..8 {
+    every x in 0..8 {
+      has(result, x, y) == (has(north, x, y + down) or has(south, x, y + down - side))
+    }
+  }
+
+  from_south = rows_before(down)
+  ((north & ~from_south) | (south & from_south)).rotate_right(side * down % 64)
+}
+
+// Returns the cells where `east * x + south * y` is at most the limit.
+pub inline fn half_plane(east: Int, south: Int, limit: Int) -> Cells {
+  if limit < (side - 1) * (min(east, 0) + min(south, 0)) { return 0 }
+  if limit >= (side - 1) * (max(east, 0) + max(south, 0)) { return u64.max_value() }
+
+  // Each sum is within this much of 0, so none of them wraps.
+  _ = i32(side * (east.abs() + south.abs()))
+  (a, b, c) = (i32(east), i32(south), i32(limit))
+  masks.bitmask_x64(cell => a *% column_of[cell] +% b *% row_of[cell] <= c)
+}
+
+// Visits the number of each bit that's set, from the lowest.
+pub inline fn each_bit(bits: u64, visit: fn(Bit)) {
+  var rest = bits
+  while rest != 0 {
+    visit(masks.first_set_bit(rest))
+    rest = masks.clear_first_set_bit(rest)
   }
 }
 
@@ -83,4 +138,12 @@ test rectangle {
   -5, 7, 20, 30 => 0xff00_0000_0000_0000
   3, 0, 2, 7    => 0
   8, 0, 9, 7    => 0
+}
+
+test half_plane {
+  1, 0, 1    => 0x0303_0303_0303_0303
+  0, -1, -7  => 0xff00_0000_0000_0000
+  1, 1, 1    => 0x0103
+  3, -5, -36 => 0
+  3, -5, 21  => 0xffff_ffff_ffff_ffff
 }

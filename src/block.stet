@@ -1,0 +1,177 @@
+// The bitboards of 8 by 8 velocities are kept side by side, a tile at a time. Sleds that are near
+// each other have much the same velocities, so a vector instruction has work for most of its lanes.
+import ./grid { Tile }
+import ./tile { Bit, Cells, each_bit }
+
+// One tile of the bitboards of 8 velocities, from west to east.
+pub type Row = [Cells; 8]
+
+// One tile of the bitboards of a group of velocities, from north to south.
+pub type Block = [Row; 8]
+
+// A set of a group's velocities, laid out as a tile's cells are.
+pub type Speeds = u64
+
+pub const empty_row: Row = [0; 8]
+pub const empty_block: Block = [[0; 8]; 8]
+
+// Says where a block is, and which of its velocities have sleds.
+pub data Patch { speeds: Speeds, tile: Tile }
+
+// The blocks of one group. Block 0 is always empty, to stand for any that's missing. The lists keep
+// their length when the board is cleared, so that a block is only written once.
+pub data Board {
+  patches: List<Patch> = [Patch { speeds: 0, tile: 0 }],
+  blocks: List<Block> = [empty_block],
+  end: Size = 1,
+}
+
+// The same, for keeping. It has just the words that aren't empty, which is about a quarter of them.
+pub data Stash { patches: List<Patch> = [], words: List<Cells> = [] }
+
+// A board whose blocks can be found by their tiles.
+pub data Pile { board: Board, slots: List<u32> }
+
+pub inline fn speeds_in(block: Block) -> Speeds {
+  var speeds: Speeds = 0
+  for row in 0..8 {
+    var lanes: u8 = 0
+    for k in 0..8 {
+      lanes |= if block[row][k] != 0 { u8(1) << k } else { 0 }
+    }
+
+    speeds |= u64(lanes) << (8 * row)
+  }
+
+  speeds
+}
+
+// Returns the cells that have a sled of any velocity.
+pub inline fn cells_in(block: Block) -> Cells {
+  var merged = empty_row, cells: Cells = 0
+  for row in 0..8 {
+    for k in 0..8 { merged[k] |= block[row][k] }
+  }
+
+  for k in 0..8 { cells |= merged[k] }
+  cells
+}
+
+// Empties the velocities that aren't in the set.
+pub inline fn keep_speeds(edit block: Block, speeds: Speeds) {
+  for row in 0..8 {
+    for k in 0..8 {
+      block[row][k] = if speeds & (u64(1) << (8 * row + k)) != 0 { block[row][k] } else { 0 }
+    }
+  }
+}
+
+pub inline fn Board.is_empty(self) -> Bool { @end == 1 }
+
+pub inline fn Board.clear(edit self) { @end = 1 }
+
+// Makes room for that many blocks beyond the end.
+pub inline fn Board.make_room(edit self, count: Int) {
+  if @blocks.size >= @end + count { return }
+  @patches.grow_to(@end + count, Patch { speeds: 0, tile: 0 })
+  @blocks.grow_to(@end + count, empty_block)
+}
+
+// Visits each block that has sleds.
+pub inline fn Board.each(self, visit: fn(Patch, Block)) {
+  for slot in 1..@end {
+    if @patches[slot].speeds != 0 { visit(@patches[slot], @blocks[slot]) }
+  }
+}
+
+// The same, for a visit that changes the block and returns the velocities that are left.
+pub inline fn Board.update(edit self, visit: fn(Patch, edit Block) -> Speeds) {
+  for slot in 1..@end {
+    patch = @patches[slot]
+    if patch.speeds != 0 { @patches[slot].speeds = visit(patch, edit @blocks[slot]) }
+  }
+}
+
+pub fn Stash.of(board: Board) -> Stash {
+  var stash = Stash {}
+  stash.patches.reserve_exact(board.end - 1)
+  stash.words.reserve_exact(board.patches[..board.end].sum(patch => patch.speeds.count_ones()))
+  board.each((patch, block) => {
+    stash.patches.push(patch)
+    each_bit(patch.speeds, bit => stash.words.push(block[bit / 8][bit % 8]))
+  })
+
+  stash
+}
+
+// Within a tile, velocities have to be added in order.
+pub inline fn Stash.add(edit self, tile: Tile, bit: Bit, cells: Cells) {
+  count = @patches.size
+  if count > 0 and @patches[count - 1].tile == tile {
+    @patches[count - 1].speeds |= u64(1) << bit
+  } else {
+    @patches.push(Patch { speeds: u64(1) << bit, tile })
+  }
+
+  @words.push(cells)
+}
+
+// Visits each patch, with a word for each of its velocities.
+pub inline fn Stash.each(self, visit: fn(Patch, [Cells])) {
+  var start: Size = 0
+  for patch in @patches {
+    end = start + patch.speeds.count_ones()
+    visit(patch, @words[start..end])
+    start = end
+  }
+}
+
+// Visits each of a patch's velocities, with its word.
+pub inline fn each_word(speeds: Speeds, words: [Cells], visit: fn(Bit, Cells)) {
+  var next: Size = 0
+  each_bit(speeds, bit => {
+    visit(bit, words[next])
+    next += 1
+  })
+}
+
+pub fn Pile.new(tile_count: Int) -> Pile {
+  Pile { board: Board {}, slots: List.filled(tile_count, u32(0)) }
+}
+
+// Returns a tile's slot, and adds an empty block if it has none.
+pub inline fn Pile.slot_for(edit self, tile: Tile) -> Size {
+  if @slots[tile] == 0 {
+    @board.make_room(1)
+    @board.patches[@board.end] = Patch { speeds: 0, tile }
+    @board.blocks[@board.end] = empty_block
+    @slots[tile] = u32(@board.end)
+    @board.end += 1
+  }
+
+  @slots[tile]
+}
+
+// Adds the stash's sleds, but in each tile only those with the velocities that `allowed` gives.
+pub inline fn Pile.add(edit self, stash: Stash, allowed: fn(Patch) -> Speeds) {
+  stash.each((patch, words) => {
+    speeds = patch.speeds & allowed(patch)
+    if speeds == 0 { return }
+    slot = @slot_for(patch.tile)
+    @board.patches[slot].speeds |= speeds
+    edit block = @board.blocks[slot]
+    each_word(patch.speeds, words, (bit, cells) => {
+      block[bit / 8][bit % 8] |= if (speeds >> bit) & 1 == 1 { cells } else { 0 }
+    })
+  })
+}
+
+// Forgets where the blocks are, which leaves `slots` free for another use.
+pub inline fn Pile.unlink(edit self) {
+  for patch in @board.patches[1..@board.end] { @slots[patch.tile] = 0 }
+}
+
+pub inline fn Pile.clear(edit self) {
+  @unlink()
+  @board.clear()
+}
