@@ -15,7 +15,8 @@ pub type Speeds = u64
 pub const empty_row: Row = [0; 8]
 pub const empty_block: Block = [[0; 8]; 8]
 
-// Says where a block is, and which of its velocities have sleds.
+// Says where a block is, and which of its velocities have sleds. If none has, the block may hold
+// anything.
 pub data Patch { speeds: Speeds, tile: Tile }
 
 // The blocks of one group. Block 0 is always empty, to stand for any that's missing. The lists keep
@@ -144,12 +145,13 @@ pub inline fn Pile.slot_for(edit self, tile: Tile) -> Size {
   if @slots[tile] == 0 {
     @board.make_room(1)
     @board.patches[@board.end] = Patch { speeds: 0, tile }
-    @board.blocks[@board.end] = empty_block
     @slots[tile] = u32(@board.end)
     @board.end += 1
   }
 
-  @slots[tile]
+  slot = @slots[tile]
+  if @board.patches[slot].speeds == 0 { @board.blocks[slot] = empty_block }
+  slot
 }
 
 // Adds the stash's sleds, but in each tile only those with the velocities that `allowed` gives.

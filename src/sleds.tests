@@ -1,0 +1,65 @@
+// Turns boards into single sleds and back, for tests.
+import random
+import ./block { Board, Pile, Stash }
+import ./grid { Group, velocity_at }
+import ./ground { Terrain }
+import ./rules { Velocity }
+import ./tile { each_bit }
+import ./track { Point }
+
+// On the coarse grid, a sled is at the top left of its cell.
+pub data Move { at: Point, velocity: Velocity }
+
+pub fn moves_on(terrain: Terrain, group: Group, board: Board) -> Set<Move> {
+  var moves = Set<Move>()
+  board.each((patch, block) => {
+    (corner, scale) = (terrain.grid.corner(patch.tile), terrain.grid.scale)
+    each_bit(patch.speeds, bit => {
+      velocity = velocity_at(terrain.groups.first(group), bit)
+      expect block[bit / 8][bit % 8] != 0
+      each_bit(block[bit / 8][bit % 8], cell => {
+        at = Point { x: corner.x + cell % 8 * scale, y: corner.y + cell / 8 * scale }
+        moves.add(Move { at, velocity })
+      })
+    })
+  })
+
+  moves
+}
+
+// Leaves out the moves of other groups.
+pub fn pile_of(terrain: Terrain, group: Group, moves: [Move]) -> Pile {
+  var pile = Pile(terrain.grid.tile_count())
+  for move in moves {
+    (home, bit) = terrain.groups.locate(move.velocity)
+    if home != group { continue }
+    (tile, cell) = terrain.grid.locate(move.at)
+    var stash = Stash {}
+    stash.add(tile, bit, cell)
+    pile.add(stash, patch => patch.speeds)
+  }
+
+  pile
+}
+
+pub fn random_group(terrain: Terrain, edit rng: random.Rng) -> Group {
+  (columns, rows) = (Int(terrain.groups.columns), Int(terrain.groups.rows))
+  u32((1 + rng.below(rows - 2)) * columns + 1 + rng.below(columns - 2))
+}
+
+// Their velocities are in the group, or at most `beyond` outside it.
+pub fn random_moves(
+  terrain: Terrain,
+  group: Group,
+  beyond: Int,
+  edit rng: random.Rng,
+) -> List<Move> {
+  first = terrain.groups.first(group)
+  List.filled_by(200, _ => Move {
+    at: Point { x: rng.below(terrain.width), y: rng.below(terrain.height) },
+    velocity: Velocity {
+      x: first.x - beyond + rng.below(8 + 2 * beyond),
+      y: first.y - beyond + rng.below(8 + 2 * beyond),
+    },
+  })
+}

@@ -1,0 +1,160 @@
+// Shifts each of a group's bitboards by its own velocity.
+//
+// The velocities of a group are less than a tile apart, so they all read the same four blocks to
+// make one of the result.
+import ./block { Block, Board, Patch, Pile, empty_block, speeds_in }
+import ./grid { Group, Tile, coarseness }
+import ./ground { Terrain }
+import ./tile { Cells, across, below, side }
+
+// A tile of the result, and the slots of the 2 by 2 blocks that it's made from.
+pub data Quad { tile: Tile = 0, slots: [u32; 4] = [0; 4] }
+
+// The word of one velocity in each of those blocks.
+data Words { north_west: Cells, north_east: Cells, south_west: Cells, south_east: Cells }
+
+// Each of these empties the pile into `out`, and leaves `quads` as it found them, all blank.
+
+// Takes sleds from where a move starts to where it ends.
+pub simd fn forward(
+  terrain: Terrain,
+  group: Group,
+  edit pile: Pile,
+  edit quads: List<Quad>,
+  edit out: Board,
+) {
+  first = terrain.groups.first(group)
+  (east, south) = (-first.x / side - 1, -first.y / side - 1)
+  slide(terrain, east, south, edit pile, edit quads, edit out, (words, lane, row) => {
+    words.window(side - lane, side - row)
+  })
+}
+
+// Takes sleds from where a move ends to where it starts.
+pub simd fn backward(
+  terrain: Terrain,
+  group: Group,
+  edit pile: Pile,
+  edit quads: List<Quad>,
+  edit out: Board,
+) {
+  first = terrain.groups.first(group)
+  (east, south) = (first.x / side, first.y / side)
+  slide(terrain, east, south, edit pile, edit quads, edit out, (words, lane, row) => {
+    words.window(lane, row)
+  })
+}
+
+// The same on the coarse grid. Unless a speed is a whole number of coarse cells, a move from one of
+// them can end in either of two.
+pub simd fn coarse_backward(
+  terrain: Terrain,
+  group: Group,
+  edit pile: Pile,
+  edit quads: List<Quad>,
+  edit out: Board,
+) {
+  first = terrain.groups.first(group)
+  (x, y) = (first.x / coarseness, first.y / coarseness)
+  (right, down) = (x & 6, y & 6)
+  slide(
+    terrain,
+    x.floor_div(side),
+    y.floor_div(side),
+    edit pile,
+    edit quads,
+    edit out,
+    (words, lane, row) => {
+      (near, far) = (down + row / coarseness, down + (row + coarseness - 1) / coarseness)
+      west = below(words.north_west, words.south_west, near)
+        | below(words.north_west, words.south_west, far)
+      east = below(words.north_east, words.south_east, near)
+        | below(words.north_east, words.south_east, far)
+      across(west, east, right + lane / coarseness)
+        | across(west, east, right + (lane + coarseness - 1) / coarseness)
+    },
+  )
+}
+
+inline fn Words.window(self, right: Int, down: Int) -> Cells {
+  across(below(@north_west, @south_west, down), below(@north_east, @south_east, down), right)
+}
+
+// A tile's first block is that many tiles to the east and south of it. `pick` makes its word for
+// the velocity in a lane and a row. Tiles that are all wall are left out.
+inline fn slide(
+  terrain: Terrain,
+  east: Int,
+  south: Int,
+  edit pile: Pile,
+  edit quads: List<Quad>,
+  edit out: Board,
+  pick: fn(Words, Int, Int) -> Cells,
+) {
+  pile.unlink()
+  count = list_quads(Int(terrain.grid.columns), east, south, edit pile, edit quads)
+  out.clear()
+  out.make_room(count)
+
+  blocks = pile.board.blocks
+  var end: Size = 1
+  for edit place in quads[1..count] {
+    Quad { tile, slots } = replace(edit place, Quad {})
+    pile.slots[tile] = 0
+    if terrain.open(tile) == 0 { continue }
+
+    (north_west, north_east) = (blocks[slots[0]], blocks[slots[1]])
+    (south_west, south_east) = (blocks[slots[2]], blocks[slots[3]])
+    var block = empty_block
+    for row in 0..8 {
+      for lane in 0..8 {
+        words = Words {
+          north_west: north_west[row][lane],
+          north_east: north_east[row][lane],
+          south_west: south_west[row][lane],
+          south_east: south_east[row][lane],
+        }
+
+        block[row][lane] = pick(words, lane, row)
+      }
+    }
+
+    speeds = speeds_in(block)
+    out.blocks[end] = block
+    out.patches[end] = Patch { speeds, tile }
+    end += Int(speeds != 0)
+  }
+
+  out.end = end
+  pile.board.clear()
+}
+
+// Lists the tiles of the result from 1 up, and returns where the list ends. Whether a tile is new
+// is hard to predict, so there's no branch on that.
+inline fn list_quads(
+  columns: Int,
+  east: Int,
+  south: Int,
+  edit pile: Pile,
+  edit quads: List<Quad>,
+) -> Size {
+  quads.grow_to(4 * pile.board.end, Quad {})
+  var end: u32 = 1
+  for slot in 1..pile.board.end {
+    patch = pile.board.patches[slot]
+    if patch.speeds == 0 { continue }
+    last = Int(patch.tile) - south * columns - east
+    for corner in 0..4 {
+      tile = u32(last - corner / 2 * columns - corner % 2)
+      known = pile.slots[tile]
+      is_new = u32(known == 0)
+      place = known | (end & (0 -% is_new))
+      end += is_new
+      pile.slots[tile] = place
+      quads[place].tile = tile
+      quads[place].slots[corner] = u32(slot)
+    }
+  }
+
+  end
+}
