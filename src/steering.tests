@@ -1,0 +1,31 @@
+import random
+import ./rules { Velocity, can_steer }
+import ./samples { random_track }
+import ./sleds { Move, moves_on, pile_of, random_group, random_moves }
+
+test "steering agrees with the referee" (seed: u64, way: Way, left_out: Speeds) {
+  course = random_track(seed, 90, 60)
+  terrain = Terrain(course, :drawn)
+  var rng = random.new(seed), pile = Pile(terrain.grid.tile_count()), sources = List<Sources>()
+  group = random_group(terrain, edit rng)
+  moves = random_moves(terrain, group, 3, edit rng)
+  boards = List.filled_by(terrain.groups.count(), i => pile_of(terrain, u32(i), moves).board)
+  Steering(terrain.groups, way)
+    .gather(terrain, boards, group, edit pile, edit sources, _ => ~left_out)
+
+  var expected = Set<Move>()
+  for move in moves {
+    for i in 0..25 {
+      other = Velocity { x: move.velocity.x + i % 5 - 2, y: move.velocity.y + i / 5 - 2 }
+      (from, to) = if way is :forward { (move.velocity, other) } else { (other, move.velocity) }
+      (home, bit) = terrain.groups.locate(other)
+      if home != group or (left_out >> bit) & 1 == 1 { continue }
+      if can_steer(course.cell(move.at.x, move.at.y).ground, from, to) {
+        expected.add(Move { ..move, velocity: other })
+      }
+    }
+  }
+
+  expect moves_on(terrain, group, pile.board) == expected
+  expect sources.all(slots => slots == no_sources)
+}
