@@ -93,6 +93,21 @@ pub inline fn Board.update(edit self, visit: fn(Patch, edit Block) -> Speeds) {
   }
 }
 
+// Removes the blocks that have no sleds.
+pub simd fn Board.tidy(edit self) {
+  var end: Size = 1
+  for slot in 1..@end {
+    if @patches[slot].speeds == 0 { continue }
+    if end != slot {
+      (@patches[end], @blocks[end]) = (@patches[slot], @blocks[slot])
+    }
+
+    end += 1
+  }
+
+  @end = end
+}
+
 pub fn Stash.of(board: Board) -> Stash {
   var stash = Stash {}
   stash.patches.reserve_exact(board.end - 1)
@@ -125,6 +140,18 @@ pub inline fn Stash.each(self, visit: fn(Patch, [Cells])) {
     visit(patch, @words[start..end])
     start = end
   }
+}
+
+// Returns the sleds of one velocity in one tile.
+pub fn Stash.cells(self, tile: Tile, bit: Bit) -> Cells {
+  var found: Cells = 0
+  @each((patch, words) => {
+    if patch.tile == tile and (patch.speeds >> bit) & 1 == 1 {
+      found = words[(patch.speeds & ((u64(1) << bit) - 1)).count_ones()]
+    }
+  })
+
+  found
 }
 
 // Visits each of a patch's velocities, with its word.
@@ -165,6 +192,17 @@ pub inline fn Pile.add(edit self, stash: Stash, allowed: fn(Patch) -> Speeds) {
     each_word(patch.speeds, words, (bit, cells) => {
       block[bit / 8][bit % 8] |= if (speeds >> bit) & 1 == 1 { cells } else { 0 }
     })
+  })
+}
+
+pub simd fn Pile.add_board(edit self, board: Board) {
+  board.each((patch, more) => {
+    slot = @slot_for(patch.tile)
+    @board.patches[slot].speeds |= patch.speeds
+    edit block = @board.blocks[slot]
+    for row in 0..8 {
+      for k in 0..8 { block[row][k] |= more[row][k] }
+    }
   })
 }
 

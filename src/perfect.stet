@@ -1,174 +1,139 @@
-// The backward pass, which keeps just the sleds that are on some perfect lap.
-import ./bitboard { Bitboard, Grid }
-import ./gates { Patch }
+// The perfect laps: their par, one racing line, and every cell that any of them uses.
+import ./block { each_word }
+import ./grid { Grid, Tile, velocity_at }
+import ./race { Race }
+import ./retrace
 import ./rules { Sled, Velocity, at_rest, max_change }
-import ./search { Board, Layer }
-import ./terrain { Terrain }
-import ./track { Checkpoint, Point, Track }
+import ./search
+import ./sweep { Batches, in_group, in_turn }
+import ./tile { Cells, Offset, each_bit, side }
+import ./track { Point, Track }
 
-// A layer for the start and for each turn. Every sled in one is on a lap that takes the par.
-pub type Laps { grid: Grid, layers: List<Layer> }
+// It has the moves that are on a lap that takes the par, for each number of checkpoints crossed
+// before the move.
+pub type Laps { race: Race, pub readonly par: Int, moves: List<Batches> }
 
 // A cell that a perfect lap touches. It's a stop if one starts or ends a turn there.
 pub data UsedCell { at: Point, is_stop: Bool }
 
 pub fn Laps.find(track: Track) -> Laps {
-  terrain = Terrain(track)
-  var layers = List<Layer>()
-  par = search.explore(track, terrain, (take layer) => layers.push(layer))
-
-  for edit board in layers[par] {
-    board.patches.retain(patch => patch.crossed == track.checkpoints.size)
-  }
-
-  var scratch = Bitboard(terrain.grid)
-  for turn in reverse 0..par {
-    wanted = predecessors(layers[turn + 1], track.checkpoints, terrain, edit scratch)
-    layers[turn] = layers[turn].filter_map(board => {
-      patches = intersection(board.patches, try wanted.get(board.velocity), edit scratch)
-      if patches.is_empty() { none } else { Board { velocity: board.velocity, patches } }
-    })
-  }
-
-  Laps { grid: terrain.grid, layers }
+  race = Race(track, :drawn)
+  outcome = search.explore(race)
+  moves = retrace.perfect_moves(race, outcome)
+  Laps { race, par: outcome.par, moves }
 }
-
-pub fn Laps.par(self) -> Int { @layers.size - 1 }
 
 // Returns one perfect lap. The referee checks it, so a mistake in the bitboards can't be printed as
 // a legal line.
 pub fn Laps.racing_line(self, track: Track) -> List<Sled> {
-  claim rules.is_lap(track, result) and result.size == @par() + 1
+  tested claim rules.is_lap(track, result) and result.size == @par + 1
 
   starts = track.starts.map(at => Sled { at, velocity: at_rest, crossed: 0 })
-  start = starts.first_where(sled => @has(0, sled)) else panic("a perfect lap has a start")
+  start = starts.first_where(sled => @gentlest_turn(track, sled, 1) is not none)
+    else panic("a perfect lap has a start")
   var line: List<Sled> = [start]
-  for turn in 1..@layers.size { line.push(@gentlest_turn(track, line[turn - 1], turn)) }
+  for turn in 1..=@par {
+    line.push(
+      @gentlest_turn(track, line[turn - 1], turn)
+        else panic("a sled on a perfect lap can stay on one")
+    )
+  }
 
   if not rules.is_lap(track, line) { panic("the referee refused the racing line") }
   line
 }
 
 // Returns the sled after the smallest change of velocity that keeps it on a perfect lap.
-fn Laps.gentlest_turn(self, track: Track, sled: Sled, turn: Size) -> Sled {
+fn Laps.gentlest_turn(self, track: Track, sled: Sled, turn: Size) -> Sled? {
   now = sled.velocity
-  var choices = List<Sled>()
+  ground = track.cell(sled.at.x, sled.at.y).ground
+  var choices = List<Velocity>()
   for y in now.y - max_change..=now.y + max_change {
     for x in now.x - max_change..=now.x + max_change {
-      next = rules.take_turn(track, sled, Velocity { x, y }) else continue
-      if @has(turn, next) { choices.push(next) }
+      move = Velocity { x, y }
+      if rules.can_steer(ground, now, move) and @has(turn, sled, move) { choices.push(move) }
     }
   }
 
-  choices.min_by(next => (next.velocity.x - now.x).abs() + (next.velocity.y - now.y).abs())
-    else panic("a sled on a perfect lap can stay on one")
+  rules.take_turn(
+    track,
+    sled,
+    try choices.min_by(move => (move.x - now.x).abs() + (move.y - now.y).abs()),
+  )
 }
 
-fn Laps.has(self, turn: Size, sled: Sled) -> Bool {
-  board = @layers[turn].first_where(each => each.velocity == sled.velocity) else return false
-  (at, cell) = @grid.locate(sled.at)
-  board.patches.any(patch => {
-    patch.tile == at and patch.crossed == sled.crossed and patch.cells & cell != 0
-  })
+fn Laps.has(self, turn: Size, sled: Sled, move: Velocity) -> Bool {
+  (group, bit) = @race.terrain.groups.locate(move)
+  (tile, cell) = @race.terrain.grid.locate(sled.at)
+  in_group(in_turn(@moves[sled.crossed], turn), group)
+    .any(batch => batch.moves.cells(tile, bit) & cell != 0)
 }
 
 // Returns the cells that perfect laps use, in reading order.
-pub fn Laps.footprint(self) -> List<UsedCell> {
-  var stops = Bitboard(@grid), used = Bitboard(@grid)
-  for layer in @layers {
-    for board in layer {
-      for patch in board.patches { stops.add(patch.tile, patch.cells) }
-      for step in terrain.path_of(board.velocity) {
-        back = @grid.shift_by(Velocity { x: -step.x, y: -step.y })
-        for patch in board.patches { used.add_shifted(patch.tile, patch.cells, back) }
-      }
+pub simd fn Laps.footprint(self) -> List<UsedCell> {
+  terrain = @race.terrain
+  grid = terrain.grid
+  var stops = List.filled(grid.tile_count(), u64(0)), used = List.filled(grid.tile_count(), u64(0))
+  for batches in @moves {
+    for batch in batches {
+      first = terrain.groups.first(batch.group)
+      to_end = first.y / side * grid.columns + first.x / side
+      batch.moves.each((patch, words) => {
+        each_word(patch.speeds, words, (bit, cells) => {
+          stops[patch.tile] |= cells
+          add_shifted(edit stops, grid, patch.tile + to_end, cells, u64(1) << bit)
+          for square in @race.fans[batch.group] {
+            add_shifted(
+              edit used,
+              grid,
+              patch.tile + square.tiles,
+              cells,
+              square.paths[bit / 8][bit % 8],
+            )
+          }
+        })
+      })
     }
   }
 
-  var cells = List<UsedCell>()
-  used.drain((tile, touched) => {
-    corner = @grid.corner(tile)
-    for bit in 0..64 {
-      if (touched >> bit) & 1 == 0 { continue }
-      at = Point { x: corner.x + bit % 8, y: corner.y + bit / 8 }
-      cells.push(UsedCell { at, is_stop: (stops.get(tile) >> bit) & 1 == 1 })
-    }
+  in_reading_order(grid, used, stops)
+}
+
+// Adds a tile's cells once for each of the steps, shifted by it.
+inline fn add_shifted(edit tiles: [Cells], grid: Grid, at: Int, cells: Cells, steps: Cells) {
+  var here: Cells = 0, east: Cells = 0, south: Cells = 0, south_east: Cells = 0
+  each_bit(steps, step => {
+    spill = tile.shift(cells, step % side, step / side)
+    here |= spill.here
+    east |= spill.east
+    south |= spill.south
+    south_east |= spill.south_east
   })
 
-  cells.sort_by_int(cell => cell.at.y * 8 * @grid.columns + cell.at.x)
-  cells
+  tiles[at] |= here
+  tiles[at + 1] |= east
+  tiles[at + grid.columns] |= south
+  tiles[at + grid.columns + 1] |= south_east
 }
 
-// Returns every sled that one turn would take into the layer, whether or not a race can reach it.
-// Each velocity's patches are sorted by count, and may overlap.
-fn predecessors(
-  layer: [Board],
-  checkpoints: [Checkpoint],
-  terrain: Terrain,
-  edit scratch: Bitboard,
-) -> Map<Velocity, List<Patch>> {
-  var found = Map<Velocity, List<Patch>>()
-  for board in layer {
-    move = board.velocity
-    launches = before_move(board, checkpoints, terrain.grid, edit scratch)
-    for y in move.y - max_change..=move.y + max_change {
-      for x in move.x - max_change..=move.x + max_change {
-        footing = terrain.footing(Velocity { x, y }, move)
-        if footing == 0 { continue }
-        mask = terrain.mask(footing)
-        edit patches = found.get_or_insert(Velocity { x, y }, [])
-        for patch in launches {
-          patches.push(Patch { ..patch, cells: patch.cells & mask[patch.tile] })
-        }
+fn in_reading_order(grid: Grid, used: [Cells], stops: [Cells]) -> List<UsedCell> {
+  var cells = List<UsedCell>(), occupied = List<Tile>()
+  for first in 0..used.size by Int(grid.columns) {
+    occupied.clear()
+    for at in first..first + grid.columns {
+      if used[at] != 0 { occupied.push(u32(at)) }
+    }
+
+    for y in 0..side {
+      for at in occupied {
+        corner = grid.corner(at)
+        each_bit(used[at] & tile.rectangle(0, y, side - 1, y), bit => {
+          is_stop = (stops[at] >> bit) & 1 == 1
+          cells.push(UsedCell { at: Point { x: corner.x + bit % side, y: corner.y + y }, is_stop })
+        })
       }
     }
   }
 
-  for _, edit patches in found { patches.sort_by_int(patch => Int(patch.crossed)) }
-  found
-}
-
-// Returns where a board's sleds were before their move, with each count that they may have had.
-// They made that move, so it's known to be clear.
-fn before_move(
-  board: Board,
-  checkpoints: [Checkpoint],
-  grid: Grid,
-  edit scratch: Bitboard,
-) -> List<Patch> {
-  move = board.velocity
-  back = grid.shift_by(Velocity { x: -move.x, y: -move.y })
-  var launches = List<Patch>()
-  for level in board.patches.chunks_by(patch => patch.crossed) {
-    for patch in level { scratch.add_shifted(patch.tile, patch.cells, back) }
-    scratch.drain((tile, cells) => {
-      gates.unsplit(
-        checkpoints,
-        grid,
-        Patch { cells, tile, crossed: level[0].crossed },
-        move,
-        edit launches,
-      )
-    })
-  }
-
-  launches
-}
-
-// Returns the sleds that are in both lists, which are sorted by count.
-fn intersection(patches: [Patch], wanted: [Patch], edit scratch: Bitboard) -> List<Patch> {
-  var common = List<Patch>()
-  for level in wanted.chunks_by(patch => patch.crossed) {
-    crossed = level[0].crossed
-    for patch in level { scratch.add(patch.tile, patch.cells) }
-    for patch in patches[patches.partition_point(each => each.crossed < crossed)..] {
-      if patch.crossed > crossed { break }
-      cells = patch.cells & scratch.get(patch.tile)
-      if cells != 0 { common.push(Patch { ..patch, cells }) }
-    }
-
-    scratch.clear()
-  }
-
-  common
+  cells
 }

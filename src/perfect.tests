@@ -11,7 +11,7 @@ fn check_against_model(course: Track) {
     return
   }
 
-  expect expected.par == laps.par()
+  expect expected.par == laps.par
   expect expected.par == laps.racing_line(course).size - 1
   footprint = laps.footprint()
   expect footprint == expected.used.keys().sorted_by(((x, y)) => (y, x)).map(((x, y)) => {

@@ -4,7 +4,6 @@ import ./perfect { Laps, UsedCell }
 import ./rules { Sled, Velocity }
 import ./search { NoLap }
 import ./shortcuts
-import ./terrain
 import ./track { Checkpoint, Point, Track, blank, wide_letter }
 
 const passed_mark: u8 = '+'
@@ -21,9 +20,9 @@ data Mark { at: Point, symbol: u8 }
 pub fn write<E>(track: Track, laps: Laps, add: fn([u8]) fails E) {
   line = laps.racing_line(track)
   footprint = laps.footprint()
-  ending = shortcut_list(track, footprint, laps.par())
+  ending = shortcut_list(track, footprint, laps.par)
 
-  add("Par: {turns(laps.par())}\n\n")
+  add("Par: {turns(laps.par)}\n\n")
   add("A racing line, with the last digit of each turn where it ends:\n")
   draw(track, line_marks(line), add)
   add("\n{line_table(track, line)}\n")
@@ -47,7 +46,7 @@ fn line_marks(line: [Sled]) -> List<Mark> {
   var marks = List<Mark>()
   for turn in 1..line.size {
     from = line[turn - 1].at
-    for step in terrain.path_of(line[turn].velocity) {
+    for step in path_of(line[turn].velocity) {
       at = Point { x: from.x + step.x, y: from.y + step.y }
       if at != line[0].at { marks.push(Mark { at, symbol: passed_mark }) }
     }
@@ -59,6 +58,22 @@ fn line_marks(line: [Sled]) -> List<Mark> {
 
   marks.sort_by_int(mark => mark.at.y)
   marks
+}
+
+// Returns the cells that a move from (0, 0) touches, by following it from each into the next.
+fn path_of(move: Velocity) -> List<Point> {
+  (across, down) = (move.x.abs(), move.y.abs())
+  var path: List<Point> = [Point { x: 0, y: 0 }], x = 0, y = 0
+  while x < across or y < down {
+    // This is negative if the move leaves the cell by its side, and 0 if by its corner.
+    exit = (2 * x + 1) * down - (2 * y + 1) * across
+    if exit == 0 { path.extend([Point { x: x + 1, y }, Point { x, y: y + 1 }]) }
+    if exit <= 0 { x += 1 }
+    if exit >= 0 { y += 1 }
+    path.push(Point { x, y })
+  }
+
+  path.map(step => Point { x: step.x * move.x.sign(), y: step.y * move.y.sign() })
 }
 
 fn line_table(track: Track, line: [Sled]) -> Text {

@@ -1,8 +1,8 @@
 // Finds where perfect laps leave the course that the designer intended, and what they gain by it.
 import ./perfect { UsedCell }
+import ./race { Race }
 import ./search
-import ./terrain { Terrain }
-import ./track { Direction, Point, Track, blank, is_off_course }
+import ./track { Direction, Point, Track }
 
 // Connected cells off the course that perfect laps use. `first` is the first in reading order.
 pub data Shortcut { first: Point, size: Size }
@@ -30,7 +30,5 @@ pub fn find(track: Track, footprint: [UsedCell]) -> List<Shortcut> {
 
 // Returns the par if everything off the course were wall, or none if there would be no lap.
 pub fn par_on_course(track: Track) -> Int? {
-  symbols = track.symbols.map(symbol => if is_off_course(symbol) { blank } else { symbol })
-  fenced = Track { ..track, symbols }
-  search.explore(fenced, Terrain(fenced), _ => {}) catch search.NoLap(_) { none }
+  search.explore(Race(track, :fenced)).par catch search.NoLap(_) { none }
 }

@@ -2,7 +2,7 @@
 import random
 import ./block { Board, Pile, Stash }
 import ./grid { Group, velocity_at }
-import ./ground { Terrain }
+import ./terrain { Terrain }
 import ./rules { Velocity }
 import ./tile { each_bit }
 import ./track { Point }

@@ -4,7 +4,7 @@
 // make one of the result.
 import ./block { Block, Board, Patch, Pile, empty_block, speeds_in }
 import ./grid { Group, Tile, coarseness }
-import ./ground { Terrain }
+import ./terrain { Terrain }
 import ./tile { Cells, across, below, side }
 
 // A tile of the result, and the slots of the 2 by 2 blocks that it's made from.

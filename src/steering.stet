@@ -3,7 +3,7 @@ import ./block {
   Block, Board, Patch, Pile, Row, Speeds, empty_block, empty_row, keep_speeds, speeds_in,
 }
 import ./grid { Group, Groups, Tile }
-import ./ground { Kinds, Terrain }
+import ./terrain { Kinds, Terrain }
 import ./rules { can_change, max_change }
 import ./tile { side }
 

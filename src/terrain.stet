@@ -1,131 +1,89 @@
-// A track's ground as masks, which say where a move is clear and where a sled can steer into it.
-import ./bitboard { Grid, Tile }
-import ./rules { Velocity, can_steer }
+// A track's ground as masks, a tile at a time.
+import masks
+import ./grid { Grid, Groups, Tile, coarseness }
 import ./tile { Cells, side }
-import ./track { Ground, Point, Track }
+import ./track { Point, Track, blank, is_deep_snow, is_ice, is_off_course, is_wall }
 
-const grounds: [Ground; 3] = [:packed_snow, :ice, :deep_snow]
+// The cells of a tile that have each kind of ground. `open` is all that aren't wall. A coarse cell
+// has every kind that's in any of the cells that it covers.
+pub data Kinds { open: Cells = 0, packed_snow: Cells = 0, ice: Cells = 0, deep_snow: Cells = 0 }
 
-// A set of kinds of ground, with a bit for each of `grounds`.
-pub type Footing = Int where 0 <= it < 8
+pub data Terrain { width: Size, height: Size, grid: Grid, groups: Groups, tiles: List<Kinds> }
 
-pub type Terrain {
-  pub readonly grid: Grid,
-  // No sled can go faster than this along either axis.
-  pub readonly top_speed: Velocity,
-  // For each Footing, the cells of each tile that have such ground.
-  masks: List<List<Cells>>,
-  drawn: Footing,
-  // A byte for each cell, column by column, says which of the 8 cells from there to the east aren't
-  // wall. So a single load gives the 8 by 8 cells at any corner, and not only at a tile's. It has a
-  // margin as wide as the fastest move.
-  windows: List<u8>,
-  column_size: Int,
-}
+// Whether ground that's off the course is as it's drawn, or is wall.
+pub type Verges = drawn | fenced
 
-// A move, as distances in `windows`: from its start to its end, and from its end back to each cell
-// that it touches.
-pub type Route { to_end: Int, path: List<Int> }
+// A row of the drawing is read this many symbols at a time.
+const run_size = 64
 
-pub fn Terrain.new(track: Track) -> Terrain {
-  grid = Grid.new(track.width, track.height)
-  top_speed = Velocity { x: top_speed_in(track.width), y: top_speed_in(track.height) }
-  column_size = track.height + 2 * top_speed.y + side
-
-  var masks = List.filled(8, List.filled(grid.tile_count(), u64(0))), drawn: Footing = 0
-  var windows = List.filled((track.width + 2 * top_speed.x) * column_size, u8(0))
+pub simd fn Terrain.new(track: Track, verges: Verges) -> Terrain {
+  grid = Grid(track.width, track.height)
+  var tiles = List.filled(grid.tile_count(), Kinds {})
   for y in 0..track.height {
-    var window: u8 = 0
-    for x in reverse -top_speed.x..track.width {
-      window = window <<% 1
-      if grounds.find(track.cell(x, y).ground) is some(kind) {
-        window |= 1
-        drawn |= 1 << kind
-        (at, cell) = grid.locate(Point { x, y })
-        masks[1 << kind][at] |= cell
+    row = track.row(y)
+    (first, _) = grid.locate(Point { x: 0, y })
+    for x in 0..row.size by run_size {
+      var run = [blank; run_size]
+      if x + run_size <= row.size {
+        run[..].copy_from(row[x..x + run_size])
+      } else {
+        run[..row.size - x].copy_from(row[x..])
       }
 
-      windows[(x + top_speed.x) * column_size + y + top_speed.y] = window
+      var open = ~masks.bitmask_x64(i => is_wall(run[i]))
+      if verges is :fenced { open &= ~masks.bitmask_x64(i => is_off_course(run[i])) }
+      if open == 0 { continue }
+      ice = open & masks.bitmask_x64(i => is_ice(run[i]))
+      deep_snow = open & masks.bitmask_x64(i => is_deep_snow(run[i]))
+      packed_snow = open & ~(ice | deep_snow)
+      for i, edit kinds in tiles[first + x / side..][..run_size / side] {
+        kinds.open |= as_row(open, i, y)
+        kinds.packed_snow |= as_row(packed_snow, i, y)
+        kinds.ice |= as_row(ice, i, y)
+        kinds.deep_snow |= as_row(deep_snow, i, y)
+      }
     }
   }
 
-  // Each set of several grounds is the union of two smaller sets.
-  for footing in [3, 5, 6, 7] {
-    rest = footing & (footing - 1)
-    for at in 0..grid.tile_count() {
-      masks[footing][at] = masks[rest][at] | masks[footing - rest][at]
+  (width, height) = (track.width, track.height)
+  Terrain { width, height, grid, groups: Groups(width, height), tiles }
+}
+
+// Returns one tile's share of a run, in the row of the tile where it belongs.
+inline fn as_row(run: u64, tile: Int, y: Size) -> Cells {
+  ((run >> (side * tile)) & 0xff) << (side * (y % side))
+}
+
+pub fn Terrain.coarse(self) -> Terrain {
+  grid = @grid.coarse()
+  var tiles = List.filled(grid.tile_count(), Kinds {})
+  for at, kinds in @tiles {
+    if kinds.open == 0 { continue }
+    (column, row) = (at % @grid.columns % coarseness, at / @grid.columns % coarseness)
+    place = 2 * (side * row + column)
+    edit coarse = tiles[@grid.coarse_tile(u32(at))]
+    coarse.open |= quarters(kinds.open) << place
+    coarse.packed_snow |= quarters(kinds.packed_snow) << place
+    coarse.ice |= quarters(kinds.ice) << place
+    coarse.deep_snow |= quarters(kinds.deep_snow) << place
+  }
+
+  Terrain { width: @width, height: @height, grid, groups: @groups, tiles }
+}
+
+// Returns 2 by 2 cells, one for each quarter of the tile that isn't empty.
+inline fn quarters(cells: Cells) -> Cells {
+  var found: Cells = 0
+  for y in 0..2 {
+    for x in 0..2 {
+      if cells & quarter(x, y) != 0 { found |= tile.single(x, y) }
     }
   }
 
-  Terrain { grid, top_speed, masks, drawn, windows, column_size }
+  found
 }
 
-// A sled gains at most 1 a turn and stops before it turns back, so it takes 1 + 2 + … + n cells to
-// reach a speed of n.
-fn top_speed_in(length: Size) -> Int {
-  var speed = 0
-  while (speed + 1) * (speed + 2) / 2 < length { speed += 1 }
-  speed
-}
+// Returns the cells of a tile that one coarse cell covers.
+pub inline fn quarter(x: Int, y: Int) -> Cells { u64(0x0f0f_0f0f) << (4 * x + 32 * y) }
 
-// Returns the kinds of ground on this track that allow a change of velocity, which may be none.
-pub fn Terrain.footing(self, from: Velocity, to: Velocity) -> Footing {
-  var footing: Footing = 0
-  for kind, ground in grounds {
-    if can_steer(ground, from, to) { footing |= 1 << kind }
-  }
-
-  footing & @drawn
-}
-
-// Returns each tile's cells that have one of those kinds of ground.
-pub fn Terrain.mask(self, footing: Footing) -> [Cells] { @masks[footing] }
-
-// Returns each tile's cells that aren't wall.
-pub fn Terrain.open_cells(self) -> [Cells] { @masks[@drawn] }
-
-pub fn Terrain.has_room_for(self, move: Velocity) -> Bool {
-  move.x.abs() <= @top_speed.x and move.y.abs() <= @top_speed.y
-}
-
-pub fn Terrain.route(self, move: Velocity) -> Route {
-  require @has_room_for(move)
-
-  to_end = move.x * @column_size + move.y
-  Route { to_end, path: path_of(move).map(step => step.x * @column_size + step.y - to_end) }
-}
-
-// Returns the cells that a move from (0, 0) touches, by following it from each into the next.
-pub fn path_of(move: Velocity) -> List<Point> {
-  (across, down) = (move.x.abs(), move.y.abs())
-  var path: List<Point> = [Point { x: 0, y: 0 }], x = 0, y = 0
-  while x < across or y < down {
-    // This is negative if the move leaves the cell by its side, and 0 if by its corner.
-    exit = (2 * x + 1) * down - (2 * y + 1) * across
-    if exit == 0 { path.extend([Point { x: x + 1, y }, Point { x, y: y + 1 }]) }
-    if exit <= 0 { x += 1 }
-    if exit >= 0 { y += 1 }
-    path.push(Point { x, y })
-  }
-
-  path.map(step => Point { x: step.x * move.x.sign(), y: step.y * move.y.sign() })
-}
-
-// Returns the cells of a tile from which a move wouldn't end in a wall.
-pub inline fn Terrain.lands_from(self, at: Tile, route: Route) -> Cells {
-  @windows.load_le64(@window_of(at) + route.to_end)
-}
-
-// Returns the cells of a tile where a move can end without having touched a wall.
-pub inline fn Terrain.clear_into(self, at: Tile, route: Route) -> Cells {
-  end = @window_of(at)
-  var clear = u64.max_value()
-  for offset in route.path { clear &= @windows.load_le64(end + offset) }
-  clear
-}
-
-// The tile can't be in the grid's border.
-inline fn Terrain.window_of(self, at: Tile) -> Int {
-  corner = @grid.corner(at)
-  (corner.x + @top_speed.x) * @column_size + corner.y + @top_speed.y
-}
+pub inline fn Terrain.open(self, at: Tile) -> Cells { @tiles[at].open }

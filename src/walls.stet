@@ -1,7 +1,7 @@
 // Masks out the moves that would clip a wall.
 import ./block { Block, Board, Speeds, cells_in, empty_block, speeds_in }
 import ./grid { Group, Tile, velocity_at }
-import ./ground { Terrain }
+import ./terrain { Terrain }
 import ./rules { Velocity }
 import ./tile { Cells, across, below, each_bit, half_plane, side }
 

@@ -1,0 +1,100 @@
+// What every pass over a track reads, and the steps that they share.
+import parallel
+import ./block { Board, Stash, speeds_in }
+import ./crossings { Area, is_in_reach }
+import ./grid { Group, velocity_at }
+import ./rules { at_rest }
+import ./steering { Steering }
+import ./sweep { Batch, Batches }
+import ./terrain { Terrain, Verges }
+import ./tile { each_bit }
+import ./track { Checkpoint, Point, Track }
+import ./walls { Fan }
+
+// There's a fan for each group of velocities.
+pub data Race {
+  starts: [Point],
+  checkpoints: [Checkpoint],
+  terrain: Terrain,
+  forward: Steering,
+  backward: Steering,
+  fans: List<Fan>,
+}
+
+// Moves that cross `gained` checkpoints.
+pub data Exit { gained: Size, batch: Batch }
+
+pub fn Race.new(track: Track, verges: Verges) -> Race {
+  terrain = Terrain(track, verges)
+  groups = terrain.groups
+  fans = parallel.filled_by(groups.count(), group => {
+    if groups.is_border(u32(group)) { [] } else { walls.fan_of(terrain, u32(group)) }
+  })
+
+  Race {
+    starts: track.starts,
+    checkpoints: track.checkpoints,
+    terrain,
+    forward: Steering(groups, :forward),
+    backward: Steering(groups, :backward),
+    fans,
+  }
+}
+
+// Each start is reached in turn 0, by a move that goes nowhere.
+pub fn Race.first_moves(self) -> Batches {
+  (group, bit) = @terrain.groups.locate(at_rest)
+  var cells = Map<u32, u64>(), moves = Stash {}
+  for start in @starts {
+    (tile, cell) = @terrain.grid.locate(start)
+    cells.get_or_insert(tile, 0) |= cell
+  }
+
+  for tile, starts in cells { moves.add(tile, bit, starts) }
+  [Batch { turn: 0, group, moves }]
+}
+
+// Takes the moves that cross the next checkpoint off the board, and adds them to `exits`.
+pub simd fn Race.split_off(
+  self,
+  crossed: Size,
+  turn: Int,
+  group: Group,
+  edit board: Board,
+  edit exits: List<Exit>,
+) {
+  (first, known) = (@terrain.groups.first(group), exits.size)
+  board.update((patch, edit block) => {
+    corner = @terrain.grid.corner(patch.tile)
+    if not is_in_reach(@checkpoints[crossed], Area { corner, scale: 1 }, first) {
+      return patch.speeds
+    }
+
+    each_bit(patch.speeds, bit => {
+      edit cells = block[bit / 8][bit % 8]
+      cells = crossings.split(
+        @checkpoints,
+        crossed,
+        corner,
+        velocity_at(first, bit),
+        cells,
+        (count, ahead) => {
+          while exits.size < known + count - crossed {
+            exits.push(Exit {
+              gained: exits.size - known + 1,
+              batch: Batch { turn, group, moves: Stash {} },
+            })
+          }
+
+          exits[known + count - crossed - 1].batch.moves.add(patch.tile, bit, ahead)
+        },
+      )
+    })
+
+    speeds_in(block)
+  })
+
+  for i in reverse known..exits.size {
+    if exits[i].batch.moves.patches.is_empty() { exits.remove(i) }
+  }
+}
