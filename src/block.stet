@@ -154,6 +154,14 @@ pub fn Stash.cells(self, tile: Tile, bit: Bit) -> Cells {
   found
 }
 
+// Adds one tile's sleds to a block.
+pub fn Stash.copy_into(self, tile: Tile, edit block: Block) {
+  @each((patch, words) => {
+    if patch.tile != tile { return }
+    each_word(patch.speeds, words, (bit, cells) => { block[bit / 8][bit % 8] |= cells })
+  })
+}
+
 // Visits each of a patch's velocities, with its word.
 pub inline fn each_word(speeds: Speeds, words: [Cells], visit: fn(Bit, Cells)) {
   var next: Size = 0
@@ -204,6 +212,15 @@ pub simd fn Pile.add_board(edit self, board: Board) {
       for k in 0..8 { block[row][k] |= more[row][k] }
     }
   })
+}
+
+// Adds the stash's sleds, with the help of an empty pile. A tile can be on the board only once.
+pub fn Board.merge(edit self, stash: Stash, edit pile: Pile) {
+  swap(edit self, edit pile.board)
+  for slot in 1..pile.board.end { pile.slots[pile.board.patches[slot].tile] = u32(slot) }
+  pile.add(stash, patch => patch.speeds)
+  pile.unlink()
+  swap(edit self, edit pile.board)
 }
 
 // Forgets where the blocks are, which leaves `slots` free for another use.

@@ -9,7 +9,7 @@ import ./grid { Group, velocity_at }
 import ./race { Exit, Race }
 import ./search { Footfall, Leg, Outcome }
 import ./sliding
-import ./sweep { Batch, Batches, Sweep, groups_of, in_group, in_turn }
+import ./sweep { Batch, Batches, Sweep, groups_of, in_group, in_turn, no_score }
 import ./tile { each_bit }
 import ./walls
 
@@ -58,7 +58,7 @@ fn go_back(race: Race, crossed: Size, leg: Leg, wanted: [Batch], edit lanes: Swe
   var turn = wanted.last()?.turn else return
   while turn > 0 and (turn >= wanted[0].turn or not lanes.is_empty()) {
     (now, leaving) = (turn, in_turn(wanted, turn))
-    lanes.advance(groups_of(leaving), (group, boards, edit lane, edit scratch, edit out) => {
+    _ = lanes.advance(groups_of(leaving), (group, boards, edit lane, edit scratch, edit out) => {
       edit pile = scratch.pile
       edit arrivals = scratch.spare
       race.backward.gather(
@@ -84,6 +84,8 @@ fn go_back(race: Race, crossed: Size, leg: Leg, wanted: [Batch], edit lanes: Swe
       if not out.is_empty() {
         lane.kept.push(Batch { turn: now, group, moves: Stash.of(out) })
       }
+
+      no_score
     })
 
     turn -= 1
@@ -149,7 +151,7 @@ fn go_forward(
   var turn = entries.first()?.turn else return
   while turn <= entries[entries.size - 1].turn or not lanes.is_empty() {
     (now, entering, choices) = (turn, in_turn(entries, turn), in_turn(timely, turn))
-    lanes.advance(groups_of(entering), (group, boards, edit lane, edit scratch, edit out) => {
+    _ = lanes.advance(groups_of(entering), (group, boards, edit lane, edit scratch, edit out) => {
       edit pile = scratch.pile
       for batch in in_group(choices, group) {
         race.forward.gather(
@@ -169,6 +171,7 @@ fn go_forward(
       race.split_off(crossed, now, group, edit pile.board, edit lane.exits)
       for batch in in_group(entering, group) { pile.add(batch.moves, patch => patch.speeds) }
       sliding.forward(race.terrain, group, edit pile, edit scratch.quads, edit out)
+      no_score
     })
 
     turn += 1

@@ -8,7 +8,7 @@ import ./block { Speeds }
 import ./grid { Tile }
 import ./race { Exit, Race }
 import ./sliding
-import ./sweep { Batch, Batches, Sweep, groups_of, in_group, in_turn }
+import ./sweep { Batch, Batches, Sweep, groups_of, in_group, in_turn, no_score }
 import ./visits { Visits }
 import ./walls
 
@@ -65,7 +65,7 @@ fn run_leg(race: Race, crossed: Size, entries: [Batch], edit lanes: Sweep<Lane>)
   var turn = entries.first()?.turn else return
   while turn <= entries[entries.size - 1].turn or not lanes.is_empty() {
     (now, entering) = (turn, in_turn(entries, turn))
-    lanes.advance(groups_of(entering), (group, boards, edit lane, edit scratch, edit out) => {
+    _ = lanes.advance(groups_of(entering), (group, boards, edit lane, edit scratch, edit out) => {
       edit pile = scratch.pile
       race.forward.gather(
         race.terrain,
@@ -84,6 +84,7 @@ fn run_leg(race: Race, crossed: Size, entries: [Batch], edit lanes: Sweep<Lane>)
       race.split_off(crossed, now, group, edit pile.board, edit lane.exits)
       for batch in in_group(entering, group) { pile.add(batch.moves, patch => patch.speeds) }
       sliding.forward(race.terrain, group, edit pile, edit scratch.quads, edit out)
+      no_score
     })
 
     turn += 1

@@ -13,6 +13,9 @@ pub data Batch { turn: Int, group: Group, moves: Stash }
 // It's sorted by turn, and then by group.
 pub type Batches = List<Batch>
 
+// A step may give a score, and the lowest is the turn's.
+pub const no_score = 1 << 60
+
 // Room to work on one group. The pile is empty between groups.
 pub data Scratch {
   pile: Pile,
@@ -50,12 +53,13 @@ pub fn Sweep.is_empty<State>(self) -> Bool { @live.is_empty() }
 pub inline fn Sweep.advance<State>(
   edit self,
   others: [Group],
-  step: pure fn(Group, [Board], edit State, edit Scratch, edit Board),
-) {
+  step: pure fn(Group, [Board], edit State, edit Scratch, edit Board) -> Int,
+) -> Int {
   due = @plan(others)
+  var score = no_score
   for group in due {
     edit lane = @lanes[group]
-    step(group, @boards, edit lane.state, edit @scratch, edit lane.next)
+    score = min(score, step(group, @boards, edit lane.state, edit @scratch, edit lane.next))
   }
 
   @live.clear()
@@ -66,6 +70,8 @@ pub inline fn Sweep.advance<State>(
     lane.is_due = false
     if not @boards[group].is_empty() { @live.push(group) }
   }
+
+  score
 }
 
 fn Sweep.plan<State>(edit self, others: [Group]) -> List<Group> {

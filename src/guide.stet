@@ -1,0 +1,258 @@
+// Says how many turns a move has to leave at the least, so that the search can drop slow sleds.
+//
+// It's found by racing backward on the coarse grid, with the true velocities. A coarse sled can do
+// all that any sled in its cell can, so along a real line the guide never falls by more than 1 a
+// turn. That's all that the search relies on. Everything else here only makes it prune better.
+import masks
+import parallel
+import ./block { Block, Board, Patch, Pile, Speeds, Stash, empty_block, speeds_in }
+import ./crossings { Area, crossing, is_in_reach }
+import ./grid { Group, Tile, velocity_at }
+import ./outline { Outline }
+import ./race { Race }
+import ./rules { Velocity }
+import ./sliding
+import ./sweep { Batch, Batches, Sweep, groups_of, in_group, in_turn, no_score }
+import ./tile { each_bit }
+import ./track { Checkpoint }
+import ./visits { TileIndex }
+
+// Turns are kept in a byte.
+const unreached: u8 = 255
+
+// Legs share a guide if they begin and end at the same checkpoints and have this many more in
+// common after that, as they do from one lap to the next.
+const lookahead = 2
+
+// A sled that crawls over a checkpoint is about the worst that's worth a look. Any crossing that's
+// this many turns worse is given the same number.
+const spread = 1
+
+// The sweep goes on for this many turns after that, which is what keeps such crossings out.
+const overrun = 6
+
+// For each coarse tile, the fewest turns for each of a group's velocities.
+type Table { index: TileIndex = TileIndex {}, turns: List<[u8; 64]> = [] }
+
+// The guide to one leg counts from the best move across its checkpoint, and has a table for each
+// group. No move is given more than `most`. `length` is about how long the leg takes.
+pub type Guide { tables: List<Table>, pub readonly most: Int, pub readonly length: Int, goal: Size }
+
+// A goal has every coarse move that may cross a checkpoint, just once, with its guide's number as
+// the turn.
+pub type Guides { all: List<Guide>, goals: List<Batches>, by_leg: List<Size> }
+
+// `seen` has a block for each tile of the table, and `entries` the moves that may begin the leg.
+type Lane { table: Table = Table {}, seen: List<Block> = [], entries: Batches = [] }
+
+pub fn Guides.new(race: Race) -> Guides {
+  (checkpoints, outline) = (race.checkpoints, Outline(race.terrain))
+  var lanes = Sweep(outline.terrain, Lane {})
+  var all = List<Guide>(), by_leg = List<Size>(), known = Map<List<Checkpoint>, Size>()
+
+  // Guide i ends where goal i + 1 has its sleds cross.
+  var goals: List<List<Batch>> = [goal_at(outline, checkpoints[checkpoints.size - 1], [])]
+  var next: Size = 0
+  for crossed in reverse 0..checkpoints.size {
+    key = if crossed == 0 { [] } else { copy checkpoints[crossed - 1..].first_items(2 + lookahead) }
+    number = known.get_or_insert(key, all.size)
+    if number == all.size {
+      (guide, entries) = race_back(race, outline, crossed, goals[next], edit lanes)
+      all.push(Guide { ..guide, goal: next })
+      goals.push(
+        if crossed == 0 { [] } else { goal_at(outline, checkpoints[crossed - 1], entries) }
+      )
+    }
+
+    by_leg.push(number)
+    next = number + 1
+  }
+
+  by_leg.reverse()
+  Guides { all, goals, by_leg }
+}
+
+pub fn Guides.of_leg(self, crossed: Size) -> read Guide { @all[@by_leg[crossed]] }
+
+pub fn Guides.goal_of_leg(self, crossed: Size) -> [Batch] { @goals[@of_leg(crossed).goal] }
+
+// Returns the velocities with which some move from a coarse tile may leave at most that many turns.
+pub inline fn Guide.within(self, group: Group, tile: Tile, turns: Int) -> Speeds {
+  if turns >= @most { return u64.max_value() }
+  number = @tables[group].index.get(tile)
+  if number == 0 or turns < 0 { return 0 }
+  (needed, limit) = (@tables[group].turns[number - 1], u8(turns))
+  masks.bitmask_x64(bit => needed[bit] <= limit)
+}
+
+// Returns the fewest turns that a move from a coarse tile may leave, with any of those velocities.
+pub inline fn Guide.fewest(self, group: Group, tile: Tile, speeds: Speeds) -> Int {
+  number = @tables[group].index.get(tile)
+  if number == 0 { return @most }
+  needed = @tables[group].turns[number - 1]
+  var fewest = unreached
+  each_bit(speeds, bit => { fewest = min(fewest, needed[bit]) })
+  min(Int(fewest), @most)
+}
+
+// Returns a leg's guide, and the best of the moves that may begin it.
+fn race_back(
+  race: Race,
+  outline: Outline,
+  crossed: Size,
+  goal: [Batch],
+  edit lanes: Sweep<Lane>,
+) -> (Guide, Batches) {
+  terrain = outline.terrain
+  var turn = 0, reached = no_score
+  while turn < unreached and turn - reached <= (if crossed == 0 { 0 } else { spread + overrun }) {
+    (now, arriving, is_early) = (turn, in_turn(goal, turn), turn - reached < spread)
+    score = lanes.advance(
+      groups_of(arriving),
+      (group, boards, edit lane, edit scratch, edit out) => {
+        edit pile = scratch.pile
+        race.backward.gather(
+          terrain,
+          boards,
+          group,
+          edit pile,
+          edit scratch.sources,
+          _ => u64.max_value(),
+        )
+        sliding.coarse_backward(terrain, group, edit pile, edit scratch.quads, edit out)
+        for batch in in_group(arriving, group) { out.merge(batch.moves, edit pile) }
+        lane.keep_new(outline, group, u8(now), edit out)
+        if not is_early { return no_score }
+
+        has_begun = if crossed == 0 {
+          has_start(race, outline, group, out)
+        } else {
+          lane.note_entries(outline, race.checkpoints[crossed - 1], now, group, out)
+        }
+
+        if has_begun { now } else { no_score }
+      },
+    )
+
+    reached = min(reached, score)
+    turn += 1
+    if lanes.is_empty() and goal.last_items(1).all(batch => batch.turn < turn) { break }
+  }
+
+  var tables = List<Table>(), entries = List<Batch>()
+  lanes.restart(Lane {}, (_, take lane) => {
+    tables.push(take lane.table)
+    entries.append(take lane.entries)
+  })
+
+  (Guide { tables, most: turn, length: min(reached, turn), goal: 0 }, entries)
+}
+
+// Removes the moves that have been seen or that can't be made, and puts the others in the table.
+simd fn Lane.keep_new(edit self, outline: Outline, group: Group, turn: u8, edit board: Board) {
+  board.update((patch, edit block) => {
+    number = @table.index.get_or_add(patch.tile)
+    if number > @seen.size {
+      @seen.push([[~outline.possible(group, patch.tile); 8]; 8])
+      @table.turns.push([unreached; 64])
+    }
+
+    edit seen = @seen[number - 1]
+    var fresh = empty_block
+    for row in 0..8 {
+      for k in 0..8 { fresh[row][k] = block[row][k] & ~seen[row][k] }
+      for k in 0..8 { seen[row][k] |= fresh[row][k] }
+    }
+
+    block = fresh
+    speeds = speeds_in(fresh)
+    edit turns = @table.turns[number - 1]
+    for bit in 0..64 {
+      turns[bit] = if speeds & (u64(1) << bit) != 0 { min(turns[bit], turn) } else { turns[bit] }
+    }
+
+    speeds
+  })
+}
+
+fn has_start(race: Race, outline: Outline, group: Group, board: Board) -> Bool {
+  (home, bit) = outline.terrain.groups.locate(rules.at_rest)
+  var found = false
+  if group != home { return false }
+  board.each((patch, block) => {
+    if (patch.speeds >> bit) & 1 == 0 { return }
+    for start in race.starts {
+      (tile, cell) = outline.terrain.grid.locate(start)
+      found |= tile == patch.tile and block[bit / 8][bit % 8] & cell != 0
+    }
+  })
+
+  found
+}
+
+// Keeps the moves that may cross the checkpoint, and says whether any of them crawls.
+simd fn Lane.note_entries(
+  edit self,
+  outline: Outline,
+  checkpoint: Checkpoint,
+  turn: Int,
+  group: Group,
+  board: Board,
+) -> Bool {
+  first = outline.terrain.groups.first(group)
+  crawling = tile.rectangle(-1 - first.x, -1 - first.y, 1 - first.x, 1 - first.y)
+  var moves = Stash {}
+  board.each((patch, block) => {
+    area = outline.area(patch.tile)
+    if not is_in_reach(checkpoint, area, first) { return }
+    each_bit(patch.speeds, bit => {
+      cells = block[bit / 8][bit % 8] & crossing(checkpoint, area, velocity_at(first, bit))
+      if cells != 0 { moves.add(patch.tile, bit, cells) }
+    })
+  })
+
+  if moves.patches.is_empty() { return false }
+  is_crawling = moves.patches.any(patch => patch.speeds & crawling != 0)
+  @entries.push(Batch { turn, group, moves })
+  is_crawling
+}
+
+// Completes the best moves across a checkpoint with all the others, a turn after the last of them.
+fn goal_at(outline: Outline, checkpoint: Checkpoint, take best: Batches) -> Batches {
+  first = best.map(batch => batch.turn).min() else 0
+  last = best.map(batch => batch.turn).max() else -1
+  others = parallel.filled_by(outline.terrain.groups.count(), group => {
+    moves = other_crossings(outline, checkpoint, u32(group), in_group(best, u32(group)))
+    Batch { turn: last + 1, group: u32(group), moves }
+  })
+
+  best.append(others.into_filtered(batch => not batch.moves.patches.is_empty()))
+  for edit batch in best { batch.turn -= first }
+  sweep.sort(edit best)
+  best
+}
+
+simd fn other_crossings(
+  outline: Outline,
+  checkpoint: Checkpoint,
+  group: Group,
+  best: [Batch],
+) -> Stash {
+  var moves = Stash {}
+  if outline.terrain.groups.is_border(group) { return moves }
+  first = outline.terrain.groups.first(group)
+  for tile in outline.tiles_near(checkpoint, first) {
+    (area, possible) = (outline.area(tile), outline.possible(group, tile))
+    if possible == 0 or not is_in_reach(checkpoint, area, first) { continue }
+
+    var known = empty_block
+    for batch in best { batch.moves.copy_into(tile, edit known) }
+    for bit in 0..64 {
+      rest = possible & ~known[bit / 8][bit % 8]
+      cells = rest & crossing(checkpoint, area, velocity_at(first, bit))
+      if cells != 0 { moves.add(tile, bit, cells) }
+    }
+  }
+
+  moves
+}

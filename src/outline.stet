@@ -1,0 +1,119 @@
+// A track on the coarse grid, with a quick test that rules out most of the moves that no sled
+// makes.
+import ./crossings { Area }
+import ./grid { Group, Tile, coarseness }
+import ./rules { Velocity }
+import ./terrain { Terrain }
+import ./tile { Cells, Edge, across, below, side }
+import ./track { Checkpoint, Point }
+
+// Some part of the way through any of a group's moves, a sled is within a square of `size` coarse
+// cells. Its corner is that many tiles and cells on from the cell where the move starts.
+data Probe { tiles: Int, right: Edge, down: Edge, size: Int }
+
+// A probe's square is never larger than this.
+const max_probe = 4
+
+// For each tile and size, `near_open` has the corners of the squares that aren't all wall.
+pub type Outline {
+  pub readonly terrain: Terrain,
+  near_open: List<[Cells; max_probe]>,
+  probes: List<List<Probe>>,
+}
+
+pub fn Outline.new(fine: Terrain) -> Outline {
+  terrain = fine.coarse()
+  columns = Int(terrain.grid.columns)
+  var near_open = terrain.tiles.map(kinds => [kinds.open; max_probe])
+  for size in 1..max_probe {
+    for at in 0..near_open.size - columns - 1 {
+      (here, south) = (near_open[at][size - 1], near_open[at + columns][size - 1])
+      (east, south_east) = (near_open[at + 1][size - 1], near_open[at + columns + 1][size - 1])
+      tall = here | below(here, south, 1)
+      near_open[at][size] = tall | across(tall, east | below(east, south_east, 1), 1)
+    }
+  }
+
+  probes = List.filled_by(terrain.groups.count(), group => {
+    if terrain.groups.is_border(u32(group)) {
+      []
+    } else {
+      probes_for(terrain.groups.first(u32(group)), columns)
+    }
+  })
+
+  Outline { terrain, near_open, probes }
+}
+
+fn probes_for(first: Velocity, columns: Int) -> List<Probe> {
+  parts = max(first.x.abs(), first.y.abs()) / side + 1
+  List.filled_by(parts, i => {
+    ((left, right), (top, bottom)) = (span(first.x, i + 1, parts), span(first.y, i + 1, parts))
+    Probe {
+      tiles: top.floor_div(side) * columns + left.floor_div(side),
+      right: left.floor_mod(side),
+      down: top.floor_mod(side),
+      size: max(right - left, bottom - top) + 1,
+    }
+  })
+}
+
+// Returns the least and the most coarse cells that a group's speeds cover in a part of a move.
+fn span(first: Int, part: Int, whole: Int) -> (Int, Int) {
+  (least, most) = ((first * part).floor_div(whole), -(-(first + side - 1) * part).floor_div(whole))
+  (least.floor_div(coarseness), (most + coarseness - 1).floor_div(coarseness))
+}
+
+pub inline fn Outline.area(self, tile: Tile) -> Area {
+  Area { corner: @terrain.grid.corner(tile), scale: coarseness }
+}
+
+// Returns cells of a tile. They include all from which a sled can make any of the group's moves.
+pub fn Outline.possible(self, group: Group, at: Tile) -> Cells {
+  var cells = @terrain.open(at)
+  if cells == 0 { return 0 }
+  columns = Int(@terrain.grid.columns)
+  for Probe { tiles, right, down, size } in @probes[group] {
+    (north, south) = (at + tiles, at + tiles + columns)
+    west = below(@near_open[north][size - 1], @near_open[south][size - 1], down)
+    east = below(@near_open[north + 1][size - 1], @near_open[south + 1][size - 1], down)
+    cells &= across(west, east, right)
+  }
+
+  // It takes room to get up to speed.
+  (first, corner) = (@terrain.groups.first(group), @terrain.grid.corner(at))
+  cells & tile.rectangle(
+    (run_up(first.x) - corner.x).floor_div(coarseness),
+    (run_up(first.y) - corner.y).floor_div(coarseness),
+    (@terrain.width - 1 - run_up(1 - side - first.x) - corner.x).floor_div(coarseness),
+    (@terrain.height - 1 - run_up(1 - side - first.y) - corner.y).floor_div(coarseness),
+  )
+}
+
+// How far a sled has come, at the least, before it makes a move of that speed.
+inline fn run_up(speed: Int) -> Int {
+  if speed > 0 { speed * (speed - 1) / 2 } else { 0 }
+}
+
+// Returns the tiles from which a group's moves can reach a checkpoint's bounding box.
+pub fn Outline.tiles_near(self, checkpoint: Checkpoint, first: Velocity) -> List<Tile> {
+  grid = @terrain.grid
+  (from, _) = grid.locate(Point {
+    x: checkpoint.first.x - max(first.x + side - 1, 0),
+    y: checkpoint.first.y - max(first.y + side - 1, 0),
+  })
+
+  (to, _) = grid.locate(Point {
+    x: checkpoint.last.x - min(first.x, 0),
+    y: checkpoint.last.y - min(first.y, 0),
+  })
+
+  var tiles = List<Tile>()
+  for row in from / grid.columns..=to / grid.columns {
+    for column in from % grid.columns..=to % grid.columns {
+      tiles.push(u32(row * grid.columns + column))
+    }
+  }
+
+  tiles
+}

@@ -1,0 +1,30 @@
+import random
+import ./drawing
+import ./rules
+import ./samples { random_track }
+import ./sleds { random_group, random_moves }
+
+test "it rules out no clear move that there's room to get up to speed for" (seed: u64) {
+  course = random_track(seed, 120, 90)
+  outline = Outline(Terrain(course, :drawn))
+  var rng = random.new(seed)
+  group = random_group(outline.terrain, edit rng)
+  for move in random_moves(outline.terrain, group, 0, edit rng) {
+    (at, velocity) = (move.at, move.velocity)
+    x = at.x - velocity.x * (velocity.x.abs() - 1) / 2
+    y = at.y - velocity.y * (velocity.y.abs() - 1) / 2
+    if 0 <= x < course.width and 0 <= y < course.height and rules.is_clear(course, at, velocity) {
+      (number, cell) = outline.terrain.grid.locate(at)
+      expect outline.possible(group, number) & cell != 0
+    }
+  }
+}
+
+test "it rules out a jump over a thick wall" {
+  row = "{".".repeat(400)}{"#".repeat(20)}{".".repeat(40)}\n"
+  outline = Outline(Terrain(drawing.parse("@F\n{row.repeat(8)}lap: F east"), :drawn))
+  (group, _) = outline.terrain.groups.locate(Velocity { x: 24, y: 0 })
+  (x, is_possible) = each((360, true), (396, false))
+  (number, cell) = outline.terrain.grid.locate(Point { x, y: 4 })
+  expect (outline.possible(group, number) & cell != 0) == is_possible
+}
