@@ -4,8 +4,8 @@ import ./grid { Grid, Tile, velocity_at }
 import ./race { Race }
 import ./retrace
 import ./rules { Sled, Velocity, at_rest, max_change }
-import ./search
-import ./sweep { Batches, in_group, in_turn }
+import ./search { Outcome, usual_margin }
+import ./sweep { Batches, in_turn }
 import ./tile { Cells, Offset, each_bit, side }
 import ./track { Point, Track }
 
@@ -16,11 +16,11 @@ pub type Laps { race: Race, pub readonly par: Int, moves: List<Batches> }
 // A cell that a perfect lap touches. It's a stop if one starts or ends a turn there.
 pub data UsedCell { at: Point, is_stop: Bool }
 
-pub fn Laps.find(track: Track) -> Laps {
+pub fn Laps.find(track: Track, margin: Int = usual_margin) -> Laps {
   race = Race(track, :drawn)
-  outcome = search.explore(race)
-  moves = retrace.perfect_moves(race, outcome)
-  Laps { race, par: outcome.par, moves }
+  Outcome { par, timely } = search.explore(race, :every_lap, margin)
+  moves = retrace.perfect_moves(race, timely)
+  Laps { race, par, moves }
 }
 
 // Returns one perfect lap. The referee checks it, so a mistake in the bitboards can't be printed as
@@ -45,13 +45,15 @@ pub fn Laps.racing_line(self, track: Track) -> List<Sled> {
 
 // Returns the sled after the smallest change of velocity that keeps it on a perfect lap.
 fn Laps.gentlest_turn(self, track: Track, sled: Sled, turn: Size) -> Sled? {
-  now = sled.velocity
+  (now, perfect) = (sled.velocity, in_turn(@moves[sled.crossed], turn))
   ground = track.cell(sled.at.x, sled.at.y).ground
   var choices = List<Velocity>()
   for y in now.y - max_change..=now.y + max_change {
     for x in now.x - max_change..=now.x + max_change {
       move = Velocity { x, y }
-      if rules.can_steer(ground, now, move) and @has(turn, sled, move) { choices.push(move) }
+      if rules.can_steer(ground, now, move) and @race.has_move(perfect, sled.at, move) {
+        choices.push(move)
+      }
     }
   }
 
@@ -60,13 +62,6 @@ fn Laps.gentlest_turn(self, track: Track, sled: Sled, turn: Size) -> Sled? {
     sled,
     try choices.min_by(move => (move.x - now.x).abs() + (move.y - now.y).abs()),
   )
-}
-
-fn Laps.has(self, turn: Size, sled: Sled, move: Velocity) -> Bool {
-  (group, bit) = @race.terrain.groups.locate(move)
-  (tile, cell) = @race.terrain.grid.locate(sled.at)
-  in_group(in_turn(@moves[sled.crossed], turn), group)
-    .any(batch => batch.moves.cells(tile, bit) & cell != 0)
 }
 
 // Returns the cells that perfect laps use, in reading order.

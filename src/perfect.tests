@@ -4,9 +4,14 @@ import ./samples { random_track }
 
 const glacier: Str = embed "../tracks/glacier.txt"
 
+// With no margin, ghosts often win and the race has to be run again.
 fn check_against_model(course: Track) {
   expected = model.solve(course)
-  laps = Laps.find(course) catch stuck {
+  for margin in [0, usual_margin] { check_laps(course, margin, expected) }
+}
+
+fn check_laps(course: Track, margin: Int, expected: model.Answer) {
+  laps = Laps.find(course, margin) catch stuck {
     expect expected.par is none and expected.most_crossed == stuck.crossed
     return
   }
@@ -59,4 +64,16 @@ test "it agrees with the plain solver when a move has to cross several checkpoin
 
 test "it agrees with the plain solver over a race of many laps" {
   check_against_model(drawing.parse("..F@..\n.####.\n..A~..\nlap: {"A west, F east, ".repeat(9)}"))
+}
+
+// The plain solver is too slow for tracks on which the guide prunes much.
+test "a narrow margin finds the same cells as one that drops no sled" (seed: u64) {
+  course = random_track(seed, 70, 50)
+  narrow = Laps.find(course, 0) catch stuck {
+    expect Laps.find(course, 10_000) fails search.NoLap { crossed: stuck.crossed }
+    return
+  }
+
+  wide = Laps.find(course, 10_000)
+  expect narrow.par == wide.par and narrow.footprint() == wide.footprint()
 }

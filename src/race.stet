@@ -3,9 +3,9 @@ import parallel
 import ./block { Board, Stash, speeds_in }
 import ./crossings { Area, is_in_reach }
 import ./grid { Group, velocity_at }
-import ./rules { at_rest }
+import ./rules { Velocity, at_rest }
 import ./steering { Steering }
-import ./sweep { Batch, Batches }
+import ./sweep { Batch, Batches, in_group }
 import ./terrain { Terrain, Verges }
 import ./tile { each_bit }
 import ./track { Checkpoint, Point, Track }
@@ -52,6 +52,13 @@ pub fn Race.first_moves(self) -> Batches {
 
   for tile, starts in cells { moves.add(tile, bit, starts) }
   [Batch { turn: 0, group, moves }]
+}
+
+// Says whether one turn's batches have a move.
+pub fn Race.has_move(self, batches: [Batch], from: Point, move: Velocity) -> Bool {
+  (group, bit) = @terrain.groups.locate(move)
+  (tile, cell) = @terrain.grid.locate(from)
+  in_group(batches, group).any(batch => batch.moves.cells(tile, bit) & cell != 0)
 }
 
 // Takes the moves that cross the next checkpoint off the board, and adds them to `exits`.

@@ -6,8 +6,8 @@
 import ./block { Board, Patch, Pile, Stash, each_word, keep_speeds, speeds_in }
 import ./crossings { Area, is_in_reach }
 import ./grid { Group, velocity_at }
+import ./leg { Footfall, Leg }
 import ./race { Exit, Race }
-import ./search { Footfall, Leg, Outcome }
 import ./sliding
 import ./sweep { Batch, Batches, Sweep, groups_of, in_group, in_turn, no_score }
 import ./tile { each_bit }
@@ -17,17 +17,29 @@ import ./walls
 // that's `gained` before this one.
 type Lane { kept: Batches = [], exits: List<Exit> = [] }
 
-// Returns the moves of perfect laps, for each number of checkpoints crossed before the move.
-pub fn perfect_moves(race: Race, outcome: Outcome) -> List<Batches> {
+// Both passes return moves for each number of checkpoints crossed before the move.
+
+// The legs' exits have to be those that end the lap.
+pub fn timely_moves(race: Race, legs: [Leg], par: Int) -> List<Batches> {
   var lanes = Sweep(race.terrain, Lane {})
-  var moves = outcome.legs.map(leg => leg.finishes)
+  var moves = legs.map(leg => leg.exits.filter_map(exit => if exit.batch.turn == par {
+    exit.batch
+  } else {
+    none
+  }))
+
   for crossed in reverse 0..moves.size {
     sweep.sort(edit moves[crossed])
-    go_back(race, crossed, outcome.legs[crossed], moves[crossed], edit lanes)
+    go_back(race, crossed, legs[crossed], moves[crossed], edit lanes)
     moves[crossed] =
       collect(edit lanes, (gained, take batch) => moves[crossed - gained].push(batch))
   }
 
+  moves
+}
+
+pub fn perfect_moves(race: Race, take moves: List<Batches>) -> List<Batches> {
+  var lanes = Sweep(race.terrain, Lane {})
   var entries = List.filled_by(moves.size + 1, i => if i == 0 { race.first_moves() } else { [] })
   for crossed in 0..moves.size {
     var arrivals = entries[crossed].take()

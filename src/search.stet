@@ -1,92 +1,121 @@
-// The forward search, which holds a bitboard of positions for every velocity and advances them all
-// a turn at a time. It takes the lap a leg at a time, from one checkpoint to the next, so that all
-// of its sleds have crossed the same number.
+// Finds the par, and the moves that lead to the finish in it.
 //
-// Each velocity gathers the sleds that can steer into it, masks out the moves that have been made
-// before or that clip a wall, and shifts the rest.
-import ./block { Speeds }
-import ./grid { Tile }
+// The legs are raced in order. Each follows only the sleds that are near the best, and hands on
+// ghosts in place of the rest. The answer stands if the way back from the finish meets no ghost,
+// and otherwise the race is run again with a wider margin.
+import ./ghosts { Ghosts }
+import ./guide { Guides }
+import ./leg { Lane, Leg, Plan }
 import ./race { Exit, Race }
-import ./sliding
-import ./sweep { Batch, Batches, Sweep, groups_of, in_group, in_turn, no_score }
-import ./visits { Visits }
-import ./walls
+import ./retrace
+import ./rules { Velocity }
+import ./sweep { Batches, Sweep }
 
-// Moves with these velocities were first made from somewhere in this tile in this turn.
-pub data Footfall { speeds: Speeds, tile: Tile, turn: i32 }
+// In turns. Only the speed depends on it, and with this one a ghost seldom wins.
+pub const usual_margin = 6
 
-// The trail has each group's footfalls in order. It's a small fraction of the size of the boards,
-// and is enough to keep the way back from the finish narrow. `finishes` has the moves that end the
-// lap in the par.
-pub data Leg { trail: List<List<Footfall>>, finishes: Batches = [] }
-
-pub data Outcome { par: Int, legs: List<Leg> }
+// `timely` has moves from which a sled can finish in the par, for each number of checkpoints
+// crossed before the move.
+pub data Outcome { par: Int, timely: List<Batches> }
 
 // No lap exists. It holds the most checkpoints that any sled can cross.
 pub data NoLap { crossed: Size }
 
-// What a group of velocities keeps during a leg.
-type Lane { visits: Visits = Visits {}, trail: List<Footfall> = [], exits: List<Exit> = [] }
+// Whether the timely moves have to include those of every perfect lap, or of just one.
+pub type Need = every_lap | one_lap
 
-pub fn explore(race: Race) -> Outcome {
-  finish = race.checkpoints.size
-  var lanes = Sweep(race.terrain, Lane {}), legs = List<Leg>(), most_crossed: Size = 0
-  var entries = List.filled_by(finish, i => if i == 0 { race.first_moves() } else { [] })
-  for crossed in 0..finish {
-    var arrivals = entries[crossed].take()
-    sweep.sort(edit arrivals)
-    run_leg(race, crossed, arrivals, edit lanes)
+pub fn explore(race: Race, need: Need, first_margin: Int = usual_margin) -> Outcome {
+  guides = Guides(race)
+  var margin = first_margin
+  loop {
+    legs = race_legs(race, guides, margin) catch NoLap(hope) {
+      fail NoLap { crossed: most_crossed(race, hope.crossed, margin) }
+    }
 
-    var leg = Leg { trail: [] }
-    lanes.restart(Lane {}, (_, take lane) => {
-      Lane { trail, exits, .. } = take lane
-      leg.trail.push(trail)
-      for Exit { gained, batch } in take exits {
-        most_crossed = max(most_crossed, crossed + gained)
-        if crossed + gained == finish {
-          leg.finishes.push(batch)
-        } else {
-          entries[crossed + gained].push(batch)
-        }
-      }
-    })
+    par = legs.flat_map(leg => leg.exits.map(exit => exit.batch.turn)).min()
+      else panic("some sled or ghost finished")
+    timely = retrace.timely_moves(race, legs, par)
+    if is_real(race, timely) and (need is :one_lap or not is_haunted(race, guides, legs, timely)) {
+      return Outcome { par, timely }
+    }
 
-    legs.push(leg)
+    margin = 2 * margin + 1
   }
-
-  par = legs.flat_map(leg => leg.finishes.map(batch => batch.turn)).min()
-    else fail NoLap { crossed: most_crossed }
-  for edit leg in legs { leg.finishes.retain(batch => batch.turn == par) }
-  Outcome { par, legs }
 }
 
-// The entries are the moves that brought sleds into this leg.
-fn run_leg(race: Race, crossed: Size, entries: [Batch], edit lanes: Sweep<Lane>) {
-  var turn = entries.first()?.turn else return
-  while turn <= entries[entries.size - 1].turn or not lanes.is_empty() {
-    (now, entering) = (turn, in_turn(entries, turn))
-    _ = lanes.advance(groups_of(entering), (group, boards, edit lane, edit scratch, edit out) => {
-      edit pile = scratch.pile
-      race.forward.gather(
-        race.terrain,
-        boards,
-        group,
-        edit pile,
-        edit scratch.sources,
-        _ => u64.max_value(),
-      )
-      lane.visits.keep_new(edit pile.board)
-      walls.keep_clear(race.terrain, race.fans[group], edit pile.board)
-      pile.board.each((patch, _) => {
-        lane.trail.push(Footfall { speeds: patch.speeds, tile: patch.tile, turn: i32(now) })
-      })
-
-      race.split_off(crossed, now, group, edit pile.board, edit lane.exits)
-      for batch in in_group(entering, group) { pile.add(batch.moves, patch => patch.speeds) }
-      sliding.forward(race.terrain, group, edit pile, edit scratch.quads, edit out)
-      no_score
-    })
-
-    turn += 1
+// Sleds and ghosts together have crossed `hope` checkpoints. This finds how many a sled can.
+fn most_crossed(race: Race, hope: Size, margin: Int) -> Size {
+  if hope == 0 { return 0 }
+  _ = explore(
+    Race { ..race, checkpoints: race.checkpoints[..hope] },
+    :one_lap,
+    margin,
+  ) catch NoLap(stuck) {
+    return stuck.crossed
   }
+
+  hope
+}
+
+// Returns the legs, with only the exits that end the lap.
+fn race_legs(race: Race, guides: Guides, margin: Int) -> List<Leg> {
+  finish = race.checkpoints.size
+  var lanes = Sweep(race.terrain, Lane {}), legs = List<Leg>(), furthest: Size = 0
+  var entries = List.filled_by(finish, i => if i == 0 { race.first_moves() } else { [] })
+  for crossed in 0..finish {
+    if furthest < crossed { break }
+    var arrivals = entries[crossed].take()
+    sweep.sort(edit arrivals)
+    plan = Plan {
+      crossed,
+      guide: guides.of_leg(crossed),
+      entries: arrivals,
+      ghosts: ghosts_in(guides, legs, crossed),
+      margin: if crossed + 1 == finish { 0 } else { margin },
+    }
+
+    var raced = leg.race_through(race, plan, edit lanes)
+    exits = raced.exits.take()
+    for Exit { gained, batch } in take exits {
+      count = crossed + gained
+      furthest = max(furthest, count)
+      if count == finish {
+        raced.exits.push(Exit { gained, batch })
+      } else {
+        entries[count].push(batch)
+      }
+    }
+
+    legs.push(raced)
+  }
+
+  if furthest < finish { fail NoLap { crossed: furthest } }
+  legs
+}
+
+fn ghosts_in(guides: Guides, legs: [Leg], crossed: Size) -> Ghosts {
+  if crossed == 0 { return Ghosts {} }
+  bound = legs[crossed - 1].bound else return Ghosts {}
+  Ghosts { goal: guides.goal_of_leg(crossed - 1), bound }
+}
+
+// Says whether a sled can make one of the timely moves in its first turn.
+fn is_real(race: Race, timely: [Batches]) -> Bool {
+  batches = sweep.in_turn(timely[0], 1)
+  race.starts.any(start => {
+    for i in 0..9 {
+      if race.has_move(batches, start, Velocity { x: i % 3 - 1, y: i / 3 - 1 }) { return true }
+    }
+
+    false
+  })
+}
+
+fn is_haunted(race: Race, guides: Guides, legs: [Leg], timely: [Batches]) -> Bool {
+  for crossed, batches in timely {
+    ghosts = ghosts_in(guides, legs, crossed)
+    if batches.any(batch => ghosts.make_any(race.terrain.grid, batch)) { return true }
+  }
+
+  false
 }

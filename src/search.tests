@@ -4,7 +4,7 @@ import ./samples { random_track }
 
 fn par_of(file: Str) -> Int {
   course = drawing.parse(file)
-  explore(Race(course, :drawn)).par
+  explore(Race(course, :drawn), :one_lap).par
 }
 
 test par_of {
@@ -26,10 +26,10 @@ test "a track with no lap says how far a sled can get" {
   expect par_of("@F\nlap: F west") fails NoLap { crossed: 0 }
 }
 
-test "it agrees with the plain solver" (seed: u64) {
+test "it agrees with the plain solver" (seed: u64, margin: u8) {
   course = random_track(seed, 18, 12)
   expected = model.solve(course)
-  par = explore(Race(course, :drawn)).par catch no_lap {
+  par = explore(Race(course, :drawn), :one_lap, margin % 8).par catch no_lap {
     expect expected == model.Answer { par: none, most_crossed: no_lap.crossed }
     return
   }

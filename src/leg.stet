@@ -1,0 +1,144 @@
+// Races one leg of the lap, from one checkpoint to the next, so that all of its sleds have crossed
+// the same number. It holds a bitboard of positions for every velocity, and advances them all a
+// turn at a time.
+//
+// Each velocity gathers the sleds that can steer into it, masks out the moves that are too slow,
+// have been made before or clip a wall, and shifts the rest.
+import ./block { Speeds }
+import ./ghosts { Ghosts }
+import ./grid { Group, Tile }
+import ./guide { Guide }
+import ./race { Exit, Race }
+import ./sliding
+import ./sweep { Batch, Sweep, groups_of, in_group, in_turn, no_score }
+import ./visits { Visits }
+import ./walls
+
+// Moves with these velocities were first made from somewhere in this tile in this turn.
+pub data Footfall { speeds: Speeds, tile: Tile, turn: i32 }
+
+// How a leg begins. The entries are the moves that bring sleds into it. A move's *score* is its
+// turn plus its guide's number, and the leg follows those within `margin` of the best way out.
+pub data Plan { crossed: Size, guide: read Guide, entries: [Batch], ghosts: Ghosts, margin: Int }
+
+// The trail has each group's footfalls in order. It's a small fraction of the size of the boards,
+// and is enough to keep the way back from the finish narrow. `best` is the lowest score of an exit.
+// Moves with a score beyond the bound may have been dropped, and it's none if none was.
+pub data Leg {
+  trail: List<List<Footfall>> = [],
+  exits: List<Exit> = [],
+  best: Int = no_score,
+  bound: Int? = none,
+}
+
+// What a group of velocities keeps during a leg.
+pub data Lane { visits: Visits = Visits {}, trail: List<Footfall> = [], exits: List<Exit> = [] }
+
+// A margin that has come out this much narrower than was planned will do.
+const tolerance = 2
+
+// No score is beyond this.
+const unbounded = no_score / 2
+
+// The guide is hopeful, so scores rise along a leg, by an amount that can only be guessed. If the
+// guess was too low, the leg is raced again.
+pub fn race_through(race: Race, plan: Plan, edit lanes: Sweep<Lane>) -> Leg {
+  start = best_entry(race, plan)
+  guess = plan.guide.length / 5 + 1 + plan.margin
+  var bound = min(start + guess, unbounded)
+  loop {
+    leg = run(race, plan, bound, edit lanes)
+    used = leg.bound else return leg
+    if leg.best + max(plan.margin - tolerance, 0) <= used { return leg }
+    bound = if leg.best != no_score {
+      leg.best + plan.margin
+    } else if bound - start < 4 * guess {
+      2 * bound - start + 2
+    } else {
+      unbounded
+    }
+  }
+}
+
+fn best_entry(race: Race, plan: Plan) -> Int {
+  scores = plan.entries.map(batch => batch.turn + fewest_turns(race, plan.guide, batch))
+  scores.min() else no_score
+}
+
+fn fewest_turns(race: Race, guide: Guide, batch: Batch) -> Int {
+  var fewest = guide.most
+  for patch in batch.moves.patches {
+    fewest = min(
+      fewest,
+      guide.fewest(batch.group, race.terrain.grid.coarse_tile(patch.tile), patch.speeds),
+    )
+  }
+
+  fewest
+}
+
+// The bound comes down as exits are found.
+fn run(race: Race, plan: Plan, first_bound: Int, edit lanes: Sweep<Lane>) -> Leg {
+  var (turn, last_entry) = plan.ghosts.turns() else (no_score, -no_score)
+  for batch in plan.entries {
+    (turn, last_entry) = (min(turn, batch.turn), max(last_entry, batch.turn))
+  }
+
+  var leg = Leg {}, bound = first_bound
+  while turn <= last_entry or not lanes.is_empty() {
+    leg.best = min(leg.best, advance(race, plan, turn, bound - turn, edit lanes))
+    if bound - turn < plan.guide.most { leg.bound = bound }
+    bound = min(bound, leg.best + plan.margin)
+    turn += 1
+  }
+
+  if leg.bound is not none { leg.bound = bound }
+  lanes.restart(Lane {}, (_, take lane) => {
+    leg.trail.push(take lane.trail)
+    leg.exits.append(take lane.exits)
+  })
+
+  leg
+}
+
+// Makes a turn's moves that may leave at most `turns_left`, and returns the best score of an exit.
+fn advance(race: Race, plan: Plan, turn: Int, turns_left: Int, edit lanes: Sweep<Lane>) -> Int {
+  (terrain, guide) = (race.terrain, plan.guide)
+  (entering, haunting) = (in_turn(plan.entries, turn), plan.ghosts.at(turn))
+  lanes.advance(
+    groups_of(entering) + groups_of(haunting),
+    (group, boards, edit lane, edit scratch, edit out) => {
+      edit pile = scratch.pile
+      race.forward.gather(terrain, boards, group, edit pile, edit scratch.sources, tile => {
+        guide.within(group, terrain.grid.coarse_tile(tile), turns_left)
+      })
+
+      for batch in in_group(haunting, group) {
+        ghosts.add(terrain, guide, turns_left, group, batch.moves, edit pile)
+      }
+
+      lane.visits.keep_new(edit pile.board)
+      walls.keep_clear(terrain, race.fans[group], edit pile.board)
+      pile.board.each((patch, _) => {
+        lane.trail.push(Footfall { speeds: patch.speeds, tile: patch.tile, turn: i32(turn) })
+      })
+
+      known = lane.exits.size
+      race.split_off(plan.crossed, turn, group, edit pile.board, edit lane.exits)
+      for batch in in_group(entering, group) {
+        pile.add(
+          batch.moves,
+          patch => guide.within(group, terrain.grid.coarse_tile(patch.tile), turns_left),
+        )
+      }
+
+      sliding.forward(terrain, group, edit pile, edit scratch.quads, edit out)
+      var score = no_score
+      for exit in lane.exits[known..] {
+        score = min(score, turn + fewest_turns(race, guide, exit.batch))
+      }
+
+      score
+    },
+  )
+}
