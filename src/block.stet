@@ -1,5 +1,6 @@
 // The bitboards of 8 by 8 velocities are kept side by side, a tile at a time. Sleds that are near
 // each other have much the same velocities, so a vector instruction has work for most of its lanes.
+import masks
 import ./grid { Tile }
 import ./tile { Bit, Cells, each_bit }
 
@@ -34,17 +35,14 @@ pub data Stash { patches: List<Patch> = [], words: List<Cells> = [] }
 pub data Pile { board: Board, slots: List<u32> }
 
 pub inline fn speeds_in(block: Block) -> Speeds {
-  var speeds: Speeds = 0
+  masks.bitmask_x64(bit => block[bit / 8][bit % 8] != 0)
+}
+
+// Sets the word in each row and lane.
+pub inline fn fill(edit block: Block, word: fn(Int, Int) -> Cells) {
   for row in 0..8 {
-    var lanes: u8 = 0
-    for k in 0..8 {
-      lanes |= if block[row][k] != 0 { u8(1) << k } else { 0 }
-    }
-
-    speeds |= u64(lanes) << (8 * row)
+    for k in 0..8 { block[row][k] = word(row, k) }
   }
-
-  speeds
 }
 
 // Returns the cells that have a sled of any velocity.

@@ -15,7 +15,7 @@ import ./sliding
 import ./sweep { Batch, Batches, Sweep, groups_of, in_group, in_turn, no_score }
 import ./tile { each_bit }
 import ./track { Checkpoint }
-import ./visits { TileIndex }
+import ./visits { TileIndex, Visits }
 
 // Turns are kept in a byte.
 const unreached: u8 = 255
@@ -32,7 +32,7 @@ const spread = 1
 const overrun = 6
 
 // For each coarse tile, the fewest turns for each of a group's velocities.
-type Table { index: TileIndex = TileIndex {}, turns: List<[u8; 64]> = [] }
+type Table { index: TileIndex, turns: List<[u8; 64]> }
 
 // The guide to one leg counts from the best move across its checkpoint, and has a table for each
 // group. No move is given more than `most`. `length` is about how long the leg takes.
@@ -42,8 +42,8 @@ pub type Guide { tables: List<Table>, pub readonly most: Int, pub readonly lengt
 // the turn.
 pub type Guides { all: List<Guide>, goals: List<Batches>, by_leg: List<Size> }
 
-// `seen` has a block for each tile of the table, and `entries` the moves that may begin the leg.
-type Lane { table: Table = Table {}, seen: List<Block> = [], entries: Batches = [] }
+// `turns` is the table so far, and `entries` has the moves that may begin the leg.
+type Lane { visits: Visits = Visits {}, turns: List<[u8; 64]> = [], entries: Batches = [] }
 
 pub fn Guides.new(race: Race) -> Guides {
   (checkpoints, outline) = (race.checkpoints, Outline(race.terrain))
@@ -141,7 +141,7 @@ fn race_back(
 
   var tables = List<Table>(), entries = List<Batch>()
   lanes.restart(Lane {}, (_, take lane) => {
-    tables.push(take lane.table)
+    tables.push(Table { index: take lane.visits.index, turns: take lane.turns })
     entries.append(take lane.entries)
   })
 
@@ -150,29 +150,17 @@ fn race_back(
 
 // Removes the moves that have been seen or that can't be made, and puts the others in the table.
 simd fn Lane.keep_new(edit self, outline: Outline, group: Group, turn: u8, edit board: Board) {
-  board.update((patch, edit block) => {
-    number = @table.index.get_or_add(patch.tile)
-    if number > @seen.size {
-      @seen.push([[~outline.possible(group, patch.tile); 8]; 8])
-      @table.turns.push([unreached; 64])
-    }
-
-    edit seen = @seen[number - 1]
-    var fresh = empty_block
-    for row in 0..8 {
-      for k in 0..8 { fresh[row][k] = block[row][k] & ~seen[row][k] }
-      for k in 0..8 { seen[row][k] |= fresh[row][k] }
-    }
-
-    block = fresh
-    speeds = speeds_in(fresh)
-    edit turns = @table.turns[number - 1]
-    for bit in 0..64 {
-      turns[bit] = if speeds & (u64(1) << bit) != 0 { min(turns[bit], turn) } else { turns[bit] }
-    }
-
-    speeds
-  })
+  @visits.keep_new(
+    edit board,
+    tile => ~outline.possible(group, tile),
+    (number, speeds) => {
+      @turns.grow_to(number, [unreached; 64])
+      edit turns = @turns[number - 1]
+      for bit in 0..64 {
+        turns[bit] = if speeds & (u64(1) << bit) != 0 { min(turns[bit], turn) } else { turns[bit] }
+      }
+    },
+  )
 }
 
 fn has_start(race: Race, outline: Outline, group: Group, board: Board) -> Bool {

@@ -4,7 +4,7 @@
 //
 // Each velocity gathers the sleds that can steer into it, masks out the moves that are too slow,
 // have been made before or clip a wall, and shifts the rest.
-import ./block { Speeds }
+import ./block { Board, Speeds }
 import ./ghosts { Ghosts }
 import ./grid { Group, Tile }
 import ./guide { Guide }
@@ -117,7 +117,7 @@ fn advance(race: Race, plan: Plan, turn: Int, turns_left: Int, edit lanes: Sweep
         ghosts.add(terrain, guide, turns_left, group, batch.moves, edit pile)
       }
 
-      lane.visits.keep_new(edit pile.board)
+      lane.keep_new(edit pile.board)
       walls.keep_clear(terrain, race.fans[group], edit pile.board)
       pile.board.each((patch, _) => {
         lane.trail.push(Footfall { speeds: patch.speeds, tile: patch.tile, turn: i32(turn) })
@@ -141,4 +141,8 @@ fn advance(race: Race, plan: Plan, turn: Int, turns_left: Int, edit lanes: Sweep
       score
     },
   )
+}
+
+simd fn Lane.keep_new(edit self, edit board: Board) {
+  @visits.keep_new(edit board, _ => 0, (_, _) => {})
 }

@@ -2,6 +2,7 @@
 //
 // The velocities of a group are less than a tile apart, so they all read the same four blocks to
 // make one of the result.
+import cpu/simd512
 import ./block { Block, Board, Patch, Pile, empty_block, speeds_in }
 import ./grid { Group, Tile, coarseness }
 import ./terrain { Terrain }
@@ -91,6 +92,7 @@ inline fn slide(
   edit out: Board,
   pick: fn(Words, Int, Int) -> Cells,
 ) {
+  simd512.enable()
   pile.unlink()
   count = list_quads(Int(terrain.grid.columns), east, south, edit pile, edit quads)
   out.clear()

@@ -1,18 +1,21 @@
 // Changes the velocities of sleds in every way that the ground under them allows.
 import ./block {
-  Block, Board, Patch, Pile, Row, Speeds, empty_block, empty_row, keep_speeds, speeds_in,
+  Block, Board, Patch, Pile, Row, Speeds, empty_block, empty_row, fill, keep_speeds, speeds_in,
 }
 import ./grid { Group, Groups, Tile }
-import ./terrain { Kinds, Terrain }
+import ./terrain { Terrain }
 import ./rules { can_change, max_change }
-import ./tile { side }
+import ./tile { Cells, side }
 
 // Forward gives the velocities that sleds can have next, and backward those that they can have had.
 pub type Way = forward | backward
 
-// For each change of speed from -2 to 2, a mask for each of a group's 8 speeds along one axis. It's
-// all ones if in deep snow that speed takes the sleds of the one that's so much greater.
-type Drag = [Row; 5]
+// What deep snow does to a group's 8 speeds along one axis. For each change from -2 to 2, a speed's
+// mask is all ones if it takes the sleds of the speed that's so much greater.
+type Drag { masks: [Row; 5], lean: Lean }
+
+// Away from a crawl, every speed takes the sleds of the two before it, or of the two after it.
+type Lean = before | after | mixed
 
 // It has a Drag for each column of groups, and for each row.
 pub type Steering { across: List<Drag>, down: List<Drag> }
@@ -31,16 +34,18 @@ pub fn Steering.new(groups: Groups, way: Way) -> Steering {
 }
 
 fn drag_from(first: Int, way: Way) -> Drag {
-  var drag: Drag = [empty_row; 5]
+  var masks = [empty_row; 5]
   for change in -max_change..=max_change {
     for k in 0..side {
       (speed, other) = (first + k, first + k + change)
       (from, to) = if way is :forward { (other, speed) } else { (speed, other) }
-      if can_change(:deep_snow, from, to) { drag[change + max_change][k] = u64.max_value() }
+      if can_change(:deep_snow, from, to) { masks[change + max_change][k] = u64.max_value() }
     }
   }
 
-  drag
+  (no, yes) = (empty_row, [u64.max_value(); 8])
+  if masks == [yes, yes, no, no, no] { return Drag { masks, lean: :before } }
+  Drag { masks, lean: if masks == [no, no, no, yes, yes] { :after } else { :mixed } }
 }
 
 // Fills an empty pile with the sleds that steer into a group, given the board of every group. In
@@ -72,7 +77,8 @@ inline fn edge(x: Int, y: Int, x_depth: Int, y_depth: Int) -> Speeds {
 
 // How far deep snow can bring sleds from the group before this one, or from the one after it.
 inline fn depth(drag: Drag, toward: Int) -> Int {
-  1 + Int((if toward < 0 { drag[0][0] | drag[0][1] } else { drag[4][6] | drag[4][7] }) != 0)
+  masks = drag.masks
+  1 + Int((if toward < 0 { masks[0][0] | masks[0][1] } else { masks[4][6] | masks[4][7] }) != 0)
 }
 
 // Gives the pile a patch for each tile that sleds may come from, with the velocities that they may
@@ -127,7 +133,7 @@ inline fn band(boards: [Board], middle: Int, slots: Sources, at: Int) -> Band {
 }
 
 // A lane may be up to 8 beyond either side of the middle block.
-inline fn Band.word(self, row: Int, lane: Int) -> u64 {
+inline fn Band.word(self, row: Int, lane: Int) -> Cells {
   if lane < 0 {
     @west[row][lane + side]
   } else if lane < side {
@@ -147,18 +153,66 @@ inline fn Band.spread(self, row: Int) -> Row {
   out
 }
 
-// The same in deep snow.
-inline fn Band.dragged(self, row: Int, drag: Drag) -> Row {
-  var out = empty_row
-  for k in 0..8 {
-    out[k] = (@word(row, k - 2) & drag[0][k])
-      | (@word(row, k - 1) & drag[1][k])
-      | (@word(row, k) & drag[2][k])
-      | (@word(row, k + 1) & drag[3][k])
-      | (@word(row, k + 2) & drag[4][k])
+// Steers the sleds that are in deep snow, as if that were everywhere.
+inline fn in_deep_snow(north: Band, middle: Band, south: Band, across: Drag, down: Drag) -> Block {
+  var rows = [empty_row; 12], block = empty_block
+  match across.lean {
+    :before => drag_rows(
+      north,
+      middle,
+      south,
+      edit rows,
+      (band, row, k) => band.word(row, k - 2) | band.word(row, k - 1),
+    )
+    :after => drag_rows(
+      north,
+      middle,
+      south,
+      edit rows,
+      (band, row, k) => band.word(row, k + 1) | band.word(row, k + 2),
+    )
+    :mixed => drag_rows(
+      north,
+      middle,
+      south,
+      edit rows,
+      (band, row, k) => across.blend(k, change => band.word(row, k + change)),
+    )
   }
 
-  out
+  match down.lean {
+    :before => fill(edit block, (row, k) => rows[row][k] | rows[row + 1][k])
+    :after => fill(edit block, (row, k) => rows[row + 3][k] | rows[row + 4][k])
+    :mixed => fill(edit block, (row, k) => down.blend(row, change => rows[row + 2 + change][k]))
+  }
+
+  block
+}
+
+// Makes the middle block's rows, and two more on each side of them.
+inline fn drag_rows(
+  north: Band,
+  middle: Band,
+  south: Band,
+  edit rows: [Row; 12],
+  word: fn(Band, Int, Int) -> Cells,
+) {
+  for row in 0..2 {
+    for k in 0..8 { rows[row][k] = word(north, row + 6, k) }
+    for k in 0..8 { rows[row + 10][k] = word(south, row, k) }
+  }
+
+  for row in 0..8 {
+    for k in 0..8 { rows[row + 2][k] = word(middle, row, k) }
+  }
+}
+
+inline fn Drag.blend(self, speed: Int, word: fn(Int) -> Cells) -> Cells {
+  (word(-2) & @masks[0][speed])
+    | (word(-1) & @masks[1][speed])
+    | (word(0) & @masks[2][speed])
+    | (word(1) & @masks[3][speed])
+    | (word(2) & @masks[4][speed])
 }
 
 simd fn Steering.steer(
@@ -172,6 +226,10 @@ simd fn Steering.steer(
   columns = Int(terrain.groups.columns)
   (across, down) = (@across[group % columns], @down[group / columns])
   for place in 1..out.end {
+    if sources.get(place + 2) is some(coming) {
+      for x in 0..3 { boards[group + x - 1].blocks.prefetch(coming[3 + x]) }
+    }
+
     slots = replace(edit sources[place], no_sources)
     patch = out.patches[place]
     if patch.speeds == 0 { continue }
@@ -180,42 +238,24 @@ simd fn Steering.steer(
     middle = band(boards, group, slots, 4)
     south = band(boards, group + columns, slots, 7)
     kinds = terrain.tiles[patch.tile]
-    var block = on_firm_ground(north, middle, south, kinds)
-    if kinds.deep_snow != 0 {
-      var rows = [empty_row; 12]
-      for row in 0..2 { rows[row] = north.dragged(row + 6, across) }
-      for row in 0..8 { rows[row + 2] = middle.dragged(row, across) }
-      for row in 0..2 { rows[row + 10] = south.dragged(row, across) }
-      for row in 0..8 {
-        for k in 0..8 {
-          dragged = (rows[row][k] & down[0][row])
-            | (rows[row + 1][k] & down[1][row])
-            | (rows[row + 2][k] & down[2][row])
-            | (rows[row + 3][k] & down[3][row])
-            | (rows[row + 4][k] & down[4][row])
-          block[row][k] |= dragged & kinds.deep_snow
-        }
+    var block = empty_block
+    if kinds.deep_snow != 0 { block = in_deep_snow(north, middle, south, across, down) }
+
+    // On packed snow, each row takes the sleds of the three around it.
+    var above = north.spread(7), level = middle.spread(0)
+    for row in 0..8 {
+      under = if row < 7 { middle.spread(row + 1) } else { south.spread(0) }
+      for k in 0..8 {
+        block[row][k] = (block[row][k] & kinds.deep_snow)
+          | ((above[k] | level[k] | under[k]) & kinds.packed_snow)
+          | (middle.word(row, k) & kinds.ice)
       }
+
+      (above, level) = (level, under)
     }
 
     keep_speeds(edit block, patch.speeds)
     out.blocks[place] = block
     out.patches[place].speeds = speeds_in(block)
   }
-}
-
-// Steers the sleds that are on packed snow or ice.
-inline fn on_firm_ground(north: Band, middle: Band, south: Band, kinds: Kinds) -> Block {
-  var rows = [empty_row; 10], block = empty_block
-  rows[0] = north.spread(7)
-  for row in 0..8 { rows[row + 1] = middle.spread(row) }
-  rows[9] = south.spread(0)
-  for row in 0..8 {
-    for k in 0..8 {
-      steered = (rows[row][k] | rows[row + 1][k] | rows[row + 2][k]) & kinds.packed_snow
-      block[row][k] = steered | (middle.word(row, k) & kinds.ice)
-    }
-  }
-
-  block
 }

@@ -1,6 +1,7 @@
 // Remembers where the sleds of one group of velocities have been.
-import ./block { Block, Board, empty_block, speeds_in }
+import ./block { Block, Board, Speeds, empty_block, fill, speeds_in }
 import ./grid { Tile }
+import ./tile { Cells }
 
 // Sleds of one group reach only part of a track, so the index grows a page of tiles at a time.
 const page_tiles = 32
@@ -35,23 +36,35 @@ fn TileIndex.add(edit self, tile: Tile) -> u32 {
   @count
 }
 
-// Records the board's sleds, and removes those that have been recorded before.
-pub simd fn Visits.keep_new(edit self, edit board: Board) {
-  board.update((patch, edit block) => {
+// Records the board's sleds, and removes those that have been recorded before. A tile that's new
+// starts with the cells that `barred` gives, and `note` is told the number of each tile and the
+// velocities that are left in it.
+pub inline fn Visits.keep_new(
+  edit self,
+  edit board: Board,
+  barred: fn(Tile) -> Cells,
+  note: fn(u32, Speeds),
+) {
+  for patch in board.patches[1..board.end] {
+    if patch.speeds == 0 { continue }
     number = @index.get_or_add(patch.tile)
     if number > @seen.size {
-      @seen.push(block)
-      return patch.speeds
+      @seen.push([[barred(patch.tile); 8]; 8])
+    } else {
+      @seen.prefetch(number - 1)
     }
+  }
 
-    edit seen = @seen[number - 1]
-    var fresh = empty_block
-    for row in 0..8 {
-      for k in 0..8 { fresh[row][k] = block[row][k] & ~seen[row][k] }
-      for k in 0..8 { seen[row][k] |= fresh[row][k] }
-    }
-
+  board.update((patch, edit block) => {
+    number = @index.get(patch.tile)
+    seen = @seen[number - 1]
+    var fresh = empty_block, both = empty_block
+    fill(edit fresh, (row, k) => block[row][k] & ~seen[row][k])
+    fill(edit both, (row, k) => block[row][k] | seen[row][k])
+    @seen[number - 1] = both
     block = fresh
-    speeds_in(fresh)
+    speeds = speeds_in(fresh)
+    note(number, speeds)
+    speeds
   })
 }

@@ -18,7 +18,7 @@ test "it keeps just the sleds that haven't been seen" (arrivals: List<Arrival>) 
     var pile = Pile(128), stash = Stash {}
     stash.add(at, bit, arrival.cells)
     pile.add(stash, patch => patch.speeds)
-    visits.keep_new(edit pile.board)
+    visits.keep_new(edit pile.board, _ => 0, (_, _) => {})
 
     edit before = seen.get_or_insert((at, bit), 0)
     fresh = arrival.cells & ~before
