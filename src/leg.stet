@@ -18,7 +18,7 @@ import ./walls
 pub data Footfall { speeds: Speeds, tile: Tile, turn: i32 }
 
 // How a leg begins. The entries are the moves that bring sleds into it. A move's *score* is its
-// turn plus its guide's number, and the leg follows those within `margin` of the best way out.
+// turn plus its guide's number, and the leg follows those within `margin` of the best entry.
 pub data Plan { crossed: Size, guide: read Guide, entries: [Batch], ghosts: Ghosts, margin: Int }
 
 // The trail has each group's footfalls in order. It's a small fraction of the size of the boards,
@@ -34,26 +34,27 @@ pub data Leg {
 // What a group of velocities keeps during a leg.
 pub data Lane { visits: Visits = Visits {}, trail: List<Footfall> = [], exits: List<Exit> = [] }
 
-// A margin that has come out this much narrower than was planned will do.
-const tolerance = 2
+// The margin is meant for legs of up to this many turns, and grows with a longer one.
+const usual_length = 35
 
 // No score is beyond this.
 const unbounded = no_score / 2
 
-// The guide is hopeful, so scores rise along a leg, by an amount that can only be guessed. If the
-// guess was too low, the leg is raced again.
+// The guide is hopeful, so scores rise along a leg, by an amount that can only be guessed. What's
+// left of the margin then is the ghosts' handicap. If that's too little, the leg is raced again.
 pub fn race_through(race: Race, plan: Plan, edit lanes: Sweep<Lane>) -> Leg {
   start = best_entry(race, plan)
-  guess = plan.guide.length / 5 + 1 + plan.margin
-  var bound = min(start + guess, unbounded)
+  margin = plan.margin * max(plan.guide.length, usual_length) / usual_length
+  handicap = if plan.crossed + 1 == race.checkpoints.size { 0 } else { plan.margin }
+  var bound = min(start + if handicap == 0 { margin * 2 / 3 } else { margin }, unbounded)
   loop {
-    leg = run(race, plan, bound, edit lanes)
+    leg = run(race, plan, bound, handicap * 4 / 5, edit lanes)
     used = leg.bound else return leg
-    if leg.best + max(plan.margin - tolerance, 0) <= used { return leg }
+    if leg.best + handicap / 3 <= used { return leg }
     bound = if leg.best != no_score {
-      leg.best + plan.margin
-    } else if bound - start < 4 * guess {
-      2 * bound - start + 2
+      leg.best + handicap / 2
+    } else if bound - start < 3 * margin {
+      bound + (bound - start) / 2 + 1
     } else {
       unbounded
     }
@@ -77,8 +78,8 @@ fn fewest_turns(race: Race, guide: Guide, batch: Batch) -> Int {
   fewest
 }
 
-// The bound comes down as exits are found.
-fn run(race: Race, plan: Plan, first_bound: Int, edit lanes: Sweep<Lane>) -> Leg {
+// The bound comes down as exits are found, so as to be at most `handicap` beyond the best.
+fn run(race: Race, plan: Plan, first_bound: Int, handicap: Int, edit lanes: Sweep<Lane>) -> Leg {
   var (turn, last_entry) = plan.ghosts.turns() else (no_score, -no_score)
   for batch in plan.entries {
     (turn, last_entry) = (min(turn, batch.turn), max(last_entry, batch.turn))
@@ -88,7 +89,7 @@ fn run(race: Race, plan: Plan, first_bound: Int, edit lanes: Sweep<Lane>) -> Leg
   while turn <= last_entry or not lanes.is_empty() {
     leg.best = min(leg.best, advance(race, plan, turn, bound - turn, edit lanes))
     if bound - turn < plan.guide.most { leg.bound = bound }
-    bound = min(bound, leg.best + plan.margin)
+    bound = min(bound, leg.best + handicap)
     turn += 1
   }
 

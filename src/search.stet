@@ -12,7 +12,7 @@ import ./rules { Velocity }
 import ./sweep { Batches, Sweep }
 
 // In turns. Only the speed depends on it, and with this one a ghost seldom wins.
-pub const usual_margin = 6
+pub const usual_margin = 13
 
 // `timely` has moves from which a sled can finish in the par, for each number of checkpoints
 // crossed before the move.
@@ -39,7 +39,7 @@ pub fn explore(race: Race, need: Need, first_margin: Int = usual_margin) -> Outc
       return Outcome { par, timely }
     }
 
-    margin = 2 * margin + 1
+    margin = margin + margin / 2 + 1
   }
 }
 
@@ -71,7 +71,7 @@ fn race_legs(race: Race, guides: Guides, margin: Int) -> List<Leg> {
       guide: guides.of_leg(crossed),
       entries: arrivals,
       ghosts: ghosts_in(guides, legs, crossed),
-      margin: if crossed + 1 == finish { 0 } else { margin },
+      margin,
     }
 
     var raced = leg.race_through(race, plan, edit lanes)
