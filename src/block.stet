@@ -152,6 +152,23 @@ pub fn Stash.cells(self, tile: Tile, bit: Bit) -> Cells {
   found
 }
 
+// The tiles may be in any order.
+pub fn Stash.has_same_sleds(self, other: Stash) -> Bool {
+  @words.size == other.words.size and @by_tile() == other.by_tile()
+}
+
+fn Stash.by_tile(self) -> List<(Tile, Speeds, [Cells])> {
+  var tiles = List<(Tile, Speeds, [Cells])>(), start: Size = 0
+  for patch in @patches {
+    end = start + patch.speeds.count_ones()
+    tiles.push((patch.tile, patch.speeds, @words[start..end]))
+    start = end
+  }
+
+  tiles.sort_by(each => each.0)
+  tiles
+}
+
 // Adds one tile's sleds to a block.
 pub fn Stash.copy_into(self, tile: Tile, edit block: Block) {
   @each((patch, words) => {

@@ -40,7 +40,7 @@ pub type Guide { tables: List<Table>, pub readonly most: Int, pub readonly lengt
 
 // A goal has every coarse move that may cross a checkpoint, just once, with its guide's number as
 // the turn.
-pub type Guides { all: List<Guide>, goals: List<Batches>, by_leg: List<Size> }
+pub type Guides { all: List<Guide>, goals: List<Batches>, pub readonly by_leg: List<Size> }
 
 // `turns` is the table so far, and `entries` has the moves that may begin the leg.
 type Lane { visits: Visits = Visits {}, turns: List<[u8; 64]> = [], entries: Batches = [] }

@@ -22,13 +22,15 @@ pub data Footfall { speeds: Speeds, tile: Tile, turn: i32 }
 pub data Plan { crossed: Size, guide: read Guide, entries: [Batch], ghosts: Ghosts, margin: Int }
 
 // The trail has each group's footfalls in order. It's a small fraction of the size of the boards,
-// and is enough to keep the way back from the finish narrow. `best` is the lowest score of an exit.
-// Moves with a score beyond the bound may have been dropped, and it's none if none was.
+// and is enough to keep the way back from the finish narrow. Its turns are `delay` too early, if
+// it's from an earlier lap. `best` is the lowest score of an exit. Moves with a score beyond the
+// bound may have been dropped, and it's none if none was.
 pub data Leg {
-  trail: List<List<Footfall>> = [],
-  exits: List<Exit> = [],
-  best: Int = no_score,
-  bound: Int? = none,
+  trail: Frozen<List<List<Footfall>>>,
+  delay: Int,
+  exits: List<Exit>,
+  best: Int,
+  bound: Int?,
 }
 
 // What a group of velocities keeps during a leg.
@@ -85,21 +87,27 @@ fn run(race: Race, plan: Plan, first_bound: Int, handicap: Int, edit lanes: Swee
     (turn, last_entry) = (min(turn, batch.turn), max(last_entry, batch.turn))
   }
 
-  var leg = Leg {}, bound = first_bound
+  var best = no_score, bound = first_bound, has_dropped = false
   while turn <= last_entry or not lanes.is_empty() {
-    leg.best = min(leg.best, advance(race, plan, turn, bound - turn, edit lanes))
-    if bound - turn < plan.guide.most { leg.bound = bound }
-    bound = min(bound, leg.best + handicap)
+    best = min(best, advance(race, plan, turn, bound - turn, edit lanes))
+    has_dropped |= bound - turn < plan.guide.most
+    bound = min(bound, best + handicap)
     turn += 1
   }
 
-  if leg.bound is not none { leg.bound = bound }
+  var trail = List<List<Footfall>>(), exits = List<Exit>()
   lanes.restart(Lane {}, (_, take lane) => {
-    leg.trail.push(take lane.trail)
-    leg.exits.append(take lane.exits)
+    trail.push(take lane.trail)
+    exits.append(take lane.exits)
   })
 
-  leg
+  Leg {
+    trail: Frozen.of(trail),
+    delay: 0,
+    exits,
+    best,
+    bound: if has_dropped { bound } else { none },
+  }
 }
 
 // Makes a turn's moves that may leave at most `turns_left`, and returns the best score of an exit.

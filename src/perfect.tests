@@ -77,3 +77,9 @@ test "a narrow margin finds the same cells as one that drops no sled" (seed: u64
   wide = Laps.find(course, 10_000)
   expect narrow.par == wide.par and narrow.footprint() == wide.footprint()
 }
+
+test "it agrees with the plain solver when later laps repeat earlier ones" (seed: u64) {
+  course = random_track(seed, 10, 8)
+  checkpoints = List.filled(5, course.checkpoints).flat_map(lap => lap)
+  check_against_model(Track { ..course, checkpoints })
+}

@@ -88,7 +88,7 @@ fn go_back(race: Race, crossed: Size, leg: Leg, wanted: [Batch], edit lanes: Swe
       race.split_off(crossed, now, group, edit arrivals, edit beyond)
       pile.add_board(arrivals)
       for batch in in_group(leaving, group) { pile.add(batch.moves, patch => patch.speeds) }
-      keep_on_trail(pile, leg.trail[group], now, edit out)
+      keep_on_trail(pile, leg.trail[group], now - leg.delay, edit out)
       pile.clear()
 
       walls.keep_clear(race.terrain, race.fans[group], edit out)

@@ -7,6 +7,7 @@ import ./ghosts { Ghosts }
 import ./guide { Guides }
 import ./leg { Lane, Leg, Plan }
 import ./race { Exit, Race }
+import ./repeats { Precedent }
 import ./retrace
 import ./rules { Velocity }
 import ./sweep { Batches, Sweep }
@@ -62,6 +63,9 @@ fn race_legs(race: Race, guides: Guides, margin: Int) -> List<Leg> {
   finish = race.checkpoints.size
   var lanes = Sweep(race.terrain, Lane {}), legs = List<Leg>(), furthest: Size = 0
   var entries = List.filled_by(finish, i => if i == 0 { race.first_moves() } else { [] })
+  var precedents = Map<Size, Precedent>(), last_use = Map<Size, Size>()
+  for crossed, number in guides.by_leg { last_use[number] = crossed }
+
   for crossed in 0..finish {
     if furthest < crossed { break }
     var arrivals = entries[crossed].take()
@@ -74,7 +78,17 @@ fn race_legs(race: Race, guides: Guides, margin: Int) -> List<Leg> {
       margin,
     }
 
-    var raced = leg.race_through(race, plan, edit lanes)
+    numbers = (guides.by_leg[crossed], guides.by_leg[max(crossed - 1, 0)])
+    var raced = precedents.get(numbers.0)?.repeat(race, plan, numbers) else {
+      fresh = leg.race_through(race, plan, edit lanes)
+      if last_use[numbers.0] > crossed {
+        precedents.put(numbers.0, Precedent(plan, numbers, fresh))
+      }
+
+      fresh
+    }
+
+    if last_use[numbers.0] == crossed { _ = precedents.swap_remove(numbers.0) }
     exits = raced.exits.take()
     for Exit { gained, batch } in take exits {
       count = crossed + gained

@@ -1,0 +1,66 @@
+// Over several laps, the sleds soon settle into a pattern. A leg that begins just as it did a lap
+// before goes just as it did, so it isn't raced again.
+import ./leg { Leg, Plan }
+import ./race { Exit, Race }
+import ./sweep { Batch, Batches }
+
+// A leg, and all that it depended on. Two legs with the same guide's number have the same guide,
+// and the same goes for the guide to the leg before, which has the ghosts.
+pub type Precedent {
+  crossed: Size,
+  guides: (Size, Size),
+  entries: Batches,
+  ghost_bound: Int?,
+  leg: Leg,
+}
+
+pub fn Precedent.new(plan: Plan, guides: (Size, Size), take leg: Leg) -> Precedent {
+  Precedent {
+    crossed: plan.crossed,
+    guides,
+    entries: copy plan.entries,
+    ghost_bound: ghost_bound(plan),
+    leg,
+  }
+}
+
+// Returns the planned leg, if it's this one over again.
+pub fn Precedent.repeat(self, race: Race, plan: Plan, guides: (Size, Size)) -> Leg? {
+  delay = (try plan.entries.first()).turn - (try @entries.first()).turn
+  if guides != @guides or ghost_bound(plan) != @ghost_bound.map(bound => bound + delay) {
+    return none
+  }
+
+  // The leg has looked at every checkpoint that it crossed, and at the next.
+  seen = (@leg.exits.map(exit => exit.gained).max() else 0) + 1
+  if race.checkpoints[@crossed..].first_items(seen)
+      != race.checkpoints[plan.crossed..].first_items(seen) {
+    return none
+  }
+
+  if plan.entries.size != @entries.size { return none }
+  for i, batch in plan.entries {
+    if not is_delayed(@entries[i], delay, batch) { return none }
+  }
+
+  Leg {
+    trail: @leg.trail,
+    delay: @leg.delay + delay,
+    exits: @leg.exits.map(exit => Exit {
+      ..exit,
+      batch: Batch { ..exit.batch, turn: exit.batch.turn + delay },
+    }),
+    best: @leg.best + delay,
+    bound: @leg.bound.map(bound => bound + delay),
+  }
+}
+
+fn ghost_bound(plan: Plan) -> Int? {
+  if plan.ghosts.goal.is_empty() { none } else { plan.ghosts.bound }
+}
+
+fn is_delayed(earlier: Batch, delay: Int, later: Batch) -> Bool {
+  earlier.turn + delay == later.turn
+    and earlier.group == later.group
+    and earlier.moves.has_same_sleds(later.moves)
+}
