@@ -6,7 +6,7 @@ import cli
 import io
 import system
 import ./drawing
-import ./perfect { Laps }
+import ./findings { Findings }
 import ./report
 import ./track { Track }
 
@@ -37,8 +37,8 @@ fn main() -> u8 {
     }
   }
 
-  laps = Laps.find(course) catch stuck { return complain(no_lap, report.no_lap(course, stuck)) }
-  io.with_stdout(add => report.write(course, laps, add)) catch e {
+  findings = Findings(course) catch stuck { return complain(no_lap, report.no_lap(course, stuck)) }
+  io.with_stdout(add => report.write(course, findings, add)) catch e {
     return complain(lost_output, "the output is incomplete: {e}")
   }
 

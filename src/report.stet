@@ -1,9 +1,9 @@
 // Writes what the solver found, for the track's designer.
 import unicode
-import ./perfect { Laps, UsedCell }
+import ./findings { Findings }
+import ./perfect { UsedCell }
 import ./rules { Sled, Velocity }
 import ./search { NoLap }
-import ./shortcuts
 import ./track { Checkpoint, Point, Track, blank, wide_letter }
 
 const passed_mark: u8 = '+'
@@ -16,20 +16,17 @@ const piece_size = 1 << 16
 // What to draw in place of a cell's symbol.
 data Mark { at: Point, symbol: u8 }
 
-// Passes the report to `add`, a piece at a time. The first comes only when all of it is known.
-pub fn write<E>(track: Track, laps: Laps, add: fn([u8]) fails E) {
-  line = laps.racing_line(track)
-  footprint = laps.footprint()
-  ending = shortcut_list(track, footprint, laps.par)
-
-  add("Par: {turns(laps.par)}\n\n")
+// Passes the report to `add`, a piece at a time.
+pub fn write<E>(track: Track, findings: Findings, add: fn([u8]) fails E) {
+  Findings { par, line, footprint, .. } = findings
+  add("Par: {turns(par)}\n\n")
   add("A racing line, with the last digit of each turn where it ends:\n")
   draw(track, line_marks(line), add)
   add("\n{line_table(track, line)}\n")
   add("Perfect laps use {footprint.size.with_noun("cell", "cells")}. ")
   add("They stop on {Char(stop_mark)} and pass over {Char(passed_mark)}:\n")
   draw(track, footprint.map(cell => footprint_mark(track, cell)), add)
-  add("\n{ending}")
+  add("\n{shortcut_list(findings)}")
 }
 
 pub fn no_lap(track: Track, stuck: NoLap) -> Text {
@@ -98,8 +95,8 @@ fn footprint_mark(track: Track, cell: UsedCell) -> Mark {
   Mark { at, symbol: if cell.is_stop { stop_mark } else { passed_mark } }
 }
 
-fn shortcut_list(track: Track, footprint: [UsedCell], par: Int) -> Text {
-  found = shortcuts.find(track, footprint)
+fn shortcut_list(findings: Findings) -> Text {
+  (found, par) = (findings.shortcuts, findings.par)
   if found.is_empty() {
     return "Shortcuts: none. No perfect lap leaves the course.\n"
   }
@@ -110,7 +107,7 @@ fn shortcut_list(track: Track, footprint: [UsedCell], par: Int) -> Text {
     text.add("  {shortcut.size.with_noun("cell", "cells")} at {shortcut.first.label()}\n")
   }
 
-  text + match shortcuts.par_on_course(track) {
+  text + match findings.par_on_course {
     none => "No lap stays on the course.\n"
     some(honest) if honest == par =>
       "They save nothing, since a lap on the course also takes the par.\n"

@@ -3,7 +3,7 @@ import ./drawing
 fn report_on(file: Str) -> Text {
   course = drawing.parse(file)
   var report = List<u8>()
-  write(course, Laps.find(course), piece => report.extend(piece))
+  write(course, Findings(course), piece => report.extend(piece))
   report.utf8_lossy()
 }
 

@@ -1,0 +1,39 @@
+// Works out all that the report says about a track.
+import parallel
+import ./perfect { Laps, UsedCell }
+import ./rules { Sled }
+import ./shortcuts { Shortcut }
+import ./track { Track, is_off_course }
+
+// `par_on_course` is none if no lap stays on the course.
+pub data Findings {
+  par: Int,
+  line: List<Sled>,
+  footprint: List<UsedCell>,
+  shortcuts: List<Shortcut>,
+  par_on_course: Int?,
+}
+
+// The par on the course is only wanted if there's a shortcut. But racing for it from the start
+// keeps the cores busy whenever the other race can't.
+pub fn Findings.new(track: Track) -> Findings {
+  if not has_verges(track) { return without_fences(track) }
+  (findings, par_on_course) =
+    parallel.both_complete(() => without_fences(track), () => shortcuts.par_on_course(track))
+  Findings { ..findings, par_on_course }
+}
+
+fn without_fences(track: Track) -> Findings {
+  laps = Laps.find(track)
+  footprint = laps.footprint()
+  found = shortcuts.find(track, footprint)
+  Findings {
+    par: laps.par,
+    line: laps.racing_line(track),
+    footprint,
+    shortcuts: found,
+    par_on_course: laps.par,
+  }
+}
+
+simd fn has_verges(track: Track) -> Bool { track.symbols.any(symbol => is_off_course(symbol)) }
