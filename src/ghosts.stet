@@ -60,7 +60,7 @@ pub simd fn add(
     for i in 0..coarseness * coarseness {
       (x, y) = (i % coarseness, i / coarseness)
       tile = u32(first + y * grid.columns + x)
-      open = terrain.open(tile)
+      open = terrain.open[tile]
       if enlarged(occupied, x, y) & open == 0 { continue }
 
       slot = pile.slot_for(tile)

@@ -24,7 +24,7 @@ pub type Outline {
 pub fn Outline.new(fine: Terrain) -> Outline {
   terrain = fine.coarse()
   columns = Int(terrain.grid.columns)
-  var near_open = terrain.tiles.map(kinds => [kinds.open; max_probe])
+  var near_open = terrain.open.map(cells => [cells; max_probe])
   for size in 1..max_probe {
     for at in 0..near_open.size - columns - 1 {
       (here, south) = (near_open[at][size - 1], near_open[at + columns][size - 1])
@@ -70,7 +70,7 @@ pub inline fn Outline.area(self, tile: Tile) -> Area {
 
 // Returns cells of a tile. They include all from which a sled can make any of the group's moves.
 pub fn Outline.possible(self, group: Group, at: Tile) -> Cells {
-  var cells = @terrain.open(at)
+  var cells = @terrain.open[at]
   if cells == 0 { return 0 }
   columns = Int(@terrain.grid.columns)
   for Probe { tiles, right, down, size } in @probes[group] {

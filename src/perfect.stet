@@ -1,13 +1,15 @@
 // The perfect laps: their par, one racing line, and every cell that any of them uses.
-import ./block { each_word }
-import ./grid { Grid, Tile, velocity_at }
+import masks
+import ./block { Speeds, each_word }
+import ./grid { Grid, Tile }
 import ./race { Race }
 import ./retrace
 import ./rules { Sled, Velocity, at_rest, max_change }
 import ./search { Outcome, usual_margin }
 import ./sweep { Batches, in_turn }
-import ./tile { Cells, Offset, each_bit, side }
+import ./tile { Cells, Spill, each_bit, side }
 import ./track { Point, Track }
+import ./walls { Square }
 
 // It has the moves that are on a lap that takes the par, for each number of checkpoints crossed
 // before the move.
@@ -74,19 +76,26 @@ pub simd fn Laps.footprint(self) -> List<UsedCell> {
       first = terrain.groups.first(batch.group)
       to_end = first.y / side * grid.columns + first.x / side
       batch.moves.each((patch, words) => {
+        var sleds = [u64(0); 64]
         each_word(patch.speeds, words, (bit, cells) => {
+          sleds[bit] = cells
           stops[patch.tile] |= cells
-          add_shifted(edit stops, grid, patch.tile + to_end, cells, u64(1) << bit)
-          for square in @race.fans[batch.group] {
-            add_shifted(
-              edit used,
-              grid,
-              patch.tile + square.tiles,
-              cells,
-              square.paths[bit / 8][bit % 8],
-            )
-          }
+          add_spill(
+            edit stops,
+            grid,
+            patch.tile + to_end,
+            tile.shift(cells, bit % side, bit / side),
+          )
         })
+
+        for square in @race.fans[batch.group] {
+          add_spill(
+            edit used,
+            grid,
+            patch.tile + square.tiles,
+            cells_touched(square, patch.speeds, sleds),
+          )
+        }
       })
     }
   }
@@ -94,21 +103,24 @@ pub simd fn Laps.footprint(self) -> List<UsedCell> {
   in_reading_order(grid, used, stops)
 }
 
-// Adds a tile's cells once for each of the steps, shifted by it.
-inline fn add_shifted(edit tiles: [Cells], grid: Grid, at: Int, cells: Cells, steps: Cells) {
-  var here: Cells = 0, east: Cells = 0, south: Cells = 0, south_east: Cells = 0
+// `sleds` has the cells where each of the velocities starts.
+inline fn cells_touched(square: Square, speeds: Speeds, sleds: [Cells; 64]) -> Spill {
+  var touched = Spill {}
+  steps = masks.bitmask_x64(step => square.touching[step / side][step % side] & speeds != 0)
   each_bit(steps, step => {
-    spill = tile.shift(cells, step % side, step / side)
-    here |= spill.here
-    east |= spill.east
-    south |= spill.south
-    south_east |= spill.south_east
+    var cells: Cells = 0
+    each_bit(square.touching[step / side][step % side] & speeds, bit => { cells |= sleds[bit] })
+    touched = touched.union(tile.shift(cells, step % side, step / side))
   })
 
-  tiles[at] |= here
-  tiles[at + 1] |= east
-  tiles[at + grid.columns] |= south
-  tiles[at + grid.columns + 1] |= south_east
+  touched
+}
+
+inline fn add_spill(edit tiles: [Cells], grid: Grid, at: Int, spill: Spill) {
+  tiles[at] |= spill.here
+  tiles[at + 1] |= spill.east
+  tiles[at + grid.columns] |= spill.south
+  tiles[at + grid.columns + 1] |= spill.south_east
 }
 
 fn in_reading_order(grid: Grid, used: [Cells], stops: [Cells]) -> List<UsedCell> {

@@ -103,7 +103,7 @@ inline fn slide(
   for edit place in quads[1..count] {
     Quad { tile, slots } = replace(edit place, Quad {})
     pile.slots[tile] = 0
-    if terrain.open(tile) == 0 { continue }
+    if terrain.open[tile] == 0 { continue }
 
     (north_west, north_east) = (blocks[slots[0]], blocks[slots[1]])
     (south_west, south_east) = (blocks[slots[2]], blocks[slots[3]])

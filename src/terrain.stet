@@ -1,14 +1,22 @@
 // A track's ground as masks, a tile at a time.
 import masks
-import ./grid { Grid, Groups, Tile, coarseness }
+import ./grid { Grid, Groups, coarseness }
 import ./tile { Cells, side }
 import ./track { Point, Track, blank, is_deep_snow, is_ice, is_off_course, is_wall }
 
-// The cells of a tile that have each kind of ground. `open` is all that aren't wall. A coarse cell
-// has every kind that's in any of the cells that it covers.
-pub data Kinds { open: Cells = 0, packed_snow: Cells = 0, ice: Cells = 0, deep_snow: Cells = 0 }
+// The cells of a tile that have each kind of ground. A coarse cell has every kind that's in any of
+// the cells that it covers.
+pub data Kinds { packed_snow: Cells = 0, ice: Cells = 0, deep_snow: Cells = 0 }
 
-pub data Terrain { width: Size, height: Size, grid: Grid, groups: Groups, tiles: List<Kinds> }
+// For each tile, `open` has the cells that aren't wall.
+pub data Terrain {
+  width: Size,
+  height: Size,
+  grid: Grid,
+  groups: Groups,
+  tiles: List<Kinds>,
+  open: List<Cells>,
+}
 
 // Whether ground that's off the course is as it's drawn, or is wall.
 pub type Verges = drawn | fenced
@@ -37,7 +45,6 @@ pub simd fn Terrain.new(track: Track, verges: Verges) -> Terrain {
       deep_snow = open & masks.bitmask_x64(i => is_deep_snow(run[i]))
       packed_snow = open & ~(ice | deep_snow)
       for i, edit kinds in tiles[first + x / side..][..run_size / side] {
-        kinds.open |= as_row(open, i, y)
         kinds.packed_snow |= as_row(packed_snow, i, y)
         kinds.ice |= as_row(ice, i, y)
         kinds.deep_snow |= as_row(deep_snow, i, y)
@@ -46,7 +53,7 @@ pub simd fn Terrain.new(track: Track, verges: Verges) -> Terrain {
   }
 
   (width, height) = (track.width, track.height)
-  Terrain { width, height, grid, groups: Groups(width, height), tiles }
+  Terrain { width, height, grid, groups: Groups(width, height), tiles, open: open_cells(tiles) }
 }
 
 // Returns one tile's share of a run, in the row of the tile where it belongs.
@@ -58,17 +65,16 @@ pub fn Terrain.coarse(self) -> Terrain {
   grid = @grid.coarse()
   var tiles = List.filled(grid.tile_count(), Kinds {})
   for at, kinds in @tiles {
-    if kinds.open == 0 { continue }
+    if @open[at] == 0 { continue }
     (column, row) = (at % @grid.columns % coarseness, at / @grid.columns % coarseness)
     place = 2 * (side * row + column)
     edit coarse = tiles[@grid.coarse_tile(u32(at))]
-    coarse.open |= quarters(kinds.open) << place
     coarse.packed_snow |= quarters(kinds.packed_snow) << place
     coarse.ice |= quarters(kinds.ice) << place
     coarse.deep_snow |= quarters(kinds.deep_snow) << place
   }
 
-  Terrain { width: @width, height: @height, grid, groups: @groups, tiles }
+  Terrain { width: @width, height: @height, grid, groups: @groups, tiles, open: open_cells(tiles) }
 }
 
 // Returns 2 by 2 cells, one for each quarter of the tile that isn't empty.
@@ -86,4 +92,6 @@ inline fn quarters(cells: Cells) -> Cells {
 // Returns the cells of a tile that one coarse cell covers.
 pub inline fn quarter(x: Int, y: Int) -> Cells { u64(0x0f0f_0f0f) << (4 * x + 32 * y) }
 
-pub inline fn Terrain.open(self, at: Tile) -> Cells { @tiles[at].open }
+fn open_cells(tiles: [Kinds]) -> List<Cells> {
+  tiles.map(kinds => kinds.packed_snow | kinds.ice | kinds.deep_snow)
+}

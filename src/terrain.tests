@@ -4,7 +4,7 @@ import ./track { Ground }
 fn grounds_at(terrain: Terrain, at: Point) -> Set<Ground> {
   (number, cell) = terrain.grid.locate(at)
   kinds = terrain.tiles[number]
-  expect kinds.open == kinds.packed_snow | kinds.ice | kinds.deep_snow
+  expect terrain.open[number] == kinds.packed_snow | kinds.ice | kinds.deep_snow
   all: List<(Ground, Cells)> = [
     (:packed_snow, kinds.packed_snow),
     (:ice, kinds.ice),

@@ -16,7 +16,7 @@ pub type Edge = Int where 0 <= it <= side
 pub type Bit = Int where 0 <= it < 64
 
 // A tile's cells after a shift, which can spill into three of its neighbors.
-pub data Spill { here: Cells, east: Cells, south: Cells, south_east: Cells }
+pub data Spill { here: Cells = 0, east: Cells = 0, south: Cells = 0, south_east: Cells = 0 }
 
 const first_column: Cells = 0x0101_0101_0101_0101
 const column_of = for_each_bit(1)
@@ -52,6 +52,15 @@ pub inline fn shift(cells: Cells, right: Offset, down: Offset) -> Spill {
     east: east <<% (side * down),
     south: (west >> 1) >> up,
     south_east: (east >> 1) >> up,
+  }
+}
+
+pub inline fn Spill.union(self, other: Spill) -> Spill {
+  Spill {
+    here: @here | other.here,
+    east: @east | other.east,
+    south: @south | other.south,
+    south_east: @south_east | other.south_east,
   }
 }
 
