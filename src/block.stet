@@ -20,11 +20,13 @@ pub const empty_block: Block = [[0; 8]; 8]
 // anything.
 pub data Patch { speeds: Speeds, tile: Tile }
 
-// The blocks of one group. Block 0 is always empty, to stand for any that's missing. The lists keep
-// their length when the board is cleared, so that a block is only written once.
+// The blocks of one group are in the slots from `start` to `end`, and those before may be other
+// groups'. Slot 0 is always empty, to stand for a block that's missing. The lists keep their length
+// when the board is cleared, so that a block is only written once.
 pub data Board {
   patches: List<Patch> = [Patch { speeds: 0, tile: 0 }],
   blocks: List<Block> = [empty_block],
+  start: Size = 1,
   end: Size = 1,
 }
 
@@ -65,9 +67,9 @@ pub inline fn keep_speeds(edit block: Block, speeds: Speeds) {
   }
 }
 
-pub inline fn Board.is_empty(self) -> Bool { @end == 1 }
+pub inline fn Board.is_empty(self) -> Bool { @end == @start }
 
-pub inline fn Board.clear(edit self) { @end = 1 }
+pub inline fn Board.clear(edit self) { @end = @start }
 
 // Makes room for that many blocks beyond the end.
 pub inline fn Board.make_room(edit self, count: Int) {
@@ -78,14 +80,14 @@ pub inline fn Board.make_room(edit self, count: Int) {
 
 // Visits each block that has sleds.
 pub inline fn Board.each(self, visit: fn(Patch, Block)) {
-  for slot in 1..@end {
+  for slot in @start..@end {
     if @patches[slot].speeds != 0 { visit(@patches[slot], @blocks[slot]) }
   }
 }
 
 // The same, for a visit that changes the block and returns the velocities that are left.
 pub inline fn Board.update(edit self, visit: fn(Patch, edit Block) -> Speeds) {
-  for slot in 1..@end {
+  for slot in @start..@end {
     patch = @patches[slot]
     if patch.speeds != 0 { @patches[slot].speeds = visit(patch, edit @blocks[slot]) }
   }
@@ -93,8 +95,8 @@ pub inline fn Board.update(edit self, visit: fn(Patch, edit Block) -> Speeds) {
 
 // Removes the blocks that have no sleds.
 pub simd fn Board.tidy(edit self) {
-  var end: Size = 1
-  for slot in 1..@end {
+  var end = @start
+  for slot in @start..@end {
     if @patches[slot].speeds == 0 { continue }
     if end != slot {
       (@patches[end], @blocks[end]) = (@patches[slot], @blocks[slot])
@@ -108,8 +110,10 @@ pub simd fn Board.tidy(edit self) {
 
 pub fn Stash.of(board: Board) -> Stash {
   var stash = Stash {}
-  stash.patches.reserve_exact(board.end - 1)
-  stash.words.reserve_exact(board.patches[..board.end].sum(patch => patch.speeds.count_ones()))
+  stash.patches.reserve_exact(board.end - board.start)
+  stash.words.reserve_exact(
+    board.patches[board.start..board.end].sum(patch => patch.speeds.count_ones())
+  )
   board.each((patch, block) => {
     stash.patches.push(patch)
     each_bit(patch.speeds, bit => stash.words.push(block[bit / 8][bit % 8]))
@@ -204,6 +208,22 @@ pub inline fn Pile.slot_for(edit self, tile: Tile) -> Size {
   slot
 }
 
+// Adds velocities to a tile's patch, without touching its block, and returns its slot. The board
+// has to have room. Whether the tile is new is hard to predict, so there's no branch on that.
+pub inline fn Pile.reach(edit self, tile: Tile, speeds: Speeds) -> u32 {
+  known = @slots[tile]
+  is_new = u32(known == 0)
+  slot = known | (u32(@board.end) & (0 -% is_new))
+  @slots[tile] = slot
+  @board.end += is_new
+  @board.patches[slot] = Patch {
+    speeds: speeds | (@board.patches[slot].speeds & (u64(is_new) -% 1)),
+    tile,
+  }
+
+  slot
+}
+
 // Adds the stash's sleds, but in each tile only those with the velocities that `allowed` gives.
 pub inline fn Pile.add(edit self, stash: Stash, allowed: fn(Patch) -> Speeds) {
   stash.each((patch, words) => {
@@ -232,7 +252,10 @@ pub simd fn Pile.add_board(edit self, board: Board) {
 // Adds the stash's sleds, with the help of an empty pile. A tile can be on the board only once.
 pub fn Board.merge(edit self, stash: Stash, edit pile: Pile) {
   swap(edit self, edit pile.board)
-  for slot in 1..pile.board.end { pile.slots[pile.board.patches[slot].tile] = u32(slot) }
+  for slot in pile.board.start..pile.board.end {
+    pile.slots[pile.board.patches[slot].tile] = u32(slot)
+  }
+
   pile.add(stash, patch => patch.speeds)
   pile.unlink()
   swap(edit self, edit pile.board)
@@ -240,7 +263,7 @@ pub fn Board.merge(edit self, stash: Stash, edit pile: Pile) {
 
 // Forgets where the blocks are, which leaves `slots` free for another use.
 pub inline fn Pile.unlink(edit self) {
-  for patch in @board.patches[1..@board.end] { @slots[patch.tile] = 0 }
+  for patch in @board.patches[@board.start..@board.end] { @slots[patch.tile] = 0 }
 }
 
 pub inline fn Pile.clear(edit self) {

@@ -109,11 +109,11 @@ fn race_back(
     (now, arriving, is_early) = (turn, in_turn(goal, turn), turn - reached < spread)
     score = lanes.advance(
       groups_of(arriving),
-      (group, boards, edit lane, edit scratch, edit out) => {
+      (group, layer, edit lane, edit scratch, edit out) => {
         edit pile = scratch.pile
         race.backward.gather(
           terrain,
-          boards,
+          layer,
           group,
           edit pile,
           edit scratch.sources,

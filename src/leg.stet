@@ -21,7 +21,7 @@ pub data Footfall { speeds: Speeds, tile: Tile, turn: i32 }
 // turn plus its guide's number, and the leg follows those within `margin` of the best entry.
 pub data Plan { crossed: Size, guide: read Guide, entries: [Batch], ghosts: Ghosts, margin: Int }
 
-// The trail has each group's footfalls in order. It's a small fraction of the size of the boards,
+// The trail has each group's footfalls in order. It's a small fraction of the size of the layer,
 // and is enough to keep the way back from the finish narrow. Its turns are `delay` too early, if
 // it's from an earlier lap. `best` is the lowest score of an exit. Moves with a score beyond the
 // bound may have been dropped, and it's none if none was.
@@ -116,9 +116,9 @@ fn advance(race: Race, plan: Plan, turn: Int, turns_left: Int, edit lanes: Sweep
   (entering, haunting) = (in_turn(plan.entries, turn), plan.ghosts.at(turn))
   lanes.advance(
     groups_of(entering) + groups_of(haunting),
-    (group, boards, edit lane, edit scratch, edit out) => {
+    (group, layer, edit lane, edit scratch, edit out) => {
       edit pile = scratch.pile
-      race.forward.gather(terrain, boards, group, edit pile, edit scratch.sources, tile => {
+      race.forward.gather(terrain, layer, group, edit pile, edit scratch.sources, tile => {
         guide.within(group, terrain.grid.coarse_tile(tile), turns_left)
       })
 

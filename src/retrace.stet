@@ -70,12 +70,12 @@ fn go_back(race: Race, crossed: Size, leg: Leg, wanted: [Batch], edit lanes: Swe
   var turn = wanted.last()?.turn else return
   while turn > 0 and (turn >= wanted[0].turn or not lanes.is_empty()) {
     (now, leaving) = (turn, in_turn(wanted, turn))
-    _ = lanes.advance(groups_of(leaving), (group, boards, edit lane, edit scratch, edit out) => {
+    _ = lanes.advance(groups_of(leaving), (group, layer, edit lane, edit scratch, edit out) => {
       edit pile = scratch.pile
       edit arrivals = scratch.spare
       race.backward.gather(
         race.terrain,
-        boards,
+        layer,
         group,
         edit pile,
         edit scratch.sources,
@@ -163,12 +163,12 @@ fn go_forward(
   var turn = entries.first()?.turn else return
   while turn <= entries[entries.size - 1].turn or not lanes.is_empty() {
     (now, entering, choices) = (turn, in_turn(entries, turn), in_turn(timely, turn))
-    _ = lanes.advance(groups_of(entering), (group, boards, edit lane, edit scratch, edit out) => {
+    _ = lanes.advance(groups_of(entering), (group, layer, edit lane, edit scratch, edit out) => {
       edit pile = scratch.pile
       for batch in in_group(choices, group) {
         race.forward.gather(
           race.terrain,
-          boards,
+          layer,
           group,
           edit pile,
           edit scratch.sources,

@@ -99,7 +99,7 @@ inline fn slide(
   out.make_room(count)
 
   blocks = pile.board.blocks
-  var end: Size = 1
+  var end = out.start
   for edit place in quads[1..count] {
     Quad { tile, slots } = replace(edit place, Quad {})
     pile.slots[tile] = 0

@@ -4,8 +4,9 @@ import ./block {
 }
 import ./grid { Group, Groups, Tile }
 import ./terrain { Terrain }
+import ./layer { Layer, edge }
 import ./rules { can_change, max_change }
-import ./tile { Cells, side }
+import ./tile { Cells, each_bit, side }
 
 // Forward gives the velocities that sleds can have next, and backward those that they can have had.
 pub type Way = forward | backward
@@ -48,31 +49,21 @@ fn drag_from(first: Int, way: Way) -> Drag {
   Drag { masks, lean: if masks == [no, no, no, yes, yes] { :after } else { :mixed } }
 }
 
-// Fills an empty pile with the sleds that steer into a group, given the board of every group. In
+// Fills an empty pile with the sleds that steer into a group, given the last turn's. In
 // each tile it keeps just the velocities that `allowed` gives. `sources` is all blank, before and
 // after.
 pub inline fn Steering.gather(
   self,
   terrain: Terrain,
-  boards: [Board],
+  layer: Layer,
   group: Group,
   edit pile: Pile,
   edit sources: List<Sources>,
   allowed: fn(Tile) -> Speeds,
 ) {
-  @list_sources(terrain, boards, group, edit pile, edit sources)
+  @list_sources(terrain, layer, group, edit pile, edit sources)
   for edit patch in pile.board.patches[1..pile.board.end] { patch.speeds &= allowed(patch.tile) }
-  @steer(terrain, boards, group, edit pile.board, edit sources)
-}
-
-// The velocities of a group that are within `depth` of the group that's (x, y) away from it.
-inline fn edge(x: Int, y: Int, x_depth: Int, y_depth: Int) -> Speeds {
-  tile.rectangle(
-    if x > 0 { side - x_depth } else { 0 },
-    if y > 0 { side - y_depth } else { 0 },
-    if x < 0 { x_depth - 1 } else { side - 1 },
-    if y < 0 { y_depth - 1 } else { side - 1 },
-  )
+  @steer(terrain, layer, group, edit pile.board, edit sources)
 }
 
 // How far deep snow can bring sleds from the group before this one, or from the one after it.
@@ -82,41 +73,40 @@ inline fn depth(drag: Drag, toward: Int) -> Int {
 }
 
 // Gives the pile a patch for each tile that sleds may come from, with the velocities that they may
-// reach.
-fn Steering.list_sources(
+// reach. The group's own blocks come first, so that they're read in order.
+simd fn Steering.list_sources(
   self,
   terrain: Terrain,
-  boards: [Board],
+  layer: Layer,
   group: Group,
   edit pile: Pile,
   edit sources: List<Sources>,
 ) {
   columns = terrain.groups.columns
   (across, down) = (@across[group % columns], @down[group / columns])
-  for y in -1..=1 {
-    for x in -1..=1 {
-      board = boards[group + y * columns + x]
-      if board.is_empty() { continue }
-      pile.board.make_room(board.end)
-      sources.grow_to(pile.board.end + board.end, no_sources)
+  for source in [4, 3, 5, 1, 7, 0, 2, 6, 8] {
+    (x, y) = (source % 3 - 1, source / 3 - 1)
+    span = layer.spans[group + y * columns + x]
+    (x_depth, y_depth) = (depth(across, x), depth(down, y))
+    (near, far) = (edge(-x, -y, 1, 1), edge(-x, -y, x_depth, y_depth))
+    if span.speeds & far == 0 { continue }
 
-      (x_depth, y_depth) = (depth(across, x), depth(down, y))
-      (near, far) = (edge(-x, -y, 1, 1), edge(-x, -y, x_depth, y_depth))
-      reached = edge(x, y, x_depth, y_depth)
-      for slot in 1..board.end {
-        Patch { speeds, tile } = board.patches[slot]
-        if speeds & far == 0 { continue }
-        if speeds & near == 0 and terrain.tiles[tile].deep_snow == 0 { continue }
-        if pile.slots[tile] == 0 {
-          pile.slots[tile] = u32(pile.board.end)
-          pile.board.patches[pile.board.end] = Patch { speeds: 0, tile }
-          pile.board.end += 1
-        }
-
-        place = pile.slots[tile]
-        pile.board.patches[place].speeds |= reached
-        sources[place][3 * y + x + 4] = u32(slot)
+    pile.board.make_room(span.size() + 1)
+    sources.grow_to(pile.board.end + span.size(), no_sources)
+    reached = edge(x, y, x_depth, y_depth)
+    patches = layer.stores[span.store].patches
+    for first in Int(span.start)..Int(span.end) by 64 {
+      // Which patches spill over is hard to predict, so they're found first, with no branch.
+      var spilling: u64 = 0
+      for patch in reverse patches[first..min(first + 64, Int(span.end))] {
+        has_deep_snow = u64(terrain.tiles[patch.tile].deep_snow != 0)
+        spilling = (spilling <<% 1) | u64(patch.speeds & (near | (far & (0 -% has_deep_snow))) != 0)
       }
+
+      each_bit(spilling, i => {
+        place = pile.reach(patches[first + i].tile, reached)
+        sources[place][source] = u32(first + i)
+      })
     }
   }
 }
@@ -124,11 +114,22 @@ fn Steering.list_sources(
 // The blocks of one tile in three groups, from west to east.
 data Band { west: read Block, middle: read Block, east: read Block }
 
-inline fn band(boards: [Board], middle: Int, slots: Sources, at: Int) -> Band {
+// The lists that have the blocks of three groups, from west to east.
+data Stores { west: [Block], middle: [Block], east: [Block] }
+
+inline fn stores_around(layer: Layer, group: Int) -> Stores {
+  Stores {
+    west: layer.blocks_of(group - 1),
+    middle: layer.blocks_of(group),
+    east: layer.blocks_of(group + 1),
+  }
+}
+
+inline fn Stores.band(self, slots: Sources, row: Int) -> Band {
   Band {
-    west: boards[middle - 1].blocks[slots[at - 1]],
-    middle: boards[middle].blocks[slots[at]],
-    east: boards[middle + 1].blocks[slots[at + 1]],
+    west: @west[slots[3 * row]],
+    middle: @middle[slots[3 * row + 1]],
+    east: @east[slots[3 * row + 2]],
   }
 }
 
@@ -218,40 +219,37 @@ inline fn Drag.blend(self, speed: Int, word: fn(Int) -> Cells) -> Cells {
 simd fn Steering.steer(
   self,
   terrain: Terrain,
-  boards: [Board],
+  layer: Layer,
   group: Group,
   edit out: Board,
   edit sources: [Sources],
 ) {
   columns = Int(terrain.groups.columns)
   (across, down) = (@across[group % columns], @down[group / columns])
+  (above, beside) = (stores_around(layer, group - columns), stores_around(layer, group))
+  under = stores_around(layer, group + columns)
   for place in 1..out.end {
-    if sources.get(place + 2) is some(coming) {
-      for x in 0..3 { boards[group + x - 1].blocks.prefetch(coming[3 + x]) }
-    }
-
+    if sources.get(place + 2) is some(coming) { beside.east.prefetch(coming[5]) }
     slots = replace(edit sources[place], no_sources)
     patch = out.patches[place]
     if patch.speeds == 0 { continue }
 
-    north = band(boards, group - columns, slots, 1)
-    middle = band(boards, group, slots, 4)
-    south = band(boards, group + columns, slots, 7)
+    (north, middle, south) = (above.band(slots, 0), beside.band(slots, 1), under.band(slots, 2))
     kinds = terrain.tiles[patch.tile]
     var block = empty_block
     if kinds.deep_snow != 0 { block = in_deep_snow(north, middle, south, across, down) }
 
     // On packed snow, each row takes the sleds of the three around it.
-    var above = north.spread(7), level = middle.spread(0)
+    var upper = north.spread(7), level = middle.spread(0)
     for row in 0..8 {
-      under = if row < 7 { middle.spread(row + 1) } else { south.spread(0) }
+      lower = if row < 7 { middle.spread(row + 1) } else { south.spread(0) }
       for k in 0..8 {
         block[row][k] = (block[row][k] & kinds.deep_snow)
-          | ((above[k] | level[k] | under[k]) & kinds.packed_snow)
+          | ((upper[k] | level[k] | lower[k]) & kinds.packed_snow)
           | (middle.word(row, k) & kinds.ice)
       }
 
-      (above, level) = (level, under)
+      (upper, level) = (level, lower)
     }
 
     keep_speeds(edit block, patch.speeds)

@@ -5,6 +5,8 @@
 import parallel
 import ./block { Board, Pile, Stash }
 import ./grid { Group, Groups }
+import ./layer { Layer, Span, edge }
+import ./rules { max_change }
 import ./sliding { Quad }
 import ./steering { Sources }
 import ./terrain { Terrain }
@@ -32,30 +34,33 @@ const part_count = 4
 // A turn with fewer blocks than this isn't worth sharing.
 const min_shared = 48
 
-// `State` is what a group keeps from turn to turn, and `live` lists the boards that aren't empty.
+// `State` is what a group keeps from turn to turn, and `live` lists the groups that have sleds.
 pub type Sweep<State> {
   groups: Groups,
-  boards: List<Board>,
+  layer: Layer,
   lanes: List<Lane<State>>,
   live: List<Group>,
   is_due: List<Bool>,
-  scratches: List<Box<Scratch>?>,
+  workers: List<Box<Worker>?>,
 }
 
-// The first lane of each part is lent a scratch for the turn.
-type Lane<State> { state: State, next: Board = Board {}, scratch: Box<Scratch>? = none }
+// The first lane of each part is lent a worker for the turn.
+type Lane<State> { state: State, worker: Box<Worker>? = none }
+
+// It writes the boards of its groups one after another, and lists where they are.
+type Worker { scratch: Scratch, out: Board = Board {}, spans: List<Span> = [] }
 
 pub fn Sweep.new<State: Copy + Owned>(terrain: Terrain, blank: State) -> Sweep<State> {
   count = terrain.groups.count()
   Sweep {
     groups: terrain.groups,
-    boards: List.filled(count, Board {}),
+    layer: Layer { stores: List.filled(part_count, Board {}), spans: List.filled(count, Span {}) },
     lanes: List.filled(count, Lane { state: blank }),
     live: [],
     is_due: List.filled(count, false),
-    scratches: List.filled_by(part_count, _ => some(Box.of(Scratch {
-      pile: Pile(terrain.grid.tile_count()),
-    }))),
+    workers: List.filled_by(part_count, _ => {
+      some(Box.of(Worker { scratch: Scratch { pile: Pile(terrain.grid.tile_count()) } }))
+    }),
   }
 }
 
@@ -66,37 +71,42 @@ pub fn Sweep.is_empty<State>(self) -> Bool { @live.is_empty() }
 pub inline fn Sweep.advance<State: Owned>(
   edit self,
   others: [Group],
-  step: pure fn(Group, [Board], edit State, edit Scratch, edit Board) -> Int,
+  step: pure fn(Group, Layer, edit State, edit Scratch, edit Board) -> Int,
 ) -> Int {
   due = @plan(others)
   if due.is_empty() { return no_score }
   cuts = @cut(due)
   bounds = cuts.map(cut => if cut < due.size { Int(due[cut]) } else { @lanes.size })
-  for part in 0..cuts.size - 1 {
-    swap(edit @lanes[bounds[part]].scratch, edit @scratches[part])
-  }
+  for part in 0..cuts.size - 1 { swap(edit @lanes[bounds[part]].worker, edit @workers[part]) }
 
-  boards = @boards[..]
+  layer = @layer
   scores = parallel.map_parts(edit @lanes, bounds, (part, edit lanes) => {
-    var scratch = lanes[0].scratch.take() else panic("a part has a scratch"), score = no_score
+    var lent = lanes[0].worker.take() else panic("a part has a worker"), score = no_score
+    edit worker = lent.value
+    worker.spans.clear()
+    worker.out.end = 1
     for group in due[cuts[part]..cuts[part + 1]] {
-      edit lane = lanes[group - bounds[part]]
-      lane.next.clear()
-      score = min(score, step(group, boards, edit lane.state, edit scratch.value, edit lane.next))
+      worker.out.start = worker.out.end
+      edit state = lanes[group - bounds[part]].state
+      score = min(score, step(group, layer, edit state, edit worker.scratch, edit worker.out))
+      worker.spans.push(Span.of(worker.out, part))
     }
 
-    lanes[0].scratch = scratch
+    lanes[0].worker = lent
     score
   })
 
-  for part in 0..cuts.size - 1 {
-    swap(edit @lanes[bounds[part]].scratch, edit @scratches[part])
-  }
-
   @live.clear()
-  for group in due {
-    swap(edit @lanes[group].next, edit @boards[group])
-    if not @boards[group].is_empty() { @live.push(group) }
+  for part in 0..cuts.size - 1 {
+    var lent = @lanes[bounds[part]].worker.take() else panic("a part gives its worker back")
+    swap(edit lent.out, edit @layer.stores[part])
+    for i, span in lent.spans {
+      group = due[cuts[part] + i]
+      @layer.spans[group] = span
+      if span.speeds != 0 { @live.push(group) }
+    }
+
+    @workers[part] = lent
   }
 
   scores.min() else no_score
@@ -106,7 +116,10 @@ fn Sweep.plan<State>(edit self, others: [Group]) -> List<Group> {
   for group in others { @is_due[group] = true }
   for group in @live {
     for y in -1..=1 {
-      for x in -1..=1 { @is_due[group + y * @groups.columns + x] = true }
+      for x in -1..=1 {
+        spilling = @layer.spans[group].speeds & edge(x, y, max_change, max_change)
+        @is_due[group + y * @groups.columns + x] |= spilling != 0
+      }
     }
   }
 
@@ -122,11 +135,11 @@ fn Sweep.plan<State>(edit self, others: [Group]) -> List<Group> {
 // Returns where each part begins in the list, and where the last one ends. A group is taken to have
 // about as much work as it had blocks in the last turn.
 fn Sweep.cut<State>(self, due: [Group]) -> List<Size> {
-  total = due.sum(group => @boards[group].end)
+  total = due.sum(group => @layer.spans[group].size() + 1)
   var cuts: List<Size> = [0], before = 0
   if total - due.size >= min_shared {
     for i, group in due {
-      work = @boards[group].end
+      work = @layer.spans[group].size() + 1
       if i > 0
           and (2 * before + work) * part_count > 2 * total * cuts.size
           and cuts.size < part_count {
@@ -143,7 +156,7 @@ fn Sweep.cut<State>(self, due: [Group]) -> List<Size> {
 
 // Empties the boards, and passes on each group's state, which it replaces with a blank one.
 pub fn Sweep.restart<State: Copy + Owned>(edit self, blank: State, keep: fn(Group, take State)) {
-  for group in @live { @boards[group].clear() }
+  for group in @live { @layer.spans[group] = Span {} }
   @live.clear()
   for group, edit lane in @lanes { keep(u32(group), replace(edit lane.state, blank)) }
 }

@@ -45,7 +45,7 @@ pub inline fn Visits.keep_new(
   barred: fn(Tile) -> Cells,
   note: fn(u32, Speeds),
 ) {
-  for patch in board.patches[1..board.end] {
+  for patch in board.patches[board.start..board.end] {
     if patch.speeds == 0 { continue }
     number = @index.get_or_add(patch.tile)
     if number > @seen.size {
