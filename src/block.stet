@@ -1,6 +1,6 @@
 // The bitboards of 8 by 8 velocities are kept side by side, a tile at a time. Sleds that are near
 // each other have much the same velocities, so a vector instruction has work for most of its lanes.
-import masks
+
 import ./grid { Tile }
 import ./tile { Bit, Cells, each_bit }
 
@@ -37,14 +37,38 @@ pub data Stash { patches: List<Patch> = [], words: List<Cells> = [] }
 pub data Pile { board: Board, slots: List<u32> }
 
 pub inline fn speeds_in(block: Block) -> Speeds {
-  masks.bitmask_x64(bit => block[bit / 8][bit % 8] != 0)
+  var speeds: Speeds = 0
+  for row in 0..8 { speeds |= speeds_in_row(block[row], row) }
+  speeds
 }
 
-// Sets the word in each row and lane.
-pub inline fn fill(edit block: Block, word: fn(Int, Int) -> Cells) {
-  for row in 0..8 {
-    for k in 0..8 { block[row][k] = word(row, k) }
+// A row at a time takes a third of the instructions that masks.bitmask_x64 would.
+pub inline fn speeds_in_row(words: Row, row: Int) -> Speeds {
+  var lanes: u8 = 0
+  for k in 0..8 {
+    lanes |= if words[k] != 0 { u8(1) << k } else { 0 }
   }
+
+  u64(lanes) << (8 * row)
+}
+
+// A block that's a local variable is kept in memory, so the hot loops work on rows.
+pub inline fn row_of(word: fn(Int) -> Cells) -> Row {
+  var words = empty_row
+  for k in 0..8 { words[k] = word(k) }
+  words
+}
+
+// Sets the word in each row and lane, and returns the velocities that have sleds.
+pub inline fn fill(edit block: Block, word: fn(Int, Int) -> Cells) -> Speeds {
+  var speeds: Speeds = 0
+  for row in 0..8 {
+    words = row_of(k => word(row, k))
+    block[row] = words
+    speeds |= speeds_in_row(words, row)
+  }
+
+  speeds
 }
 
 // Returns the cells that have a sled of any velocity.
@@ -60,11 +84,17 @@ pub inline fn cells_in(block: Block) -> Cells {
 
 // Empties the velocities that aren't in the set.
 pub inline fn keep_speeds(edit block: Block, speeds: Speeds) {
-  for row in 0..8 {
-    for k in 0..8 {
-      block[row][k] = if speeds & (u64(1) << (8 * row + k)) != 0 { block[row][k] } else { 0 }
-    }
+  for row in 0..8 { block[row] = only_speeds(block[row], row, speeds) }
+}
+
+// The same for one row of a block.
+pub inline fn only_speeds(words: Row, row: Int, speeds: Speeds) -> Row {
+  var kept = empty_row
+  for k in 0..8 {
+    kept[k] = if speeds & (u64(1) << (8 * row + k)) != 0 { words[k] } else { 0 }
   }
+
+  kept
 }
 
 pub inline fn Board.is_empty(self) -> Bool { @end == @start }

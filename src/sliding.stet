@@ -3,10 +3,10 @@
 // The velocities of a group are less than a tile apart, so they all read the same four blocks to
 // make one of the result.
 import cpu/simd512
-import ./block { Block, Board, Patch, Pile, empty_block, speeds_in }
+import ./block { Board, Patch, Pile, fill, row_of }
 import ./grid { Group, Tile, coarseness }
 import ./terrain { Terrain }
-import ./tile { Cells, across, below, side }
+import ./tile { Cells, across, below, columns_before, select, side }
 
 // A tile of the result, and the slots of the 2 by 2 blocks that it's made from.
 pub data Quad { tile: Tile = 0, slots: [u32; 4] = [0; 4] }
@@ -58,6 +58,12 @@ pub simd fn coarse_backward(
   first = terrain.groups.first(group)
   (x, y) = (first.x / coarseness, first.y / coarseness)
   (right, down) = (x & 6, y & 6)
+  (near, far) =
+    (row_of(k => u64(right + k / coarseness)), row_of(k => u64(right + (k + 3) / coarseness)))
+  (near_west, far_west) = (
+    row_of(k => columns_before(side - Int(near[k]))),
+    row_of(k => columns_before(side - Int(far[k]))),
+  )
   slide(
     terrain,
     x.floor_div(side),
@@ -66,13 +72,14 @@ pub simd fn coarse_backward(
     edit quads,
     edit out,
     (words, lane, row) => {
-      (near, far) = (down + row / coarseness, down + (row + coarseness - 1) / coarseness)
-      west = below(words.north_west, words.south_west, near)
-        | below(words.north_west, words.south_west, far)
-      east = below(words.north_east, words.south_east, near)
-        | below(words.north_east, words.south_east, far)
-      across(west, east, right + lane / coarseness)
-        | across(west, east, right + (lane + coarseness - 1) / coarseness)
+      (upper, lower) = (down + row / coarseness, down + (row + 3) / coarseness)
+      west = below(words.north_west, words.south_west, upper)
+        | below(words.north_west, words.south_west, lower)
+      east = below(words.north_east, words.south_east, upper)
+        | below(words.north_east, words.south_east, lower)
+      (a, b) = (Int(near[lane] & 15), Int(far[lane] & 15))
+      select(near_west[lane], west >> a, east <<% ((side - a) & 15))
+        | select(far_west[lane], west >> b, east <<% ((side - b) & 15))
     },
   )
 }
@@ -100,34 +107,30 @@ inline fn slide(
 
   blocks = pile.board.blocks
   var end = out.start
-  for edit place in quads[1..count] {
-    Quad { tile, slots } = replace(edit place, Quad {})
+  for place in quads[1..count] {
+    (tile, slots) = (place.tile, place.slots)
     pile.slots[tile] = 0
     if terrain.open[tile] == 0 { continue }
 
     (north_west, north_east) = (blocks[slots[0]], blocks[slots[1]])
     (south_west, south_east) = (blocks[slots[2]], blocks[slots[3]])
-    var block = empty_block
-    for row in 0..8 {
-      for lane in 0..8 {
-        words = Words {
-          north_west: north_west[row][lane],
-          north_east: north_east[row][lane],
-          south_west: south_west[row][lane],
-          south_east: south_east[row][lane],
-        }
-
-        block[row][lane] = pick(words, lane, row)
+    speeds = fill(edit out.blocks[end], (row, lane) => {
+      words = Words {
+        north_west: north_west[row][lane],
+        north_east: north_east[row][lane],
+        south_west: south_west[row][lane],
+        south_east: south_east[row][lane],
       }
-    }
 
-    speeds = speeds_in(block)
-    out.blocks[end] = block
+      pick(words, lane, row)
+    })
+
     out.patches[end] = Patch { speeds, tile }
     end += Int(speeds != 0)
   }
 
   out.end = end
+  quads[1..count].fill(Quad {})
   pile.board.clear()
 }
 

@@ -1,7 +1,5 @@
 // Changes the velocities of sleds in every way that the ground under them allows.
-import ./block {
-  Block, Board, Patch, Pile, Row, Speeds, empty_block, empty_row, fill, keep_speeds, speeds_in,
-}
+import ./block { Block, Board, Patch, Pile, Row, Speeds, empty_block, empty_row, fill, only_speeds }
 import ./grid { Group, Groups, Tile }
 import ./terrain { Terrain }
 import ./layer { Layer, edge }
@@ -49,9 +47,9 @@ fn drag_from(first: Int, way: Way) -> Drag {
   Drag { masks, lean: if masks == [no, no, no, yes, yes] { :after } else { :mixed } }
 }
 
-// Fills an empty pile with the sleds that steer into a group, given the last turn's. In
-// each tile it keeps just the velocities that `allowed` gives. `sources` is all blank, before and
-// after.
+// Fills an empty pile with the sleds that steer into a group, given the last turn's. In each tile
+// it keeps just the velocities that `allowed` gives. A patch may list some that turn out to have no
+// sleds, since the next step finds those anyway. `sources` is all blank, before and after.
 pub inline fn Steering.gather(
   self,
   terrain: Terrain,
@@ -181,7 +179,7 @@ inline fn in_deep_snow(north: Band, middle: Band, south: Band, across: Drag, dow
     )
   }
 
-  match down.lean {
+  _ = match down.lean {
     :before => fill(edit block, (row, k) => rows[row][k] | rows[row + 1][k])
     :after => fill(edit block, (row, k) => rows[row + 3][k] | rows[row + 4][k])
     :mixed => fill(edit block, (row, k) => down.blend(row, change => rows[row + 2 + change][k]))
@@ -230,30 +228,30 @@ simd fn Steering.steer(
   under = stores_around(layer, group + columns)
   for place in 1..out.end {
     if sources.get(place + 2) is some(coming) { beside.east.prefetch(coming[5]) }
-    slots = replace(edit sources[place], no_sources)
-    patch = out.patches[place]
+    (patch, slots) = (out.patches[place], sources[place])
     if patch.speeds == 0 { continue }
 
     (north, middle, south) = (above.band(slots, 0), beside.band(slots, 1), under.band(slots, 2))
     kinds = terrain.tiles[patch.tile]
-    var block = empty_block
-    if kinds.deep_snow != 0 { block = in_deep_snow(north, middle, south, across, down) }
+    var dragged = empty_block
+    if kinds.deep_snow != 0 { dragged = in_deep_snow(north, middle, south, across, down) }
 
     // On packed snow, each row takes the sleds of the three around it.
+    edit block = out.blocks[place]
     var upper = north.spread(7), level = middle.spread(0)
     for row in 0..8 {
       lower = if row < 7 { middle.spread(row + 1) } else { south.spread(0) }
+      var steered = empty_row
       for k in 0..8 {
-        block[row][k] = (block[row][k] & kinds.deep_snow)
+        steered[k] = (dragged[row][k] & kinds.deep_snow)
           | ((upper[k] | level[k] | lower[k]) & kinds.packed_snow)
           | (middle.word(row, k) & kinds.ice)
       }
 
+      block[row] = only_speeds(steered, row, patch.speeds)
       (upper, level) = (level, lower)
     }
-
-    keep_speeds(edit block, patch.speeds)
-    out.blocks[place] = block
-    out.patches[place].speeds = speeds_in(block)
   }
+
+  if not out.is_empty() { sources[1..out.end].fill(no_sources) }
 }

@@ -1,4 +1,5 @@
 import random
+import ./block { speeds_in }
 import ./layer { Span }
 import ./rules { Velocity, can_steer }
 import ./samples { random_track }
@@ -28,6 +29,11 @@ test "steering agrees with the referee" (seed: u64, way: Way, left_out: Speeds) 
       }
     }
   }
+
+  pile.board.update((patch, edit block) => {
+    expect speeds_in(block) & ~patch.speeds == 0
+    speeds_in(block)
+  })
 
   expect moves_on(terrain, group, pile.board) == expected
   expect sources.all(slots => slots == no_sources)

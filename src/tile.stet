@@ -19,8 +19,8 @@ pub type Bit = Int where 0 <= it < 64
 pub data Spill { here: Cells = 0, east: Cells = 0, south: Cells = 0, south_east: Cells = 0 }
 
 const first_column: Cells = 0x0101_0101_0101_0101
-const column_of = for_each_bit(1)
-const row_of = for_each_bit(side)
+const column_of_bit = for_each_bit(1)
+const row_of_bit = for_each_bit(side)
 
 fn for_each_bit(divisor: Int) -> [i32; 64] {
   var values = [i32(0); 64]
@@ -72,8 +72,7 @@ pub inline fn across(west: Cells, east: Cells, right: Edge) -> Cells {
     }
   }
 
-  from_west = columns_before(side - right)
-  ((west >> right) & from_west) | ((east <<% (side - right)) & ~from_west)
+  select(columns_before(side - right), west >> right, east <<% (side - right))
 }
 
 // Returns the 8 by 8 cells that begin `down` rows into a tile, and go on into the one below.
@@ -84,8 +83,12 @@ pub inline fn below(north: Cells, south: Cells, down: Edge) -> Cells {
     }
   }
 
-  from_south = rows_before(down)
-  ((north & ~from_south) | (south & from_south)).rotate_right(side * down % 64)
+  select(rows_before(down), south, north).rotate_right(side * down % 64)
+}
+
+// Takes the mask's cells from the first, and the rest from the second.
+pub inline fn select(mask: Cells, first: Cells, second: Cells) -> Cells {
+  second ^ ((first ^ second) & mask)
 }
 
 // Returns the cells where `east * x + south * y` is at most the limit.
@@ -96,7 +99,7 @@ pub inline fn half_plane(east: Int, south: Int, limit: Int) -> Cells {
   // Each sum is within this much of 0, so none of them wraps.
   _ = i32(side * (east.abs() + south.abs()))
   (a, b, c) = (i32(east), i32(south), i32(limit))
-  masks.bitmask_x64(cell => a *% column_of[cell] +% b *% row_of[cell] <= c)
+  masks.bitmask_x64(cell => a *% column_of_bit[cell] +% b *% row_of_bit[cell] <= c)
 }
 
 // Visits the number of each bit that's set, from the lowest.
@@ -121,7 +124,7 @@ pub inline fn rectangle(left: Int, top: Int, right: Int, bottom: Int) -> Cells {
   columns & rows
 }
 
-inline fn columns_before(edge: Edge) -> Cells { first_column * ((u64(1) << edge) - 1) }
+pub inline fn columns_before(edge: Edge) -> Cells { first_column * ((u64(1) << edge) - 1) }
 
 inline fn rows_before(edge: Edge) -> Cells {
   if edge == side { u64.max_value() } else { (u64(1) << (side * edge)) - 1 }

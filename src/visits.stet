@@ -1,5 +1,5 @@
 // Remembers where the sleds of one group of velocities have been.
-import ./block { Block, Board, Speeds, empty_block, fill, speeds_in }
+import ./block { Block, Board, Speeds, row_of, speeds_in_row }
 import ./grid { Tile }
 import ./tile { Cells }
 
@@ -57,13 +57,16 @@ pub inline fn Visits.keep_new(
 
   board.update((patch, edit block) => {
     number = @index.get(patch.tile)
-    seen = @seen[number - 1]
-    var fresh = empty_block, both = empty_block
-    fill(edit fresh, (row, k) => block[row][k] & ~seen[row][k])
-    fill(edit both, (row, k) => block[row][k] | seen[row][k])
-    @seen[number - 1] = both
-    block = fresh
-    speeds = speeds_in(fresh)
+    edit seen = @seen[number - 1]
+    var speeds: Speeds = 0
+    for row in 0..8 {
+      (arrived, before) = (row_of(k => block[row][k]), row_of(k => seen[row][k]))
+      fresh = row_of(k => arrived[k] & ~before[k])
+      seen[row] = row_of(k => arrived[k] | before[k])
+      block[row] = fresh
+      speeds |= speeds_in_row(fresh, row)
+    }
+
     note(number, speeds)
     speeds
   })
