@@ -29,7 +29,7 @@ const lookahead = 2
 const spread = 1
 
 // The sweep goes on for this many turns after that, which is what keeps such crossings out.
-const overrun = 6
+const overrun = 3
 
 // For each coarse tile, the fewest turns for each of a group's velocities.
 type Table { index: TileIndex, turns: List<[u8; 64]> }
