@@ -108,6 +108,8 @@ fn race_back(
   while turn < unreached and turn - reached <= (if crossed == 0 { 0 } else { spread + overrun }) {
     (now, arriving, is_early) = (turn, in_turn(goal, turn), turn - reached < spread)
     score = lanes.advance(
+      terrain,
+      race.backward,
       groups_of(arriving),
       (group, layer, edit lane, edit scratch, edit out) => {
         edit pile = scratch.pile

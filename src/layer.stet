@@ -2,22 +2,36 @@
 import ./block { Block, Board, Speeds }
 import ./tile { side }
 
-// Where a group's blocks are, and all the velocities that have sleds in any of them.
-pub data Span { speeds: Speeds = 0, store: u32 = 0, start: u32 = 0, end: u32 = 0 }
+// A set of the eight groups around one, in reading order.
+pub type Neighbors = u8
 
-// There's a span for each group. A store has the boards that one core wrote, one after another.
-pub data Layer { stores: List<Board>, spans: List<Span> }
+// Where a group's blocks are, and the neighbors that any of their sleds may steer into.
+pub data Span { spills: Neighbors = 0, store: u32 = 0, start: u32 = 0, end: u32 = 0 }
 
-// Describes the last board in a store.
-pub fn Span.of(board: Board, store: Int) -> Span {
-  var speeds: Speeds = 0
-  for patch in board.patches[board.start..board.end] { speeds |= patch.speeds }
-  Span { speeds, store: u32(store), start: u32(board.start), end: u32(board.end) }
-}
+// The boards that one core wrote, one after another. For each slot, `spills` has the neighbors that
+// its sleds may steer into, and it has room to be read 64 at a time.
+pub data Store { board: Board = Board {}, spills: List<Neighbors> = [] }
+
+// There's a span for each group.
+pub data Layer { stores: List<Store>, spans: List<Span> }
+
+// How far each neighbor is across and down.
+pub const neighbors: [(Int, Int); 8] = [
+  (-1, -1),
+  (0, -1),
+  (1, -1),
+  (-1, 0),
+  (1, 0),
+  (-1, 1),
+  (0, 1),
+  (1, 1),
+]
 
 pub inline fn Span.size(self) -> Int { Int(@end) - Int(@start) }
 
-pub inline fn Layer.blocks_of(self, group: Int) -> [Block] { @stores[@spans[group].store].blocks }
+pub inline fn Layer.blocks_of(self, group: Int) -> [Block] {
+  @stores[@spans[group].store].board.blocks
+}
 
 // The velocities of a group that are within those depths of the group that's (x, y) away from it.
 pub inline fn edge(x: Int, y: Int, x_depth: Int, y_depth: Int) -> Speeds {

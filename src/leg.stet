@@ -115,6 +115,8 @@ fn advance(race: Race, plan: Plan, turn: Int, turns_left: Int, edit lanes: Sweep
   (terrain, guide) = (race.terrain, plan.guide)
   (entering, haunting) = (in_turn(plan.entries, turn), plan.ghosts.at(turn))
   lanes.advance(
+    terrain,
+    race.forward,
     groups_of(entering) + groups_of(haunting),
     (group, layer, edit lane, edit scratch, edit out) => {
       edit pile = scratch.pile

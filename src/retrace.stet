@@ -70,35 +70,40 @@ fn go_back(race: Race, crossed: Size, leg: Leg, wanted: [Batch], edit lanes: Swe
   var turn = wanted.last()?.turn else return
   while turn > 0 and (turn >= wanted[0].turn or not lanes.is_empty()) {
     (now, leaving) = (turn, in_turn(wanted, turn))
-    _ = lanes.advance(groups_of(leaving), (group, layer, edit lane, edit scratch, edit out) => {
-      edit pile = scratch.pile
-      edit arrivals = scratch.spare
-      race.backward.gather(
-        race.terrain,
-        layer,
-        group,
-        edit pile,
-        edit scratch.sources,
-        _ => u64.max_value(),
-      )
-      sliding.backward(race.terrain, group, edit pile, edit scratch.quads, edit arrivals)
-      from_earlier_legs(race, crossed, now, group, arrivals, edit lane.exits)
+    _ = lanes.advance(
+      race.terrain,
+      race.backward,
+      groups_of(leaving),
+      (group, layer, edit lane, edit scratch, edit out) => {
+        edit pile = scratch.pile
+        edit arrivals = scratch.spare
+        race.backward.gather(
+          race.terrain,
+          layer,
+          group,
+          edit pile,
+          edit scratch.sources,
+          _ => u64.max_value(),
+        )
+        sliding.backward(race.terrain, group, edit pile, edit scratch.quads, edit arrivals)
+        from_earlier_legs(race, crossed, now, group, arrivals, edit lane.exits)
 
-      var beyond = List<Exit>()
-      race.split_off(crossed, now, group, edit arrivals, edit beyond)
-      pile.add_board(arrivals)
-      for batch in in_group(leaving, group) { pile.add(batch.moves, patch => patch.speeds) }
-      keep_on_trail(pile, leg.trail[group], now - leg.delay, edit out)
-      pile.clear()
+        var beyond = List<Exit>()
+        race.split_off(crossed, now, group, edit arrivals, edit beyond)
+        pile.add_board(arrivals)
+        for batch in in_group(leaving, group) { pile.add(batch.moves, patch => patch.speeds) }
+        keep_on_trail(pile, leg.trail[group], now - leg.delay, edit out)
+        pile.clear()
 
-      walls.keep_clear(race.terrain, race.fans[group], edit out)
-      out.tidy()
-      if not out.is_empty() {
-        lane.kept.push(Batch { turn: now, group, moves: Stash.of(out) })
-      }
+        walls.keep_clear(race.terrain, race.fans[group], edit out)
+        out.tidy()
+        if not out.is_empty() {
+          lane.kept.push(Batch { turn: now, group, moves: Stash.of(out) })
+        }
 
-      no_score
-    })
+        no_score
+      },
+    )
 
     turn -= 1
   }
@@ -163,28 +168,33 @@ fn go_forward(
   var turn = entries.first()?.turn else return
   while turn <= entries[entries.size - 1].turn or not lanes.is_empty() {
     (now, entering, choices) = (turn, in_turn(entries, turn), in_turn(timely, turn))
-    _ = lanes.advance(groups_of(entering), (group, layer, edit lane, edit scratch, edit out) => {
-      edit pile = scratch.pile
-      for batch in in_group(choices, group) {
-        race.forward.gather(
-          race.terrain,
-          layer,
-          group,
-          edit pile,
-          edit scratch.sources,
-          _ => u64.max_value(),
-        )
-        moves = common_moves(pile, batch.moves)
-        pile.clear()
-        pile.add(moves, patch => patch.speeds)
-        if not moves.patches.is_empty() { lane.kept.push(Batch { turn: now, group, moves }) }
-      }
+    _ = lanes.advance(
+      race.terrain,
+      race.forward,
+      groups_of(entering),
+      (group, layer, edit lane, edit scratch, edit out) => {
+        edit pile = scratch.pile
+        for batch in in_group(choices, group) {
+          race.forward.gather(
+            race.terrain,
+            layer,
+            group,
+            edit pile,
+            edit scratch.sources,
+            _ => u64.max_value(),
+          )
+          moves = common_moves(pile, batch.moves)
+          pile.clear()
+          pile.add(moves, patch => patch.speeds)
+          if not moves.patches.is_empty() { lane.kept.push(Batch { turn: now, group, moves }) }
+        }
 
-      race.split_off(crossed, now, group, edit pile.board, edit lane.exits)
-      for batch in in_group(entering, group) { pile.add(batch.moves, patch => patch.speeds) }
-      sliding.forward(race.terrain, group, edit pile, edit scratch.quads, edit out)
-      no_score
-    })
+        race.split_off(crossed, now, group, edit pile.board, edit lane.exits)
+        for batch in in_group(entering, group) { pile.add(batch.moves, patch => patch.speeds) }
+        sliding.forward(race.terrain, group, edit pile, edit scratch.quads, edit out)
+        no_score
+      },
+    )
 
     turn += 1
   }

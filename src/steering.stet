@@ -1,8 +1,13 @@
 // Changes the velocities of sleds in every way that the ground under them allows.
-import ./block { Block, Board, Patch, Pile, Row, Speeds, empty_block, empty_row, fill, only_speeds }
+import arrays
+import masks { bitmask_x64 }
+import ./block {
+  Block, Board, Patch, Pile, Row, Speeds, empty_block, empty_row, fill, only_speeds, row_of,
+  speeds_in_row,
+}
 import ./grid { Group, Groups, Tile }
 import ./terrain { Terrain }
-import ./layer { Layer, edge }
+import ./layer { Layer, Neighbors, Span, Store, edge, neighbors }
 import ./rules { can_change, max_change }
 import ./tile { Cells, each_bit, side }
 
@@ -16,8 +21,12 @@ type Drag { masks: [Row; 5], lean: Lean }
 // Away from a crawl, every speed takes the sleds of the two before it, or of the two after it.
 type Lean = before | after | mixed
 
-// It has a Drag for each column of groups, and for each row.
-pub type Steering { across: List<Drag>, down: List<Drag> }
+// For each neighbor, the velocities of a group that can steer into it in deep snow or on firm
+// ground, and those that can be reached from it.
+type Borders { in_deep_snow: [Speeds; 8], on_firm_ground: [Speeds; 8], reached: [Speeds; 8] }
+
+// It has a Drag for each column of groups and for each row, and Borders for each group.
+pub type Steering { across: List<Drag>, down: List<Drag>, borders: List<Borders> }
 
 // The slots of a tile's blocks in the 3 by 3 groups around one, in reading order.
 pub type Sources = [u32; 9]
@@ -26,10 +35,23 @@ const no_sources: Sources = [0; 9]
 
 pub fn Steering.new(groups: Groups, way: Way) -> Steering {
   first = groups.first(0)
-  Steering {
-    across: List.filled_by(groups.columns, i => drag_from(first.x + side * i, way)),
-    down: List.filled_by(groups.rows, i => drag_from(first.y + side * i, way)),
-  }
+  across = List.filled_by(groups.columns, i => drag_from(first.x + side * i, way))
+  down = List.filled_by(groups.rows, i => drag_from(first.y + side * i, way))
+  borders = List.filled_by(groups.count(), group => {
+    (column, row) = (group % groups.columns, group / groups.columns)
+    Borders {
+      in_deep_snow: arrays.map(neighbors, ((x, y)) => {
+        edge(x, y, depth(across, column + x, -x), depth(down, row + y, -y))
+      }),
+      on_firm_ground: arrays.map(neighbors, ((x, y)) => edge(x, y, 1, 1)),
+      reached: arrays.map(
+        neighbors,
+        ((x, y)) => edge(x, y, depth(across, column, x), depth(down, row, y)),
+      ),
+    }
+  })
+
+  Steering { across, down, borders }
 }
 
 fn drag_from(first: Int, way: Way) -> Drag {
@@ -64,10 +86,38 @@ pub inline fn Steering.gather(
   @steer(terrain, layer, group, edit pile.board, edit sources)
 }
 
-// How far deep snow can bring sleds from the group before this one, or from the one after it.
-inline fn depth(drag: Drag, toward: Int) -> Int {
-  masks = drag.masks
-  1 + Int((if toward < 0 { masks[0][0] | masks[0][1] } else { masks[4][6] | masks[4][7] }) != 0)
+// How far deep snow can bring sleds into a column or a row of groups, from the one before or after.
+fn depth(drags: [Drag], at: Int, toward: Int) -> Int {
+  taken = (drags.get(at) else return 1).masks
+  1 + Int((if toward < 0 { taken[0][0] | taken[0][1] } else { taken[4][6] | taken[4][7] }) != 0)
+}
+
+// Works out where the sleds of a store's last board may steer, and returns its span.
+pub simd fn Steering.finish(
+  self,
+  terrain: Terrain,
+  group: Group,
+  number: Int,
+  edit store: Store,
+) -> Span {
+  Board { start, end, .. } = store.board
+  store.spills.grow_to(end + 64, 0)
+  borders = @borders[group]
+  var all: Neighbors = 0, speeds: Speeds = 0
+  for slot in start..end {
+    patch = store.board.patches[slot]
+    in_deep_snow = if terrain.tiles[patch.tile].deep_snow != 0 { patch.speeds } else { 0 }
+    spilling = row_of(
+      k => (borders.on_firm_ground[k] & patch.speeds) | (borders.in_deep_snow[k] & in_deep_snow)
+    )
+    spills = u8(speeds_in_row(spilling, 0))
+    store.spills[slot] = spills
+    all |= spills
+    speeds |= patch.speeds
+  }
+
+  if speeds == 0 { return Span {} }
+  Span { spills: all, store: u32(number), start: u32(start), end: u32(end) }
 }
 
 // Gives the pile a patch for each tile that sleds may come from, with the velocities that they may
@@ -80,30 +130,32 @@ simd fn Steering.list_sources(
   edit pile: Pile,
   edit sources: List<Sources>,
 ) {
-  columns = terrain.groups.columns
-  (across, down) = (@across[group % columns], @down[group / columns])
-  for source in [4, 3, 5, 1, 7, 0, 2, 6, 8] {
-    (x, y) = (source % 3 - 1, source / 3 - 1)
-    span = layer.spans[group + y * columns + x]
-    (x_depth, y_depth) = (depth(across, x), depth(down, y))
-    (near, far) = (edge(-x, -y, 1, 1), edge(-x, -y, x_depth, y_depth))
-    if span.speeds & far == 0 { continue }
+  own = layer.spans[group]
+  pile.board.make_room(own.size())
+  sources.grow_to(1 + own.size(), no_sources)
+  for i, patch in layer.stores[own.store].board.patches[own.start..own.end] {
+    if patch.speeds != 0 {
+      sources[pile.reach(patch.tile, u64.max_value())][4] = own.start + u32(i)
+    }
+  }
 
-    pile.board.make_room(span.size() + 1)
+  var neighbor = 0
+  while neighbor < 8 {
+    (x, y) = neighbors[neighbor]
+    (span, toward_here) =
+      (layer.spans[group + y * terrain.groups.columns + x], u8(0x80) >> neighbor)
+    (reached, source) = (@borders[group].reached[neighbor], 3 * y + x + 4)
+    neighbor += 1
+    if span.spills & toward_here == 0 { continue }
+
+    pile.board.make_room(span.size())
     sources.grow_to(pile.board.end + span.size(), no_sources)
-    reached = edge(x, y, x_depth, y_depth)
-    patches = layer.stores[span.store].patches
+    store = layer.stores[span.store]
     for first in Int(span.start)..Int(span.end) by 64 {
-      // Which patches spill over is hard to predict, so they're found first, with no branch.
-      var spilling: u64 = 0
-      for patch in reverse patches[first..min(first + 64, Int(span.end))] {
-        has_deep_snow = u64(terrain.tiles[patch.tile].deep_snow != 0)
-        spilling = (spilling <<% 1) | u64(patch.speeds & (near | (far & (0 -% has_deep_snow))) != 0)
-      }
-
-      each_bit(spilling, i => {
-        place = pile.reach(patches[first + i].tile, reached)
-        sources[place][source] = u32(first + i)
+      spills = store.spills[first..first + 64]
+      spilling = bitmask_x64(i => spills[i] & toward_here != 0)
+      each_bit(spilling & (u64.max_value() >> max(first + 64 - span.end, 0)), i => {
+        sources[pile.reach(store.board.patches[first + i].tile, reached)][source] = u32(first + i)
       })
     }
   }

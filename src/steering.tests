@@ -1,6 +1,6 @@
 import random
 import ./block { speeds_in }
-import ./layer { Span }
+
 import ./rules { Velocity, can_steer }
 import ./samples { random_track }
 import ./sleds { Move, moves_on, pile_of, random_group, random_moves }
@@ -12,10 +12,13 @@ test "steering agrees with the referee" (seed: u64, way: Way, left_out: Speeds) 
   group = random_group(terrain, edit rng)
   moves = random_moves(terrain, group, 3, edit rng)
   boards = List.filled_by(terrain.groups.count(), i => pile_of(terrain, u32(i), moves).board)
-  spans = List.filled_by(boards.size, i => Span.of(boards[i], i))
-  layer = Layer { stores: boards, spans }
-  Steering(terrain.groups, way)
-    .gather(terrain, layer, group, edit pile, edit sources, _ => ~left_out)
+  steering = Steering(terrain.groups, way)
+  var layer = Layer { stores: boards.map(board => Store { board }), spans: [] }
+  for i, edit store in layer.stores {
+    layer.spans.push(steering.finish(terrain, u32(i), i, edit store))
+  }
+
+  steering.gather(terrain, layer, group, edit pile, edit sources, _ => ~left_out)
 
   var expected = Set<Move>()
   for move in moves {

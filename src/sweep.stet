@@ -5,11 +5,12 @@
 import parallel
 import ./block { Board, Pile, Stash }
 import ./grid { Group, Groups }
-import ./layer { Layer, Span, edge }
-import ./rules { max_change }
+import ./layer { Layer, Span, Store, neighbors }
+
 import ./sliding { Quad }
-import ./steering { Sources }
+import ./steering { Sources, Steering }
 import ./terrain { Terrain }
+import ./tile { each_bit }
 
 // Moves of one group in one turn, by the cells where they start.
 pub data Batch { turn: Int, group: Group, moves: Stash }
@@ -48,13 +49,13 @@ pub type Sweep<State> {
 type Lane<State> { state: State, worker: Box<Worker>? = none }
 
 // It writes the boards of its groups one after another, and lists where they are.
-type Worker { scratch: Scratch, out: Board = Board {}, spans: List<Span> = [] }
+type Worker { scratch: Scratch, out: Store = Store {}, spans: List<Span> = [] }
 
 pub fn Sweep.new<State: Copy + Owned>(terrain: Terrain, blank: State) -> Sweep<State> {
   count = terrain.groups.count()
   Sweep {
     groups: terrain.groups,
-    layer: Layer { stores: List.filled(part_count, Board {}), spans: List.filled(count, Span {}) },
+    layer: Layer { stores: List.filled(part_count, Store {}), spans: List.filled(count, Span {}) },
     lanes: List.filled(count, Lane { state: blank }),
     live: [],
     is_due: List.filled(count, false),
@@ -70,6 +71,8 @@ pub fn Sweep.is_empty<State>(self) -> Bool { @live.is_empty() }
 // the board that it's given, which is empty.
 pub inline fn Sweep.advance<State: Owned>(
   edit self,
+  terrain: Terrain,
+  steering: Steering,
   others: [Group],
   step: pure fn(Group, Layer, edit State, edit Scratch, edit Board) -> Int,
 ) -> Int {
@@ -84,12 +87,13 @@ pub inline fn Sweep.advance<State: Owned>(
     var lent = lanes[0].worker.take() else panic("a part has a worker"), score = no_score
     edit worker = lent.value
     worker.spans.clear()
-    worker.out.end = 1
+    edit out = worker.out
+    out.board.end = 1
     for group in due[cuts[part]..cuts[part + 1]] {
-      worker.out.start = worker.out.end
+      out.board.start = out.board.end
       edit state = lanes[group - bounds[part]].state
-      score = min(score, step(group, layer, edit state, edit worker.scratch, edit worker.out))
-      worker.spans.push(Span.of(worker.out, part))
+      score = min(score, step(group, layer, edit state, edit worker.scratch, edit out.board))
+      worker.spans.push(steering.finish(terrain, group, part, edit out))
     }
 
     lanes[0].worker = lent
@@ -103,7 +107,7 @@ pub inline fn Sweep.advance<State: Owned>(
     for i, span in lent.spans {
       group = due[cuts[part] + i]
       @layer.spans[group] = span
-      if span.speeds != 0 { @live.push(group) }
+      if span.size() > 0 { @live.push(group) }
     }
 
     @workers[part] = lent
@@ -115,12 +119,11 @@ pub inline fn Sweep.advance<State: Owned>(
 fn Sweep.plan<State>(edit self, others: [Group]) -> List<Group> {
   for group in others { @is_due[group] = true }
   for group in @live {
-    for y in -1..=1 {
-      for x in -1..=1 {
-        spilling = @layer.spans[group].speeds & edge(x, y, max_change, max_change)
-        @is_due[group + y * @groups.columns + x] |= spilling != 0
-      }
-    }
+    @is_due[group] = true
+    each_bit(@layer.spans[group].spills, neighbor => {
+      (x, y) = neighbors[neighbor]
+      @is_due[group + y * @groups.columns + x] = true
+    })
   }
 
   var due = List<Group>()

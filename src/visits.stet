@@ -9,17 +9,16 @@ const page_tiles = 32
 // Numbers the tiles that it's given, from 1 up. Page 0 stays empty.
 pub data TileIndex { pages: List<u32> = [], numbers: List<u32> = [], count: u32 = 0 }
 
-pub data Visits { index: TileIndex = TileIndex {}, seen: List<Block> = [] }
+// Blocks are kept in chunks of this many, so that they're never moved.
+const chunk_size = 16
+
+// `seen` has a block for each tile that has a number.
+pub data Visits { index: TileIndex = TileIndex {}, seen: List<List<Block>> = [] }
 
 // Returns 0 for a tile that has no number.
 pub inline fn TileIndex.get(self, tile: Tile) -> u32 {
   page = @pages.get(tile / page_tiles) else return 0
   @numbers[Int(page) * page_tiles + tile % page_tiles]
-}
-
-pub inline fn TileIndex.get_or_add(edit self, tile: Tile) -> u32 {
-  known = @get(tile)
-  if known != 0 { known } else { @add(tile) }
 }
 
 fn TileIndex.add(edit self, tile: Tile) -> u32 {
@@ -47,17 +46,17 @@ pub inline fn Visits.keep_new(
 ) {
   for patch in board.patches[board.start..board.end] {
     if patch.speeds == 0 { continue }
-    number = @index.get_or_add(patch.tile)
-    if number > @seen.size {
-      @seen.push([[barred(patch.tile); 8]; 8])
+    number = @index.get(patch.tile)
+    if number == 0 {
+      @add(patch.tile, barred(patch.tile))
     } else {
-      @seen.prefetch(number - 1)
+      @seen[(number - 1) / chunk_size].prefetch((number - 1) % chunk_size)
     }
   }
 
   board.update((patch, edit block) => {
     number = @index.get(patch.tile)
-    edit seen = @seen[number - 1]
+    edit seen = @seen[(number - 1) / chunk_size][(number - 1) % chunk_size]
     var speeds: Speeds = 0
     for row in 0..8 {
       (arrived, before) = (row_of(k => block[row][k]), row_of(k => seen[row][k]))
@@ -70,4 +69,13 @@ pub inline fn Visits.keep_new(
     note(number, speeds)
     speeds
   })
+}
+
+inline fn Visits.add(edit self, tile: Tile, barred: Cells) {
+  if (@index.add(tile) - 1) % chunk_size == 0 {
+    @seen.push([])
+    @seen[@seen.size - 1].reserve_exact(chunk_size)
+  }
+
+  @seen[@seen.size - 1].push([[barred; 8]; 8])
 }
