@@ -13,6 +13,8 @@ pub type Block = [Row; 8]
 // A set of a group's velocities, laid out as a tile's cells are.
 pub type Speeds = u64
 
+const strip_size = 16
+
 pub const empty_row: Row = [0; 8]
 pub const empty_block: Block = [[0; 8]; 8]
 
@@ -121,6 +123,22 @@ pub inline fn Board.update(edit self, visit: fn(Patch, edit Block) -> Speeds) {
     patch = @patches[slot]
     if patch.speeds != 0 { @patches[slot].speeds = visit(patch, edit @blocks[slot]) }
   }
+}
+
+// Takes velocities out of the patches, and leaves the blocks to the caller.
+pub inline fn Board.restrict(edit self, allowed: fn(Tile) -> Speeds) {
+  for edit patch in @patches[@start..@end] { patch.speeds &= allowed(patch.tile) }
+}
+
+// Visits the board a few blocks at a time, so that they stay in the first cache for several steps.
+pub inline fn Board.in_strips(edit self, visit: fn(edit Board)) {
+  (start, end) = (@start, @end)
+  for first in start..end by strip_size {
+    (@start, @end) = (first, min(first + strip_size, end))
+    visit(edit self)
+  }
+
+  (@start, @end) = (start, end)
 }
 
 // Removes the blocks that have no sleds.

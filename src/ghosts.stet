@@ -5,7 +5,7 @@
 // there too. The next leg gets a ghost on every move across the checkpoint, in the first turn for
 // which that's so. No dropped sled can beat those, so if none of them finishes in the par, then
 // nothing that was dropped matters.
-import ./block { Pile, Stash, cells_in, each_word, empty_block, speeds_in }
+import ./block { Board, Patch, Stash, cells_in, each_word, empty_block, fill }
 import ./grid { Grid, Group, coarseness }
 import ./guide { Guide }
 import ./sweep { Batch, in_group, in_turn }
@@ -38,14 +38,14 @@ pub fn Ghosts.make_any(self, grid: Grid, batch: Batch) -> Bool {
   found
 }
 
-// Adds the ghosts that may leave at most that many turns, by the guide to the leg that they begin.
+// Puts on the board the ghosts that may leave at most that many turns, by the next leg's guide.
 pub simd fn add(
   terrain: Terrain,
   guide: Guide,
   turns: Int,
   group: Group,
   ghosts: Stash,
-  edit pile: Pile,
+  edit out: Board,
 ) {
   grid = terrain.grid
   ghosts.each((patch, words) => {
@@ -56,6 +56,7 @@ pub simd fn add(
       coarse[bit / 8][bit % 8] = if (allowed >> bit) & 1 == 1 { cells } else { 0 }
     })
 
+    out.make_room(coarseness * coarseness)
     (first, occupied) = (grid.first_within(patch.tile), cells_in(coarse))
     for i in 0..coarseness * coarseness {
       (x, y) = (i % coarseness, i / coarseness)
@@ -63,14 +64,9 @@ pub simd fn add(
       open = terrain.open[tile]
       if enlarged(occupied, x, y) & open == 0 { continue }
 
-      slot = pile.slot_for(tile)
-      var block = pile.board.blocks[slot]
-      for row in 0..8 {
-        for k in 0..8 { block[row][k] |= enlarged(coarse[row][k], x, y) & open }
-      }
-
-      pile.board.blocks[slot] = block
-      pile.board.patches[slot].speeds = speeds_in(block)
+      speeds = fill(edit out.blocks[out.end], (row, k) => enlarged(coarse[row][k], x, y) & open)
+      out.patches[out.end] = Patch { speeds, tile }
+      out.end += 1
     }
   })
 }

@@ -113,14 +113,7 @@ fn race_back(
       groups_of(arriving),
       (group, layer, edit lane, edit scratch, edit out) => {
         edit pile = scratch.pile
-        race.backward.gather(
-          terrain,
-          layer,
-          group,
-          edit pile,
-          edit scratch.sources,
-          _ => u64.max_value(),
-        )
+        race.backward.gather(terrain, layer, group, edit pile, edit scratch.sources)
         sliding.coarse_backward(terrain, group, edit pile, edit scratch.quads, edit out)
         for batch in in_group(arriving, group) { out.merge(batch.moves, edit pile) }
         lane.keep_new(outline, group, u8(now), edit out)
@@ -152,17 +145,14 @@ fn race_back(
 
 // Removes the moves that have been seen or that can't be made, and puts the others in the table.
 simd fn Lane.keep_new(edit self, outline: Outline, group: Group, turn: u8, edit board: Board) {
-  @visits.keep_new(
-    edit board,
-    tile => ~outline.possible(group, tile),
-    (number, speeds) => {
-      @turns.grow_to(number, [unreached; 64])
-      edit turns = @turns[number - 1]
-      for bit in 0..64 {
-        turns[bit] = if speeds & (u64(1) << bit) != 0 { min(turns[bit], turn) } else { turns[bit] }
-      }
-    },
-  )
+  @visits.prepare(board, tile => ~outline.possible(group, tile))
+  @turns.grow_to(@visits.tiles.size, [unreached; 64])
+  @visits.keep_new(edit board, (number, speeds) => {
+    edit turns = @turns[number - 1]
+    for bit in 0..64 {
+      turns[bit] = if speeds & (u64(1) << bit) != 0 { min(turns[bit], turn) } else { turns[bit] }
+    }
+  })
 }
 
 fn has_start(race: Race, outline: Outline, group: Group, board: Board) -> Bool {

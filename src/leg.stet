@@ -8,9 +8,10 @@ import ./block { Board, Speeds }
 import ./ghosts { Ghosts }
 import ./grid { Group, Tile }
 import ./guide { Guide }
+import ./layer { Layer }
 import ./race { Exit, Race }
 import ./sliding
-import ./sweep { Batch, Sweep, groups_of, in_group, in_turn, no_score }
+import ./sweep { Batch, Scratch, Sweep, groups_of, in_group, in_turn, no_score }
 import ./visits { Visits }
 import ./walls
 
@@ -110,50 +111,94 @@ fn run(race: Race, plan: Plan, first_bound: Int, handicap: Int, edit lanes: Swee
   }
 }
 
-// Makes a turn's moves that may leave at most `turns_left`, and returns the best score of an exit.
-fn advance(race: Race, plan: Plan, turn: Int, turns_left: Int, edit lanes: Sweep<Lane>) -> Int {
-  (terrain, guide) = (race.terrain, plan.guide)
-  (entering, haunting) = (in_turn(plan.entries, turn), plan.ghosts.at(turn))
+// One turn of a leg. It makes the moves that may leave at most `turns_left`.
+data Turn {
+  race: read Race,
+  plan: Plan,
+  number: Int,
+  turns_left: Int,
+  entries: [Batch],
+  ghosts: [Batch],
+}
+
+// Returns the best score of an exit.
+fn advance(race: Race, plan: Plan, number: Int, turns_left: Int, edit lanes: Sweep<Lane>) -> Int {
+  (entries, haunting) = (in_turn(plan.entries, number), plan.ghosts.at(number))
+  turn = Turn { race, plan, number, turns_left, entries, ghosts: haunting }
+  others = groups_of(entries) + groups_of(haunting)
   lanes.advance(
-    terrain,
+    race.terrain,
     race.forward,
-    groups_of(entering) + groups_of(haunting),
+    others,
     (group, layer, edit lane, edit scratch, edit out) => {
-      edit pile = scratch.pile
-      race.forward.gather(terrain, layer, group, edit pile, edit scratch.sources, tile => {
-        guide.within(group, terrain.grid.coarse_tile(tile), turns_left)
-      })
-
-      for batch in in_group(haunting, group) {
-        ghosts.add(terrain, guide, turns_left, group, batch.moves, edit pile)
-      }
-
-      lane.keep_new(edit pile.board)
-      walls.keep_clear(terrain, race.fans[group], edit pile.board)
-      pile.board.each((patch, _) => {
-        lane.trail.push(Footfall { speeds: patch.speeds, tile: patch.tile, turn: i32(turn) })
-      })
-
-      known = lane.exits.size
-      race.split_off(plan.crossed, turn, group, edit pile.board, edit lane.exits)
-      for batch in in_group(entering, group) {
-        pile.add(
-          batch.moves,
-          patch => guide.within(group, terrain.grid.coarse_tile(patch.tile), turns_left),
-        )
-      }
-
-      sliding.forward(terrain, group, edit pile, edit scratch.quads, edit out)
-      var score = no_score
-      for exit in lane.exits[known..] {
-        score = min(score, turn + fewest_turns(race, guide, exit.batch))
-      }
-
-      score
+      turn.choose_moves(group, layer, edit lane.visits, edit scratch)
+      turn.make_moves(group, edit lane, edit scratch, edit out)
     },
   )
 }
 
-simd fn Lane.keep_new(edit self, edit board: Board) {
-  @visits.keep_new(edit board, _ => 0, (_, _) => {})
+inline fn Turn.allowed(self, group: Group, tile: Tile) -> Speeds {
+  @plan.guide.within(group, @race.terrain.grid.coarse_tile(tile), @turns_left)
+}
+
+// Fills the pile with the moves that are quick enough, new and clear.
+simd fn Turn.choose_moves(
+  self,
+  group: Group,
+  layer: Layer,
+  edit visits: Visits,
+  edit scratch: Scratch,
+) {
+  (terrain, steering, fan) = (@race.terrain, @race.forward, @race.fans[group])
+
+  // The turns left only fall, so a tile that's too slow stays so.
+  visits.forget(tile => @allowed(group, tile) == 0)
+  steering.list_sources(terrain, layer, group, edit scratch.pile, edit scratch.sources)
+  scratch.pile.board.in_strips((edit strip) => {
+    strip.restrict(tile => @allowed(group, tile))
+    visits.prepare(strip, _ => 0)
+    steering.steer(terrain, layer, group, edit strip, edit scratch.sources)
+    visits.keep_new(edit strip, (_, _) => {})
+    walls.keep_clear(terrain, fan, edit strip)
+  })
+
+  for batch in in_group(@ghosts, group) {
+    scratch.spare.clear()
+    ghosts.add(terrain, @plan.guide, @turns_left, group, batch.moves, edit scratch.spare)
+    scratch.spare.in_strips((edit strip) => {
+      visits.prepare(strip, _ => 0)
+      visits.keep_new(edit strip, (_, _) => {})
+      walls.keep_clear(terrain, fan, edit strip)
+      scratch.pile.add_board(strip)
+    })
+  }
+}
+
+// Empties the pile into the exits and `out`, and returns the best score of an exit.
+simd fn Turn.make_moves(
+  self,
+  group: Group,
+  edit lane: Lane,
+  edit scratch: Scratch,
+  edit out: Board,
+) -> Int {
+  edit pile = scratch.pile
+  pile.board.each((patch, _) => {
+    lane.trail.push(Footfall { speeds: patch.speeds, tile: patch.tile, turn: i32(@number) })
+  })
+
+  known = lane.exits.size
+  @race.split_off(@plan.crossed, @number, group, edit pile.board, edit lane.exits)
+  for batch in in_group(@entries, group) {
+    pile.add(batch.moves, patch => @allowed(group, patch.tile))
+  }
+
+  sliding.forward(@race.terrain, group, edit pile, edit scratch.quads, edit out)
+
+  var score = no_score
+  for exit in lane.exits[known..] {
+    score = min(score, @number + fewest_turns(@race, @plan.guide, exit.batch))
+  }
+
+  score
 }

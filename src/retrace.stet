@@ -77,14 +77,7 @@ fn go_back(race: Race, crossed: Size, leg: Leg, wanted: [Batch], edit lanes: Swe
       (group, layer, edit lane, edit scratch, edit out) => {
         edit pile = scratch.pile
         edit arrivals = scratch.spare
-        race.backward.gather(
-          race.terrain,
-          layer,
-          group,
-          edit pile,
-          edit scratch.sources,
-          _ => u64.max_value(),
-        )
+        race.backward.gather(race.terrain, layer, group, edit pile, edit scratch.sources)
         sliding.backward(race.terrain, group, edit pile, edit scratch.quads, edit arrivals)
         from_earlier_legs(race, crossed, now, group, arrivals, edit lane.exits)
 
@@ -175,14 +168,7 @@ fn go_forward(
       (group, layer, edit lane, edit scratch, edit out) => {
         edit pile = scratch.pile
         for batch in in_group(choices, group) {
-          race.forward.gather(
-            race.terrain,
-            layer,
-            group,
-            edit pile,
-            edit scratch.sources,
-            _ => u64.max_value(),
-          )
+          race.forward.gather(race.terrain, layer, group, edit pile, edit scratch.sources)
           moves = common_moves(pile, batch.moves)
           pile.clear()
           pile.add(moves, patch => patch.speeds)

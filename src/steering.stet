@@ -5,7 +5,7 @@ import ./block {
   Block, Board, Patch, Pile, Row, Speeds, empty_block, empty_row, fill, only_speeds, row_of,
   speeds_in_row,
 }
-import ./grid { Group, Groups, Tile }
+import ./grid { Group, Groups }
 import ./terrain { Terrain }
 import ./layer { Layer, Neighbors, Span, Store, edge, neighbors }
 import ./rules { can_change, max_change }
@@ -69,20 +69,18 @@ fn drag_from(first: Int, way: Way) -> Drag {
   Drag { masks, lean: if masks == [no, no, no, yes, yes] { :after } else { :mixed } }
 }
 
-// Fills an empty pile with the sleds that steer into a group, given the last turn's. In each tile
-// it keeps just the velocities that `allowed` gives. A patch may list some that turn out to have no
-// sleds, since the next step finds those anyway. `sources` is all blank, before and after.
-pub inline fn Steering.gather(
+// Fills an empty pile with the sleds that steer into a group, given the last turn's. A patch may
+// list velocities that turn out to have no sleds, since the next step finds those anyway. `sources`
+// is all blank, before and after.
+pub fn Steering.gather(
   self,
   terrain: Terrain,
   layer: Layer,
   group: Group,
   edit pile: Pile,
   edit sources: List<Sources>,
-  allowed: fn(Tile) -> Speeds,
 ) {
   @list_sources(terrain, layer, group, edit pile, edit sources)
-  for edit patch in pile.board.patches[1..pile.board.end] { patch.speeds &= allowed(patch.tile) }
   @steer(terrain, layer, group, edit pile.board, edit sources)
 }
 
@@ -120,9 +118,10 @@ pub simd fn Steering.finish(
   Span { spills: all, store: u32(number), start: u32(start), end: u32(end) }
 }
 
-// Gives the pile a patch for each tile that sleds may come from, with the velocities that they may
-// reach. The group's own blocks come first, so that they're read in order.
-simd fn Steering.list_sources(
+// The first half of `gather`. It gives the pile a patch for each tile that sleds may come from,
+// with the velocities that they may reach. The group's own blocks come first, so that they're read
+// in order.
+pub simd fn Steering.list_sources(
   self,
   terrain: Terrain,
   layer: Layer,
@@ -266,7 +265,8 @@ inline fn Drag.blend(self, speed: Int, word: fn(Int) -> Cells) -> Cells {
     | (word(2) & @masks[4][speed])
 }
 
-simd fn Steering.steer(
+// The second half of `gather`. It keeps just the velocities that are still in the patches.
+pub simd fn Steering.steer(
   self,
   terrain: Terrain,
   layer: Layer,
@@ -278,7 +278,7 @@ simd fn Steering.steer(
   (across, down) = (@across[group % columns], @down[group / columns])
   (above, beside) = (stores_around(layer, group - columns), stores_around(layer, group))
   under = stores_around(layer, group + columns)
-  for place in 1..out.end {
+  for place in out.start..out.end {
     if sources.get(place + 2) is some(coming) { beside.east.prefetch(coming[5]) }
     (patch, slots) = (out.patches[place], sources[place])
     if patch.speeds == 0 { continue }
@@ -305,5 +305,5 @@ simd fn Steering.steer(
     }
   }
 
-  if not out.is_empty() { sources[1..out.end].fill(no_sources) }
+  if not out.is_empty() { sources[out.start..out.end].fill(no_sources) }
 }

@@ -18,7 +18,11 @@ test "steering agrees with the referee" (seed: u64, way: Way, left_out: Speeds) 
     layer.spans.push(steering.finish(terrain, u32(i), i, edit store))
   }
 
-  steering.gather(terrain, layer, group, edit pile, edit sources, _ => ~left_out)
+  steering.list_sources(terrain, layer, group, edit pile, edit sources)
+  pile.board.in_strips((edit strip) => {
+    strip.restrict(_ => ~left_out)
+    steering.steer(terrain, layer, group, edit strip, edit sources)
+  })
 
   var expected = Set<Move>()
   for move in moves {

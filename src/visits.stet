@@ -12,8 +12,13 @@ pub data TileIndex { pages: List<u32> = [], numbers: List<u32> = [], count: u32 
 // Blocks are kept in chunks of this many, so that they're never moved.
 const chunk_size = 16
 
-// `seen` has a block for each tile that has a number.
-pub data Visits { index: TileIndex = TileIndex {}, seen: List<List<Block>> = [] }
+// `tiles` lists those that have numbers, and `seen` has a block for each that isn't forgotten.
+pub data Visits {
+  index: TileIndex = TileIndex {},
+  tiles: List<Tile> = [],
+  seen: List<List<Block>> = [],
+  forgotten: Size = 0,
+}
 
 // Returns 0 for a tile that has no number.
 pub inline fn TileIndex.get(self, tile: Tile) -> u32 {
@@ -35,15 +40,9 @@ fn TileIndex.add(edit self, tile: Tile) -> u32 {
   @count
 }
 
-// Records the board's sleds, and removes those that have been recorded before. A tile that's new
-// starts with the cells that `barred` gives, and `note` is told the number of each tile and the
-// velocities that are left in it.
-pub inline fn Visits.keep_new(
-  edit self,
-  edit board: Board,
-  barred: fn(Tile) -> Cells,
-  note: fn(u32, Speeds),
-) {
+// Makes sure that each of the board's tiles has a block, and starts fetching it, since it's seldom
+// in the cache. A new one has already seen the cells that `barred` gives.
+pub inline fn Visits.prepare(edit self, board: Board, barred: fn(Tile) -> Cells) {
   for patch in board.patches[board.start..board.end] {
     if patch.speeds == 0 { continue }
     number = @index.get(patch.tile)
@@ -53,7 +52,11 @@ pub inline fn Visits.keep_new(
       @seen[(number - 1) / chunk_size].prefetch((number - 1) % chunk_size)
     }
   }
+}
 
+// Records the sleds of a board that's been prepared for, and removes those that have been recorded
+// before. `note` is told the number of each tile, and the velocities that are left in it.
+pub inline fn Visits.keep_new(edit self, edit board: Board, note: fn(u32, Speeds)) {
   board.update((patch, edit block) => {
     number = @index.get(patch.tile)
     edit seen = @seen[(number - 1) / chunk_size][(number - 1) % chunk_size]
@@ -71,11 +74,20 @@ pub inline fn Visits.keep_new(
   })
 }
 
+// Frees the oldest blocks, for as long as their tiles are sure to have no more visits.
+pub inline fn Visits.forget(edit self, is_done: fn(Tile) -> Bool) {
+  while @forgotten < @tiles.size and is_done(@tiles[@forgotten]) {
+    @forgotten += 1
+    if @forgotten % chunk_size == 0 { @seen[@forgotten / chunk_size - 1] = [] }
+  }
+}
+
 inline fn Visits.add(edit self, tile: Tile, barred: Cells) {
   if (@index.add(tile) - 1) % chunk_size == 0 {
     @seen.push([])
     @seen[@seen.size - 1].reserve_exact(chunk_size)
   }
 
+  @tiles.push(tile)
   @seen[@seen.size - 1].push([[barred; 8]; 8])
 }

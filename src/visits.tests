@@ -18,11 +18,26 @@ test "it keeps just the sleds that haven't been seen" (arrivals: List<Arrival>) 
     var pile = Pile(128), stash = Stash {}
     stash.add(at, bit, arrival.cells)
     pile.add(stash, patch => patch.speeds)
-    visits.keep_new(edit pile.board, _ => 0, (_, _) => {})
+    visits.prepare(pile.board, _ => 0)
+    visits.keep_new(edit pile.board, (_, _) => {})
 
     edit before = seen.get_or_insert((at, bit), 0)
     fresh = arrival.cells & ~before
     before |= fresh
     expect Stash.of(pile.board).words == if fresh == 0 { [] } else { [fresh] }
   }
+}
+
+test "forgetting the oldest tiles frees their blocks, and leaves the rest" {
+  var visits = Visits {}, pile = Pile(40), stash = Stash {}
+  for at in 0..40 { stash.add(u32(at), 0, 1) }
+  pile.add(stash, patch => patch.speeds)
+  visits.prepare(pile.board, _ => 0)
+  visits.keep_new(edit pile.board, (_, _) => {})
+
+  visits.forget(at => at != 20)
+  expect visits.seen.map(chunk => chunk.size) == [0, 16, 8]
+  pile.board.start = 21
+  visits.keep_new(edit pile.board, (_, _) => {})
+  expect Stash.of(pile.board).words.is_empty()
 }
