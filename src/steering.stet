@@ -279,7 +279,13 @@ pub simd fn Steering.steer(
   (above, beside) = (stores_around(layer, group - columns), stores_around(layer, group))
   under = stores_around(layer, group + columns)
   for place in out.start..out.end {
-    if sources.get(place + 2) is some(coming) { beside.east.prefetch(coming[5]) }
+    if sources.get(place + 3) is some(coming) {
+      beside.middle.prefetch(coming[4])
+      beside.east.prefetch(coming[5])
+      above.middle[coming[1]].prefetch(7)
+      under.middle[coming[7]].prefetch(0)
+    }
+
     (patch, slots) = (out.patches[place], sources[place])
     if patch.speeds == 0 { continue }
 
