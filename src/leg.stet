@@ -24,49 +24,45 @@ pub data Plan { crossed: Size, guide: read Guide, entries: [Batch], ghosts: Ghos
 
 // The trail has each group's footfalls in order. It's a small fraction of the size of the layer,
 // and is enough to keep the way back from the finish narrow. Its turns are `delay` too early, if
-// it's from an earlier lap. `best` is the lowest score of an exit. Moves with a score beyond the
-// bound may have been dropped, and it's none if none was.
+// it's from an earlier lap. `rise` is how much the best exit's score exceeds the best entry's.
+// Moves with a score beyond the bound may have been dropped, and it's none if none was.
 pub data Leg {
   trail: Frozen<List<List<Footfall>>>,
   delay: Int,
   exits: List<Exit>,
-  best: Int,
+  rise: Int?,
   bound: Int?,
 }
 
 // What a group of velocities keeps during a leg.
 pub data Lane { visits: Visits = Visits {}, trail: List<Footfall> = [], exits: List<Exit> = [] }
 
-// The margin is meant for legs of up to this many turns, and grows with a longer one.
-const usual_length = 35
-
 // No score is beyond this.
 const unbounded = no_score / 2
 
 // The guide is hopeful, so scores rise along a leg, by an amount that can only be guessed. What's
 // left of the margin then is the ghosts' handicap. If that's too little, the leg is raced again.
+// The last leg has no ghosts after it, so it needs none.
 pub fn race_through(race: Race, plan: Plan, edit lanes: Sweep<Lane>) -> Leg {
   start = best_entry(race, plan)
-  margin = plan.margin * max(plan.guide.length, usual_length) / usual_length
-  handicap = if plan.crossed + 1 == race.checkpoints.size { 0 } else { plan.margin }
-  var bound = min(start + if handicap == 0 { margin * 2 / 3 } else { margin }, unbounded)
+  is_last = plan.crossed + 1 == race.checkpoints.size
+  (reach, handicap) = if is_last { (plan.margin * 2 / 3, 0) } else { (plan.margin, plan.margin) }
+  var bound = min(start + reach, unbounded)
   loop {
-    leg = run(race, plan, bound, handicap * 4 / 5, edit lanes)
+    leg = run(race, plan, start, bound, handicap, edit lanes)
     used = leg.bound else return leg
-    if leg.best + handicap / 3 <= used { return leg }
-    bound = if leg.best != no_score {
-      leg.best + handicap / 2
-    } else if bound - start < 3 * margin {
-      bound + (bound - start) / 2 + 1
-    } else {
-      unbounded
+    if leg.rise is some(rise) and start + rise + handicap / 3 <= used { return leg }
+    bound = match leg.rise {
+      some(rise) => start + rise + handicap * 3 / 5
+      none if bound - start < 3 * plan.margin => bound + (bound - start) / 2 + 1
+      none => unbounded
     }
   }
 }
 
 fn best_entry(race: Race, plan: Plan) -> Int {
   scores = plan.entries.map(batch => batch.turn + fewest_turns(race, plan.guide, batch))
-  scores.min() else no_score
+  scores.min() else (plan.ghosts.turns()?.1 else 0)
 }
 
 fn fewest_turns(race: Race, guide: Guide, batch: Batch) -> Int {
@@ -82,7 +78,14 @@ fn fewest_turns(race: Race, guide: Guide, batch: Batch) -> Int {
 }
 
 // The bound comes down as exits are found, so as to be at most `handicap` beyond the best.
-fn run(race: Race, plan: Plan, first_bound: Int, handicap: Int, edit lanes: Sweep<Lane>) -> Leg {
+fn run(
+  race: Race,
+  plan: Plan,
+  start: Int,
+  first_bound: Int,
+  handicap: Int,
+  edit lanes: Sweep<Lane>,
+) -> Leg {
   var (turn, last_entry) = plan.ghosts.turns() else (no_score, -no_score)
   for batch in plan.entries {
     (turn, last_entry) = (min(turn, batch.turn), max(last_entry, batch.turn))
@@ -106,7 +109,7 @@ fn run(race: Race, plan: Plan, first_bound: Int, handicap: Int, edit lanes: Swee
     trail: Frozen.of(trail),
     delay: 0,
     exits,
-    best,
+    rise: if best == no_score { none } else { best - start },
     bound: if has_dropped { bound } else { none },
   }
 }

@@ -50,7 +50,7 @@ pub fn Precedent.repeat(self, race: Race, plan: Plan, guides: (Size, Size)) -> L
       ..exit,
       batch: Batch { ..exit.batch, turn: exit.batch.turn + delay },
     }),
-    best: @leg.best + delay,
+    rise: @leg.rise,
     bound: @leg.bound.map(bound => bound + delay),
   }
 }

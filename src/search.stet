@@ -4,7 +4,7 @@
 // ghosts in place of the rest. The answer stands if the way back from the finish meets no ghost,
 // and otherwise the race is run again with a wider margin.
 import ./ghosts { Ghosts }
-import ./guide { Guides }
+import ./guide { Guide, Guides }
 import ./leg { Lane, Leg, Plan }
 import ./race { Exit, Race }
 import ./repeats { Precedent }
@@ -12,8 +12,15 @@ import ./retrace
 import ./rules { Velocity }
 import ./sweep { Batches, Sweep }
 
-// In turns. Only the speed depends on it, and with this one a ghost seldom wins.
-pub const usual_margin = 13
+// A leg's margin is this many turns, plus how much scores have been rising in a leg. Only the speed
+// depends on any of these numbers, which were fitted to some thirty large tracks.
+pub const usual_margin = 9
+
+// The rise that's expected before any has been seen.
+const usual_rise = 4
+
+// The margin is meant for legs of up to this many turns, and grows with a longer one.
+const usual_length = 30
 
 // `timely` has moves from which a sled can finish in the par, for each number of checkpoints
 // crossed before the move.
@@ -40,7 +47,7 @@ pub fn explore(race: Race, need: Need, first_margin: Int = usual_margin) -> Outc
       return Outcome { par, timely }
     }
 
-    margin = margin + margin / 2 + 1
+    margin += margin / 2 + usual_rise
   }
 }
 
@@ -64,21 +71,23 @@ fn race_legs(race: Race, guides: Guides, margin: Int) -> List<Leg> {
   var lanes = Sweep(race.terrain, Lane {}), legs = List<Leg>(), furthest: Size = 0
   var entries = List.filled_by(finish, i => if i == 0 { race.first_moves() } else { [] })
   var precedents = Map<Size, Precedent>(), last_use = Map<Size, Size>()
+  var margins = Map<Size, Int>()  // A leg keeps its margin from lap to lap, so that it can repeat.
   for crossed, number in guides.by_leg { last_use[number] = crossed }
 
   for crossed in 0..finish {
     if furthest < crossed { break }
     var arrivals = entries[crossed].take()
     sweep.sort(edit arrivals)
+    numbers = (guides.by_leg[crossed], guides.by_leg[max(crossed - 1, 0)])
+    guide = guides.of_leg(crossed)
     plan = Plan {
       crossed,
-      guide: guides.of_leg(crossed),
+      guide,
       entries: arrivals,
       ghosts: ghosts_in(guides, legs, crossed),
-      margin,
+      margin: margins.get_or_insert_by(numbers.0, () => margin_for(guide, legs, margin)),
     }
 
-    numbers = (guides.by_leg[crossed], guides.by_leg[max(crossed - 1, 0)])
     var raced = precedents.get(numbers.0)?.repeat(race, plan, numbers) else {
       fresh = leg.race_through(race, plan, edit lanes)
       if last_use[numbers.0] > crossed {
@@ -105,6 +114,13 @@ fn race_legs(race: Race, guides: Guides, margin: Int) -> List<Leg> {
 
   if furthest < finish { fail NoLap { crossed: furthest } }
   legs
+}
+
+fn margin_for(guide: Guide, earlier: [Leg], margin: Int) -> Int {
+  recent = earlier.last_items(8)
+  rise =
+    (usual_rise + recent.sum(leg => (leg.rise else 0).clamp(0, 4 * usual_rise))) / (recent.size + 1)
+  (margin + rise) * max(guide.length, usual_length) / usual_length
 }
 
 fn ghosts_in(guides: Guides, legs: [Leg], crossed: Size) -> Ghosts {
