@@ -76,6 +76,9 @@ pub fn Guides.of_leg(self, crossed: Size) -> read Guide { @all[@by_leg[crossed]]
 
 pub fn Guides.goal_of_leg(self, crossed: Size) -> [Batch] { @goals[@of_leg(crossed).goal] }
 
+// Says whether the sweep got back to where the leg begins. If not, its numbers there mean little.
+pub fn Guide.is_whole(self) -> Bool { @length < @most }
+
 // Returns the velocities with which some move from a coarse tile may leave at most that many turns.
 pub inline fn Guide.within(self, group: Group, tile: Tile, turns: Int) -> Speeds {
   if turns >= @most { return u64.max_value() }

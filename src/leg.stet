@@ -47,14 +47,14 @@ pub fn race_through(race: Race, plan: Plan, edit lanes: Sweep<Lane>) -> Leg {
   start = best_entry(race, plan)
   is_last = plan.crossed + 1 == race.checkpoints.size
   (reach, handicap) = if is_last { (plan.margin * 2 / 3, 0) } else { (plan.margin, plan.margin) }
-  var bound = min(start + reach, unbounded)
+  var bound = if plan.guide.is_whole() { start + reach } else { unbounded }
   loop {
     leg = run(race, plan, start, bound, handicap, edit lanes)
     used = leg.bound else return leg
     if leg.rise is some(rise) and start + rise + handicap / 3 <= used { return leg }
     bound = match leg.rise {
       some(rise) => start + rise + handicap * 3 / 5
-      none if bound - start < 3 * plan.margin => bound + (bound - start) / 2 + 1
+      none if 2 * (bound - start) < 3 * plan.margin => 2 * bound - start + 1
       none => unbounded
     }
   }
