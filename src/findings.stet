@@ -1,6 +1,7 @@
 // Works out all that the report says about a track.
 import parallel
 import ./perfect { Laps, UsedCell }
+import ./race { Race }
 import ./rules { Sled }
 import ./shortcuts { Shortcut }
 import ./track { Track, is_off_course }
@@ -17,14 +18,17 @@ pub data Findings {
 // The par on the course is only wanted if there's a shortcut. But racing for it from the start
 // keeps the cores busy whenever the other race can't.
 pub fn Findings.new(track: Track) -> Findings {
-  if not has_verges(track) { return without_fences(track) }
-  (findings, par_on_course) =
-    parallel.both_complete(() => without_fences(track), () => shortcuts.par_on_course(track))
+  race = Race(track)
+  if not has_verges(track) { return without_fences(track, race) }
+  (findings, par_on_course) = parallel.both_complete(
+    () => without_fences(track, race),
+    () => shortcuts.par_on_course(track, race),
+  )
   Findings { ..findings, par_on_course }
 }
 
-fn without_fences(track: Track) -> Findings {
-  laps = Laps.find(track)
+fn without_fences(track: Track, race: Race) -> Findings {
+  laps = Laps.find(race)
   footprint = laps.footprint()
   found = shortcuts.find(track, footprint)
   Findings {

@@ -139,6 +139,7 @@ fn race_back(
 
   var tables = List<Table>(), entries = List<Batch>()
   lanes.restart(Lane {}, (_, take lane) => {
+    lane.turns.shrink_to_fit()
     tables.push(Table { index: take lane.visits.index, turns: take lane.turns })
     entries.append(take lane.entries)
   })

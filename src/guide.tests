@@ -22,7 +22,7 @@ test "a real crossing is in the goal once, and no earlier move was told that it 
   seed: u64,
 ) {
   course = random_track(seed, 40, 24)
-  race = Race(course, :drawn)
+  race = Race(course)
   guides = Guides(race)
   var rng = random.new(seed)
   var sled = Sled { at: course.starts[0], velocity: at_rest, crossed: 0 }, promised = 0

@@ -12,30 +12,21 @@ import ./layer { Layer }
 import ./race { Exit, Race }
 import ./sliding
 import ./sweep { Batch, Scratch, Sweep, groups_of, in_group, in_turn, no_score }
+import ./trail { Trail }
 import ./visits { Visits }
 import ./walls
-
-// Moves with these velocities were first made from somewhere in this tile in this turn.
-pub data Footfall { speeds: Speeds, tile: Tile, turn: i32 }
 
 // How a leg begins. The entries are the moves that bring sleds into it. A move's *score* is its
 // turn plus its guide's number, and the leg follows those within `margin` of the best entry.
 pub data Plan { crossed: Size, guide: read Guide, entries: [Batch], ghosts: Ghosts, margin: Int }
 
-// The trail has each group's footfalls in order. It's a small fraction of the size of the layer,
-// and is enough to keep the way back from the finish narrow. Its turns are `delay` too early, if
-// it's from an earlier lap. `rise` is how much the best exit's score exceeds the best entry's.
-// Moves with a score beyond the bound may have been dropped, and it's none if none was.
-pub data Leg {
-  trail: Frozen<List<List<Footfall>>>,
-  delay: Int,
-  exits: List<Exit>,
-  rise: Int?,
-  bound: Int?,
-}
+// There's a trail for each group, whose turns are `delay` too early if it's from an earlier lap.
+// `rise` is how much the best exit's score exceeds the best entry's. Moves with a score beyond the
+// bound may have been dropped, and it's none if none was.
+pub data Leg { trails: Frozen<List<Trail>>, delay: Int, exits: List<Exit>, rise: Int?, bound: Int? }
 
 // What a group of velocities keeps during a leg.
-pub data Lane { visits: Visits = Visits {}, trail: List<Footfall> = [], exits: List<Exit> = [] }
+pub data Lane { visits: Visits = Visits {}, trail: Trail = Trail(), exits: List<Exit> = [] }
 
 // No score is beyond this.
 const unbounded = no_score / 2
@@ -99,14 +90,15 @@ fn run(
     turn += 1
   }
 
-  var trail = List<List<Footfall>>(), exits = List<Exit>()
+  var trails = List<Trail>(), exits = List<Exit>()
   lanes.restart(Lane {}, (_, take lane) => {
-    trail.push(take lane.trail)
+    lane.trail.shrink_to_fit()
+    trails.push(take lane.trail)
     exits.append(take lane.exits)
   })
 
   Leg {
-    trail: Frozen.of(trail),
+    trails: Frozen.of(trails),
     delay: 0,
     exits,
     rise: if best == no_score { none } else { best - start },
@@ -186,10 +178,7 @@ simd fn Turn.make_moves(
   edit out: Board,
 ) -> Int {
   edit pile = scratch.pile
-  pile.board.each((patch, _) => {
-    lane.trail.push(Footfall { speeds: patch.speeds, tile: patch.tile, turn: i32(@number) })
-  })
-
+  lane.trail.add(@number, pile.board)
   known = lane.exits.size
   @race.split_off(@plan.crossed, @number, group, edit pile.board, edit lane.exits)
   for batch in in_group(@entries, group) {

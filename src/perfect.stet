@@ -13,13 +13,12 @@ import ./walls { Square }
 
 // It has the moves that are on a lap that takes the par, for each number of checkpoints crossed
 // before the move.
-pub type Laps { race: Race, pub readonly par: Int, moves: List<Batches> }
+pub type Laps { race: read Race, pub readonly par: Int, moves: List<Batches> }
 
 // A cell that a perfect lap touches. It's a stop if one starts or ends a turn there.
 pub data UsedCell { at: Point, is_stop: Bool }
 
-pub fn Laps.find(track: Track, margin: Int = usual_margin) -> Laps {
-  race = Race(track, :drawn)
+pub fn Laps.find(race: Race, margin: Int = usual_margin) -> Laps {
   Outcome { par, timely } = search.explore(race, :every_lap, margin)
   moves = retrace.perfect_moves(race, timely)
   Laps { race, par, moves }

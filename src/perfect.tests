@@ -11,7 +11,8 @@ fn check_against_model(course: Track) {
 }
 
 fn check_laps(course: Track, margin: Int, expected: model.Answer) {
-  laps = Laps.find(course, margin) catch stuck {
+  race = Race(course)
+  laps = Laps.find(race, margin) catch stuck {
     expect expected.par is none and expected.most_crossed == stuck.crossed
     return
   }
@@ -69,12 +70,13 @@ test "it agrees with the plain solver over a race of many laps" {
 // The plain solver is too slow for tracks on which the guide prunes much.
 test "a narrow margin finds the same cells as one that drops no sled" (seed: u64) {
   course = random_track(seed, 70, 50)
-  narrow = Laps.find(course, 0) catch stuck {
-    expect Laps.find(course, 10_000) fails search.NoLap { crossed: stuck.crossed }
+  race = Race(course)
+  narrow = Laps.find(race, 0) catch stuck {
+    expect Laps.find(race, 10_000) fails search.NoLap { crossed: stuck.crossed }
     return
   }
 
-  wide = Laps.find(course, 10_000)
+  wide = Laps.find(race, 10_000)
   expect narrow.par == wide.par and narrow.footprint() == wide.footprint()
 }
 

@@ -6,7 +6,7 @@ import ./grid { Group, velocity_at }
 import ./rules { Velocity, at_rest }
 import ./steering { Steering }
 import ./sweep { Batch, Batches, in_group }
-import ./terrain { Terrain, Verges }
+import ./terrain { Terrain }
 import ./tile { each_bit }
 import ./track { Checkpoint, Point, Track }
 import ./walls { Fan }
@@ -18,14 +18,14 @@ pub data Race {
   terrain: Terrain,
   forward: Steering,
   backward: Steering,
-  fans: List<Fan>,
+  fans: Frozen<List<Fan>>,
 }
 
 // Moves that cross `gained` checkpoints.
 pub data Exit { gained: Size, batch: Batch }
 
-pub fn Race.new(track: Track, verges: Verges) -> Race {
-  terrain = Terrain(track, verges)
+pub fn Race.new(track: Track) -> Race {
+  terrain = Terrain(track, :drawn)
   groups = terrain.groups
   fans = parallel.filled_by(groups.count(), group => {
     if groups.is_border(u32(group)) { [] } else { walls.fan_of(terrain, u32(group)) }
@@ -37,7 +37,19 @@ pub fn Race.new(track: Track, verges: Verges) -> Race {
     terrain,
     forward: Steering(groups, :forward),
     backward: Steering(groups, :backward),
-    fans,
+    fans: Frozen.of(fans),
+  }
+}
+
+// The same race, with a wall wherever the track is off the course.
+pub fn Race.fenced(self, track: Track) -> Race {
+  Race {
+    starts: @starts,
+    checkpoints: @checkpoints,
+    terrain: Terrain(track, :fenced),
+    forward: @forward,
+    backward: @backward,
+    fans: @fans,
   }
 }
 

@@ -44,7 +44,7 @@ pub fn Precedent.repeat(self, race: Race, plan: Plan, guides: (Size, Size)) -> L
   }
 
   Leg {
-    trail: @leg.trail,
+    trails: @leg.trails,
     delay: @leg.delay + delay,
     exits: @leg.exits.map(exit => Exit {
       ..exit,

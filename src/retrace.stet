@@ -6,7 +6,7 @@
 import ./block { Board, Patch, Pile, Stash, each_word, keep_speeds, speeds_in }
 import ./crossings { Area, is_in_reach }
 import ./grid { Group, velocity_at }
-import ./leg { Footfall, Leg }
+import ./leg { Leg }
 import ./race { Exit, Race }
 import ./sliding
 import ./sweep { Batch, Batches, Sweep, groups_of, in_group, in_turn, no_score }
@@ -85,7 +85,7 @@ fn go_back(race: Race, crossed: Size, leg: Leg, wanted: [Batch], edit lanes: Swe
         race.split_off(crossed, now, group, edit arrivals, edit beyond)
         pile.add_board(arrivals)
         for batch in in_group(leaving, group) { pile.add(batch.moves, patch => patch.speeds) }
-        keep_on_trail(pile, leg.trail[group], now - leg.delay, edit out)
+        keep_on_trail(pile, leg.trails[group].at(now - leg.delay), edit out)
         pile.clear()
 
         walls.keep_clear(race.terrain, race.fans[group], edit out)
@@ -133,19 +133,18 @@ simd fn from_earlier_legs(
   }
 }
 
-simd fn keep_on_trail(pile: Pile, trail: [Footfall], turn: Int, edit out: Board) {
+simd fn keep_on_trail(pile: Pile, trail: [Patch], edit out: Board) {
   if pile.board.is_empty() { return }
   out.make_room(pile.board.end)
-  for footfall in trail[trail.partition_point(each => each.turn < turn)..] {
-    if footfall.turn > turn { break }
-    slot = pile.slots[footfall.tile]
-    speeds = pile.board.patches[slot].speeds & footfall.speeds
+  for patch in trail {
+    slot = pile.slots[patch.tile]
+    speeds = pile.board.patches[slot].speeds & patch.speeds
     if speeds == 0 { continue }
 
     var block = pile.board.blocks[slot]
     keep_speeds(edit block, speeds)
     out.blocks[out.end] = block
-    out.patches[out.end] = Patch { speeds, tile: footfall.tile }
+    out.patches[out.end] = Patch { speeds, tile: patch.tile }
     out.end += 1
   }
 }

@@ -4,7 +4,7 @@ import ./samples { random_track }
 
 fn par_of(file: Str) -> Int {
   course = drawing.parse(file)
-  explore(Race(course, :drawn), :one_lap).par
+  explore(Race(course), :one_lap).par
 }
 
 test par_of {
@@ -29,7 +29,7 @@ test "a track with no lap says how far a sled can get" {
 test "it agrees with the plain solver" (seed: u64, margin: u8) {
   course = random_track(seed, 18, 12)
   expected = model.solve(course)
-  par = explore(Race(course, :drawn), :one_lap, margin % 16).par catch no_lap {
+  par = explore(Race(course), :one_lap, margin % 16).par catch no_lap {
     expect expected == model.Answer { par: none, most_crossed: no_lap.crossed }
     return
   }

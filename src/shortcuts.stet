@@ -29,6 +29,6 @@ pub fn find(track: Track, footprint: [UsedCell]) -> List<Shortcut> {
 }
 
 // Returns the par if everything off the course were wall, or none if there would be no lap.
-pub fn par_on_course(track: Track) -> Int? {
-  search.explore(Race(track, :fenced), :one_lap).par catch search.NoLap(_) { none }
+pub fn par_on_course(track: Track, race: Race) -> Int? {
+  search.explore(race.fenced(track), :one_lap).par catch search.NoLap(_) { none }
 }

@@ -5,7 +5,7 @@ import ./samples { random_file }
 
 test "separate stretches off the course are separate shortcuts" {
   course = drawing.parse("@,,.-.:F.,\nlap: F east")
-  expect find(course, Laps.find(course).footprint()) == [
+  expect find(course, Laps.find(Race(course)).footprint()) == [
     Shortcut { first: Point { x: 1, y: 0 }, size: 2 },
     Shortcut { first: Point { x: 4, y: 0 }, size: 1 },
     Shortcut { first: Point { x: 6, y: 0 }, size: 1 },
@@ -15,7 +15,8 @@ test "separate stretches off the course are separate shortcuts" {
 test "it agrees with the plain solver about what's off the course" (seed: u64) {
   file = random_file(seed, 14, 10)
   course = drawing.parse(file)
-  laps = Laps.find(course) catch _ { return }
+  race = Race(course)
+  laps = Laps.find(race) catch _ { return }
 
   (picture, lap) = file.cut_text("lap:")
   rows = picture.lines()
@@ -23,5 +24,5 @@ test "it agrees with the plain solver about what's off the course" (seed: u64) {
   expect find(course, laps.footprint()).sum(shortcut => shortcut.size) == used_off_course
 
   fenced = picture.replace(",", "#").replace("-", "#").replace(":", "#")
-  expect par_on_course(course) == model.solve(drawing.parse("{fenced}lap:{lap else ""}")).par
+  expect par_on_course(course, race) == model.solve(drawing.parse("{fenced}lap:{lap else ""}")).par
 }

@@ -32,6 +32,7 @@ pub simd fn fan_of(terrain: Terrain, group: Group) -> Fan {
     }
   }
 
+  fan.shrink_to_fit()
   fan
 }
 
