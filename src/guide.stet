@@ -5,12 +5,12 @@
 // turn. That's all that the search relies on. Everything else here only makes it prune better.
 import masks
 import parallel
-import ./block { Block, Board, Patch, Pile, Speeds, Stash, empty_block, speeds_in }
-import ./crossings { Area, crossing, is_in_reach }
+import ./block { Board, Speeds, Stash, empty_block }
+import ./crossings { crossing, is_in_reach }
 import ./grid { Group, Tile, velocity_at }
 import ./outline { Outline }
 import ./race { Race }
-import ./rules { Velocity }
+import ./rules
 import ./sliding
 import ./sweep { Batch, Batches, Sweep, groups_of, in_group, in_turn, no_score }
 import ./tile { each_bit }

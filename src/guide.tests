@@ -1,5 +1,5 @@
 import random
-import ./rules { Sled, at_rest }
+import ./rules { Sled, Velocity, at_rest }
 import ./samples { random_track }
 
 // A sled's turns by the guide, and the turn at which its leg's goal has it, if that does.

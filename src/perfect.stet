@@ -13,7 +13,7 @@ import ./walls { Square }
 
 // It has the moves that are on a lap that takes the par, for each number of checkpoints crossed
 // before the move.
-pub type Laps { race: read Race, pub readonly par: Int, moves: List<Batches> }
+pub type Laps { race: read Race, pub readonly par: Size, moves: List<Batches> }
 
 // A cell that a perfect lap touches. It's a stop if one starts or ends a turn there.
 pub data UsedCell { at: Point, is_stop: Bool }
@@ -27,7 +27,7 @@ pub fn Laps.find(race: Race, margin: Int = usual_margin) -> Laps {
 // Returns one perfect lap. The referee checks it, so a mistake in the bitboards can't be printed as
 // a legal line.
 pub fn Laps.racing_line(self, track: Track) -> List<Sled> {
-  tested claim rules.is_lap(track, result) and result.size == @par + 1
+  claim rules.is_lap(track, result) and result.size == @par + 1
 
   starts = track.starts.map(at => Sled { at, velocity: at_rest, crossed: 0 })
   start = starts.first_where(sled => @gentlest_turn(track, sled, 1) is not none)

@@ -3,7 +3,7 @@
 // The first goes back from the finish, and keeps the moves that get there in time and are on the
 // search's trail. The trail only knows tiles, so a second pass goes forward from the start, and
 // keeps those of them that a sled can make in that turn.
-import ./block { Board, Patch, Pile, Stash, each_word, keep_speeds, speeds_in }
+import ./block { Board, Patch, Pile, Stash, each_word, keep_speeds }
 import ./crossings { Area, is_in_reach }
 import ./grid { Group, velocity_at }
 import ./leg { Leg }

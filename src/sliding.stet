@@ -3,10 +3,10 @@
 // The velocities of a group are less than a tile apart, so they all read the same four blocks to
 // make one of the result.
 import cpu/simd512
-import ./block { Board, Patch, Pile, fill, row_of }
+import ./block { Board, Patch, Pile, fill }
 import ./grid { Group, Tile, coarseness }
 import ./terrain { Terrain }
-import ./tile { Cells, across, below, columns_before, select, side }
+import ./tile { Cells, across, below, side }
 
 // A tile of the result, and the slots of the 2 by 2 blocks that it's made from.
 pub data Quad { tile: Tile = 0, slots: [u32; 4] = [0; 4] }
@@ -57,13 +57,7 @@ pub simd fn coarse_backward(
 ) {
   first = terrain.groups.first(group)
   (x, y) = (first.x / coarseness, first.y / coarseness)
-  (right, down) = (x & 6, y & 6)
-  (near, far) =
-    (row_of(k => u64(right + k / coarseness)), row_of(k => u64(right + (k + 3) / coarseness)))
-  (near_west, far_west) = (
-    row_of(k => columns_before(side - Int(near[k]))),
-    row_of(k => columns_before(side - Int(far[k]))),
-  )
+  (right, down) = (x.floor_mod(side), y.floor_mod(side))
   slide(
     terrain,
     x.floor_div(side),
@@ -77,9 +71,8 @@ pub simd fn coarse_backward(
         | below(words.north_west, words.south_west, lower)
       east = below(words.north_east, words.south_east, upper)
         | below(words.north_east, words.south_east, lower)
-      (a, b) = (Int(near[lane] & 15), Int(far[lane] & 15))
-      select(near_west[lane], west >> a, east <<% ((side - a) & 15))
-        | select(far_west[lane], west >> b, east <<% ((side - b) & 15))
+      across(west, east, right + lane / coarseness)
+        | across(west, east, right + (lane + 3) / coarseness)
     },
   )
 }

@@ -6,7 +6,6 @@ import parallel
 import ./block { Board, Pile, Stash }
 import ./grid { Group, Groups }
 import ./layer { Layer, Span, Store, neighbors }
-
 import ./sliding { Quad }
 import ./steering { Sources, Steering }
 import ./terrain { Terrain }

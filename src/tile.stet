@@ -15,18 +15,14 @@ pub type Edge = Int where 0 <= it <= side
 
 pub type Bit = Int where 0 <= it < 64
 
+// What a half plane's sum gains from one cell to the next. It's at most 32 times a sled's speed,
+// and a speed of 2^22 would take a straight of 2^43 cells.
+type Slope = i32 where -(1 << 27) < it < 1 << 27
+
 // A tile's cells after a shift, which can spill into three of its neighbors.
 pub data Spill { here: Cells = 0, east: Cells = 0, south: Cells = 0, south_east: Cells = 0 }
 
 const first_column: Cells = 0x0101_0101_0101_0101
-const column_of_bit = for_each_bit(1)
-const row_of_bit = for_each_bit(side)
-
-fn for_each_bit(divisor: Int) -> [i32; 64] {
-  var values = [i32(0); 64]
-  for bit in 0..64 { values[bit] = i32(bit / divisor % side) }
-  values
-}
 
 pub inline fn single(x: Offset, y: Offset) -> Cells { u64(1) << (side * y + x) }
 
@@ -66,7 +62,7 @@ pub inline fn Spill.union(self, other: Spill) -> Spill {
 
 // Returns the 8 by 8 cells that begin `right` columns into a tile, and go on into the next.
 pub inline fn across(west: Cells, east: Cells, right: Edge) -> Cells {
-  tested claim every y in 0..8 {
+  claim every y in 0..8 {
     every x in 0..8 {
       has(result, x, y) == (has(west, x + right, y) or has(east, x + right - side, y))
     }
@@ -77,7 +73,7 @@ pub inline fn across(west: Cells, east: Cells, right: Edge) -> Cells {
 
 // Returns the 8 by 8 cells that begin `down` rows into a tile, and go on into the one below.
 pub inline fn below(north: Cells, south: Cells, down: Edge) -> Cells {
-  tested claim every y in 0..8 {
+  claim every y in 0..8 {
     every x in 0..8 {
       has(result, x, y) == (has(north, x, y + down) or has(south, x, y + down - side))
     }
@@ -87,7 +83,7 @@ pub inline fn below(north: Cells, south: Cells, down: Edge) -> Cells {
 }
 
 // Takes the mask's cells from the first, and the rest from the second.
-pub inline fn select(mask: Cells, first: Cells, second: Cells) -> Cells {
+inline fn select(mask: Cells, first: Cells, second: Cells) -> Cells {
   second ^ ((first ^ second) & mask)
 }
 
@@ -96,10 +92,9 @@ pub inline fn half_plane(east: Int, south: Int, limit: Int) -> Cells {
   if limit < (side - 1) * (min(east, 0) + min(south, 0)) { return 0 }
   if limit >= (side - 1) * (max(east, 0) + max(south, 0)) { return u64.max_value() }
 
-  // Each sum is within this much of 0, so none of them wraps.
-  _ = i32(side * (east.abs() + south.abs()))
-  (a, b, c) = (i32(east), i32(south), i32(limit))
-  masks.bitmask_x64(cell => a *% column_of_bit[cell] +% b *% row_of_bit[cell] <= c)
+  // The sums fit in 32 bits, so 16 cells are tested at once.
+  (a, b, c) = (Slope(east), Slope(south), i32(limit))
+  masks.bitmask_x64(cell => a * i32(cell % side) + b * i32(cell / side) <= c)
 }
 
 // Visits the number of each bit that's set, from the lowest.
@@ -124,7 +119,7 @@ pub inline fn rectangle(left: Int, top: Int, right: Int, bottom: Int) -> Cells {
   columns & rows
 }
 
-pub inline fn columns_before(edge: Edge) -> Cells { first_column * ((u64(1) << edge) - 1) }
+inline fn columns_before(edge: Edge) -> Cells { first_column * ((u64(1) << edge) - 1) }
 
 inline fn rows_before(edge: Edge) -> Cells {
   if edge == side { u64.max_value() } else { (u64(1) << (side * edge)) - 1 }

@@ -3,7 +3,7 @@ import ./block { Block, Board, Speeds, cells_in, empty_block, speeds_in }
 import ./grid { Group, Tile }
 import ./rules { Velocity }
 import ./terrain { Terrain }
-import ./tile { Cells, Spill, across, below, each_bit, half_plane, side }
+import ./tile { Spill, across, below, each_bit, half_plane, side }
 
 // One square of 8 by 8 steps from where a move starts, which is `tiles` further on in the grid. For
 // each step, `touching` has the velocities of a group that touch the cell there. `swept` has all
