@@ -38,3 +38,10 @@ summary reflection.out | diff found -
 # A plain search of one sled at a time gave both of these pars too.
 grep -qx 'Par: 197 turns' found
 grep -qx 'They save 2 turns. The best lap on the course takes 199.' found
+
+# Over three laps most sleds are dropped, and a guide is used more than once. The checksum is of the
+# report from the earlier search, which followed every sled.
+lap='A south, B west, C north, F east'
+draw 0 "$lap, $lap, $lap" > race
+"$PROGRAM" race > race.out
+test "$(cksum < race.out)" = '4248233567 2016622'

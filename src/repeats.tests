@@ -1,0 +1,60 @@
+import ./block { Stash }
+import ./drawing
+import ./ghosts { Ghosts }
+import ./guide { Guides }
+import ./leg { Lane }
+import ./sweep { Sweep }
+import ./rules
+import ./track
+
+// One way in which a leg can begin differently from its precedent.
+type Change = nothing | cell | velocity | turn | guide | ghosts | checkpoint
+
+fn entry(race: Race, turn: Int, x: Int, speed: Int) -> Batch {
+  (group, bit) = race.terrain.groups.locate(rules.Velocity { x: speed, y: 0 })
+  (tile, cell) = race.terrain.grid.locate(track.Point { x, y: 0 })
+  var moves = Stash {}
+  moves.add(tile, bit, cell)
+  Batch { turn, group, moves }
+}
+
+test "a leg is reused only if it begins in just the same way, and then it ends as if raced" {
+  course = drawing.parse("@..............F..\nlap: F east, F west, F east, F west")
+  race = Race(course)
+  guides = Guides(race)
+  var lanes = Sweep(race.terrain, Lane {})
+  before: Batches = [entry(race, 1, 0, 1), entry(race, 2, 4, 1)]
+  plan = Plan { crossed: 0, guide: guides.of_leg(0), entries: before, ghosts: Ghosts {}, margin: 9 }
+  precedent = Precedent(plan, (0, 0), leg.race_through(race, plan, edit lanes))
+
+  change = each(Change.all)
+  entries: Batches = [
+    entry(race, 11, 0, 1),
+    entry(
+      race,
+      if change is :turn { 13 } else { 12 },
+      if change is :cell { 5 } else { 4 },
+      if change is :velocity { 2 } else { 1 },
+    ),
+  ]
+
+  later = Plan {
+    crossed: if change is :checkpoint { 1 } else { 2 },
+    guide: guides.of_leg(0),
+    entries,
+    ghosts: if change is :ghosts {
+      Ghosts { goal: guides.goal_of_leg(1), bound: 9 }
+    } else {
+      Ghosts {}
+    },
+    margin: 9,
+  }
+
+  reused = precedent.repeat(race, later, if change is :guide { (0, 1) } else { (0, 0) })
+  expect (reused is not none) == (change is :nothing)
+  if reused is some(repeated) {
+    raced = leg.race_through(race, later, edit lanes)
+    expect not raced.exits.is_empty()
+    expect repeated.exits == raced.exits and repeated.bound == raced.bound
+  }
+}
