@@ -78,16 +78,28 @@ Cells are given as column,row, counted from 1, and velocities as east,south.
     They save 5 turns. The best lap on the course takes 16.
 
 ## How it works
-Each velocity has a bitboard of positions, in tiles of 8 by 8 cells to a word. A turn merges the boards that can steer into a velocity, shifts them by it, and masks out the sleds that clipped a wall or that an earlier sled has beaten (src/search.stet). Velocities are shared among the cores. A pass back from the finish then keeps just the sleds that are on a perfect lap (src/perfect.stet).
+Each velocity has a bitboard of positions, in tiles of 8 by 8 cells to a word, and the words of 8 by 8 velocities are kept together in a block (src/block.stet). A turn merges the boards that can steer into a velocity, masks out the sleds that clip a wall or that an earlier sled has beaten, and shifts the rest. The groups of velocities are shared among the cores (src/sweep.stet).
 
-There's no limit on size or speed, but time and memory grow with the open space and the number of checkpoints. These are for four checkpoints, on four cores. A track with a shortcut is solved a second time, without it.
+Most sleds are far too slow to matter, and the search avoids them without changing any answer:
+1. A race backward on a coarse grid says how many turns each move has to leave, at the least, before the next checkpoint (src/guide.stet).
+2. Each leg is raced with only the sleds that are within a margin of the best (src/leg.stet). One that begins just as it did a lap before isn't raced again (src/repeats.stet).
+3. At the checkpoint, ghosts that no dropped sled could beat take their place (src/ghosts.stet). If a ghost finishes in the par, the race is run again with a wider margin (src/search.stet).
+4. A pass back from the finish, and one forward again, keep just the moves that are on a perfect lap (src/retrace.stet).
 
-| Track | Par | Time | Memory |
-|-|-:|-:|-:|
-| tracks/glacier.txt, 56 by 17 | 35 | 0.01 s | under 15 MB |
-| A circuit of 300 by 300, 24 cells wide | 80 | 0.1 s | 25 MB |
-| A circuit of 1000 by 1000, 60 cells wide | 149 | 1.2 s | 290 MB |
-| 1000 by 1000 with no walls at all | 110 | 14 s | 4.6 GB |
+A track with ground off the course is also raced without that ground, at the same time.
+
+There's no limit on size or speed. These are for the whole report, on four cores with AVX-512. `python3 bench/draw.py KIND` draws the three that have a kind.
+
+| Track | Kind | Par | Time | Memory |
+|-|-|-:|-:|-:|
+| tracks/glacier.txt, 56 by 17 | | 35 | 0.003 s | 3 MB |
+| Three laps of a circuit of 1000 by 1000, 50 cells wide | circuit | 473 | 0.15 s | 45 MB |
+| A circuit of 2000 by 1500, 80 cells wide | wide | 214 | 0.27 s | 85 MB |
+| A snowfield of 600 by 600 | field | 75 | 0.08 s | 35 MB |
+| 1000 by 1000 with no walls at all | | 71 | 0.15 s | 60 MB |
+| A straight of 200,000 by 3 | | 632 | 7 s | 1.7 GB |
+
+A race that has to be run again takes about twice as long. A very long, narrow straight is the worst case that's known, since every move there is long and close to a wall.
 
 ## What's proved, checked and tested
 **Proved,** of the referee in src/rules.stet, which follows one sled:
@@ -96,8 +108,8 @@ There's no limit on size or speed, but time and memory grow with the open space 
 - It counts a checkpoint only if the sled is on its line and heading the right way, and later than it crossed the one before, even within one move.
 - A lap that it accepts starts at rest on a start, makes only such moves, and crosses every checkpoint.
 
-It's also proved that shifting a tile, and masking a rectangle of one, give exactly the right cells.
+It's also proved that shifting a tile, taking 8 by 8 cells from across two tiles, and masking a rectangle of one, give exactly the right cells. The search that's built from those is only tested.
 
 **Checked on every run:** the referee has to accept the racing line, which takes exactly the par, before anything is printed.
 
-**Only tested:** that no legal lap takes fewer turns than the par, that a track said to have no lap has none, and that the map and the shortcuts are exact. The tests compare those with a plain solver that shares none of the program's rules or geometry (src/model.tests), on random and hand-drawn tracks. That the referee accepts every legal lap, reading the file and writing the report are only tested too.
+**Only tested:** that no legal lap takes fewer turns than the par, that a track said to have no lap has none, and that the map and the shortcuts are exact. The tests compare those with a plain solver that shares none of the program's rules or geometry (src/model.tests), on random and hand-drawn tracks. That includes the dropping of slow sleds and the reuse of legs. On tracks too large for the plain solver, the search is compared with itself when it drops no sled. That the referee accepts every legal lap, reading the file and writing the report are only tested too.
