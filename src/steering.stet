@@ -1,5 +1,4 @@
 // Changes the velocities of sleds in every way that the ground under them allows.
-import arrays
 import masks { bitmask_x64 }
 import ./block {
   Block, Board, Patch, Pile, Row, Speeds, empty_block, empty_row, fill, only_speeds, row_of,
@@ -40,18 +39,24 @@ pub fn Steering.new(groups: Groups, way: Way) -> Steering {
   borders = List.filled_by(groups.count(), group => {
     (column, row) = (group % groups.columns, group / groups.columns)
     Borders {
-      in_deep_snow: arrays.map(neighbors, ((x, y)) => {
-        edge(x, y, depth(across, column + x, -x), depth(down, row + y, -y))
-      }),
-      on_firm_ground: arrays.map(neighbors, ((x, y)) => edge(x, y, 1, 1)),
-      reached: arrays.map(
-        neighbors,
-        ((x, y)) => edge(x, y, depth(across, column, x), depth(down, row, y)),
-      ),
+      in_deep_snow: edges((x, y) => (depth(across, column + x, -x), depth(down, row + y, -y))),
+      on_firm_ground: edges((_, _) => (1, 1)),
+      reached: edges((x, y) => (depth(across, column, x), depth(down, row, y))),
     }
   })
 
   Steering { across, down, borders }
+}
+
+// Returns a group's edge toward each neighbor, given how deep that edge is across and down.
+fn edges(depths: fn(Int, Int) -> (Int, Int)) -> [Speeds; 8] {
+  var found = [u64(0); 8]
+  for i, (x, y) in neighbors {
+    (x_depth, y_depth) = depths(x, y)
+    found[i] = edge(x, y, x_depth, y_depth)
+  }
+
+  found
 }
 
 fn drag_from(first: Int, way: Way) -> Drag {
