@@ -21,14 +21,26 @@ pub fn Instant.is_before(self, other: Instant) -> Bool { @part * other.whole < o
 
 // The ground is that of the cell where the turn starts.
 pub fn can_steer(ground: Ground, from: Velocity, to: Velocity) -> Bool {
-  claim if result { can_change(ground, from.x, to.x) }
-  claim if result { can_change(ground, from.y, to.y) }
+  claim result == (allows(ground, from.x, to.x) and allows(ground, from.y, to.y))
 
   can_change(ground, from.x, to.x) and can_change(ground, from.y, to.y)
 }
 
+// This is the table of grounds in README.md.
+pub spec fn allows(ground: Ground, from: Int, to: Int) -> Bool {
+  match ground {
+    :wall => false
+    :packed_snow => from - 1 <= to <= from + 1
+    :ice => to == from
+    :deep_snow if from > 1 => from - 2 <= to <= from - 1
+    :deep_snow if from < -1 => from + 1 <= to <= from + 2
+    :deep_snow => from - 1 <= to <= from + 1 and -1 <= to <= 1
+  }
+}
+
 // Says whether one part of a velocity may change so in one turn.
 pub fn can_change(ground: Ground, from: Int, to: Int) -> Bool {
+  claim result == allows(ground, from, to)
   claim if ground is :packed_snow { result == (from - 1 <= to <= from + 1) }
   claim if ground is :ice { result == (to == from) }
   claim if ground is :deep_snow and result { -1 <= to <= 1 or to * to < from * from }
@@ -37,6 +49,11 @@ pub fn can_change(ground: Ground, from: Int, to: Int) -> Bool {
   // Whatever the ground, a sled gains at most 1, loses at most 2, and stops before it turns back.
   claim if result and from >= 0 { from - 2 <= to <= from + 1 and (to >= 0 or from == 0) }
   claim if result and from <= 0 { from - 1 <= to <= from + 2 and (to <= 0 or from == 0) }
+
+  // Snow never traps a sled. It can always slow down, set off from rest and keep crawling.
+  claim if ground is :packed_snow | :deep_snow {
+    if to == from - from.sign() or (-1 <= to <= 1 and (from == 0 or from == to)) { result }
+  }
 
   match ground {
     :wall => false
@@ -77,7 +94,7 @@ spec fn is_wall(track: Track, x: Int, y: Int) -> Bool {
 }
 
 // Says whether a move touches the cell that's (x, y) away from where it starts.
-spec fn touches(move: Velocity, x: Int, y: Int) -> Bool {
+pub spec fn touches(move: Velocity, x: Int, y: Int) -> Bool {
   min(move.x, 0) <= x <= max(move.x, 0)
     and min(move.y, 0) <= y <= max(move.y, 0)
     and 2 * (move.x * y - move.y * x).abs() <= move.x.abs() + move.y.abs()
@@ -105,6 +122,13 @@ pub proof fn never_clips(
   claim if is_clear(track, from, move) { not is_wall(track, from.x + x, from.y + y) }
 
   prove touches(move, x, y)
+}
+
+// A move is only refused for a wall that it touches, and the sled really is in such a cell or on
+// its edge. That's so when it has come as far, across plus down, as the cell's center is.
+pub proof fn touching_is_real(move: Velocity, x: Int, y: Int) {
+  require touches(move, x, y)
+  claim is_over(move, x.abs() + y.abs(), max(move.x.abs() + move.y.abs(), 1), x, y)
 }
 
 // Returns when a move reaches a checkpoint's line from behind, if it does.
@@ -159,6 +183,48 @@ spec fn is_crossing(
   }
 }
 
+// No crossing is missed. If the sled is on the line and heading the right way at any instant after
+// a move begins, that's the instant that's found.
+pub proof fn every_crossing_is_found(
+  checkpoint: Checkpoint,
+  from: Point,
+  move: Velocity,
+  part: Int,
+  whole: Int,
+) {
+  require is_crossing(checkpoint, from, move, part, whole)
+  claim crossing(checkpoint, from, move) is some(time) and time.part * whole == part * time.whole
+
+  (first, last) = (checkpoint.first, checkpoint.last)
+  (left, right, top, bottom) =
+    (first.x - from.x, last.x - from.x, first.y - from.y, last.y - from.y)
+  match checkpoint.direction {
+    :north => same_instant(part, whole, -top, -move.y, move.x, left, right)
+    :east => same_instant(part, whole, left, move.x, move.y, top, bottom)
+    :south => same_instant(part, whole, top, move.y, move.x, left, right)
+    :west => same_instant(part, whole, -left, -move.x, move.y, top, bottom)
+  }
+}
+
+// `distance / speed` is the same fraction as `part / whole`, so it's within the same limits.
+proof fn same_instant(
+  part: Int,
+  whole: Int,
+  distance: Int,
+  speed: Int,
+  drift: Int,
+  low: Int,
+  high: Int,
+) {
+  require 0 < part <= whole, speed > 0, distance * whole == part * speed
+  require (2 * low - 1) * whole <= 2 * drift * part <= (2 * high + 1) * whole
+  claim 0 < distance <= speed
+  claim (2 * low - 1) * speed <= 2 * drift * distance <= (2 * high + 1) * speed
+
+  prove (2 * low - 1) * speed * whole <= 2 * drift * distance * whole
+  prove 2 * drift * distance * whole <= (2 * high + 1) * speed * whole
+}
+
 // Returns how many checkpoints have been crossed after a move. Each one counts only if the move
 // reaches it after the one before it.
 pub fn progress(checkpoints: [Checkpoint], crossed: Size, from: Point, move: Velocity) -> Size {
@@ -193,10 +259,11 @@ spec fn is_next(
 
 // Returns the sled after a turn at the given velocity, or none if that's illegal.
 pub fn take_turn(track: Track, sled: Sled, move: Velocity) -> Sled? {
+  claim (result is not none)
+    == (can_steer(track.cell(sled.at.x, sled.at.y).ground, sled.velocity, move)
+      and is_clear(track, sled.at, move))
   claim if result is some(next) {
-    can_steer(track.cell(sled.at.x, sled.at.y).ground, sled.velocity, move)
-      and is_clear(track, sled.at, move)
-      and next.at.x == sled.at.x + move.x
+    next.at.x == sled.at.x + move.x
       and next.at.y == sled.at.y + move.y
       and next.velocity == move
       and next.crossed == progress(track.checkpoints, sled.crossed, sled.at, move)
@@ -213,16 +280,15 @@ pub fn take_turn(track: Track, sled: Sled, move: Velocity) -> Sled? {
 
 // A line lists the sled at the start and after each turn.
 pub fn is_lap(track: Track, line: [Sled]) -> Bool {
-  claim if result {
-    line.size > 0
+  claim result
+    == (line.size > 0
       and track.starts.has(line[0].at)
       and line[0].velocity == at_rest
       and line[0].crossed == 0
       and line[line.size - 1].crossed == track.checkpoints.size
       and every turn in 1..line.size {
         take_turn(track, line[turn - 1], line[turn].velocity) == line[turn]
-      }
-  }
+      })
 
   start = line.first() else return false
   if not track.starts.has(start.at) or start.velocity != at_rest or start.crossed != 0 {

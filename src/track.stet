@@ -46,6 +46,13 @@ pub inline fn is_off_course(symbol: u8) -> Bool {
 
 // Starts and checkpoints are on packed snow.
 pub fn ground_of(symbol: u8) -> Ground {
+  claim result == match symbol {
+    '#' | ' ' => Ground.wall
+    '~' | '-' => :ice
+    '*' | ':' => :deep_snow
+    else => :packed_snow
+  }
+
   if is_wall(symbol) { return :wall }
   if is_ice(symbol) { return :ice }
   if is_deep_snow(symbol) { :deep_snow } else { :packed_snow }
