@@ -1,3 +1,4 @@
+import ./courses { Layout, random_course, with_laps }
 import ./drawing
 import ./model
 import ./samples { random_track }
@@ -67,7 +68,12 @@ test "it agrees with the plain solver over a race of many laps" {
   check_against_model(drawing.parse("..F@..\n.####.\n..A~..\nlap: {"A west, F east, ".repeat(9)}"))
 }
 
-// The plain solver is too slow for tracks on which the guide prunes much.
+test "it agrees with the plain solver on courses that mislead the guide" (seed: u64) {
+  set_time_limit(120s)
+  check_against_model(random_course(seed, each(Layout.all)))
+}
+
+// The plain solver is too slow for so much open ground.
 test "a narrow margin finds the same cells as one that drops no sled" (seed: u64) {
   course = random_track(seed, 70, 50)
   race = Race(course)
@@ -81,7 +87,10 @@ test "a narrow margin finds the same cells as one that drops no sled" (seed: u64
 }
 
 test "it agrees with the plain solver when later laps repeat earlier ones" (seed: u64) {
-  course = random_track(seed, 10, 8)
-  checkpoints = List.filled(5, course.checkpoints).flat_map(lap => lap)
-  check_against_model(Track { ..course, checkpoints })
+  check_against_model(with_laps(random_track(seed, 10, 8), 5))
+}
+
+test "it agrees with the plain solver when the laps that repeat have ghosts" (seed: u64) {
+  set_time_limit(120s)
+  check_against_model(with_laps(random_course(seed, :circuit), 5))
 }
