@@ -1,6 +1,9 @@
+import ./courses { random_course }
 import ./drawing
 import ./model
+import ./perfect { Laps }
 import ./samples { random_track }
+import ./track { Track }
 
 fn par_of(file: Str) -> Int {
   course = drawing.parse(file)
@@ -35,4 +38,56 @@ test "it agrees with the plain solver" (seed: u64, margin: u8) {
   }
 
   expect expected.par == par
+}
+
+// How the ghosts do in the first race. A tie may hide a perfect lap, whose sled was dropped.
+type Fate = lose | tie | tie_and_hide_a_lap | win | finish_alone
+
+fn fate_of_ghosts(race: Race) -> Fate {
+  guides = Guides(race)
+  legs = race_legs(race, guides, 0) catch _ { return :lose }
+  truth = explore(race, :every_lap, 10_000) catch _ { return :finish_alone }
+  if legs.any(leg => leg.exits.any(exit => exit.batch.turn < truth.par)) { return :win }
+
+  timely = retrace.timely_moves(race, legs, truth.par)
+  if count_perfect(race, timely) < count_perfect(race, truth.timely) { return :tie_and_hide_a_lap }
+  if is_haunted(race, guides, legs, timely) { :tie } else { :lose }
+}
+
+fn count_perfect(race: Race, timely: List<Batches>) -> Int {
+  batches = retrace.perfect_moves(race, timely).flat_map(moves => moves)
+  batches.sum(batch => batch.moves.words.sum(cells => cells.count_ones()))
+}
+
+// Races with no margin. It expects the plain solver's answer, and says how the ghosts did.
+fn checked_fate(course: Track) -> Fate {
+  (race, expected) = (Race(course), model.solve(course))
+  laps = Laps.find(race, 0) catch stuck {
+    expect expected == model.Answer { par: none, most_crossed: stuck.crossed }
+    return fate_of_ghosts(race)
+  }
+
+  expect expected.par == laps.par and expected.par == explore(race, :one_lap, 0).par
+  expect Set.of(laps.footprint().map(cell => (cell.at.x, cell.at.y, cell.is_stop)))
+    == Set.of(expected.used.map(((x, y)) => (x, y, expected.stops.has((x, y)))))
+  fate_of_ghosts(race)
+}
+
+fn fate_on(file: Str) -> Fate { checked_fate(drawing.parse(file)) }
+
+// If new margins change one of these fates, find another track that has it.
+test fate_on {
+  "@.A.F\nlap: A east, F east"                               => :lose
+  "A.@\nA.*\n**~\nlap: A west, A west"                       => :tie
+  "*~B*\nAAAA\n@C**\n****\nlap: B east, C west, A north"     => :tie_and_hide_a_lap
+  ".**\nA.@\n*C.\nlap: A south, C west"                      => :win
+  "~.~@~.~\n~~~A~~*\n~~~.B~~\n~~~...~\nlap: B north, A east" => :finish_alone
+}
+
+test "the random courses often make ghosts win and tie" {
+  set_time_limit(120s)
+  fates = List.filled_by(100, seed => checked_fate(random_course(u64(seed), :straight)))
+  for fate in [Fate.tie, :tie_and_hide_a_lap, :win] {
+    expect fates.count(each => each == fate) >= 3
+  }
 }
