@@ -21,4 +21,4 @@
 - A letter that's drawn but isn't in the lap is a mistake, and so is one that's in the lap but isn't drawn. A capital letter from any alphabet will do.
 - The racing line begins at the first start, in reading order, that has a perfect lap, and each turn it changes its velocity as little as it can.
 - A used cell is one that a perfect lap touches, even at a corner, so a wall there would spoil that lap.
-- A shortcut is a connected group of used cells off the course, named by its first cell in reading order. It's reported even if it only ties with a lap on the course, and the saving that's printed is for all shortcuts together.
+- A shortcut is a group of used cells off the course that are joined by their sides, named by its first cell in reading order. It's reported even if it only ties with a lap on the course, and the saving that's printed is for all shortcuts together.

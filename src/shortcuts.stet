@@ -8,14 +8,29 @@ import ./track { Direction, Point, Track }
 pub data Shortcut { first: Point, size: Size }
 
 pub fn find(track: Track, footprint: [UsedCell]) -> List<Shortcut> {
+  claim result.is_empty()
+    == every cell in footprint { not track.cell(cell.at.x, cell.at.y).is_off_course }
+  claim every shortcut in result {
+    track.cell(shortcut.first.x, shortcut.first.y).is_off_course
+      and any cell in footprint { cell.at == shortcut.first }
+  }
+
   off_course = footprint.filter_map(cell => {
     if track.cell(cell.at.x, cell.at.y).is_off_course { cell.at } else { none }
   })
 
   var shortcuts = List<Shortcut>(), uncounted = Set.of(off_course)
-  for first in off_course {
+  for i, first in off_course {
+    invariant if shortcuts.is_empty() {
+      i == 0 and every at in off_course { uncounted.has(at) }
+    }
+
     var waiting: List<Point> = [first], size: Size = 0
     while waiting.pop() is some(at) {
+      invariant if shortcuts.is_empty() and size == 0 {
+        waiting == [first] and uncounted.has(first)
+      }
+
       if not uncounted.has(at) { continue }
       _ = uncounted.swap_remove(at)
       size += 1

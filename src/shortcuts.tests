@@ -1,7 +1,29 @@
+import ./courses { Layout, course_file }
 import ./drawing
+import ./findings { Findings }
 import ./model
 import ./perfect { Laps }
 import ./samples { random_file }
+
+// Each cell starts out named after itself, and keeps taking any earlier name from a cell beside it.
+fn plain_shortcuts(cells: [(Int, Int)]) -> List<Shortcut> {
+  var names = Map.of(cells, ((x, y)) => ((x, y), (y, x))), has_changed = true
+  while has_changed {
+    has_changed = false
+    for (x, y) in cells {
+      for beside in [(x - 1, y), (x + 1, y), (x, y - 1), (x, y + 1)] {
+        if names.get(beside) is some(name) and name < names[(x, y)] {
+          names[(x, y)] = name
+          has_changed = true
+        }
+      }
+    }
+  }
+
+  Set.of(names.values()).keys().sorted().map(((y, x)) => {
+    Shortcut { first: Point { x, y }, size: names.count((_, name) => name == (y, x)) }
+  })
+}
 
 test "separate stretches off the course are separate shortcuts" {
   course = drawing.parse("@,,.-.:F.,\nlap: F east")
@@ -12,17 +34,63 @@ test "separate stretches off the course are separate shortcuts" {
   ]
 }
 
-test "it agrees with the plain solver about what's off the course" (seed: u64) {
-  file = random_file(seed, 14, 10)
-  course = drawing.parse(file)
-  race = Race(course)
-  laps = Laps.find(race) catch _ { return }
+test "any cells off the course are grouped by their sides, and named by the first" (
+  used: u64,
+  on_course: u64,
+) {
+  var file = "", footprint = List<UsedCell>(), off_course = List<(Int, Int)>()
+  for bit in 0..64 {
+    (x, y, is_off_course) = (bit % 8, bit / 8, (on_course >> bit) & 1 == 0)
+    file += if is_off_course { "," } else { "." }
+    if x == 7 { file += "\n" }
+    if (used >> bit) & 1 == 0 { continue }
+    footprint.push(UsedCell { at: Point { x, y }, is_stop: bit % 3 == 0 })
+    if is_off_course { off_course.push((x, y)) }
+  }
 
+  expect find(drawing.parse("{file}@F\nlap: F east"), footprint) == plain_shortcuts(off_course)
+}
+
+test "a U is one shortcut, and a cell that only meets it at a corner is another" {
+  course = drawing.parse("@,.,F\n.,,,.\n,....\nlap: F east")
+  everywhere = List.filled_by(15, i => UsedCell { at: Point { x: i % 5, y: i / 5 }, is_stop: true })
+  expect find(course, everywhere) == [
+    Shortcut { first: Point { x: 1, y: 0 }, size: 5 },
+    Shortcut { first: Point { x: 0, y: 2 }, size: 1 },
+  ]
+}
+
+// It goes through Findings, so it checks what the report is given.
+fn check_against_model(file: Str) {
   (picture, lap) = file.cut_text("lap:")
-  rows = picture.lines()
-  used_off_course = model.solve(course).used.count(((x, y)) => ",-:".has(rows[y][x]))
-  expect find(course, laps.footprint()).sum(shortcut => shortcut.size) == used_off_course
+  (course, rows) = (drawing.parse(file), picture.lines())
+  expected = model.solve(course)
+  findings = Findings(course) catch _ {
+    expect expected.par is none
+    return
+  }
+
+  off_course = expected.used.keys().filter(((x, y)) => ",-:".has(rows[y][x]))
+  expect findings.shortcuts == plain_shortcuts(off_course)
 
   fenced = picture.replace(",", "#").replace("-", "#").replace(":", "#")
-  expect par_on_course(course, race) == model.solve(drawing.parse("{fenced}lap:{lap else ""}")).par
+  honest = model.solve(drawing.parse("{fenced}lap:{lap else ""}")).par
+  race = Race(course)
+  expect findings.par_on_course == honest and par_on_course(course, race) == honest
+  for margin in [0, 3] {
+    par: Int? = search.explore(race.fenced(course), :one_lap, margin).par catch _ { none }
+    expect par == honest
+  }
+}
+
+test "it agrees with the plain solver about what's off the course" (seed: u64) {
+  check_against_model(random_file(seed, 14, 10))
+}
+
+test "it agrees with the plain solver about the banks and gaps of a larger course" (
+  seed: u64,
+  layout: Layout,
+) {
+  set_time_limit(120s)
+  check_against_model(course_file(seed, layout))
 }
