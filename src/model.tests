@@ -2,7 +2,7 @@
 // state, and watches each move in small ticks. It uses none of the program's rules or geometry.
 import ./track { Ground, Track }
 
-data State { x: Int, y: Int, east: Int, south: Int, crossed: Int }
+pub data State { x: Int, y: Int, east: Int, south: Int, crossed: Int }
 
 // The par is none if there's no lap.
 pub data Answer {
@@ -81,18 +81,16 @@ fn next_states(track: Track, edit paths: Paths, from: State) -> List<State> {
   states
 }
 
-pub fn solve(track: Track) -> Answer {
-  finish = track.checkpoints.size
-  var paths: Paths = Map(), most_crossed = 0, history = List<List<(State, State)>>()
+// Returns each turn's moves into states that are new, until a sled finishes or there are none.
+pub fn moves_by_turn(track: Track) -> List<List<(State, State)>> {
+  var paths: Paths = Map(), history = List<List<(State, State)>>()
   var layer = track.starts.map(at => State { x: at.x, y: at.y, east: 0, south: 0, crossed: 0 })
   var seen = Set.of(layer)
-  while most_crossed < finish {
-    if layer.is_empty() { return Answer { par: none, most_crossed } }
+  while not layer.is_empty() and layer.all(state => state.crossed < track.checkpoints.size) {
     var moves = List<(State, State)>()
     for from in layer {
       for to in next_states(track, edit paths, from) {
         if not seen.has(to) { moves.push((from, to)) }
-        most_crossed = max(most_crossed, to.crossed)
       }
     }
 
@@ -101,6 +99,15 @@ pub fn solve(track: Track) -> Answer {
     history.push(moves)
   }
 
+  history
+}
+
+pub fn solve(track: Track) -> Answer {
+  (finish, history) = (track.checkpoints.size, moves_by_turn(track))
+  most_crossed = history.filter_map(moves => moves.map(move => move.1.crossed).max()).max() else 0
+  if most_crossed < finish { return Answer { par: none, most_crossed } }
+
+  layer = history[history.size - 1].map(move => move.1)
   var perfect = Set.of(layer.filter(state => state.crossed == finish)), used = Set<(Int, Int)>()
   for moves in reverse history {
     for (from, to) in moves {

@@ -1,9 +1,10 @@
 // Turns boards into single sleds and back, for tests.
 import random
-import ./block { Board, Pile, Stash }
+import ./block { Board, Pile, Stash, each_word }
 import ./grid { Group, velocity_at }
 import ./terrain { Terrain }
 import ./rules { Velocity }
+import ./sweep { Batch, Batches }
 import ./tile { each_bit }
 import ./track { Point }
 
@@ -40,6 +41,17 @@ pub fn pile_of(terrain: Terrain, group: Group, moves: [Move]) -> Pile {
   }
 
   pile
+}
+
+pub fn moves_in(terrain: Terrain, batch: Batch) -> List<Move> {
+  var pile = Pile(terrain.grid.tile_count())
+  pile.add(batch.moves, patch => patch.speeds)
+  moves_on(terrain, batch.group, pile.board).keys()
+}
+
+pub fn batches_of(terrain: Terrain, turn: Int, moves: [Move]) -> Batches {
+  groups = Set.of(moves.map(move => terrain.groups.locate(move.velocity).0)).keys().sorted()
+  groups.map(group => Batch { turn, group, moves: Stash.of(pile_of(terrain, group, moves).board) })
 }
 
 pub fn random_group(terrain: Terrain, edit rng: random.Rng) -> Group {
