@@ -6,22 +6,57 @@
 // which that's so. No dropped sled can beat those, so if none of them finishes in the par, then
 // nothing that was dropped matters.
 import ./block { Board, Patch, Stash, cells_in, each_word, empty_block, fill }
-import ./grid { Grid, Group, coarseness }
-import ./guide { Guide }
-import ./sweep { Batch, in_group, in_turn }
+import ./grid { Grid, Group, Tile, coarseness }
+import ./guide { Guide, Guides }
+import ./sweep { Batch, in_group, in_turn, is_in_turn_order }
 import ./terrain { Terrain, quarter }
-import ./tile { Cells }
+import ./tile { Bit, Cells, has }
 
 // The goal and the bound of the leg before. The goal is empty if that leg dropped nothing.
 pub data Ghosts { goal: [Batch] = [], bound: Int = 0 }
 
+// The turn in which ghosts make the moves in one of the goal's batches.
+pub spec fn Ghosts.turn_of(self, batch: Batch) -> Int { @bound + 1 - batch.turn }
+
 // Returns the first and the last turn that have ghosts.
 pub fn Ghosts.turns(self) -> (Int, Int)? {
+  claim if is_in_turn_order(@goal) {
+    every batch in @goal {
+      result is some((first, last)) and first <= @turn_of(batch) <= last
+    }
+  }
+
   (@bound + 1 - (try @goal.last()).turn, @bound + 1 - @goal[0].turn)
 }
 
 // Returns a turn's ghosts, on the coarse grid.
-pub fn Ghosts.at(self, turn: Int) -> [Batch] { in_turn(@goal, @bound + 1 - turn) }
+pub fn Ghosts.at(self, turn: Int) -> [Batch] {
+  claim if is_in_turn_order(@goal) {
+    every batch in @goal { result.has(batch) == (@turn_of(batch) == turn) }
+  }
+
+  in_turn(@goal, @bound + 1 - turn)
+}
+
+// A move that a leg considers in one turn, and makes only if it may leave at most `turns_left`.
+pub data Candidate { turn: Int, turns_left: Int, group: Group, tile: Tile, bit: Bit }
+
+// A sled would have made the move, and then crossed the checkpoint `turns_later` by a move in that
+// batch of the goal. If it's dropped, and the guide hasn't overrated it, its ghost is no later.
+pub proof fn no_dropped_sled_beats_its_ghost(
+  guide: Guide,
+  ghosts: Ghosts,
+  move: Candidate,
+  turns_later: Int,
+  batch: Batch,
+) {
+  require ghosts.bound <= move.turn + move.turns_left  // This is what leg.run claims.
+  claim if guide.within(move.group, move.tile, move.turns_left) returns allowed {
+    has_bit(allowed, move.bit)
+      or guide.needs(move.group, move.tile, move.bit) > turns_later + batch.turn
+      or ghosts.turn_of(batch) <= move.turn + turns_later
+  }
+}
 
 // Says whether a ghost makes any of the moves.
 pub fn Ghosts.make_any(self, grid: Grid, batch: Batch) -> Bool {
@@ -73,6 +108,15 @@ pub simd fn add(
 
 // Returns the cells that a coarse tile's cells cover, in the tile that's (x, y) within it.
 inline fn enlarged(coarse: Cells, x: Int, y: Int) -> Cells {
+  claim if 0 <= x < coarseness and 0 <= y < coarseness {
+    every row in 0..8 {
+      every column in 0..8 {
+        has(result, column, row)
+          == has(coarse, (8 * x + column) / coarseness, (8 * y + row) / coarseness)
+      }
+    }
+  }
+
   first = u64(1) << (16 * y + 2 * x)
   (if coarse & first != 0 { quarter(0, 0) } else { 0 })
     | (if coarse & (first <<% 1) != 0 { quarter(1, 0) } else { 0 })

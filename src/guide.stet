@@ -12,8 +12,8 @@ import ./outline { Outline }
 import ./race { Race }
 import ./rules
 import ./sliding
-import ./sweep { Batch, Batches, Sweep, groups_of, in_group, in_turn, no_score }
-import ./tile { each_bit }
+import ./sweep { Batch, Batches, Sweep, groups_of, in_group, in_turn, is_in_turn_order, no_score }
+import ./tile { Bit, each_bit }
 import ./track { Checkpoint }
 import ./visits { TileIndex, Visits }
 
@@ -41,6 +41,7 @@ pub type Guide { tables: List<Table>, pub readonly most: Int, pub readonly lengt
 // A goal has every coarse move that may cross a checkpoint, just once, with its guide's number as
 // the turn.
 pub type Guides { all: List<Guide>, goals: List<Batches>, pub readonly by_leg: List<Size> }
+  claim every goal in @goals { is_in_turn_order(goal) }
 
 // `turns` is the table so far, and `entries` has the moves that may begin the leg.
 type Lane { visits: Visits = Visits {}, turns: List<[u8; 64]> = [], entries: Batches = [] }
@@ -74,13 +75,27 @@ pub fn Guides.new(race: Race) -> Guides {
 
 pub fn Guides.of_leg(self, crossed: Size) -> read Guide { @all[@by_leg[crossed]] }
 
-pub fn Guides.goal_of_leg(self, crossed: Size) -> [Batch] { @goals[@of_leg(crossed).goal] }
+pub fn Guides.goal_of_leg(self, crossed: Size) -> [Batch] {
+  claim is_in_turn_order(result)
+
+  @goals[@of_leg(crossed).goal]
+}
 
 // Says whether the sweep got back to where the leg begins. If not, its numbers there mean little.
 pub fn Guide.is_whole(self) -> Bool { @length < @most }
 
+// The guide's number for the moves from a coarse tile, with one of a group's velocities.
+pub spec fn Guide.needs(self, group: Group, tile: Tile, bit: Bit) -> Int {
+  turns = @tables[group].turns.get(@tables[group].index.get(tile) - 1) else return @most
+  min(Int(turns[bit]), @most)
+}
+
 // Returns the velocities with which some move from a coarse tile may leave at most that many turns.
 pub inline fn Guide.within(self, group: Group, tile: Tile, turns: Int) -> Speeds {
+  claim every bit in 0..64 {
+    has_bit(result, bit) == (turns >= @most or @needs(group, tile, bit) <= turns)
+  }
+
   if turns >= @most { return u64.max_value() }
   number = @tables[group].index.get(tile)
   if number == 0 or turns < 0 { return 0 }

@@ -11,7 +11,7 @@ import ./guide { Guide }
 import ./layer { Layer }
 import ./race { Exit, Race }
 import ./sliding
-import ./sweep { Batch, Scratch, Sweep, groups_of, in_group, in_turn, no_score }
+import ./sweep { Batch, Scratch, Sweep, groups_of, in_group, in_turn, is_in_turn_order, no_score }
 import ./trail { Trail }
 import ./visits { Visits }
 import ./walls
@@ -35,6 +35,11 @@ const unbounded = no_score / 2
 // left of the margin then is the ghosts' handicap. If that's too little, the leg is raced again.
 // The last leg has no ghosts after it, so it needs none.
 pub fn race_through(race: Race, plan: Plan, edit lanes: Sweep<Lane>) -> Leg {
+  // A leg that may have dropped a sled has an exit that scores better than anything it dropped.
+  claim if plan.margin >= 0 and result.bound is some(bound) {
+    result.rise is some(rise) and best_entry(race, plan) + rise <= bound
+  }
+
   start = best_entry(race, plan)
   is_last = plan.crossed + 1 == race.checkpoints.size
   (reach, handicap) = if is_last { (plan.margin * 2 / 3, 0) } else { (plan.margin, plan.margin) }
@@ -77,17 +82,47 @@ fn run(
   handicap: Int,
   edit lanes: Sweep<Lane>,
 ) -> Leg {
+  // The bound that's handed on to the ghosts is no higher than any by which a move was dropped.
+  claim every advance(_, _, number, turns_left, _) returned _ {
+    turns_left >= plan.guide.most
+      or (result.bound is some(lowest) and lowest <= number + turns_left)
+  }
+
+  // No turn that has entries or ghosts is left out, even if the leg has no sleds just before it.
+  claim every batch in plan.entries { has_raced(batch.turn) }
+  claim if is_in_turn_order(plan.ghosts.goal) {
+    every batch in plan.ghosts.goal { has_raced(plan.ghosts.turn_of(batch)) }
+  }
+
   var (turn, last_entry) = plan.ghosts.turns() else (no_score, -no_score)
-  for batch in plan.entries {
+  spec haunted = (turn, last_entry)
+  for i, batch in plan.entries {
+    invariant turn <= haunted.0 and haunted.1 <= last_entry
+    invariant every earlier in plan.entries[..i] { turn <= earlier.turn <= last_entry }
+
     (turn, last_entry) = (min(turn, batch.turn), max(last_entry, batch.turn))
   }
 
   var best = no_score, bound = first_bound, has_dropped = false
+  spec first_turn = turn
   while turn <= last_entry or not lanes.is_empty() {
+    invariant every advance(_, _, number, turns_left, _) returned _ {
+      turns_left >= plan.guide.most or (has_dropped and bound <= number + turns_left)
+    }
+
+    invariant every done in first_turn..turn { has_raced(done) }
+
     best = min(best, advance(race, plan, turn, bound - turn, edit lanes))
     has_dropped |= bound - turn < plan.guide.most
     bound = min(bound, best + handicap)
     turn += 1
+  }
+
+  prove every batch in plan.entries { first_turn <= batch.turn < turn and has_raced(batch.turn) }
+  prove if is_in_turn_order(plan.ghosts.goal) {
+    every batch in plan.ghosts.goal {
+      first_turn <= plan.ghosts.turn_of(batch) < turn and has_raced(plan.ghosts.turn_of(batch))
+    }
   }
 
   var trails = List<Trail>(), exits = List<Exit>()
@@ -104,6 +139,10 @@ fn run(
     rise: if best == no_score { none } else { best - start },
     bound: if has_dropped { bound } else { none },
   }
+}
+
+spec fn has_raced(turn: Int) -> Bool {
+  any advance(_, _, number, _, _) returned _ { number == turn }
 }
 
 // One turn of a leg. It makes the moves that may leave at most `turns_left`.

@@ -33,6 +33,10 @@ pub data NoLap { crossed: Size }
 pub type Need = every_lap | one_lap
 
 pub fn explore(race: Race, need: Need, first_margin: Int = usual_margin) -> Outcome {
+  // An answer is only given if a real sled has it. All the laps are only given if no ghost ties.
+  claim if succeeds { is_real(race, result.timely) }
+  claim if succeeds and need is :every_lap { last is_haunted(timely: result.timely) returned false }
+
   guides = Guides(race)
   var margin = first_margin
   loop {
@@ -124,6 +128,11 @@ fn margin_for(guide: Guide, earlier: [Leg], margin: Int) -> Int {
 }
 
 fn ghosts_in(guides: Guides, legs: [Leg], crossed: Size) -> Ghosts {
+  claim sweep.is_in_turn_order(result.goal)
+  claim if crossed > 0 and legs[crossed - 1].bound is some(bound) {
+    result.bound == bound and result.goal == guides.goal_of_leg(crossed - 1)
+  }
+
   if crossed == 0 { return Ghosts {} }
   bound = legs[crossed - 1].bound else return Ghosts {}
   Ghosts { goal: guides.goal_of_leg(crossed - 1), bound }
@@ -142,6 +151,12 @@ fn is_real(race: Race, timely: [Batches]) -> Bool {
 }
 
 fn is_haunted(race: Race, guides: Guides, legs: [Leg], timely: [Batches]) -> Bool {
+  claim result == any crossed, batches in timely {
+    any batch in batches {
+      ghosts_in(guides, legs, crossed).make_any(race.terrain.grid, batch)
+    }
+  }
+
   for crossed, batches in timely {
     ghosts = ghosts_in(guides, legs, crossed)
     if batches.any(batch => ghosts.make_any(race.terrain.grid, batch)) { return true }

@@ -163,9 +163,23 @@ pub fn Sweep.restart<State: Copy + Owned>(edit self, blank: State, keep: fn(Grou
   for group, edit lane in @lanes { keep(u32(group), replace(edit lane.state, blank)) }
 }
 
-pub fn sort(edit batches: Batches) { batches.sort_by(batch => (batch.turn, batch.group)) }
+pub spec fn is_in_turn_order(batches: [Batch]) -> Bool {
+  every j in 0..batches.size {
+    every i in 0..j { batches[i].turn <= batches[j].turn }
+  }
+}
+
+pub fn sort(edit batches: Batches) {
+  claim is_in_turn_order(batches)
+
+  batches.sort_by(batch => (batch.turn, batch.group))
+}
 
 pub fn in_turn(batches: [Batch], turn: Int) -> [Batch] {
+  claim if is_in_turn_order(batches) {
+    every batch in batches { result.has(batch) == (batch.turn == turn) }
+  }
+
   rest = batches[batches.partition_point(batch => batch.turn < turn)..]
   rest[..rest.partition_point(batch => batch.turn == turn)]
 }

@@ -125,7 +125,7 @@ inline fn rows_before(edge: Edge) -> Cells {
   if edge == side { u64.max_value() } else { (u64(1) << (side * edge)) - 1 }
 }
 
-spec fn has(cells: Cells, x: Int, y: Int) -> Bool {
+pub spec fn has(cells: Cells, x: Int, y: Int) -> Bool {
   0 <= x < 8 and 0 <= y < 8 and (cells >> (8 * y + x)) & 1 == 1
 }
 
