@@ -30,3 +30,26 @@ test "a block can be cut down to some velocities" (speeds: Speeds) {
   keep_speeds(edit block, speeds)
   expect speeds_in(block) == speeds and cells_in(block) == if speeds == 0 { 0 } else { 6 }
 }
+
+// With so few choices, two stashes often have the same sleds or differ in just one way.
+data Sled { tile: Tile where it < 2, bit: Bit where it < 2, cell: Bit where it < 2 }
+
+fn stash_of(sleds: [Sled]) -> Stash {
+  var pile = Pile.new(2)
+  for sled in sleds {
+    var stash = Stash {}
+    stash.add(sled.tile, sled.bit, u64(1) << sled.cell)
+    pile.add(stash, patch => patch.speeds)
+  }
+
+  Stash.of(pile.board)
+}
+
+test "two stashes are alike only if they have the same sleds, in any order" (
+  common: List<Sled>,
+  one: Sled,
+  other: Sled,
+) {
+  (first, second) = (common + [one], (common + [other]).reversed())
+  expect stash_of(first).has_same_sleds(stash_of(second)) == (Set.of(first) == Set.of(second))
+}

@@ -26,6 +26,21 @@ pub fn Precedent.new(plan: Plan, guides: (Size, Size), take leg: Leg) -> Precede
 
 // Returns the planned leg, if it's this one over again.
 pub fn Precedent.repeat(self, race: Race, plan: Plan, guides: (Size, Size)) -> Leg? {
+  claim if result is some(leg) {
+    guides == @guides
+      and @begins_alike(plan, leg.delay - @leg.delay)
+      and is_moved_on(@leg, leg.delay - @leg.delay, leg)
+  }
+
+  // Each exit crosses the same checkpoints, and stops short of the same one or else ends the lap.
+  claim if result is not none {
+    every exit in @leg.exits {
+      every i in 0..=exit.gained {
+        race.checkpoints.get(plan.crossed + i) == race.checkpoints.get(@crossed + i)
+      }
+    }
+  }
+
   delay = (try plan.entries.first()).turn - (try @entries.first()).turn
   if guides != @guides or ghost_bound(plan) != @ghost_bound.map(bound => bound + delay) {
     return none
@@ -53,6 +68,38 @@ pub fn Precedent.repeat(self, race: Race, plan: Plan, guides: (Size, Size)) -> L
     rise: @leg.rise,
     bound: @leg.bound.map(bound => bound + delay),
   }
+}
+
+// Says whether a plan has the same entries and ghosts, all that many turns later.
+spec fn Precedent.begins_alike(self, plan: Plan, delay: Int) -> Bool {
+  has_same_ghosts = match @ghost_bound {
+    some(bound) => plan.ghosts.goal.size > 0 and plan.ghosts.bound == bound + delay
+    none => plan.ghosts.goal.size == 0
+  }
+
+  has_same_ghosts and plan.entries.size == @entries.size and every i, later in plan.entries {
+    later.turn == @entries[i].turn + delay
+      and later.group == @entries[i].group
+      and @entries[i].moves.has_same_sleds(later.moves)
+  }
+}
+
+// Says whether a leg has the same trail, exits and bound, all that many turns later.
+spec fn is_moved_on(earlier: Leg, delay: Int, later: Leg) -> Bool {
+  has_same_bound = match earlier.bound {
+    some(bound) => later.bound is some(moved) and moved == bound + delay
+    none => later.bound is none
+  }
+
+  has_same_bound
+    and identical(later.trails, earlier.trails)
+    and later.exits.size == earlier.exits.size
+    and every i, exit in later.exits {
+      exit.gained == earlier.exits[i].gained
+        and exit.batch.turn == earlier.exits[i].batch.turn + delay
+        and exit.batch.group == earlier.exits[i].batch.group
+        and exit.batch.moves == earlier.exits[i].batch.moves
+    }
 }
 
 fn ghost_bound(plan: Plan) -> Int? {

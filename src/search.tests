@@ -1,4 +1,4 @@
-import ./courses { random_course }
+import ./courses { random_course, with_laps }
 import ./drawing
 import ./model
 import ./perfect { Laps }
@@ -90,4 +90,60 @@ test "the random courses often make ghosts win and tie" {
   for fate in [Fate.tie, :tie_and_hide_a_lap, :win] {
     expect fates.count(each => each == fate) >= 3
   }
+}
+
+// Races every leg, with the margins that race_legs would give them.
+fn legs_without_reuse(race: Race, guides: Guides, margin: Int) -> List<Leg> {
+  finish = race.checkpoints.size
+  var lanes = Sweep(race.terrain, Lane {}), legs = List<Leg>(), margins = Map<Size, Int>()
+  var entries = List.filled_by(finish + 1, i => if i == 0 { race.first_moves() } else { [] })
+  for crossed, number in guides.by_leg {
+    sweep.sort(edit entries[crossed])
+    guide = guides.of_leg(crossed)
+    plan = Plan {
+      crossed,
+      guide,
+      entries: entries[crossed],
+      ghosts: ghosts_in(guides, legs, crossed),
+      margin: margins.get_or_insert(number, margin_for(guide, legs, margin)),
+    }
+
+    raced = leg.race_through(race, plan, edit lanes)
+    for exit in raced.exits { entries[crossed + exit.gained].push(exit.batch) }
+    legs.push(raced)
+  }
+
+  legs
+}
+
+// Expects each leg that's reused to be as if it were raced. Returns how many of those had ghosts.
+fn check_reuse(seed: u64, margin: Int) -> Int {
+  course = with_laps(random_course(seed, :circuit), 6)
+  race = Race(course)
+  guides = Guides(race)
+  legs = race_legs(race, guides, margin) catch _ { return 0 }
+  last_turn = legs.flat_map(leg => leg.exits.map(exit => exit.batch.turn)).max() else 0
+  var haunted = 0
+  for crossed, raced in legs_without_reuse(race, guides, margin) {
+    reused = legs[crossed]
+    expect reused.bound == raced.bound and reused.rise == raced.rise
+    if reused.delay > 0 and legs[crossed - 1].bound is not none { haunted += 1 }
+    for group, trail in raced.trails {
+      for turn in 0..=last_turn {
+        expect Set.of(reused.trails[group].at(turn - reused.delay)) == Set.of(trail.at(turn))
+      }
+    }
+  }
+
+  haunted
+}
+
+test "reusing legs leaves the same trails and bounds as racing them all" (seed: u64, margin: u8) {
+  set_time_limit(120s)
+  _ = check_reuse(seed, margin % 12)
+}
+
+test "the random circuits often reuse a leg that has ghosts" {
+  set_time_limit(120s)
+  expect List.filled_by(10, seed => check_reuse(u64(seed), usual_margin)).count(n => n > 0) >= 5
 }
