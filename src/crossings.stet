@@ -1,7 +1,8 @@
 // Finds the sleds in a tile whose moves cross checkpoints. For one velocity, each part of the rule
 // is a straight line through the tile.
-import ./rules { Velocity }
-import ./tile { Cells, side }
+import ./grid { coarseness }
+import ./rules { Velocity, approach, count_after, crosses, gap, is_next, is_sooner }
+import ./tile { Cells, has, side }
 import ./track { Checkpoint, Point }
 
 // A tile's place on the track. Each of its cells covers `scale` cells of the track along each side.
@@ -18,9 +19,47 @@ pub inline fn is_in_reach(checkpoint: Checkpoint, area: Area, first: Velocity) -
     & (corner.y + max(first.y + side - 1, 0) + size > checkpoint.first.y)
 }
 
+// No block is passed over if one of its moves crosses the checkpoint.
+pub proof fn every_crossing_is_in_reach(
+  checkpoint: Checkpoint,
+  area: Area,
+  first: Velocity,
+  from: Point,
+  move: Velocity,
+) {
+  require first.x % side == 0, first.x <= move.x < first.x + side
+  require first.y % side == 0, first.y <= move.y < first.y + side
+  require 0 <= from.x - area.corner.x < side * area.scale
+  require 0 <= from.y - area.corner.y < side * area.scale
+  require crosses(checkpoint, from.x, from.y, move)
+  claim is_in_reach(checkpoint, area, first)
+}
+
 // Returns the cells from which a move crosses the checkpoint. On the coarse grid it has every cell
 // that covers one of those, and may have a few more at the line's ends.
 pub inline fn crossing(checkpoint: Checkpoint, area: Area, move: Velocity) -> Cells {
+  claim if area.scale == 1 {
+    every y in 0..8 {
+      every x in 0..8 {
+        has(result, x, y) == crosses(checkpoint, area.corner.x + x, area.corner.y + y, move)
+      }
+    }
+  } by {
+    cases checkpoint.direction
+  }
+
+  claim if area.scale == coarseness {
+    every y in 0..32 {
+      every x in 0..32 {
+        if crosses(checkpoint, area.corner.x + x, area.corner.y + y, move) {
+          has(result, x / coarseness, y / coarseness)
+        }
+      }
+    }
+  } by {
+    cases checkpoint.direction
+  }
+
   (way, corner) = (checkpoint.direction, area.corner)
   (speed, distance) = (speed_toward(checkpoint, move), distance_to(checkpoint, corner))
   if speed <= 0 { return 0 }
@@ -34,6 +73,18 @@ pub inline fn crossing(checkpoint: Checkpoint, area: Area, move: Velocity) -> Ce
   high = (checkpoint.last.x - corner.x) * along_x + (checkpoint.last.y - corner.y) * along_y
   drift = move.x * along_x + move.y * along_y
   (east, south) = (2 * (drift * way.x - speed * along_x), 2 * (drift * way.y - speed * along_y))
+  prove every y in 0..32 {
+    every x in 0..32 {
+      crosses(checkpoint, corner.x + x, corner.y + y, move)
+        == (way.x * x + way.y * y <= distance - 1
+          and -way.x * x + -way.y * y <= speed - distance
+          and east * x + south * y <= 2 * drift * distance - (2 * low - 1) * speed
+          and -east * x + -south * y <= (2 * high + 1) * speed - 2 * drift * distance)
+    }
+  } by {
+    cases way
+  }
+
   reaching
     & area.half_plane(east, south, 2 * drift * distance - (2 * low - 1) * speed)
     & area.half_plane(-east, -south, (2 * high + 1) * speed - 2 * drift * distance)
@@ -49,10 +100,55 @@ pub inline fn split(
   cells: Cells,
   ahead: fn(Size, Cells),
 ) -> Cells {
+  // A sled is handed on only with the referee's count, and none is lost.
+  claim before hand_on(count, handed, _) {
+    every y in 0..8 {
+      every x in 0..8 {
+        has(handed, x, y)
+          == (has(cells, x, y)
+            and count
+              == count_after(checkpoints, crossed, crossed, corner.x + x, corner.y + y, move))
+      }
+    }
+  } except [ahead]
+
+  claim every y in 0..8 {
+    every x in 0..8 {
+      has(result, x, y)
+        == (has(cells, x, y)
+          and count_after(checkpoints, crossed, crossed, corner.x + x, corner.y + y, move)
+            == crossed)
+    }
+  }
+
+  claim every y in 0..8 {
+    every x in 0..8 {
+      if has(cells, x, y) { has(result, x, y) or is_handed_on(x, y) }
+    }
+  } except [ahead]
+
   area = Area { corner, scale: 1 }
   var through = cells & crossing(checkpoints[crossed], area, move), count = crossed + 1
   behind = cells & ~through
   while through != 0 {
+    invariant crossed < count and (through == 0 or count <= checkpoints.size)
+    invariant every y in 0..8 {
+      every x in 0..8 {
+        has(through, x, y)
+          == (has(cells, x, y)
+            and count
+              <= count_after(checkpoints, crossed, crossed, corner.x + x, corner.y + y, move))
+      }
+    }
+
+    invariant every y in 0..8 {
+      every x in 0..8 {
+        if has(cells, x, y) {
+          has(behind, x, y) or has(through, x, y) or is_handed_on(x, y)
+        }
+      }
+    }
+
     var further: Cells = 0
     if checkpoints.get(count) is some(next) {
       further = through & crossing(next, area, move)
@@ -61,15 +157,36 @@ pub inline fn split(
       }
     }
 
-    if further != through { ahead(count, through & ~further) }
+    prove every y in 0..8 {
+      every x in 0..8 {
+        has(further, x, y)
+          == (has(through, x, y)
+            and is_next(checkpoints, crossed, count, corner.x + x, corner.y + y, move))
+      }
+    }
+
+    if further != through { hand_on(count, through & ~further, ahead) }
     (through, count) = (further, count + 1)
   }
 
   behind
 }
 
+// The claims of `split` can only see calls of `ahead` that go through this.
+inline fn hand_on(count: Size, cells: Cells, ahead: fn(Size, Cells)) { ahead(count, cells) }
+
+spec fn is_handed_on(x: Int, y: Int) -> Bool {
+  any hand_on(_, cells, _) returned _ { has(cells, x, y) }
+}
+
 // Returns the cells from which a move reaches the first checkpoint's line before the second's.
 fn in_order(first: Checkpoint, second: Checkpoint, corner: Point, move: Velocity) -> Cells {
+  claim every y in 0..8 {
+    every x in 0..8 {
+      has(result, x, y) == is_sooner(first, second, corner.x + x, corner.y + y, move)
+    }
+  }
+
   (first_speed, second_speed) = (speed_toward(first, move), speed_toward(second, move))
   tile.half_plane(
     first_speed * second.direction.x - second_speed * first.direction.x,
@@ -79,10 +196,14 @@ fn in_order(first: Checkpoint, second: Checkpoint, corner: Point, move: Velocity
 }
 
 inline fn speed_toward(checkpoint: Checkpoint, move: Velocity) -> Int {
+  claim result == approach(checkpoint, move)
+
   move.x * checkpoint.direction.x + move.y * checkpoint.direction.y
 }
 
 inline fn distance_to(checkpoint: Checkpoint, from: Point) -> Int {
+  claim result == gap(checkpoint, from.x, from.y)
+
   (checkpoint.first.x - from.x) * checkpoint.direction.x
     + (checkpoint.first.y - from.y) * checkpoint.direction.y
 }
@@ -90,6 +211,20 @@ inline fn distance_to(checkpoint: Checkpoint, from: Point) -> Int {
 // Returns the cells that cover any cell of the track where `east * x + south * y` is at most the
 // limit, with x and y measured from the corner.
 inline fn Area.half_plane(self, east: Int, south: Int, limit: Int) -> Cells {
+  claim if @scale == 1 {
+    every y in 0..8 {
+      every x in 0..8 { has(result, x, y) == (east * x + south * y <= limit) }
+    }
+  }
+
+  claim if @scale == coarseness {
+    every y in 0..32 {
+      every x in 0..32 {
+        if east * x + south * y <= limit { has(result, x / coarseness, y / coarseness) }
+      }
+    }
+  }
+
   least_within = (@scale - 1) * (min(east, 0) + min(south, 0))
   tile.half_plane(east * @scale, south * @scale, limit - least_within)
 }

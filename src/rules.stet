@@ -143,6 +143,10 @@ pub fn crossing(checkpoint: Checkpoint, from: Point, move: Velocity) -> Instant?
   }
 
   claim if result is some(time) { is_crossing(checkpoint, from, move, time.part, time.whole) }
+  claim (result is not none) == crosses(checkpoint, from.x, from.y, move)
+  claim if result is some(time) {
+    time.part == gap(checkpoint, from.x, from.y) and time.whole == approach(checkpoint, move)
+  }
 
   Checkpoint { direction, first, last, .. } = checkpoint
   speed = move.x * direction.x + move.y * direction.y
@@ -158,6 +162,38 @@ pub fn crossing(checkpoint: Checkpoint, from: Point, move: Velocity) -> Instant?
 
   if not ((2 * low - 1) * speed <= 2 * drift * distance <= (2 * high + 1) * speed) { return none }
   Instant { part: distance, whole: speed }
+}
+
+// Says whether a move from (x, y) crosses a checkpoint.
+pub spec fn crosses(checkpoint: Checkpoint, x: Int, y: Int, move: Velocity) -> Bool {
+  (first, last) = (checkpoint.first, checkpoint.last)
+  (distance, speed) = (gap(checkpoint, x, y), approach(checkpoint, move))
+  0 < distance <= speed
+    and if checkpoint.direction is :north | :south {
+      (2 * (first.x - x) - 1) * speed <= 2 * move.x * distance <= (2 * (last.x - x) + 1) * speed
+    } else {
+      (2 * (first.y - y) - 1) * speed <= 2 * move.y * distance <= (2 * (last.y - y) + 1) * speed
+    }
+}
+
+// How far (x, y) is behind a checkpoint's line.
+pub spec fn gap(checkpoint: Checkpoint, x: Int, y: Int) -> Int {
+  match checkpoint.direction {
+    :north => y - checkpoint.first.y
+    :east => checkpoint.first.x - x
+    :south => checkpoint.first.y - y
+    :west => x - checkpoint.first.x
+  }
+}
+
+// How much of that a move makes up.
+pub spec fn approach(checkpoint: Checkpoint, move: Velocity) -> Int {
+  match checkpoint.direction {
+    :north => -move.y
+    :east => move.x
+    :south => move.y
+    :west => -move.x
+  }
 }
 
 // Says whether the sled is on a checkpoint's line and heading the right way, `part / whole` of the
@@ -230,11 +266,21 @@ proof fn same_instant(
 pub fn progress(checkpoints: [Checkpoint], crossed: Size, from: Point, move: Velocity) -> Size {
   require crossed <= checkpoints.size
   claim crossed <= result <= checkpoints.size
-  claim every i in crossed..result { is_next(checkpoints, crossed, i, from, move) }
-  claim result == checkpoints.size or not is_next(checkpoints, crossed, result, from, move)
+  claim result == count_after(checkpoints, crossed, crossed, from.x, from.y, move)
+  claim every i in crossed..result { is_next(checkpoints, crossed, i, from.x, from.y, move) }
+  claim result == checkpoints.size
+    or not is_next(checkpoints, crossed, result, from.x, from.y, move)
 
   var now = start_of_move
   for i in crossed..checkpoints.size {
+    invariant every done in crossed..i { is_next(checkpoints, crossed, done, from.x, from.y, move) }
+    invariant if i == crossed {
+      now == start_of_move
+    } else {
+      now.part == gap(checkpoints[i - 1], from.x, from.y)
+        and now.whole == approach(checkpoints[i - 1], move)
+    }
+
     reached = crossing(checkpoints[i], from, move) else return i
     if not now.is_before(reached) { return i }
     now = reached
@@ -243,18 +289,49 @@ pub fn progress(checkpoints: [Checkpoint], crossed: Size, from: Point, move: Vel
   checkpoints.size
 }
 
-// Says whether a move crosses checkpoint i, and later than checkpoint i - 1 if it needs that too.
-spec fn is_next(
+// The count after a move from (x, y), if it gets as far as checkpoint i.
+pub spec fn count_after(
   checkpoints: [Checkpoint],
   crossed: Int,
   i: Int,
-  from: Point,
+  x: Int,
+  y: Int,
+  move: Velocity,
+) -> Int {
+  decreases checkpoints.size - i
+  claim i <= result and not is_next(checkpoints, crossed, result, x, y, move)
+  claim every passed in i..result { is_next(checkpoints, crossed, passed, x, y, move) }
+
+  if is_next(checkpoints, crossed, i, x, y, move) {
+    count_after(checkpoints, crossed, i + 1, x, y, move)
+  } else {
+    i
+  }
+}
+
+// Says whether a move crosses checkpoint i, and later than checkpoint i - 1 if it needs that too.
+pub spec fn is_next(
+  checkpoints: [Checkpoint],
+  crossed: Int,
+  i: Int,
+  x: Int,
+  y: Int,
   move: Velocity,
 ) -> Bool {
-  this = crossing(checkpoints[i], from, move) else return false
-  if i == crossed { return true }
-  previous = crossing(checkpoints[i - 1], from, move) else return false
-  previous.part * this.whole < this.part * previous.whole
+  0 <= crossed <= i < checkpoints.size
+    and crosses(checkpoints[i], x, y, move)
+    and (i == crossed or is_sooner(checkpoints[i - 1], checkpoints[i], x, y, move))
+}
+
+// Says whether a move that crosses two checkpoints reaches the first before the second.
+pub spec fn is_sooner(
+  first: Checkpoint,
+  second: Checkpoint,
+  x: Int,
+  y: Int,
+  move: Velocity,
+) -> Bool {
+  gap(first, x, y) * approach(second, move) < gap(second, x, y) * approach(first, move)
 }
 
 // Returns the sled after a turn at the given velocity, or none if that's illegal.

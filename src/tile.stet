@@ -89,6 +89,10 @@ inline fn select(mask: Cells, first: Cells, second: Cells) -> Cells {
 
 // Returns the cells where `east * x + south * y` is at most the limit.
 pub inline fn half_plane(east: Int, south: Int, limit: Int) -> Cells {
+  claim every y in 0..8 {
+    every x in 0..8 { has(result, x, y) == (east * x + south * y <= limit) }
+  }
+
   if limit < (side - 1) * (min(east, 0) + min(south, 0)) { return 0 }
   if limit >= (side - 1) * (max(east, 0) + max(south, 0)) { return u64.max_value() }
 

@@ -21,6 +21,7 @@ pub table Direction | x: Int | y: Int {
 // A line through the centers of the cells from `first`, at its top or left end, to `last`. It lies
 // at right angles to the direction in which it has to be crossed.
 pub data Checkpoint { name: Char, direction: Direction, first: Point, last: Point }
+  where first.x <= last.x and first.y <= last.y
 
 // There's a symbol for each cell, row by row. The checkpoints are in order, with the finish last.
 pub data Track {
