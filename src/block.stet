@@ -2,7 +2,7 @@
 // each other have much the same velocities, so a vector instruction has work for most of its lanes.
 
 import ./grid { Tile }
-import ./tile { Bit, Cells, each_bit }
+import ./tile { Bit, Cells, Offset, each_bit, has }
 
 // One tile of the bitboards of 8 velocities, from west to east.
 pub type Row = [Cells; 8]
@@ -38,7 +38,27 @@ pub data Stash { patches: List<Patch> = [], words: List<Cells> = [] }
 // A board whose blocks can be found by their tiles.
 pub data Pile { board: Board, slots: List<u32> }
 
+// One bit of a block: the cell at (x, y), for the velocity in a lane and a row.
+pub data Seat { lane: Offset, row: Offset, x: Offset, y: Offset }
+
+pub spec fn has_sled(block: Block, seat: Seat) -> Bool {
+  has(block[seat.row][seat.lane], seat.x, seat.y)
+}
+
+// Says whether a set has every velocity that has sleds in a block.
+pub spec fn covers(speeds: Speeds, block: Block) -> Bool {
+  every row in 0..8 {
+    every lane in 0..8 { block[row][lane] == 0 or has(speeds, lane, row) }
+  }
+}
+
 pub inline fn speeds_in(block: Block) -> Speeds {
+  claim every y in 0..8 {
+    every x in 0..8 { has(result, x, y) == (block[y][x] != 0) }
+  }
+
+  claim covers(result, block)
+
   var speeds: Speeds = 0
   for row in 0..8 { speeds |= speeds_in_row(block[row], row) }
   speeds
@@ -46,6 +66,10 @@ pub inline fn speeds_in(block: Block) -> Speeds {
 
 // A row at a time takes a third of the instructions that masks.bitmask_x64 would.
 pub inline fn speeds_in_row(words: Row, row: Int) -> Speeds {
+  claim every y in 0..8 {
+    every x in 0..8 { has(result, x, y) == (y == row and words[x] != 0) }
+  }
+
   var lanes: u8 = 0
   for k in 0..8 {
     lanes |= if words[k] != 0 { u8(1) << k } else { 0 }
@@ -75,6 +99,10 @@ pub inline fn fill(edit block: Block, word: fn(Int, Int) -> Cells) -> Speeds {
 
 // Returns the cells that have a sled of any velocity.
 pub inline fn cells_in(block: Block) -> Cells {
+  claim every seat: Seat {
+    if has_sled(block, seat) { has(result, seat.x, seat.y) }
+  }
+
   var merged = empty_row, cells: Cells = 0
   for row in 0..8 {
     for k in 0..8 { merged[k] |= block[row][k] }

@@ -72,7 +72,7 @@ pub fn can_change(ground: Ground, from: Int, to: Int) -> Bool {
 pub fn is_clear(track: Track, from: Point, move: Velocity) -> Bool {
   claim result == every y in min(move.y, 0)..=max(move.y, 0) {
     every x in min(move.x, 0)..=max(move.x, 0) {
-      not (touches(move, x, y) and is_wall(track, from.x + x, from.y + y))
+      not (touches(move.x, move.y, x, y) and is_wall(track, from.x + x, from.y + y))
     }
   }
 
@@ -94,10 +94,10 @@ spec fn is_wall(track: Track, x: Int, y: Int) -> Bool {
 }
 
 // Says whether a move touches the cell that's (x, y) away from where it starts.
-pub spec fn touches(move: Velocity, x: Int, y: Int) -> Bool {
-  min(move.x, 0) <= x <= max(move.x, 0)
-    and min(move.y, 0) <= y <= max(move.y, 0)
-    and 2 * (move.x * y - move.y * x).abs() <= move.x.abs() + move.y.abs()
+pub spec fn touches(east: Int, south: Int, x: Int, y: Int) -> Bool {
+  min(east, 0) <= x <= max(east, 0)
+    and min(south, 0) <= y <= max(south, 0)
+    and 2 * (east * y - south * x).abs() <= east.abs() + south.abs()
 }
 
 // Says whether the sled is in that cell or on its edge, `part / whole` of the way through a move.
@@ -121,13 +121,13 @@ pub proof fn never_clips(
   require is_over(move, part, whole, x, y)
   claim if is_clear(track, from, move) { not is_wall(track, from.x + x, from.y + y) }
 
-  prove touches(move, x, y)
+  prove touches(move.x, move.y, x, y)
 }
 
 // A move is only refused for a wall that it touches, and the sled really is in such a cell or on
 // its edge. That's so when it has come as far, across plus down, as the cell's center is.
 pub proof fn touching_is_real(move: Velocity, x: Int, y: Int) {
-  require touches(move, x, y)
+  require touches(move.x, move.y, x, y)
   claim is_over(move, x.abs() + y.abs(), max(move.x.abs() + move.y.abs(), 1), x, y)
 }
 

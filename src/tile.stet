@@ -51,6 +51,14 @@ pub inline fn shift(cells: Cells, right: Offset, down: Offset) -> Spill {
   }
 }
 
+// x and y are counted from the first tile's corner.
+pub spec fn Spill.has_cell(self, x: Int, y: Int) -> Bool {
+  has(@here, x, y)
+    or has(@east, x - side, y)
+    or has(@south, x, y - side)
+    or has(@south_east, x - side, y - side)
+}
+
 pub inline fn Spill.union(self, other: Spill) -> Spill {
   Spill {
     here: @here | other.here,

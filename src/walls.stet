@@ -1,9 +1,10 @@
 // Masks out the moves that would clip a wall.
-import ./block { Block, Board, Speeds, cells_in, empty_block, speeds_in }
+import masks
+import ./block { Block, Board, Seat, Speeds, cells_in, covers, empty_block, has_sled, speeds_in }
 import ./grid { Group, Tile }
-import ./rules { Velocity }
+import ./rules { Velocity, touches }
 import ./terrain { Terrain }
-import ./tile { Spill, across, below, each_bit, half_plane, side }
+import ./tile { Cells, Offset, Spill, across, below, each_bit, half_plane, has, side }
 
 // One square of 8 by 8 steps from where a move starts, which is `tiles` further on in the grid. For
 // each step, `touching` has the velocities of a group that touch the cell there. `swept` has all
@@ -39,6 +40,13 @@ pub simd fn fan_of(terrain: Terrain, group: Group) -> Fan {
 // Returns the velocities whose move from (0, 0) touches the cell at (x, y). Within a group, each
 // part of a velocity has one sign, so each test in rules.is_clear is a straight line through them.
 inline fn speeds_touching(first: Velocity, x: Int, y: Int) -> Speeds {
+  proved require first.x % side == 0 and first.y % side == 0
+  claim every row in 0..8 {
+    every lane in 0..8 {
+      has(result, lane, row) == touches(first.x + lane, first.y + row, x, y)
+    }
+  }
+
   (east, south) = (if first.x < 0 { -1 } else { 1 }, if first.y < 0 { -1 } else { 1 })
   if east * x < 0 or south * y < 0 { return 0 }
   at_most(first, -east, 0, -east * x)
@@ -77,13 +85,95 @@ inline fn walls_under(terrain: Terrain, square: Square, tile: Tile) -> Spill {
   }
 }
 
+// Says whether a sled's move touches one of the walls, in a square's steps before `end`.
+spec fn hits(square: Square, walls: Spill, end: Int, seat: Seat) -> Bool {
+  any step in 0..min(end, 64) { hits_at(square, walls, step % 8, step / 8, seat) }
+}
+
+spec fn hits_at(square: Square, walls: Spill, x: Int, y: Int, seat: Seat) -> Bool {
+  0 <= x < 8
+    and 0 <= y < 8
+    and has(square.touching[y][x], seat.lane, seat.row)
+    and walls.has_cell(seat.x + x, seat.y + y)
+}
+
 inline fn clear_square(square: Square, walls: Spill, speeds: Speeds, edit block: Block) -> Speeds {
-  // For each step, the sleds that have a wall that far away, if any of their velocities may hit it.
-  sleds = cells_in(block)
+  claim if covers(speeds, old block) {
+    covers(result, block) and every seat: Seat {
+      has_sled(block, seat) == (has_sled(old block, seat) and not hits(square, walls, 64, seat))
+    }
+  }
+
+  blocked = blocked_sleds(square, walls, speeds, cells_in(block))
+  var dangers = speeds_in(blocked)
+  prove if covers(speeds, block) {
+    every seat: Seat {
+      every step in 0..64 {
+        if has_sled(block, seat) {
+          hits_at(square, walls, step % 8, step / 8, seat)
+            == (has(square.touching[step / 8][step % 8], seat.lane, seat.row)
+              and has(blocked[step / 8][step % 8], seat.x, seat.y))
+        }
+      }
+    }
+  }
+
+  prove every step in 0..64 {
+    has(dangers, step % 8, step / 8) == (blocked[step / 8][step % 8] != 0)
+  }
+
+  prove every step in 0..64 { has_bit(dangers, step) == (blocked[step / 8][step % 8] != 0) }
+
+  if dangers == 0 { return speeds }
+  var left = block
+  spec all = dangers
+  spec var done = 0
+  while dangers != 0 {
+    invariant 0 <= done <= 64
+    invariant every step in 0..64 {
+      has_bit(dangers, step) == (step >= done and has_bit(all, step))
+    }
+
+    invariant if covers(speeds, block) {
+      every seat: Seat {
+        has_sled(left, seat) == (has_sled(block, seat) and not hits(square, walls, done, seat))
+      }
+    }
+
+    step = masks.first_set_bit(dangers)
+    remove(edit left, square.touching[step / 8][step % 8], blocked[step / 8][step % 8])
+    dangers = masks.clear_first_set_bit(dangers)
+    spec done = step + 1
+  }
+
+  prove every step in done..64 {
+    not has_bit(dangers, step) and blocked[step / 8][step % 8] == 0
+  }
+
+  block = left
+  speeds_in(left)
+}
+
+// For each step, the sleds that have a wall that far away, if any of their velocities may hit it.
+inline fn blocked_sleds(square: Square, walls: Spill, speeds: Speeds, sleds: Cells) -> Block {
+  claim every y in 0..8 {
+    every x in 0..8 { is_blocked(square, walls, speeds, sleds, x, y, result[y][x]) }
+  }
+
   var blocked = empty_block
   for y in 0..8 {
+    invariant every done in 0..y {
+      every x in 0..8 {
+        is_blocked(square, walls, speeds, sleds, x, done, blocked[done][x])
+      }
+    }
+
     (west, east) = (below(walls.here, walls.south, y), below(walls.east, walls.south_east, y))
     for x in 0..8 {
+      invariant every done in 0..x {
+        is_blocked(square, walls, speeds, sleds, done, y, blocked[y][done])
+      }
+
       blocked[y][x] = if square.touching[y][x] & speeds != 0 {
         across(west, east, x) & sleds
       } else {
@@ -92,22 +182,72 @@ inline fn clear_square(square: Square, walls: Spill, speeds: Speeds, edit block:
     }
   }
 
-  dangers = speeds_in(blocked)
-  if dangers == 0 { return speeds }
-  var left = block
-  each_bit(dangers, step => {
-    (touching, crashed) = (square.touching[step / 8][step % 8], blocked[step / 8][step % 8])
-    for row in 0..8 {
-      for k in 0..8 {
-        left[row][k] = if touching & (u64(1) << (8 * row + k)) != 0 {
-          left[row][k] & ~crashed
-        } else {
-          left[row][k]
-        }
+  blocked
+}
+
+spec fn is_blocked(
+  square: Square,
+  walls: Spill,
+  speeds: Speeds,
+  sleds: Cells,
+  x: Offset,
+  y: Offset,
+  cells: Cells,
+) -> Bool {
+  every row in 0..8 {
+    every column in 0..8 {
+      has(cells, column, row)
+        == (square.touching[y][x] & speeds != 0
+          and has(sleds, column, row)
+          and walls.has_cell(column + x, row + y))
+    }
+  }
+}
+
+// Removes the sleds that have any of those velocities, and are in any of those cells.
+inline fn remove(edit block: Block, speeds: Speeds, cells: Cells) {
+  claim every seat: Seat {
+    has_sled(block, seat)
+      == (has_sled(old block, seat)
+        and not (has(speeds, seat.lane, seat.row) and has(cells, seat.x, seat.y)))
+  }
+
+  for row in 0..8 {
+    invariant every y in 0..8 {
+      every x in 0..8 {
+        block[y][x]
+          == if y < row and has(speeds, x, y) {
+            (old block)[y][x] & ~cells
+          } else {
+            (old block)[y][x]
+          }
       }
     }
-  })
 
-  block = left
-  speeds_in(left)
+    for k in 0..8 {
+      invariant every y in 0..8 {
+        every x in 0..8 {
+          block[y][x]
+            == if (y < row or (y == row and x < k)) and has(speeds, x, y) {
+              (old block)[y][x] & ~cells
+            } else {
+              (old block)[y][x]
+            }
+        }
+      }
+
+      block[row][k] = if speeds & (u64(1) << (8 * row + k)) != 0 {
+        block[row][k] & ~cells
+      } else {
+        block[row][k]
+      }
+    }
+  }
+
+  prove every row in 0..8 {
+    every k in 0..8 {
+      block[row][k]
+        == if has(speeds, k, row) { (old block)[row][k] & ~cells } else { (old block)[row][k] }
+    }
+  }
 }
