@@ -1,7 +1,7 @@
 // A track's ground as masks, a tile at a time.
 import masks
 import ./grid { Grid, Groups, coarseness }
-import ./tile { Cells, side }
+import ./tile { Cells, has, side }
 import ./track { Point, Track, blank, is_deep_snow, is_ice, is_off_course, is_wall }
 
 // The cells of a tile that have each kind of ground. A coarse cell has every kind that's in any of
@@ -16,6 +16,17 @@ pub data Terrain {
   groups: Groups,
   tiles: List<Kinds>,
   open: List<Cells>,
+}
+
+pub spec fn Terrain.open_in(self, tile: Int) -> Cells { @open.get(tile) else 0 }
+
+// x and y are counted from a tile's corner, and may be far outside it.
+pub spec fn Terrain.is_open(self, tile: Int, x: Int, y: Int) -> Bool {
+  has(
+    @open_in(tile + y.floor_div(8) * @grid.columns + x.floor_div(8)),
+    x.floor_mod(8),
+    y.floor_mod(8),
+  )
 }
 
 // Whether ground that's off the course is as it's drawn, or is wall.
