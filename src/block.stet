@@ -119,6 +119,10 @@ pub inline fn keep_speeds(edit block: Block, speeds: Speeds) {
 
 // The same for one row of a block.
 pub inline fn only_speeds(words: Row, row: Int, speeds: Speeds) -> Row {
+  claim every k in 0..8 {
+    result[k] == if has(speeds, k, row) { words[k] } else { 0 }
+  }
+
   var kept = empty_row
   for k in 0..8 {
     kept[k] = if speeds & (u64(1) << (8 * row + k)) != 0 { words[k] } else { 0 }

@@ -1,14 +1,17 @@
 // Changes the velocities of sleds in every way that the ground under them allows.
 import masks { bitmask_x64 }
 import ./block {
-  Block, Board, Patch, Pile, Row, Speeds, empty_block, empty_row, fill, only_speeds, row_of,
-  speeds_in_row,
+  Block, Board, Patch, Pile, Row, Seat, Speeds, empty_block, empty_row, fill, has_sled, only_speeds,
+  row_of, speeds_in_row,
 }
 import ./grid { Group, Groups }
-import ./terrain { Terrain }
+import ./terrain { Kinds, Terrain }
 import ./layer { Layer, Neighbors, Span, Store, edge, neighbors }
-import ./rules { can_change, max_change }
-import ./tile { Cells, each_bit, side }
+import ./rules { allows, can_change, max_change }
+import ./tile { Cells, Offset, each_bit, has, side }
+import ./track { Ground }
+
+part proofs/steering
 
 // Forward gives the velocities that sleds can have next, and backward those that they can have had.
 pub type Way = forward | backward
@@ -16,6 +19,15 @@ pub type Way = forward | backward
 // What deep snow does to a group's 8 speeds along one axis. For each change from -2 to 2, a speed's
 // mask is all ones if it takes the sleds of the speed that's so much greater.
 type Drag { masks: [Row; 5], lean: Lean }
+  claim every i in 0..5 {
+    every k in 0..8 {
+      match @lean {
+        :before => @masks[i][k] == all_if(i < 2)
+        :after => @masks[i][k] == all_if(i > 2)
+        :mixed => @masks[i][k] == 0 or @masks[i][k] == u64.max_value()
+      }
+    }
+  }
 
 // Away from a crawl, every speed takes the sleds of the two before it, or of the two after it.
 type Lean = before | after | mixed
@@ -59,10 +71,37 @@ fn edges(depths: fn(Int, Int) -> (Int, Int)) -> [Speeds; 8] {
   found
 }
 
+// Says whether a speed takes the sleds of the one that's greater by `change`, on some ground.
+spec fn Drag.takes(self, ground: Ground, speed: Offset, change: Int) -> Bool {
+  match ground {
+    :wall => false
+    :packed_snow => -1 <= change <= 1
+    :ice => change == 0
+    :deep_snow => -2 <= change <= 2 and @masks[change + 2][speed] != 0
+  }
+}
+
+spec fn referee_allows(way: Way, ground: Ground, speed: Int, other: Int) -> Bool {
+  if way is :forward { allows(ground, other, speed) } else { allows(ground, speed, other) }
+}
+
 fn drag_from(first: Int, way: Way) -> Drag {
+  claim every ground: Ground {
+    every k: Offset {
+      every change: Int {
+        result.takes(ground, k, change)
+          == referee_allows(way, ground, first + k, first + k + change)
+      }
+    }
+  }
+
   var masks = [empty_row; 5]
-  for change in -max_change..=max_change {
+  for change in -max_change..max_change + 1 {
+    invariant is_drag_up_to(masks, first, way, change, 0)
+
     for k in 0..side {
+      invariant is_drag_up_to(masks, first, way, change, k)
+
       (speed, other) = (first + k, first + k + change)
       (from, to) = if way is :forward { (other, speed) } else { (speed, other) }
       if can_change(:deep_snow, from, to) { masks[change + max_change][k] = u64.max_value() }
@@ -168,6 +207,9 @@ pub simd fn Steering.list_sources(
 // The blocks of one tile in three groups, from west to east.
 data Band { west: read Block, middle: read Block, east: read Block }
 
+// The blocks of one tile in 3 by 3 groups.
+data Bands { north: Band, middle: Band, south: Band }
+
 // The lists that have the blocks of three groups, from west to east.
 data Stores { west: [Block], middle: [Block], east: [Block] }
 
@@ -189,6 +231,8 @@ inline fn Stores.band(self, slots: Sources, row: Int) -> Band {
 
 // A lane may be up to 8 beyond either side of the middle block.
 inline fn Band.word(self, row: Int, lane: Int) -> Cells {
+  claim result == @word_at(row, lane)
+
   if lane < 0 {
     @west[row][lane + side]
   } else if lane < side {
@@ -200,6 +244,8 @@ inline fn Band.word(self, row: Int, lane: Int) -> Cells {
 
 // Steers a row east and west on packed snow.
 inline fn Band.spread(self, row: Int) -> Row {
+  claim every k in 0..8 { result[k] == @spread_at(row, k) }
+
   var out = empty_row
   for k in 0..8 {
     out[k] = @word(row, k - 1) | @word(row, k) | @word(row, k + 1)
@@ -209,32 +255,49 @@ inline fn Band.spread(self, row: Int) -> Row {
 }
 
 // Steers the sleds that are in deep snow, as if that were everywhere.
-inline fn in_deep_snow(north: Band, middle: Band, south: Band, across: Drag, down: Drag) -> Block {
-  var rows = [empty_row; 12], block = empty_block
+inline fn in_deep_snow(bands: Bands, across: Drag, down: Drag) -> Block {
+  claim every row in 0..8 {
+    every k in 0..8 { result[row][k] == dragged_at(bands, across, down, row, k) }
+  }
+
+  var rows = [empty_row; 12]
+  drag_across(bands, across, edit rows)
+  drag_down(rows, down)
+}
+
+inline fn drag_across(bands: Bands, across: Drag, edit rows: [Row; 12]) {
+  claim every row in 0..12 {
+    every k in 0..8 { rows[row][k] == dragged_across(bands, across, row - 2, k) }
+  }
+
   match across.lean {
-    :before => drag_rows(
-      north,
-      middle,
-      south,
-      edit rows,
-      (band, row, k) => band.word(row, k - 2) | band.word(row, k - 1),
-    )
-    :after => drag_rows(
-      north,
-      middle,
-      south,
-      edit rows,
-      (band, row, k) => band.word(row, k + 1) | band.word(row, k + 2),
-    )
+    :before =>
+      drag_rows(bands, edit rows, (band, row, k) => band.word(row, k - 2) | band.word(row, k - 1))
+    :after =>
+      drag_rows(bands, edit rows, (band, row, k) => band.word(row, k + 1) | band.word(row, k + 2))
     :mixed => drag_rows(
-      north,
-      middle,
-      south,
+      bands,
       edit rows,
       (band, row, k) => across.blend(k, change => band.word(row, k + change)),
     )
   }
+}
 
+inline fn drag_down(rows: [Row; 12], down: Drag) -> Block {
+  claim every row in 0..8 {
+    every k in 0..8 {
+      result[row][k] == down.blend_of(
+        row,
+        rows[row][k],
+        rows[row + 1][k],
+        rows[row + 2][k],
+        rows[row + 3][k],
+        rows[row + 4][k],
+      )
+    }
+  }
+
+  var block = empty_block
   _ = match down.lean {
     :before => fill(edit block, (row, k) => rows[row][k] | rows[row + 1][k])
     :after => fill(edit block, (row, k) => rows[row + 3][k] | rows[row + 4][k])
@@ -245,20 +308,32 @@ inline fn in_deep_snow(north: Band, middle: Band, south: Band, across: Drag, dow
 }
 
 // Makes the middle block's rows, and two more on each side of them.
-inline fn drag_rows(
-  north: Band,
-  middle: Band,
-  south: Band,
-  edit rows: [Row; 12],
-  word: fn(Band, Int, Int) -> Cells,
-) {
+inline fn drag_rows(bands: Bands, edit rows: [Row; 12], word: fn(Band, Int, Int) -> Cells) {
   for row in 0..2 {
-    for k in 0..8 { rows[row][k] = word(north, row + 6, k) }
-    for k in 0..8 { rows[row + 10][k] = word(south, row, k) }
+    invariant every y in 0..row {
+      every k in 0..8 {
+        rows[y][k] == word(bands.north, y + 6, k) and rows[y + 10][k] == word(bands.south, y, k)
+      }
+    }
+
+    rows[row] = row_of(k => word(bands.north, row + 6, k))
+    rows[row + 10] = row_of(k => word(bands.south, row, k))
   }
 
   for row in 0..8 {
-    for k in 0..8 { rows[row + 2][k] = word(middle, row, k) }
+    invariant every y in 0..12 {
+      every k in 0..8 {
+        if y < 2 {
+          rows[y][k] == word(bands.north, y + 6, k)
+        } else if y >= 10 {
+          rows[y][k] == word(bands.south, y - 10, k)
+        } else {
+          y >= row + 2 or rows[y][k] == word(bands.middle, y - 2, k)
+        }
+      }
+    }
+
+    rows[row + 2] = row_of(k => word(bands.middle, row, k))
   }
 }
 
@@ -294,27 +369,81 @@ pub simd fn Steering.steer(
     (patch, slots) = (out.patches[place], sources[place])
     if patch.speeds == 0 { continue }
 
-    (north, middle, south) = (above.band(slots, 0), beside.band(slots, 1), under.band(slots, 2))
-    kinds = terrain.tiles[patch.tile]
-    var dragged = empty_block
-    if kinds.deep_snow != 0 { dragged = in_deep_snow(north, middle, south, across, down) }
-
-    // On packed snow, each row takes the sleds of the three around it.
-    edit block = out.blocks[place]
-    var upper = north.spread(7), level = middle.spread(0)
-    for row in 0..8 {
-      lower = if row < 7 { middle.spread(row + 1) } else { south.spread(0) }
-      var steered = empty_row
-      for k in 0..8 {
-        steered[k] = (dragged[row][k] & kinds.deep_snow)
-          | ((upper[k] | level[k] | lower[k]) & kinds.packed_snow)
-          | (middle.word(row, k) & kinds.ice)
-      }
-
-      block[row] = only_speeds(steered, row, patch.speeds)
-      (upper, level) = (level, lower)
+    bands = Bands {
+      north: above.band(slots, 0),
+      middle: beside.band(slots, 1),
+      south: under.band(slots, 2),
     }
+
+    kinds = terrain.tiles[patch.tile]
+    steer_block(bands, kinds, across, down, patch.speeds, edit out.blocks[place])
   }
 
   if not out.is_empty() { sources[out.start..out.end].fill(no_sources) }
+}
+
+// Says whether a seat takes a sled from any velocity around it, if it's on that ground.
+spec fn is_reached(bands: Bands, across: Drag, down: Drag, ground: Ground, seat: Seat) -> Bool {
+  any y in -2..3 {
+    any x in -2..3 {
+      has(word_near(bands, seat.row + y, seat.lane + x), seat.x, seat.y)
+        and across.takes(ground, seat.lane, x)
+        and down.takes(ground, seat.row, y)
+    }
+  }
+}
+
+spec fn is_steered(bands: Bands, kinds: Kinds, across: Drag, down: Drag, seat: Seat) -> Bool {
+  (has(kinds.packed_snow, seat.x, seat.y) and is_reached(bands, across, down, :packed_snow, seat))
+    or (has(kinds.ice, seat.x, seat.y) and is_reached(bands, across, down, :ice, seat))
+    or (has(kinds.deep_snow, seat.x, seat.y) and is_reached(bands, across, down, :deep_snow, seat))
+}
+
+inline fn steer_block(
+  bands: Bands,
+  kinds: Kinds,
+  across: Drag,
+  down: Drag,
+  speeds: Speeds,
+  edit block: Block,
+) {
+  claim every seat: Seat {
+    has_sled(block, seat)
+      == (has(speeds, seat.lane, seat.row) and is_steered(bands, kinds, across, down, seat))
+  } by {
+    word_is_steered(bands, kinds, across, down, seat)
+  }
+
+  var dragged = empty_block
+  if kinds.deep_snow != 0 { dragged = in_deep_snow(bands, across, down) }
+
+  // On packed snow, each row takes the sleds of the three around it.
+  var upper = bands.north.spread(7), level = bands.middle.spread(0)
+  for row in 0..8 {
+    invariant every k in 0..8 {
+      upper[k] == spread_near(bands, row - 1, k) and level[k] == spread_near(bands, row, k)
+    }
+
+    invariant every y in 0..row {
+      every k in 0..8 {
+        block[y][k]
+          == if has(speeds, k, y) { steered_at(bands, kinds, across, down, y, k) } else { 0 }
+      }
+    }
+
+    lower = if row < 7 { bands.middle.spread(row + 1) } else { bands.south.spread(0) }
+    var steered = empty_row
+    for k in 0..8 {
+      invariant every done in 0..k {
+        steered[done] == steered_at(bands, kinds, across, down, row, done)
+      }
+
+      steered[k] = (dragged[row][k] & kinds.deep_snow)
+        | ((upper[k] | level[k] | lower[k]) & kinds.packed_snow)
+        | (bands.middle.word(row, k) & kinds.ice)
+    }
+
+    block[row] = only_speeds(steered, row, speeds)
+    (upper, level) = (level, lower)
+  }
 }
