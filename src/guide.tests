@@ -1,21 +1,30 @@
 import random
+import ./courses { Layout, random_course, with_laps }
+import ./model { State }
 import ./rules { Sled, Velocity, at_rest }
 import ./samples { random_track }
+import ./track { Point }
 
-// A sled's turns by the guide, and the turn at which its leg's goal has it, if that does.
-fn look_up(race: Race, guides: Guides, sled: Sled, move: Velocity) -> (Int, List<Int>) {
+// Returns the guide's number for a move.
+fn look_up(race: Race, guides: Guides, sled: Sled, move: Velocity) -> Int {
   (group, bit) = race.terrain.groups.locate(move)
   (at, cell) = race.terrain.grid.coarse().locate(sled.at)
   guide = guides.of_leg(sled.crossed)
   fewest = guide.fewest(group, at, u64(1) << bit)
   expect (guide.within(group, at, fewest) >> bit) & 1 == 1
   expect (guide.within(group, at, fewest - 1) >> bit) & 1 == 0
+  fewest
+}
 
+// Returns the turns at which the goal of the sled's leg has a move.
+fn goal_turns(race: Race, guides: Guides, sled: Sled, move: Velocity) -> List<Int> {
+  (group, bit) = race.terrain.groups.locate(move)
+  (at, cell) = race.terrain.grid.coarse().locate(sled.at)
   batches = guides.goal_of_leg(sled.crossed).filter(batch => {
     batch.group == group and batch.moves.cells(at, bit) & cell != 0
   })
 
-  (fewest, batches.map(batch => batch.turn))
+  batches.map(batch => batch.turn)
 }
 
 test "a real crossing is in the goal once, and no earlier move was told that it needed longer" (
@@ -37,13 +46,39 @@ test "a real crossing is in the goal once, and no earlier move was told that it 
       continue
     }
 
-    (fewest, goal_turns) = look_up(race, guides, sled, move)
-    promised = max(promised - 1, fewest)
+    promised = max(promised - 1, look_up(race, guides, sled, move))
     if next.crossed > sled.crossed {
-      expect goal_turns.size == 1 and promised <= goal_turns[0]
+      turns = goal_turns(race, guides, sled, move)
+      expect turns.size == 1 and promised <= turns[0]
       promised = 0
     }
 
     sled = Sled { ..next, crossed: next.crossed % course.checkpoints.size }
+  }
+}
+
+// This is what ghosts.no_dropped_sled_beats_its_ghost supposes.
+test "it overrates none of the plain solver's moves, even when laps share their guides" (
+  seed: u64,
+  layout: Layout,
+) {
+  set_time_limit(120s)
+  course = with_laps(random_course(seed, layout), if layout is :circuit { 3 } else { 1 })
+  race = Race(course)
+  guides = Guides(race)
+
+  // From each state, the least sum of the turns to a crossing and that crossing's turn in the goal.
+  var truth = Map<State, Int>()
+  for moves in reverse model.moves_by_turn(course) {
+    for (from, to) in moves {
+      is_crossing = to.crossed > from.crossed
+      if not is_crossing and not truth.has(to) { continue }
+
+      sled = Sled { at: Point { x: from.x, y: from.y }, velocity: at_rest, crossed: from.crossed }
+      move = Velocity { x: to.east, y: to.south }
+      needed = if is_crossing { goal_turns(race, guides, sled, move)[0] } else { truth[to] }
+      expect look_up(race, guides, sled, move) <= needed
+      truth[from] = min(needed + 1, truth.get(from) else no_score)
+    }
   }
 }

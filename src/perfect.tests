@@ -94,3 +94,10 @@ test "it agrees with the plain solver when the laps that repeat have ghosts" (se
   set_time_limit(120s)
   check_against_model(with_laps(random_course(seed, :circuit), 5))
 }
+
+// A guide keeps its turns in a byte, and a sled crawls through deep snow at one cell a turn.
+test "it agrees with the plain solver when a leg is about as long as a guide can count, or longer" {
+  set_time_limit(120s)
+  drift = "*".repeat(each(250, 1000, 1010, 1020, 1100))
+  check_against_model(drawing.parse("@..A..{drift}..B...\nlap: A east, B east, B west, A west"))
+}
