@@ -10,6 +10,7 @@ pub data Answer {
   most_crossed: Int,
   stops: Set<(Int, Int)> = Set(),
   used: Set<(Int, Int)> = Set(),
+  perfect_moves: List<(State, State)> = [],
 }
 
 fn speeds_after(ground: Ground, speed: Int) -> List<Int> {
@@ -109,14 +110,16 @@ pub fn solve(track: Track) -> Answer {
 
   layer = history[history.size - 1].map(move => move.1)
   var perfect = Set.of(layer.filter(state => state.crossed == finish)), used = Set<(Int, Int)>()
+  var perfect_moves = List<(State, State)>()
   for moves in reverse history {
     for (from, to) in moves {
       if not perfect.has(to) { continue }
       perfect.add(from)
+      perfect_moves.push((from, to))
       for (x, y) in cells_under(to.east, to.south) { used.add((from.x + x, from.y + y)) }
     }
   }
 
   stops = Set.of(perfect.map(state => (state.x, state.y)))
-  Answer { par: history.size, most_crossed, stops, used }
+  Answer { par: history.size, most_crossed, stops, used, perfect_moves }
 }

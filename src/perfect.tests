@@ -1,6 +1,6 @@
 import ./courses { Layout, random_course, with_laps }
 import ./drawing
-import ./model
+import ./model { State }
 import ./samples { random_track }
 
 const glacier: Str = embed "../tracks/glacier.txt"
@@ -19,13 +19,39 @@ fn check_laps(course: Track, margin: Int, expected: model.Answer) {
   }
 
   expect expected.par == laps.par
-  expect expected.par == laps.racing_line(course).size - 1
+  check_line(laps.racing_line(course), expected)
   footprint = laps.footprint()
   expect footprint == expected.used.keys().sorted_by(((x, y)) => (y, x)).map(((x, y)) => {
     UsedCell { at: Point { x, y }, is_stop: expected.stops.has((x, y)) }
   })
 
   expect footprint.count(cell => cell.is_stop) == expected.stops.size
+}
+
+// It has to begin at the first start that has a perfect lap, and steer as little as it can.
+fn check_line(line: [Sled], expected: model.Answer) {
+  expect expected.par == line.size - 1
+  states = line.map(sled => State {
+    x: sled.at.x,
+    y: sled.at.y,
+    east: sled.velocity.x,
+    south: sled.velocity.y,
+    crossed: sled.crossed,
+  })
+
+  reached = Set.of(expected.perfect_moves.map(move => move.1))
+  starts = expected.perfect_moves.map(move => move.0).filter(state => not reached.has(state))
+  expect starts.sorted_by(start => (start.y, start.x))[0] == states[0]
+  for turn in 1..states.size {
+    taken = (states[turn - 1], states[turn])
+    choices = expected.perfect_moves.filter(move => move.0 == taken.0)
+    expect choices.has(taken) and choices.map(change_in).min() == change_in(taken)
+  }
+}
+
+fn change_in(move: (State, State)) -> Int {
+  (from, to) = move
+  (to.east - from.east).abs() + (to.south - from.south).abs()
 }
 
 test "it marks the same cells as the plain solver, and its line is a perfect lap" (seed: u64) {
