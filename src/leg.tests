@@ -6,7 +6,7 @@ import ./model { State }
 import ./rules { Velocity }
 import ./sleds { Move, batches_of, moves_in }
 import ./sweep { Batches }
-import ./track { Point }
+import ./track { Point, Track }
 
 fn move_between(from: State, to: State) -> Move {
   Move { at: Point { x: from.x, y: from.y }, velocity: Velocity { x: to.east, y: to.south } }
@@ -39,17 +39,18 @@ fn exit_turns(race: Race, leg: Leg) -> Map<Move, Int> {
   turns
 }
 
-fn has_ghost_by(race: Race, ghosts: Ghosts, move: Move, last_turn: Int) -> Bool {
-  ((group, bit), (tile, cell)) =
-    (race.terrain.groups.locate(move.velocity), race.terrain.grid.locate(move.at))
+// Returns the turn in which a ghost makes a move.
+fn ghost_turn(race: Race, ghosts: Ghosts, move: Move) -> Int {
+  (group, bit) = race.terrain.groups.locate(move.velocity)
+  (tile, cell) = race.terrain.grid.locate(move.at)
   var moves = Stash {}
   moves.add(tile, bit, cell)
-  (first, last) = ghosts.turns() else return false
-  for turn in first..=min(last, last_turn) {
-    if ghosts.make_any(race.terrain.grid, Batch { turn, group, moves }) { return true }
+  (first, last) = ghosts.turns() else panic("there are no ghosts")
+  for turn in first..=last {
+    if ghosts.make_any(race.terrain.grid, Batch { turn, group, moves }) { return turn }
   }
 
-  false
+  panic("no ghost makes the move")
 }
 
 test "every sled that leaves a leg is either followed, or has a ghost that's no later" (
@@ -74,32 +75,51 @@ test "every sled that leaves a leg is either followed, or has a ghost that's no 
         if followed.get(move) == turn { continue }
 
         bound = leg.bound else panic("a sled is missing from a leg that dropped none")
-        expect has_ghost_by(race, Ghosts { goal: guides.goal_of_leg(crossed), bound }, move, turn)
+        expect ghost_turn(race, Ghosts { goal: guides.goal_of_leg(crossed), bound }, move) <= turn
       }
     }
   }
 }
 
-// A ghost whose first move is over the next checkpoint leaves at once, so it's a leg ahead.
-test "ghosts get as far as the sleds that they stand for, and as soon" (seed: u64, layout: Layout) {
+// Returns the plain solver's moves into the second leg, each in its ghost's turn. Other ghosts may
+// be faster than a sled has room to get, and the guide needn't allow for them. One whose first move
+// is over the next checkpoint is left out too, since it's a leg ahead at once.
+fn sleds_as_early_as(race: Race, course: Track, ghosts: Ghosts) -> Batches {
+  var by_turn = Map<Int, List<Move>>(), entries = List<Batch>()
+  for batch in entries_into(race, model.moves_by_turn(course), 1) {
+    for move in moves_in(race.terrain, batch) {
+      if rules.crossing(course.checkpoints[1], move.at, move.velocity) is not none { continue }
+      by_turn.get_or_insert(ghost_turn(race, ghosts, move), []).push(move)
+    }
+  }
+
+  for turn, moves in by_turn { entries.append(batches_of(race.terrain, turn, moves)) }
+  sweep.sort(edit entries)
+  entries
+}
+
+test "ghosts do all that their sleds could, or else are handed on as ghosts again" (
+  seed: u64,
+  layout: Layout,
+  narrow: u8,
+) {
   set_time_limit(120s)
   course = random_course(seed, layout)
   race = Race(course)
   guides = Guides(race)
-  var lanes = Sweep(race.terrain, Lane {}), entries = List<Batch>()
-  for batch in entries_into(race, model.moves_by_turn(course), 1) {
-    moves = moves_in(race.terrain, batch).filter(move => {
-      rules.crossing(course.checkpoints[1], move.at, move.velocity) is none
-    })
-
-    entries.append(batches_of(race.terrain, batch.turn, moves))
-  }
-
-  bound = (entries.first() else return).turn - 1
+  var lanes = Sweep(race.terrain, Lane {})
+  ghosts = Ghosts { goal: guides.goal_of_leg(0), bound: 20 }
+  entries = sleds_as_early_as(race, course, ghosts)
   plan = Plan { crossed: 1, guide: guides.of_leg(1), entries, ghosts: Ghosts {}, margin: 10_000 }
-  haunted = Plan { ..plan, entries: [], ghosts: Ghosts { goal: guides.goal_of_leg(0), bound } }
-  of_ghosts = exit_turns(race, race_through(race, haunted, edit lanes))
-  for move, turn in exit_turns(race, race_through(race, plan, edit lanes)) {
-    expect of_ghosts.get(move) is some(sooner) and sooner <= turn
+  of_sleds = exit_turns(race, race_through(race, plan, edit lanes))
+  for margin in [Int(narrow % 12), 10_000] {
+    haunted = race_through(race, Plan { ..plan, entries: [], ghosts, margin }, edit lanes)
+    of_ghosts = exit_turns(race, haunted)
+    for move, turn in of_sleds {
+      if of_ghosts.get(move) is some(sooner) and sooner <= turn { continue }
+
+      bound = haunted.bound else panic("a ghost is missing from a leg that dropped none")
+      expect ghost_turn(race, Ghosts { goal: guides.goal_of_leg(1), bound }, move) <= turn
+    }
   }
 }

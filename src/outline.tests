@@ -1,5 +1,6 @@
 import random
 import ./drawing
+import ./grid { velocity_at }
 import ./rules
 import ./samples { random_track }
 import ./sleds { random_group, random_moves }
@@ -27,4 +28,25 @@ test "it rules out a jump over a thick wall" {
   (x, is_possible) = each((360, true), (396, false))
   (number, cell) = outline.terrain.grid.locate(Point { x, y: 4 })
   expect (outline.possible(group, number) & cell != 0) == is_possible
+}
+
+test "the tiles near a checkpoint have the start of every move that ends on it" (seed: u64) {
+  course = random_track(seed, 120, 90)
+  outline = Outline(Terrain(course, :drawn))
+  groups = outline.terrain.groups
+  for checkpoint in course.checkpoints {
+    for group in 0..groups.count() {
+      if groups.is_border(u32(group)) { continue }
+      first = groups.first(u32(group))
+      tiles = outline.tiles_near(checkpoint, first)
+      for end in [checkpoint.first, checkpoint.last] {
+        for bit in 0..64 {
+          move = velocity_at(first, bit)
+          expect tiles.has(
+            outline.terrain.grid.locate(Point { x: end.x - move.x, y: end.y - move.y }).0
+          )
+        }
+      }
+    }
+  }
 }

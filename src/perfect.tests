@@ -121,7 +121,7 @@ test "it agrees with the plain solver when the laps that repeat have ghosts" (se
   check_against_model(with_laps(random_course(seed, :circuit), 5))
 }
 
-// A guide keeps its turns in a byte, and a sled crawls through deep snow at one cell a turn.
+// A guide keeps its turns in a byte, and its sleds crawl through deep snow at 4 cells a turn.
 test "it agrees with the plain solver when a leg is about as long as a guide can count, or longer" {
   set_time_limit(120s)
   drift = "*".repeat(each(250, 1000, 1010, 1020, 1100))

@@ -84,6 +84,14 @@ test fate_on {
   "~.~@~.~\n~~~A~~*\n~~~.B~~\n~~~...~\nlap: B north, A east" => :finish_alone
 }
 
+test "a checkpoint that only ghosts get across isn't counted, when there's no lap" {
+  course = drawing.parse("~.~@~.~#F\n~~~A~~*\n~~~.B~~\n~~~...~\nlap: B north, A east, F east")
+  race = Race(course)
+  expect race_legs(race, Guides(race), 0) fails NoLap { crossed: 2 }
+  expect explore(race, :every_lap, 0) fails NoLap { crossed: 1 }
+  expect model.solve(course).most_crossed == 1
+}
+
 test "the random courses often make ghosts win and tie" {
   set_time_limit(120s)
   fates = List.filled_by(100, seed => checked_fate(random_course(u64(seed), :straight)))
