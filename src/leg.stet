@@ -183,6 +183,9 @@ simd fn Turn.choose_moves(
   edit visits: Visits,
   edit scratch: Scratch,
 ) {
+  // Sleds and ghosts are only dropped by the limit that `run` knows of.
+  claim before Guide.within(_, _, _, turns) { turns == @turns_left }
+
   (terrain, steering, fan) = (@race.terrain, @race.forward, @race.fans[group])
 
   // The turns left only fall, so a tile that's too slow stays so.
@@ -216,6 +219,8 @@ simd fn Turn.make_moves(
   edit scratch: Scratch,
   edit out: Board,
 ) -> Int {
+  claim before Guide.within(_, _, _, turns) { turns == @turns_left }
+
   edit pile = scratch.pile
   lane.trail.add(@number, pile.board)
   known = lane.exits.size
