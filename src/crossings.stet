@@ -44,8 +44,6 @@ pub inline fn crossing(checkpoint: Checkpoint, area: Area, move: Velocity) -> Ce
         has(result, x, y) == crosses(checkpoint, area.corner.x + x, area.corner.y + y, move)
       }
     }
-  } by {
-    cases checkpoint.direction
   }
 
   claim if area.scale == coarseness {
@@ -56,8 +54,6 @@ pub inline fn crossing(checkpoint: Checkpoint, area: Area, move: Velocity) -> Ce
         }
       }
     }
-  } by {
-    cases checkpoint.direction
   }
 
   (way, corner) = (checkpoint.direction, area.corner)
@@ -81,8 +77,6 @@ pub inline fn crossing(checkpoint: Checkpoint, area: Area, move: Velocity) -> Ce
           and east * x + south * y <= 2 * drift * distance - (2 * low - 1) * speed
           and -east * x + -south * y <= (2 * high + 1) * speed - 2 * drift * distance)
     }
-  } by {
-    cases way
   }
 
   reaching

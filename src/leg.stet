@@ -118,13 +118,6 @@ fn run(
     turn += 1
   }
 
-  prove every batch in plan.entries { first_turn <= batch.turn < turn and has_raced(batch.turn) }
-  prove if is_in_turn_order(plan.ghosts.goal) {
-    every batch in plan.ghosts.goal {
-      first_turn <= plan.ghosts.turn_of(batch) < turn and has_raced(plan.ghosts.turn_of(batch))
-    }
-  }
-
   var trails = List<Trail>(), exits = List<Exit>()
   lanes.restart(Lane {}, (_, take lane) => {
     lane.trail.shrink_to_fit()

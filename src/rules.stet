@@ -256,9 +256,6 @@ proof fn same_instant(
   require (2 * low - 1) * whole <= 2 * drift * part <= (2 * high + 1) * whole
   claim 0 < distance <= speed
   claim (2 * low - 1) * speed <= 2 * drift * distance <= (2 * high + 1) * speed
-
-  prove (2 * low - 1) * speed * whole <= 2 * drift * distance * whole
-  prove 2 * drift * distance * whole <= (2 * high + 1) * speed * whole
 }
 
 // Returns how many checkpoints have been crossed after a move. Each one counts only if the move

@@ -97,8 +97,6 @@ fn drag_from(first: Int, way: Way) -> Drag {
 
   var masks = [empty_row; 5]
   for change in -max_change..max_change + 1 {
-    invariant is_drag_up_to(masks, first, way, change, 0)
-
     for k in 0..side {
       invariant is_drag_up_to(masks, first, way, change, k)
 

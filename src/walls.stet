@@ -46,12 +46,8 @@ pub simd fn fan_of(terrain: Terrain, group: Group) -> Fan {
   var fan = List<Square>()
   for row in min(south, 0)..max(south, 0) + 1 {
     invariant every square in fan { is_square_of(first, columns, square) }
-    invariant every step: Point {
-      if step.y < 8 * row { has_step(fan, first, step) }
-    }
 
     for column in min(east, 0)..max(east, 0) + 1 {
-      invariant every square in fan { is_square_of(first, columns, square) }
       invariant every step: Point {
         if step.y < 8 * row or (step.y < 8 * row + 8 and step.x < 8 * column) {
           has_step(fan, first, step)
@@ -199,12 +195,6 @@ inline fn clear_square(square: Square, walls: Spill, speeds: Speeds, edit block:
     }
   }
 
-  prove every step in 0..64 {
-    has(dangers, step % 8, step / 8) == (blocked[step / 8][step % 8] != 0)
-  }
-
-  prove every step in 0..64 { has_bit(dangers, step) == (blocked[step / 8][step % 8] != 0) }
-
   if dangers == 0 { return speeds }
   var left = block
   spec all = dangers
@@ -227,10 +217,6 @@ inline fn clear_square(square: Square, walls: Spill, speeds: Speeds, edit block:
     spec done = step + 1
   }
 
-  prove every step in done..64 {
-    not has_bit(dangers, step) and blocked[step / 8][step % 8] == 0
-  }
-
   block = left
   speeds_in(left)
 }
@@ -243,12 +229,6 @@ inline fn blocked_sleds(square: Square, walls: Spill, speeds: Speeds, sleds: Cel
 
   var blocked = empty_block
   for y in 0..8 {
-    invariant every done in 0..y {
-      every x in 0..8 {
-        is_blocked(square, walls, speeds, sleds, x, done, blocked[done][x])
-      }
-    }
-
     (west, east) = (below(walls.here, walls.south, y), below(walls.east, walls.south_east, y))
     for x in 0..8 {
       invariant every done in 0..x {
@@ -275,17 +255,6 @@ inline fn remove(edit block: Block, speeds: Speeds, cells: Cells) {
   }
 
   for row in 0..8 {
-    invariant every y in 0..8 {
-      every x in 0..8 {
-        block[y][x]
-          == if y < row and has(speeds, x, y) {
-            (old block)[y][x] & ~cells
-          } else {
-            (old block)[y][x]
-          }
-      }
-    }
-
     for k in 0..8 {
       invariant every y in 0..8 {
         every x in 0..8 {
@@ -303,13 +272,6 @@ inline fn remove(edit block: Block, speeds: Speeds, cells: Cells) {
       } else {
         block[row][k]
       }
-    }
-  }
-
-  prove every row in 0..8 {
-    every k in 0..8 {
-      block[row][k]
-        == if has(speeds, k, row) { (old block)[row][k] & ~cells } else { (old block)[row][k] }
     }
   }
 }

@@ -98,7 +98,6 @@ proof fn fan_grows(
   if is_in(square, step) and square.swept.here == 0 {
     (x, y) = (step.x - square.corner.x, step.y - square.corner.y)
     prove not square.swept.has_cell(x, y)
-    prove square.touching[y][x] == 0
   }
 }
 
@@ -137,9 +136,7 @@ proof fn step_finds_its_wall(
   ) == clips_at(terrain, first, tile, seat, step)
 
   (x, y) = (step.x - square.corner.x, step.y - square.corner.y)
-  prove are_touching(square.touching[y][x], first, step.x, step.y)
   if has(square.touching[y][x], seat.lane, seat.row) {
-    prove has_tile_at(square.swept, x, y)
     reads_the_right_tiles(terrain, square, tile, seat.x + x, seat.y + y)
   }
 }
@@ -175,7 +172,6 @@ proof fn square_finds_its_walls(
       hits(square, walls, 64, seat)
     }
   } by {
-    step_finds_its_wall(terrain, square, first, tile, seat, step)
     one_step_is_a_hit(square, walls, 8 * (step.y - corner.y) + step.x - corner.x, seat)
   }
 }
@@ -202,14 +198,5 @@ proof fn fan_finds_the_walls(
     }
   } by {
     square_finds_its_walls(terrain, square, first, tile, seat)
-  }
-
-  prove every step: Point {
-    if clips_at(terrain, first, tile, seat, step) {
-      any square in fan { is_in(square, step) }
-    }
-  } by {
-    prove has_step(fan, first, step)
-    prove not has(0, seat.lane, seat.row)
   }
 }
