@@ -7,7 +7,7 @@
 // nothing that was dropped matters.
 import ./block { Board, Patch, Stash, cells_in, each_word, empty_block, fill }
 import ./grid { Grid, Group, Tile, coarseness }
-import ./guide { Guide, Guides }
+import ./guide { Guide }
 import ./sweep { Batch, in_group, in_turn, is_in_turn_order }
 import ./terrain { Terrain, quarter }
 import ./tile { Bit, Cells, has }

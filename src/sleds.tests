@@ -1,6 +1,6 @@
 // Turns boards into single sleds and back, for tests.
 import random
-import ./block { Board, Pile, Stash, each_word }
+import ./block { Board, Pile, Stash }
 import ./grid { Group, velocity_at }
 import ./terrain { Terrain }
 import ./rules { Velocity }

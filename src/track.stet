@@ -61,6 +61,13 @@ pub fn ground_of(symbol: u8) -> Ground {
 
 // Everything beyond the drawing is wall.
 pub fn Track.cell(self, x: Int, y: Int) -> Cell {
+  claim if 0 <= x < @width and 0 <= y < @height {
+    result.ground == ground_of(@symbols[y * @width + x])
+      and result.is_off_course == (@symbols[y * @width + x] is ',' | '-' | ':')
+  } else {
+    result.ground is :wall and not result.is_off_course
+  }
+
   symbol = if 0 <= x < @width and 0 <= y < @height { @symbols[y * @width + x] } else { blank }
   Cell { ground: ground_of(symbol), is_off_course: is_off_course(symbol) }
 }

@@ -6,7 +6,7 @@ import ./block {
 import ./grid { Group, Tile }
 import ./rules { Velocity, touches }
 import ./terrain { Terrain }
-import ./tile { Cells, Offset, Spill, across, below, each_bit, half_plane, has, side }
+import ./tile { Cells, Offset, Spill, across, below, half_plane, has, side }
 import ./track { Point }
 
 part proofs/walls
