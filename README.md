@@ -102,14 +102,36 @@ There's no limit on size or speed. These are for the whole report, on four cores
 A race that has to be run again takes about twice as long. A very long, narrow straight is the worst case that's known, since every move there is long and close to a wall.
 
 ## What's proved, checked and tested
-**Proved,** of the referee in src/rules.stet, which follows one sled:
-- A move that it calls clear is never in a wall or on the edge of one, at any instant.
-- It allows a change of up to 1 on packed snow, none on ice, and in deep snow only slowing down or crawling.
-- It counts a checkpoint only if the sled is on its line and heading the right way, and later than it crossed the one before, even within one move.
-- A lap that it accepts starts at rest on a start, makes only such moves, and crosses every checkpoint.
+That the par and the map are exact is **not proved from end to end**. The rules and the steps below are proved, for calls that return, and the way that the search puts them together is only tested.
 
-It's also proved that shifting a tile, taking 8 by 8 cells from across two tiles, and masking a rectangle of one, give exactly the right cells. The search that's built from those is only tested.
+### The referee
+It follows one sled (src/rules.stet). It's proved that:
+- It calls a move clear exactly when the sled is never in a wall or on the edge of one, at any instant.
+- It allows exactly the changes of velocity in the table above. In any snow, a sled can always slow down, set off and keep crawling.
+- It counts the next checkpoint exactly when the sled reaches its line heading the right way, and later than it crossed the one before, even within one move.
+- It accepts a lap exactly when that starts at rest on a start, makes only such moves, and crosses every checkpoint.
 
-**Checked on every run:** the referee has to accept the racing line, which takes exactly the par, before anything is printed.
+### The search
+| Step | Proved | Only tested |
+|-|-|-|
+| Tiles | Shifting a tile, taking 8 by 8 cells from across two, and masking a rectangle or a half plane give exactly the right cells. | Turning the drawing into tiles, and moving, merging and remembering whole boards. |
+| Walls | A group's wall masks remove from a block exactly the sleds whose moves touch a wall in the tiles, by the referee's rule. | That every block is masked, with its own group's masks, and lists all of its velocities. |
+| Steering | Given the blocks around it, a block gets exactly the sleds that the referee would let steer into it, on each ground, forward and backward. | Finding those blocks, and picking the group's own table for deep snow. |
+| Checkpoints | Each sled in a tile gets the referee's count, even when one move crosses several. Neither the test of a block's bounding box nor the coarse grid misses a crossing. | Filing those sleds under their next legs. |
+| Dropping sleds | The guide only rules out a move whose number is more than the turns left. A leg reports a bound that's no higher than any by which it dropped a move. | That the guide never overrates a move, and that its goal has every crossing. |
+| Ghosts | If the guide hasn't overrated a dropped sled, its ghost is due no later than the sled would have crossed. A leg races every turn in which ghosts or sleds are due. | Putting ghosts on the board, knowing them on the way back, and that they do as well as their sleds from there. |
+| Reusing legs | A leg is only reused if its guides' numbers and the checkpoints that it met are the same, and its entries and ghosts are all later by the same number of turns. Its exits, trail and bound move on by that number. | Telling whether two entries have the same sleds, and that a leg depends on nothing else. |
+| The way back | Nothing. | That it keeps just the moves of perfect laps, and marks the cells that they touch. |
+| Shortcuts | One is found exactly when the map has a cell off the course, and each is named by such a cell. | How the cells are grouped, that the first one names each group, and the best lap on the course. |
 
-**Only tested:** that no legal lap takes fewer turns than the par, that a track said to have no lap has none, and that the map and the shortcuts are exact. The tests compare those with a plain solver that shares none of the program's rules or geometry (src/model.tests), on random and hand-drawn tracks. That includes the dropping of slow sleds and the reuse of legs. On tracks too large for the plain solver, the search is compared with itself when it drops no sled. That the referee accepts every legal lap, reading the file and writing the report are only tested too.
+### Checked on every run
+An answer only stands if the way back from the finish reaches a start, and the map only if it meets no ghost. The referee has to accept the racing line, which takes exactly the par, before anything is printed. It can't tell whether a faster lap exists.
+
+### Only tested
+That no legal lap takes fewer turns than the par, that a track said to have no lap has none, and that the map, the choice of racing line and the shortcuts are exact. The tests compare those with a plain solver that shares none of the program's rules or geometry (src/model.tests), at the usual margin and with none.
+- The tracks are hand-drawn, or random scatters of up to 18 by 12, or random courses (src/courses.tests). Those are straights of up to 130 by 6, circuits of up to 48 by 24 and five laps, and fields of up to 39 by 20, with thin fences, narrow gaps, banks and sheets of ice.
+- The tests fail unless ghosts do win, tie, hide a perfect lap and finish where no sled can, and legs with ghosts are reused.
+- Each of the plain solver's crossings has to be followed or have a ghost that's no later, and no move on the way there may be overrated. Reused legs are compared with raced ones.
+- On scatters of up to 70 by 50, the search is only compared with itself when it drops no sled. A circuit of 1000 by 1000 is compared with its reflection, and with answers recorded from slower searches (test/large.sh).
+
+Reading the file and writing the report are only tested too.

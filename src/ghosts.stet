@@ -1,10 +1,10 @@
 // Ghosts stand in for all the sleds that a leg has dropped.
 //
-// A leg drops a move if its turn plus its guide's number is beyond the leg's bound. That sum never
-// falls along a line, so a dropped sled can't cross the checkpoint until it's beyond the bound
-// there too. The next leg gets a ghost on every move across the checkpoint, in the first turn for
-// which that's so. No dropped sled can beat those, so if none of them finishes in the par, then
-// nothing that was dropped matters.
+// A leg drops a move if its turn plus its guide's number is beyond the leg's bound. The guide never
+// overrates a move, so when a dropped sled would cross the checkpoint, its turn plus the goal's
+// number is beyond the bound too. The next leg gets a ghost on every move across the checkpoint, in
+// the first turn for which that's so. No dropped sled can beat those, so if none of them finishes
+// in the par, then nothing that was dropped matters.
 import ./block { Board, Patch, Stash, cells_in, each_word, empty_block, fill }
 import ./grid { Grid, Group, Tile, coarseness }
 import ./guide { Guide }

@@ -1,8 +1,9 @@
 // Says how many turns a move has to leave at the least, so that the search can drop slow sleds.
 //
 // It's found by racing backward on the coarse grid, with the true velocities. A coarse sled can do
-// all that any sled in its cell can, so along a real line the guide never falls by more than 1 a
-// turn. That's all that the search relies on. Everything else here only makes it prune better.
+// all that any sled in its cell can, so a real move's number is never more than the turns until its
+// sled crosses the checkpoint, plus that crossing's turn in the goal. That's all that the search
+// relies on. Everything else here only makes it prune better.
 import masks
 import parallel
 import ./block { Board, Speeds, Stash, empty_block }
