@@ -116,7 +116,7 @@ It follows one sled (src/rules.stet). It's proved that:
 |-|-|-|
 | Tiles | Shifting a tile, taking 8 by 8 cells from across two, and masking a rectangle or a half plane give exactly the right cells. | Turning the drawing into tiles, and moving, merging and remembering whole boards. |
 | Walls | A group's wall masks remove from a block exactly the sleds whose moves touch a wall in the tiles, by the referee's rule. | That every block is masked, with its own group's masks, and lists all of its velocities. |
-| Steering | Given the blocks around it, a block gets exactly the sleds that the referee would let steer into it, on each ground, forward and backward. | Finding those blocks, and picking the group's own table for deep snow. |
+| Steering | Given the blocks around it, each velocity that a block keeps gets exactly the sleds that the referee would let steer into it, on each ground, forward and backward. | Finding those blocks, and picking the group's own table for deep snow. |
 | Checkpoints | Each sled in a tile gets the referee's count, even when one move crosses several. Neither the test of a block's bounding box nor the coarse grid misses a crossing. | Filing those sleds under their next legs. |
 | Dropping sleds | The guide only rules out a move whose number is more than the turns left. A leg reports a bound that's no higher than any by which it dropped a move. | That the guide never overrates a move, and that its goal has every crossing. |
 | Ghosts | If the guide hasn't overrated a dropped sled, its ghost is due no later than the sled would have crossed. A leg races every turn in which ghosts or sleds are due. | Putting ghosts on the board, knowing them on the way back, and that they do as well as their sleds from there. |
