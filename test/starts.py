@@ -32,6 +32,11 @@ def stripes(symbols, length):
 
 TRACKS = {
     "two rows, and the first is walled off": (stripes("@#@F", 40_000), "F south"),
+    "rows, and the first is best": (stripes("F" + "@" * 15, 10_000), "F north"),
+    "rows, and the last is best": (stripes("@" * 15 + "F", 10_000), "F south"),
+    "columns": (["@" * 15 + "F"] * 10_000, "F east"),
+    "rows with a verge, which are raced twice": (stripes("@" * 15 + "F,", 10_000), "F south"),
+    "most of a field": (stripes("@" * 900 + "." * 99 + "F", 1000), "F south"),
 }
 
 slowdowns = {name: slowdown(*track) for name, track in TRACKS.items()}
