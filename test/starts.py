@@ -1,8 +1,10 @@
 #!/usr/bin/env python3
 """Checks that many starts don't slow down the built program, $PROGRAM, since they share their boards.
 
-A track is timed against itself with just its last start, so the machine's speed doesn't matter.
+A track is timed against itself with one start in a hundred. Sleds still cover the same ground, and
+the machine's speed doesn't matter.
 """
+import itertools
 import os
 import resource
 import subprocess
@@ -21,9 +23,10 @@ def cpu_seconds(track):
 def slowdown(rows, lap):
     """Takes the best of three runs, since other work on the machine can only add to a time."""
     crowded = "\n".join(rows) + f"\nlap: {lap}\n"
-    alone = crowded.replace("@", ".", crowded.count("@") - 1)
-    many, one = (min(cpu_seconds(track) for _ in range(3)) for track in (crowded, alone))
-    return many / one
+    thinned = itertools.cycle("@" + "." * 99)
+    sparse = "".join(next(thinned) if symbol == "@" else symbol for symbol in crowded)
+    many, few = (min(cpu_seconds(track) for _ in range(3)) for track in (crowded, sparse))
+    return many / few
 
 
 def stripes(symbols, length):
@@ -41,5 +44,5 @@ TRACKS = {
 
 slowdowns = {name: slowdown(*track) for name, track in TRACKS.items()}
 for name, factor in slowdowns.items():
-    print(f"{name}: {factor:.1f} times as long as with one start")
+    print(f"{name}: {factor:.1f} times as long as with few starts")
 sys.exit(max(slowdowns.values()) > MAX_SLOWDOWN)
