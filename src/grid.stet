@@ -112,3 +112,8 @@ pub fn Groups.locate(self, move: Velocity) -> (Group, Bit) {
 pub inline fn velocity_at(first: Velocity, bit: Bit) -> Velocity {
   Velocity { x: first.x + bit % side, y: first.y + bit / side }
 }
+
+// Returns the bits of the velocities in that group whose parts are both -1, 0 or 1.
+pub inline fn crawling_in(first: Velocity) -> u64 {
+  tile.rectangle(-1 - first.x, -1 - first.y, 1 - first.x, 1 - first.y)
+}

@@ -8,13 +8,13 @@ import masks
 import parallel
 import ./block { Board, Speeds, Stash, empty_block }
 import ./crossings { crossing, is_in_reach }
-import ./grid { Group, Tile, velocity_at }
+import ./grid { Group, Tile, crawling_in, velocity_at }
 import ./outline { Outline }
 import ./race { Race }
 import ./rules
 import ./sliding
 import ./sweep { Batch, Batches, Sweep, groups_of, in_group, in_turn, is_in_turn_order, no_score }
-import ./tile { Bit, each_bit }
+import ./tile { Bit, Cells, each_bit }
 import ./track { Checkpoint }
 import ./visits { TileIndex, Visits }
 
@@ -123,6 +123,7 @@ fn race_back(
   edit lanes: Sweep<Lane>,
 ) -> (Guide, Batches) {
   terrain = outline.terrain
+  starts = if crossed == 0 { race.starts_on(terrain.grid) } else { Map() }
   var turn = 0, reached = no_score
   while turn < unreached and turn - reached <= (if crossed == 0 { 0 } else { spread + overrun }) {
     (now, arriving, is_early) = (turn, in_turn(goal, turn), turn - reached < spread)
@@ -139,7 +140,7 @@ fn race_back(
         if not is_early { return no_score }
 
         has_begun = if crossed == 0 {
-          has_start(race, outline, group, out)
+          has_start(starts, outline, group, out)
         } else {
           lane.note_entries(outline, race.checkpoints[crossed - 1], now, group, out)
         }
@@ -175,16 +176,13 @@ simd fn Lane.keep_new(edit self, outline: Outline, group: Group, turn: u8, edit 
   })
 }
 
-fn has_start(race: Race, outline: Outline, group: Group, board: Board) -> Bool {
+fn has_start(starts: Map<Tile, Cells>, outline: Outline, group: Group, board: Board) -> Bool {
   (home, bit) = outline.terrain.groups.locate(rules.at_rest)
   var found = false
   if group != home { return false }
   board.each((patch, block) => {
     if (patch.speeds >> bit) & 1 == 0 { return }
-    for start in race.starts {
-      (tile, cell) = outline.terrain.grid.locate(start)
-      found |= tile == patch.tile and block[bit / 8][bit % 8] & cell != 0
-    }
+    found |= block[bit / 8][bit % 8] & (starts.get(patch.tile) else 0) != 0
   })
 
   found
@@ -200,7 +198,7 @@ simd fn Lane.note_entries(
   board: Board,
 ) -> Bool {
   first = outline.terrain.groups.first(group)
-  crawling = tile.rectangle(-1 - first.x, -1 - first.y, 1 - first.x, 1 - first.y)
+  crawling = crawling_in(first)
   var moves = Stash {}
   board.each((patch, block) => {
     area = outline.area(patch.tile)

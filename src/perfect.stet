@@ -29,10 +29,8 @@ pub fn Laps.find(race: Race, margin: Int = usual_margin) -> Laps {
 pub fn Laps.racing_line(self, track: Track) -> List<Sled> {
   claim rules.is_lap(track, result) and result.size == @par + 1
 
-  starts = track.starts.map(at => Sled { at, velocity: at_rest, crossed: 0 })
-  start = starts.first_where(sled => @gentlest_turn(track, sled, 1) is not none)
-    else panic("a perfect lap has a start")
-  var line: List<Sled> = [start]
+  start = @race.first_start_for(@moves[0]) else panic("a perfect lap has a start")
+  var line: List<Sled> = [Sled { at: start, velocity: at_rest, crossed: 0 }]
   for turn in 1..=@par {
     line.push(
       @gentlest_turn(track, line[turn - 1], turn)

@@ -1,13 +1,13 @@
 // What every pass over a track reads, and the steps that they share.
 import parallel
-import ./block { Board, Stash, speeds_in }
+import ./block { Board, Stash, each_word, speeds_in }
 import ./crossings { Area, is_in_reach }
-import ./grid { Group, velocity_at }
+import ./grid { Grid, Group, Tile, crawling_in, velocity_at }
 import ./rules { Velocity, at_rest }
 import ./steering { Steering }
-import ./sweep { Batch, Batches, in_group }
+import ./sweep { Batch, Batches, in_group, in_turn }
 import ./terrain { Terrain }
-import ./tile { each_bit }
+import ./tile { Cells, each_bit }
 import ./track { Checkpoint, Point, Track }
 import ./walls { Fan }
 
@@ -53,17 +53,40 @@ pub fn Race.fenced(self, track: Track) -> Race {
   }
 }
 
-// Each start is reached in turn 0, by a move that goes nowhere.
-pub fn Race.first_moves(self) -> Batches {
-  (group, bit) = @terrain.groups.locate(at_rest)
-  var cells = Map<u32, u64>(), moves = Stash {}
+// Returns the cells that have starts, in each tile of the grid or of the coarse grid.
+pub fn Race.starts_on(self, grid: Grid) -> Map<Tile, Cells> {
+  var cells = Map<Tile, Cells>()
   for start in @starts {
-    (tile, cell) = @terrain.grid.locate(start)
+    (tile, cell) = grid.locate(start)
     cells.get_or_insert(tile, 0) |= cell
   }
 
-  for tile, starts in cells { moves.add(tile, bit, starts) }
+  cells
+}
+
+// Each start is reached in turn 0, by a move that goes nowhere.
+pub fn Race.first_moves(self) -> Batches {
+  (group, bit) = @terrain.groups.locate(at_rest)
+  var moves = Stash {}
+  for tile, starts in @starts_on(@terrain.grid) { moves.add(tile, bit, starts) }
   [Batch { turn: 0, group, moves }]
+}
+
+// Returns the first start from which a sled can make one of the moves of turn 1. It's at rest on
+// packed snow there, so those are the ones that crawl.
+pub fn Race.first_start_for(self, batches: [Batch]) -> Point? {
+  var cells = Map<Tile, Cells>()
+  for batch in in_turn(batches, 1) {
+    crawling = crawling_in(@terrain.groups.first(batch.group))
+    batch.moves.each((patch, words) => each_word(patch.speeds, words, (bit, from) => {
+      if (crawling >> bit) & 1 == 1 { cells.get_or_insert(patch.tile, 0) |= from }
+    }))
+  }
+
+  @starts.first_where(start => {
+    (tile, cell) = @terrain.grid.locate(start)
+    (cells.get(tile) else 0) & cell != 0
+  })
 }
 
 // Says whether one turn's batches have a move.

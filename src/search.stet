@@ -9,7 +9,6 @@ import ./leg { Lane, Leg, Plan }
 import ./race { Exit, Race }
 import ./repeats { Precedent }
 import ./retrace
-import ./rules { Velocity }
 import ./sweep { Batches, Sweep }
 
 // A leg's margin is this many turns, plus how much scores have been rising in a leg. Only the speed
@@ -139,16 +138,7 @@ fn ghosts_in(guides: Guides, legs: [Leg], crossed: Size) -> Ghosts {
 }
 
 // Says whether a sled can make one of the timely moves in its first turn.
-fn is_real(race: Race, timely: [Batches]) -> Bool {
-  batches = sweep.in_turn(timely[0], 1)
-  race.starts.any(start => {
-    for i in 0..9 {
-      if race.has_move(batches, start, Velocity { x: i % 3 - 1, y: i / 3 - 1 }) { return true }
-    }
-
-    false
-  })
-}
+fn is_real(race: Race, timely: [Batches]) -> Bool { race.first_start_for(timely[0]) is not none }
 
 fn is_haunted(race: Race, guides: Guides, legs: [Leg], timely: [Batches]) -> Bool {
   claim result == any crossed, batches in timely {
