@@ -35,6 +35,9 @@ pub data Board {
 // The same, for keeping. It has just the words that aren't empty, which is about a quarter of them.
 pub data Stash { patches: List<Patch> = [], words: List<Cells> = [] }
 
+// One tile of a stash.
+pub data Packed { speeds: Speeds, words: [Cells] }
+
 // A board whose blocks can be found by their tiles.
 pub data Pile { board: Board, slots: List<u32> }
 
@@ -241,24 +244,20 @@ pub fn Stash.has_same_sleds(self, other: Stash) -> Bool {
   @words.size == other.words.size and @by_tile() == other.by_tile()
 }
 
-fn Stash.by_tile(self) -> List<(Tile, Speeds, [Cells])> {
-  var tiles = List<(Tile, Speeds, [Cells])>(), start: Size = 0
+// Use this to look up more than a few tiles, since `cells` reads the whole stash for each.
+pub fn Stash.by_tile(self) -> Map<Tile, Packed> {
+  var tiles = Map<Tile, Packed>(), start: Size = 0
   for patch in @patches {
     end = start + patch.speeds.count_ones()
-    tiles.push((patch.tile, patch.speeds, @words[start..end]))
+    tiles[patch.tile] = Packed { speeds: patch.speeds, words: @words[start..end] }
     start = end
   }
 
-  tiles.sort_by(each => each.0)
   tiles
 }
 
-// Adds one tile's sleds to a block.
-pub fn Stash.copy_into(self, tile: Tile, edit block: Block) {
-  @each((patch, words) => {
-    if patch.tile != tile { return }
-    each_word(patch.speeds, words, (bit, cells) => { block[bit / 8][bit % 8] |= cells })
-  })
+pub fn Packed.add_to(self, edit block: Block) {
+  each_word(@speeds, @words, (bit, cells) => { block[bit / 8][bit % 8] |= cells })
 }
 
 // Visits each of a patch's velocities, with its word.

@@ -62,10 +62,15 @@ pub proof fn no_dropped_sled_beats_its_ghost(
 pub fn Ghosts.make_any(self, grid: Grid, batch: Batch) -> Bool {
   var found = false
   for ghosts in in_group(@at(batch.turn), batch.group) {
+    haunted = ghosts.moves.by_tile()
     batch.moves.each((patch, words) => {
+      packed = haunted.get(grid.coarse_tile(patch.tile)) else return
+      var coarse = empty_block
+      packed.add_to(edit coarse)
+
       (x, y) = (patch.tile % grid.columns % coarseness, patch.tile / grid.columns % coarseness)
       each_word(patch.speeds, words, (bit, cells) => {
-        found |= cells & enlarged(ghosts.moves.cells(grid.coarse_tile(patch.tile), bit), x, y) != 0
+        found |= cells & enlarged(coarse[bit / 8][bit % 8], x, y) != 0
       })
     })
   }

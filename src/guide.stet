@@ -238,13 +238,17 @@ simd fn other_crossings(
 ) -> Stash {
   var moves = Stash {}
   if outline.terrain.groups.is_border(group) { return moves }
-  first = outline.terrain.groups.first(group)
+  (first, best_tiles) =
+    (outline.terrain.groups.first(group), best.map(batch => batch.moves.by_tile()))
   for tile in outline.tiles_near(checkpoint, first) {
     (area, possible) = (outline.area(tile), outline.possible(group, tile))
     if possible == 0 or not is_in_reach(checkpoint, area, first) { continue }
 
     var known = empty_block
-    for batch in best { batch.moves.copy_into(tile, edit known) }
+    for tiles in best_tiles {
+      if tiles.get(tile) is some(packed) { packed.add_to(edit known) }
+    }
+
     for bit in 0..64 {
       rest = possible & ~known[bit / 8][bit % 8]
       cells = rest & crossing(checkpoint, area, velocity_at(first, bit))
