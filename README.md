@@ -118,14 +118,14 @@ It follows one sled (src/rules.stet). It's proved that:
 | Walls | A group's wall masks remove from a block exactly the sleds whose moves touch a wall in the tiles, by the referee's rule. | That every block is masked, with its own group's masks, and lists all of its velocities. |
 | Steering | Given the blocks around it, each velocity that a block keeps gets exactly the sleds that the referee would let steer into it, on each ground, forward and backward. | Finding those blocks, and picking the group's own table for deep snow. |
 | Checkpoints | Each sled in a tile gets the referee's count, even when one move crosses several. Neither the test of a block's bounding box nor the coarse grid misses a crossing. | Filing those sleds under their next legs. |
-| Dropping sleds | The guide only rules out a move whose number is more than the turns left. A leg reports a bound that's no higher than any by which it dropped a move. | That the guide never overrates a move, and that its goal has every crossing. |
+| Dropping sleds | The guide only rules out a move whose number is more than the turns left. A leg reports a bound that's no higher than any limit that it gave a turn, and a group only asks the guide about the limit that it's given. | Passing that limit from a turn to its groups, that the guide never overrates a move, and that its goal has every crossing. |
 | Ghosts | If the guide hasn't overrated a dropped sled, its ghost is due no later than the sled would have crossed. A leg races every turn in which ghosts or sleds are due. | Putting ghosts on the board, knowing them on the way back, and that they do as well as their sleds from there. |
 | Reusing legs | A leg is only reused if its guides' numbers and the checkpoints that it met are the same, and its entries and ghosts are all later by the same number of turns. Its exits, trail and bound move on by that number. | Telling whether two entries have the same sleds, and that a leg depends on nothing else. |
 | The way back | Nothing. | That it keeps just the moves of perfect laps, and marks the cells that they touch. |
 | Shortcuts | One is found exactly when the map has a cell off the course, and each is named by such a cell. | How the cells are grouped, that the first one names each group, and the best lap on the course. |
 
 ### Checked on every run
-An answer only stands if the way back from the finish reaches a start, and the map only if it meets no ghost. The referee has to accept the racing line, which takes exactly the par, before anything is printed. It can't tell whether a faster lap exists.
+An answer only stands if the way back from the finish reaches a start, and the map only if it meets no ghost. Those two checks are themselves only tested. The referee has to accept the racing line, which takes exactly the par, before anything is printed. It can't tell whether a faster lap exists.
 
 ### Only tested
 That no legal lap takes fewer turns than the par, that a track said to have no lap has none, and that the map, the choice of racing line and the shortcuts are exact. The tests compare those with a plain solver that shares none of the program's rules or geometry (src/model.tests), at the usual margin and with none.

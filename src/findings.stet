@@ -18,6 +18,16 @@ pub data Findings {
 // The par on the course is only wanted if there's a shortcut. But racing for it from the start
 // keeps the cores busy whenever the other race can't.
 pub fn Findings.new(track: Track) -> Findings {
+  // The report is given the line that the referee accepted, with its par and the map's shortcuts.
+  claim if succeeds {
+    rules.is_lap(track, result.line) and result.line.size == result.par + 1
+  }
+
+  claim if succeeds {
+    result.shortcuts.is_empty()
+      == every cell in result.footprint { not track.cell(cell.at.x, cell.at.y).is_off_course }
+  }
+
   race = Race(track)
   if not has_verges(track) { return without_fences(track, race) }
   (findings, par_on_course) = parallel.both_complete(

@@ -40,6 +40,9 @@ pub fn race_through(race: Race, plan: Plan, edit lanes: Sweep<Lane>) -> Leg {
     result.rise is some(rise) and best_entry(race, plan) + rise <= bound
   }
 
+  // What `run` claims holds for the leg that's handed on.
+  claim last run returned raced and identical(result, raced)
+
   start = best_entry(race, plan)
   is_last = plan.crossed + 1 == race.checkpoints.size
   (reach, handicap) = if is_last { (plan.margin * 2 / 3, 0) } else { (plan.margin, plan.margin) }
@@ -150,6 +153,8 @@ data Turn {
 
 // Returns the best score of an exit.
 fn advance(race: Race, plan: Plan, number: Int, turns_left: Int, edit lanes: Sweep<Lane>) -> Int {
+  claim before Ghosts.at(_, turn) { turn == number }
+
   (entries, haunting) = (in_turn(plan.entries, number), plan.ghosts.at(number))
   turn = Turn { race, plan, number, turns_left, entries, ghosts: haunting }
   others = groups_of(entries) + groups_of(haunting)

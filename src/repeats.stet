@@ -15,6 +15,14 @@ pub type Precedent {
 }
 
 pub fn Precedent.new(plan: Plan, guides: (Size, Size), take leg: Leg) -> Precedent {
+  // `repeat` only compares a plan with what's recorded here.
+  claim result.crossed == plan.crossed and result.guides == guides
+  claim result.entries == plan.entries and identical(result.leg, old leg)
+  claim match result.ghost_bound {
+    some(bound) => plan.ghosts.goal.size > 0 and bound == plan.ghosts.bound
+    none => plan.ghosts.goal.size == 0
+  }
+
   Precedent {
     crossed: plan.crossed,
     guides,
