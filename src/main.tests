@@ -34,6 +34,26 @@ test "a track comes from a file or from standard input" with scenarios {
   })
 }
 
+// A thorough run damages this file, so it has every part of the format.
+const sampler = """
+  \u{feff}########\r
+  #@.~*A.#\r
+  #@,-:A.Ω.
+   .FF
+
+  lap: A east, Ω east ; out,
+    A west,
+    F south
+
+  """
+
+test "a track can use every part of the format" with scenarios {
+  with_tool(() => {
+    run = run_command("", input: sampler)
+    expect run.exit_code == 0 and run.stdout.starts_with("Par: 11 turns\n")
+  })
+}
+
 test "bad input exits with 2" with scenarios {
   with_tool(() => {
     expect run_command("x")

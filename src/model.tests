@@ -28,7 +28,7 @@ fn speeds_after(ground: Ground, speed: Int) -> List<Int> {
 fn ticks_in(east: Int, south: Int) -> Int { 2 * max(east.abs(), 1) * max(south.abs(), 1) }
 
 // Returns the cells that a move from (0, 0) is in, or on the edge of, at any tick.
-fn cells_under(east: Int, south: Int) -> List<(Int, Int)> {
+pub fn cells_under(east: Int, south: Int) -> List<(Int, Int)> {
   ticks = ticks_in(east, south)
   var cells = List<(Int, Int)>()
   for tick in 0..=ticks {

@@ -1,4 +1,5 @@
 import ./drawing
+import ./model
 
 fn report_on(file: Str) -> Text {
   course = drawing.parse(file)
@@ -45,4 +46,13 @@ test "a shortcut may only tie, or be the only way round" {
 test "ground off the course that's too slow isn't a shortcut" {
   expect report_on("@....F\n::::::\nlap: F east")
     .ends_with("Shortcuts: none. No perfect lap leaves the course.\n")
+}
+
+test "a move is drawn over just the cells that the plain solver's sled touches" {
+  for south in -12..=12 {
+    for east in -12..=12 {
+      drawn = path_of(Velocity { x: east, y: south }).map(at => (at.x, at.y))
+      expect Set.of(drawn) == Set.of(model.cells_under(east, south))
+    }
+  }
 }

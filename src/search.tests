@@ -23,6 +23,22 @@ test par_of {
   "@F.\nlap: F west"            => 4
 }
 
+// The plain solver never gets this fast. These speeds are at the edges of groups and of a guide's
+// byte.
+test "a sled can speed up all the way along a straight that only just has room" {
+  set_time_limit(120s)
+  speed = each(7, 8, 9, 31, 32, 33, 256)
+  road = List.filled(speed * (speed + 1) / 2 - 1, ".")
+  file = each(
+    "@{road.join("")}F\nlap: F east",
+    "F{road.join("")}@\nlap: F west",
+    "@\n{road.join("\n")}\nF\nlap: F south",
+    "F\n{road.join("\n")}\n@\nlap: F north",
+  )
+
+  expect par_of(file) == speed
+}
+
 test "a track with no lap says how far a sled can get" {
   expect par_of("@#F\nlap: F east") fails NoLap { crossed: 0 }
   expect par_of("@A#\n.#F\nlap: A east, F east") fails NoLap { crossed: 1 }
