@@ -5,6 +5,8 @@
 - **How does the program know that a shortcut is unintended?** Here the designer draws ground that's off the course with its own symbols, and a shortcut is such ground that a perfect lap uses. A gap that was drawn as part of the course only shows on the map of used cells.
 - **How do ice and deep snow alter the limits?** Here the cell where a turn starts decides. On ice the velocity can't change, and deep snow drags it down to a crawl. A fast sled can skim over either.
 - **Does a cell that a lap only slides over count as used?** Here it does, and the map tells it from a cell where a turn ends.
+- **Is sliding off the course after the finish line a shortcut?** Here it is, since all of the last move counts as part of the lap. So the run-off in `@...F,,,` is reported as a shortcut that saves nothing, and a wall just past the finish can raise the par. The alternative is to end the lap at the line.
+- **How large can a track be?** Here nothing is refused, and a side of tens of thousands of cells can take gigabytes (README.md). The alternatives are a stated limit, or tuning for such shapes at some cost to ordinary tracks.
 
 ## Rules that must always hold
 1. A sled never goes through a wall or clips one, even at a corner or after the finish line.

@@ -6,7 +6,7 @@ A solver for grid racing with momentum. Draw a track, and it prints the par (the
     tmp/main tracks/hairpin.txt
     tmp/main < tracks/glacier.txt
 
-It exits with 1 if the track has no lap, 2 if the file can't be read or has a mistake, and 3 if the output couldn't be written.
+It exits with 1 if the track has no lap, 2 if the file can't be read or has a mistake, 3 if the report couldn't be written, and 102 if it's refused the memory that it needs.
 
 ## Drawing a track
 This is tracks/hairpin.txt. Its designer means sleds to go round the bend, and not through the snowbank.
@@ -88,7 +88,7 @@ Most sleds are far too slow to matter, and the search avoids them without changi
 
 A track with ground off the course is also raced without that ground, at the same time.
 
-There's no limit on size or speed. These are for the whole report, on four cores with AVX-512. `python3 bench/draw.py KIND` draws the three that have a kind.
+Only memory limits size and speed. These are for the whole report, on four cores with AVX-512. `python3 bench/draw.py KIND` draws the three that have a kind.
 
 | Track | Kind | Par | Time | Memory |
 |-|-|-:|-:|-:|
@@ -98,8 +98,13 @@ There's no limit on size or speed. These are for the whole report, on four cores
 | A snowfield of 600 by 600 | field | 75 | 0.08 s | 35 MB |
 | 1000 by 1000 with no walls at all | | 71 | 0.15 s | 60 MB |
 | A straight of 200,000 by 3 | | 632 | 7 s | 1.7 GB |
+| A sprint across a track that's 160,000 cells wide | | 3 | 0.6 s | 1.8 GB |
+| 1000 by 1000 of open snow, with the finish walled off | | no lap | 1.5 s | 1 GB |
 
-A race that has to be run again takes about twice as long. A very long, narrow straight is the worst case that's known, since every move there is long and close to a wall.
+A race that has to be run again takes about twice as long. Memory can grow much faster than the file:
+- A leg of more than about 255 turns is too long for its guide, so it follows nearly every sled. So does a leg whose checkpoint can't be reached.
+- A checkpoint is tried at every velocity that the drawing has room for, all along its line.
+- The whole rectangle around the drawing is stored, at over a byte a cell. One row of 40,000 cells above 40,000 short ones is a file of 120 KB, and takes 2 GB.
 
 ## What's proved, checked and tested
 That the par and the map are exact is **not proved from end to end**. The rules and the steps below are proved, for calls that return, and the way that the search puts them together is only tested.
@@ -133,5 +138,6 @@ That no legal lap takes fewer turns than the par, that a track said to have no l
 - The tests fail unless ghosts do win, tie, hide a perfect lap and finish where no sled can, and legs with ghosts are reused.
 - Each of the plain solver's crossings has to be followed or have a ghost that's no later, and no move on the way there may be overrated. Reused legs are compared with raced ones.
 - On scatters of up to 70 by 50, the search is only compared with itself when it drops no sled. A circuit of 1000 by 1000 is compared with its reflection, and with answers recorded from slower searches (test/large.sh).
+- Tracks with up to 900,000 starts are timed against the same with few (test/starts.py).
 
 Reading the file and writing the report are only tested too.
