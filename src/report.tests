@@ -1,7 +1,7 @@
 import ./drawing
 import ./model
 
-fn report_on(file: Str) -> Text {
+pub fn report_on(file: Str) -> Text {
   course = drawing.parse(file)
   var report = List<u8>()
   write(course, Findings(course), piece => report.extend(piece))
