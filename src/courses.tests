@@ -4,9 +4,9 @@ import random
 import ./drawing
 import ./track { Direction, Track }
 
-// A straight is long enough for speeds in several groups, a circuit can have several laps, and a
-// field's checkpoints can be passed on either side.
-pub type Layout = straight | circuit | field
+// A straight is long enough for speeds in several groups, a circuit can have several laps, a
+// field's checkpoints can be passed on either side, and a sprint has run-off behind its finish.
+pub type Layout = straight | circuit | field | sprint
 
 data Area { left: Int, top: Int, width: Int, height: Int }
 
@@ -26,6 +26,7 @@ pub fn course_file(seed: u64, layout: Layout) -> Text {
     :straight => sketch.draw_straight()
     :circuit => sketch.draw_circuit()
     :field => sketch.draw_field()
+    :sprint => sketch.draw_sprint()
   }
 
   for _ in 0..sketch.pick(0, 3) { sketch.rotate() }
@@ -78,6 +79,35 @@ fn Sketch.draw_field(edit self) {
   }
 
   @rng.shuffle(edit @lap)
+  @paint('@', Area { left: 0, top: @pick(0, height - 1), width: 1, height: 1 })
+}
+
+// One move can cross all of its checkpoints. A short one is raced up to five times over, and only
+// the last of those may end in the run-off.
+fn Sketch.draw_sprint(edit self) {
+  laps = max(@pick(-3, 5), 1)
+  (finish, height) = if laps == 1 {
+    (@pick(8, 70), @pick(1, 6))
+  } else {
+    (@pick(8, 20), @pick(1, 3))
+  }
+
+  width = finish + @pick(2, 12)
+  @rows = List.filled(height, List.filled(width, u8('.')))
+  @paint(@one_of("~~*."), Area { left: @pick(2, finish), top: 0, width: @pick(1, 8), height })
+  @paint(@one_of(",,-:"), Area { left: finish + @pick(0, min(laps, 3)), top: 0, width, height })
+  for _ in 0..@pick(0, height + 1) {
+    (left, top) = (finish + @pick(-6, 4), @pick(0, height - 1))
+    @paint(@one_of(",,-:#."), Area { left, top, width: 1, height: 1 })
+  }
+
+  for i in reverse 0..@pick(1, 4) {
+    top = @pick(0, height / 2)
+    line = Area { left: finish - i, top, width: 1, height: @pick(height / 2 + 1, height) - top }
+    @add_checkpoint("FABC"[i], :east, line)
+  }
+
+  @lap = List.filled(laps, @lap).flat_map(lap => lap)
   @paint('@', Area { left: 0, top: @pick(0, height - 1), width: 1, height: 1 })
 }
 

@@ -4,12 +4,17 @@ import ./track { Ground, Track }
 
 pub data State { x: Int, y: Int, east: Int, south: Int, crossed: Int }
 
-// The par is none if there's no lap.
+// Where a sled may go before it finishes.
+pub type Route = anywhere | on_course
+
+// The par is none if there's no lap. `touched_in_lap` has the used cells that some perfect lap
+// touches at or before its finish.
 pub data Answer {
   par: Int?,
   most_crossed: Int,
   stops: Set<(Int, Int)> = Set(),
   used: Set<(Int, Int)> = Set(),
+  touched_in_lap: Set<(Int, Int)> = Set(),
   perfect_moves: List<(State, State)> = [],
 }
 
@@ -29,9 +34,13 @@ fn ticks_in(east: Int, south: Int) -> Int { 2 * max(east.abs(), 1) * max(south.a
 
 // Returns the cells that a move from (0, 0) is in, or on the edge of, at any tick.
 pub fn cells_under(east: Int, south: Int) -> List<(Int, Int)> {
+  cells_until(east, south, ticks_in(east, south))
+}
+
+fn cells_until(east: Int, south: Int, last_tick: Int) -> List<(Int, Int)> {
   ticks = ticks_in(east, south)
   var cells = List<(Int, Int)>()
-  for tick in 0..=ticks {
+  for tick in 0..=last_tick {
     for a in [ticks / 2 - 1, ticks / 2] {
       for b in [ticks / 2 - 1, ticks / 2] {
         cells.push_unique(((east * tick + a).floor_div(ticks), (south * tick + b).floor_div(ticks)))
@@ -42,11 +51,12 @@ pub fn cells_under(east: Int, south: Int) -> List<(Int, Int)> {
   cells
 }
 
-fn crossed_after(track: Track, from: State, east: Int, south: Int) -> Int {
+// Returns the count of checkpoints after a move, and the tick when it finishes the lap, if it does.
+fn watch(track: Track, from: State, east: Int, south: Int) -> (Int, Int?) {
   ticks = ticks_in(east, south)
   var crossed = from.crossed
   for tick in 1..=ticks {
-    next = track.checkpoints.get(crossed) else break
+    next = track.checkpoints[crossed]
     (x, y) = (from.x * ticks + east * tick, from.y * ticks + south * tick)
     is_on_column = x == next.first.x * ticks
       and next.first.y * ticks - ticks / 2 <= y <= next.last.y * ticks + ticks / 2
@@ -60,22 +70,42 @@ fn crossed_after(track: Track, from: State, east: Int, south: Int) -> Int {
     }
 
     if counts { crossed += 1 }
+    if crossed == track.checkpoints.size { return (crossed, tick) }
   }
 
-  crossed
+  (crossed, none)
 }
 
-type Paths = Map<(Int, Int), List<(Int, Int)>>
+// Each velocity's `cells_under`, once it has been needed.
+pub type Paths = Map<(Int, Int), List<(Int, Int)>>
 
-fn next_states(track: Track, edit paths: Paths, from: State) -> List<State> {
+// Returns the state after a move at that velocity, or none if something is in the way.
+pub fn slide(
+  track: Track,
+  route: Route,
+  edit paths: Paths,
+  from: State,
+  east: Int,
+  south: Int,
+) -> State? {
+  path = paths.get_or_insert_by((east, south), () => cells_under(east, south))
+  if path.any(((x, y)) => track.cell(from.x + x, from.y + y).ground is :wall) { return none }
+
+  (crossed, finish) = watch(track, from, east, south)
+  if route is :on_course {
+    in_lap = if finish is some(tick) { cells_until(east, south, tick) } else { path }
+    if in_lap.any(((x, y)) => track.cell(from.x + x, from.y + y).is_off_course) { return none }
+  }
+
+  State { x: from.x + east, y: from.y + south, east, south, crossed }
+}
+
+fn next_states(track: Track, route: Route, edit paths: Paths, from: State) -> List<State> {
   ground = track.cell(from.x, from.y).ground
   var states = List<State>()
   for east in speeds_after(ground, from.east) {
     for south in speeds_after(ground, from.south) {
-      path = paths.get_or_insert_by((east, south), () => cells_under(east, south))
-      if path.any(((x, y)) => track.cell(from.x + x, from.y + y).ground is :wall) { continue }
-      crossed = crossed_after(track, from, east, south)
-      states.push(State { x: from.x + east, y: from.y + south, east, south, crossed })
+      if slide(track, route, edit paths, from, east, south) is some(to) { states.push(to) }
     }
   }
 
@@ -83,14 +113,14 @@ fn next_states(track: Track, edit paths: Paths, from: State) -> List<State> {
 }
 
 // Returns each turn's moves into states that are new, until a sled finishes or there are none.
-pub fn moves_by_turn(track: Track) -> List<List<(State, State)>> {
+pub fn moves_by_turn(track: Track, route: Route = :anywhere) -> List<List<(State, State)>> {
   var paths: Paths = Map(), history = List<List<(State, State)>>()
   var layer = track.starts.map(at => State { x: at.x, y: at.y, east: 0, south: 0, crossed: 0 })
   var seen = Set.of(layer)
   while not layer.is_empty() and layer.all(state => state.crossed < track.checkpoints.size) {
     var moves = List<(State, State)>()
     for from in layer {
-      for to in next_states(track, edit paths, from) {
+      for to in next_states(track, route, edit paths, from) {
         if not seen.has(to) { moves.push((from, to)) }
       }
     }
@@ -103,23 +133,27 @@ pub fn moves_by_turn(track: Track) -> List<List<(State, State)>> {
   history
 }
 
-pub fn solve(track: Track) -> Answer {
-  (finish, history) = (track.checkpoints.size, moves_by_turn(track))
+pub fn solve(track: Track, route: Route = :anywhere) -> Answer {
+  (finish, history) = (track.checkpoints.size, moves_by_turn(track, route))
   most_crossed = history.filter_map(moves => moves.map(move => move.1.crossed).max()).max() else 0
   if most_crossed < finish { return Answer { par: none, most_crossed } }
 
   layer = history[history.size - 1].map(move => move.1)
   var perfect = Set.of(layer.filter(state => state.crossed == finish)), used = Set<(Int, Int)>()
-  var perfect_moves = List<(State, State)>()
+  var perfect_moves = List<(State, State)>(), touched_in_lap = Set<(Int, Int)>()
   for moves in reverse history {
     for (from, to) in moves {
       if not perfect.has(to) { continue }
       perfect.add(from)
       perfect_moves.push((from, to))
       for (x, y) in cells_under(to.east, to.south) { used.add((from.x + x, from.y + y)) }
+      last_tick = watch(track, from, to.east, to.south).1 else ticks_in(to.east, to.south)
+      for (x, y) in cells_until(to.east, to.south, last_tick) {
+        touched_in_lap.add((from.x + x, from.y + y))
+      }
     }
   }
 
   stops = Set.of(perfect.map(state => (state.x, state.y)))
-  Answer { par: history.size, most_crossed, stops, used, perfect_moves }
+  Answer { par: history.size, most_crossed, stops, used, touched_in_lap, perfect_moves }
 }

@@ -53,3 +53,19 @@ pub fn random_file(seed: u64, max_width: Int, max_height: Int) -> Text {
 pub fn random_track(seed: u64, max_width: Int, max_height: Int) -> Track {
   drawing.parse(random_file(seed, max_width, max_height))
 }
+
+// Puts some of the ground that's within three cells of the finish line off the course.
+pub fn with_verges_at_finish(file: Str, seed: u64) -> Text {
+  checkpoints = drawing.parse(file).checkpoints
+  finish = checkpoints[checkpoints.size - 1]
+  var rng = random.new(seed), rows = file.lines().map(row => copy row.bytes)
+  rarity = 2 + rng.below(5)
+  for y in max(finish.first.y - 3, 0)..min(finish.last.y + 4, rows.size - 1) {
+    for x in max(finish.first.x - 3, 0)..min(finish.last.x + 4, rows[y].size) {
+      kind = ".~*".find(rows[y][x]) else continue
+      if rng.below(rarity) == 0 { rows[y][x] = ",-:"[kind] }
+    }
+  }
+
+  rows.map(row => row.utf8_lossy()).join("\n")
+}

@@ -3,7 +3,7 @@ import ./drawing
 import ./findings { Findings }
 import ./model
 import ./perfect { Laps }
-import ./samples { random_file }
+import ./samples { random_file, with_verges_at_finish }
 
 // Each cell starts out named after itself, and keeps taking any earlier name from a cell beside it.
 fn plain_shortcuts(cells: [(Int, Int)]) -> List<Shortcut> {
@@ -62,19 +62,17 @@ test "a U is one shortcut, and a cell that only meets it at a corner is another"
 
 // It goes through Findings, so it checks what the report is given.
 fn check_against_model(file: Str) {
-  (picture, lap) = file.cut_text("lap:")
-  (course, rows) = (drawing.parse(file), picture.lines())
+  (course, rows) = (drawing.parse(file), file.lines())
   expected = model.solve(course)
   findings = Findings(course) catch _ {
     expect expected.par is none
     return
   }
 
-  off_course = expected.used.keys().filter(((x, y)) => ",-:".has(rows[y][x]))
+  off_course = expected.touched_in_lap.keys().filter(((x, y)) => ",-:".has(rows[y][x]))
   expect findings.shortcuts == plain_shortcuts(off_course)
 
-  fenced = picture.replace(",", "#").replace("-", "#").replace(":", "#")
-  honest = model.solve(drawing.parse("{fenced}lap:{lap else ""}")).par
+  honest = model.solve(course, :on_course).par
   race = Race(course)
   expect findings.par_on_course == honest and par_on_course(course, race) == honest
   for margin in [0, 3] {
@@ -93,4 +91,17 @@ test "it agrees with the plain solver about the banks and gaps of a larger cours
 ) {
   set_time_limit(120s)
   check_against_model(course_file(seed, layout))
+}
+
+test "it agrees with the plain solver about verges on every side of the finish" (seed: u64) {
+  set_time_limit(120s)
+  file = each(random_file(seed, 14, 10), course_file(seed, :sprint))
+  check_against_model(with_verges_at_finish(file, seed))
+}
+
+// This asks nothing of the plain solver.
+test "ground that can only be reached by finishing is never a shortcut, and costs no turns" {
+  (road, run_off) = (each(".", "~", "*").repeat(each(0..12)), each(",", "-", ":").repeat(6))
+  findings = Findings(drawing.parse("@.{road}F{run_off}\nlap: F east"))
+  expect findings.shortcuts.is_empty() and findings.par_on_course == findings.par
 }
