@@ -1,7 +1,7 @@
 // Finds the sleds in a tile whose moves cross checkpoints. For one velocity, each part of the rule
 // is a straight line through the tile.
 import ./grid { coarseness }
-import ./rules { Velocity, approach, count_after, crosses, gap, is_next, is_sooner }
+import ./rules { Velocity, approach, count_after, crosses, gap, has_reached, is_next, is_sooner }
 import ./tile { Cells, has, side }
 import ./track { Checkpoint, Point }
 
@@ -186,6 +186,40 @@ fn in_order(first: Checkpoint, second: Checkpoint, corner: Point, move: Velocity
     first_speed * second.direction.x - second_speed * first.direction.x,
     first_speed * second.direction.y - second_speed * first.direction.y,
     first_speed * distance_to(second, corner) - second_speed * distance_to(first, corner) - 1,
+  )
+}
+
+// `step` is a cell that a move touches, counted from where it starts. Of the cells from which it
+// crosses the checkpoint, this has those from which it touches that one at or before the crossing.
+pub inline fn touching_by(
+  checkpoint: Checkpoint,
+  corner: Point,
+  move: Velocity,
+  step: Point,
+) -> Cells {
+  claim every y in 0..8 {
+    every x in 0..8 {
+      distance = gap(checkpoint, corner.x + x, corner.y + y)
+      has(result, x, y) == has_reached(move, distance, approach(checkpoint, move), step.x, step.y)
+    }
+  }
+
+  reaching_by(checkpoint, corner, move, move.x.abs(), step.x.abs())
+    & reaching_by(checkpoint, corner, move, move.y.abs(), step.y.abs())
+}
+
+// The same along one axis, where the move has that speed and the cell is that far away.
+inline fn reaching_by(
+  checkpoint: Checkpoint,
+  corner: Point,
+  move: Velocity,
+  speed: Int,
+  away: Int,
+) -> Cells {
+  tile.half_plane(
+    2 * speed * checkpoint.direction.x,
+    2 * speed * checkpoint.direction.y,
+    2 * speed * distance_to(checkpoint, corner) - (2 * away - 1) * speed_toward(checkpoint, move),
   )
 }
 

@@ -24,8 +24,7 @@ pub fn Findings.new(track: Track) -> Findings {
   }
 
   claim if succeeds {
-    result.shortcuts.is_empty()
-      == every cell in result.footprint { not track.cell(cell.at.x, cell.at.y).is_off_course }
+    result.shortcuts.is_empty() == every cell in result.footprint { not cell.is_shortcut(track) }
   }
 
   race = Race(track)

@@ -53,7 +53,7 @@ pub fn Guides.new(race: Race) -> Guides {
   var all = List<Guide>(), by_leg = List<Size>(), known = Map<List<Checkpoint>, Size>()
 
   // Guide i ends where goal i + 1 has its sleds cross.
-  var goals: List<List<Batch>> = [goal_at(outline, checkpoints[checkpoints.size - 1], [])]
+  var goals: List<List<Batch>> = [goal_at(outline, race.finish(), [])]
   var next: Size = 0
   for crossed in reverse 0..checkpoints.size {
     key = if crossed == 0 { [] } else { copy checkpoints[crossed - 1..].first_items(2 + lookahead) }

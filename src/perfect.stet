@@ -1,13 +1,14 @@
 // The perfect laps: their par, one racing line, and every cell that any of them uses.
 import masks
 import ./block { Speeds, each_word }
-import ./grid { Grid, Tile }
+import ./crossings
+import ./grid { Grid, Tile, velocity_at }
 import ./race { Race }
 import ./retrace
 import ./rules { Sled, Velocity, at_rest, max_change }
 import ./search { Outcome, usual_margin }
 import ./sweep { Batches, in_turn }
-import ./tile { Cells, Spill, each_bit, side }
+import ./tile { Bit, Cells, Spill, each_bit, side }
 import ./track { Point, Track }
 import ./walls { Square }
 
@@ -15,8 +16,16 @@ import ./walls { Square }
 // before the move.
 pub type Laps { race: read Race, pub readonly par: Size, moves: List<Batches> }
 
-// A cell that a perfect lap touches. It's a stop if one starts or ends a turn there.
-pub data UsedCell { at: Point, is_stop: Bool }
+// A cell that a perfect lap touches. It's a stop if one starts or ends a turn there, and run-off if
+// none touches it until after it has finished.
+pub data UsedCell { at: Point, is_stop: Bool, is_run_off: Bool }
+
+// Says whether a perfect lap leaves the course here.
+pub fn UsedCell.is_shortcut(self, track: Track) -> Bool {
+  claim result == (track.cell(@at.x, @at.y).is_off_course and not @is_run_off)
+
+  not @is_run_off and track.cell(@at.x, @at.y).is_off_course
+}
 
 pub fn Laps.find(race: Race, margin: Int = usual_margin) -> Laps {
   Outcome { par, timely } = search.explore(race, :every_lap, margin)
@@ -68,6 +77,7 @@ pub simd fn Laps.footprint(self) -> List<UsedCell> {
   terrain = @race.terrain
   grid = terrain.grid
   var stops = List.filled(grid.tile_count(), u64(0)), used = List.filled(grid.tile_count(), u64(0))
+  var in_lap = List.filled(grid.tile_count(), u64(0))
   for batches in @moves {
     for batch in batches {
       first = terrain.groups.first(batch.group)
@@ -86,27 +96,36 @@ pub simd fn Laps.footprint(self) -> List<UsedCell> {
         })
 
         for square in @race.fans[batch.group] {
-          add_spill(
-            edit used,
-            grid,
-            patch.tile + square.tiles,
-            cells_touched(square, patch.speeds, sleds),
-          )
+          touched = cells_touched(square, patch.speeds, (bit, _) => sleds[bit])
+          by_finish = if batch.turn < @par {
+            touched
+          } else {
+            (finish, corner) = (@race.finish(), grid.corner(patch.tile))
+            cells_touched(square, patch.speeds, (bit, step) => {
+              sleds[bit] & crossings.touching_by(finish, corner, velocity_at(first, bit), step)
+            })
+          }
+
+          add_spill(edit used, grid, patch.tile + square.tiles, touched)
+          add_spill(edit in_lap, grid, patch.tile + square.tiles, by_finish)
         }
       })
     }
   }
 
-  in_reading_order(grid, used, stops)
+  in_reading_order(grid, used, stops, in_lap)
 }
 
-// `sleds` has the cells where each of the velocities starts.
-inline fn cells_touched(square: Square, speeds: Speeds, sleds: [Cells; 64]) -> Spill {
+// For a velocity and a step that it touches, `sleds` gives the cells where the moves start.
+inline fn cells_touched(square: Square, speeds: Speeds, sleds: fn(Bit, Point) -> Cells) -> Spill {
   var touched = Spill {}
   steps = masks.bitmask_x64(step => square.touching[step / side][step % side] & speeds != 0)
   each_bit(steps, step => {
     var cells: Cells = 0
-    each_bit(square.touching[step / side][step % side] & speeds, bit => { cells |= sleds[bit] })
+    each_bit(square.touching[step / side][step % side] & speeds, bit => {
+      cells |= sleds(bit, square.step(step))
+    })
+
     touched = touched.union(tile.shift(cells, step % side, step / side))
   })
 
@@ -120,7 +139,7 @@ inline fn add_spill(edit tiles: [Cells], grid: Grid, at: Int, spill: Spill) {
   tiles[at + grid.columns + 1] |= spill.south_east
 }
 
-fn in_reading_order(grid: Grid, used: [Cells], stops: [Cells]) -> List<UsedCell> {
+fn in_reading_order(grid: Grid, used: [Cells], stops: [Cells], in_lap: [Cells]) -> List<UsedCell> {
   var cells = List<UsedCell>(), occupied = List<Tile>()
   for first in 0..used.size by Int(grid.columns) {
     occupied.clear()
@@ -132,8 +151,11 @@ fn in_reading_order(grid: Grid, used: [Cells], stops: [Cells]) -> List<UsedCell>
       for at in occupied {
         corner = grid.corner(at)
         each_bit(used[at] & tile.rectangle(0, y, side - 1, y), bit => {
-          is_stop = (stops[at] >> bit) & 1 == 1
-          cells.push(UsedCell { at: Point { x: corner.x + bit % side, y: corner.y + y }, is_stop })
+          cells.push(UsedCell {
+            at: Point { x: corner.x + bit % side, y: corner.y + y },
+            is_stop: (stops[at] >> bit) & 1 == 1,
+            is_run_off: (in_lap[at] >> bit) & 1 == 0,
+          })
         })
       }
     }

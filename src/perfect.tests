@@ -22,7 +22,11 @@ fn check_laps(course: Track, margin: Int, expected: model.Answer) {
   check_line(laps.racing_line(course), expected)
   footprint = laps.footprint()
   expect footprint == expected.used.keys().sorted_by(((x, y)) => (y, x)).map(((x, y)) => {
-    UsedCell { at: Point { x, y }, is_stop: expected.stops.has((x, y)) }
+    UsedCell {
+      at: Point { x, y },
+      is_stop: expected.stops.has((x, y)),
+      is_run_off: not expected.touched_in_lap.has((x, y)),
+    }
   })
 
   expect footprint.count(cell => cell.is_stop) == expected.stops.size

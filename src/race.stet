@@ -53,6 +53,8 @@ pub fn Race.fenced(self, track: Track) -> Race {
   }
 }
 
+pub inline fn Race.finish(self) -> Checkpoint { @checkpoints[@checkpoints.size - 1] }
+
 // Returns the cells that have starts, in each tile of the grid or of the coarse grid.
 pub fn Race.starts_on(self, grid: Grid) -> Map<Tile, Cells> {
   var cells = Map<Tile, Cells>()

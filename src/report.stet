@@ -91,7 +91,7 @@ fn line_table(track: Track, line: [Sled]) -> Text {
 
 fn footprint_mark(track: Track, cell: UsedCell) -> Mark {
   at = cell.at
-  if track.cell(at.x, at.y).is_off_course { return Mark { at, symbol: shortcut_mark } }
+  if cell.is_shortcut(track) { return Mark { at, symbol: shortcut_mark } }
   Mark { at, symbol: if cell.is_stop { stop_mark } else { passed_mark } }
 }
 

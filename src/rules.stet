@@ -131,6 +131,13 @@ pub proof fn touching_is_real(move: Velocity, x: Int, y: Int) {
   claim is_over(move, x.abs() + y.abs(), max(move.x.abs() + move.y.abs(), 1), x, y)
 }
 
+// Says whether a move has got to the column and the row of the cell that's (x, y) away, by
+// `part / whole` of the way through. If it ever touches that cell, it has touched it by then.
+pub spec fn has_reached(move: Velocity, part: Int, whole: Int, x: Int, y: Int) -> Bool {
+  (2 * x.abs() - 1) * whole <= 2 * move.x.abs() * part
+    and (2 * y.abs() - 1) * whole <= 2 * move.y.abs() * part
+}
+
 // Returns when a move reaches a checkpoint's line from behind, if it does.
 pub fn crossing(checkpoint: Checkpoint, from: Point, move: Velocity) -> Instant? {
   claim if result is not none {

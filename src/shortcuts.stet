@@ -4,21 +4,18 @@ import ./race { Race }
 import ./search
 import ./track { Direction, Point, Track }
 
-// Connected cells off the course that perfect laps use. `first` is the first in reading order.
+// Connected cells off the course that perfect laps touch at or before their finish. `first` is the
+// first in reading order.
 pub data Shortcut { first: Point, size: Size }
 
 pub fn find(track: Track, footprint: [UsedCell]) -> List<Shortcut> {
-  claim result.is_empty()
-    == every cell in footprint { not track.cell(cell.at.x, cell.at.y).is_off_course }
+  claim result.is_empty() == every cell in footprint { not cell.is_shortcut(track) }
   claim every shortcut in result {
     track.cell(shortcut.first.x, shortcut.first.y).is_off_course
-      and any cell in footprint { cell.at == shortcut.first }
+      and any cell in footprint { cell.at == shortcut.first and not cell.is_run_off }
   }
 
-  off_course = footprint.filter_map(cell => {
-    if track.cell(cell.at.x, cell.at.y).is_off_course { cell.at } else { none }
-  })
-
+  off_course = footprint.filter_map(cell => if cell.is_shortcut(track) { cell.at } else { none })
   var shortcuts = List<Shortcut>(), uncounted = Set.of(off_course)
   for i, first in off_course {
     invariant if shortcuts.is_empty() {

@@ -37,6 +37,7 @@ test "separate stretches off the course are separate shortcuts" {
 test "any cells off the course are grouped by their sides, and named by the first" (
   used: u64,
   on_course: u64,
+  run_off: u64,
 ) {
   var file = "", footprint = List<UsedCell>(), off_course = List<(Int, Int)>()
   for bit in 0..64 {
@@ -44,8 +45,9 @@ test "any cells off the course are grouped by their sides, and named by the firs
     file += if is_off_course { "," } else { "." }
     if x == 7 { file += "\n" }
     if (used >> bit) & 1 == 0 { continue }
-    footprint.push(UsedCell { at: Point { x, y }, is_stop: bit % 3 == 0 })
-    if is_off_course { off_course.push((x, y)) }
+    is_run_off = (run_off >> bit) & 1 == 1
+    footprint.push(UsedCell { at: Point { x, y }, is_stop: bit % 3 == 0, is_run_off })
+    if is_off_course and not is_run_off { off_course.push((x, y)) }
   }
 
   expect find(drawing.parse("{file}@F\nlap: F east"), footprint) == plain_shortcuts(off_course)
@@ -53,10 +55,25 @@ test "any cells off the course are grouped by their sides, and named by the firs
 
 test "a U is one shortcut, and a cell that only meets it at a corner is another" {
   course = drawing.parse("@,.,F\n.,,,.\n,....\nlap: F east")
-  everywhere = List.filled_by(15, i => UsedCell { at: Point { x: i % 5, y: i / 5 }, is_stop: true })
+  everywhere = List.filled_by(15, i => UsedCell {
+    at: Point { x: i % 5, y: i / 5 },
+    is_stop: true,
+    is_run_off: false,
+  })
+
   expect find(course, everywhere) == [
     Shortcut { first: Point { x: 1, y: 0 }, size: 5 },
     Shortcut { first: Point { x: 0, y: 2 }, size: 1 },
+  ]
+}
+
+test "a cell that's only run-off doesn't join two shortcuts" {
+  course = drawing.parse(",,,@F\nlap: F east")
+  verge =
+    List.filled_by(3, x => UsedCell { at: Point { x, y: 0 }, is_stop: true, is_run_off: x == 1 })
+  expect find(course, verge) == [
+    Shortcut { first: Point { x: 0, y: 0 }, size: 1 },
+    Shortcut { first: Point { x: 2, y: 0 }, size: 1 },
   ]
 }
 

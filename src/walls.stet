@@ -6,7 +6,7 @@ import ./block {
 import ./grid { Group, Tile }
 import ./rules { Velocity, touches }
 import ./terrain { Terrain }
-import ./tile { Cells, Offset, Spill, across, below, half_plane, has, side }
+import ./tile { Bit, Cells, Offset, Spill, across, below, half_plane, has, side }
 import ./track { Point }
 
 part proofs/walls
@@ -15,6 +15,11 @@ part proofs/walls
 // each step, `touching` has the velocities of a group that touch the cell there. `swept` has all
 // the cells that those can be, for a whole tile of sleds. `corner` is its first step.
 pub data Square { touching: Block, swept: Spill, tiles: Int, corner: Point }
+
+// Returns one of the steps, which are numbered as a tile's cells are.
+pub inline fn Square.step(self, number: Bit) -> Point {
+  Point { x: @corner.x + number % side, y: @corner.y + number / side }
+}
 
 // All the squares that a group's moves touch.
 pub type Fan = List<Square>
