@@ -189,6 +189,12 @@ fn in_order(first: Checkpoint, second: Checkpoint, corner: Point, move: Velocity
   )
 }
 
+// Returns the cells that cover any that's level with the checkpoint's line, or beyond it.
+pub inline fn on_or_beyond(checkpoint: Checkpoint, area: Area) -> Cells {
+  way = checkpoint.direction
+  area.half_plane(-way.x, -way.y, -distance_to(checkpoint, area.corner))
+}
+
 // `step` is a cell that a move touches, counted from where it starts. Of the cells from which it
 // crosses the checkpoint, this has those from which it touches that one at or before the crossing.
 pub inline fn touching_by(

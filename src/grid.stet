@@ -102,6 +102,9 @@ pub inline fn Groups.first(self, group: Group) -> Velocity {
   }
 }
 
+// No sled is as fast as this along either axis, since it's in the border.
+pub fn Groups.speed_limit(self) -> Velocity { @first(u32(@count() - 1)) }
+
 // Returns the group that has a velocity, and its bit there.
 pub fn Groups.locate(self, move: Velocity) -> (Group, Bit) {
   (column, row) = (move.x.floor_div(side) + @columns / 2, move.y.floor_div(side) + @rows / 2)

@@ -48,7 +48,7 @@ pub type Guides { all: List<Guide>, goals: List<Batches>, pub readonly by_leg: L
 type Lane { visits: Visits = Visits {}, turns: List<[u8; 64]> = [], entries: Batches = [] }
 
 pub fn Guides.new(race: Race) -> Guides {
-  (checkpoints, outline) = (race.checkpoints, Outline(race.terrain))
+  (checkpoints, outline) = (race.checkpoints, Outline(race))
   var lanes = Sweep(outline.terrain, Lane {})
   var all = List<Guide>(), by_leg = List<Size>(), known = Map<List<Checkpoint>, Size>()
 

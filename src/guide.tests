@@ -1,6 +1,6 @@
 import random
 import ./courses { Layout, random_course, with_laps }
-import ./model { State }
+import ./model { Route, State }
 import ./rules { Sled, Velocity, at_rest }
 import ./samples { random_track }
 import ./track { Point }
@@ -64,12 +64,14 @@ test "it overrates none of the plain solver's moves, even when laps share their 
 ) {
   set_time_limit(120s)
   course = with_laps(random_course(seed, layout), if layout is :circuit { 3 } else { 1 })
-  race = Race(course)
+  route = each(Route.all)
+  drawn = Race(course)
+  race = if route is :on_course { drawn.fenced(course) } else { drawn }
   guides = Guides(race)
 
   // From each state, the least sum of the turns to a crossing and that crossing's turn in the goal.
   var truth = Map<State, Int>()
-  for moves in reverse model.moves_by_turn(course) {
+  for moves in reverse model.moves_by_turn(course, route) {
     for (from, to) in moves {
       is_crossing = to.crossed > from.crossed
       if not is_crossing and not truth.has(to) { continue }

@@ -5,6 +5,7 @@
 // Each velocity gathers the sleds that can steer into it, masks out the moves that are too slow,
 // have been made before or clip a wall, and shifts the rest.
 import ./block { Board, Speeds }
+import ./fences
 import ./ghosts { Ghosts }
 import ./grid { Group, Tile }
 import ./guide { Guide }
@@ -14,7 +15,6 @@ import ./sliding
 import ./sweep { Batch, Scratch, Sweep, groups_of, in_group, in_turn, is_in_turn_order, no_score }
 import ./trail { Trail }
 import ./visits { Visits }
-import ./walls
 
 // How a leg begins. The entries are the moves that bring sleds into it. A move's *score* is its
 // turn plus its guide's number, and the leg follows those within `margin` of the best entry.
@@ -184,7 +184,7 @@ simd fn Turn.choose_moves(
   // Sleds and ghosts are only dropped by the limit that `run` knows of.
   claim before Guide.within(_, _, _, turns) { turns == @turns_left }
 
-  (terrain, steering, fan) = (@race.terrain, @race.forward, @race.fans[group])
+  (terrain, steering) = (@race.terrain, @race.forward)
 
   // The turns left only fall, so a tile that's too slow stays so.
   visits.forget(tile => @allowed(group, tile) == 0)
@@ -194,7 +194,7 @@ simd fn Turn.choose_moves(
     visits.prepare(strip, _ => 0)
     steering.steer(terrain, layer, group, edit strip, edit scratch.sources)
     visits.keep_new(edit strip, (_, _) => {})
-    walls.keep_clear(terrain, fan, edit strip)
+    fences.keep_allowed(@race, @plan.crossed, group, edit strip)
   })
 
   for batch in in_group(@ghosts, group) {
@@ -203,7 +203,7 @@ simd fn Turn.choose_moves(
     scratch.spare.in_strips((edit strip) => {
       visits.prepare(strip, _ => 0)
       visits.keep_new(edit strip, (_, _) => {})
-      walls.keep_clear(terrain, fan, edit strip)
+      fences.keep_allowed(@race, @plan.crossed, group, edit strip)
       scratch.pile.add_board(strip)
     })
   }

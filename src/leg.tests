@@ -2,7 +2,7 @@
 import ./block { Stash }
 import ./courses { Layout, random_course }
 import ./guide { Guides }
-import ./model { State }
+import ./model { Route, State }
 import ./rules { Velocity }
 import ./sleds { Move, batches_of, moves_in }
 import ./sweep { Batches }
@@ -60,7 +60,10 @@ test "every sled that leaves a leg is either followed, or has a ghost that's no 
 ) {
   set_time_limit(120s)
   course = random_course(seed, layout)
-  (race, history) = (Race(course), model.moves_by_turn(course))
+  route = each(Route.all)
+  drawn = Race(course)
+  race = if route is :on_course { drawn.fenced(course) } else { drawn }
+  history = model.moves_by_turn(course, route)
   guides = Guides(race)
   var lanes = Sweep(race.terrain, Lane {})
   for crossed in 0..course.checkpoints.size {

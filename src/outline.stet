@@ -1,7 +1,8 @@
 // A track on the coarse grid, with a quick test that rules out most of the moves that no sled
 // makes.
-import ./crossings { Area }
+import ./crossings { Area, is_in_reach }
 import ./grid { Group, Tile, coarseness }
+import ./race { Race }
 import ./rules { Velocity }
 import ./terrain { Terrain }
 import ./tile { Cells, Edge, across, below, side }
@@ -14,17 +15,46 @@ data Probe { tiles: Int, right: Edge, down: Edge, size: Int }
 // A probe's square is never larger than this.
 const max_probe = 4
 
-// For each tile and size, `near_open` has the corners of the squares that aren't all wall.
+// For each tile and size, the corners of the squares that aren't all wall.
+type NearOpen = List<[Cells; max_probe]>
+
+// What's open to a move that may cross the finish of a fenced race.
+data RunOff { finish: Checkpoint, near_open: NearOpen }
+
 pub type Outline {
   pub readonly terrain: Terrain,
-  near_open: List<[Cells; max_probe]>,
+  near_open: NearOpen,
+  run_off: RunOff?,
   probes: List<List<Probe>>,
 }
 
-pub fn Outline.new(fine: Terrain) -> Outline {
-  terrain = fine.coarse()
+pub fn Outline.new(race: Race) -> Outline {
+  terrain = race.terrain.coarse()
   columns = Int(terrain.grid.columns)
-  var near_open = terrain.open.map(cells => [cells; max_probe])
+  run_off = race.unfenced.map(unfenced => run_off_at(race.finish(), terrain, unfenced.coarse()))
+  probes = List.filled_by(terrain.groups.count(), group => {
+    if terrain.groups.is_border(u32(group)) {
+      []
+    } else {
+      probes_for(terrain.groups.first(u32(group)), columns)
+    }
+  })
+
+  Outline { terrain, near_open: squares_in(terrain.open, columns), run_off, probes }
+}
+
+// A sled that has finished is on or beyond the line, so the fences before the line still count.
+fn run_off_at(finish: Checkpoint, fenced: Terrain, unfenced: Terrain) -> RunOff {
+  open = List.filled_by(fenced.open.size, tile => {
+    area = Area { corner: fenced.grid.corner(u32(tile)), scale: coarseness }
+    fenced.open[tile] | (unfenced.open[tile] & crossings.on_or_beyond(finish, area))
+  })
+
+  RunOff { finish, near_open: squares_in(open, Int(fenced.grid.columns)) }
+}
+
+fn squares_in(open: [Cells], columns: Int) -> NearOpen {
+  var near_open = open.map(cells => [cells; max_probe])
   for size in 1..max_probe {
     for at in 0..near_open.size - columns - 1 {
       (here, south) = (near_open[at][size - 1], near_open[at + columns][size - 1])
@@ -34,15 +64,7 @@ pub fn Outline.new(fine: Terrain) -> Outline {
     }
   }
 
-  probes = List.filled_by(terrain.groups.count(), group => {
-    if terrain.groups.is_border(u32(group)) {
-      []
-    } else {
-      probes_for(terrain.groups.first(u32(group)), columns)
-    }
-  })
-
-  Outline { terrain, near_open, probes }
+  near_open
 }
 
 fn probes_for(first: Velocity, columns: Int) -> List<Probe> {
@@ -72,16 +94,21 @@ pub inline fn Outline.area(self, tile: Tile) -> Area {
 pub fn Outline.possible(self, group: Group, at: Tile) -> Cells {
   var cells = @terrain.open[at]
   if cells == 0 { return 0 }
-  columns = Int(@terrain.grid.columns)
+  (first, area, columns) = (@terrain.groups.first(group), @area(at), Int(@terrain.grid.columns))
+  near_open = match @run_off {
+    some(run_off) if is_in_reach(run_off.finish, area, first) => run_off.near_open[..]
+    else => @near_open[..]
+  }
+
   for Probe { tiles, right, down, size } in @probes[group] {
     (north, south) = (at + tiles, at + tiles + columns)
-    west = below(@near_open[north][size - 1], @near_open[south][size - 1], down)
-    east = below(@near_open[north + 1][size - 1], @near_open[south + 1][size - 1], down)
+    west = below(near_open[north][size - 1], near_open[south][size - 1], down)
+    east = below(near_open[north + 1][size - 1], near_open[south + 1][size - 1], down)
     cells &= across(west, east, right)
   }
 
   // It takes room to get up to speed.
-  (first, corner) = (@terrain.groups.first(group), @terrain.grid.corner(at))
+  corner = area.corner
   cells & tile.rectangle(
     (run_up(first.x) - corner.x).floor_div(coarseness),
     (run_up(first.y) - corner.y).floor_div(coarseness),

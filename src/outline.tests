@@ -7,7 +7,7 @@ import ./sleds { random_group, random_moves }
 
 test "it rules out no clear move that there's room to get up to speed for" (seed: u64) {
   course = random_track(seed, 120, 90)
-  outline = Outline(Terrain(course, :drawn))
+  outline = Outline(Race(course))
   var rng = random.new(seed)
   group = random_group(outline.terrain, edit rng)
   for move in random_moves(outline.terrain, group, 0, edit rng) {
@@ -23,7 +23,8 @@ test "it rules out no clear move that there's room to get up to speed for" (seed
 
 test "it rules out a jump over a thick wall" {
   row = "{".".repeat(400)}{"#".repeat(20)}{".".repeat(40)}\n"
-  outline = Outline(Terrain(drawing.parse("@F\n{row.repeat(8)}lap: F east"), :drawn))
+  course = drawing.parse("@F\n{row.repeat(8)}lap: F east")
+  outline = Outline(Race(course))
   (group, _) = outline.terrain.groups.locate(Velocity { x: 24, y: 0 })
   (x, is_possible) = each((360, true), (396, false))
   (number, cell) = outline.terrain.grid.locate(Point { x, y: 4 })
@@ -32,7 +33,7 @@ test "it rules out a jump over a thick wall" {
 
 test "the tiles near a checkpoint have the start of every move that ends on it" (seed: u64) {
   course = random_track(seed, 120, 90)
-  outline = Outline(Terrain(course, :drawn))
+  outline = Outline(Race(course))
   groups = outline.terrain.groups
   for checkpoint in course.checkpoints {
     for group in 0..groups.count() {

@@ -11,11 +11,13 @@ import ./tile { Cells, each_bit }
 import ./track { Checkpoint, Point, Track }
 import ./walls { Fan }
 
-// There's a fan for each group of velocities.
+// There's a fan for each group of velocities. If the terrain has fences, `unfenced` is the same
+// without them, which is all that a sled has to keep clear of once it has finished.
 pub data Race {
   starts: [Point],
   checkpoints: [Checkpoint],
   terrain: Terrain,
+  unfenced: read Terrain?,
   forward: Steering,
   backward: Steering,
   fans: Frozen<List<Fan>>,
@@ -35,18 +37,21 @@ pub fn Race.new(track: Track) -> Race {
     starts: track.starts,
     checkpoints: track.checkpoints,
     terrain,
+    unfenced: none,
     forward: Steering(groups, :forward),
     backward: Steering(groups, :backward),
     fans: Frozen.of(fans),
   }
 }
 
-// The same race, with a wall wherever the track is off the course.
+// The same race, with a fence wherever the track is off the course. That's a wall to a sled, up to
+// and at the instant when it finishes.
 pub fn Race.fenced(self, track: Track) -> Race {
   Race {
     starts: @starts,
     checkpoints: @checkpoints,
     terrain: Terrain(track, :fenced),
+    unfenced: @terrain,
     forward: @forward,
     backward: @backward,
     fans: @fans,
@@ -54,6 +59,16 @@ pub fn Race.fenced(self, track: Track) -> Race {
 }
 
 pub inline fn Race.finish(self) -> Checkpoint { @checkpoints[@checkpoints.size - 1] }
+
+// Says whether a move from this leg may end in the run-off. It would have to cross all of the
+// checkpoints that are left, and no move crosses one twice, or two that are far apart.
+pub fn Race.may_run_off(self, crossed: Size) -> Bool {
+  (next, finish, limit) = (@checkpoints[crossed], @finish(), @terrain.groups.speed_limit())
+  @unfenced is not none
+    and max(next.first.x - finish.last.x, finish.first.x - next.last.x) <= limit.x
+    and max(next.first.y - finish.last.y, finish.first.y - next.last.y) <= limit.y
+    and not @checkpoints[crossed + 1..].has(next)
+}
 
 // Returns the cells that have starts, in each tile of the grid or of the coarse grid.
 pub fn Race.starts_on(self, grid: Grid) -> Map<Tile, Cells> {

@@ -49,6 +49,9 @@ pub fn Precedent.repeat(self, race: Race, plan: Plan, guides: (Size, Size)) -> L
     }
   }
 
+  // A move that a fence stopped on an earlier lap may finish this one.
+  if race.may_run_off(plan.crossed) { return none }
+
   delay = (try plan.entries.first()).turn - (try @entries.first()).turn
   if guides != @guides or ghost_bound(plan) != @ghost_bound.map(bound => bound + delay) {
     return none

@@ -58,3 +58,20 @@ test "a leg is reused only if it begins in just the same way, and then it ends a
     expect repeated.exits == raced.exits and repeated.bound == raced.bound
   }
 }
+
+test "a leg isn't reused on the last lap if a move that a fence stopped before can now finish" {
+  course = drawing.parse("@{"~".repeat(16)}ABF,,\nlap: {"A east, B east, F east, ".repeat(3)}")
+  drawn = Race(course)
+  race = drawn.fenced(course)
+  guides = Guides(race)
+  var lanes = Sweep(race.terrain, Lane {})
+  entries: Batches = [entry(race, 1, 8, 4)]
+  plan = Plan { crossed: 0, guide: guides.of_leg(6), entries, ghosts: Ghosts {}, margin: 9 }
+  stopped = leg.race_through(race, plan, edit lanes)
+  expect stopped.exits.is_empty()
+
+  (precedent, last) = (Precedent(plan, (0, 0), stopped), Plan { ..plan, crossed: 6 })
+  expect precedent.repeat(race, Plan { ..plan, crossed: 3 }, (0, 0)) is not none
+  expect precedent.repeat(race, last, (0, 0)) is none
+  expect leg.race_through(race, last, edit lanes).exits.map(exit => exit.gained) == [3]
+}

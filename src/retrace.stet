@@ -5,13 +5,13 @@
 // keeps those of them that a sled can make in that turn.
 import ./block { Board, Patch, Pile, Stash, each_word, keep_speeds }
 import ./crossings { Area, is_in_reach }
+import ./fences
 import ./grid { Group, velocity_at }
 import ./leg { Leg }
 import ./race { Exit, Race }
 import ./sliding
 import ./sweep { Batch, Batches, Sweep, groups_of, in_group, in_turn, no_score }
 import ./tile { each_bit }
-import ./walls
 
 // What a group of velocities collects during a leg. Going back, an exit's moves are from the leg
 // that's `gained` before this one.
@@ -88,7 +88,7 @@ fn go_back(race: Race, crossed: Size, leg: Leg, wanted: [Batch], edit lanes: Swe
         keep_on_trail(pile, leg.trails[group].at(now - leg.delay), edit out)
         pile.clear()
 
-        walls.keep_clear(race.terrain, race.fans[group], edit out)
+        fences.keep_allowed(race, crossed, group, edit out)
         out.tidy()
         if not out.is_empty() {
           lane.kept.push(Batch { turn: now, group, moves: Stash.of(out) })

@@ -40,7 +40,7 @@ pub fn find(track: Track, footprint: [UsedCell]) -> List<Shortcut> {
   shortcuts
 }
 
-// Returns the par if everything off the course were wall, or none if there would be no lap.
+// Returns the fewest turns of a lap that stays on the course up to its finish, if there is one.
 pub fn par_on_course(track: Track, race: Race) -> Int? {
   search.explore(race.fenced(track), :one_lap).par catch search.NoLap(_) { none }
 }

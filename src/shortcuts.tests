@@ -122,3 +122,21 @@ test "ground that can only be reached by finishing is never a shortcut, and cost
   findings = Findings(drawing.parse("@.{road}F{run_off}\nlap: F east"))
   expect findings.shortcuts.is_empty() and findings.par_on_course == findings.par
 }
+
+// The guide's cells are coarse, so it only notices run-off that a sled slides far into. The sled
+// reaches a speed of 30 in as many turns, and keeps it for 40 more on the ice.
+test "the best lap on the course may finish at high speed, at any depth into the run-off" {
+  set_time_limit(120s)
+  row = "@{".".repeat(435)}{"~".repeat(each(1200, 1205, 1217, 1229))}F{",".repeat(32)}"
+  cells = row.char_list().map(symbol => "{symbol}")
+  course = drawing.parse(
+    each(
+      "{row}\nlap: F east",
+      "{cells.reversed().join("")}\nlap: F west",
+      "{cells.join("\n")}\nlap: F south",
+      "{cells.reversed().join("\n")}\nlap: F north",
+    )
+  )
+
+  expect par_on_course(course, Race(course)) == 70
+}

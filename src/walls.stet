@@ -141,7 +141,7 @@ pub simd fn keep_clear(terrain: Terrain, fan: Fan, edit board: Board) {
   board.update((patch, edit block) => clear_block(terrain, fan, patch, edit block))
 }
 
-inline fn clear_block(terrain: Terrain, fan: Fan, patch: Patch, edit block: Block) -> Speeds {
+pub inline fn clear_block(terrain: Terrain, fan: Fan, patch: Patch, edit block: Block) -> Speeds {
   claim if covers(patch.speeds, old block) {
     covers(result, block) and every seat: Seat {
       has_sled(block, seat)
@@ -166,7 +166,7 @@ inline fn clear_block(terrain: Terrain, fan: Fan, patch: Patch, edit block: Bloc
   speeds
 }
 
-inline fn walls_under(terrain: Terrain, square: Square, tile: Tile) -> Spill {
+pub inline fn walls_under(terrain: Terrain, square: Square, tile: Tile) -> Spill {
   claim result == walls_in(terrain, square, tile)
 
   north = Int(tile) + square.tiles
@@ -227,7 +227,7 @@ inline fn clear_square(square: Square, walls: Spill, speeds: Speeds, edit block:
 }
 
 // For each step, the sleds that have a wall that far away, if any of their velocities may hit it.
-inline fn blocked_sleds(square: Square, walls: Spill, speeds: Speeds, sleds: Cells) -> Block {
+pub inline fn blocked_sleds(square: Square, walls: Spill, speeds: Speeds, sleds: Cells) -> Block {
   claim every y in 0..8 {
     every x in 0..8 { is_blocked(square, walls, speeds, sleds, x, y, result[y][x]) }
   }
