@@ -191,6 +191,16 @@ fn in_order(first: Checkpoint, second: Checkpoint, corner: Point, move: Velocity
 
 // Returns the cells that cover any that's level with the checkpoint's line, or beyond it.
 pub inline fn on_or_beyond(checkpoint: Checkpoint, area: Area) -> Cells {
+  claim if area.scale == coarseness {
+    every y in 0..32 {
+      every x in 0..32 {
+        if gap(checkpoint, area.corner.x + x, area.corner.y + y) <= 0 {
+          has(result, x / coarseness, y / coarseness)
+        }
+      }
+    }
+  }
+
   way = checkpoint.direction
   area.half_plane(-way.x, -way.y, -distance_to(checkpoint, area.corner))
 }
@@ -222,6 +232,13 @@ inline fn reaching_by(
   speed: Int,
   away: Int,
 ) -> Cells {
+  claim every y in 0..8 {
+    every x in 0..8 {
+      distance = gap(checkpoint, corner.x + x, corner.y + y)
+      has(result, x, y) == ((2 * away - 1) * approach(checkpoint, move) <= 2 * speed * distance)
+    }
+  }
+
   tile.half_plane(
     2 * speed * checkpoint.direction.x,
     2 * speed * checkpoint.direction.y,

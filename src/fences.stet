@@ -1,13 +1,14 @@
 // Masks out the moves that a race doesn't allow. A wall stops any move that touches it, but a fence
 // doesn't stop one that has already crossed the finish.
 import cpu/simd512
-import ./block { Block, Board, Patch, Speeds, cells_in, empty_block, speeds_in }
+import ./block {
+  Block, Board, Patch, Seat, Speeds, cells_in, covers, empty_block, has_sled, speeds_in,
+}
 import ./crossings { Area, is_in_reach }
 import ./grid { Group, velocity_at }
 import ./race { Race }
-import ./rules { Velocity }
+import ./terrain { Terrain }
 import ./tile { each_bit, side }
-import ./track { Point }
 import ./walls
 
 // The board has the cells where moves start, for sleds that have crossed that many checkpoints.
@@ -17,30 +18,54 @@ pub simd fn keep_allowed(race: Race, crossed: Size, group: Group, edit board: Bo
   if race.unfenced is some(unfenced) and race.may_run_off(crossed) {
     board.update((patch, edit block) => {
       corner = race.terrain.grid.corner(patch.tile)
-      if not is_in_reach(race.finish(), Area { corner, scale: 1 }, first) {
-        return walls.clear_block(race.terrain, fan, patch, edit block)
+      if is_in_reach(race.finish(), Area { corner, scale: 1 }, first) {
+        clear_near_finish(race, unfenced, crossed, group, patch, edit block)
+      } else {
+        walls.clear_block(race.terrain, fan, patch, edit block)
       }
-
-      speeds = walls.clear_block(unfenced, fan, patch, edit block)
-      finishers = finishers_in(race, crossed, corner, first, speeds, block)
-      clear_fences(race, group, Patch { ..patch, speeds }, finishers, edit block)
     })
   } else {
     walls.keep_clear(race.terrain, fan, edit board)
   }
 }
 
+inline fn clear_near_finish(
+  race: Race,
+  unfenced: Terrain,
+  crossed: Size,
+  group: Group,
+  patch: Patch,
+  edit block: Block,
+) -> Speeds {
+  // Finishing never excuses a sled from a wall.
+  claim if covers(patch.speeds, old block) {
+    covers(result, block) and every seat: Seat {
+      if has_sled(block, seat) {
+        has_sled(old block, seat) and not walls.stops(unfenced, race.fans[group], patch.tile, seat)
+      }
+    }
+  }
+
+  clear = Patch {
+    ..patch,
+    speeds: walls.clear_block(unfenced, race.fans[group], patch, edit block),
+  }
+
+  finishers = finishers_in(race, crossed, group, clear, block)
+  clear_fences(race, group, clear, finishers, edit block)
+}
+
 // Returns the sleds whose moves end the lap.
 inline fn finishers_in(
   race: Race,
   crossed: Size,
-  corner: Point,
-  first: Velocity,
-  speeds: Speeds,
+  group: Group,
+  patch: Patch,
   block: Block,
 ) -> Block {
+  (first, corner) = (race.terrain.groups.first(group), race.terrain.grid.corner(patch.tile))
   var finishers = empty_block
-  each_bit(speeds, bit => {
+  each_bit(patch.speeds, bit => {
     (move, cells) = (velocity_at(first, bit), block[bit / 8][bit % 8])
     _ = crossings.split(race.checkpoints, crossed, corner, move, cells, (count, ahead) => {
       if count == race.checkpoints.size { finishers[bit / 8][bit % 8] = ahead }
@@ -59,6 +84,11 @@ inline fn clear_fences(
   finishers: Block,
   edit block: Block,
 ) -> Speeds {
+  claim covers(result, block)
+  claim every seat: Seat {
+    if has_sled(block, seat) { has_sled(old block, seat) }
+  }
+
   (first, corner) = (race.terrain.groups.first(group), race.terrain.grid.corner(patch.tile))
   finish = race.finish()
   for square in race.fans[group] {

@@ -3,7 +3,8 @@ import ./drawing
 import ./model { Route, State }
 import ./samples { random_file, with_verges_at_finish }
 import ./sleds { Move, moves_on, pile_of, random_group, random_moves }
-import ./track { Track }
+import ./track { Point, Track }
+import ./rules { Velocity }
 
 // Expects the masks to keep just the moves that the plain solver's sled can make.
 fn check_moves(course: Track, route: Route, crossed: Size, moves: [Move]) {

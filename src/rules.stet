@@ -138,6 +138,22 @@ pub spec fn has_reached(move: Velocity, part: Int, whole: Int, x: Int, y: Int) -
     and (2 * y.abs() - 1) * whole <= 2 * move.y.abs() * part
 }
 
+// A cell that the sled is in or on the edge of, at or before an instant, has been reached by then.
+pub proof fn every_touch_is_reached(move: Velocity, touch: Instant, by: Instant, x: Int, y: Int) {
+  require is_over(move, touch.part, touch.whole, x, y)
+  require by.whole > 0, touch.part * by.whole <= by.part * touch.whole
+  claim touches(move.x, move.y, x, y) and has_reached(move, by.part, by.whole, x, y)
+}
+
+// A cell that's been reached really has been touched. If the sled hasn't yet come as far as in
+// `touching_is_real`, it's in that cell or on its edge at this very instant.
+pub proof fn reaching_is_real(move: Velocity, part: Int, whole: Int, x: Int, y: Int) {
+  require touches(move.x, move.y, x, y), has_reached(move, part, whole, x, y)
+  require 0 <= part <= whole, whole > 0
+  claim (x.abs() + y.abs()) * whole <= part * max(move.x.abs() + move.y.abs(), 1)
+    or is_over(move, part, whole, x, y)
+}
+
 // Returns when a move reaches a checkpoint's line from behind, if it does.
 pub fn crossing(checkpoint: Checkpoint, from: Point, move: Velocity) -> Instant? {
   claim if result is not none {

@@ -35,7 +35,7 @@ spec fn clips_at(terrain: Terrain, first: Velocity, tile: Tile, seat: Seat, step
 }
 
 // Says whether any square of a fan finds a wall in a sled's way.
-spec fn stops(terrain: Terrain, fan: [Square], tile: Tile, seat: Seat) -> Bool {
+pub spec fn stops(terrain: Terrain, fan: [Square], tile: Tile, seat: Seat) -> Bool {
   any square in fan { hits(square, walls_in(terrain, square, tile), 64, seat) }
 }
 
