@@ -34,6 +34,8 @@ This is tracks/hairpin.txt. Its designer means sleds to go round the bend, and n
 
 Each turn, the sled picks its velocity and then moves by it, in a straight line between the centers of two cells. The whole line has to be clear: it may not touch a wall, even at a corner or after the finish. A checkpoint counts when the sled reaches its line from behind, later than it did the one before. One move can cross several.
 
+A lap finishes at the instant when it crosses the last checkpoint in its list, and not at an earlier crossing of the same line. It leaves the course if it touches a cell that's off the course, even at an edge or a corner, at or before that instant. What it touches only later is run-off, so `@.~~~~F,,,,` has no shortcut. But a wall just behind the finish can still raise the par.
+
 ## What it prints
 Cells are given as column,row, counted from 1, and velocities as east,south.
 
@@ -77,6 +79,8 @@ Cells are given as column,row, counted from 1, and velocities as east,south.
       4 cells at 12,4
     They save 5 turns. The best lap on the course takes 16.
 
+A cell is marked `!` if it's off the course and some perfect lap touches it at or before its finish. Run-off is marked and counted as any other used cell is, and the best lap on the course may slide into it too.
+
 ## How it works
 Each velocity has a bitboard of positions, in tiles of 8 by 8 cells to a word, and the words of 8 by 8 velocities are kept together in a block (src/block.stet). A turn merges the boards that can steer into a velocity, masks out the sleds that clip a wall or that an earlier sled has beaten, and shifts the rest. The groups of velocities are shared among the cores (src/sweep.stet).
 
@@ -86,7 +90,7 @@ Most sleds are far too slow to matter, and the search avoids them without changi
 3. At the checkpoint, ghosts that no dropped sled could beat take their place (src/ghosts.stet). If a ghost finishes in the par, the race is run again with a wider margin (src/search.stet).
 4. A pass back from the finish, and one forward again, keep just the moves that are on a perfect lap (src/retrace.stet).
 
-A track with ground off the course is also raced without that ground, at the same time.
+A track with ground off the course is also raced with that ground fenced off, at the same time. A fence stops any sled that hasn't yet finished (src/fences.stet).
 
 Only memory limits size and speed. These are for the whole report, on four cores with AVX-512. `python3 bench/draw.py KIND` draws the three that have a kind.
 
@@ -121,20 +125,21 @@ It follows one sled (src/rules.stet). It's proved that:
 |-|-|-|
 | Tiles | Shifting a tile, taking 8 by 8 cells from across two, and masking a rectangle or a half plane give exactly the right cells. | Turning the drawing into tiles, and moving, merging and remembering whole boards. |
 | Walls | A group's wall masks remove from a block exactly the sleds whose moves touch a wall in the tiles, by the referee's rule. | That every block is masked, with its own group's masks, and lists all of its velocities. |
+| The finish | For one velocity and one cell of its path, a tile's mask has a sled that crosses the line exactly when it touches that cell at or before that instant. In the race on the course, a block near the finish keeps no sled that the wall masks would stop. | Putting those masks together, to find the run-off on the map and the moves that a fence stops. That the guide allows for the run-off, and that a leg which may end there isn't reused. |
 | Steering | Given the blocks around it, each velocity that a block keeps gets exactly the sleds that the referee would let steer into it, on each ground, forward and backward. | Finding those blocks, and picking the group's own table for deep snow. |
 | Checkpoints | Each sled in a tile gets the referee's count, even when one move crosses several. Neither the test of a block's bounding box nor the coarse grid misses a crossing. | Filing those sleds under their next legs. |
 | Dropping sleds | The guide only rules out a move whose number is more than the turns left. A leg reports a bound that's no higher than any limit that it gave a turn, and a group only asks the guide about the limit that it's given. | Passing that limit from a turn to its groups, that the guide never overrates a move, and that its goal has every crossing. |
 | Ghosts | If the guide hasn't overrated a dropped sled, its ghost is due no later than the sled would have crossed. A leg races every turn in which ghosts or sleds are due. | Putting ghosts on the board, knowing them on the way back, and that they do as well as their sleds from there. |
 | Reusing legs | A leg is only reused if its guides' numbers and the checkpoints that it met are the same, and its entries and ghosts are all later by the same number of turns. Its exits, trail and bound move on by that number. | Telling whether two entries have the same sleds, and that a leg depends on nothing else. |
 | The way back | Nothing. | That it keeps just the moves of perfect laps, and marks the cells that they touch. |
-| Shortcuts | One is found exactly when the map has a cell off the course, and each is named by such a cell. | How the cells are grouped, that the first one names each group, and the best lap on the course. |
+| Shortcuts | One is found exactly when the map has a cell off the course that isn't run-off, and each is named by such a cell. | How the cells are grouped, that the first one names each group, and the best lap on the course. |
 
 ### Checked on every run
 An answer only stands if the way back from the finish reaches a start, and the map only if it meets no ghost. Those two checks are themselves only tested. The referee has to accept the racing line, which takes exactly the par, before anything is printed. It can't tell whether a faster lap exists.
 
 ### Only tested
-That no legal lap takes fewer turns than the par, that a track said to have no lap has none, and that the map, the choice of racing line and the shortcuts are exact. The tests compare those with a plain solver that shares none of the program's rules or geometry (src/model.tests), at the usual margin and with none.
-- The tracks are hand-drawn, or random scatters of up to 18 by 12, or random courses (src/courses.tests). Those are straights of up to 130 by 6, circuits of up to 48 by 24 and five laps, and fields of up to 39 by 20, with thin fences, narrow gaps, banks and sheets of ice.
+That no legal lap takes fewer turns than the par, that a track said to have no lap has none, and that the map, the choice of racing line, the shortcuts and the best lap on the course are exact. The tests compare those with a plain solver that shares none of the program's rules or geometry (src/model.tests), at the usual margin and with none.
+- The tracks are hand-drawn, or random scatters of up to 18 by 12, or random courses (src/courses.tests). Those are straights of up to 130 by 6, circuits of up to 48 by 24 and five laps, and fields of up to 39 by 20, with thin fences, narrow gaps, banks and sheets of ice. Sprints have run-off, and others have verges on every side of the finish.
 - The tests fail unless ghosts do win, tie, hide a perfect lap and finish where no sled can, and legs with ghosts are reused.
 - Each of the plain solver's crossings has to be followed or have a ghost that's no later, and no move on the way there may be overrated. Reused legs are compared with raced ones.
 - On scatters of up to 70 by 50, the search is only compared with itself when it drops no sled. A circuit of 1000 by 1000 is compared with its reflection, and with answers recorded from slower searches (test/large.sh).
