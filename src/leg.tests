@@ -1,6 +1,6 @@
 // A wrong ghost seldom changes a par, so these tests look at every sled that leaves a leg.
 import ./block { Stash }
-import ./courses { Layout, random_course }
+import ./courses { Layout, random_course, with_laps }
 import ./guide { Guides }
 import ./model { Route, State }
 import ./rules { Velocity }
@@ -87,9 +87,9 @@ test "every sled that leaves a leg is either followed, or has a ghost that's no 
 // Returns the plain solver's moves into the second leg, each in its ghost's turn. Other ghosts may
 // be faster than a sled has room to get, and the guide needn't allow for them. One whose first move
 // is over the next checkpoint is left out too, since it's a leg ahead at once.
-fn sleds_as_early_as(race: Race, course: Track, ghosts: Ghosts) -> Batches {
+fn sleds_as_early_as(race: Race, course: Track, route: Route, ghosts: Ghosts) -> Batches {
   var by_turn = Map<Int, List<Move>>(), entries = List<Batch>()
-  for batch in entries_into(race, model.moves_by_turn(course), 1) {
+  for batch in entries_into(race, model.moves_by_turn(course, route), 1) {
     for move in moves_in(race.terrain, batch) {
       if rules.crossing(course.checkpoints[1], move.at, move.velocity) is not none { continue }
       by_turn.get_or_insert(ghost_turn(race, ghosts, move), []).push(move)
@@ -107,12 +107,17 @@ test "ghosts do all that their sleds could, or else are handed on as ghosts agai
   narrow: u8,
 ) {
   set_time_limit(120s)
-  course = random_course(seed, layout)
-  race = Race(course)
+  sketch = random_course(seed, layout)
+
+  // It needs two legs.
+  course = with_laps(sketch, if sketch.checkpoints.size == 1 { 2 } else { 1 })
+  route = each(Route.all)
+  drawn = Race(course)
+  race = if route is :on_course { drawn.fenced(course) } else { drawn }
   guides = Guides(race)
   var lanes = Sweep(race.terrain, Lane {})
   ghosts = Ghosts { goal: guides.goal_of_leg(0), bound: 20 }
-  entries = sleds_as_early_as(race, course, ghosts)
+  entries = sleds_as_early_as(race, course, route, ghosts)
   plan = Plan { crossed: 1, guide: guides.of_leg(1), entries, ghosts: Ghosts {}, margin: 10_000 }
   of_sleds = exit_turns(race, race_through(race, plan, edit lanes))
   for margin in [Int(narrow % 12), 10_000] {
