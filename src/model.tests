@@ -133,6 +133,27 @@ pub fn moves_by_turn(track: Track, route: Route = :anywhere) -> List<List<(State
   history
 }
 
+// Solves the track with just those cells closed. A closed cell stops a sled as one off the course
+// does in the race on the course, so it's drawn again with only those off the course.
+pub fn solve_closing(track: Track, closed: Set<(Int, Int)>) -> Answer {
+  symbols = List.filled_by(track.symbols.size, i => {
+    kind = ",-:".find(track.symbols[i]) else return track.symbols[i]
+    if closed.has((i % track.width, i / track.width)) { ",-:"[kind] } else { ".~*"[kind] }
+  })
+
+  solve(Track { ..track, symbols }, :on_course)
+}
+
+// Returns the cells that are off the course.
+pub fn verges(track: Track) -> Set<(Int, Int)> {
+  var cells = Set<(Int, Int)>()
+  for i, symbol in track.symbols {
+    if ",-:".has(symbol) { cells.add((i % track.width, i / track.width)) }
+  }
+
+  cells
+}
+
 pub fn solve(track: Track, route: Route = :anywhere) -> Answer {
   (finish, history) = (track.checkpoints.size, moves_by_turn(track, route))
   most_crossed = history.filter_map(moves => moves.map(move => move.1.crossed).max()).max() else 0

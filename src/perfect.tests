@@ -1,18 +1,18 @@
-import ./courses { Layout, random_course, with_laps }
+import random
+import ./courses { Layout, course_file, random_course, with_laps }
 import ./drawing
 import ./model { State }
-import ./samples { random_track }
+import ./samples { random_file, random_track, with_verges_at_finish }
 
 const glacier: Str = embed "../tracks/glacier.txt"
 
 // With no margin, ghosts often win and the race has to be run again.
 fn check_against_model(course: Track) {
   expected = model.solve(course)
-  for margin in [0, usual_margin] { check_laps(course, margin, expected) }
+  for margin in [0, usual_margin] { check_laps(course, Race(course), margin, expected) }
 }
 
-fn check_laps(course: Track, margin: Int, expected: model.Answer) {
-  race = Race(course)
+fn check_laps(course: Track, race: Race, margin: Int, expected: model.Answer) {
   laps = Laps.find(race, margin) catch stuck {
     expect expected.par is none and expected.most_crossed == stuck.crossed
     return
@@ -130,4 +130,37 @@ test "it agrees with the plain solver when a leg is about as long as a guide can
   set_time_limit(120s)
   drift = "*".repeat(each(250, 1000, 1010, 1020, 1100))
   check_against_model(drawing.parse("@..A..{drift}..B...\nlap: A east, B east, B west, A west"))
+}
+
+// Closes some of the cells that are off the course, in both of the ways that a race can.
+fn check_with_cells_closed(course: Track, seed: u64) {
+  var rng = random.new(seed), closed = List<Point>(), gaps = List<Point>()
+  share = rng.below(4)
+  for (x, y) in model.verges(course) {
+    if rng.below(4) <= share { closed.push(Point { x, y }) } else { gaps.push(Point { x, y }) }
+  }
+
+  (race, expected) =
+    (Race(course), model.solve_closing(course, Set.of(closed.map(at => (at.x, at.y)))))
+  for margin in [0, usual_margin] {
+    check_laps(course, race.closing(closed), margin, expected)
+    check_laps(course, race.fenced(course, gaps), margin, expected)
+  }
+}
+
+test "it agrees with the plain solver when cells are closed around the finish" (seed: u64) {
+  set_time_limit(120s)
+  file = each(random_file(seed, 14, 10), course_file(seed, :sprint))
+  check_with_cells_closed(drawing.parse(with_verges_at_finish(file, seed)), seed)
+}
+
+test "it agrees with the plain solver when cells of a larger course are closed" (seed: u64) {
+  set_time_limit(120s)
+  course = each(
+    random_course(seed, :straight),
+    random_course(seed, :field),
+    with_laps(random_course(seed, :circuit), 3),
+  )
+
+  check_with_cells_closed(course, seed)
 }

@@ -44,13 +44,28 @@ pub fn Race.new(track: Track) -> Race {
   }
 }
 
-// The same race, with a fence wherever the track is off the course. That's a wall to a sled, up to
-// and at the instant when it finishes.
-pub fn Race.fenced(self, track: Track) -> Race {
+// The same race, with a fence wherever the track is off the course, except in the gaps.
+pub fn Race.fenced(self, track: Track, gaps: [Point] = []) -> Race {
+  var terrain = Terrain(track, :fenced)
+  for at in gaps { terrain.set_ground(at, track.cell(at.x, at.y).ground) }
+  @with_fences(terrain)
+}
+
+// The same race, with a fence in just those cells.
+pub fn Race.closing(self, cells: [Point]) -> Race {
+  var terrain = @terrain
+  for at in cells { terrain.set_ground(at, :wall) }
+  @with_fences(terrain)
+}
+
+// A fence is a wall to a sled, up to and at the instant when it finishes.
+fn Race.with_fences(self, take terrain: Terrain) -> Race {
+  require @unfenced is none
+
   Race {
     starts: @starts,
     checkpoints: @checkpoints,
-    terrain: Terrain(track, :fenced),
+    terrain,
     unfenced: @terrain,
     forward: @forward,
     backward: @backward,

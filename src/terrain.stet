@@ -2,7 +2,7 @@
 import masks
 import ./grid { Grid, Groups, coarseness }
 import ./tile { Cells, has, side }
-import ./track { Point, Track, blank, is_deep_snow, is_ice, is_off_course, is_wall }
+import ./track { Ground, Point, Track, blank, is_deep_snow, is_ice, is_off_course, is_wall }
 
 // The cells of a tile that have each kind of ground. A coarse cell has every kind that's in any of
 // the cells that it covers.
@@ -70,6 +70,19 @@ pub simd fn Terrain.new(track: Track, verges: Verges) -> Terrain {
 // Returns one tile's share of a run, in the row of the tile where it belongs.
 inline fn as_row(run: u64, tile: Int, y: Size) -> Cells {
   ((run >> (side * tile)) & 0xff) << (side * (y % side))
+}
+
+pub fn Terrain.set_ground(edit self, at: Point, ground: Ground) {
+  (number, cell) = @grid.locate(at)
+  edit kinds = @tiles[number]
+  kinds.packed_snow = with_cell(kinds.packed_snow, cell, ground is :packed_snow)
+  kinds.ice = with_cell(kinds.ice, cell, ground is :ice)
+  kinds.deep_snow = with_cell(kinds.deep_snow, cell, ground is :deep_snow)
+  @open[number] = with_cell(@open[number], cell, ground is not :wall)
+}
+
+fn with_cell(cells: Cells, cell: Cells, is_in: Bool) -> Cells {
+  if is_in { cells | cell } else { cells & ~cell }
 }
 
 pub fn Terrain.coarse(self) -> Terrain {
