@@ -16,6 +16,7 @@ pub const max_change = 2
 
 pub const at_rest = Velocity { x: 0, y: 0 }
 pub const start_of_move = Instant { part: 0, whole: 1 }
+const end_of_move = Instant { part: 1, whole: 1 }
 
 pub fn Instant.is_before(self, other: Instant) -> Bool { @part * other.whole < other.part * @whole }
 
@@ -397,4 +398,87 @@ pub fn is_lap(track: Track, line: [Sled]) -> Bool {
   }
 
   line[line.size - 1].crossed == track.checkpoints.size
+}
+
+// Says whether a lap touches no cell that's off the course, at or before its finish.
+pub fn stays_on_course(track: Track, line: [Sled]) -> Bool {
+  claim result
+    == every turn in 1..line.size { is_on_course(track, line[turn - 1], line[turn].velocity) }
+
+  for turn in 1..line.size {
+    if not is_on_course(track, line[turn - 1], line[turn].velocity) { return false }
+  }
+
+  true
+}
+
+// The same for one move.
+fn is_on_course(track: Track, sled: Sled, move: Velocity) -> Bool {
+  avoids_verges(track, sled.at, move, racing_until(track, sled, move))
+}
+
+// Says whether a move touches no cell that's off the course, at or before an instant.
+fn avoids_verges(track: Track, from: Point, move: Velocity, until: Instant) -> Bool {
+  claim result == every y in min(move.y, 0)..=max(move.y, 0) {
+    every x in min(move.x, 0)..=max(move.x, 0) {
+      not (touches(move.x, move.y, x, y)
+        and has_reached(move, until.part, until.whole, x, y)
+        and is_verge(track, from.x + x, from.y + y))
+    }
+  }
+
+  reach = move.x.abs() + move.y.abs()
+  for y in min(move.y, 0)..=max(move.y, 0) {
+    for x in min(move.x, 0)..=max(move.x, 0) {
+      is_touched = 2 * (move.x * y - move.y * x).abs() <= reach
+        and (2 * x.abs() - 1) * until.whole <= 2 * move.x.abs() * until.part
+        and (2 * y.abs() - 1) * until.whole <= 2 * move.y.abs() * until.part
+      if is_touched and track.cell(from.x + x, from.y + y).is_off_course { return false }
+    }
+  }
+
+  true
+}
+
+spec fn is_verge(track: Track, x: Int, y: Int) -> Bool {
+  if not (0 <= x < track.width and 0 <= y < track.height) { return false }
+  symbol = track.symbols.get(y * track.width + x) else return false
+  symbol is ',' | '-' | ':'
+}
+
+// Returns when a move finishes the lap, or else when it ends.
+fn racing_until(track: Track, sled: Sled, move: Velocity) -> Instant {
+  claim result.whole > 0
+  claim if finishes(track, sled, move) {
+    finish = track.checkpoints[track.checkpoints.size - 1]
+    is_crossing(finish, sled.at, move, result.part, result.whole)
+  } else {
+    result.part == result.whole
+  }
+
+  if not finishes(track, sled, move) { return end_of_move }
+  crossing(track.checkpoints[track.checkpoints.size - 1], sled.at, move)
+    else panic("a move that finishes crosses the last checkpoint")
+}
+
+fn finishes(track: Track, sled: Sled, move: Velocity) -> Bool {
+  sled.crossed < track.checkpoints.size
+    and progress(track.checkpoints, sled.crossed, sled.at, move) == track.checkpoints.size
+}
+
+// Up to that instant, such a move is never in a cell that's off the course, or on the edge of one.
+pub proof fn never_strays(
+  track: Track,
+  from: Point,
+  move: Velocity,
+  now: Instant,
+  until: Instant,
+  x: Int,
+  y: Int,
+) {
+  require is_over(move, now.part, now.whole, x, y)
+  require until.whole > 0, now.part * until.whole <= until.part * now.whole
+  claim if avoids_verges(track, from, move, until) { not is_verge(track, from.x + x, from.y + y) }
+
+  every_touch_is_reached(move, now, until, x, y)
 }

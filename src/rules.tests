@@ -1,4 +1,6 @@
 import ./drawing
+import ./model { State }
+import ./samples { random_file, with_verges_at_finish }
 
 fn choices(ground: Ground, from: Int) -> List<Int> {
   List.filled_by(21, i => i - 10).filter(to => can_change(ground, from, to))
@@ -73,4 +75,30 @@ test "the referee accepts a lap, and refuses each way to cheat" {
   expect not is_lap(course, line_east(0, [(1, 0), (2, 1), (2, 2)]))          // It speeds up on ice.
   expect not is_lap(course, line_east(1, [(0, 0), (1, 1), (2, 2)]))          // It has a head start.
   expect not is_lap(course, line_east(0, [(1, 0), (1, 1), (2, 2), (3, 2)]))  // It crashes.
+}
+
+fn stays_on(row: Str) -> Bool {
+  stays_on_course(
+    drawing.parse("{row}\nlap: A east, F east"),
+    line_east(0, [(1, 0), (2, 1), (3, 2)]),
+  )
+}
+
+test stays_on {
+  "@.A..F." => true
+  "@.A..F," => true  // It has finished by then.
+  "@,A..F." => false
+  "@.A.,F." => false
+}
+
+test "the referee agrees with the plain solver about which moves stay on the course" (seed: u64) {
+  set_time_limit(120s)
+  course = drawing.parse(with_verges_at_finish(random_file(seed, 9, 7), seed))
+  var paths: model.Paths = Map()
+  for (from, to) in model.moves_by_turn(course).flat_map(moves => moves) {
+    State { x, y, crossed, .. } = from
+    sled = Sled { at: Point { x, y }, velocity: at_rest, crossed }
+    expect is_on_course(course, sled, Velocity { x: to.east, y: to.south })
+      == (model.slide(course, :on_course, edit paths, from, to.east, to.south) is not none)
+  }
 }
