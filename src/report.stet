@@ -104,7 +104,7 @@ fn shortcut_list(findings: Findings) -> Text {
   var text =
     "Shortcuts, where a perfect lap leaves the course, are marked {Char(shortcut_mark)} above:\n"
   for shortcut in found {
-    text.add("  {shortcut.size.with_noun("cell", "cells")} at {shortcut.first.label()}\n")
+    text.add("  {shortcut.cells.size.with_noun("cell", "cells")} at {shortcut.first.label()}\n")
   }
 
   text + match findings.par_on_course {

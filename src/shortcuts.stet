@@ -6,7 +6,7 @@ import ./track { Direction, Point, Track }
 
 // Connected cells off the course that perfect laps touch at or before their finish. `first` is the
 // first in reading order.
-pub data Shortcut { first: Point, size: Size }
+pub data Shortcut { first: Point, cells: List<Point> }
 
 pub fn find(track: Track, footprint: [UsedCell]) -> List<Shortcut> {
   claim result.is_empty() == every cell in footprint { not cell.is_shortcut(track) }
@@ -22,19 +22,19 @@ pub fn find(track: Track, footprint: [UsedCell]) -> List<Shortcut> {
       i == 0 and every at in off_course { uncounted.has(at) }
     }
 
-    var waiting: List<Point> = [first], size: Size = 0
+    var waiting: List<Point> = [first], cells = List<Point>()
     while waiting.pop() is some(at) {
-      invariant if shortcuts.is_empty() and size == 0 {
+      invariant if shortcuts.is_empty() and cells.is_empty() {
         waiting == [first] and uncounted.has(first)
       }
 
       if not uncounted.has(at) { continue }
       _ = uncounted.swap_remove(at)
-      size += 1
+      cells.push(at)
       for way in Direction.all { waiting.push(Point { x: at.x + way.x, y: at.y + way.y }) }
     }
 
-    if size > 0 { shortcuts.push(Shortcut { first, size }) }
+    if not cells.is_empty() { shortcuts.push(Shortcut { first, cells }) }
   }
 
   shortcuts

@@ -6,7 +6,7 @@ import ./perfect { Laps }
 import ./samples { random_file, with_verges_at_finish }
 
 // Each cell starts out named after itself, and keeps taking any earlier name from a cell beside it.
-fn plain_shortcuts(cells: [(Int, Int)]) -> List<Shortcut> {
+pub fn plain_shortcuts(cells: [(Int, Int)]) -> List<Shortcut> {
   var names = Map.of(cells, ((x, y)) => ((x, y), (y, x))), has_changed = true
   while has_changed {
     has_changed = false
@@ -21,17 +21,25 @@ fn plain_shortcuts(cells: [(Int, Int)]) -> List<Shortcut> {
   }
 
   Set.of(names.values()).keys().sorted().map(((y, x)) => {
-    Shortcut { first: Point { x, y }, size: names.count((_, name) => name == (y, x)) }
+    shortcut_of(cells.filter(cell => names[cell] == (y, x)).sorted_by(cell => (cell.1, cell.0)))
   })
+}
+
+// The cells have to be in reading order.
+pub fn shortcut_of(cells: [(Int, Int)]) -> Shortcut {
+  points = cells.map(((x, y)) => Point { x, y })
+  Shortcut { first: points[0], cells: points }
+}
+
+// Puts its cells in reading order, so that it can be compared.
+pub fn tidied(shortcut: Shortcut) -> Shortcut {
+  Shortcut { ..shortcut, cells: shortcut.cells.sorted_by(at => (at.y, at.x)) }
 }
 
 test "separate stretches off the course are separate shortcuts" {
   course = drawing.parse("@,,.-.:F.,\nlap: F east")
-  expect find(course, Laps.find(Race(course)).footprint()) == [
-    Shortcut { first: Point { x: 1, y: 0 }, size: 2 },
-    Shortcut { first: Point { x: 4, y: 0 }, size: 1 },
-    Shortcut { first: Point { x: 6, y: 0 }, size: 1 },
-  ]
+  expect find(course, Laps.find(Race(course)).footprint()).map(tidied)
+    == [shortcut_of([(1, 0), (2, 0)]), shortcut_of([(4, 0)]), shortcut_of([(6, 0)])]
 }
 
 test "any cells off the course are grouped by their sides, and named by the first" (
@@ -50,7 +58,8 @@ test "any cells off the course are grouped by their sides, and named by the firs
     if is_off_course and not is_run_off { off_course.push((x, y)) }
   }
 
-  expect find(drawing.parse("{file}@F\nlap: F east"), footprint) == plain_shortcuts(off_course)
+  expect find(drawing.parse("{file}@F\nlap: F east"), footprint).map(tidied)
+    == plain_shortcuts(off_course)
 }
 
 test "a U is one shortcut, and a cell that only meets it at a corner is another" {
@@ -61,20 +70,15 @@ test "a U is one shortcut, and a cell that only meets it at a corner is another"
     is_run_off: false,
   })
 
-  expect find(course, everywhere) == [
-    Shortcut { first: Point { x: 1, y: 0 }, size: 5 },
-    Shortcut { first: Point { x: 0, y: 2 }, size: 1 },
-  ]
+  expect find(course, everywhere).map(tidied)
+    == [shortcut_of([(1, 0), (3, 0), (1, 1), (2, 1), (3, 1)]), shortcut_of([(0, 2)])]
 }
 
 test "a cell that's only run-off doesn't join two shortcuts" {
   course = drawing.parse(",,,@F\nlap: F east")
   verge =
     List.filled_by(3, x => UsedCell { at: Point { x, y: 0 }, is_stop: true, is_run_off: x == 1 })
-  expect find(course, verge) == [
-    Shortcut { first: Point { x: 0, y: 0 }, size: 1 },
-    Shortcut { first: Point { x: 2, y: 0 }, size: 1 },
-  ]
+  expect find(course, verge) == [shortcut_of([(0, 0)]), shortcut_of([(2, 0)])]
 }
 
 // It goes through Findings, so it checks what the report is given.
@@ -87,7 +91,7 @@ fn check_against_model(file: Str) {
   }
 
   off_course = expected.touched_in_lap.keys().filter(((x, y)) => ",-:".has(rows[y][x]))
-  expect findings.shortcuts == plain_shortcuts(off_course)
+  expect findings.shortcuts.map(tidied) == plain_shortcuts(off_course)
 
   honest = model.solve(course, :on_course).par
   race = Race(course)
