@@ -178,3 +178,14 @@ pub fn solve(track: Track, route: Route = :anywhere) -> Answer {
   stops = Set.of(perfect.map(state => (state.x, state.y)))
   Answer { par: history.size, most_crossed, stops, used, touched_in_lap, perfect_moves }
 }
+
+// Returns the cells that are closed by racing until no fastest lap leaves the course, or no lap is
+// left.
+pub fn shortcut_cells(track: Track) -> Set<(Int, Int)> {
+  var closed = Set<(Int, Int)>()
+  loop {
+    touched = solve_closing(track, closed).touched_in_lap.intersection(verges(track))
+    if touched.is_empty() { return closed }
+    closed.add_all(touched)
+  }
+}

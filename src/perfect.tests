@@ -33,7 +33,7 @@ fn check_laps(course: Track, race: Race, margin: Int, expected: model.Answer) {
 }
 
 // It has to begin at the first start that has a perfect lap, and steer as little as it can.
-fn check_line(line: [Sled], expected: model.Answer) {
+pub fn check_line(line: [Sled], expected: model.Answer) {
   expect expected.par == line.size - 1
   states = line.map(sled => State {
     x: sled.at.x,

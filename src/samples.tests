@@ -69,3 +69,17 @@ pub fn with_verges_at_finish(file: Str, seed: u64) -> Text {
 
   rows.map(row => row.utf8_lossy()).join("\n")
 }
+
+// Puts some of the walls and some of the ground off the course, so that one shortcut hides another.
+pub fn with_gaps(file: Str, seed: u64) -> Text {
+  var rng = random.new(seed), rows = file.lines().map(row => copy row.bytes)
+  rarity = 3 + rng.below(12)
+  for y in 0..rows.size - 1 {
+    for edit symbol in rows[y] {
+      kind = ".~*#".find(symbol) else continue
+      if rng.below(rarity) == 0 { symbol = ",-:,"[kind] }
+    }
+  }
+
+  rows.map(row => row.utf8_lossy()).join("\n")
+}
