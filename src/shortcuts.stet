@@ -41,6 +41,9 @@ pub fn find(track: Track, footprint: [UsedCell]) -> List<Shortcut> {
 }
 
 // Returns the fewest turns of a lap that stays on the course up to its finish, if there is one.
-pub fn par_on_course(track: Track, race: Race) -> Int? {
-  search.explore(race.fenced(track), :one_lap).par catch search.NoLap(_) { none }
+pub fn par_on_course(track: Track, race: Race) -> Int? { par_of(race.fenced(track)) }
+
+// Returns none if the race has no lap.
+pub fn par_of(race: Race) -> Int? {
+  search.explore(race, :one_lap).par catch search.NoLap(_) { none }
 }
