@@ -1,17 +1,24 @@
-// laps [TRACK]
+// laps [--shortcuts] [TRACK]
 //
 // Reads a drawn racetrack, and prints its par, a racing line and every cell that some perfect lap
-// uses.
+// uses. With --shortcuts, it finds the hidden shortcuts too, and says what each is worth.
 import cli
 import io
 import system
 import ./drawing
 import ./findings { Findings }
 import ./report
+import ./search { NoLap }
+import ./survey { Survey }
 import ./track { Track }
 
 // Finds a drawn racetrack's fastest lap. It reads standard input if there's no file.
-data Options { file: cli.File? }
+data Options {
+  file: cli.File?,
+  // find every shortcut, even those that better ones hide, and say what each saves alone and what
+  // the par is without it
+  shortcuts: Bool,
+}
 
 Options is cli.Cli { file as "TRACK" }
 
@@ -28,6 +35,16 @@ fn read_track(file: cli.File?) -> Track {
   drawing.parse(io.reader_or_stdin(file?.path()).read_all().into_text_lossy())
 }
 
+fn print_report(course: Track, is_on_shortcuts: Bool) {
+  if is_on_shortcuts {
+    found = Survey(course)
+    io.with_stdout(add => report.write_survey(course, found, add))
+  } else {
+    findings = Findings(course)
+    io.with_stdout(add => report.write(course, findings, add))
+  }
+}
+
 fn main() -> u8 {
   options = cli.read<Options>("laps") catch e { return cli.report(e) }
   course = read_track(options.file) catch e {
@@ -37,9 +54,11 @@ fn main() -> u8 {
     }
   }
 
-  findings = Findings(course) catch stuck { return complain(no_lap, report.no_lap(course, stuck)) }
-  io.with_stdout(add => report.write(course, findings, add)) catch e {
-    return complain(lost_output, "the output is incomplete: {e}")
+  print_report(course, options.shortcuts) catch e {
+    return match e {
+      NoLap(stuck) => complain(no_lap, report.no_lap(course, stuck))
+      io.Error(reason) => complain(lost_output, "the output is incomplete: {reason}")
+    }
   }
 
   0

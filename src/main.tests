@@ -70,3 +70,22 @@ test "a track with no lap exits with 1" with scenarios {
       == CommandResult { exit_code: 1, stderr }
   })
 }
+
+test "--shortcuts prints its own report, from a file or from standard input" with scenarios {
+  with_tool(() => {
+    run = run_command("--shortcuts sprint")
+    expect run.exit_code == 0
+      and run.stdout.starts_with("Par: 3 turns\nBest lap on the course: 3 turns\n")
+    expect run_command("--shortcuts", input: sprint) == run
+  })
+}
+
+test "--shortcuts keeps the messages for no lap and for bad input" with scenarios {
+  with_tool(() => {
+    stderr = "laps: there's no lap: no sled can cross checkpoint 1, F east\n"
+    expect run_command("--shortcuts", input: "@.,.#.F\nlap: F east\n")
+      == CommandResult { exit_code: 1, stderr }
+    expect run_command("--shortcuts x") == run_command("x")
+    expect run_command("--shortcuts", input: "@?F") == run_command("", input: "@?F")
+  })
+}

@@ -4,11 +4,15 @@ import ./findings { Findings }
 import ./perfect { UsedCell }
 import ./rules { Sled, Velocity }
 import ./search { NoLap }
+import ./shortcuts { Shortcut }
+import ./survey { Rating, Survey }
 import ./track { Checkpoint, Point, Track, blank, wide_letter }
 
 const passed_mark: u8 = '+'
 const stop_mark: u8 = 'o'
 const shortcut_mark: u8 = '!'
+
+const no_shortcuts = "Shortcuts: none. No perfect lap leaves the course.\n"
 
 // A drawing is passed on in pieces of about this many bytes.
 const piece_size = 1 << 16
@@ -20,13 +24,37 @@ data Mark { at: Point, symbol: u8 }
 pub fn write<E>(track: Track, findings: Findings, add: fn([u8]) fails E) {
   Findings { par, line, footprint, .. } = findings
   add("Par: {turns(par)}\n\n")
-  add("A racing line, with the last digit of each turn where it ends:\n")
-  draw(track, line_marks(line), add)
-  add("\n{line_table(track, line)}\n")
-  add("Perfect laps use {footprint.size.with_noun("cell", "cells")}. ")
+  write_line(track, "A racing line", line, add)
+  add("\nPerfect laps use {footprint.size.with_noun("cell", "cells")}. ")
   add("They stop on {Char(stop_mark)} and pass over {Char(passed_mark)}:\n")
   draw(track, footprint.map(cell => footprint_mark(track, cell)), add)
   add("\n{shortcut_list(findings)}")
+}
+
+// The same for the report on shortcuts.
+pub fn write_survey<E>(track: Track, survey: Survey, add: fn([u8]) fails E) {
+  honest = survey.par_on_course()
+  add("Par: {turns(survey.par)}\n")
+  add("Best lap on the course: {honest.map(turns) else "none"}\n\n")
+  if survey.ratings.is_empty() {
+    add(no_shortcuts)
+  } else {
+    marks = shortcut_marks(survey.ratings)
+    add("Shortcuts use {marks.size.with_noun("cell", "cells")}, marked {Char(shortcut_mark)}:\n")
+    draw(track, marks, add)
+    add("\n{survey.ratings.map(rating => rating_line(rating, honest)).join("")}")
+  }
+
+  if survey.line is some(line) {
+    add("\n")
+    write_line(track, "A racing line on the course", line, add)
+  }
+}
+
+fn write_line<E>(track: Track, title: Str, line: [Sled], add: fn([u8]) fails E) {
+  add("{title}, with the last digit of each turn where it ends:\n")
+  draw(track, line_marks(line), add)
+  add("\n{line_table(track, line)}")
 }
 
 pub fn no_lap(track: Track, stuck: NoLap) -> Text {
@@ -97,15 +125,11 @@ fn footprint_mark(track: Track, cell: UsedCell) -> Mark {
 
 fn shortcut_list(findings: Findings) -> Text {
   (found, par) = (findings.shortcuts, findings.par)
-  if found.is_empty() {
-    return "Shortcuts: none. No perfect lap leaves the course.\n"
-  }
+  if found.is_empty() { return no_shortcuts }
 
   var text =
     "Shortcuts, where a perfect lap leaves the course, are marked {Char(shortcut_mark)} above:\n"
-  for shortcut in found {
-    text.add("  {shortcut.cells.size.with_noun("cell", "cells")} at {shortcut.first.label()}\n")
-  }
+  for shortcut in found { text.add("  {name_of(shortcut)}\n") }
 
   text + match findings.par_on_course {
     none => "No lap stays on the course.\n"
@@ -113,6 +137,31 @@ fn shortcut_list(findings: Findings) -> Text {
       "They save nothing, since a lap on the course also takes the par.\n"
     some(honest) => "They save {turns(honest - par)}. The best lap on the course takes {honest}.\n"
   }
+}
+
+fn name_of(shortcut: Shortcut) -> Text {
+  "{shortcut.cells.size.with_noun("cell", "cells")} at {shortcut.first.label()}"
+}
+
+fn shortcut_marks(ratings: [Rating]) -> List<Mark> {
+  var marks = ratings.flat_map(rating => {
+    rating.shortcut.cells.map(at => Mark { at, symbol: shortcut_mark })
+  })
+
+  marks.sort_by_int(mark => mark.at.y)
+  marks
+}
+
+fn rating_line(rating: Rating, par_on_course: Int?) -> Text {
+  alone: Text = match (rating.alone, par_on_course) {
+    (none, _) => "gives no lap"
+    (some(par), none) => "gives a lap of {turns(par)}"
+    (some(par), some(honest)) if par == honest => "saves nothing"
+    (some(par), some(honest)) => "saves {turns(honest - par)}"
+  }
+
+  without = rating.without.map(par => "the par is {turns(par)}") else "there's no lap"
+  "  {name_of(rating.shortcut)}: alone it {alone}, and without it {without}\n"
 }
 
 // Writes the designer's drawing with the marks, which are sorted by row. A later one covers an

@@ -8,6 +8,13 @@ pub fn report_on(file: Str) -> Text {
   report.utf8_lossy()
 }
 
+pub fn survey_on(file: Str) -> Text {
+  course = drawing.parse(file)
+  var report = List<u8>()
+  write_survey(course, Survey(course), piece => report.extend(piece))
+  report.utf8_lossy()
+}
+
 test "letters from any alphabet are drawn again, and trailing blanks aren't" {
   expect report_on("@ΩЖ  \n#ΩЖ#\nlap: Ω east, Ж east").contains("ends:\n@12\n#ΩЖ#\n\n")
 }
@@ -55,4 +62,19 @@ test "a move is drawn over just the cells that the plain solver's sled touches" 
       expect Set.of(drawn) == Set.of(model.cells_under(east, south))
     }
   }
+}
+
+fn line_for(alone: Int?, par_on_course: Int?, without: Int?) -> Text {
+  at = Point { x: 1233, y: 0 }
+  rating_line(
+    Rating { shortcut: Shortcut { first: at, cells: [at] }, alone, without },
+    par_on_course,
+  )
+}
+
+test "a rating's counts are written as all others are" {
+  expect line_for(1, 2, 1)
+    == "  1 cell at 1234,1: alone it saves 1 turn, and without it the par is 1 turn\n"
+  expect line_for(1200, none, 1300)
+    .ends_with(": alone it gives a lap of 1,200 turns, and without it the par is 1,300 turns\n")
 }
