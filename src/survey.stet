@@ -5,7 +5,10 @@ import ./hidden { Uncovered }
 import ./race { Race }
 import ./rules { Sled }
 import ./shortcuts { Shortcut, par_of }
-import ./track { Track }
+import ./track { Point, Track }
+
+// A run of shortcuts that changes the par is cut into this many. Only the speed depends on it.
+const run_count = 4
 
 // `alone` is the par when every other cell off the course is closed, and `without` is the par when
 // just its own cells are. Either is none if that leaves no lap.
@@ -21,17 +24,50 @@ pub fn Survey.new(track: Track) -> Survey {
 
   race = Race(track)
   Uncovered { par, shortcuts: found, line } = hidden.uncover(track, race)
-  ratings = parallel.map(found, shortcut => Rating {
-    shortcut,
-    alone: par_of(race.fenced(track, shortcut.cells)),
-    without: par_of(race.closing(shortcut.cells)),
+
+  // Large ones are the likeliest to matter, so this leaves long runs of those that don't.
+  by_size = found.sorted_by(shortcut => shortcut.cells.size)
+  alone = par_for_each(by_size, turns_in(line), cells => par_of(race.fenced(track, cells)))
+  without = par_for_each(by_size, par, cells => par_of(race.closing(cells)))
+  ratings = List.filled_by(by_size.size, i => {
+    Rating { shortcut: by_size[i], alone: alone[i], without: without[i] }
   })
 
   Survey { par, ratings: ranked(ratings), line }
 }
 
+// `par_with` opens cells, or else it closes them, and `usual` is the par when it's given none.
+// Either way, more cells can only move the par further. So if a run of shortcuts together leaves it
+// as it is, so does each of them, and most never need a race of their own.
+fn par_for_each(found: [Shortcut], usual: Int?, par_with: pure fn([Point]) -> Int?) -> List<Int?> {
+  var pars = List.filled(found.size, usual), runs = cut(0, found.size)
+  while not runs.is_empty() {
+    raced = parallel.map(runs, ((start, end)) => {
+      par_with(found[start..end].flat_map(shortcut => shortcut.cells))
+    })
+
+    for i, (start, end) in runs.take() {
+      if end - start == 1 {
+        pars[start] = raced[i]
+      } else if raced[i] != usual {
+        runs.append(cut(start, end))
+      }
+    }
+  }
+
+  pars
+}
+
+// Cuts a run into shorter ones, of about the same length.
+fn cut(start: Size, end: Size) -> List<(Size, Size)> {
+  (length, count) = (end - start, min(end - start, run_count))
+  List.filled_by(count, i => (start + length * i / count, start + length * (i + 1) / count))
+}
+
 // Returns none if no lap stays on the course.
-pub fn Survey.par_on_course(self) -> Int? { (try @line).size - 1 }
+pub fn Survey.par_on_course(self) -> Int? { turns_in(@line) }
+
+fn turns_in(line: List<Sled>?) -> Int? { (try line).size - 1 }
 
 fn ranked(ratings: [Rating]) -> List<Rating> {
   ratings.sorted_by(rating => {

@@ -78,3 +78,30 @@ test "no lap counts as more than any number of turns" {
 
   expect ranked(ratings.reversed()) == ratings
 }
+
+// A shortcut changes this par by itself if it's in `strong`, and with the next if both are in
+// `weak`.
+fn made_up_par(cells: [Point], strong: u64, weak: u64) -> Int? {
+  var bits: u64 = 0
+  for at in cells { bits |= u64(1) << at.x }
+  change = (bits & strong).count_ones() + (bits & weak & ((bits & weak) >> 1)).count_ones()
+  if change > 2 { none } else { 10 + change }
+}
+
+test "racing runs of shortcuts gives the figures that racing each one would" (
+  count: u8,
+  seeds: [u64; 3],
+  weak: u64,
+) {
+  found = List.filled_by(count % 65, x => shortcut_of([(x, 0)]))
+  strong = seeds[0] & seeds[1] & seeds[2]
+  expect par_for_each(found, 10, cells => made_up_par(cells, strong, weak))
+    == found.map(shortcut => made_up_par(shortcut.cells, strong, weak))
+}
+
+test "it rates a track of many shortcuts as the plain solver does" (seed: u64) {
+  set_time_limit(120s)
+  road = ".".repeat(30)
+  file = "@{road}\n{road}.\n{"#".repeat(28)}...\n{road}.\nF{road}\nlap: F west"
+  check_against_model(drawing.parse(with_gaps(file, seed)))
+}
