@@ -15,6 +15,17 @@ pub fn find(track: Track, footprint: [UsedCell]) -> List<Shortcut> {
       and any cell in footprint { cell.at == shortcut.first and not cell.is_run_off }
   }
 
+  // No such cell is left out, and no other is listed.
+  claim every cell in footprint {
+    if cell.is_shortcut(track) { is_listed(result, cell.at) }
+  }
+
+  claim every shortcut in result {
+    every at in shortcut.cells {
+      any cell in footprint { cell.at == at and cell.is_shortcut(track) }
+    }
+  }
+
   off_course = footprint.filter_map(cell => if cell.is_shortcut(track) { cell.at } else { none })
   var shortcuts = List<Shortcut>(), uncounted = Set.of(off_course)
   for i, first in off_course {
@@ -22,10 +33,30 @@ pub fn find(track: Track, footprint: [UsedCell]) -> List<Shortcut> {
       i == 0 and every at in off_course { uncounted.has(at) }
     }
 
+    invariant every at in off_course { uncounted.has(at) or is_listed(shortcuts, at) }
+    invariant every at in off_course[..i] { not uncounted.has(at) }
+    invariant every at: Point {
+      if uncounted.has(at) { off_course.has(at) }
+    }
+
+    invariant every shortcut in shortcuts {
+      every at in shortcut.cells { off_course.has(at) }
+    }
+
     var waiting: List<Point> = [first], cells = List<Point>()
     while waiting.pop() is some(at) {
       invariant if shortcuts.is_empty() and cells.is_empty() {
         waiting == [first] and uncounted.has(first)
+      }
+
+      invariant every other in off_course {
+        uncounted.has(other) or cells.has(other) or is_listed(shortcuts, other)
+      }
+
+      invariant every other in off_course[..i] { not uncounted.has(other) }
+      invariant waiting == [first] or not uncounted.has(first)
+      invariant every other: Point {
+        if uncounted.has(other) or cells.has(other) { off_course.has(other) }
       }
 
       if not uncounted.has(at) { continue }
@@ -38,6 +69,10 @@ pub fn find(track: Track, footprint: [UsedCell]) -> List<Shortcut> {
   }
 
   shortcuts
+}
+
+spec fn is_listed(shortcuts: [Shortcut], at: Point) -> Bool {
+  any shortcut in shortcuts { shortcut.cells.has(at) }
 }
 
 // Returns the fewest turns of a lap that stays on the course up to its finish, if there is one.

@@ -22,6 +22,8 @@ pub fn Survey.new(track: Track) -> Survey {
     rules.is_lap(track, line) and rules.stays_on_course(track, line)
   }
 
+  claim if succeeds { is_ranked(result.ratings) }
+
   race = Race(track)
   Uncovered { par, shortcuts: found, line } = hidden.uncover(track, race)
 
@@ -70,8 +72,30 @@ pub fn Survey.par_on_course(self) -> Int? { turns_in(@line) }
 fn turns_in(line: List<Sled>?) -> Int? { (try line).size - 1 }
 
 fn ranked(ratings: [Rating]) -> List<Rating> {
+  claim result.size == ratings.size and every rating in ratings { result.has(rating) }
+  claim is_ranked(result)
+
   ratings.sorted_by(rating => {
     (alone, without, first) = (rating.alone, rating.without, rating.shortcut.first)
     (alone is none, alone else 0, without is not none, -(without else 0), first.y, first.x)
   })
+}
+
+// This is the order in README.md.
+spec fn is_ranked(ratings: [Rating]) -> Bool {
+  every i in 1..ratings.size { may_precede(ratings[i - 1], ratings[i]) }
+}
+
+spec fn may_precede(a: Rating, b: Rating) -> Bool {
+  if a.alone != b.alone { return is_fewer(a.alone, b.alone) }
+  if a.without != b.without { return is_fewer(b.without, a.without) }
+  (first, second) = (a.shortcut.first, b.shortcut.first)
+  first.y < second.y or (first.y == second.y and first.x <= second.x)
+}
+
+// No lap counts as more than any number of turns.
+spec fn is_fewer(a: Int?, b: Int?) -> Bool {
+  turns = a else return false
+  other = b else return true
+  turns < other
 }
