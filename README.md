@@ -5,6 +5,7 @@ A solver for grid racing with momentum. Draw a track, and it prints the par (the
     stet build
     tmp/main tracks/hairpin.txt
     tmp/main < tracks/glacier.txt
+    tmp/main --shortcuts tracks/hairpin.txt
 
 It exits with 1 if the track has no lap, 2 if the file can't be read or has a mistake, 3 if the report couldn't be written, and 102 if it's refused the memory that it needs.
 
@@ -81,6 +82,33 @@ Cells are given as column,row, counted from 1, and velocities as east,south.
 
 A cell is marked `!` if it's off the course and some perfect lap touches it at or before its finish. Run-off is marked and counted as any other used cell is, and the best lap on the course may slide into it too.
 
+## Hidden shortcuts, and what each is worth
+That report only has the shortcuts that perfect laps take, so the best one hides the others. `--shortcuts` finds those too, and prints its own report. Here the second gap is hidden by the first:
+
+    Par: 9 turns
+    Best lap on the course: 18 turns
+
+    Shortcuts use 8 cells, marked !:
+    ################################
+    #@............................##
+    #..............................#
+    #######!!#########!!#######....#
+    #######!!#########!!#######....#
+    #F.............................#
+    #F............................##
+    ################################
+
+      4 cells at 8,4: alone it saves 9 turns, and without it the par is 15 turns
+      4 cells at 19,4: alone it saves 3 turns, and without it the par is 9 turns
+
+It ends with a racing line on the course, which is chosen among the best laps there, and is drawn and tabled as above.
+
+A lap may not touch a *closed* cell, even at an edge or a corner, at or before its finish. It may slide into one afterward. The program closes every cell off the course that some fastest lap touches by its finish, and races again, until no fastest lap leaves the course or no lap is left. The shortcuts are the groups of all those cells, joined by their sides and named by their first in reading order. Each gets two figures:
+- **Alone** is the fewest turns when its cells are open and every other cell off the course is closed. It saves the difference from the best lap on the course. Two gaps that only help together each save nothing.
+- **Without it** is the fewest turns when only its own cells are closed.
+
+They're sorted by fewest turns alone, then by most turns without it, then in reading order. No lap counts as more than any number of turns. If no lap stays on the course, the second line ends in `none`, each shortcut says what lap it gives alone, and there's no racing line.
+
 ## How it works
 Each velocity has a bitboard of positions, in tiles of 8 by 8 cells to a word, and the words of 8 by 8 velocities are kept together in a block (src/block.stet). A turn merges the boards that can steer into a velocity, masks out the sleds that clip a wall or that an earlier sled has beaten, and shifts the rest. The groups of velocities are shared among the cores (src/sweep.stet).
 
@@ -91,6 +119,8 @@ Most sleds are far too slow to matter, and the search avoids them without changi
 4. A pass back from the finish, and one forward again, keep just the moves that are on a perfect lap (src/retrace.stet).
 
 A track with ground off the course is also raced with that ground fenced off, at the same time. A fence stops any sled that hasn't yet finished (src/fences.stet).
+
+`--shortcuts` closes cells with the same fences (src/hidden.stet). Most shortcuts change nothing by themselves, so it opens or closes a run of them at once, and only cuts up a run that changes the par (src/survey.stet).
 
 Only memory limits size and speed. These are for the whole report, on four cores with AVX-512. `python3 bench/draw.py KIND` draws the three that have a kind.
 
@@ -104,6 +134,8 @@ Only memory limits size and speed. These are for the whole report, on four cores
 | A straight of 200,000 by 3 | | 632 | 7 s | 1.7 GB |
 | A sprint across a track that's 160,000 cells wide | | 3 | 0.6 s | 1.8 GB |
 | 1000 by 1000 of open snow, with the finish walled off | | no lap | 1.5 s | 1 GB |
+
+With `--shortcuts`, the circuit of 1000 by 1000 has 159 shortcuts, and takes 2.7 s and 105 MB. The wider one has 346, and takes 6 s. It's slowest when every shortcut matters: one with 150 that every lap needs takes 22 s. It runs a race on each core, so it can need that many times the memory of one.
 
 A race that has to be run again takes about twice as long. Memory can grow much faster than the file:
 - A leg of more than about 255 turns is too long for its guide, so it follows nearly every sled. So does a leg whose checkpoint can't be reached.
@@ -119,6 +151,7 @@ It follows one sled (src/rules.stet). It's proved that:
 - It allows exactly the changes of velocity in the table above. In any snow, a sled can always slow down, set off and keep crawling.
 - It counts the next checkpoint exactly when the sled reaches its line heading the right way, and later than it crossed the one before, even within one move.
 - It accepts a lap exactly when that starts at rest on a start, makes only such moves, and crosses every checkpoint.
+- It says that a lap stays on the course exactly when no move touches a cell that's off it, even at a corner, at or before the finish.
 
 ### The search
 | Step | Proved | Only tested |
@@ -132,10 +165,11 @@ It follows one sled (src/rules.stet). It's proved that:
 | Ghosts | If the guide hasn't overrated a dropped sled, its ghost is due no later than the sled would have crossed. A leg races every turn in which ghosts or sleds are due. | Putting ghosts on the board, knowing them on the way back, and that they do as well as their sleds from there. |
 | Reusing legs | A leg is only reused if its guides' numbers and the checkpoints that it met are the same, and its entries and ghosts are all later by the same number of turns. Its exits, trail and bound move on by that number. | Telling whether two entries have the same sleds, and that a leg depends on nothing else. |
 | The way back | Nothing. | That it keeps just the moves of perfect laps, and marks the cells that they touch. |
-| Shortcuts | One is found exactly when the map has a cell off the course that isn't run-off, and each is named by such a cell. | How the cells are grouped, that the first one names each group, and the best lap on the course. |
+| Shortcuts | One is found exactly when the map has a cell off the course that isn't run-off, and each is named by such a cell. Grouping leaves out no such cell, and adds no other. | Which group each cell is in, that the first one names each group, and the best lap on the course. |
+| `--shortcuts` | The list is in the order above, by the figures that were found. | Closing and opening cells, that no shortcut stays hidden, and that both figures are exact, whether they come from a run or from a race of their own. |
 
 ### Checked on every run
-An answer only stands if the way back from the finish reaches a start, and the map only if it meets no ghost. Those two checks are themselves only tested. The referee has to accept the racing line, which takes exactly the par, before anything is printed. It can't tell whether a faster lap exists.
+An answer only stands if the way back from the finish reaches a start, and the map only if it meets no ghost. Those two checks are themselves only tested. The referee has to accept the racing line, which takes exactly the par, before anything is printed. With `--shortcuts` it has to accept the racing line on the course, and agree that it stays there, and the turns that are printed are counted from that line. It can't tell whether a faster lap exists.
 
 ### Only tested
 That no legal lap takes fewer turns than the par, that a track said to have no lap has none, and that the map, the choice of racing line, the shortcuts and the best lap on the course are exact. The tests compare those with a plain solver that shares none of the program's rules or geometry (src/model.tests), at the usual margin and with none.
@@ -143,6 +177,7 @@ That no legal lap takes fewer turns than the par, that a track said to have no l
 - The tests fail unless ghosts do win, tie, hide a perfect lap and finish where no sled can, and legs with ghosts are reused.
 - Each of the plain solver's crossings has to be followed or have a ghost that's no later, and no move on the way there may be overrated. Reused legs are compared with raced ones.
 - On scatters of up to 70 by 50, the search is only compared with itself when it drops no sled. A circuit of 1000 by 1000 is compared with its reflection, and with answers recorded from slower searches (test/large.sh).
+- For `--shortcuts`, the plain solver closes cells round by round, and races twice for each shortcut. It also races with the listed cells closed, to see that none stays hidden. A circuit of 1000 by 1000 with 279 shortcuts is timed against its plain report, and compared with the answer recorded from two races for each (test/shortcuts.py).
 - Tracks with up to 900,000 starts are timed against the same with few (test/starts.py).
 
 Reading the file and writing the report are only tested too.
