@@ -32,12 +32,13 @@ pub data Track {
   checkpoints: List<Checkpoint>,
 }
 
+pub const wall_symbol: u8 = '#'
 pub const blank: u8 = ' '
 
 // This stands for a checkpoint's letter that isn't ASCII, so that every cell takes one byte.
 pub const wide_letter: u8 = '?'
 
-pub inline fn is_wall(symbol: u8) -> Bool { (symbol == '#') | (symbol == blank) }
+pub inline fn is_wall(symbol: u8) -> Bool { (symbol == wall_symbol) | (symbol == blank) }
 pub inline fn is_ice(symbol: u8) -> Bool { (symbol == '~') | (symbol == '-') }
 pub inline fn is_deep_snow(symbol: u8) -> Bool { (symbol == '*') | (symbol == ':') }
 
@@ -73,3 +74,7 @@ pub fn Track.cell(self, x: Int, y: Int) -> Cell {
 }
 
 pub fn Track.row(self, y: Size) -> [u8] { @symbols[y * @width..(y + 1) * @width] }
+
+pub fn Track.wall_up(edit self, cells: [Point]) {
+  for at in cells { @symbols[at.y * @width + at.x] = wall_symbol }
+}
