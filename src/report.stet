@@ -62,7 +62,7 @@ pub fn no_lap(track: Track, stuck: NoLap) -> Text {
   "there's no lap: no sled can cross checkpoint {stuck.crossed + 1}, {missed}"
 }
 
-fn turns(count: Int) -> Text { count.with_noun("turn", "turns") }
+pub fn turns(count: Int) -> Text { count.with_noun("turn", "turns") }
 
 fn describe(checkpoint: Checkpoint) -> Text { "{checkpoint.name} {checkpoint.direction.name}" }
 
