@@ -1,16 +1,19 @@
-// laps [--shortcuts] [TRACK]
+// laps [--shortcuts | --wall-up] [TRACK]
 //
 // Reads a drawn racetrack, and prints its par, a racing line and every cell that some perfect lap
-// uses. With --shortcuts, it finds the hidden shortcuts too, and says what each is worth.
+// uses. With --shortcuts, it finds the hidden shortcuts too, and says what each is worth. With
+// --wall-up, it prints the track again with walls in their place.
 import cli
 import io
 import system
 import ./drawing
 import ./findings { Findings }
 import ./report
+import ./reprint
 import ./search { NoLap }
 import ./survey { Survey }
 import ./track { Track }
+import ./walled { Refusal, Walled }
 
 // Finds a drawn racetrack's fastest lap. It reads standard input if there's no file.
 data Options {
@@ -18,7 +21,10 @@ data Options {
   // find every shortcut, even those that better ones hide, and say what each saves alone and what
   // the par is without it
   shortcuts: Bool,
-}
+  // print the track file again, with # in every cell that --shortcuts marks, and end it with its
+  // par and racing line as comments
+  wall_up: Bool,
+} where not (shortcuts and wall_up), "--wall-up can't be used with --shortcuts"
 
 Options is cli.Cli { file as "TRACK" }
 
@@ -31,12 +37,17 @@ fn complain(exit_code: u8, message: Str) -> u8 {
   io.report(exit_code, "laps: {system.unquoted_line(message)}")
 }
 
-fn read_track(file: cli.File?) -> Track {
-  drawing.parse(io.reader_or_stdin(file?.path()).read_all().into_text_lossy())
+// Returns the file too, if it's to be printed again.
+fn read_track(options: Options) -> (Track, List<u8>?) {
+  file = io.reader_or_stdin(options.file?.path()).read_all()
+  course = drawing.parse(file.utf8() else file.utf8_lossy())
+  (course, if options.wall_up { file } else { none })
 }
 
-fn print_report(course: Track, is_on_shortcuts: Bool) {
-  if is_on_shortcuts {
+fn print_report(course: Track, file_to_wall_up: List<u8>?, is_on_shortcuts: Bool) {
+  if file_to_wall_up is some(file) {
+    print_walled(course, file)
+  } else if is_on_shortcuts {
     found = Survey(course)
     io.with_stdout(add => report.write_survey(course, found, add))
   } else {
@@ -45,18 +56,27 @@ fn print_report(course: Track, is_on_shortcuts: Bool) {
   }
 }
 
+fn print_walled(course: Track, file: [u8]) {
+  mended = Walled(course)
+  io.with_stdout(add => reprint.write(file, mended, add))
+  if mended.has_new_shortcut {
+    Log.line("laps: a wall in the run-off has made a new shortcut, so wall this track up again")
+  }
+}
+
 fn main() -> u8 {
   options = cli.read<Options>("laps") catch e { return cli.report(e) }
-  course = read_track(options.file) catch e {
+  (course, file) = read_track(options) catch e {
     return match e {
       io.Error(reason) => complain(bad_input, "{reason}")
       drawing.Mistake(mistake) => complain(bad_input, mistake.message())
     }
   }
 
-  print_report(course, options.shortcuts) catch e {
+  print_report(course, file, options.shortcuts) catch e {
     return match e {
       NoLap(stuck) => complain(no_lap, report.no_lap(course, stuck))
+      Refusal(refusal) => complain(no_lap, refusal.message)
       io.Error(reason) => complain(lost_output, "the output is incomplete: {reason}")
     }
   }

@@ -89,3 +89,59 @@ test "--shortcuts keeps the messages for no lap and for bad input" with scenario
     expect run_command("--shortcuts", input: "@?F") == run_command("", input: "@?F")
   })
 }
+
+test "--wall-up prints the track again, from a file or from standard input" with scenarios {
+  with_tool(() => {
+    stdout = "{sprint}; Par: 3 turns\n; Racing line: 1,1 2,1 4,1 6,1\n"
+    expect run_command("--wall-up sprint") == CommandResult { stdout }
+    expect run_command("--wall-up", input: sprint) == CommandResult { stdout }
+  })
+}
+
+test "--wall-up exits with 1 if no lap stays on the course" with scenarios {
+  with_tool(() => {
+    expect run_command("--wall-up", input: "@.,.F\nlap: F east\n")
+      == CommandResult { exit_code: 1, stderr: "laps: no lap stays on the course\n" }
+  })
+}
+
+test "--wall-up exits with 1 if its walls would leave no lap" with scenarios {
+  with_tool(() => {
+    stderr = "laps: no lap stays on the course without sliding into a new wall after its finish\n"
+    expect run_command("--wall-up", input: "#......\n...#F,@\nlap: F east\n")
+      == CommandResult { exit_code: 1, stderr }
+  })
+}
+
+test "--wall-up gives the real par and a warning if its walls make a new shortcut" with scenarios {
+  with_tool(() => {
+    comments = "; Par: 8 turns\n; Racing line: 7,2 7,1 6,1 5,1 5,2 5,3 4,3 4,3 5,3\n"
+    once = run_command("--wall-up", input: ".......\n...#F,@\n##,.F.#\nlap: F east\n")
+    expect once == CommandResult {
+      stdout: ".......\n...#F#@\n##,.F.#\nlap: F east\n{comments}",
+      stderr: "laps: a wall in the run-off has made a new shortcut, so wall this track up again\n",
+    }
+
+    expect run_command("--wall-up", input: once.stdout)
+      == CommandResult { stdout: ".......\n...#F#@\n###.F.#\nlap: F east\n{comments}" }
+  })
+}
+
+test "--wall-up keeps the messages for no lap and for bad input" with scenarios {
+  with_tool(() => {
+    stderr = "laps: there's no lap: no sled can cross checkpoint 1, F east\n"
+    expect run_command("--wall-up", input: "@..#.F\nlap: F east\n")
+      == CommandResult { exit_code: 1, stderr }
+    expect run_command("--wall-up x") == run_command("x")
+    expect run_command("--wall-up", input: "; Par: 3 turns\n{sprint}")
+      == CommandResult { exit_code: 2, stderr: "laps: the symbol at 1,1 is unknown\n" }
+  })
+}
+
+test "--wall-up is refused with --shortcuts" with scenarios {
+  with_tool(() => {
+    stderr = "laps: --wall-up can't be used with --shortcuts (see --help)\n"
+    expect run_command("--wall-up --shortcuts", input: "@..F\nlap: F east\n")
+      == CommandResult { exit_code: 2, stderr }
+  })
+}

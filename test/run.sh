@@ -31,6 +31,8 @@ if [ -w /dev/full ]; then
   expect_text err 'the output is incomplete'
   expect_exit 3 sh -c '"$PROGRAM" --shortcuts sprint > /dev/full'
   expect_text err 'the output is incomplete'
+  expect_exit 3 sh -c '"$PROGRAM" --wall-up sprint > /dev/full'
+  expect_text err 'the output is incomplete'
 fi
 
 expect_exit 2 "$PROGRAM" missing
@@ -39,3 +41,4 @@ expect_text err 'no such file or folder'
 expect_exit 0 "$PROGRAM" --help
 expect_text out usage
 expect_text out --shortcuts
+expect_text out --wall-up
