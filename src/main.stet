@@ -13,7 +13,7 @@ import ./reprint
 import ./search { NoLap }
 import ./survey { Survey }
 import ./track { Track }
-import ./walled { Refusal, Walled }
+import ./walled { Refusal }
 
 // Finds a drawn racetrack's fastest lap. It reads standard input if there's no file.
 data Options {
@@ -44,9 +44,9 @@ fn read_track(options: Options) -> (Track, List<u8>?) {
   (course, if options.wall_up { file } else { none })
 }
 
-fn print_report(course: Track, file_to_wall_up: List<u8>?, is_on_shortcuts: Bool) {
+fn print_report(edit course: Track, file_to_wall_up: List<u8>?, is_on_shortcuts: Bool) {
   if file_to_wall_up is some(file) {
-    print_walled(course, file)
+    print_walled(edit course, file)
   } else if is_on_shortcuts {
     found = Survey(course)
     io.with_stdout(add => report.write_survey(course, found, add))
@@ -56,24 +56,24 @@ fn print_report(course: Track, file_to_wall_up: List<u8>?, is_on_shortcuts: Bool
   }
 }
 
-fn print_walled(course: Track, file: [u8]) {
-  mended = Walled(course)
-  io.with_stdout(add => reprint.write(file, mended, add))
-  if mended.has_new_shortcut {
+fn print_walled(edit course: Track, file: [u8]) {
+  outcome = walled.wall_up(edit course)
+  io.with_stdout(add => reprint.write(file, course, outcome.line, add))
+  if outcome.has_new_shortcut {
     Log.line("laps: a wall in the run-off has made a new shortcut, so wall this track up again")
   }
 }
 
 fn main() -> u8 {
   options = cli.read<Options>("laps") catch e { return cli.report(e) }
-  (course, file) = read_track(options) catch e {
+  var (course, file) = read_track(options) catch e {
     return match e {
       io.Error(reason) => complain(bad_input, "{reason}")
       drawing.Mistake(mistake) => complain(bad_input, mistake.message())
     }
   }
 
-  print_report(course, file, options.shortcuts) catch e {
+  print_report(edit course, file, options.shortcuts) catch e {
     return match e {
       NoLap(stuck) => complain(no_lap, report.no_lap(course, stuck))
       Refusal(refusal) => complain(no_lap, refusal.message)

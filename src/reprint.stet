@@ -1,15 +1,14 @@
 // Writes a track file again, with its new walls, its par and its racing line. It works on the
 // file's bytes, since a comment needn't be UTF-8.
 import ./report { turns }
-import ./track { is_off_course, is_wall, wall_symbol }
-import ./walled { Walled }
+import ./rules { Sled }
+import ./track { Track, is_off_course, is_wall, wall_symbol }
 
 const par_prefix = "; Par:"
 const line_prefix = "; Racing line:"
 
 // Passes the new file to `add`, a piece at a time. `file` is the one that the track was read from.
-pub fn write<E>(file: [u8], walled: Walled, add: fn([u8]) fails E) {
-  Walled { track, line: racing_line, .. } = walled
+pub fn write<E>(file: [u8], track: Track, racing_line: [Sled], add: fn([u8]) fails E) {
   for y, line in lines_of(file) {
     if line.starts_with(par_prefix) or line.starts_with(line_prefix) { continue }
     if y < track.height and not track.row(y).starts_with(line) {

@@ -1,12 +1,21 @@
 import random
 import ./drawing
 import ./samples { random_file, with_gaps }
+import ./track { Track }
+import ./walled { Walled, wall_up }
 
 const glacier: Str = embed "../tracks/glacier.txt"
 
+fn walled_track(file: Str) -> (Track, Walled) {
+  var course = drawing.parse(file)
+  outcome = wall_up(edit course)
+  (course, outcome)
+}
+
 fn walled_bytes(file: [u8]) -> List<u8> {
+  (course, outcome) = walled_track(file.utf8_lossy())
   var output = List<u8>()
-  write(file, Walled(drawing.parse(file.utf8_lossy())), piece => output.extend(piece))
+  write(file, course, outcome.line, piece => output.extend(piece))
   output
 }
 
@@ -117,13 +126,13 @@ fn dressed(file: Str, seed: u64) -> Text {
 test "the new file has just the new walls, reads back, and can be walled up again" (seed: u64) {
   set_time_limit(120s)
   plain = with_gaps(random_file(seed, 14, 10), seed)
-  walled = Walled(drawing.parse(plain)) catch _ { return }
-  rows = List.filled_by(walled.track.height, y => "{walled.track.row(y).utf8_lossy()}\n").join("")
+  (course, outcome) = walled_track(plain) catch _ { return }
+  rows = List.filled_by(course.height, y => "{course.row(y).utf8_lossy()}\n").join("")
   expected = dressed(rows + plain[rows.size..], seed)
 
   file = "\u{feff}{dressed(plain, seed)}; Par: 0 turns".replace("\n", each("\n", "\r\n"))
   output = walled_up(file)
   expect output.starts_with(expected) and output[expected.size..].lines().size == 2
-  expect drawing.parse(output) == Walled(drawing.parse(file)).track
-  expect walled.has_new_shortcut or walled_up(output) == output
+  expect drawing.parse(output) == walled_track(file).0
+  expect outcome.has_new_shortcut or walled_up(output) == output
 }

@@ -75,6 +75,6 @@ pub fn Track.cell(self, x: Int, y: Int) -> Cell {
 
 pub fn Track.row(self, y: Size) -> [u8] { @symbols[y * @width..(y + 1) * @width] }
 
-pub fn Track.wall_up(edit self, cells: [Point]) {
+pub fn Track.add_walls(edit self, cells: [Point]) {
   for at in cells { @symbols[at.y * @width + at.x] = wall_symbol }
 }

@@ -8,7 +8,7 @@ import ./track { Track }
 
 // `line` is the walled track's own racing line. It can only have a shortcut if the new walls slowed
 // the best lap on the course, by standing in its run-off.
-pub data Walled { track: Track, line: List<Sled>, has_new_shortcut: Bool }
+pub data Walled { line: List<Sled>, has_new_shortcut: Bool }
 
 // Why a track that has a lap can't be walled up.
 pub table Refusal  | message: Str {
@@ -16,24 +16,24 @@ pub table Refusal  | message: Str {
   no_lap_left      | "no lap stays on the course without sliding into a new wall after its finish"
 }
 
-pub fn Walled.new(take track: Track) -> Walled {
+pub fn wall_up(edit track: Track) -> Walled {
   Uncovered { shortcuts, line, .. } = hidden.uncover(track, Race(track))
   on_course = line else fail Refusal.no_lap_on_course
-  track.wall_up(shortcuts.flat_map(shortcut => shortcut.cells))
+  track.add_walls(shortcuts.flat_map(shortcut => shortcut.cells))
 
   // A wall stops every lap that a closed cell does. So if this line is left, it's still the one to
   // choose. It isn't left if it slid into a closed cell after its finish.
   if rules.is_lap(track, on_course) {
-    Walled { track, line: on_course, has_new_shortcut: false }
+    Walled { line: on_course, has_new_shortcut: false }
   } else {
     raced_again(track)
   }
 }
 
-fn raced_again(take track: Track) -> Walled {
+fn raced_again(track: Track) -> Walled {
   race = Race(track)
   laps = Laps.find(race) catch NoLap(_) { fail Refusal.no_lap_left }
   line = laps.racing_line(track)
   has_new_shortcut = laps.footprint().any(cell => cell.is_shortcut(track))
-  Walled { track, line, has_new_shortcut }
+  Walled { line, has_new_shortcut }
 }

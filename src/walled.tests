@@ -10,14 +10,14 @@ type Effect = no_lap | none_on_course | same_par | slower | new_shortcut | none_
 
 // Walls up the plain solver's shortcuts, and has it solve that track afresh.
 fn check_against_model(file: Str) -> Effect {
-  course = drawing.parse(file)
+  var course = drawing.parse(file)
   if model.solve(course).par is none {
-    expect Walled(course) fails NoLap { .. }
+    expect wall_up(edit course) fails NoLap { .. }
     return :no_lap
   }
 
   par_on_course = model.solve(course, :on_course).par else {
-    expect Walled(course) fails Refusal.no_lap_on_course
+    expect wall_up(edit course) fails Refusal.no_lap_on_course
     return :none_on_course
   }
 
@@ -25,12 +25,12 @@ fn check_against_model(file: Str) -> Effect {
   for (x, y) in model.shortcut_cells(course) { expected.symbols[y * course.width + x] = '#' }
   answer = model.solve(expected)
   par = answer.par else {
-    expect Walled(course) fails Refusal.no_lap_left
+    expect wall_up(edit course) fails Refusal.no_lap_left
     return :none_left
   }
 
-  walled = Walled(course)
-  expect walled.track == expected
+  walled = wall_up(edit course)
+  expect course == expected
   check_line(walled.line, answer)
   expect walled.has_new_shortcut == answer.touched_in_lap.has_any(model.verges(expected))
   if par == par_on_course {
@@ -64,10 +64,9 @@ test "a new wall in the run-off can change the line, raise the par or leave no l
   file = "{rows}\nlap: F east"
   expect check_against_model(file) == effect
 
-  course = drawing.parse(file)
-  if effect is not :none_left {
-    expect hidden.uncover(course, Race(course)).line != Walled(course).line
-  }
+  var course = drawing.parse(file)
+  on_course = hidden.uncover(course, Race(course)).line
+  if effect is not :none_left { expect on_course != wall_up(edit course).line }
 }
 
 // The start is behind the finish, so one cell can be a shortcut on the way out and run-off on the

@@ -1,5 +1,5 @@
 #!/usr/bin/env python3
-"""Surveys the shortcuts of a circuit of 1000 by 1000 with the built program, $PROGRAM.
+"""Surveys and walls up the shortcuts of a circuit of 1000 by 1000 with the built program, $PROGRAM.
 
 Its plain report lists 149 shortcuts, and 279 are found in all.
 """
@@ -34,6 +34,11 @@ def with_only_marks_off_course(track, marked_rows):
     return "\n".join(rows) + "\n"
 
 
+def line_in(report):
+    """Returns the cells in a report's table of turns."""
+    return " ".join(re.findall(r"^ +\d+ +\S+,\S+ +(\d+,\d+)", report, re.MULTILINE))
+
+
 draw = pathlib.Path(__file__).resolve().parent.parent / "bench" / "draw.py"
 track = subprocess.check_output([sys.executable, draw, "circuit", "2"], text=True)
 plain, plain_seconds = run(track)
@@ -50,3 +55,16 @@ closed, _ = run(with_only_marks_off_course(track, report.splitlines()[4:1004]))
 assert closed.endswith("course takes 539.\n")
 
 assert seconds <= MAX_SLOWDOWN * plain_seconds
+
+# Walling up puts a wall on each mark, and the new track's own par and line are in its comments.
+walled, wall_seconds = run(track, "--wall-up")
+rows = [row.replace("!", "#") for row in report.splitlines()[4:1004]]
+comments = ["; Par: 539 turns", "; Racing line: " + line_in(report)]
+assert walled == "\n".join(rows + track.splitlines()[1000:] + comments) + "\n"
+
+reread, _ = run(walled)
+assert reread.startswith("Par: 539 turns\n") and "Shortcuts: none." in reread
+assert line_in(reread) == line_in(report)
+assert run(walled, "--wall-up")[0] == walled
+
+assert wall_seconds <= seconds
