@@ -20,6 +20,12 @@ pub fn uncover(track: Track, race: Race) -> Uncovered {
     rules.is_lap(track, line) and rules.stays_on_course(track, line)
   }
 
+  claim if succeeds {
+    every shortcut in result.shortcuts {
+      every at in shortcut.cells { track.cell(at.x, at.y).is_off_course }
+    }
+  }
+
   laps = Laps.find(race)
   var fastest = fastest_of(track, laps), closed = List<UsedCell>()
   while fastest is :stray(cells) {

@@ -34,6 +34,11 @@ fn lines_of(file: [u8]) -> List<[u8]> {
 // Returns a line of the drawing, with a wall wherever it's off the course and its row of symbols
 // has one. There's a symbol for each character, and a letter can take several bytes.
 fn with_walls(line: [u8], symbols: [u8]) -> List<u8> {
+  // Whatever the symbols are, nothing on the course changes.
+  claim result.size == line.size and every i, byte in line {
+    result[i] == byte or ((byte is ',' | '-' | ':') and result[i] == '#')
+  }
+
   var walled = copy line, x = 0
   for i, byte in line {
     if is_off_course(byte) and is_wall(symbols[x]) { walled[i] = wall_symbol }

@@ -17,6 +17,15 @@ pub table Refusal  | message: Str {
 }
 
 pub fn wall_up(edit track: Track) -> Walled {
+  // The line never hits a new wall, even after its finish.
+  claim if succeeds { rules.is_lap(track, result.line) }
+
+  // Only ground that's off the course changes, and only into wall.
+  claim identical(track, Track { ..old track, symbols: track.symbols })
+  claim track.symbols.size == (old track).symbols.size and every i, was in (old track).symbols {
+    track.symbols[i] == was or ((was is ',' | '-' | ':') and track.symbols[i] == '#')
+  }
+
   Uncovered { shortcuts, line, .. } = hidden.uncover(track, Race(track))
   on_course = line else fail Refusal.no_lap_on_course
   track.add_walls(shortcuts.flat_map(shortcut => shortcut.cells))
