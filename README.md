@@ -6,8 +6,9 @@ A solver for grid racing with momentum. Draw a track, and it prints the par (the
     tmp/main tracks/hairpin.txt
     tmp/main < tracks/glacier.txt
     tmp/main --shortcuts tracks/hairpin.txt
+    tmp/main --wall-up tracks/hairpin.txt > walled.txt
 
-It exits with 1 if the track has no lap, 2 if the file can't be read or has a mistake, 3 if the report couldn't be written, and 102 if it's refused the memory that it needs.
+It exits with 1 if the track has no lap or can't be walled up, 2 if the options are wrong or the file can't be read or has a mistake, 3 if the report couldn't be written, and 102 if it's refused the memory that it needs.
 
 ## Drawing a track
 This is tracks/hairpin.txt. Its designer means sleds to go round the bend, and not through the snowbank.
@@ -109,6 +110,35 @@ A lap may not touch a *closed* cell, even at an edge or a corner, at or before i
 
 They're sorted by fewest turns alone, then by most turns without it, then in reading order. No lap counts as more than any number of turns. If no lap stays on the course, the second line ends in `none`, each shortcut says what lap it gives alone, and there's no racing line.
 
+## Walling up the shortcuts
+`--wall-up` prints the track file again, ready to hand to players, with `#` in every cell that `--shortcuts` marks `!`. The two options can't be given together. The track above becomes:
+
+    ################################
+    #@............................##
+    #..............................#
+    ###########################....#
+    ###########################....#
+    #F.............................#
+    #F............................##
+    ################################
+    lap: F west
+    ; Par: 18 turns
+    ; Racing line: 2,2 3,2 5,2 7,2 10,2 14,2 19,2 23,2 26,2 28,2 29,3 29,4 28,6 26,7 23,7 19,7 14,7 8,7 2,7
+
+The two comments give the new track's own par and racing line, which is the start and then the cell where each turn ends. They're the best lap on the course and the racing line on the course from `--shortcuts`, unless a new wall is in that line's run-off.
+- A line below `lap:` that begins `; Par:` or `; Racing line:` is left out, so you can edit a track and wall it up again.
+- All else is printed as it was given, including other ground off the course. But every line ends in a plain newline, and a byte order mark is dropped.
+- If the track has a lap but none stays on the course, it prints nothing and exits with 1.
+
+A sled may slide into a closed cell after its finish, but not into a wall. So walling up a shortcut just behind the finish can block the racing line on the course, as it does at 6,2 here:
+
+    #......
+    ...#F,@
+    ###.F#.
+    lap: F east
+
+The walled track is then raced again, and the comments give its real par and line. That's 8 turns here, where `--shortcuts` says 7. A higher par can make a shortcut of other ground off the course, and then a warning on standard error says to wall the track up again. If the walls leave no lap, it prints nothing and exits with 1.
+
 ## How it works
 Each velocity has a bitboard of positions, in tiles of 8 by 8 cells to a word, and the words of 8 by 8 velocities are kept together in a block (src/block.stet). A turn merges the boards that can steer into a velocity, masks out the sleds that clip a wall or that an earlier sled has beaten, and shifts the rest. The groups of velocities are shared among the cores (src/sweep.stet).
 
@@ -120,7 +150,7 @@ Most sleds are far too slow to matter, and the search avoids them without changi
 
 A track with ground off the course is also raced with that ground fenced off, at the same time. A fence stops any sled that hasn't yet finished (src/fences.stet).
 
-`--shortcuts` closes cells with the same fences (src/hidden.stet). Most shortcuts change nothing by themselves, so it opens or closes a run of them at once, and only cuts up a run that changes the par (src/survey.stet).
+`--shortcuts` closes cells with the same fences (src/hidden.stet). Most shortcuts change nothing by themselves, so it opens or closes a run of them at once, and only cuts up a run that changes the par (src/survey.stet). `--wall-up` finds the shortcuts in the same way, but doesn't rate them (src/walled.stet).
 
 Only memory limits size and speed. These are for the whole report, on four cores with AVX-512. `python3 bench/draw.py KIND` draws the three that have a kind.
 
@@ -136,6 +166,8 @@ Only memory limits size and speed. These are for the whole report, on four cores
 | 1000 by 1000 of open snow, with the finish walled off | | no lap | 1.5 s | 1 GB |
 
 With `--shortcuts`, the circuit of 1000 by 1000 has 159 shortcuts, and takes 2.7 s and 105 MB. The wider one has 346, and takes 6 s. It's slowest when every shortcut matters: one with 150 that every lap needs takes 22 s. It runs a race on each core, so it can need that many times the memory of one.
+
+`--wall-up` takes 0.3 s and 40 MB on that circuit, and 1.1 s on the wider one. On a track with no shortcut it runs the same one race as `--shortcuts`.
 
 A race that has to be run again takes about twice as long. Memory can grow much faster than the file:
 - A leg of more than about 255 turns is too long for its guide, so it follows nearly every sled. So does a leg whose checkpoint can't be reached.
@@ -167,9 +199,10 @@ It follows one sled (src/rules.stet). It's proved that:
 | The way back | Nothing. | That it keeps just the moves of perfect laps, and marks the cells that they touch. |
 | Shortcuts | One is found exactly when the map has a cell off the course that isn't run-off, and each is named by such a cell. Grouping leaves out no such cell, and adds no other. | Which group each cell is in, that the first one names each group, and the best lap on the course. |
 | `--shortcuts` | The list is in the order above, by the figures that were found. | Closing and opening cells, that no shortcut stays hidden, and that both figures are exact, whether they come from a run or from a race of their own. |
+| `--wall-up` | Walling up a track, or a line of its file, changes nothing but ground off the course, and that only to `#`. | That the walls are in just the cells marked `!`, and that the rest of the file is printed as it was given. That the new file reads without a mistake, that its comments are its own par and racing line, and the warning. |
 
 ### Checked on every run
-An answer only stands if the way back from the finish reaches a start, and the map only if it meets no ghost. Those two checks are themselves only tested. The referee has to accept the racing line, which takes exactly the par, before anything is printed. With `--shortcuts` it has to accept the racing line on the course, and agree that it stays there, and the turns that are printed are counted from that line. It can't tell whether a faster lap exists.
+An answer only stands if the way back from the finish reaches a start, and the map only if it meets no ghost. Those two checks are themselves only tested. The referee has to accept the racing line, which takes exactly the par, before anything is printed. With `--shortcuts` it has to accept the racing line on the course, and agree that it stays there, and the turns that are printed are counted from that line. With `--wall-up` it has to accept the line on the track that has the new walls, and the par is counted in the same way. It can't tell whether a faster lap exists.
 
 ### Only tested
 That no legal lap takes fewer turns than the par, that a track said to have no lap has none, and that the map, the choice of racing line, the shortcuts and the best lap on the course are exact. The tests compare those with a plain solver that shares none of the program's rules or geometry (src/model.tests), at the usual margin and with none.
@@ -178,6 +211,7 @@ That no legal lap takes fewer turns than the par, that a track said to have no l
 - Each of the plain solver's crossings has to be followed or have a ghost that's no later, and no move on the way there may be overrated. Reused legs are compared with raced ones.
 - On scatters of up to 70 by 50, the search is only compared with itself when it drops no sled. A circuit of 1000 by 1000 is compared with its reflection, and with answers recorded from slower searches (test/large.sh).
 - For `--shortcuts`, the plain solver closes cells round by round, and races twice for each shortcut. It also races with the listed cells closed, to see that none stays hidden. A circuit of 1000 by 1000 with 279 shortcuts is timed against its plain report, and compared with the answer recorded from two races for each (test/shortcuts.py).
+- For `--wall-up`, the plain solver's shortcuts are walled up, and it solves that track afresh. The tests fail unless new walls do change the line, raise the par, make a new shortcut and leave no lap. Printed files, including that circuit's, are read back and walled up again.
 - Tracks with up to 900,000 starts are timed against the same with few (test/starts.py).
 
 Reading the file and writing the report are only tested too.
