@@ -186,27 +186,36 @@ It follows one sled (src/rules.stet). It's proved that:
 - It says that a lap stays on the course exactly when no move touches a cell that's off it, even at a corner, at or before the finish.
 
 ### The search
+A *leg* runs from one checkpoint to the next, and its *entries* and *exits* are the moves that bring sleds in and take them out. Its *bound* says how slow a move had to be to be dropped. A *group* is 8 by 8 velocities.
+
 | Step | Proved | Only tested |
 |-|-|-|
 | Tiles | Shifting a tile, taking 8 by 8 cells from across two, and masking a rectangle or a half plane give exactly the right cells. | Turning the drawing into tiles, and moving, merging and remembering whole boards. |
 | Walls | A group's wall masks remove from a block exactly the sleds whose moves touch a wall in the tiles, by the referee's rule. | That every block is masked, with its own group's masks, and lists all of its velocities. |
-| The finish | For one velocity and one cell of its path, a tile's mask has a sled that crosses the line exactly when it touches that cell at or before that instant. In the race on the course, a block near the finish keeps no sled that the wall masks would stop. | Putting those masks together, to find the run-off on the map and the moves that a fence stops. That the guide allows for the run-off, and that a leg which may end there isn't reused. |
+| The finish | For each cell on the path of a finishing move, a mask says exactly whether the sled touches it at or before the finish. Letting a block's sleds slide past a fence never lets one past the wall masks. | Putting those masks together, to find the run-off on the map and the moves that a fence stops. That the guide allows for the run-off, and that a leg which may end there isn't reused. |
 | Steering | Given the blocks around it, each velocity that a block keeps gets exactly the sleds that the referee would let steer into it, on each ground, forward and backward. | Finding those blocks, and picking the group's own table for deep snow. |
 | Checkpoints | Each sled in a tile gets the referee's count, even when one move crosses several. Neither the test of a block's bounding box nor the coarse grid misses a crossing. | Filing those sleds under their next legs. |
 | Dropping sleds | The guide only rules out a move whose number is more than the turns left. A leg reports a bound that's no higher than any limit that it gave a turn, and a group only asks the guide about the limit that it's given. | Passing that limit from a turn to its groups, that the guide never overrates a move, and that its goal has every crossing. |
 | Ghosts | If the guide hasn't overrated a dropped sled, its ghost is due no later than the sled would have crossed. A leg races every turn in which ghosts or sleds are due. | Putting ghosts on the board, knowing them on the way back, and that they do as well as their sleds from there. |
-| Reusing legs | A leg is only reused if its guides' numbers and the checkpoints that it met are the same, and its entries and ghosts are all later by the same number of turns. Its exits, trail and bound move on by that number. | Telling whether two entries have the same sleds, and that a leg depends on nothing else. |
+| Reusing legs | A leg is only reused if its guides' numbers and the checkpoints that it met are the same, and its entries and ghosts are all later by the same number of turns. Its exits, its bound and its record of where sleds went are made later by that number too. | Telling whether two entries have the same sleds, and that a leg depends on nothing else. |
 | The way back | Nothing. | That it keeps just the moves of perfect laps, and marks the cells that they touch. |
-| Shortcuts | One is found exactly when the map has a cell off the course that isn't run-off, and each is named by such a cell. Grouping leaves out no such cell, and adds no other. | Which group each cell is in, that the first one names each group, and the best lap on the course. |
+| Shortcuts | One is found exactly when the map has a cell off the course that isn't run-off, and each is named by such a cell. Grouping leaves out no such cell, and adds no other. | Which shortcut each cell is in, that each is named by its first cell, and the best lap on the course. |
 | `--shortcuts` | The list is in the order above, by the figures that were found. | Closing and opening cells, that no shortcut stays hidden, and that both figures are exact, whether they come from a run or from a race of their own. |
-| `--wall-up` | Walling up a track, or a line of its file, changes nothing but ground off the course, and that only to `#`. | That the walls are in just the cells marked `!`, and that the rest of the file is printed as it was given. That the new file reads without a mistake, that its comments are its own par and racing line, and the warning. |
+| `--wall-up` | Adding walls to the track in memory, or to one row of its drawing, changes nothing but ground off the course, and that only to `#`. | That every cell marked `!` gets a wall, and no other does. Putting the rows, the lap and the comments together as the new file. That this file reads without a mistake, that its comments are its own par and racing line, and the warning. |
 
 ### Checked on every run
-An answer only stands if the way back from the finish reaches a start, and the map only if it meets no ghost. Those two checks are themselves only tested. The referee has to accept the racing line, which takes exactly the par, before anything is printed. With `--shortcuts` it has to accept the racing line on the course, and agree that it stays there, and the turns that are printed are counted from that line. With `--wall-up` it has to accept the line on the track that has the new walls, and the par is counted in the same way. It can't tell whether a faster lap exists.
+A racing line is only printed if the referee accepts it as a legal lap:
+- In the plain report, it takes exactly the par.
+- With `--shortcuts`, it stays on the course, and takes exactly the turns that are given as the best lap there.
+- With `--wall-up`, it hits none of the new walls, and takes exactly the par in the comment. The referee sees the track in memory, and not the printed file.
+
+The referee can't tell whether a faster lap exists. Nor does it check a figure that has no line printed for it: the plain report's best lap on the course, or the par and each shortcut's two figures with `--shortcuts`.
+
+The search makes two checks of its own, which are only tested. A number of turns only stands if the way back from the finish reaches a start, and the map only if the way back meets no ghost.
 
 ### Only tested
 That no legal lap takes fewer turns than the par, that a track said to have no lap has none, and that the map, the choice of racing line, the shortcuts and the best lap on the course are exact. The tests compare those with a plain solver that shares none of the program's rules or geometry (src/model.tests), at the usual margin and with none.
-- The tracks are hand-drawn, or random scatters of up to 18 by 12, or random courses (src/courses.tests). Those are straights of up to 130 by 6, circuits of up to 48 by 24 and five laps, and fields of up to 39 by 20, with thin fences, narrow gaps, banks and sheets of ice. Sprints have run-off, and others have verges on every side of the finish.
+- The tracks are hand-drawn, or random scatters of up to 18 by 12, or random courses (src/courses.tests). Those are straights of up to 130 by 6, circuits of up to 48 by 24 and five laps, and fields of up to 39 by 20, with thin fences, narrow gaps, banks and sheets of ice. Sprints have run-off, and others have ground off the course on every side of the finish.
 - The tests fail unless ghosts do win, tie, hide a perfect lap and finish where no sled can, and legs with ghosts are reused.
 - Each of the plain solver's crossings has to be followed or have a ghost that's no later, and no move on the way there may be overrated. Reused legs are compared with raced ones.
 - On scatters of up to 70 by 50, the search is only compared with itself when it drops no sled. A circuit of 1000 by 1000 is compared with its reflection, and with answers recorded from slower searches (test/large.sh).
