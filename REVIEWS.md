@@ -34,3 +34,42 @@ The last line should end in `takes 1,202.`, as the other counts are written, and
 - `--wall-up` with CR LF, two byte order marks, blank rows, letters of several bytes, comments that aren't UTF-8 or that resemble `; Par:`, and no last newline. Each file that it printed came back unchanged when walled up again, as did the circuit of 2000 by 1500.
 - An empty file, one cut short, two tracks in one, a link, a folder, both options at once, and a full or closed output.
 - For time: 200 laps of the circuit, a lap of 40,000 checkpoints, a single leg of 1,202 turns, a straight of 200,000 cells, and ovals and sprints with no walls.
+
+## 2027-01-08, a second review, at 35027ce
+I found no wrong par, map, shortcut or rating, and no panic. The code is the same as above, so both of those bugs stand.
+
+### Bugs
+**1. The plain report takes up to minutes and gigabytes on a wide oval whose barrier is thin.** This draws 2000 by 1500 of packed snow, with a wall down the middle and a checkpoint across each straight. No ground is off the course.
+
+    cat > oval.py <<'END'
+    import sys
+    thick, laps = map(int, sys.argv[1:])
+    def row(marks): return ('.' * 1000 + marks).ljust(2000, '.')
+    barrier = '.' * 200 + '#' * 1600 + '.' * 200
+    print(row('A@'), *[row('A')] * 729, *[barrier] * thick, *[row('B')] * (770 - thick), sep='\n')
+    print('lap:', 'B west, A east, ' * laps)
+    END
+    python3 oval.py 2 5 | tmp/main
+
+| Laps | Par, either way | A barrier of 2 rows | A barrier of 40 rows |
+|-:|-:|-|-|
+| 3 | 502 | 79 s, 4.9 GB | 6 s, 0.9 GB |
+| 5 | 826 | 118 s, 6.2 GB | 19 s, 1.0 GB |
+
+It should take seconds, as it does with the thick barrier. SPEC.md says "quickly", and README.md gives 0.27 s and 85 MB for a lap of a circuit of this size, which took 0.7 s here. The legs are about 80 turns, far below the 255 that README.md warns of. With the thin barrier, even one lap took 36 s and 3.3 GB. On a like oval of about 1000 by 1000, three laps took 15 s with a barrier of 1 row, and 1 s with 40. All are single runs on four cores.
+
+### For the owner to decide
+- **One row of ground off the course can make `--wall-up` take minutes.** This hairpin of 2000 by 601 took 150 s and 1 GB, and its plain report 2.4 s. README.md's times for `--wall-up` are 0.3 s and 1.1 s. I don't call it a bug, since the rule itself asks for race after race.
+
+      python3 -c "print('@'+'.'*1999, *['.'*2000]*299, ','*1700+'.'*300, *['F'+'.'*1999]*300, 'lap: F west', sep='\n')" | tmp/main --wall-up
+
+- **Scattered cells off the course make `--shortcuts` slow.** README.md's circuit, with a random 5% of its `.` made `,`, had 3,067 shortcuts and took 60 to 80 s.
+- **A second `lap:` line is added to the first, without warning.** `@..F.` has a par of 2 turns with `lap: F east`, and 7 with that line twice. A designer who leaves an old lap above a new one gets the par of both. Neither README.md nor NOTES.md says that `lap:` may be repeated.
+- **One wrong direction can cost gigabytes,** as README.md says of a checkpoint that can't be reached. In 2000 by 2000 of open snow with F on the east edge, `F east` took 0.3 s and 245 MB, and `F west` took 13 s and 6.6 GB to say that there's no lap.
+
+### What I tried
+- I wrote another plain solver, and drew tracks that are meant to fool the coarse guide and the ghosts: snakes, rings and rooms with walls one cell thick, islands of snow in ice, diagonal stripes, tall strips, and clusters of checkpoints, over up to four laps. They were up to 140 by 140, or 9 by 1,680. On all 9,412, of which 6,539 had a lap, it agreed on the par, the map, the best lap on the course and the checkpoint that can't be crossed. On 3,025 small ones it agreed on the cells and both figures of `--shortcuts` too. I didn't compare the choice of racing line.
+- 209 such tracks, of up to 1000 by 1000 or 9 by 12,000, gave the same par, map and saving when turned a quarter and moved against the tiles. Another 12 took 7 to 25 s each, and weren't compared.
+- All three reports on two tracks were the same on one core, and under valgrind, which has no AVX-512. Four limits on memory each gave exit code 102.
+- UTF-16, CR and CR CR LF as line ends, tabs, a no-break space, an escape code in the lap, unusual capitals, a file name that isn't UTF-8, a pipe as the file, a closed input, a report piped back in, and wrong or repeated options.
+- For time, at 1000 by 1000: ice, deep snow, trees, a slalom, snakes and a maze of 40,638 turns took under 2 s each, and 26 scattered checkpoints of one cell took 12 s. A leg of 200,001 turns took under 2 s, across or down.
