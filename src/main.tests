@@ -63,6 +63,23 @@ test "bad input exits with 2" with scenarios {
   })
 }
 
+const reports: List<Text> = ["", "--shortcuts", "--wall-up"]
+
+test "every report refuses a second `lap:` line, even an empty one" with scenarios {
+  (input, line) = each(
+    ("@..F.\nlap: F east\nlap: F east\n", 3),
+    ("@.A.F.\nlap: A east, F east\n; the new lap\n\nlap: F east, A west\n", 5),
+    ("@..F.\nlap:\nlap: F east\n", 3),
+    ("@..F.\nlap: F east\nlap:", 3),
+  )
+
+  options = each(reports)
+  with_tool(() => {
+    stderr = "laps: line {line} is a second `lap:` line, so remove one or join their lists\n"
+    expect run_command(options, input: input) == CommandResult { exit_code: 2, stderr }
+  })
+}
+
 test "a track with no lap exits with 1" with scenarios {
   with_tool(() => {
     stderr = "laps: there's no lap: no sled can cross checkpoint 2, F east\n"
