@@ -10,6 +10,7 @@ pub type Mistake =
   | unknown_symbol(Point)
   | no_start
   | no_lap
+  | second_lap(line: Int)
   | bad_checkpoint(Text)
   | not_drawn(Char)
   | not_a_line(Char, Direction)
@@ -20,6 +21,7 @@ pub fn Mistake.message(self) -> Text {
     :unknown_symbol(at) => "the symbol at {at.label()} is unknown"
     :no_start => "there's no start: draw one as {start_symbol}"
     :no_lap => "the drawing needs a line below it such as `lap: A east, F north`"
+    :second_lap(line) => "line {line} is a second `lap:` line, so remove one or join their lists"
     :bad_checkpoint(entry) =>
       "expected a capital letter and north, east, south or west, but found `{entry}`"
     :not_drawn(name) => "checkpoint {name} is in the lap but isn't drawn"

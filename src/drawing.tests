@@ -1,3 +1,5 @@
+import random
+
 fn mistake_in(file: Str) -> Text {
   _ = parse(file) catch mistake { return mistake.message() }
   "none"
@@ -62,4 +64,42 @@ test mistake_in {
   "@AB\nlap: A east"        => "checkpoint B is drawn but isn't in the lap"
   "@AA\nlap: A east"        => "checkpoint A is crossed going east, so draw it as one unbroken column"
   "@A.A\nlap: A north"      => "checkpoint A is crossed going north, so draw it as one unbroken row"
+}
+
+// A line of the lap as it's written, and the checkpoints that its designer means by it.
+data LapLine { text: Text, meant: List<Text>, has_prefix: Bool }
+
+fn one_of(choices: [Text], edit rng: random.Rng) -> Text { choices[rng.below(choices.size)] }
+
+fn spaced(text: Str, edit rng: random.Rng) -> Text {
+  gap = one_of(["", " ", "\t ", "\r"], edit rng)
+  "{gap}{text.replace(" ", " {gap}")}{gap}"
+}
+
+fn random_line(has_prefix: Bool, edit rng: random.Rng) -> LapLine {
+  meant = List.filled_by(rng.below(3), _ => one_of(["Ω east", "Ω west"], edit rng))
+  list = meant.map(entry => spaced(entry, edit rng)).join(",") + one_of(["", " ", ", "], edit rng)
+  comment = one_of(["", ";", "; out, and back", "; lap: Ω east", ";lap:"], edit rng)
+  LapLine { text: "{if has_prefix { "lap:" } else { "" }}{list}{comment}", meant, has_prefix }
+}
+
+test "the lap is the one list that the designer wrote, or else a real mistake is named" (
+  seed: u64,
+) {
+  var rng = random.new(seed), mistakes = List<Mistake>()
+  lines = List.filled_by(1 + rng.below(4), i => random_line(i == 0 or rng.below(4) == 0, edit rng))
+  above = 1 + rng.below(3)
+  file = "@Ω{"\n".repeat(above)}{lines.map(line => line.text).join(each("\n", "\r\n"))}"
+
+  meant = lines.flat_map(line => line.meant)
+  if meant.is_empty() { mistakes.push(:no_lap) }
+  for i, line in lines {
+    if i > 0 and line.has_prefix { mistakes.push(:second_lap(above + i + 1)) }
+  }
+
+  if mistakes.is_empty() {
+    expect parse(file).checkpoints.map(each => "{each.name} {each.direction.name}") == meant
+  } else {
+    expect mistakes.map(mistake => mistake.message()).has(mistake_in(file))
+  }
 }
