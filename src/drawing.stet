@@ -66,7 +66,7 @@ pub fn parse(file: Str) -> Track {
   }
 
   if starts.is_empty() { fail Mistake.no_start }
-  checkpoints = parse_lap(lines[lap_row..], marks)
+  checkpoints = parse_lap(lines, lap_row, marks)
   for name, _ in marks {
     if not checkpoints.any(checkpoint => checkpoint.name == name) { fail Mistake.not_in_lap(name) }
   }
@@ -75,9 +75,12 @@ pub fn parse(file: Str) -> Track {
 }
 
 // Commas or line breaks separate the checkpoints, and a semicolon starts a comment.
-fn parse_lap(lines: [Str], marks: Map<Char, List<Point>>) -> List<Checkpoint> {
+fn parse_lap(lines: [Str], lap_row: Size, marks: Map<Char, List<Point>>) -> List<Checkpoint> {
   var checkpoints = List<Checkpoint>()
-  for line in lines {
+  for row in lap_row..lines.size {
+    line = lines[row]
+    if row > lap_row and line.starts_with(lap_prefix) { fail Mistake.second_lap(row + 1) }
+
     (entries, _) = line.trim_prefix(lap_prefix).cut(';')
     for entry in entries.split(',') {
       if not entry.is_blank() { checkpoints.push(parse_checkpoint(entry.trim(), marks)) }
