@@ -80,6 +80,38 @@ test "every report refuses a second `lap:` line, even an empty one" with scenari
   })
 }
 
+const glacier: Str = embed "../tracks/glacier.txt"
+
+test "every report refuses a semicolon between checkpoints" with scenarios {
+  (input, line) = each(
+    ("{glacier.trim_end()}; A south, B south, C north, F east\n", 18),
+    ("@..F.\nlap: F east,\nF west, ;F east ; and home\n", 3),
+  )
+
+  options = each(reports)
+  with_tool(() => {
+    stderr = "laps: the comment on line {line} begins with a checkpoint, "
+      + "so use a comma, or put the comment on its own line\n"
+    expect run_command(options, input: input) == CommandResult { exit_code: 2, stderr }
+  })
+}
+
+test "other comments may name a checkpoint or a lap" with scenarios {
+  with_tool(() => {
+    input = """
+      @..F.
+      lap: F east ; F east is the first crossing
+      F west ; lap: F east
+      ; F east
+      ; lap: F east
+
+      """
+
+    stdout = "{input}; Par: 5 turns\n; Racing line: 1,1 2,1 4,1 5,1 5,1 4,1\n"
+    expect run_command("--wall-up", input: input) == CommandResult { stdout }
+  })
+}
+
 test "a track with no lap exits with 1" with scenarios {
   with_tool(() => {
     stderr = "laps: there's no lap: no sled can cross checkpoint 2, F east\n"
