@@ -11,6 +11,7 @@ pub type Mistake =
   | no_start
   | no_lap
   | second_lap(line: Int)
+  | checkpoint_in_comment(line: Int)
   | bad_checkpoint(Text)
   | not_drawn(Char)
   | not_a_line(Char, Direction)
@@ -22,6 +23,8 @@ pub fn Mistake.message(self) -> Text {
     :no_start => "there's no start: draw one as {start_symbol}"
     :no_lap => "the drawing needs a line below it such as `lap: A east, F north`"
     :second_lap(line) => "line {line} is a second `lap:` line, so remove one or join their lists"
+    :checkpoint_in_comment(line) => "the comment on line {line} begins with a checkpoint, "
+      + "so use a comma, or put the comment on its own line"
     :bad_checkpoint(entry) =>
       "expected a capital letter and north, east, south or west, but found `{entry}`"
     :not_drawn(name) => "checkpoint {name} is in the lap but isn't drawn"

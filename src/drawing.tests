@@ -67,7 +67,14 @@ test mistake_in {
 }
 
 // A line of the lap as it's written, and the checkpoints that its designer means by it.
-data LapLine { text: Text, meant: List<Text>, has_prefix: Bool }
+data LapLine { text: Text, meant: List<Text>, has_prefix: Bool, hides_checkpoint: Bool }
+
+// These would be more of the list, if a comma came before them. Z isn't drawn.
+const like_checkpoints: List<Text> = ["Ω east", "Ω north", "Z south", "Z west"]
+
+const remarks: List<Text> = [
+  "", "out", "lap:", "lap: Ω east", "Ω", "Ω up", "ω east", "ΩΩ east", "Ω East", "Ω east again",
+]
 
 fn one_of(choices: [Text], edit rng: random.Rng) -> Text { choices[rng.below(choices.size)] }
 
@@ -79,8 +86,20 @@ fn spaced(text: Str, edit rng: random.Rng) -> Text {
 fn random_line(has_prefix: Bool, edit rng: random.Rng) -> LapLine {
   meant = List.filled_by(rng.below(3), _ => one_of(["Ω east", "Ω west"], edit rng))
   list = meant.map(entry => spaced(entry, edit rng)).join(",") + one_of(["", " ", ", "], edit rng)
-  comment = one_of(["", ";", "; out, and back", "; lap: Ω east", ";lap:"], edit rng)
-  LapLine { text: "{if has_prefix { "lap:" } else { "" }}{list}{comment}", meant, has_prefix }
+  text = if has_prefix { "lap:{list}" } else { list }
+  if rng.below(3) == 0 {
+    return LapLine { text, meant, has_prefix, hides_checkpoint: false }
+  }
+
+  is_remark = rng.below(3) != 0
+  opening = one_of(if is_remark { remarks } else { like_checkpoints }, edit rng)
+  rest = one_of(["", ",", ";", ", and back", "; and back", ", Ω west", "; Ω west, on"], edit rng)
+  LapLine {
+    text: "{text};{spaced(opening, edit rng)}{rest}",
+    meant,
+    has_prefix,
+    hides_checkpoint: not is_remark and not meant.is_empty(),
+  }
 }
 
 test "the lap is the one list that the designer wrote, or else a real mistake is named" (
@@ -95,6 +114,7 @@ test "the lap is the one list that the designer wrote, or else a real mistake is
   if meant.is_empty() { mistakes.push(:no_lap) }
   for i, line in lines {
     if i > 0 and line.has_prefix { mistakes.push(:second_lap(above + i + 1)) }
+    if line.hides_checkpoint { mistakes.push(:checkpoint_in_comment(above + i + 1)) }
   }
 
   if mistakes.is_empty() {
