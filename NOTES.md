@@ -39,5 +39,6 @@ The other choice is to leave such a cell open, which would leave its shortcut op
 - The racing line on the course is chosen among the best laps on the course, as the racing line is among perfect laps.
 - `--wall-up` keeps a comment's bytes even if they aren't UTF-8. It drops every carriage return at the end of a line.
 - A comment above the `lap:` line is a mistake, with `--wall-up` too, even if it begins `; Par:` or `; Racing line:`.
+- A comment that begins with a checkpoint, after another on its line, is refused even if its letter isn't drawn.
 - A message counts lines from 1 at the top of the file. Like a cell, a line's number has no comma.
 - No track is refused for its size, and README.md says which shapes need a lot of memory.

@@ -34,6 +34,7 @@ This is tracks/hairpin.txt. Its designer means sleds to go round the bend, and n
 - A checkpoint is an unbroken row or column of one capital letter. Its line runs through the middle of those cells.
 - Below the drawing, `lap:` lists the checkpoints in order, each with the direction to cross it, as in `lap: A south, B west, F east`. The last is the finish, and one can be listed again. The list can go on over more lines, where `;` starts a comment.
 - Only one line may begin `lap:`. A second is refused, even if either is empty.
+- A comment is refused if a checkpoint comes before it on its line, and its own text, up to any comma or further semicolon, is just a capital letter and a direction, as in `lap: A south; F east`. Use a comma, or put the comment on its own line. Every other comment is allowed.
 
 Each turn, the sled picks its velocity and then moves by it, in a straight line between the centers of two cells. The whole line has to be clear: it may not touch a wall, even at a corner or after the finish. A checkpoint counts when the sled reaches its line from behind, later than it did the one before. One move can cross several.
 

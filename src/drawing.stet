@@ -3,6 +3,7 @@ import unicode
 import ./track { Checkpoint, Direction, Point, Track, blank, wide_letter }
 
 const lap_prefix = "lap:"
+const entry_ends = ascii_set(",;")
 const start_symbol: Char = '@'
 const ground_symbols = ascii_set("# .,~-*:")
 
@@ -84,9 +85,11 @@ fn parse_lap(lines: [Str], lap_row: Size, marks: Map<Char, List<Point>>) -> List
     line = lines[row]
     if row > lap_row and line.starts_with(lap_prefix) { fail Mistake.second_lap(row + 1) }
 
-    (entries, _) = line.trim_prefix(lap_prefix).cut(';')
-    for entry in entries.split(',') {
-      if not entry.is_blank() { checkpoints.push(parse_checkpoint(entry.trim(), marks)) }
+    (list, comment) = line.trim_prefix(lap_prefix).cut(';')
+    entries = list.split(',').filter(entry => not entry.is_blank())
+    for entry in entries { checkpoints.push(parse_checkpoint(entry.trim(), marks)) }
+    if not entries.is_empty() and comment is some(text) and begins_with_checkpoint(text) {
+      fail Mistake.checkpoint_in_comment(row + 1)
     }
   }
 
@@ -94,13 +97,21 @@ fn parse_lap(lines: [Str], lap_row: Size, marks: Map<Char, List<Point>>) -> List
   checkpoints
 }
 
+fn begins_with_checkpoint(comment: Str) -> Bool {
+  parse_entry(comment.split_in(entry_ends)[0]) is not none
+}
+
+// Reads a capital letter and a direction, whether or not the letter is drawn.
+fn parse_entry(entry: Str) -> (Char, Direction)? {
+  [letter, heading] = entry.words().list() else return none
+  [name] = letter.char_list() else return none
+  if not unicode.is_upper(name) { return none }
+  (name, try Direction.from_name(heading))
+}
+
 // The marks are the cells that have each letter, in reading order.
 fn parse_checkpoint(entry: Str, marks: Map<Char, List<Point>>) -> Checkpoint {
-  [letter, heading] = entry.words().list() else fail Mistake.bad_checkpoint(entry)
-  [name] = letter.char_list() else fail Mistake.bad_checkpoint(entry)
-  if not unicode.is_upper(name) { fail Mistake.bad_checkpoint(entry) }
-  direction = Direction.from_name(heading) else fail Mistake.bad_checkpoint(entry)
-
+  (name, direction) = parse_entry(entry) else fail Mistake.bad_checkpoint(entry)
   points = marks.get(name) else fail Mistake.not_drawn(name)
   first = points[0]
   for i, point in points {
