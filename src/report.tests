@@ -44,6 +44,13 @@ test "a shortcut is marked, with what it saves" {
     """)
 }
 
+test "the best lap on the course is written as other counts are, but a cell has no comma" {
+  report = report_on("@{",".repeat(1000)}F\n{"*".repeat(1001)}F\nlap: F east\n")
+  expect report.contains("\n  45      44,0  1002,1  F east\n\nPerfect laps use 1,356 cells.")
+  expect report.lines().last_items(2)
+    == ["  1,000 cells at 2,1", "They save 957 turns. The best lap on the course takes 1,002."]
+}
+
 test "a shortcut may only tie, or be the only way round" {
   expect report_on("...,.F\n@.##.F\n.....F\nlap: F east")
     .ends_with("1 cell at 4,1\nThey save nothing, since a lap on the course also takes the par.\n")
