@@ -135,7 +135,8 @@ fn shortcut_list(findings: Findings) -> Text {
     none => "No lap stays on the course.\n"
     some(honest) if honest == par =>
       "They save nothing, since a lap on the course also takes the par.\n"
-    some(honest) => "They save {turns(honest - par)}. The best lap on the course takes {honest}.\n"
+    some(honest) =>
+      "They save {turns(honest - par)}. The best lap on the course takes {honest.with_commas()}.\n"
   }
 }
 
