@@ -4,6 +4,7 @@ import ./perfect { Laps }
 import ./race { Race }
 import ./rules { Sled }
 import ./search { NoLap }
+import ./shortcuts { par_on_course }
 import ./track { Track }
 
 // `line` is the walled track's own racing line. It can only have a shortcut if the new walls slowed
@@ -25,6 +26,9 @@ pub fn wall_up(edit track: Track) -> Walled {
   claim track.symbols.size == (old track).symbols.size and every i, was in (old track).symbols {
     track.symbols[i] == was or ((was is ',' | '-' | ':') and track.symbols[i] == '#')
   }
+
+  // Closing cells can take thousands of races, so it never begins unless a lap stays on the course.
+  claim before Race.closing(_, _) { par_on_course returned some(_) }
 
   Uncovered { shortcuts, line, .. } = hidden.uncover(track, Race(track))
   on_course = line else fail Refusal.no_lap_on_course
