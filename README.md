@@ -169,7 +169,7 @@ Only memory limits size and speed. These are for the whole report, on four cores
 
 With `--shortcuts`, the circuit of 1000 by 1000 has 159 shortcuts, and takes 2.7 s and 105 MB. The wider one has 346, and takes 6 s. It's slowest when every shortcut matters: one with 150 that every lap needs takes 22 s. It runs a race on each core, so it can need that many times the memory of one.
 
-`--wall-up` takes 0.3 s and 40 MB on that circuit, and 1.1 s on the wider one. On a track with no shortcut it runs the same one race as `--shortcuts`.
+`--wall-up` takes 0.3 s and 40 MB on that circuit, and 1.1 s on the wider one. On a track with no shortcut it runs the same one race as `--shortcuts`. On any other it races on the course before it closes a cell, so if no lap stays there, it refuses about as quickly as the plain report finds that out.
 
 A race that has to be run again takes about twice as long. Memory can grow much faster than the file:
 - A leg of more than about 255 turns is too long for its guide, so it follows nearly every sled. So does a leg whose checkpoint can't be reached.
@@ -203,7 +203,7 @@ A *leg* runs from one checkpoint to the next, and its *entries* and *exits* are 
 | The way back | Nothing. | That it keeps just the moves of perfect laps, and marks the cells that they touch. |
 | Shortcuts | One is found exactly when the map has a cell off the course that isn't run-off, and each is named by such a cell. Grouping leaves out no such cell, and adds no other. | Which shortcut each cell is in, that each is named by its first cell, and the best lap on the course. |
 | `--shortcuts` | The list is in the order above, by the figures that were found. | Closing and opening cells, that no shortcut stays hidden, and that both figures are exact, whether they come from a run or from a race of their own. |
-| `--wall-up` | Adding walls to the track in memory, or to one row of its drawing, changes nothing but ground off the course, and that only to `#`. | That every cell marked `!` gets a wall, and no other does. Putting the rows, the lap and the comments together as the new file. That this file reads without a mistake, that its comments are its own par and racing line, and the warning. |
+| `--wall-up` | Adding walls to the track in memory, or to one row of its drawing, changes nothing but ground off the course, and that only to `#`. No cell is closed until a race on the course has found a lap. | That every cell marked `!` gets a wall, and no other does. Putting the rows, the lap and the comments together as the new file. That this file reads without a mistake, that its comments are its own par and racing line, and the warning. |
 
 ### Checked on every run
 A racing line is only printed if the referee accepts it as a legal lap:

@@ -14,8 +14,9 @@ pub data Uncovered { par: Int, shortcuts: List<Shortcut>, line: List<Sled>? }
 // they all stay on it, and that's their racing line.
 type Fastest = stray(List<UsedCell>) | stay(List<Sled>) | do_not_exist
 
-// It only fails if there's no lap with every cell open.
-pub fn uncover(track: Track, race: Race) -> Uncovered {
+// It only fails if there's no lap with every cell open. With `needs_line`, it gives up and lists no
+// shortcuts if no lap stays on the course.
+pub fn uncover(track: Track, race: Race, needs_line: Bool = false) -> Uncovered {
   claim if succeeds and result.line is some(line) {
     rules.is_lap(track, line) and rules.stays_on_course(track, line)
   }
@@ -28,6 +29,10 @@ pub fn uncover(track: Track, race: Race) -> Uncovered {
 
   laps = Laps.find(race)
   var fastest = fastest_of(track, laps), closed = List<UsedCell>()
+  if needs_line and fastest is :stray(_) and shortcuts.par_on_course(track, race) is none {
+    return Uncovered { par: laps.par, shortcuts: [], line: none }
+  }
+
   while fastest is :stray(cells) {
     closed.extend(cells)
     closing = race.closing(closed.map(cell => cell.at))

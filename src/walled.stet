@@ -30,7 +30,7 @@ pub fn wall_up(edit track: Track) -> Walled {
   // Closing cells can take thousands of races, so it never begins unless a lap stays on the course.
   claim before Race.closing(_, _) { par_on_course returned some(_) }
 
-  Uncovered { shortcuts, line, .. } = hidden.uncover(track, Race(track))
+  Uncovered { shortcuts, line, .. } = hidden.uncover(track, Race(track), needs_line: true)
   on_course = line else fail Refusal.no_lap_on_course
   track.add_walls(shortcuts.flat_map(shortcut => shortcut.cells))
 
