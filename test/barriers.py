@@ -8,6 +8,7 @@ import hashlib
 import math
 import os
 import pathlib
+import random
 import resource
 import subprocess
 
@@ -33,14 +34,16 @@ def run(track, max_seconds):
     return Run(report, usage.ru_utime + usage.ru_stime, usage.ru_maxrss)
 
 
-def oval(thickness, width, height, left, right, top):
+def oval(thickness, width, height, left, right, top, symbol="#", is_column=False):
     """Draws three laps round a barrier, with a checkpoint across the middle of each straight."""
     def row(marks):
         return ("." * (width // 2) + marks).ljust(width, ".")
 
-    barrier = ("." * left + "#" * (right - left)).ljust(width, ".")
+    barrier = ("." * left + symbol * (right - left)).ljust(width, ".")
     rows = [row("A@")] + [row("A")] * (top - 1) + [barrier] * thickness
     rows += [row("B")] * (height - len(rows))
+    if is_column:
+        return "\n".join(map("".join, zip(*rows))) + "\nlap: " + "B north, A south, " * 3
     return "\n".join(rows) + "\nlap: " + "B west, A east, " * 3
 
 
@@ -54,6 +57,17 @@ def compare(thickness, **shape):
     assert time <= MAX_FACTOR and memory <= MAX_FACTOR
     return thin.report
 
+
+# A line can lie in any of a coarse cell's four rows or columns, and at either edge of a coarse tile.
+# A fast sled's move can span a thicker wall, and a fence is a wall to the race on the course.
+rng = random.Random(1)
+KINDS = [(1, 0, "#"), (1, 9, "#"), (1, 18, "#"), (1, 31, "#"), (12, 5, "#"), (1, 13, ",")]
+for thickness, offset, symbol in KINDS:
+    for is_column in (False, True):
+        width = rng.randrange(800, 1000)
+        compare(thickness, width=width, height=rng.randrange(400, 500), left=rng.randrange(20, 120),
+                right=width - rng.randrange(20, 120), top=192 + offset, symbol=symbol,
+                is_column=is_column)
 
 wide = compare(2, width=2000, height=1500, left=200, right=1800, top=730)
 assert wide.startswith(b"Par: 502 turns\n")
