@@ -145,6 +145,17 @@ pub inline fn Board.make_room(edit self, count: Int) {
   @blocks.grow_to(@end + count, empty_block)
 }
 
+// Adds a block that has the sleds of two others, and returns its slot. Its patch means nothing.
+pub simd fn Board.add_union(edit self, first: Size, second: Size) -> Size {
+  @make_room(1)
+  for row in 0..8 {
+    @blocks[@end][row] = row_of(k => @blocks[first][row][k] | @blocks[second][row][k])
+  }
+
+  @end += 1
+  @end - 1
+}
+
 // Visits each block that has sleds.
 pub inline fn Board.each(self, visit: fn(Patch, Block)) {
   for slot in @start..@end {

@@ -1,12 +1,13 @@
 // Random courses that are laid out as a designer's are, with what misleads the coarse guide: fences
-// that are too thin for it to see, gaps of a cell or two, and wide sheets of ice or deep snow.
+// that are thinner than its cells, gaps of a cell or two, and wide sheets of ice or deep snow.
 import random
 import ./drawing
 import ./track { Direction, Track }
 
 // A straight is long enough for speeds in several groups, a circuit can have several laps, a
-// field's checkpoints can be passed on either side, and a sprint has run-off behind its finish.
-pub type Layout = straight | circuit | field | sprint
+// field's checkpoints can be passed on either side, a sprint has run-off behind its finish, and an
+// oval's barrier cuts coarse tiles in two.
+pub type Layout = straight | circuit | field | sprint | oval
 
 data Area { left: Int, top: Int, width: Int, height: Int }
 
@@ -27,6 +28,7 @@ pub fn course_file(seed: u64, layout: Layout) -> Text {
     :circuit => sketch.draw_circuit()
     :field => sketch.draw_field()
     :sprint => sketch.draw_sprint()
+    :oval => sketch.draw_oval()
   }
 
   for _ in 0..sketch.pick(0, 3) { sketch.rotate() }
@@ -109,6 +111,22 @@ fn Sketch.draw_sprint(edit self) {
 
   @lap = List.filled(laps, @lap).flat_map(lap => lap)
   @paint('@', Area { left: 0, top: @pick(0, height - 1), width: 1, height: 1 })
+}
+
+// The barrier is a single line, which may have a gap. A margin of wall moves it against the tiles.
+fn Sketch.draw_oval(edit self) {
+  (width, upper, lower) = (@pick(40, 72), @pick(1, 3), @pick(1, 3))
+  @draw_ground(width, upper + 1 + lower)
+  left = @pick(1, 4)
+  @paint(@one_of("###,"), Area { left, top: upper, width: width - left - @pick(1, 4), height: 1 })
+  @paint(@one_of("#.,"), Area { left: @pick(4, width - 5), top: upper, width: 1, height: 1 })
+  (out, home) = (@pick(1, width - 2), @pick(1, width - 2))
+  @add_checkpoint('B', :west, Area { left: out, top: upper + 1, width: 1, height: lower })
+  @add_checkpoint('A', :east, Area { left: home, top: 0, width: 1, height: upper })
+  @paint('@', Area { left: home + 1, top: 0, width: 1, height: 1 })
+  margin = List.filled(@pick(16, 31), u8('#'))
+  @rows = List.filled(@pick(25, 31), List.filled(width, u8('#'))) + @rows
+  @rows = @rows.map(row => margin + row)
 }
 
 fn Sketch.draw_ground(edit self, width: Int, height: Int) {

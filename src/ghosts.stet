@@ -6,10 +6,12 @@
 // the first turn for which that's so. No dropped sled can beat those, so if none of them finishes
 // in the par, then nothing that was dropped matters.
 import ./block { Board, Patch, Stash, cells_in, each_word, empty_block, fill }
-import ./grid { Grid, Group, Tile, coarseness }
+import ./grid { Group, coarseness, part_count }
 import ./guide { Guide }
+import ./race { Race }
+import ./rooms { Room }
 import ./sweep { Batch, in_group, in_turn, is_in_turn_order }
-import ./terrain { Terrain, quarter }
+import ./terrain { quarter }
 import ./tile { Bit, Cells, has }
 
 // The goal and the bound of the leg before. The goal is empty if that leg dropped nothing.
@@ -39,7 +41,7 @@ pub fn Ghosts.at(self, turn: Int) -> [Batch] {
 }
 
 // A move that a leg considers in one turn, and makes only if it may leave at most `turns_left`.
-pub data Candidate { turn: Int, turns_left: Int, group: Group, tile: Tile, bit: Bit }
+pub data Candidate { turn: Int, turns_left: Int, group: Group, room: Room, bit: Bit }
 
 // A sled would have made the move, and then crossed the checkpoint `turns_later` by a move in that
 // batch of the goal. If it's dropped, and the guide hasn't overrated it, its ghost is no later.
@@ -51,28 +53,29 @@ pub proof fn no_dropped_sled_beats_its_ghost(
   batch: Batch,
 ) {
   require ghosts.bound <= move.turn + move.turns_left  // This is what leg.run claims.
-  claim if guide.within(move.group, move.tile, move.turns_left) returns allowed {
+  claim if guide.within(move.group, move.room, move.turns_left) returns allowed {
     has_bit(allowed, move.bit)
-      or guide.needs(move.group, move.tile, move.bit) > turns_later + batch.turn
+      or guide.needs(move.group, move.room, move.bit) > turns_later + batch.turn
       or ghosts.turn_of(batch) <= move.turn + turns_later
   }
 }
 
 // Says whether a ghost makes any of the moves.
-pub fn Ghosts.make_any(self, grid: Grid, batch: Batch) -> Bool {
+pub fn Ghosts.make_any(self, race: Race, batch: Batch) -> Bool {
   var found = false
   for ghosts in in_group(@at(batch.turn), batch.group) {
     haunted = ghosts.moves.by_tile()
-    batch.moves.each((patch, words) => {
-      packed = haunted.get(grid.coarse_tile(patch.tile)) else return
+    batch.moves.each((patch, words) => race.rooms.each_over(patch.tile, (room, floor) => {
+      packed = haunted.get(room) else return
       var coarse = empty_block
       packed.add_to(edit coarse)
 
-      (x, y) = (patch.tile % grid.columns % coarseness, patch.tile / grid.columns % coarseness)
+      part = race.terrain.grid.part_of(patch.tile)
+      (x, y) = (part % coarseness, part / coarseness)
       each_word(patch.speeds, words, (bit, cells) => {
-        found |= cells & enlarged(coarse[bit / 8][bit % 8], x, y) != 0
+        found |= cells & floor & enlarged(coarse[bit / 8][bit % 8], x, y) != 0
       })
-    })
+    }))
   }
 
   found
@@ -80,14 +83,13 @@ pub fn Ghosts.make_any(self, grid: Grid, batch: Batch) -> Bool {
 
 // Puts on the board the ghosts that may leave at most that many turns, by the next leg's guide.
 pub simd fn add(
-  terrain: Terrain,
+  race: Race,
   guide: Guide,
   turns: Int,
   group: Group,
   ghosts: Stash,
   edit out: Board,
 ) {
-  grid = terrain.grid
   ghosts.each((patch, words) => {
     allowed = patch.speeds & guide.within(group, patch.tile, turns)
     if allowed == 0 { return }
@@ -96,14 +98,13 @@ pub simd fn add(
       coarse[bit / 8][bit % 8] = if (allowed >> bit) & 1 == 1 { cells } else { 0 }
     })
 
-    out.make_room(coarseness * coarseness)
-    (first, occupied) = (grid.first_within(patch.tile), cells_in(coarse))
-    for i in 0..coarseness * coarseness {
-      (x, y) = (i % coarseness, i / coarseness)
-      tile = u32(first + y * grid.columns + x)
-      open = terrain.open[tile]
+    out.make_room(part_count)
+    occupied = cells_in(coarse)
+    for part, open in race.rooms.parts_of(patch.tile) {
+      (x, y) = (part % coarseness, part / coarseness)
       if enlarged(occupied, x, y) & open == 0 { continue }
 
+      tile = race.terrain.grid.tile_within(race.rooms.tile_of(patch.tile), part)
       speeds = fill(edit out.blocks[out.end], (row, k) => enlarged(coarse[row][k], x, y) & open)
       out.patches[out.end] = Patch { speeds, tile }
       out.end += 1

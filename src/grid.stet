@@ -6,6 +6,9 @@ import ./track { Point }
 // A cell of the coarse grid stands for this many cells along each side.
 pub const coarseness = 4
 
+// The tiles that a coarse tile covers are its parts, which are numbered row by row.
+pub const part_count = coarseness * coarseness
+
 // A tile's number in a Grid.
 pub type Tile = u32
 
@@ -78,10 +81,16 @@ pub inline fn Grid.coarse_tile(self, at: Tile) -> Tile {
   at / @columns / coarseness * (@columns / coarseness) + at % @columns / coarseness
 }
 
-// Returns the first of the tiles that a tile of the coarse grid covers.
-pub inline fn Grid.first_within(self, coarse: Tile) -> Tile {
+// Returns which part of its coarse tile this one is.
+pub inline fn Grid.part_of(self, at: Tile) -> Int {
+  at / @columns % coarseness * coarseness + at % coarseness
+}
+
+// Returns one of the tiles that a tile of the coarse grid covers.
+pub inline fn Grid.tile_within(self, coarse: Tile, part: Int) -> Tile {
   columns = @columns / coarseness
-  (coarse / columns * @columns + coarse % columns) * coarseness
+  first = (coarse / columns * @columns + coarse % columns) * coarseness
+  u32(first + part / coarseness * @columns + part % coarseness)
 }
 
 pub fn Groups.new(width: Size, height: Size) -> Groups {

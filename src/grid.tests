@@ -16,7 +16,8 @@ test "a cell is found in its tile, and in the coarse tile that covers that" (x: 
 
   (coarse, _) = grid.coarse().locate(Point { x, y })
   expect grid.coarse_tile(at) == coarse
-  expect grid.corner(grid.first_within(coarse)) == grid.coarse().corner(coarse)
+  expect grid.corner(grid.tile_within(coarse, 0)) == grid.coarse().corner(coarse)
+  expect grid.tile_within(coarse, grid.part_of(at)) == at
 }
 
 test "every speed that a track has room for is in a group" (length: u16) {

@@ -7,10 +7,11 @@
 import masks
 import parallel
 import ./block { Board, Speeds, Stash, empty_block }
-import ./crossings { crossing, is_in_reach }
-import ./grid { Group, Tile, crawling_in, velocity_at }
+import ./crossings { crossing }
+import ./grid { Group, crawling_in, velocity_at }
 import ./outline { Outline }
 import ./race { Race }
+import ./rooms { Room }
 import ./rules
 import ./sliding
 import ./sweep { Batch, Batches, Sweep, groups_of, in_group, in_turn, is_in_turn_order, no_score }
@@ -32,7 +33,7 @@ const spread = 1
 // The sweep goes on for this many turns after that, which is what keeps such crossings out.
 const overrun = 3
 
-// For each coarse tile, the fewest turns for each of a group's velocities.
+// For each room, the fewest turns for each of a group's velocities.
 type Table { index: TileIndex, turns: List<[u8; 64]> }
 
 // The guide to one leg counts from the best move across its checkpoint, and has a table for each
@@ -85,28 +86,28 @@ pub fn Guides.goal_of_leg(self, crossed: Size) -> [Batch] {
 // Says whether the sweep got back to where the leg begins. If not, its numbers there mean little.
 pub fn Guide.is_whole(self) -> Bool { @length < @most }
 
-// The guide's number for the moves from a coarse tile, with one of a group's velocities.
-pub spec fn Guide.needs(self, group: Group, tile: Tile, bit: Bit) -> Int {
-  turns = @tables[group].turns.get(@tables[group].index.get(tile) - 1) else return @most
+// The guide's number for the moves from a room, with one of a group's velocities.
+pub spec fn Guide.needs(self, group: Group, room: Room, bit: Bit) -> Int {
+  turns = @tables[group].turns.get(@tables[group].index.get(room) - 1) else return @most
   min(Int(turns[bit]), @most)
 }
 
-// Returns the velocities with which some move from a coarse tile may leave at most that many turns.
-pub inline fn Guide.within(self, group: Group, tile: Tile, turns: Int) -> Speeds {
+// Returns the velocities with which some move from a room may leave at most that many turns.
+pub inline fn Guide.within(self, group: Group, room: Room, turns: Int) -> Speeds {
   claim every bit in 0..64 {
-    has_bit(result, bit) == (turns >= @most or @needs(group, tile, bit) <= turns)
+    has_bit(result, bit) == (turns >= @most or @needs(group, room, bit) <= turns)
   }
 
   if turns >= @most { return u64.max_value() }
-  number = @tables[group].index.get(tile)
+  number = @tables[group].index.get(room)
   if number == 0 or turns < 0 { return 0 }
   (needed, limit) = (@tables[group].turns[number - 1], u8(turns))
   masks.bitmask_x64(bit => needed[bit] <= limit)
 }
 
-// Returns the fewest turns that a move from a coarse tile may leave, with any of those velocities.
-pub inline fn Guide.fewest(self, group: Group, tile: Tile, speeds: Speeds) -> Int {
-  number = @tables[group].index.get(tile)
+// Returns the fewest turns that a move from a room may leave, with any of those velocities.
+pub inline fn Guide.fewest(self, group: Group, room: Room, speeds: Speeds) -> Int {
+  number = @tables[group].index.get(room)
   if number == 0 { return @most }
   needed = @tables[group].turns[number - 1]
   var fewest = unreached
@@ -123,7 +124,7 @@ fn race_back(
   edit lanes: Sweep<Lane>,
 ) -> (Guide, Batches) {
   terrain = outline.terrain
-  starts = if crossed == 0 { race.starts_on(terrain.grid) } else { Map() }
+  starts = if crossed == 0 { race.starts_by_room() } else { Map() }
   var turn = 0, reached = no_score
   while turn < unreached and turn - reached <= (if crossed == 0 { 0 } else { spread + overrun }) {
     (now, arriving, is_early) = (turn, in_turn(goal, turn), turn - reached < spread)
@@ -134,7 +135,7 @@ fn race_back(
       (group, layer, edit lane, edit scratch, edit out) => {
         edit pile = scratch.pile
         race.backward.gather(terrain, layer, group, edit pile, edit scratch.sources)
-        sliding.coarse_backward(terrain, group, edit pile, edit scratch.quads, edit out)
+        sliding.coarse_backward(race.rooms, group, edit pile, edit scratch.quads, edit out)
         for batch in in_group(arriving, group) { out.merge(batch.moves, edit pile) }
         lane.keep_new(outline, group, u8(now), edit out)
         if not is_early { return no_score }
@@ -166,7 +167,7 @@ fn race_back(
 
 // Removes the moves that have been seen or that can't be made, and puts the others in the table.
 simd fn Lane.keep_new(edit self, outline: Outline, group: Group, turn: u8, edit board: Board) {
-  @visits.prepare(board, tile => ~outline.possible(group, tile))
+  @visits.prepare(board, room => ~outline.possible(group, room))
   @turns.grow_to(@visits.tiles.size, [unreached; 64])
   @visits.keep_new(edit board, (number, speeds) => {
     edit turns = @turns[number - 1]
@@ -176,7 +177,7 @@ simd fn Lane.keep_new(edit self, outline: Outline, group: Group, turn: u8, edit 
   })
 }
 
-fn has_start(starts: Map<Tile, Cells>, outline: Outline, group: Group, board: Board) -> Bool {
+fn has_start(starts: Map<Room, Cells>, outline: Outline, group: Group, board: Board) -> Bool {
   (home, bit) = outline.terrain.groups.locate(rules.at_rest)
   var found = false
   if group != home { return false }
@@ -201,8 +202,8 @@ simd fn Lane.note_entries(
   crawling = crawling_in(first)
   var moves = Stash {}
   board.each((patch, block) => {
+    if not outline.may_cross(checkpoint, patch.tile, first) { return }
     area = outline.area(patch.tile)
-    if not is_in_reach(checkpoint, area, first) { return }
     each_bit(patch.speeds, bit => {
       cells = block[bit / 8][bit % 8] & crossing(checkpoint, area, velocity_at(first, bit))
       if cells != 0 { moves.add(patch.tile, bit, cells) }
@@ -238,21 +239,21 @@ simd fn other_crossings(
 ) -> Stash {
   var moves = Stash {}
   if outline.terrain.groups.is_border(group) { return moves }
-  (first, best_tiles) =
+  (first, best_rooms) =
     (outline.terrain.groups.first(group), best.map(batch => batch.moves.by_tile()))
-  for tile in outline.tiles_near(checkpoint, first) {
-    (area, possible) = (outline.area(tile), outline.possible(group, tile))
-    if possible == 0 or not is_in_reach(checkpoint, area, first) { continue }
+  for room in outline.rooms_near(checkpoint, first) {
+    (area, possible) = (outline.area(room), outline.possible(group, room))
+    if possible == 0 or not outline.may_cross(checkpoint, room, first) { continue }
 
     var known = empty_block
-    for tiles in best_tiles {
-      if tiles.get(tile) is some(packed) { packed.add_to(edit known) }
+    for by_room in best_rooms {
+      if by_room.get(room) is some(packed) { packed.add_to(edit known) }
     }
 
     for bit in 0..64 {
       rest = possible & ~known[bit / 8][bit % 8]
       cells = rest & crossing(checkpoint, area, velocity_at(first, bit))
-      if cells != 0 { moves.add(tile, bit, cells) }
+      if cells != 0 { moves.add(room, bit, cells) }
     }
   }
 

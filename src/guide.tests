@@ -2,13 +2,14 @@ import random
 import ./courses { Layout, random_course, with_laps }
 import ./model { Route, State }
 import ./rules { Sled, Velocity, at_rest }
-import ./samples { random_track }
+import ./samples { partitioned_track, random_track }
+import ./sleds { open_place }
 import ./track { Point }
 
 // Returns the guide's number for a move.
 fn look_up(race: Race, guides: Guides, sled: Sled, move: Velocity) -> Int {
   (group, bit) = race.terrain.groups.locate(move)
-  (at, cell) = race.terrain.grid.coarse().locate(sled.at)
+  (at, cell) = open_place(race, sled.at)
   guide = guides.of_leg(sled.crossed)
   fewest = guide.fewest(group, at, u64(1) << bit)
   expect (guide.within(group, at, fewest) >> bit) & 1 == 1
@@ -19,7 +20,7 @@ fn look_up(race: Race, guides: Guides, sled: Sled, move: Velocity) -> Int {
 // Returns the turns at which the goal of the sled's leg has a move.
 fn goal_turns(race: Race, guides: Guides, sled: Sled, move: Velocity) -> List<Int> {
   (group, bit) = race.terrain.groups.locate(move)
-  (at, cell) = race.terrain.grid.coarse().locate(sled.at)
+  (at, cell) = open_place(race, sled.at)
   batches = guides.goal_of_leg(sled.crossed).filter(batch => {
     batch.group == group and batch.moves.cells(at, bit) & cell != 0
   })
@@ -30,7 +31,8 @@ fn goal_turns(race: Race, guides: Guides, sled: Sled, move: Velocity) -> List<In
 test "a real crossing is in the goal once, and no earlier move was told that it needed longer" (
   seed: u64,
 ) {
-  course = random_track(seed, 40, 24)
+  set_time_limit(120s)
+  course = each(random_track(seed, 40, 24), partitioned_track(seed, 44, 36))
   race = Race(course)
   guides = Guides(race)
   var rng = random.new(seed)

@@ -4,7 +4,7 @@
 //
 // Each velocity gathers the sleds that can steer into it, masks out the moves that are too slow,
 // have been made before or clip a wall, and shifts the rest.
-import ./block { Board, Speeds }
+import ./block { Board, Speeds, each_word }
 import ./fences
 import ./ghosts { Ghosts }
 import ./grid { Group, Tile }
@@ -66,12 +66,11 @@ fn best_entry(race: Race, plan: Plan) -> Int {
 
 fn fewest_turns(race: Race, guide: Guide, batch: Batch) -> Int {
   var fewest = guide.most
-  for patch in batch.moves.patches {
-    fewest = min(
-      fewest,
-      guide.fewest(batch.group, race.terrain.grid.coarse_tile(patch.tile), patch.speeds),
-    )
-  }
+  batch.moves.each((patch, words) => race.rooms.each_over(patch.tile, (room, floor) => {
+    var speeds: Speeds = 0
+    each_word(patch.speeds, words, (bit, cells) => { speeds |= u64(cells & floor != 0) << bit })
+    fewest = min(fewest, guide.fewest(batch.group, room, speeds))
+  }))
 
   fewest
 }
@@ -170,7 +169,12 @@ fn advance(race: Race, plan: Plan, number: Int, turns_left: Int, edit lanes: Swe
 }
 
 inline fn Turn.allowed(self, group: Group, tile: Tile) -> Speeds {
-  @plan.guide.within(group, @race.terrain.grid.coarse_tile(tile), @turns_left)
+  var speeds: Speeds = 0
+  @race.rooms.each_over(tile, (room, _) => {
+    speeds |= @plan.guide.within(group, room, @turns_left)
+  })
+
+  speeds
 }
 
 // Fills the pile with the moves that are quick enough, new and clear.
@@ -199,7 +203,7 @@ simd fn Turn.choose_moves(
 
   for batch in in_group(@ghosts, group) {
     scratch.spare.clear()
-    ghosts.add(terrain, @plan.guide, @turns_left, group, batch.moves, edit scratch.spare)
+    ghosts.add(@race, @plan.guide, @turns_left, group, batch.moves, edit scratch.spare)
     scratch.spare.in_strips((edit strip) => {
       visits.prepare(strip, _ => 0)
       visits.keep_new(edit strip, (_, _) => {})

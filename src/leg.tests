@@ -47,7 +47,7 @@ fn ghost_turn(race: Race, ghosts: Ghosts, move: Move) -> Int {
   moves.add(tile, bit, cell)
   (first, last) = ghosts.turns() else panic("there are no ghosts")
   for turn in first..=last {
-    if ghosts.make_any(race.terrain.grid, Batch { turn, group, moves }) { return turn }
+    if ghosts.make_any(race, Batch { turn, group, moves }) { return turn }
   }
 
   panic("no ghost makes the move")

@@ -1,8 +1,9 @@
 // A track on the coarse grid, with a quick test that rules out most of the moves that no sled
 // makes.
 import ./crossings { Area, is_in_reach }
-import ./grid { Group, Tile, coarseness }
+import ./grid { Group, coarseness }
 import ./race { Race }
+import ./rooms { Room, Rooms }
 import ./rules { Velocity }
 import ./terrain { Terrain }
 import ./tile { Cells, Edge, across, below, side }
@@ -22,16 +23,18 @@ type NearOpen = List<[Cells; max_probe]>
 data RunOff { finish: Checkpoint, near_open: NearOpen }
 
 pub type Outline {
-  pub readonly terrain: Terrain,
+  pub readonly rooms: read Rooms,
+  pub readonly terrain: read Terrain,
   near_open: NearOpen,
   run_off: RunOff?,
   probes: List<List<Probe>>,
 }
 
 pub fn Outline.new(race: Race) -> Outline {
-  terrain = race.terrain.coarse()
+  terrain = race.rooms.terrain
+  open = race.terrain.coarse_open()
   columns = Int(terrain.grid.columns)
-  run_off = race.unfenced.map(unfenced => run_off_at(race.finish(), terrain, unfenced.coarse()))
+  run_off = race.unfenced.map(unfenced => run_off_at(race.finish(), open, unfenced))
   probes = List.filled_by(terrain.groups.count(), group => {
     if terrain.groups.is_border(u32(group)) {
       []
@@ -40,17 +43,19 @@ pub fn Outline.new(race: Race) -> Outline {
     }
   })
 
-  Outline { terrain, near_open: squares_in(terrain.open, columns), run_off, probes }
+  Outline { rooms: race.rooms, terrain, near_open: squares_in(open, columns), run_off, probes }
 }
 
 // A sled that has finished is on or beyond the line, so the fences before the line still count.
-fn run_off_at(finish: Checkpoint, fenced: Terrain, unfenced: Terrain) -> RunOff {
-  open = List.filled_by(fenced.open.size, tile => {
-    area = Area { corner: fenced.grid.corner(u32(tile)), scale: coarseness }
-    fenced.open[tile] | (unfenced.open[tile] & crossings.on_or_beyond(finish, area))
-  })
+fn run_off_at(finish: Checkpoint, fenced: [Cells], unfenced: Terrain) -> RunOff {
+  grid = unfenced.grid.coarse()
+  var open = unfenced.coarse_open()
+  for tile, edit cells in open {
+    area = Area { corner: grid.corner(u32(tile)), scale: coarseness }
+    cells = fenced[tile] | (cells & crossings.on_or_beyond(finish, area))
+  }
 
-  RunOff { finish, near_open: squares_in(open, Int(fenced.grid.columns)) }
+  RunOff { finish, near_open: squares_in(open, Int(grid.columns)) }
 }
 
 fn squares_in(open: [Cells], columns: Int) -> NearOpen {
@@ -86,15 +91,20 @@ fn span(first: Int, part: Int, whole: Int) -> (Int, Int) {
   (least.floor_div(coarseness), (most + coarseness - 1).floor_div(coarseness))
 }
 
-pub inline fn Outline.area(self, tile: Tile) -> Area {
-  Area { corner: @terrain.grid.corner(tile), scale: coarseness }
+pub inline fn Outline.area(self, room: Room) -> Area {
+  Area { corner: @terrain.grid.corner(@rooms.tile_of(room)), scale: coarseness }
 }
 
-// Returns cells of a tile. They include all from which a sled can make any of the group's moves.
-pub fn Outline.possible(self, group: Group, at: Tile) -> Cells {
-  var cells = @terrain.open[at]
-  if cells == 0 { return 0 }
-  (first, area, columns) = (@terrain.groups.first(group), @area(at), Int(@terrain.grid.columns))
+// Says whether any move from a room may cross a checkpoint, in the group that begins `first`.
+pub inline fn Outline.may_cross(self, checkpoint: Checkpoint, room: Room, first: Velocity) -> Bool {
+  is_in_reach(checkpoint, @area(room), first) and @rooms.may_reach(room, first, checkpoint)
+}
+
+// Returns cells of a room. They include all from which a sled can make any of the group's moves.
+pub fn Outline.possible(self, group: Group, room: Room) -> Cells {
+  var cells = @terrain.open[room]
+  (at, area) = (@rooms.tile_of(room), @area(room))
+  (first, columns) = (@terrain.groups.first(group), Int(@terrain.grid.columns))
   near_open = match @run_off {
     some(run_off) if is_in_reach(run_off.finish, area, first) => run_off.near_open[..]
     else => @near_open[..]
@@ -122,8 +132,8 @@ inline fn run_up(speed: Int) -> Int {
   if speed > 0 { speed * (speed - 1) / 2 } else { 0 }
 }
 
-// Returns the tiles from which a group's moves can reach a checkpoint's bounding box.
-pub fn Outline.tiles_near(self, checkpoint: Checkpoint, first: Velocity) -> List<Tile> {
+// Returns the rooms from which a group's moves can reach a checkpoint's bounding box.
+pub fn Outline.rooms_near(self, checkpoint: Checkpoint, first: Velocity) -> List<Room> {
   grid = @terrain.grid
   (from, _) = grid.locate(Point {
     x: checkpoint.first.x - max(first.x + side - 1, 0),
@@ -135,12 +145,12 @@ pub fn Outline.tiles_near(self, checkpoint: Checkpoint, first: Velocity) -> List
     y: checkpoint.last.y - min(first.y, 0),
   })
 
-  var tiles = List<Tile>()
+  var near = List<Room>()
   for row in from / grid.columns..=to / grid.columns {
     for column in from % grid.columns..=to % grid.columns {
-      tiles.push(u32(row * grid.columns + column))
+      @rooms.each_in(u32(row * grid.columns + column), room => near.push(room))
     }
   }
 
-  tiles
+  near
 }

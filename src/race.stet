@@ -2,11 +2,12 @@
 import parallel
 import ./block { Board, Stash, each_word, speeds_in }
 import ./crossings { Area, is_in_reach }
-import ./grid { Grid, Group, Tile, crawling_in, velocity_at }
+import ./grid { Group, Tile, crawling_in, velocity_at }
+import ./rooms { Room, Rooms }
 import ./rules { Velocity, at_rest }
 import ./steering { Steering }
 import ./sweep { Batch, Batches, in_group, in_turn }
-import ./terrain { Terrain }
+import ./terrain { Terrain, shrunk }
 import ./tile { Cells, each_bit }
 import ./track { Checkpoint, Point, Track }
 import ./walls { Fan }
@@ -17,6 +18,7 @@ pub data Race {
   starts: [Point],
   checkpoints: [Checkpoint],
   terrain: Terrain,
+  rooms: Rooms,
   unfenced: read Terrain?,
   forward: Steering,
   backward: Steering,
@@ -36,6 +38,7 @@ pub fn Race.new(track: Track) -> Race {
   Race {
     starts: track.starts,
     checkpoints: track.checkpoints,
+    rooms: Rooms(terrain),
     terrain,
     unfenced: none,
     forward: Steering(groups, :forward),
@@ -65,6 +68,7 @@ fn Race.with_fences(self, take terrain: Terrain) -> Race {
   Race {
     starts: @starts,
     checkpoints: @checkpoints,
+    rooms: Rooms(terrain),
     terrain,
     unfenced: @terrain,
     forward: @forward,
@@ -85,22 +89,34 @@ pub fn Race.may_run_off(self, crossed: Size) -> Bool {
     and not @checkpoints[crossed + 1..].has(next)
 }
 
-// Returns the cells that have starts, in each tile of the grid or of the coarse grid.
-pub fn Race.starts_on(self, grid: Grid) -> Map<Tile, Cells> {
+// Returns the cells that have starts, in each tile.
+fn Race.starts_by_tile(self) -> Map<Tile, Cells> {
   var cells = Map<Tile, Cells>()
   for start in @starts {
-    (tile, cell) = grid.locate(start)
+    (tile, cell) = @terrain.grid.locate(start)
     cells.get_or_insert(tile, 0) |= cell
   }
 
   cells
 }
 
+// The same on the coarse grid.
+pub fn Race.starts_by_room(self) -> Map<Room, Cells> {
+  var found = Map<Room, Cells>()
+  for tile, starts in @starts_by_tile() {
+    @rooms.each_over(tile, (room, cells) => {
+      found.get_or_insert(room, 0) |= shrunk(starts & cells, @terrain.grid.part_of(tile))
+    })
+  }
+
+  found
+}
+
 // Each start is reached in turn 0, by a move that goes nowhere.
 pub fn Race.first_moves(self) -> Batches {
   (group, bit) = @terrain.groups.locate(at_rest)
   var moves = Stash {}
-  for tile, starts in @starts_on(@terrain.grid) { moves.add(tile, bit, starts) }
+  for tile, starts in @starts_by_tile() { moves.add(tile, bit, starts) }
   [Batch { turn: 0, group, moves }]
 }
 

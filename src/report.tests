@@ -31,6 +31,112 @@ test "the line takes one way round an island, and the map shows both" {
   )
 }
 
+test "the par counts a gap of one cell in a thin barrier" {
+  file = """
+    ........................A@......................
+    ........................A.......................
+    ........................A.......................
+    ........................A.......................
+    ........................A.......................
+    ........................A.......................
+    ........................A.......................
+    ........................A.......................
+    ........................A.......................
+    ........................A.......................
+    ......##############################.#####......
+    ........................B.......................
+    ........................B.......................
+    ........................B.......................
+    ........................B.......................
+    ........................B.......................
+    ........................B.......................
+    ........................B.......................
+    ........................B.......................
+    ........................B.......................
+    lap: B west, A east
+
+    """
+
+  expect report_on(file) == """
+    Par: 25 turns
+
+    A racing line, with the last digit of each turn where it ends:
+    .................++4++++5@1+2+3++...............
+    .............++3++......A......++4+.............
+    ..........+2++..........A........+++............
+    .........++.............A.........+5............
+    ........1+..............A..........++...........
+    .......++...............A..........++...........
+    ......++................A...........6...........
+    ......0.................A...........+...........
+    ......+.................A...........+...........
+    .....++.................A...........7...........
+    .....+##############################+#####......
+    .....9..................B..........++...........
+    .....+..................B..........+............
+    .....+..................B..........8............
+    .....8..................B.........++............
+    .....++.................B.........++............
+    ......7+................B........+9.............
+    ......+++...............B.......+++.............
+    .......+6++.............B.....++0+..............
+    .........++5+++4++++3++++2+++1++................
+
+    turn  velocity   cell  crosses
+       0       0,0   26,1
+       1       1,0   27,1
+       2       2,0   29,1
+       3       2,0   31,1
+       4       3,1   34,2
+       5       2,2   36,4
+       6       1,3   37,7
+       7       0,3  37,10
+       8      -1,4  36,14
+       9      -1,3  35,17
+      10      -2,2  33,19
+      11      -3,1  30,20
+      12      -4,0  26,20
+      13      -5,0  21,20  B west
+      14      -5,0  16,20
+      15      -4,0  12,20
+      16     -3,-1   9,19
+      17     -2,-2   7,17
+      18     -1,-2   6,15
+      19      0,-3   6,12
+      20      1,-4    7,8
+      21      2,-3    9,5
+      22      3,-2   12,3
+      23      4,-1   16,2
+      24      4,-1   20,1
+      25       5,0   25,1  A east
+
+    Perfect laps use 636 cells. They stop on o and pass over +:
+    .....+oo+ooo+ooo++ooo+++ooo+o+oo++o+............
+    ....oooooooo+ooo++ooo+++ooo+o+oo+oo+o...........
+    ...+oooooooo+ooo++ooo+++ooo+o+oo+oo+o+..........
+    ...ooooooooo+ooo++ooo+++ooo+o+oo+ooooo..........
+    ...ooooooooo+ooo++ooo+++ooo.++oo+ooooo..........
+    ...ooooooooo+ooo++ooo+++ooo..+oo+ooooo..........
+    ...ooooooooo+ooo++ooo+++ooo...oo+ooooo..........
+    ...ooooooooo+ooo++ooo+++ooo....++ooooo..........
+    ...ooooooooo+ooo++ooo+++ooo.....+o+ooo..........
+    ...ooooooooo+ooo++ooo+++ooo.......+oo+..........
+    ...ooo##############################o#####......
+    ...oooooooooooooooooooooooooooooooooo+..........
+    ...ooooooooooooooooooooooooooooooooooo..........
+    ...ooooooooooooooooooooooooooooooooooo..........
+    ...ooooooooooooooooooooooooooooooooooo..........
+    ...ooooooooooooooooooooooooooooooooooo..........
+    ...ooooooooooooooooooooooooooooooooooo..........
+    ...oooooooooooooooooooooooooooooooo+o+..........
+    ...+ooooooooooooooooooooooooooooooo+o...........
+    .....+oo+oooooooooooooooooooooooo+o+............
+
+    Shortcuts: none. No perfect lap leaves the course.
+
+    """
+}
+
 test "a shortcut is marked, with what it saves" {
   expect report_on("@,..F\n.##..\n.....\nlap: F east").ends_with("""
     o!ooo

@@ -54,6 +54,27 @@ pub fn random_track(seed: u64, max_width: Int, max_height: Int) -> Track {
   drawing.parse(random_file(seed, max_width, max_height))
 }
 
+// Mixed ground, crossed by thin walls at any angle. They have gaps, and are sometimes a tangle.
+pub fn partitioned_track(seed: u64, width: Int, height: Int) -> Track {
+  var rng = random.new(seed)
+  var rows = List.filled_by(height, _ => List.filled_by(width, _ => "......~*"[rng.below(8)]))
+  for _ in 0..(width + height) / (4 << rng.below(4)) {
+    (left, top) = (rng.below(width), rng.below(height))
+    (east, south) = [(4, 0), (0, 4), (4, rng.below(9) - 4), (rng.below(9) - 4, 4)][rng.below(4)]
+    for i in -rng.below(60)..rng.below(60) {
+      (x, y) = (left + i * east / 4, top + i * south / 4)
+      if 0 <= x < width and 0 <= y < height and rng.below(50) != 0 { rows[y][x] = '#' }
+    }
+  }
+
+  for i, name in "@AB".bytes {
+    (x, y) = (rng.below(width), 3 * rng.below(height / 3) + i)
+    for column in x..min(x + 1 + rng.below(20), width) { rows[y][column] = name }
+  }
+
+  drawing.parse("{rows.map(row => row.utf8_lossy()).join("\n")}\nlap: A south, B north\n")
+}
+
 // Puts some of the ground that's within three cells of the finish line off the course.
 pub fn with_verges_at_finish(file: Str, seed: u64) -> Text {
   checkpoints = drawing.parse(file).checkpoints

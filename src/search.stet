@@ -142,14 +142,12 @@ fn is_real(race: Race, timely: [Batches]) -> Bool { race.first_start_for(timely[
 
 fn is_haunted(race: Race, guides: Guides, legs: [Leg], timely: [Batches]) -> Bool {
   claim result == any crossed, batches in timely {
-    any batch in batches {
-      ghosts_in(guides, legs, crossed).make_any(race.terrain.grid, batch)
-    }
+    any batch in batches { ghosts_in(guides, legs, crossed).make_any(race, batch) }
   }
 
   for crossed, batches in timely {
     ghosts = ghosts_in(guides, legs, crossed)
-    if batches.any(batch => ghosts.make_any(race.terrain.grid, batch)) { return true }
+    if batches.any(batch => ghosts.make_any(race, batch)) { return true }
   }
 
   false

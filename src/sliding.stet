@@ -5,8 +5,10 @@
 import cpu/simd512
 import ./block { Board, Patch, Pile, fill }
 import ./grid { Group, Tile, coarseness }
+import ./rooms { RoomSet, Rooms, stride_of }
 import ./terrain { Terrain }
 import ./tile { Cells, across, below, side }
+import ./track { Point }
 
 // A tile of the result, and the slots of the 2 by 2 blocks that it's made from.
 pub data Quad { tile: Tile = 0, slots: [u32; 4] = [0; 4] }
@@ -26,7 +28,8 @@ pub simd fn forward(
 ) {
   first = terrain.groups.first(group)
   (east, south) = (-first.x / side - 1, -first.y / side - 1)
-  slide(terrain, east, south, edit pile, edit quads, edit out, (words, lane, row) => {
+  count = list_quads(Int(terrain.grid.columns), east, south, edit pile, edit quads)
+  slide(terrain, count, edit pile, edit quads, edit out, (words, lane, row) => {
     words.window(side - lane, side - row)
   })
 }
@@ -41,60 +44,51 @@ pub simd fn backward(
 ) {
   first = terrain.groups.first(group)
   (east, south) = (first.x / side, first.y / side)
-  slide(terrain, east, south, edit pile, edit quads, edit out, (words, lane, row) => {
+  count = list_quads(Int(terrain.grid.columns), east, south, edit pile, edit quads)
+  slide(terrain, count, edit pile, edit quads, edit out, (words, lane, row) => {
     words.window(lane, row)
   })
 }
 
-// The same on the coarse grid. Unless a speed is a whole number of coarse cells, a move from one of
-// them can end in either of two.
+// The same on the coarse grid, from room to room. Unless a speed is a whole number of coarse cells,
+// a move from one of them can end in either of two.
 pub simd fn coarse_backward(
-  terrain: Terrain,
+  rooms: Rooms,
   group: Group,
   edit pile: Pile,
   edit quads: List<Quad>,
   edit out: Board,
 ) {
-  first = terrain.groups.first(group)
+  first = rooms.terrain.groups.first(group)
   (x, y) = (first.x / coarseness, first.y / coarseness)
   (right, down) = (x.floor_mod(side), y.floor_mod(side))
-  slide(
-    terrain,
-    x.floor_div(side),
-    y.floor_div(side),
-    edit pile,
-    edit quads,
-    edit out,
-    (words, lane, row) => {
-      (upper, lower) = (down + row / coarseness, down + (row + 3) / coarseness)
-      west = below(words.north_west, words.south_west, upper)
-        | below(words.north_west, words.south_west, lower)
-      east = below(words.north_east, words.south_east, upper)
-        | below(words.north_east, words.south_east, lower)
-      across(west, east, right + lane / coarseness)
-        | across(west, east, right + (lane + 3) / coarseness)
-    },
-  )
+  count = list_room_quads(rooms, stride_of(first), edit pile, edit quads)
+  slide(rooms.terrain, count, edit pile, edit quads, edit out, (words, lane, row) => {
+    (upper, lower) = (down + row / coarseness, down + (row + 3) / coarseness)
+    west = below(words.north_west, words.south_west, upper)
+      | below(words.north_west, words.south_west, lower)
+    east = below(words.north_east, words.south_east, upper)
+      | below(words.north_east, words.south_east, lower)
+    across(west, east, right + lane / coarseness)
+      | across(west, east, right + (lane + 3) / coarseness)
+  })
 }
 
 inline fn Words.window(self, right: Int, down: Int) -> Cells {
   across(below(@north_west, @south_west, down), below(@north_east, @south_east, down), right)
 }
 
-// A tile's first block is that many tiles to the east and south of it. `pick` makes its word for
-// the velocity in a lane and a row. Tiles that are all wall are left out.
+// `pick` makes a quad's word for the velocity in a lane and a row. Tiles that are all wall are left
+// out.
 inline fn slide(
   terrain: Terrain,
-  east: Int,
-  south: Int,
+  count: Size,
   edit pile: Pile,
   edit quads: List<Quad>,
   edit out: Board,
   pick: fn(Words, Int, Int) -> Cells,
 ) {
   simd512.enable()
-  pile.unlink()
-  count = list_quads(Int(terrain.grid.columns), east, south, edit pile, edit quads)
   out.clear()
   out.make_room(count)
 
@@ -127,8 +121,8 @@ inline fn slide(
   pile.board.clear()
 }
 
-// Lists the tiles of the result from 1 up, and returns where the list ends. Whether a tile is new
-// is hard to predict, so there's no branch on that.
+// Lists the tiles of the result from 1 up, and returns where the list ends. A tile's first block is
+// that many tiles to the east and south of it.
 inline fn list_quads(
   columns: Int,
   east: Int,
@@ -136,6 +130,7 @@ inline fn list_quads(
   edit pile: Pile,
   edit quads: List<Quad>,
 ) -> Size {
+  pile.unlink()
   quads.grow_to(4 * pile.board.end, Quad {})
   var end: u32 = 1
   for slot in 1..pile.board.end {
@@ -144,15 +139,51 @@ inline fn list_quads(
     last = Int(patch.tile) - south * columns - east
     for corner in 0..4 {
       tile = u32(last - corner / 2 * columns - corner % 2)
-      known = pile.slots[tile]
-      is_new = u32(known == 0)
-      place = known | (end & (0 -% is_new))
-      end += is_new
-      pile.slots[tile] = place
-      quads[place].tile = tile
+      place = place_for(tile, edit pile.slots, edit quads, edit end)
       quads[place].slots[corner] = u32(slot)
     }
   }
 
   end
+}
+
+// The same for rooms. Each only reads those that its sleds can get to, which may be several in one
+// tile.
+inline fn list_room_quads(
+  rooms: Rooms,
+  stride: Point,
+  edit pile: Pile,
+  edit quads: List<Quad>,
+) -> Size {
+  pile.unlink()
+  quads.grow_to(1, Quad {})
+  back = Point { x: -stride.x, y: -stride.y }
+  (east, south) = (stride.x - Int(stride.x > 0), stride.y - Int(stride.y > 0))
+  var end: u32 = 1, row = List<RoomSet>()
+  for slot in 1..pile.board.end {
+    patch = pile.board.patches[slot]
+    if patch.speeds == 0 { continue }
+    rooms.each_ahead(patch.tile, back, edit row, (room, gone) => {
+      (x, y) = (-gone.x - east, -gone.y - south)
+      if not (0 <= x < 2 and 0 <= y < 2) { return }
+      quads.grow_to(end + 1, Quad {})
+      place = place_for(room, edit pile.slots, edit quads, edit end)
+      edit source = quads[place].slots[2 * y + x]
+      source = u32(if source == 0 { slot } else { pile.board.add_union(source, slot) })
+    })
+  }
+
+  end
+}
+
+// Returns a tile's place in the list, and adds it at the end if it's new. That's hard to predict,
+// so there's no branch on it.
+inline fn place_for(tile: Tile, edit places: [u32], edit quads: [Quad], edit end: u32) -> u32 {
+  known = places[tile]
+  is_new = u32(known == 0)
+  place = known | (end & (0 -% is_new))
+  end += is_new
+  places[tile] = place
+  quads[place].tile = tile
+  place
 }

@@ -59,7 +59,7 @@ pub fn Sweep.new<State: Copy + Owned>(terrain: Terrain, blank: State) -> Sweep<S
     live: [],
     is_due: List.filled(count, false),
     workers: List.filled_by(part_count, _ => {
-      some(Box.of(Worker { scratch: Scratch { pile: Pile(terrain.grid.tile_count()) } }))
+      some(Box.of(Worker { scratch: Scratch { pile: Pile(terrain.tiles.size) } }))
     }),
   }
 }

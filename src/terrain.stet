@@ -1,12 +1,15 @@
 // A track's ground as masks, a tile at a time.
 import masks
-import ./grid { Grid, Groups, coarseness }
+import ./grid { Grid, Groups, Tile, coarseness, part_count }
 import ./tile { Cells, has, side }
 import ./track { Ground, Point, Track, blank, is_deep_snow, is_ice, is_off_course, is_wall }
 
 // The cells of a tile that have each kind of ground. A coarse cell has every kind that's in any of
 // the cells that it covers.
 pub data Kinds { packed_snow: Cells = 0, ice: Cells = 0, deep_snow: Cells = 0 }
+
+// Some of the cells that a coarse tile covers, in each of its parts.
+pub type Parts = [Cells; part_count]
 
 // For each tile, `open` has the cells that aren't wall.
 pub data Terrain {
@@ -85,20 +88,46 @@ fn with_cell(cells: Cells, cell: Cells, is_in: Bool) -> Cells {
   if is_in { cells | cell } else { cells & ~cell }
 }
 
-pub fn Terrain.coarse(self) -> Terrain {
-  grid = @grid.coarse()
-  var tiles = List.filled(grid.tile_count(), Kinds {})
-  for at, kinds in @tiles {
-    if @open[at] == 0 { continue }
-    (column, row) = (at % @grid.columns % coarseness, at / @grid.columns % coarseness)
-    place = 2 * (side * row + column)
-    edit coarse = tiles[@grid.coarse_tile(u32(at))]
-    coarse.packed_snow |= quarters(kinds.packed_snow) << place
-    coarse.ice |= quarters(kinds.ice) << place
-    coarse.deep_snow |= quarters(kinds.deep_snow) << place
+pub inline fn Terrain.open_parts(self, coarse: Tile) -> Parts {
+  var parts: Parts = [0; part_count]
+  for part, edit cells in parts { cells = @open[@grid.tile_within(coarse, part)] }
+  parts
+}
+
+// Returns the coarse cells that aren't all wall, in each tile of the coarse grid.
+pub fn Terrain.coarse_open(self) -> List<Cells> {
+  var open = List.filled(@grid.coarse().tile_count(), u64(0))
+  for at, cells in @open {
+    if cells != 0 {
+      open[@grid.coarse_tile(u32(at))] |= shrunk(cells, @grid.part_of(u32(at)))
+    }
   }
 
-  Terrain { width: @width, height: @height, grid, groups: @groups, tiles, open: open_cells(tiles) }
+  open
+}
+
+// Returns the ground of a coarse tile, as if it had only those cells.
+pub fn Terrain.coarse_kinds(self, coarse: Tile, parts: Parts) -> Kinds {
+  var found = Kinds {}
+  for part, cells in parts {
+    kinds = @tiles[@grid.tile_within(coarse, part)]
+    found.packed_snow |= shrunk(kinds.packed_snow & cells, part)
+    found.ice |= shrunk(kinds.ice & cells, part)
+    found.deep_snow |= shrunk(kinds.deep_snow & cells, part)
+  }
+
+  found
+}
+
+// The same track on the coarse grid, with that ground.
+pub fn Terrain.coarse(self, take tiles: List<Kinds>) -> Terrain {
+  open = open_cells(tiles)
+  Terrain { width: @width, height: @height, grid: @grid.coarse(), groups: @groups, tiles, open }
+}
+
+// Returns the coarse cells that cover those cells of a part.
+pub inline fn shrunk(cells: Cells, part: Int) -> Cells {
+  quarters(cells) << (2 * (side * (part / coarseness) + part % coarseness))
 }
 
 // Returns 2 by 2 cells, one for each quarter of the tile that isn't empty.

@@ -19,7 +19,11 @@ test "a cell has the ground that's drawn, and a coarse one all that it covers" (
 ) {
   course = random_track(seed, 80, 12)
   fine = Terrain(course, verges)
-  coarse = fine.coarse()
+  coarse = fine.coarse(List.filled_by(fine.grid.coarse().tile_count(), at => {
+    fine.coarse_kinds(u32(at), fine.open_parts(u32(at)))
+  }))
+
+  expect coarse.open == fine.coarse_open()
   for top in -4..course.height + 4 by 4 {
     for left in -4..course.width + 4 by 4 {
       var covered = Set<Ground>()

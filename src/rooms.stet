@@ -1,0 +1,202 @@
+// Cuts each tile of the coarse grid into rooms, which a sled can't get between without leaving it.
+//
+// A coarse cell can't show a thin wall, and may lie on both sides of one. So coarse boards have a
+// block for each room in place of each tile, and their sleds only move between rooms by doors.
+import ./grid { Grid, Tile, coarseness, part_count }
+import ./rules { Velocity }
+import ./terrain { Parts, Terrain }
+import ./tile { Cells, across, below, each_bit, side }
+import ./track { Checkpoint, Direction, Point }
+
+// A room's number in Rooms.
+pub type Room = u32
+
+// Some of one coarse tile's rooms, counted from its first.
+pub type RoomSet = u8
+
+// A tile that would have more rooms is taken as one, which only makes the guide more hopeful. Sleds
+// are few in such a tangle, so telling its rooms apart would cost more than it saved.
+const max_rooms = 8
+
+// `terrain` is coarse, and has its masks by room. Rooms are numbered tile by tile, and `firsts`
+// says where each coarse tile's begin. Each room has its tile, its cells there, and a door to those
+// that it touches in each direction.
+pub type Rooms {
+  pub readonly terrain: Terrain,
+  grid: Grid,
+  firsts: List<Room>,
+  tiles: List<Tile>,
+  parts: List<Parts>,
+  doors: List<[RoomSet; 4]>,
+}
+
+pub fn Rooms.new(fine: Terrain) -> Rooms {
+  grid = fine.grid
+  var firsts: List<Room> = [0], tiles = List<Tile>(), parts = List<Parts>()
+  for tile in 0..grid.coarse().tile_count() {
+    parts.append(cut(fine.open_parts(u32(tile))))
+    tiles.grow_to(parts.size, u32(tile))
+    firsts.push(u32(parts.size))
+  }
+
+  kinds = List.filled_by(tiles.size, room => fine.coarse_kinds(tiles[room], parts[room]))
+  var rooms = Rooms { terrain: fine.coarse(kinds), grid, firsts, tiles, parts, doors: [] }
+  rooms.doors = List.filled_by(rooms.tiles.size, room => rooms.doors_from(u32(room)))
+  rooms
+}
+
+// Returns the cells of each room in a coarse tile.
+fn cut(open: Parts) -> List<Parts> {
+  var rooms = List<Parts>(), left = open
+  while left.find_where(cells => cells != 0) is some(first) {
+    if rooms.size == max_rooms { return [open] }
+    found = flood(left, first)
+    for part in 0..part_count { left[part] &= ~found[part] }
+    rooms.push(found)
+  }
+
+  rooms
+}
+
+// Returns the open cells that are joined to the first in a part. They're joined by their sides,
+// since a move through a corner touches all four of the cells there.
+fn flood(open: Parts, first: Size) -> Parts {
+  var found: Parts = [0; part_count], waiting = u64(1) << first
+  found[first] = open[first] & (0 -% open[first])
+  while waiting != 0 {
+    each_bit(replace(edit waiting, 0), part => {
+      found[part] = flood_tile(open[part], found[part])
+      for way in Direction.all {
+        (next, is_outside) = part_beside(part, way)
+        fresh = beside(found[part], way) & open[next] & ~found[next]
+        if is_outside or fresh == 0 { continue }
+        found[next] |= fresh
+        waiting |= u64(1) << next
+      }
+    })
+  }
+
+  found
+}
+
+fn flood_tile(open: Cells, from: Cells) -> Cells {
+  if open == u64.max_value() { return open }
+  var cells = from
+  loop {
+    near = across(cells, 0, 1) | across(0, cells, 7) | below(cells, 0, 1) | below(0, cells, 7)
+    if near & open & ~cells == 0 { return cells }
+    cells |= near & open
+  }
+}
+
+// Returns the next part in a direction, and whether that's in the next coarse tile.
+inline fn part_beside(part: Int, way: Direction) -> (Int, Bool) {
+  (x, y) = (part % coarseness + way.x, part / coarseness + way.y)
+  (column, row) = (x.floor_mod(coarseness), y.floor_mod(coarseness))
+  (row * coarseness + column, column != x or row != y)
+}
+
+// Returns the cells of the next tile in a direction that share a side with these.
+inline fn beside(cells: Cells, way: Direction) -> Cells {
+  match way {
+    :north => below(0, cells, 1)
+    :east => across(cells, 0, 7)
+    :south => below(cells, 0, 7)
+    :west => across(0, cells, 1)
+  }
+}
+
+fn Rooms.doors_from(self, room: Room) -> [RoomSet; 4] {
+  var doors: [RoomSet; 4] = [0; 4]
+  for way in Direction.all {
+    tile = @tiles[room] + way.y * @terrain.grid.columns + way.x
+    for i, other in @parts[@firsts[tile]..@firsts[tile + 1]] {
+      for part, cells in @parts[room] {
+        (next, is_outside) = part_beside(part, way)
+        if is_outside and beside(cells, way) & other[next] != 0 { doors[Int(way)] |= u8(1) << i }
+      }
+    }
+  }
+
+  doors
+}
+
+pub inline fn Rooms.tile_of(self, room: Room) -> Tile { @tiles[room] }
+
+pub inline fn Rooms.parts_of(self, room: Room) -> read Parts { @parts[room] }
+
+pub inline fn Rooms.each_in(self, coarse: Tile, visit: fn(Room)) {
+  for room in @firsts[coarse]..@firsts[coarse + 1] { visit(room) }
+}
+
+// Visits each room that has cells in a tile of the fine grid, with those cells.
+pub inline fn Rooms.each_over(self, tile: Tile, visit: fn(Room, Cells)) {
+  part = @grid.part_of(tile)
+  @each_in(@grid.coarse_tile(tile), room => {
+    cells = @parts[room][part]
+    if cells != 0 { visit(room, cells) }
+  })
+}
+
+// Returns the most coarse tiles that a move goes east and south, in the group that begins `first`.
+pub inline fn stride_of(first: Velocity) -> Point {
+  Point {
+    x: first.x.floor_div(side * coarseness) + Int(first.x >= 0),
+    y: first.y.floor_div(side * coarseness) + Int(first.y >= 0),
+  }
+}
+
+// Visits every room that a clear move from this one may pass through, if it goes no further than
+// the stride, with how many tiles it has gone. A move is straight, so it never turns back through a
+// door. `row` is room to work in.
+pub inline fn Rooms.each_ahead(
+  self,
+  from: Room,
+  stride: Point,
+  edit row: List<RoomSet>,
+  visit: fn(Room, Point),
+) {
+  along = if stride.x < 0 { Direction.west } else { :east }
+  down = if stride.y < 0 { Direction.north } else { :south }
+  home = @tile_of(from)
+  row.clear()
+  row.grow_to(stride.x.abs() + 1, 0)
+  row[0] = u8(1) << (from - @firsts[home])
+  for y in 0..=stride.y.abs() {
+    var from_side: RoomSet = 0
+    for x, edit from_above in row {
+      gone = Point { x: x * along.x, y: y * down.y }
+      first = @firsts[home + gone.y * @terrain.grid.columns + gone.x]
+      each_bit(replace(edit from_side, 0) | replace(edit from_above, 0), i => {
+        room = first + u32(i)
+        from_side |= @doors[room][Int(along)]
+        from_above |= @doors[room][Int(down)]
+        visit(room, gone)
+      })
+    }
+  }
+}
+
+// Says whether a clear move from a room may touch a checkpoint, in the group that begins `first`.
+pub fn Rooms.may_reach(self, from: Room, first: Velocity, checkpoint: Checkpoint) -> Bool {
+  var row = List<RoomSet>(), found = false
+  @each_ahead(from, stride_of(first), edit row, (room, _) => {
+    found = found or @has_any_of(room, checkpoint)
+  })
+
+  found
+}
+
+inline fn Rooms.has_any_of(self, room: Room, checkpoint: Checkpoint) -> Bool {
+  corner = @terrain.grid.corner(@tile_of(room))
+  (left, top) = (checkpoint.first.x - corner.x, checkpoint.first.y - corner.y)
+  (right, bottom) = (checkpoint.last.x - corner.x, checkpoint.last.y - corner.y)
+  if max(left, top) >= side * coarseness or min(right, bottom) < 0 { return false }
+
+  for part, cells in @parts_of(room) {
+    (x, y) = (part % coarseness * side, part / coarseness * side)
+    if cells & tile.rectangle(left - x, top - y, right - x, bottom - y) != 0 { return true }
+  }
+
+  false
+}
