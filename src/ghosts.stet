@@ -5,17 +5,19 @@
 // number is beyond the bound too. The next leg gets a ghost on every move across the checkpoint, in
 // the first turn for which that's so. No dropped sled can beat those, so if none of them finishes
 // in the par, then nothing that was dropped matters.
-import ./block { Board, Patch, Stash, cells_in, each_word, empty_block, fill }
+import ./block { Board, Patch, Row, Stash, cells_in, each_word, empty_block, fill, row_of }
 import ./grid { Group, coarseness, part_count }
 import ./guide { Guide }
 import ./race { Race }
 import ./rooms { Room }
+import ./rules { Velocity, crosses }
 import ./sweep { Batch, in_group, in_turn, is_in_turn_order }
 import ./terrain { quarter }
-import ./tile { Bit, Cells, has }
+import ./tile { Bit, Cells, has, rectangle, side }
+import ./track { Checkpoint, Point }
 
-// The goal and the bound of the leg before. The goal is empty if that leg dropped nothing.
-pub data Ghosts { goal: [Batch] = [], bound: Int = 0 }
+// The number, the goal and the bound of the leg before. The goal is empty if it dropped nothing.
+pub data Ghosts { leg: Size = 0, goal: [Batch] = [], bound: Int = 0 }
 
 // The turn in which ghosts make the moves in one of the goal's batches.
 pub spec fn Ghosts.turn_of(self, batch: Batch) -> Int { @bound + 1 - batch.turn }
@@ -62,6 +64,7 @@ pub proof fn no_dropped_sled_beats_its_ghost(
 
 // Says whether a ghost makes any of the moves.
 pub fn Ghosts.make_any(self, race: Race, batch: Batch) -> Bool {
+  (grid, first) = (race.terrain.grid, race.terrain.groups.first(batch.group))
   var found = false
   for ghosts in in_group(@at(batch.turn), batch.group) {
     haunted = ghosts.moves.by_tile()
@@ -70,10 +73,11 @@ pub fn Ghosts.make_any(self, race: Race, batch: Batch) -> Bool {
       var coarse = empty_block
       packed.add_to(edit coarse)
 
-      part = race.terrain.grid.part_of(patch.tile)
-      (x, y) = (part % coarseness, part / coarseness)
+      part = grid.part_of(patch.tile)
+      Reach { columns, rows } = reach_of(race.checkpoints[@leg], grid.corner(patch.tile), first)
       each_word(patch.speeds, words, (bit, cells) => {
-        found |= cells & floor & enlarged(coarse[bit / 8][bit % 8], x, y) != 0
+        covered = enlarged(coarse[bit / 8][bit % 8], part % coarseness, part / coarseness)
+        found |= cells & floor & covered & columns[bit % 8] & rows[bit / 8] != 0
       })
     }))
   }
@@ -84,12 +88,14 @@ pub fn Ghosts.make_any(self, race: Race, batch: Batch) -> Bool {
 // Puts on the board the ghosts that may leave at most that many turns, by the next leg's guide.
 pub simd fn add(
   race: Race,
+  checkpoint: Checkpoint,
   guide: Guide,
   turns: Int,
   group: Group,
   ghosts: Stash,
   edit out: Board,
 ) {
+  (grid, first) = (race.terrain.grid, race.terrain.groups.first(group))
   ghosts.each((patch, words) => {
     allowed = patch.speeds & guide.within(group, patch.tile, turns)
     if allowed == 0 { return }
@@ -104,12 +110,56 @@ pub simd fn add(
       (x, y) = (part % coarseness, part / coarseness)
       if enlarged(occupied, x, y) & open == 0 { continue }
 
-      tile = race.terrain.grid.tile_within(race.rooms.tile_of(patch.tile), part)
-      speeds = fill(edit out.blocks[out.end], (row, k) => enlarged(coarse[row][k], x, y) & open)
+      tile = grid.tile_within(race.rooms.tile_of(patch.tile), part)
+      Reach { columns, rows } = reach_of(checkpoint, grid.corner(tile), first)
+      speeds = fill(edit out.blocks[out.end], (row, k) => {
+        enlarged(coarse[row][k], x, y) & open & columns[k] & rows[row]
+      })
+
       out.patches[out.end] = Patch { speeds, tile }
-      out.end += 1
+      out.end += Int(speeds != 0)
     }
   })
+}
+
+// The cells of a tile from which a move comes level with a checkpoint, along each axis. There's a
+// mask for each lane of a group, and for each row.
+data Reach { columns: Row, rows: Row }
+
+// A coarse cell also covers sleds that would pass the line's end. If a thin wall is there, their
+// ghosts would begin on its far side, well ahead of any sled.
+inline fn reach_of(line: Checkpoint, corner: Point, first: Velocity) -> Reach {
+  // No move that crosses the checkpoint is left without its ghost.
+  claim every from: Point {
+    every move: Velocity {
+      (x, y) = (from.x - corner.x, from.y - corner.y)
+      (lane, row) = (move.x - first.x, move.y - first.y)
+      is_in_block = 0 <= x < 8 and 0 <= y < 8 and 0 <= lane < 8 and 0 <= row < 8
+      if is_in_block and crosses(line, from.x, from.y, move) {
+        has(result.columns[lane], x, y) and has(result.rows[row], x, y)
+      }
+    }
+  } by {
+    a_crossing_comes_level(line, from, move)
+  }
+
+  (left, top) = (line.first.x - corner.x, line.first.y - corner.y)
+  (right, bottom) = (line.last.x - corner.x, line.last.y - corner.y)
+  Reach {
+    columns: row_of(k => {
+      rectangle(left - max(first.x + k, 0), 0, right - min(first.x + k, 0), side - 1)
+    }),
+    rows: row_of(k => {
+      rectangle(0, top - max(first.y + k, 0), side - 1, bottom - min(first.y + k, 0))
+    }),
+  }
+}
+
+proof fn a_crossing_comes_level(line: Checkpoint, from: Point, move: Velocity) {
+  claim if crosses(line, from.x, from.y, move) {
+    line.first.x - max(move.x, 0) <= from.x <= line.last.x - min(move.x, 0)
+      and line.first.y - max(move.y, 0) <= from.y <= line.last.y - min(move.y, 0)
+  }
 }
 
 // Returns the cells that a coarse tile's cells cover, in the tile that's (x, y) within it.

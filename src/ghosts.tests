@@ -1,9 +1,19 @@
 import random
 import ./guide { Guides }
 import ./samples { partitioned_track, random_track }
-import ./sleds { batches_of, coarse_pile_of, from_every_cell, moves_on, random_group, random_moves }
+import ./sleds {
+  Move, batches_of, coarse_pile_of, from_every_cell, moves_on, random_group, random_moves,
+}
 
-test "a ghost starts from every cell that it covers in its room, and is known in its own turn" (
+fn comes_level(move: Move, line: Checkpoint) -> Bool {
+  (from, to) = (move.at, Point { x: move.at.x + move.velocity.x, y: move.at.y + move.velocity.y })
+  min(from.x, to.x) <= line.last.x
+    and max(from.x, to.x) >= line.first.x
+    and min(from.y, to.y) <= line.last.y
+    and max(from.y, to.y) >= line.first.y
+}
+
+test "a ghost starts from each cell in its room that's in reach, and is known in its own turn" (
   seed: u64,
 ) {
   set_time_limit(120s)
@@ -12,11 +22,14 @@ test "a ghost starts from every cell that it covers in its room, and is known in
   (terrain, guides) = (race.terrain, Guides(race))
   var rng = random.new(seed), board = Board {}
   group = random_group(terrain, edit rng)
-  moves = random_moves(terrain, group, 0, edit rng)
+  line = course.checkpoints[0]
+  moves = List.filled_by(4, _ => random_moves(terrain, group, 0, edit rng)).flat_map(more => more)
   goal = [Batch { turn: 3, group, moves: Stash.of(coarse_pile_of(race, moves).board) }]
-  covered = Set.of(moves.flat_map(move => from_every_cell(race, move)))
+  covered = Set.of(
+    moves.flat_map(move => from_every_cell(race, move)).filter(move => comes_level(move, line))
+  )
 
-  add(race, guides.of_leg(0), guides.of_leg(0).most, group, goal[0].moves, edit board)
+  add(race, line, guides.of_leg(0), guides.of_leg(0).most, group, goal[0].moves, edit board)
   expect moves_on(terrain, group, board) == covered
 
   ghosts = Ghosts { goal, bound: 20 }

@@ -203,7 +203,8 @@ simd fn Turn.choose_moves(
 
   for batch in in_group(@ghosts, group) {
     scratch.spare.clear()
-    ghosts.add(@race, @plan.guide, @turns_left, group, batch.moves, edit scratch.spare)
+    behind = @race.checkpoints[@plan.ghosts.leg]
+    ghosts.add(@race, behind, @plan.guide, @turns_left, group, batch.moves, edit scratch.spare)
     scratch.spare.in_strips((edit strip) => {
       visits.prepare(strip, _ => 0)
       visits.keep_new(edit strip, (_, _) => {})

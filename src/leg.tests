@@ -78,7 +78,11 @@ test "every sled that leaves a leg is either followed, or has a ghost that's no 
         if followed.get(move) == turn { continue }
 
         bound = leg.bound else panic("a sled is missing from a leg that dropped none")
-        expect ghost_turn(race, Ghosts { goal: guides.goal_of_leg(crossed), bound }, move) <= turn
+        expect ghost_turn(
+          race,
+          Ghosts { leg: crossed, goal: guides.goal_of_leg(crossed), bound },
+          move,
+        ) <= turn
       }
     }
   }
@@ -127,7 +131,7 @@ test "ghosts do all that their sleds could, or else are handed on as ghosts agai
       if of_ghosts.get(move) is some(sooner) and sooner <= turn { continue }
 
       bound = haunted.bound else panic("a ghost is missing from a leg that dropped none")
-      expect ghost_turn(race, Ghosts { goal: guides.goal_of_leg(1), bound }, move) <= turn
+      expect ghost_turn(race, Ghosts { leg: 1, goal: guides.goal_of_leg(1), bound }, move) <= turn
     }
   }
 }

@@ -129,12 +129,14 @@ fn margin_for(guide: Guide, earlier: [Leg], margin: Int) -> Int {
 fn ghosts_in(guides: Guides, legs: [Leg], crossed: Size) -> Ghosts {
   claim sweep.is_in_turn_order(result.goal)
   claim if crossed > 0 and legs[crossed - 1].bound is some(bound) {
-    result.bound == bound and result.goal == guides.goal_of_leg(crossed - 1)
+    result.leg == crossed - 1
+      and result.bound == bound
+      and result.goal == guides.goal_of_leg(crossed - 1)
   }
 
   if crossed == 0 { return Ghosts {} }
   bound = legs[crossed - 1].bound else return Ghosts {}
-  Ghosts { goal: guides.goal_of_leg(crossed - 1), bound }
+  Ghosts { leg: crossed - 1, goal: guides.goal_of_leg(crossed - 1), bound }
 }
 
 // Says whether a sled can make one of the timely moves in its first turn.
