@@ -33,7 +33,11 @@ test "a ghost starts from each cell in its room that's in reach, and is known in
   expect moves_on(terrain, group, board) == covered
 
   ghosts = Ghosts { goal, bound: 20 }
-  for move in moves + random_moves(terrain, group, 0, edit rng) {
+  neighbors = covered.keys().first_items(200).map(move => {
+    Move { ..move, at: Point { x: move.at.x ^ rng.below(4), y: move.at.y ^ rng.below(4) } }
+  })
+
+  for move in moves + neighbors + random_moves(terrain, group, 0, edit rng) {
     turn = 17 + rng.below(3)
     expect ghosts.make_any(race, batches_of(terrain, turn, [move])[0])
       == (turn == 18 and covered.has(move))
