@@ -1,12 +1,7 @@
 # Notes
 
 ## Open questions about the spec
-What should `--wall-up` do when the racing line on the course slides into a shortcut's cell after its finish? The ticket asks for a wall there, and for that line as the new track's own, but the line would then hit the wall. Rules 1, 4 and 5 outrank the ticket, so on just those tracks:
-- The walls are as the ticket says, and the comments give the walled track's real par and racing line. That par may be more than the best lap on the course that `--shortcuts` gives.
-- A higher par can make a shortcut of other ground off the course, and the line may take it. That ground is printed as it was given, with a warning on standard error to wall the track up again. The exit code is 0.
-- If the walls leave no lap, it prints nothing, says so on standard error and exits with 1.
-
-The other choice is to leave such a cell open, which would leave its shortcut open too.
+None.
 
 ## Rules that must always hold
 1. A sled never goes through a wall or clips one, even at a corner or after the finish line.
@@ -37,6 +32,7 @@ The other choice is to leave such a cell open, which would leave its shortcut op
 - `--shortcuts` closes every cell off the course that some fastest lap touches at or before its finish, and races again, until no fastest lap leaves the course or no lap is left. Its shortcuts are the groups of all those cells, from whichever race.
 - A shortcut is rated alone, with every other cell off the course closed, and without it, with only its own cells closed. They're listed by fewest turns alone, then most turns without it, then reading order. No lap counts as more than any number of turns.
 - The racing line on the course is chosen among the best laps on the course, as the racing line is among perfect laps.
+- The owner has settled what `--wall-up` does when a new wall is in the run-off of the racing line on the course. The wall goes up, and the comments give the walled track's real par and racing line. If that par makes a new shortcut, it warns on standard error and still exits with 0. If the walls leave no lap, it prints nothing and exits with 1.
 - `--wall-up` keeps a comment's bytes even if they aren't UTF-8. It drops every carriage return at the end of a line.
 - A comment above the `lap:` line is a mistake, with `--wall-up` too, even if it begins `; Par:` or `; Racing line:`.
 - A comment that begins with a checkpoint, after another on its line, is refused even if its letter isn't drawn.
