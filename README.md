@@ -145,7 +145,7 @@ The walled track is then raced again, and the comments give its real par and lin
 Each velocity has a bitboard of positions, in tiles of 8 by 8 cells to a word, and the words of 8 by 8 velocities are kept together in a block (src/block.stet). A turn merges the boards that can steer into a velocity, masks out the sleds that clip a wall or that an earlier sled has beaten, and shifts the rest. The groups of velocities are shared among the cores (src/sweep.stet).
 
 Most sleds are far too slow to matter, and the search avoids them without changing any answer:
-1. A race backward on a coarse grid says how many turns each move has to leave, at the least, before the next checkpoint (src/guide.stet).
+1. A race backward on a coarse grid says how many turns each move has to leave, at the least, before the next checkpoint (src/guide.stet). So that it sees thin walls, each square of 32 by 32 cells is cut into *rooms*, which a sled can't get between without leaving the square (src/rooms.stet).
 2. Each leg is raced with only the sleds that are within a margin of the best (src/leg.stet). One that begins just as it did a lap before isn't raced again (src/repeats.stet).
 3. At the checkpoint, ghosts that no dropped sled could beat take their place (src/ghosts.stet). If a ghost finishes in the par, the race is run again with a wider margin (src/search.stet).
 4. A pass back from the finish, and one forward again, keep just the moves that are on a perfect lap (src/retrace.stet).
@@ -163,13 +163,19 @@ Only memory limits size and speed. These are for the whole report, on four cores
 | A circuit of 2000 by 1500, 80 cells wide | wide | 214 | 0.27 s | 85 MB |
 | A snowfield of 600 by 600 | field | 75 | 0.08 s | 35 MB |
 | 1000 by 1000 with no walls at all | | 71 | 0.15 s | 60 MB |
+| Three laps of an open oval of 2000 by 1500, round a barrier of 40 rows | | 502 | 7 s | 0.9 GB |
+| The same, round a barrier of one row | | 502 | 7 s | 1.1 GB |
 | A straight of 200,000 by 3 | | 632 | 7 s | 1.7 GB |
 | A sprint across a track that's 160,000 cells wide | | 3 | 0.6 s | 1.8 GB |
 | 1000 by 1000 of open snow, with the finish walled off | | no lap | 1.5 s | 1 GB |
 
 With `--shortcuts`, the circuit of 1000 by 1000 has 159 shortcuts, and takes 2.7 s and 105 MB. The wider one has 346, and takes 6 s. It's slowest when every shortcut matters: one with 150 that every lap needs takes 22 s. It runs a race on each core, so it can need that many times the memory of one.
 
-`--wall-up` takes 0.3 s and 40 MB on that circuit, and 1.1 s on the wider one. On a track with no shortcut it runs the same one race as `--shortcuts`. On any other it races on the course before it closes a cell, so if no lap stays there, it refuses about as quickly as the plain report finds that out.
+`--wall-up` takes 0.6 s and 40 MB on that circuit, and 2 s on the wider one. On a track with no shortcut it runs the same one race as `--shortcuts`. On any other it races on the course before it closes a cell, so if no lap stays there, it refuses about as quickly as the plain report finds that out.
+
+A thin wall costs about what a thick one does, along a row, along a column or on a slant. There are two exceptions, here on an oval of 1000 by 750:
+- If checkpoints are within about 40 cells of the wall's end, the race may have to be run again. That took 1 s and 290 MB, against 0.3 s and 80 MB with a thick wall.
+- A wall isn't seen in a square that has more than 8 rooms, as where it runs beside a checkered patch or a fine maze. That took 2.3 s and 390 MB, against 1 s and 190 MB without the patch.
 
 A race that has to be run again takes about twice as long. Memory can grow much faster than the file:
 - A leg of more than about 255 turns is too long for its guide, so it follows nearly every sled. So does a leg whose checkpoint can't be reached.
@@ -197,8 +203,8 @@ A *leg* runs from one checkpoint to the next, and its *entries* and *exits* are 
 | The finish | For each cell on the path of a finishing move, a mask says exactly whether the sled touches it at or before the finish. Letting a block's sleds slide past a fence never lets one past the wall masks. | Putting those masks together, to find the run-off on the map and the moves that a fence stops. That the guide allows for the run-off, and that a leg which may end there isn't reused. |
 | Steering | Given the blocks around it, each velocity that a block keeps gets exactly the sleds that the referee would let steer into it, on each ground, forward and backward. | Finding those blocks, and picking the group's own table for deep snow. |
 | Checkpoints | Each sled in a tile gets the referee's count, even when one move crosses several. Neither the test of a block's bounding box nor the coarse grid misses a crossing. | Filing those sleds under their next legs. |
-| Dropping sleds | The guide only rules out a move whose number is more than the turns left. A leg reports a bound that's no higher than any limit that it gave a turn, and a group only asks the guide about the limit that it's given. | Passing that limit from a turn to its groups, that the guide never overrates a move, and that its goal has every crossing. |
-| Ghosts | If the guide hasn't overrated a dropped sled, its ghost is due no later than the sled would have crossed. A leg races every turn in which ghosts or sleds are due. | Putting ghosts on the board, knowing them on the way back, and that they do as well as their sleds from there. |
+| Dropping sleds | The guide only rules out a move whose number is more than the turns left. A leg reports a bound that's no higher than any limit that it gave a turn, and a group only asks the guide about the limit that it's given. | Passing that limit from a turn to its groups, cutting the track into rooms and finding each move's, that the guide never overrates a move, and that its goal has every crossing. |
+| Ghosts | If the guide hasn't overrated a dropped sled, its ghost is due no later than the sled would have crossed. A leg races every turn in which ghosts or sleds are due. The masks that keep ghosts within reach of a checkpoint remove no move that crosses it. | Putting ghosts on the board, knowing them on the way back, and that they do as well as their sleds from there. |
 | Reusing legs | A leg is only reused if its guides' numbers and the checkpoints that it met are the same, and its entries and ghosts are all later by the same number of turns. Its exits, its bound and its record of where sleds went are made later by that number too. | Telling whether two entries have the same sleds, and that a leg depends on nothing else. |
 | The way back | Nothing. | That it keeps just the moves of perfect laps, and marks the cells that they touch. |
 | Shortcuts | One is found exactly when the map has a cell off the course that isn't run-off, and each is named by such a cell. Grouping leaves out no such cell, and adds no other. | Which shortcut each cell is in, that each is named by its first cell, and the best lap on the course. |
@@ -217,12 +223,15 @@ The search makes two checks of its own, which are only tested. A number of turns
 
 ### Only tested
 That no legal lap takes fewer turns than the par, that a track said to have no lap has none, and that the map, the choice of racing line, the shortcuts and the best lap on the course are exact. The tests compare those with a plain solver that shares none of the program's rules or geometry (src/model.tests), at the usual margin and with none.
-- The tracks are hand-drawn, or random scatters of up to 18 by 12, or random courses (src/courses.tests). Those are straights of up to 130 by 6, circuits of up to 48 by 24 and five laps, and fields of up to 39 by 20, with thin fences, narrow gaps, banks and sheets of ice. Sprints have run-off, and others have ground off the course on every side of the finish.
+- The tracks are hand-drawn, or random scatters of up to 18 by 12, or random courses (src/courses.tests). Those are straights of up to 130 by 6, circuits of up to 48 by 24 and five laps, and fields of up to 39 by 20, with thin fences, narrow gaps, banks and sheets of ice. Ovals have a barrier of one line, which may have a gap. Sprints have run-off, and others have ground off the course on every side of the finish.
 - The tests fail unless ghosts do win, tie, hide a perfect lap and finish where no sled can, and legs with ghosts are reused.
 - Each of the plain solver's crossings has to be followed or have a ghost that's no later, and no move on the way there may be overrated. Reused legs are compared with raced ones.
 - On scatters of up to 70 by 50, the search is only compared with itself when it drops no sled. A circuit of 1000 by 1000 is compared with its reflection, and with answers recorded from slower searches (test/large.sh).
 - For `--shortcuts`, the plain solver closes cells round by round, and races twice for each shortcut. It also races with the listed cells closed, to see that none stays hidden. A circuit of 1000 by 1000 with 279 shortcuts is timed against its plain report, and compared with the answer recorded from two races for each (test/shortcuts.py).
 - For `--wall-up`, the plain solver's shortcuts are walled up, and it solves that track afresh. The tests fail unless new walls do change the line, raise the par, make a new shortcut and leave no lap. Printed files, including that circuit's, are read back and walled up again.
+- Rooms are compared with a plain flood fill, among thin walls at any angle. The guide has to follow random clear moves there.
+- Ovals with thin barriers are measured against the same with thick ones, in time and memory (test/barriers.py).
+- Where no lap stays on the course, `--wall-up` is timed against the plain report (test/refusals.py).
 - Tracks with up to 900,000 starts are timed against the same with few (test/starts.py).
 
 Reading the file and writing the report are only tested too.
