@@ -162,6 +162,14 @@ test "--wall-up exits with 1 if its walls would leave no lap" with scenarios {
   })
 }
 
+test "--wall-up gives the real par if a new wall is in the run-off" with scenarios {
+  with_tool(() => {
+    comments = "; Par: 8 turns\n; Racing line: 7,2 7,1 6,1 5,1 5,2 5,3 4,3 4,3 5,3\n"
+    expect run_command("--wall-up", input: "#......\n...#F,@\n###.F#.\nlap: F east\n")
+      == CommandResult { stdout: "#......\n...#F#@\n###.F#.\nlap: F east\n{comments}" }
+  })
+}
+
 test "--wall-up gives the real par and a warning if its walls make a new shortcut" with scenarios {
   with_tool(() => {
     comments = "; Par: 8 turns\n; Racing line: 7,2 7,1 6,1 5,1 5,2 5,3 4,3 4,3 5,3\n"
@@ -184,6 +192,14 @@ test "--wall-up keeps the messages for no lap and for bad input" with scenarios 
     expect run_command("--wall-up x") == run_command("x")
     expect run_command("--wall-up", input: "; Par: 3 turns\n{sprint}")
       == CommandResult { exit_code: 2, stderr: "laps: the symbol at 1,1 is unknown\n" }
+  })
+}
+
+test "--wall-up names the missed checkpoint if no lap exists even off the course" with scenarios {
+  with_tool(() => {
+    stderr = "laps: there's no lap: no sled can cross checkpoint 2, F east\n"
+    expect run_command("--wall-up", input: "@.,A.#F\nlap: A east, F east\n")
+      == CommandResult { exit_code: 1, stderr }
   })
 }
 

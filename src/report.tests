@@ -137,6 +137,92 @@ test "the par counts a gap of one cell in a thin barrier" {
     """
 }
 
+test "with no checkpoint but its finish, a sled shuffles over the line" {
+  file = """
+    ############
+    #....F@....#
+    #....F.....#
+    #..######..#
+    #..........#
+    ############
+    lap: F east, F east, F east
+    """
+
+  expect report_on(file) == """
+    Par: 12 turns
+
+    A racing line, with the last digit of each turn where it ends:
+    ############
+    #...12@....#
+    #....F.....#
+    #..######..#
+    #..........#
+    ############
+
+    turn  velocity  cell  crosses
+       0       0,0   7,2
+       1      -1,0   6,2
+       2      -1,0   5,2
+       3       0,0   5,2
+       4       1,0   6,2  F east
+       5       0,0   6,2
+       6      -1,0   5,2
+       7       0,0   5,2
+       8       1,0   6,2  F east
+       9       0,0   6,2
+      10      -1,0   5,2
+      11       0,0   5,2
+      12       1,0   6,2  F east
+
+    Perfect laps use 6 cells. They stop on o and pass over +:
+    ############
+    #...ooo....#
+    #...oo+....#
+    #..######..#
+    #..........#
+    ############
+
+    Shortcuts: none. No perfect lap leaves the course.
+
+    """
+}
+
+test "the line begins at the first start that has a perfect lap" {
+  file = """
+    @*****Ω.F
+    ######Ω#F
+    @.....Ω.F
+    @.....Ω.F
+    lap: Ω east, F east
+    """
+
+  expect report_on(file) == """
+    Par: 4 turns
+
+    A racing line, with the last digit of each turn where it ends:
+    @*****Ω.F
+    ######Ω#F
+    @1+2+3++4
+    @.....Ω.F
+
+    turn  velocity  cell  crosses
+       0       0,0   1,3
+       1       1,0   2,3
+       2       2,0   4,3
+       3       2,0   6,3
+       4       3,0   9,3  Ω east, F east
+
+    Perfect laps use 18 cells. They stop on o and pass over +:
+    @*****Ω.F
+    ######Ω#F
+    oo+o+oo+o
+    oo+o+oo+o
+
+    Shortcuts: none. No perfect lap leaves the course.
+
+    """
+}
+
 test "a shortcut is marked, with what it saves" {
   expect report_on("@,..F\n.##..\n.....\nlap: F east").ends_with("""
     o!ooo

@@ -308,3 +308,117 @@ test "a shortcut that every lap needs comes first among its equals" {
 
     """
 }
+
+test "shortcuts may be ice or deep snow, and ground that's out of reach isn't one" {
+  file = """
+    @.........
+    #-###:###.
+    F.........
+    ##########
+    ,,,
+    lap: F west
+    """
+
+  expect survey_on(file) == """
+    Par: 4 turns
+    Best lap on the course: 11 turns
+
+    Shortcuts use 2 cells, marked !:
+    @.........
+    #!###!###.
+    F.........
+    ##########
+    ,,,
+
+      1 cell at 2,2: alone it saves 7 turns, and without it the par is 9 turns
+      1 cell at 6,2: alone it saves 2 turns, and without it the par is 4 turns
+
+    A racing line on the course, with the last digit of each turn where it ends:
+    @1+2++3+45
+    #-###:###6
+    1++0++9+87
+    ##########
+    ,,,
+
+    turn  velocity  cell  crosses
+       0       0,0   1,1
+       1       1,0   2,1
+       2       2,0   4,1
+       3       3,0   7,1
+       4       2,0   9,1
+       5       1,0  10,1
+       6       0,1  10,2
+       7       0,1  10,3
+       8      -1,0   9,3
+       9      -2,0   7,3
+      10      -3,0   4,3
+      11      -3,0   1,3  F west
+
+    """
+}
+
+test "a shortcut is rated over all the laps of a circuit" {
+  file = """
+    ############
+    #...F@.....#
+    #.#####,##.#
+    #...B......#
+    ############
+    lap: B west, F east,
+    B west, F east
+    """
+
+  expect survey_on(file) == """
+    Par: 24 turns
+    Best lap on the course: 29 turns
+
+    Shortcuts use 1 cell, marked !:
+    ############
+    #...F@.....#
+    #.#####!##.#
+    #...B......#
+    ############
+
+      1 cell at 8,3: alone it saves 5 turns, and without it the par is 29 turns
+
+    A racing line on the course, with the last digit of each turn where it ends:
+    ############
+    #78+9@16+78#
+    #6#####,##9#
+    #54+3++2+10#
+    ############
+
+    turn  velocity  cell  crosses
+       0       0,0   6,2
+       1       1,0   7,2
+       2       1,0   8,2
+       3       2,0  10,2
+       4       1,0  11,2
+       5       0,1  11,3
+       6       0,1  11,4
+       7      -1,0  10,4
+       8      -2,0   8,4
+       9      -3,0   5,4  B west
+      10      -2,0   3,4
+      11      -1,0   2,4
+      12      0,-1   2,3
+      13      0,-1   2,2
+      14       1,0   3,2
+      15       2,0   5,2  F east
+      16       3,0   8,2
+      17       2,0  10,2
+      18       1,0  11,2
+      19       0,1  11,3
+      20       0,1  11,4
+      21      -1,0  10,4
+      22      -2,0   8,4
+      23      -3,0   5,4  B west
+      24      -2,0   3,4
+      25      -1,0   2,4
+      26      0,-1   2,3
+      27      0,-1   2,2
+      28       1,0   3,2
+      29       2,0   5,2  F east
+
+    """
+}
