@@ -110,7 +110,7 @@ pub simd fn add(
       (x, y) = (part % coarseness, part / coarseness)
       if enlarged(occupied, x, y) & open == 0 { continue }
 
-      tile = grid.tile_within(race.rooms.tile_of(patch.tile), part)
+      tile = grid.tile_within(race.rooms.coarse_tile_of(patch.tile), part)
       Reach { columns, rows } = reach_of(checkpoint, grid.corner(tile), first)
       speeds = fill(edit out.blocks[out.end], (row, k) => {
         enlarged(coarse[row][k], x, y) & open & columns[k] & rows[row]

@@ -50,7 +50,7 @@ type Lane { visits: Visits = Visits {}, turns: List<[u8; 64]> = [], entries: Bat
 
 pub fn Guides.new(race: Race) -> Guides {
   (checkpoints, outline) = (race.checkpoints, Outline(race))
-  var lanes = Sweep(outline.terrain, Lane {})
+  var lanes = Sweep.over_rooms(race.rooms, outline.groups, Lane {})
   var all = List<Guide>(), by_leg = List<Size>(), known = Map<List<Checkpoint>, Size>()
 
   // Guide i ends where goal i + 1 has its sleds cross.
@@ -123,19 +123,20 @@ fn race_back(
   goal: [Batch],
   edit lanes: Sweep<Lane>,
 ) -> (Guide, Batches) {
-  terrain = outline.terrain
+  rooms = race.rooms
   starts = if crossed == 0 { race.starts_by_room() } else { Map() }
   var turn = 0, reached = no_score
   while turn < unreached and turn - reached <= (if crossed == 0 { 0 } else { spread + overrun }) {
     (now, arriving, is_early) = (turn, in_turn(goal, turn), turn - reached < spread)
     score = lanes.advance(
-      terrain,
+      rooms.kinds,
       race.backward,
       groups_of(arriving),
       (group, layer, edit lane, edit scratch, edit out) => {
         edit pile = scratch.pile
-        race.backward.gather(terrain, layer, group, edit pile, edit scratch.sources)
-        sliding.coarse_backward(race.rooms, group, edit pile, edit scratch.quads, edit out)
+        first = outline.groups.first(group)
+        race.backward.gather(rooms.kinds, layer, group, edit pile, edit scratch.sources)
+        sliding.coarse_backward(rooms, first, edit pile, edit scratch.quads, edit out)
         for batch in in_group(arriving, group) { out.merge(batch.moves, edit pile) }
         lane.keep_new(outline, group, u8(now), edit out)
         if not is_early { return no_score }
@@ -178,7 +179,7 @@ simd fn Lane.keep_new(edit self, outline: Outline, group: Group, turn: u8, edit 
 }
 
 fn has_start(starts: Map<Room, Cells>, outline: Outline, group: Group, board: Board) -> Bool {
-  (home, bit) = outline.terrain.groups.locate(rules.at_rest)
+  (home, bit) = outline.groups.locate(rules.at_rest)
   var found = false
   if group != home { return false }
   board.each((patch, block) => {
@@ -198,7 +199,7 @@ simd fn Lane.note_entries(
   group: Group,
   board: Board,
 ) -> Bool {
-  first = outline.terrain.groups.first(group)
+  first = outline.groups.first(group)
   crawling = crawling_in(first)
   var moves = Stash {}
   board.each((patch, block) => {
@@ -220,7 +221,7 @@ simd fn Lane.note_entries(
 fn goal_at(outline: Outline, checkpoint: Checkpoint, take best: Batches) -> Batches {
   first = best.map(batch => batch.turn).min() else 0
   last = best.map(batch => batch.turn).max() else -1
-  others = parallel.filled_by(outline.terrain.groups.count(), group => {
+  others = parallel.filled_by(outline.groups.count(), group => {
     moves = other_crossings(outline, checkpoint, u32(group), in_group(best, u32(group)))
     Batch { turn: last + 1, group: u32(group), moves }
   })
@@ -238,9 +239,8 @@ simd fn other_crossings(
   best: [Batch],
 ) -> Stash {
   var moves = Stash {}
-  if outline.terrain.groups.is_border(group) { return moves }
-  (first, best_rooms) =
-    (outline.terrain.groups.first(group), best.map(batch => batch.moves.by_tile()))
+  if outline.groups.is_border(group) { return moves }
+  (first, best_rooms) = (outline.groups.first(group), best.map(batch => batch.moves.by_tile()))
   for room in outline.rooms_near(checkpoint, first) {
     (area, possible) = (outline.area(room), outline.possible(group, room))
     if possible == 0 or not outline.may_cross(checkpoint, room, first) { continue }

@@ -158,7 +158,7 @@ fn advance(race: Race, plan: Plan, number: Int, turns_left: Int, edit lanes: Swe
   turn = Turn { race, plan, number, turns_left, entries, ghosts: haunting }
   others = groups_of(entries) + groups_of(haunting)
   lanes.advance(
-    race.terrain,
+    race.terrain.kinds,
     race.forward,
     others,
     (group, layer, edit lane, edit scratch, edit out) => {
@@ -188,15 +188,15 @@ simd fn Turn.choose_moves(
   // Sleds and ghosts are only dropped by the limit that `run` knows of.
   claim before Guide.within(_, _, _, turns) { turns == @turns_left }
 
-  (terrain, steering) = (@race.terrain, @race.forward)
+  (kinds, steering) = (@race.terrain.kinds, @race.forward)
 
   // The turns left only fall, so a tile that's too slow stays so.
   visits.forget(tile => @allowed(group, tile) == 0)
-  steering.list_sources(terrain, layer, group, edit scratch.pile, edit scratch.sources)
+  steering.list_sources(layer, group, edit scratch.pile, edit scratch.sources)
   scratch.pile.board.in_strips((edit strip) => {
     strip.restrict(tile => @allowed(group, tile))
     visits.prepare(strip, _ => 0)
-    steering.steer(terrain, layer, group, edit strip, edit scratch.sources)
+    steering.steer(kinds, layer, group, edit strip, edit scratch.sources)
     visits.keep_new(edit strip, (_, _) => {})
     fences.keep_allowed(@race, @plan.crossed, group, edit strip)
   })

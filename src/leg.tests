@@ -65,7 +65,7 @@ test "every sled that leaves a leg is either followed, or has a ghost that's no 
   race = if route is :on_course { drawn.fenced(course) } else { drawn }
   history = model.moves_by_turn(course, route)
   guides = Guides(race)
-  var lanes = Sweep(race.terrain, Lane {})
+  var lanes = Sweep.over_tiles(race.terrain, Lane {})
   for crossed in 0..course.checkpoints.size {
     (guide, entries) = (guides.of_leg(crossed), entries_into(race, history, crossed))
     plan = Plan { crossed, guide, entries, ghosts: Ghosts {}, margin: margin % 12 }
@@ -119,7 +119,7 @@ test "ghosts do all that their sleds could, or else are handed on as ghosts agai
   drawn = Race(course)
   race = if route is :on_course { drawn.fenced(course) } else { drawn }
   guides = Guides(race)
-  var lanes = Sweep(race.terrain, Lane {})
+  var lanes = Sweep.over_tiles(race.terrain, Lane {})
   ghosts = Ghosts { goal: guides.goal_of_leg(0), bound: 20 }
   entries = sleds_as_early_as(race, course, route, ghosts)
   plan = Plan { crossed: 1, guide: guides.of_leg(1), entries, ghosts: Ghosts {}, margin: 10_000 }

@@ -1,7 +1,7 @@
 // A track on the coarse grid, with a quick test that rules out most of the moves that no sled
 // makes.
 import ./crossings { Area, is_in_reach }
-import ./grid { Group, coarseness }
+import ./grid { Group, Groups, coarseness }
 import ./race { Race }
 import ./rooms { Room, Rooms }
 import ./rules { Velocity }
@@ -16,7 +16,7 @@ data Probe { tiles: Int, right: Edge, down: Edge, size: Int }
 // A probe's square is never larger than this.
 const max_probe = 4
 
-// For each tile and size, the corners of the squares that aren't all wall.
+// For each coarse tile and size, the corners of the squares that aren't all wall.
 type NearOpen = List<[Cells; max_probe]>
 
 // What's open to a move that may cross the finish of a fenced race.
@@ -24,26 +24,25 @@ data RunOff { finish: Checkpoint, near_open: NearOpen }
 
 pub type Outline {
   pub readonly rooms: read Rooms,
-  pub readonly terrain: read Terrain,
+  pub readonly groups: Groups,
+  width: Size,
+  height: Size,
   near_open: NearOpen,
   run_off: RunOff?,
   probes: List<List<Probe>>,
 }
 
 pub fn Outline.new(race: Race) -> Outline {
-  terrain = race.rooms.terrain
+  Terrain { groups, width, height, .. } = race.terrain
   open = race.terrain.coarse_open()
-  columns = Int(terrain.grid.columns)
+  columns = Int(race.rooms.coarse_grid.columns)
   run_off = race.unfenced.map(unfenced => run_off_at(race.finish(), open, unfenced))
-  probes = List.filled_by(terrain.groups.count(), group => {
-    if terrain.groups.is_border(u32(group)) {
-      []
-    } else {
-      probes_for(terrain.groups.first(u32(group)), columns)
-    }
+  probes = List.filled_by(groups.count(), group => {
+    if groups.is_border(u32(group)) { [] } else { probes_for(groups.first(u32(group)), columns) }
   })
 
-  Outline { rooms: race.rooms, terrain, near_open: squares_in(open, columns), run_off, probes }
+  near_open = squares_in(open, columns)
+  Outline { rooms: race.rooms, groups, width, height, near_open, run_off, probes }
 }
 
 // A sled that has finished is on or beyond the line, so the fences before the line still count.
@@ -92,7 +91,7 @@ fn span(first: Int, part: Int, whole: Int) -> (Int, Int) {
 }
 
 pub inline fn Outline.area(self, room: Room) -> Area {
-  Area { corner: @terrain.grid.corner(@rooms.tile_of(room)), scale: coarseness }
+  Area { corner: @rooms.coarse_grid.corner(@rooms.coarse_tile_of(room)), scale: coarseness }
 }
 
 // Says whether any move from a room may cross a checkpoint, in the group that begins `first`.
@@ -102,9 +101,9 @@ pub inline fn Outline.may_cross(self, checkpoint: Checkpoint, room: Room, first:
 
 // Returns cells of a room. They include all from which a sled can make any of the group's moves.
 pub fn Outline.possible(self, group: Group, room: Room) -> Cells {
-  var cells = @terrain.open[room]
-  (at, area) = (@rooms.tile_of(room), @area(room))
-  (first, columns) = (@terrain.groups.first(group), Int(@terrain.grid.columns))
+  var cells = @rooms.open[room]
+  (at, area) = (@rooms.coarse_tile_of(room), @area(room))
+  (first, columns) = (@groups.first(group), Int(@rooms.coarse_grid.columns))
   near_open = match @run_off {
     some(run_off) if is_in_reach(run_off.finish, area, first) => run_off.near_open[..]
     else => @near_open[..]
@@ -122,8 +121,8 @@ pub fn Outline.possible(self, group: Group, room: Room) -> Cells {
   cells & tile.rectangle(
     (run_up(first.x) - corner.x).floor_div(coarseness),
     (run_up(first.y) - corner.y).floor_div(coarseness),
-    (@terrain.width - 1 - run_up(1 - side - first.x) - corner.x).floor_div(coarseness),
-    (@terrain.height - 1 - run_up(1 - side - first.y) - corner.y).floor_div(coarseness),
+    (@width - 1 - run_up(1 - side - first.x) - corner.x).floor_div(coarseness),
+    (@height - 1 - run_up(1 - side - first.y) - corner.y).floor_div(coarseness),
   )
 }
 
@@ -134,7 +133,7 @@ inline fn run_up(speed: Int) -> Int {
 
 // Returns the rooms from which a group's moves can reach a checkpoint's bounding box.
 pub fn Outline.rooms_near(self, checkpoint: Checkpoint, first: Velocity) -> List<Room> {
-  grid = @terrain.grid
+  grid = @rooms.coarse_grid
   (from, _) = grid.locate(Point {
     x: checkpoint.first.x - max(first.x + side - 1, 0),
     y: checkpoint.first.y - max(first.y + side - 1, 0),

@@ -10,8 +10,8 @@ test "it rules out no clear move that there's room to get up to speed for" (seed
   race = Race(course)
   outline = Outline(race)
   var rng = random.new(seed)
-  group = random_group(outline.terrain, edit rng)
-  for move in random_moves(outline.terrain, group, 0, edit rng) {
+  group = random_group(race.terrain, edit rng)
+  for move in random_moves(race.terrain, group, 0, edit rng) {
     (at, velocity) = (move.at, move.velocity)
     x = at.x - velocity.x * (velocity.x.abs() - 1) / 2
     y = at.y - velocity.y * (velocity.y.abs() - 1) / 2
@@ -27,7 +27,7 @@ test "it rules out a jump over a thick wall" {
   course = drawing.parse("@F\n{row.repeat(8)}lap: F east")
   race = Race(course)
   outline = Outline(race)
-  (group, _) = outline.terrain.groups.locate(Velocity { x: 24, y: 0 })
+  (group, _) = outline.groups.locate(Velocity { x: 24, y: 0 })
   (x, is_possible) = each((360, true), (396, false))
   (number, cell) = open_place(race, Point { x, y: 4 })
   expect (outline.possible(group, number) & cell != 0) == is_possible
@@ -37,7 +37,7 @@ test "the rooms near a checkpoint have the start of every move that ends on it" 
   course = random_track(seed, 120, 90)
   race = Race(course)
   outline = Outline(race)
-  groups = outline.terrain.groups
+  groups = outline.groups
   for checkpoint in course.checkpoints {
     for group in 0..groups.count() {
       if groups.is_border(u32(group)) { continue }

@@ -22,7 +22,7 @@ test "a leg is reused only if it begins in just the same way, and then it ends a
   course = drawing.parse("@..............F..\nlap: F east, F west, F east, F west")
   race = Race(course)
   guides = Guides(race)
-  var lanes = Sweep(race.terrain, Lane {})
+  var lanes = Sweep.over_tiles(race.terrain, Lane {})
   before: Batches = [entry(race, 1, 0, 1), entry(race, 2, 4, 1)]
   plan = Plan { crossed: 0, guide: guides.of_leg(0), entries: before, ghosts: Ghosts {}, margin: 9 }
   precedent = Precedent(plan, (0, 0), leg.race_through(race, plan, edit lanes))
@@ -64,7 +64,7 @@ test "a leg isn't reused on the last lap if a move that a fence stopped before c
   drawn = Race(course)
   race = drawn.fenced(course)
   guides = Guides(race)
-  var lanes = Sweep(race.terrain, Lane {})
+  var lanes = Sweep.over_tiles(race.terrain, Lane {})
   entries: Batches = [entry(race, 1, 8, 4)]
   plan = Plan { crossed: 0, guide: guides.of_leg(6), entries, ghosts: Ghosts {}, margin: 9 }
   stopped = leg.race_through(race, plan, edit lanes)

@@ -21,7 +21,7 @@ type Lane { kept: Batches = [], exits: List<Exit> = [] }
 
 // The legs' exits have to be those that end the lap.
 pub fn timely_moves(race: Race, legs: [Leg], par: Int) -> List<Batches> {
-  var lanes = Sweep(race.terrain, Lane {})
+  var lanes = Sweep.over_tiles(race.terrain, Lane {})
   var moves = legs.map(leg => leg.exits.filter_map(exit => if exit.batch.turn == par {
     exit.batch
   } else {
@@ -39,7 +39,7 @@ pub fn timely_moves(race: Race, legs: [Leg], par: Int) -> List<Batches> {
 }
 
 pub fn perfect_moves(race: Race, take moves: List<Batches>) -> List<Batches> {
-  var lanes = Sweep(race.terrain, Lane {})
+  var lanes = Sweep.over_tiles(race.terrain, Lane {})
   var entries = List.filled_by(moves.size + 1, i => if i == 0 { race.first_moves() } else { [] })
   for crossed in 0..moves.size {
     var arrivals = entries[crossed].take()
@@ -71,13 +71,13 @@ fn go_back(race: Race, crossed: Size, leg: Leg, wanted: [Batch], edit lanes: Swe
   while turn > 0 and (turn >= wanted[0].turn or not lanes.is_empty()) {
     (now, leaving) = (turn, in_turn(wanted, turn))
     _ = lanes.advance(
-      race.terrain,
+      race.terrain.kinds,
       race.backward,
       groups_of(leaving),
       (group, layer, edit lane, edit scratch, edit out) => {
         edit pile = scratch.pile
         edit arrivals = scratch.spare
-        race.backward.gather(race.terrain, layer, group, edit pile, edit scratch.sources)
+        race.backward.gather(race.terrain.kinds, layer, group, edit pile, edit scratch.sources)
         sliding.backward(race.terrain, group, edit pile, edit scratch.quads, edit arrivals)
         from_earlier_legs(race, crossed, now, group, arrivals, edit lane.exits)
 
@@ -161,13 +161,13 @@ fn go_forward(
   while turn <= entries[entries.size - 1].turn or not lanes.is_empty() {
     (now, entering, choices) = (turn, in_turn(entries, turn), in_turn(timely, turn))
     _ = lanes.advance(
-      race.terrain,
+      race.terrain.kinds,
       race.forward,
       groups_of(entering),
       (group, layer, edit lane, edit scratch, edit out) => {
         edit pile = scratch.pile
         for batch in in_group(choices, group) {
-          race.forward.gather(race.terrain, layer, group, edit pile, edit scratch.sources)
+          race.forward.gather(race.terrain.kinds, layer, group, edit pile, edit scratch.sources)
           moves = common_moves(pile, batch.moves)
           pile.clear()
           pile.add(moves, patch => patch.speeds)

@@ -4,7 +4,7 @@
 // block for each room in place of each tile, and their sleds only move between rooms by doors.
 import ./grid { Grid, Tile, coarseness, part_count }
 import ./rules { Velocity }
-import ./terrain { Parts, Terrain }
+import ./terrain { Kinds, Parts, Terrain, open_cells }
 import ./tile { Cells, across, below, each_bit, side }
 import ./track { Checkpoint, Direction, Point }
 
@@ -18,32 +18,42 @@ pub type RoomSet = u8
 // are few in such a tangle, so telling its rooms apart would cost more than it saved.
 const max_rooms = 8
 
-// `terrain` is coarse, and has its masks by room. Rooms are numbered tile by tile, and `firsts`
-// says where each coarse tile's begin. Each room has its tile, its cells there, and a door to those
-// that it touches in each direction.
+// Rooms are numbered tile by tile.
 pub type Rooms {
-  pub readonly terrain: Terrain,
-  grid: Grid,
-  firsts: List<Room>,
-  tiles: List<Tile>,
+  fine_grid: Grid,
+  pub readonly coarse_grid: Grid,
+
+  // For each coarse tile, where its rooms' numbers begin.
+  firsts: List<u32>,
+
+  // For each room, its coarse tile, its cells there, and a door to the rooms that it touches in
+  // each direction.
+  coarse_tiles: List<Tile>,
   parts: List<Parts>,
   doors: List<[RoomSet; 4]>,
+
+  // For each room, the coarse cells that have each kind of ground, and those that have any.
+  pub readonly kinds: List<Kinds>,
+  pub readonly open: List<Cells>,
 }
 
-pub fn Rooms.new(fine: Terrain) -> Rooms {
-  grid = fine.grid
-  var firsts: List<Room> = [0], tiles = List<Tile>(), parts = List<Parts>()
-  for tile in 0..grid.coarse().tile_count() {
-    parts.append(cut(fine.open_parts(u32(tile))))
-    tiles.grow_to(parts.size, u32(tile))
+pub fn Rooms.new(terrain: Terrain) -> Rooms {
+  (fine_grid, coarse_grid) = (terrain.grid, terrain.grid.coarse())
+  var firsts: List<u32> = [0], coarse_tiles = List<Tile>(), parts = List<Parts>()
+  for tile in 0..coarse_grid.tile_count() {
+    parts.append(cut(terrain.open_parts(u32(tile))))
+    coarse_tiles.grow_to(parts.size, u32(tile))
     firsts.push(u32(parts.size))
   }
 
-  kinds = List.filled_by(tiles.size, room => fine.coarse_kinds(tiles[room], parts[room]))
-  var rooms = Rooms { terrain: fine.coarse(kinds), grid, firsts, tiles, parts, doors: [] }
-  rooms.doors = List.filled_by(rooms.tiles.size, room => rooms.doors_from(u32(room)))
+  kinds = List.filled_by(parts.size, room => terrain.coarse_kinds(coarse_tiles[room], parts[room]))
+  open = open_cells(kinds)
+  var rooms = Rooms { fine_grid, coarse_grid, firsts, coarse_tiles, parts, doors: [], kinds, open }
+  rooms.doors = List.filled_by(rooms.count(), room => rooms.doors_from(u32(room)))
   rooms
 }
+
+pub fn Rooms.count(self) -> Size { @coarse_tiles.size }
 
 // Returns the cells of each room in a coarse tile.
 fn cut(open: Parts) -> List<Parts> {
@@ -109,7 +119,7 @@ inline fn beside(cells: Cells, way: Direction) -> Cells {
 fn Rooms.doors_from(self, room: Room) -> [RoomSet; 4] {
   var doors: [RoomSet; 4] = [0; 4]
   for way in Direction.all {
-    tile = @tiles[room] + way.y * @terrain.grid.columns + way.x
+    tile = @coarse_tiles[room] + way.y * @coarse_grid.columns + way.x
     for i, other in @parts[@firsts[tile]..@firsts[tile + 1]] {
       for part, cells in @parts[room] {
         (next, is_outside) = part_beside(part, way)
@@ -121,7 +131,7 @@ fn Rooms.doors_from(self, room: Room) -> [RoomSet; 4] {
   doors
 }
 
-pub inline fn Rooms.tile_of(self, room: Room) -> Tile { @tiles[room] }
+pub inline fn Rooms.coarse_tile_of(self, room: Room) -> Tile { @coarse_tiles[room] }
 
 pub inline fn Rooms.parts_of(self, room: Room) -> read Parts { @parts[room] }
 
@@ -131,8 +141,8 @@ pub inline fn Rooms.each_in(self, coarse: Tile, visit: fn(Room)) {
 
 // Visits each room that has cells in a tile of the fine grid, with those cells.
 pub inline fn Rooms.each_over(self, tile: Tile, visit: fn(Room, Cells)) {
-  part = @grid.part_of(tile)
-  @each_in(@grid.coarse_tile(tile), room => {
+  part = @fine_grid.part_of(tile)
+  @each_in(@fine_grid.coarse_tile(tile), room => {
     cells = @parts[room][part]
     if cells != 0 { visit(room, cells) }
   })
@@ -158,7 +168,7 @@ pub inline fn Rooms.each_ahead(
 ) {
   along = if stride.x < 0 { Direction.west } else { :east }
   down = if stride.y < 0 { Direction.north } else { :south }
-  home = @tile_of(from)
+  home = @coarse_tile_of(from)
   row.clear()
   row.grow_to(stride.x.abs() + 1, 0)
   row[0] = u8(1) << (from - @firsts[home])
@@ -166,7 +176,7 @@ pub inline fn Rooms.each_ahead(
     var from_side: RoomSet = 0
     for x, edit from_above in row {
       gone = Point { x: x * along.x, y: y * down.y }
-      first = @firsts[home + gone.y * @terrain.grid.columns + gone.x]
+      first = @firsts[home + gone.y * @coarse_grid.columns + gone.x]
       each_bit(replace(edit from_side, 0) | replace(edit from_above, 0), i => {
         room = first + u32(i)
         from_side |= @doors[room][Int(along)]
@@ -188,7 +198,7 @@ pub fn Rooms.may_reach(self, from: Room, first: Velocity, checkpoint: Checkpoint
 }
 
 inline fn Rooms.has_any_of(self, room: Room, checkpoint: Checkpoint) -> Bool {
-  corner = @terrain.grid.corner(@tile_of(room))
+  corner = @coarse_grid.corner(@coarse_tile_of(room))
   (left, top) = (checkpoint.first.x - corner.x, checkpoint.first.y - corner.y)
   (right, bottom) = (checkpoint.last.x - corner.x, checkpoint.last.y - corner.y)
   if max(left, top) >= side * coarseness or min(right, bottom) < 0 { return false }

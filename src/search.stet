@@ -71,7 +71,7 @@ fn most_crossed(race: Race, hope: Size, margin: Int) -> Size {
 // Returns the legs, with only the exits that end the lap.
 fn race_legs(race: Race, guides: Guides, margin: Int) -> List<Leg> {
   finish = race.checkpoints.size
-  var lanes = Sweep(race.terrain, Lane {}), legs = List<Leg>(), furthest: Size = 0
+  var lanes = Sweep.over_tiles(race.terrain, Lane {}), legs = List<Leg>(), furthest: Size = 0
   var entries = List.filled_by(finish, i => if i == 0 { race.first_moves() } else { [] })
   var precedents = Map<Size, Precedent>(), last_use = Map<Size, Size>()
   var margins = Map<Size, Int>()  // A leg keeps its margin from lap to lap, so that it can repeat.

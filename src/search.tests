@@ -119,7 +119,9 @@ test "the random courses often make ghosts win and tie" {
 // Races every leg, with the margins that race_legs would give them.
 fn legs_without_reuse(race: Race, guides: Guides, margin: Int) -> List<Leg> {
   finish = race.checkpoints.size
-  var lanes = Sweep(race.terrain, Lane {}), legs = List<Leg>(), margins = Map<Size, Int>()
+  var lanes = Sweep.over_tiles(race.terrain, Lane {})
+  var legs = List<Leg>()
+  var margins = Map<Size, Int>()
   var entries = List.filled_by(finish + 1, i => if i == 0 { race.first_moves() } else { [] })
   for crossed, number in guides.by_leg {
     sweep.sort(edit entries[crossed])

@@ -59,7 +59,7 @@ pub fn open_place(race: Race, at: Point) -> (Room, Cells) {
 
 // The moves have to be of one group. Those that start in a wall are left out.
 pub fn coarse_pile_of(race: Race, moves: [Move]) -> Pile {
-  var pile = Pile(race.rooms.terrain.tiles.size)
+  var pile = Pile(race.rooms.count())
   for move in moves {
     (room, cell) = place_of(race, move.at) else continue
     var stash = Stash {}

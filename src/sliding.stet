@@ -6,6 +6,7 @@ import cpu/simd512
 import ./block { Board, Patch, Pile, fill }
 import ./grid { Group, Tile, coarseness }
 import ./rooms { RoomSet, Rooms, stride_of }
+import ./rules { Velocity }
 import ./terrain { Terrain }
 import ./tile { Cells, across, below, side }
 import ./track { Point }
@@ -29,7 +30,7 @@ pub simd fn forward(
   first = terrain.groups.first(group)
   (east, south) = (-first.x / side - 1, -first.y / side - 1)
   count = list_quads(Int(terrain.grid.columns), east, south, edit pile, edit quads)
-  slide(terrain, count, edit pile, edit quads, edit out, (words, lane, row) => {
+  slide(terrain.open, count, edit pile, edit quads, edit out, (words, lane, row) => {
     words.window(side - lane, side - row)
   })
 }
@@ -45,25 +46,24 @@ pub simd fn backward(
   first = terrain.groups.first(group)
   (east, south) = (first.x / side, first.y / side)
   count = list_quads(Int(terrain.grid.columns), east, south, edit pile, edit quads)
-  slide(terrain, count, edit pile, edit quads, edit out, (words, lane, row) => {
+  slide(terrain.open, count, edit pile, edit quads, edit out, (words, lane, row) => {
     words.window(lane, row)
   })
 }
 
-// The same on the coarse grid, from room to room. Unless a speed is a whole number of coarse cells,
-// a move from one of them can end in either of two.
+// The same on the coarse grid, from room to room, for the group that begins with `first`. Unless a
+// speed is a whole number of coarse cells, a move from one of them can end in either of two.
 pub simd fn coarse_backward(
   rooms: Rooms,
-  group: Group,
+  first: Velocity,
   edit pile: Pile,
   edit quads: List<Quad>,
   edit out: Board,
 ) {
-  first = rooms.terrain.groups.first(group)
   (x, y) = (first.x / coarseness, first.y / coarseness)
   (right, down) = (x.floor_mod(side), y.floor_mod(side))
   count = list_room_quads(rooms, stride_of(first), edit pile, edit quads)
-  slide(rooms.terrain, count, edit pile, edit quads, edit out, (words, lane, row) => {
+  slide(rooms.open, count, edit pile, edit quads, edit out, (words, lane, row) => {
     (upper, lower) = (down + row / coarseness, down + (row + 3) / coarseness)
     west = below(words.north_west, words.south_west, upper)
       | below(words.north_west, words.south_west, lower)
@@ -81,7 +81,7 @@ inline fn Words.window(self, right: Int, down: Int) -> Cells {
 // `pick` makes a quad's word for the velocity in a lane and a row. Tiles that are all wall are left
 // out.
 inline fn slide(
-  terrain: Terrain,
+  open: [Cells],
   count: Size,
   edit pile: Pile,
   edit quads: List<Quad>,
@@ -97,7 +97,7 @@ inline fn slide(
   for place in quads[1..count] {
     (tile, slots) = (place.tile, place.slots)
     pile.slots[tile] = 0
-    if terrain.open[tile] == 0 { continue }
+    if open[tile] == 0 { continue }
 
     (north_west, north_east) = (blocks[slots[0]], blocks[slots[1]])
     (south_west, south_east) = (blocks[slots[2]], blocks[slots[3]])

@@ -5,7 +5,7 @@ import ./block {
   row_of, speeds_in_row,
 }
 import ./grid { Group, Groups }
-import ./terrain { Kinds, Terrain }
+import ./terrain { Kinds }
 import ./layer { Layer, Neighbors, Span, Store, edge, neighbors }
 import ./rules { allows, can_change, max_change }
 import ./tile { Cells, Offset, each_bit, has, side }
@@ -37,7 +37,7 @@ type Lean = before | after | mixed
 type Borders { in_deep_snow: [Speeds; 8], on_firm_ground: [Speeds; 8], reached: [Speeds; 8] }
 
 // It has a Drag for each column of groups and for each row, and Borders for each group.
-pub type Steering { across: List<Drag>, down: List<Drag>, borders: List<Borders> }
+pub type Steering { groups: Groups, across: List<Drag>, down: List<Drag>, borders: List<Borders> }
 
 // The slots of a tile's blocks in the 3 by 3 groups around one, in reading order.
 pub type Sources = [u32; 9]
@@ -57,7 +57,7 @@ pub fn Steering.new(groups: Groups, way: Way) -> Steering {
     }
   })
 
-  Steering { across, down, borders }
+  Steering { groups, across, down, borders }
 }
 
 // Returns a group's edge toward each neighbor, given how deep that edge is across and down.
@@ -116,14 +116,14 @@ fn drag_from(first: Int, way: Way) -> Drag {
 // is all blank, before and after.
 pub fn Steering.gather(
   self,
-  terrain: Terrain,
+  kinds: [Kinds],
   layer: Layer,
   group: Group,
   edit pile: Pile,
   edit sources: List<Sources>,
 ) {
-  @list_sources(terrain, layer, group, edit pile, edit sources)
-  @steer(terrain, layer, group, edit pile.board, edit sources)
+  @list_sources(layer, group, edit pile, edit sources)
+  @steer(kinds, layer, group, edit pile.board, edit sources)
 }
 
 // How far deep snow can bring sleds into a column or a row of groups, from the one before or after.
@@ -135,7 +135,7 @@ fn depth(drags: [Drag], at: Int, toward: Int) -> Int {
 // Works out where the sleds of a store's last board may steer, and returns its span.
 pub simd fn Steering.finish(
   self,
-  terrain: Terrain,
+  kinds: [Kinds],
   group: Group,
   number: Int,
   edit store: Store,
@@ -146,7 +146,7 @@ pub simd fn Steering.finish(
   var all: Neighbors = 0, speeds: Speeds = 0
   for slot in start..end {
     patch = store.board.patches[slot]
-    in_deep_snow = if terrain.tiles[patch.tile].deep_snow != 0 { patch.speeds } else { 0 }
+    in_deep_snow = if kinds[patch.tile].deep_snow != 0 { patch.speeds } else { 0 }
     spilling = row_of(
       k => (borders.on_firm_ground[k] & patch.speeds) | (borders.in_deep_snow[k] & in_deep_snow)
     )
@@ -165,7 +165,6 @@ pub simd fn Steering.finish(
 // in order.
 pub simd fn Steering.list_sources(
   self,
-  terrain: Terrain,
   layer: Layer,
   group: Group,
   edit pile: Pile,
@@ -183,8 +182,7 @@ pub simd fn Steering.list_sources(
   var neighbor = 0
   while neighbor < 8 {
     (x, y) = neighbors[neighbor]
-    (span, toward_here) =
-      (layer.spans[group + y * terrain.groups.columns + x], u8(0x80) >> neighbor)
+    (span, toward_here) = (layer.spans[group + y * @groups.columns + x], u8(0x80) >> neighbor)
     (reached, source) = (@borders[group].reached[neighbor], 3 * y + x + 4)
     neighbor += 1
     if span.spills & toward_here == 0 { continue }
@@ -346,13 +344,13 @@ inline fn Drag.blend(self, speed: Int, word: fn(Int) -> Cells) -> Cells {
 // The second half of `gather`. It keeps just the velocities that are still in the patches.
 pub simd fn Steering.steer(
   self,
-  terrain: Terrain,
+  kinds: [Kinds],
   layer: Layer,
   group: Group,
   edit out: Board,
   edit sources: [Sources],
 ) {
-  columns = Int(terrain.groups.columns)
+  columns = Int(@groups.columns)
   (across, down) = (@across[group % columns], @down[group / columns])
   (above, beside) = (stores_around(layer, group - columns), stores_around(layer, group))
   under = stores_around(layer, group + columns)
@@ -373,8 +371,7 @@ pub simd fn Steering.steer(
       south: under.band(slots, 2),
     }
 
-    kinds = terrain.tiles[patch.tile]
-    steer_block(bands, kinds, across, down, patch.speeds, edit out.blocks[place])
+    steer_block(bands, kinds[patch.tile], across, down, patch.speeds, edit out.blocks[place])
   }
 
   if not out.is_empty() { sources[out.start..out.end].fill(no_sources) }

@@ -7,7 +7,7 @@ import ./sleds { Move, moves_on, pile_of, random_group, random_moves }
 
 test "steering agrees with the referee" (seed: u64, way: Way, left_out: Speeds) {
   course = random_track(seed, 90, 60)
-  terrain = Terrain(course, :drawn)
+  terrain = terrain.Terrain(course, :drawn)
   var rng = random.new(seed), pile = Pile(terrain.grid.tile_count()), sources = List<Sources>()
   group = random_group(terrain, edit rng)
   moves = random_moves(terrain, group, 3, edit rng)
@@ -15,13 +15,13 @@ test "steering agrees with the referee" (seed: u64, way: Way, left_out: Speeds) 
   steering = Steering(terrain.groups, way)
   var layer = Layer { stores: boards.map(board => Store { board }), spans: [] }
   for i, edit store in layer.stores {
-    layer.spans.push(steering.finish(terrain, u32(i), i, edit store))
+    layer.spans.push(steering.finish(terrain.kinds, u32(i), i, edit store))
   }
 
-  steering.list_sources(terrain, layer, group, edit pile, edit sources)
+  steering.list_sources(layer, group, edit pile, edit sources)
   pile.board.in_strips((edit strip) => {
     strip.restrict(_ => ~left_out)
-    steering.steer(terrain, layer, group, edit strip, edit sources)
+    steering.steer(terrain.kinds, layer, group, edit strip, edit sources)
   })
 
   var expected = Set<Move>()

@@ -6,9 +6,10 @@ import parallel
 import ./block { Board, Pile, Stash }
 import ./grid { Group, Groups }
 import ./layer { Layer, Span, Store, neighbors }
+import ./rooms { Rooms }
 import ./sliding { Quad }
 import ./steering { Sources, Steering }
-import ./terrain { Terrain }
+import ./terrain { Kinds, Terrain }
 import ./tile { each_bit }
 
 // Moves of one group in one turn, by the cells where they start.
@@ -50,16 +51,28 @@ type Lane<State> { state: State, worker: Box<Worker>? = none }
 // It writes the boards of its groups one after another, and lists where they are.
 type Worker { scratch: Scratch, out: Store = Store {}, spans: List<Span> = [] }
 
-pub fn Sweep.new<State: Copy + Owned>(terrain: Terrain, blank: State) -> Sweep<State> {
-  count = terrain.groups.count()
+pub fn Sweep.over_tiles<State: Copy + Owned>(terrain: Terrain, blank: State) -> Sweep<State> {
+  Sweep(terrain.grid.tile_count(), terrain.groups, blank)
+}
+
+pub fn Sweep.over_rooms<State: Copy + Owned>(
+  rooms: Rooms,
+  groups: Groups,
+  blank: State,
+) -> Sweep<State> {
+  Sweep(rooms.count(), groups, blank)
+}
+
+fn Sweep.new<State: Copy + Owned>(pile_size: Int, groups: Groups, blank: State) -> Sweep<State> {
+  count = groups.count()
   Sweep {
-    groups: terrain.groups,
+    groups,
     layer: Layer { stores: List.filled(part_count, Store {}), spans: List.filled(count, Span {}) },
     lanes: List.filled(count, Lane { state: blank }),
     live: [],
     is_due: List.filled(count, false),
     workers: List.filled_by(part_count, _ => {
-      some(Box.of(Worker { scratch: Scratch { pile: Pile(terrain.tiles.size) } }))
+      some(Box.of(Worker { scratch: Scratch { pile: Pile(pile_size) } }))
     }),
   }
 }
@@ -70,7 +83,7 @@ pub fn Sweep.is_empty<State>(self) -> Bool { @live.is_empty() }
 // the board that it's given, which is empty.
 pub inline fn Sweep.advance<State: Owned>(
   edit self,
-  terrain: Terrain,
+  kinds: [Kinds],
   steering: Steering,
   others: [Group],
   step: pure fn(Group, Layer, edit State, edit Scratch, edit Board) -> Int,
@@ -92,7 +105,7 @@ pub inline fn Sweep.advance<State: Owned>(
       out.board.start = out.board.end
       edit state = lanes[group - bounds[part]].state
       score = min(score, step(group, layer, edit state, edit worker.scratch, edit out.board))
-      worker.spans.push(steering.finish(terrain, group, part, edit out))
+      worker.spans.push(steering.finish(kinds, group, part, edit out))
     }
 
     lanes[0].worker = lent

@@ -11,13 +11,14 @@ pub data Kinds { packed_snow: Cells = 0, ice: Cells = 0, deep_snow: Cells = 0 }
 // Some of the cells that a coarse tile covers, in each of its parts.
 pub type Parts = [Cells; part_count]
 
-// For each tile, `open` has the cells that aren't wall.
+// The track on the fine grid. For each tile, it has the kinds of ground and the cells that aren't
+// wall.
 pub data Terrain {
   width: Size,
   height: Size,
   grid: Grid,
   groups: Groups,
-  tiles: List<Kinds>,
+  kinds: List<Kinds>,
   open: List<Cells>,
 }
 
@@ -67,7 +68,14 @@ pub simd fn Terrain.new(track: Track, verges: Verges) -> Terrain {
   }
 
   (width, height) = (track.width, track.height)
-  Terrain { width, height, grid, groups: Groups(width, height), tiles, open: open_cells(tiles) }
+  Terrain {
+    width,
+    height,
+    grid,
+    groups: Groups(width, height),
+    kinds: tiles,
+    open: open_cells(tiles),
+  }
 }
 
 // Returns one tile's share of a run, in the row of the tile where it belongs.
@@ -77,7 +85,7 @@ inline fn as_row(run: u64, tile: Int, y: Size) -> Cells {
 
 pub fn Terrain.set_ground(edit self, at: Point, ground: Ground) {
   (number, cell) = @grid.locate(at)
-  edit kinds = @tiles[number]
+  edit kinds = @kinds[number]
   kinds.packed_snow = with_cell(kinds.packed_snow, cell, ground is :packed_snow)
   kinds.ice = with_cell(kinds.ice, cell, ground is :ice)
   kinds.deep_snow = with_cell(kinds.deep_snow, cell, ground is :deep_snow)
@@ -110,19 +118,13 @@ pub fn Terrain.coarse_open(self) -> List<Cells> {
 pub fn Terrain.coarse_kinds(self, coarse: Tile, parts: Parts) -> Kinds {
   var found = Kinds {}
   for part, cells in parts {
-    kinds = @tiles[@grid.tile_within(coarse, part)]
+    kinds = @kinds[@grid.tile_within(coarse, part)]
     found.packed_snow |= shrunk(kinds.packed_snow & cells, part)
     found.ice |= shrunk(kinds.ice & cells, part)
     found.deep_snow |= shrunk(kinds.deep_snow & cells, part)
   }
 
   found
-}
-
-// The same track on the coarse grid, with that ground.
-pub fn Terrain.coarse(self, take tiles: List<Kinds>) -> Terrain {
-  open = open_cells(tiles)
-  Terrain { width: @width, height: @height, grid: @grid.coarse(), groups: @groups, tiles, open }
 }
 
 // Returns the coarse cells that cover those cells of a part.
@@ -145,6 +147,6 @@ inline fn quarters(cells: Cells) -> Cells {
 // Returns the cells of a tile that one coarse cell covers.
 pub inline fn quarter(x: Int, y: Int) -> Cells { u64(0x0f0f_0f0f) << (4 * x + 32 * y) }
 
-fn open_cells(tiles: [Kinds]) -> List<Cells> {
-  tiles.map(kinds => kinds.packed_snow | kinds.ice | kinds.deep_snow)
+pub fn open_cells(ground: [Kinds]) -> List<Cells> {
+  ground.map(kinds => kinds.packed_snow | kinds.ice | kinds.deep_snow)
 }
