@@ -2,6 +2,7 @@
 // each other have much the same velocities, so a vector instruction has work for most of its lanes.
 
 import ./grid { Tile }
+import ./rooms { Room }
 import ./tile { Bit, Cells, Offset, each_bit, has }
 
 // One tile of the bitboards of 8 velocities, from west to east.
@@ -18,15 +19,26 @@ const strip_size = 16
 pub const empty_row: Row = [0; 8]
 pub const empty_block: Block = [[0; 8]; 8]
 
+// Where a block is. A board is either fine, and all of its sites are tiles, or coarse, and they're
+// all rooms. Only the guide's boards and goals are coarse. Code that serves both kinds speaks of
+// sites, and other code asks a patch for its `tile()` or its `room()`.
+pub type Site = u32
+
 // Says where a block is, and which of its velocities have sleds. If none has, the block may hold
 // anything.
-pub data Patch { speeds: Speeds, tile: Tile }
+pub data Patch { speeds: Speeds, site: Site }
+
+// The patch has to be from a fine board.
+pub inline fn Patch.tile(self) -> Tile { @site }
+
+// The patch has to be from a coarse board.
+pub inline fn Patch.room(self) -> Room { Room(@site) }
 
 // The blocks of one group are in the slots from `start` to `end`, and those before may be other
 // groups'. Slot 0 is always empty, to stand for a block that's missing. The lists keep their length
 // when the board is cleared, so that a block is only written once.
 pub data Board {
-  patches: List<Patch> = [Patch { speeds: 0, tile: 0 }],
+  patches: List<Patch> = [Patch { speeds: 0, site: 0 }],
   blocks: List<Block> = [empty_block],
   start: Size = 1,
   end: Size = 1,
@@ -35,10 +47,10 @@ pub data Board {
 // The same, for keeping. It has just the words that aren't empty, which is about a quarter of them.
 pub data Stash { patches: List<Patch> = [], words: List<Cells> = [] }
 
-// One tile of a stash.
+// One site of a stash.
 pub data Packed { speeds: Speeds, words: [Cells] }
 
-// A board whose blocks can be found by their tiles.
+// A board whose blocks can be found by their sites.
 pub data Pile { board: Board, slots: List<u32> }
 
 // One bit of a block: the cell at (x, y), for the velocity in a lane and a row.
@@ -141,7 +153,7 @@ pub inline fn Board.clear(edit self) { @end = @start }
 // Makes room for that many blocks beyond the end.
 pub inline fn Board.make_room(edit self, count: Int) {
   if @blocks.size >= @end + count { return }
-  @patches.grow_to(@end + count, Patch { speeds: 0, tile: 0 })
+  @patches.grow_to(@end + count, Patch { speeds: 0, site: 0 })
   @blocks.grow_to(@end + count, empty_block)
 }
 
@@ -172,8 +184,8 @@ pub inline fn Board.update(edit self, visit: fn(Patch, edit Block) -> Speeds) {
 }
 
 // Takes velocities out of the patches, and leaves the blocks to the caller.
-pub inline fn Board.restrict(edit self, allowed: fn(Tile) -> Speeds) {
-  for edit patch in @patches[@start..@end] { patch.speeds &= allowed(patch.tile) }
+pub inline fn Board.restrict(edit self, allowed: fn(Site) -> Speeds) {
+  for edit patch in @patches[@start..@end] { patch.speeds &= allowed(patch.site) }
 }
 
 // Visits the board a few blocks at a time, so that they stay in the first cache for several steps.
@@ -216,13 +228,13 @@ pub fn Stash.of(board: Board) -> Stash {
   stash
 }
 
-// Within a tile, velocities have to be added in order.
-pub inline fn Stash.add(edit self, tile: Tile, bit: Bit, cells: Cells) {
+// Within a site, velocities have to be added in order.
+pub inline fn Stash.add(edit self, site: Site, bit: Bit, cells: Cells) {
   count = @patches.size
-  if count > 0 and @patches[count - 1].tile == tile {
+  if count > 0 and @patches[count - 1].site == site {
     @patches[count - 1].speeds |= u64(1) << bit
   } else {
-    @patches.push(Patch { speeds: u64(1) << bit, tile })
+    @patches.push(Patch { speeds: u64(1) << bit, site })
   }
 
   @words.push(cells)
@@ -238,11 +250,11 @@ pub inline fn Stash.each(self, visit: fn(Patch, [Cells])) {
   }
 }
 
-// Returns the sleds of one velocity in one tile.
-pub fn Stash.cells(self, tile: Tile, bit: Bit) -> Cells {
+// Returns the sleds of one velocity in one site.
+pub fn Stash.cells(self, site: Site, bit: Bit) -> Cells {
   var found: Cells = 0
   @each((patch, words) => {
-    if patch.tile == tile and (patch.speeds >> bit) & 1 == 1 {
+    if patch.site == site and (patch.speeds >> bit) & 1 == 1 {
       found = words[(patch.speeds & ((u64(1) << bit) - 1)).count_ones()]
     }
   })
@@ -250,21 +262,21 @@ pub fn Stash.cells(self, tile: Tile, bit: Bit) -> Cells {
   found
 }
 
-// The tiles may be in any order.
+// The sites may be in any order.
 pub fn Stash.has_same_sleds(self, other: Stash) -> Bool {
-  @words.size == other.words.size and @by_tile() == other.by_tile()
+  @words.size == other.words.size and @by_site() == other.by_site()
 }
 
-// Use this to look up more than a few tiles, since `cells` reads the whole stash for each.
-pub fn Stash.by_tile(self) -> Map<Tile, Packed> {
-  var tiles = Map<Tile, Packed>(), start: Size = 0
+// Use this to look up more than a few sites, since `cells` reads the whole stash for each.
+pub fn Stash.by_site(self) -> Map<Site, Packed> {
+  var sites = Map<Site, Packed>(), start: Size = 0
   for patch in @patches {
     end = start + patch.speeds.count_ones()
-    tiles[patch.tile] = Packed { speeds: patch.speeds, words: @words[start..end] }
+    sites[patch.site] = Packed { speeds: patch.speeds, words: @words[start..end] }
     start = end
   }
 
-  tiles
+  sites
 }
 
 pub fn Packed.add_to(self, edit block: Block) {
@@ -280,46 +292,46 @@ pub inline fn each_word(speeds: Speeds, words: [Cells], visit: fn(Bit, Cells)) {
   })
 }
 
-pub fn Pile.new(tile_count: Int) -> Pile {
-  Pile { board: Board {}, slots: List.filled(tile_count, u32(0)) }
+pub fn Pile.new(site_count: Int) -> Pile {
+  Pile { board: Board {}, slots: List.filled(site_count, u32(0)) }
 }
 
-// Returns a tile's slot, and adds an empty block if it has none.
-pub inline fn Pile.slot_for(edit self, tile: Tile) -> Size {
-  if @slots[tile] == 0 {
+// Returns a site's slot, and adds an empty block if it has none.
+pub inline fn Pile.slot_for(edit self, site: Site) -> Size {
+  if @slots[site] == 0 {
     @board.make_room(1)
-    @board.patches[@board.end] = Patch { speeds: 0, tile }
-    @slots[tile] = u32(@board.end)
+    @board.patches[@board.end] = Patch { speeds: 0, site }
+    @slots[site] = u32(@board.end)
     @board.end += 1
   }
 
-  slot = @slots[tile]
+  slot = @slots[site]
   if @board.patches[slot].speeds == 0 { @board.blocks[slot] = empty_block }
   slot
 }
 
-// Adds velocities to a tile's patch, without touching its block, and returns its slot. The board
-// has to have room. Whether the tile is new is hard to predict, so there's no branch on that.
-pub inline fn Pile.reach(edit self, tile: Tile, speeds: Speeds) -> u32 {
-  known = @slots[tile]
+// Adds velocities to a site's patch, without touching its block, and returns its slot. The board
+// has to have room. Whether the site is new is hard to predict, so there's no branch on that.
+pub inline fn Pile.reach(edit self, site: Site, speeds: Speeds) -> u32 {
+  known = @slots[site]
   is_new = u32(known == 0)
   slot = known | (u32(@board.end) & (0 -% is_new))
-  @slots[tile] = slot
+  @slots[site] = slot
   @board.end += is_new
   @board.patches[slot] = Patch {
     speeds: speeds | (@board.patches[slot].speeds & (u64(is_new) -% 1)),
-    tile,
+    site,
   }
 
   slot
 }
 
-// Adds the stash's sleds, but in each tile only those with the velocities that `allowed` gives.
+// Adds the stash's sleds, but in each site only those with the velocities that `allowed` gives.
 pub inline fn Pile.add(edit self, stash: Stash, allowed: fn(Patch) -> Speeds) {
   stash.each((patch, words) => {
     speeds = patch.speeds & allowed(patch)
     if speeds == 0 { return }
-    slot = @slot_for(patch.tile)
+    slot = @slot_for(patch.site)
     @board.patches[slot].speeds |= speeds
     edit block = @board.blocks[slot]
     each_word(patch.speeds, words, (bit, cells) => {
@@ -330,7 +342,7 @@ pub inline fn Pile.add(edit self, stash: Stash, allowed: fn(Patch) -> Speeds) {
 
 pub simd fn Pile.add_board(edit self, board: Board) {
   board.each((patch, more) => {
-    slot = @slot_for(patch.tile)
+    slot = @slot_for(patch.site)
     @board.patches[slot].speeds |= patch.speeds
     edit block = @board.blocks[slot]
     for row in 0..8 {
@@ -339,11 +351,11 @@ pub simd fn Pile.add_board(edit self, board: Board) {
   })
 }
 
-// Adds the stash's sleds, with the help of an empty pile. A tile can be on the board only once.
+// Adds the stash's sleds, with the help of an empty pile. A site can be on the board only once.
 pub fn Board.merge(edit self, stash: Stash, edit pile: Pile) {
   swap(edit self, edit pile.board)
   for slot in pile.board.start..pile.board.end {
-    pile.slots[pile.board.patches[slot].tile] = u32(slot)
+    pile.slots[pile.board.patches[slot].site] = u32(slot)
   }
 
   pile.add(stash, patch => patch.speeds)
@@ -353,7 +365,7 @@ pub fn Board.merge(edit self, stash: Stash, edit pile: Pile) {
 
 // Forgets where the blocks are, which leaves `slots` free for another use.
 pub inline fn Pile.unlink(edit self) {
-  for patch in @board.patches[@board.start..@board.end] { @slots[patch.tile] = 0 }
+  for patch in @board.patches[@board.start..@board.end] { @slots[patch.site] = 0 }
 }
 
 pub inline fn Pile.clear(edit self) {

@@ -1,23 +1,23 @@
-data Word { tile: Tile where it < 4, bit: Bit, cells: Cells where it != 0 }
+data Word { site: Site where it < 4, bit: Bit, cells: Cells where it != 0 }
 
 test "a pile merges the stashes that it's given, and can be stashed again" (
   words: List<Word>,
   allowed: Speeds,
 ) {
-  var pile = Pile.new(4), expected = Map<(Tile, Int), Cells>()
+  var pile = Pile.new(4), expected = Map<(Site, Int), Cells>()
   for word in words {
     var stash = Stash {}
-    stash.add(word.tile, word.bit, word.cells)
+    stash.add(word.site, word.bit, word.cells)
     pile.add(stash, _ => allowed)
     if (allowed >> word.bit) & 1 == 1 {
-      expected.get_or_insert((word.tile, word.bit), 0) |= word.cells
+      expected.get_or_insert((word.site, word.bit), 0) |= word.cells
     }
   }
 
   pile.board.each((patch, block) => { expect patch.speeds == speeds_in(block) })
-  var found = Map<(Tile, Int), Cells>()
+  var found = Map<(Site, Int), Cells>()
   Stash.of(pile.board).each((patch, kept) => {
-    each_word(patch.speeds, kept, (bit, cells) => found.put((patch.tile, bit), cells))
+    each_word(patch.speeds, kept, (bit, cells) => found.put((patch.site, bit), cells))
   })
 
   expect found == expected
@@ -32,13 +32,13 @@ test "a block can be cut down to some velocities" (speeds: Speeds) {
 }
 
 // With so few choices, two stashes often have the same sleds or differ in just one way.
-data Sled { tile: Tile where it < 2, bit: Bit where it < 2, cell: Bit where it < 2 }
+data Sled { site: Site where it < 2, bit: Bit where it < 2, cell: Bit where it < 2 }
 
 fn stash_of(sleds: [Sled]) -> Stash {
   var pile = Pile.new(2)
   for sled in sleds {
     var stash = Stash {}
-    stash.add(sled.tile, sled.bit, u64(1) << sled.cell)
+    stash.add(sled.site, sled.bit, u64(1) << sled.cell)
     pile.add(stash, patch => patch.speeds)
   }
 

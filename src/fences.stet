@@ -17,7 +17,7 @@ pub simd fn keep_allowed(race: Race, crossed: Size, group: Group, edit board: Bo
   (first, fan) = (race.terrain.groups.first(group), race.fans[group])
   if race.unfenced is some(unfenced) and race.may_run_off(crossed) {
     board.update((patch, edit block) => {
-      corner = race.terrain.grid.corner(patch.tile)
+      corner = race.terrain.grid.corner(patch.tile())
       if is_in_reach(race.finish(), Area { corner, scale: 1 }, first) {
         clear_near_finish(race, unfenced, crossed, group, patch, edit block)
       } else {
@@ -41,7 +41,8 @@ inline fn clear_near_finish(
   claim if covers(patch.speeds, old block) {
     covers(result, block) and every seat: Seat {
       if has_sled(block, seat) {
-        has_sled(old block, seat) and not walls.stops(unfenced, race.fans[group], patch.tile, seat)
+        has_sled(old block, seat)
+          and not walls.stops(unfenced, race.fans[group], patch.tile(), seat)
       }
     }
   }
@@ -63,7 +64,7 @@ inline fn finishers_in(
   patch: Patch,
   block: Block,
 ) -> Block {
-  (first, corner) = (race.terrain.groups.first(group), race.terrain.grid.corner(patch.tile))
+  (first, corner) = (race.terrain.groups.first(group), race.terrain.grid.corner(patch.tile()))
   var finishers = empty_block
   each_bit(patch.speeds, bit => {
     (move, cells) = (velocity_at(first, bit), block[bit / 8][bit % 8])
@@ -89,10 +90,10 @@ inline fn clear_fences(
     if has_sled(block, seat) { has_sled(old block, seat) }
   }
 
-  (first, corner) = (race.terrain.groups.first(group), race.terrain.grid.corner(patch.tile))
+  (first, corner) = (race.terrain.groups.first(group), race.terrain.grid.corner(patch.tile()))
   finish = race.finish()
   for square in race.fans[group] {
-    fences = walls.walls_under(race.terrain, square, patch.tile)
+    fences = walls.walls_under(race.terrain, square, patch.tile())
     blocked = walls.blocked_sleds(square, fences, patch.speeds, cells_in(block))
     each_bit(speeds_in(blocked), step => {
       each_bit(square.touching[step / side][step % side] & patch.speeds, bit => {

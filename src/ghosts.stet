@@ -33,7 +33,7 @@ pub fn Ghosts.turns(self) -> (Int, Int)? {
   (@bound + 1 - (try @goal.last()).turn, @bound + 1 - @goal[0].turn)
 }
 
-// Returns a turn's ghosts, on the coarse grid.
+// Returns a turn's ghosts, by room.
 pub fn Ghosts.at(self, turn: Int) -> [Batch] {
   claim if is_in_turn_order(@goal) {
     every batch in @goal { result.has(batch) == (@turn_of(batch) == turn) }
@@ -62,19 +62,20 @@ pub proof fn no_dropped_sled_beats_its_ghost(
   }
 }
 
-// Says whether a ghost makes any of the moves.
+// Says whether a ghost makes any of the moves. Those are kept by tile and ghosts by room, so it
+// looks in each room that has part of a move's tile.
 pub fn Ghosts.make_any(self, race: Race, batch: Batch) -> Bool {
   (grid, first) = (race.terrain.grid, race.terrain.groups.first(batch.group))
   var found = false
   for ghosts in in_group(@at(batch.turn), batch.group) {
-    haunted = ghosts.moves.by_tile()
-    batch.moves.each((patch, words) => race.rooms.each_over(patch.tile, (room, floor) => {
-      packed = haunted.get(room) else return
+    haunted = ghosts.moves.by_site()
+    batch.moves.each((patch, words) => race.rooms.each_over(patch.tile(), (room, floor) => {
+      packed = haunted.get(room.site()) else return
       var coarse = empty_block
       packed.add_to(edit coarse)
 
-      part = grid.part_of(patch.tile)
-      Reach { columns, rows } = reach_of(race.checkpoints[@leg], grid.corner(patch.tile), first)
+      part = grid.part_of(patch.tile())
+      Reach { columns, rows } = reach_of(race.checkpoints[@leg], grid.corner(patch.tile()), first)
       each_word(patch.speeds, words, (bit, cells) => {
         covered = enlarged(coarse[bit / 8][bit % 8], part % coarseness, part / coarseness)
         found |= cells & floor & covered & columns[bit % 8] & rows[bit / 8] != 0
@@ -85,7 +86,8 @@ pub fn Ghosts.make_any(self, race: Race, batch: Batch) -> Bool {
   found
 }
 
-// Puts on the board the ghosts that may leave at most that many turns, by the next leg's guide.
+// Takes the ghosts that may leave at most that many turns, by the next leg's guide, from their
+// rooms to the tiles of a fine board.
 pub simd fn add(
   race: Race,
   checkpoint: Checkpoint,
@@ -97,7 +99,8 @@ pub simd fn add(
 ) {
   (grid, first) = (race.terrain.grid, race.terrain.groups.first(group))
   ghosts.each((patch, words) => {
-    allowed = patch.speeds & guide.within(group, patch.tile, turns)
+    room = patch.room()
+    allowed = patch.speeds & guide.within(group, room, turns)
     if allowed == 0 { return }
     var coarse = empty_block
     each_word(patch.speeds, words, (bit, cells) => {
@@ -106,17 +109,17 @@ pub simd fn add(
 
     out.make_room(part_count)
     occupied = cells_in(coarse)
-    for part, open in race.rooms.parts_of(patch.tile) {
+    for part, open in race.rooms.parts_of(room) {
       (x, y) = (part % coarseness, part / coarseness)
       if enlarged(occupied, x, y) & open == 0 { continue }
 
-      tile = grid.tile_within(race.rooms.coarse_tile_of(patch.tile), part)
+      tile = grid.tile_within(race.rooms.coarse_tile_of(room), part)
       Reach { columns, rows } = reach_of(checkpoint, grid.corner(tile), first)
       speeds = fill(edit out.blocks[out.end], (row, k) => {
         enlarged(coarse[row][k], x, y) & open & columns[k] & rows[row]
       })
 
-      out.patches[out.end] = Patch { speeds, tile }
+      out.patches[out.end] = Patch { speeds, site: tile }
       out.end += Int(speeds != 0)
     }
   })

@@ -17,7 +17,7 @@ import ./sliding
 import ./sweep { Batch, Batches, Sweep, groups_of, in_group, in_turn, is_in_turn_order, no_score }
 import ./tile { Bit, Cells, each_bit }
 import ./track { Checkpoint }
-import ./visits { TileIndex, Visits }
+import ./visits { SiteIndex, Visits }
 
 // Turns are kept in a byte.
 const unreached: u8 = 255
@@ -34,14 +34,14 @@ const spread = 1
 const overrun = 3
 
 // For each room, the fewest turns for each of a group's velocities.
-type Table { index: TileIndex, turns: List<[u8; 64]> }
+type Table { index: SiteIndex, turns: List<[u8; 64]> }
 
 // The guide to one leg counts from the best move across its checkpoint, and has a table for each
 // group. No move is given more than `most`. `length` is about how long the leg takes.
 pub type Guide { tables: List<Table>, pub readonly most: Int, pub readonly length: Int, goal: Size }
 
 // A goal has every coarse move that may cross a checkpoint, just once, with its guide's number as
-// the turn.
+// the turn. Its sites are rooms.
 pub type Guides { all: List<Guide>, goals: List<Batches>, pub readonly by_leg: List<Size> }
   claim every goal in @goals { is_in_turn_order(goal) }
 
@@ -88,7 +88,7 @@ pub fn Guide.is_whole(self) -> Bool { @length < @most }
 
 // The guide's number for the moves from a room, with one of a group's velocities.
 pub spec fn Guide.needs(self, group: Group, room: Room, bit: Bit) -> Int {
-  turns = @tables[group].turns.get(@tables[group].index.get(room) - 1) else return @most
+  turns = @tables[group].turns.get(@tables[group].index.get(room.site()) - 1) else return @most
   min(Int(turns[bit]), @most)
 }
 
@@ -99,7 +99,7 @@ pub inline fn Guide.within(self, group: Group, room: Room, turns: Int) -> Speeds
   }
 
   if turns >= @most { return u64.max_value() }
-  number = @tables[group].index.get(room)
+  number = @tables[group].index.get(room.site())
   if number == 0 or turns < 0 { return 0 }
   (needed, limit) = (@tables[group].turns[number - 1], u8(turns))
   masks.bitmask_x64(bit => needed[bit] <= limit)
@@ -107,7 +107,7 @@ pub inline fn Guide.within(self, group: Group, room: Room, turns: Int) -> Speeds
 
 // Returns the fewest turns that a move from a room may leave, with any of those velocities.
 pub inline fn Guide.fewest(self, group: Group, room: Room, speeds: Speeds) -> Int {
-  number = @tables[group].index.get(room)
+  number = @tables[group].index.get(room.site())
   if number == 0 { return @most }
   needed = @tables[group].turns[number - 1]
   var fewest = unreached
@@ -168,8 +168,8 @@ fn race_back(
 
 // Removes the moves that have been seen or that can't be made, and puts the others in the table.
 simd fn Lane.keep_new(edit self, outline: Outline, group: Group, turn: u8, edit board: Board) {
-  @visits.prepare(board, room => ~outline.possible(group, room))
-  @turns.grow_to(@visits.tiles.size, [unreached; 64])
+  @visits.prepare(board, site => ~outline.possible(group, Room(site)))
+  @turns.grow_to(@visits.sites.size, [unreached; 64])
   @visits.keep_new(edit board, (number, speeds) => {
     edit turns = @turns[number - 1]
     for bit in 0..64 {
@@ -184,7 +184,7 @@ fn has_start(starts: Map<Room, Cells>, outline: Outline, group: Group, board: Bo
   if group != home { return false }
   board.each((patch, block) => {
     if (patch.speeds >> bit) & 1 == 0 { return }
-    found |= block[bit / 8][bit % 8] & (starts.get(patch.tile) else 0) != 0
+    found |= block[bit / 8][bit % 8] & (starts.get(patch.room()) else 0) != 0
   })
 
   found
@@ -203,11 +203,12 @@ simd fn Lane.note_entries(
   crawling = crawling_in(first)
   var moves = Stash {}
   board.each((patch, block) => {
-    if not outline.may_cross(checkpoint, patch.tile, first) { return }
-    area = outline.area(patch.tile)
+    room = patch.room()
+    if not outline.may_cross(checkpoint, room, first) { return }
+    area = outline.area(room)
     each_bit(patch.speeds, bit => {
       cells = block[bit / 8][bit % 8] & crossing(checkpoint, area, velocity_at(first, bit))
-      if cells != 0 { moves.add(patch.tile, bit, cells) }
+      if cells != 0 { moves.add(room.site(), bit, cells) }
     })
   })
 
@@ -240,20 +241,20 @@ simd fn other_crossings(
 ) -> Stash {
   var moves = Stash {}
   if outline.groups.is_border(group) { return moves }
-  (first, best_rooms) = (outline.groups.first(group), best.map(batch => batch.moves.by_tile()))
+  (first, best_moves) = (outline.groups.first(group), best.map(batch => batch.moves.by_site()))
   for room in outline.rooms_near(checkpoint, first) {
     (area, possible) = (outline.area(room), outline.possible(group, room))
     if possible == 0 or not outline.may_cross(checkpoint, room, first) { continue }
 
     var known = empty_block
-    for by_room in best_rooms {
-      if by_room.get(room) is some(packed) { packed.add_to(edit known) }
+    for by_site in best_moves {
+      if by_site.get(room.site()) is some(packed) { packed.add_to(edit known) }
     }
 
     for bit in 0..64 {
       rest = possible & ~known[bit / 8][bit % 8]
       cells = rest & crossing(checkpoint, area, velocity_at(first, bit))
-      if cells != 0 { moves.add(room, bit, cells) }
+      if cells != 0 { moves.add(room.site(), bit, cells) }
     }
   }
 

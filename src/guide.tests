@@ -9,20 +9,20 @@ import ./track { Point }
 // Returns the guide's number for a move.
 fn look_up(race: Race, guides: Guides, sled: Sled, move: Velocity) -> Int {
   (group, bit) = race.terrain.groups.locate(move)
-  (at, cell) = open_place(race, sled.at)
+  (room, cell) = open_place(race, sled.at)
   guide = guides.of_leg(sled.crossed)
-  fewest = guide.fewest(group, at, u64(1) << bit)
-  expect (guide.within(group, at, fewest) >> bit) & 1 == 1
-  expect (guide.within(group, at, fewest - 1) >> bit) & 1 == 0
+  fewest = guide.fewest(group, room, u64(1) << bit)
+  expect (guide.within(group, room, fewest) >> bit) & 1 == 1
+  expect (guide.within(group, room, fewest - 1) >> bit) & 1 == 0
   fewest
 }
 
 // Returns the turns at which the goal of the sled's leg has a move.
 fn goal_turns(race: Race, guides: Guides, sled: Sled, move: Velocity) -> List<Int> {
   (group, bit) = race.terrain.groups.locate(move)
-  (at, cell) = open_place(race, sled.at)
+  (room, cell) = open_place(race, sled.at)
   batches = guides.goal_of_leg(sled.crossed).filter(batch => {
-    batch.group == group and batch.moves.cells(at, bit) & cell != 0
+    batch.group == group and batch.moves.cells(room.site(), bit) & cell != 0
   })
 
   batches.map(batch => batch.turn)

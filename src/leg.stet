@@ -66,7 +66,7 @@ fn best_entry(race: Race, plan: Plan) -> Int {
 
 fn fewest_turns(race: Race, guide: Guide, batch: Batch) -> Int {
   var fewest = guide.most
-  batch.moves.each((patch, words) => race.rooms.each_over(patch.tile, (room, floor) => {
+  batch.moves.each((patch, words) => race.rooms.each_over(patch.tile(), (room, floor) => {
     var speeds: Speeds = 0
     each_word(patch.speeds, words, (bit, cells) => { speeds |= u64(cells & floor != 0) << bit })
     fewest = min(fewest, guide.fewest(batch.group, room, speeds))
@@ -229,7 +229,7 @@ simd fn Turn.make_moves(
   known = lane.exits.size
   @race.split_off(@plan.crossed, @number, group, edit pile.board, edit lane.exits)
   for batch in in_group(@entries, group) {
-    pile.add(batch.moves, patch => @allowed(group, patch.tile))
+    pile.add(batch.moves, patch => @allowed(group, patch.tile()))
   }
 
   sliding.forward(@race.terrain, group, edit pile, edit scratch.quads, edit out)

@@ -101,8 +101,8 @@ pub inline fn Outline.may_cross(self, checkpoint: Checkpoint, room: Room, first:
 
 // Returns cells of a room. They include all from which a sled can make any of the group's moves.
 pub fn Outline.possible(self, group: Group, room: Room) -> Cells {
-  var cells = @rooms.open[room]
-  (at, area) = (@rooms.coarse_tile_of(room), @area(room))
+  var cells = @rooms.open[room.site()]
+  (coarse, area) = (@rooms.coarse_tile_of(room), @area(room))
   (first, columns) = (@groups.first(group), Int(@rooms.coarse_grid.columns))
   near_open = match @run_off {
     some(run_off) if is_in_reach(run_off.finish, area, first) => run_off.near_open[..]
@@ -110,7 +110,7 @@ pub fn Outline.possible(self, group: Group, room: Room) -> Cells {
   }
 
   for Probe { tiles, right, down, size } in @probes[group] {
-    (north, south) = (at + tiles, at + tiles + columns)
+    (north, south) = (coarse + tiles, coarse + tiles + columns)
     west = below(near_open[north][size - 1], near_open[south][size - 1], down)
     east = below(near_open[north + 1][size - 1], near_open[south + 1][size - 1], down)
     cells &= across(west, east, right)

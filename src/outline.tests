@@ -16,8 +16,8 @@ test "it rules out no clear move that there's room to get up to speed for" (seed
     x = at.x - velocity.x * (velocity.x.abs() - 1) / 2
     y = at.y - velocity.y * (velocity.y.abs() - 1) / 2
     if 0 <= x < course.width and 0 <= y < course.height and rules.is_clear(course, at, velocity) {
-      (number, cell) = open_place(race, at)
-      expect outline.possible(group, number) & cell != 0
+      (room, cell) = open_place(race, at)
+      expect outline.possible(group, room) & cell != 0
     }
   }
 }
@@ -29,8 +29,8 @@ test "it rules out a jump over a thick wall" {
   outline = Outline(race)
   (group, _) = outline.groups.locate(Velocity { x: 24, y: 0 })
   (x, is_possible) = each((360, true), (396, false))
-  (number, cell) = open_place(race, Point { x, y: 4 })
-  expect (outline.possible(group, number) & cell != 0) == is_possible
+  (room, cell) = open_place(race, Point { x, y: 4 })
+  expect (outline.possible(group, room) & cell != 0) == is_possible
 }
 
 test "the rooms near a checkpoint have the start of every move that ends on it" (seed: u64) {

@@ -86,11 +86,11 @@ pub simd fn Laps.footprint(self) -> List<UsedCell> {
         var sleds = [u64(0); 64]
         each_word(patch.speeds, words, (bit, cells) => {
           sleds[bit] = cells
-          stops[patch.tile] |= cells
+          stops[patch.tile()] |= cells
           add_spill(
             edit stops,
             grid,
-            patch.tile + to_end,
+            patch.tile() + to_end,
             tile.shift(cells, bit % side, bit / side),
           )
         })
@@ -100,14 +100,14 @@ pub simd fn Laps.footprint(self) -> List<UsedCell> {
           by_finish = if batch.turn < @par {
             touched
           } else {
-            (finish, corner) = (@race.finish(), grid.corner(patch.tile))
+            (finish, corner) = (@race.finish(), grid.corner(patch.tile()))
             cells_touched(square, patch.speeds, (bit, step) => {
               sleds[bit] & crossings.touching_by(finish, corner, velocity_at(first, bit), step)
             })
           }
 
-          add_spill(edit used, grid, patch.tile + square.tiles, touched)
-          add_spill(edit in_lap, grid, patch.tile + square.tiles, by_finish)
+          add_spill(edit used, grid, patch.tile() + square.tiles, touched)
+          add_spill(edit in_lap, grid, patch.tile() + square.tiles, by_finish)
         }
       })
     }

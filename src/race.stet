@@ -127,7 +127,7 @@ pub fn Race.first_start_for(self, batches: [Batch]) -> Point? {
   for batch in in_turn(batches, 1) {
     crawling = crawling_in(@terrain.groups.first(batch.group))
     batch.moves.each((patch, words) => each_word(patch.speeds, words, (bit, from) => {
-      if (crawling >> bit) & 1 == 1 { cells.get_or_insert(patch.tile, 0) |= from }
+      if (crawling >> bit) & 1 == 1 { cells.get_or_insert(patch.tile(), 0) |= from }
     }))
   }
 
@@ -155,7 +155,7 @@ pub simd fn Race.split_off(
 ) {
   (first, known) = (@terrain.groups.first(group), exits.size)
   board.update((patch, edit block) => {
-    corner = @terrain.grid.corner(patch.tile)
+    corner = @terrain.grid.corner(patch.tile())
     if not is_in_reach(@checkpoints[crossed], Area { corner, scale: 1 }, first) {
       return patch.speeds
     }
@@ -176,7 +176,7 @@ pub simd fn Race.split_off(
             })
           }
 
-          exits[known + count - crossed - 1].batch.moves.add(patch.tile, bit, ahead)
+          exits[known + count - crossed - 1].batch.moves.add(patch.tile(), bit, ahead)
         },
       )
     })

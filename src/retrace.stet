@@ -115,13 +115,13 @@ simd fn from_earlier_legs(
   for before in reverse 0..crossed {
     var moves = Stash {}, is_any_in_reach = false
     board.each((patch, block) => {
-      corner = race.terrain.grid.corner(patch.tile)
+      corner = race.terrain.grid.corner(patch.tile())
       if not is_in_reach(race.checkpoints[before], Area { corner, scale: 1 }, first) { return }
       each_bit(patch.speeds, bit => {
         (move, cells) = (velocity_at(first, bit), block[bit / 8][bit % 8])
         _ = crossings.split(race.checkpoints, before, corner, move, cells, (count, ahead) => {
           is_any_in_reach |= count >= crossed
-          if count == crossed { moves.add(patch.tile, bit, ahead) }
+          if count == crossed { moves.add(patch.tile(), bit, ahead) }
         })
       })
     })
@@ -137,14 +137,14 @@ simd fn keep_on_trail(pile: Pile, trail: [Patch], edit out: Board) {
   if pile.board.is_empty() { return }
   out.make_room(pile.board.end)
   for patch in trail {
-    slot = pile.slots[patch.tile]
+    slot = pile.slots[patch.tile()]
     speeds = pile.board.patches[slot].speeds & patch.speeds
     if speeds == 0 { continue }
 
     var block = pile.board.blocks[slot]
     keep_speeds(edit block, speeds)
     out.blocks[out.end] = block
-    out.patches[out.end] = Patch { speeds, tile: patch.tile }
+    out.patches[out.end] = Patch { ..patch, speeds }
     out.end += 1
   }
 }
@@ -188,11 +188,11 @@ fn go_forward(
 fn common_moves(pile: Pile, stash: Stash) -> Stash {
   var common = Stash {}
   stash.each((patch, words) => {
-    slot = pile.slots[patch.tile]
+    slot = pile.slots[patch.tile()]
     if pile.board.patches[slot].speeds & patch.speeds == 0 { return }
     each_word(patch.speeds, words, (bit, cells) => {
       both = cells & pile.board.blocks[slot][bit / 8][bit % 8]
-      if both != 0 { common.add(patch.tile, bit, both) }
+      if both != 0 { common.add(patch.tile(), bit, both) }
     })
   })
 

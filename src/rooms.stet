@@ -2,14 +2,18 @@
 //
 // A coarse cell can't show a thin wall, and may lie on both sides of one. So coarse boards have a
 // block for each room in place of each tile, and their sleds only move between rooms by doors.
+import ./block { Site }
 import ./grid { Grid, Tile, coarseness, part_count }
 import ./rules { Velocity }
 import ./terrain { Kinds, Parts, Terrain, open_cells }
 import ./tile { Cells, across, below, each_bit, side }
 import ./track { Checkpoint, Direction, Point }
 
-// A room's number in Rooms.
-pub type Room = u32
+// A room's number in Rooms. It has nothing to do with its tile's number.
+pub type Room = distinct u32
+
+// Where a coarse board keeps the room's block, and where lists by room have it.
+pub inline fn Room.site(self) -> Site { u32(self) }
 
 // Some of one coarse tile's rooms, counted from its first.
 pub type RoomSet = u8
@@ -23,8 +27,8 @@ pub type Rooms {
   fine_grid: Grid,
   pub readonly coarse_grid: Grid,
 
-  // For each coarse tile, where its rooms' numbers begin.
-  firsts: List<u32>,
+  // For each coarse tile, where its rooms begin.
+  firsts: List<Site>,
 
   // For each room, its coarse tile, its cells there, and a door to the rooms that it touches in
   // each direction.
@@ -39,17 +43,17 @@ pub type Rooms {
 
 pub fn Rooms.new(terrain: Terrain) -> Rooms {
   (fine_grid, coarse_grid) = (terrain.grid, terrain.grid.coarse())
-  var firsts: List<u32> = [0], coarse_tiles = List<Tile>(), parts = List<Parts>()
-  for tile in 0..coarse_grid.tile_count() {
-    parts.append(cut(terrain.open_parts(u32(tile))))
-    coarse_tiles.grow_to(parts.size, u32(tile))
+  var firsts: List<Site> = [0], coarse_tiles = List<Tile>(), parts = List<Parts>()
+  for coarse in 0..coarse_grid.tile_count() {
+    parts.append(cut(terrain.open_parts(u32(coarse))))
+    coarse_tiles.grow_to(parts.size, u32(coarse))
     firsts.push(u32(parts.size))
   }
 
-  kinds = List.filled_by(parts.size, room => terrain.coarse_kinds(coarse_tiles[room], parts[room]))
+  kinds = List.filled_by(parts.size, site => terrain.coarse_kinds(coarse_tiles[site], parts[site]))
   open = open_cells(kinds)
   var rooms = Rooms { fine_grid, coarse_grid, firsts, coarse_tiles, parts, doors: [], kinds, open }
-  rooms.doors = List.filled_by(rooms.count(), room => rooms.doors_from(u32(room)))
+  rooms.doors = List.filled_by(rooms.count(), site => rooms.doors_from(Room(u32(site))))
   rooms
 }
 
@@ -119,9 +123,9 @@ inline fn beside(cells: Cells, way: Direction) -> Cells {
 fn Rooms.doors_from(self, room: Room) -> [RoomSet; 4] {
   var doors: [RoomSet; 4] = [0; 4]
   for way in Direction.all {
-    tile = @coarse_tiles[room] + way.y * @coarse_grid.columns + way.x
-    for i, other in @parts[@firsts[tile]..@firsts[tile + 1]] {
-      for part, cells in @parts[room] {
+    next_door = @coarse_tile_of(room) + way.y * @coarse_grid.columns + way.x
+    for i, other in @parts[@firsts[next_door]..@firsts[next_door + 1]] {
+      for part, cells in @parts_of(room) {
         (next, is_outside) = part_beside(part, way)
         if is_outside and beside(cells, way) & other[next] != 0 { doors[Int(way)] |= u8(1) << i }
       }
@@ -131,19 +135,19 @@ fn Rooms.doors_from(self, room: Room) -> [RoomSet; 4] {
   doors
 }
 
-pub inline fn Rooms.coarse_tile_of(self, room: Room) -> Tile { @coarse_tiles[room] }
+pub inline fn Rooms.coarse_tile_of(self, room: Room) -> Tile { @coarse_tiles[room.site()] }
 
-pub inline fn Rooms.parts_of(self, room: Room) -> read Parts { @parts[room] }
+pub inline fn Rooms.parts_of(self, room: Room) -> read Parts { @parts[room.site()] }
 
 pub inline fn Rooms.each_in(self, coarse: Tile, visit: fn(Room)) {
-  for room in @firsts[coarse]..@firsts[coarse + 1] { visit(room) }
+  for site in @firsts[coarse]..@firsts[coarse + 1] { visit(Room(site)) }
 }
 
 // Visits each room that has cells in a tile of the fine grid, with those cells.
 pub inline fn Rooms.each_over(self, tile: Tile, visit: fn(Room, Cells)) {
   part = @fine_grid.part_of(tile)
   @each_in(@fine_grid.coarse_tile(tile), room => {
-    cells = @parts[room][part]
+    cells = @parts_of(room)[part]
     if cells != 0 { visit(room, cells) }
   })
 }
@@ -158,7 +162,7 @@ pub inline fn stride_of(first: Velocity) -> Point {
 
 // Visits every room that a clear move from this one may pass through, if it goes no further than
 // the stride, with how many tiles it has gone. A move is straight, so it never turns back through a
-// door. `row` is room to work in.
+// door. `row` is scratch space.
 pub inline fn Rooms.each_ahead(
   self,
   from: Room,
@@ -171,16 +175,16 @@ pub inline fn Rooms.each_ahead(
   home = @coarse_tile_of(from)
   row.clear()
   row.grow_to(stride.x.abs() + 1, 0)
-  row[0] = u8(1) << (from - @firsts[home])
+  row[0] = u8(1) << (from.site() - @firsts[home])
   for y in 0..=stride.y.abs() {
     var from_side: RoomSet = 0
     for x, edit from_above in row {
       gone = Point { x: x * along.x, y: y * down.y }
       first = @firsts[home + gone.y * @coarse_grid.columns + gone.x]
       each_bit(replace(edit from_side, 0) | replace(edit from_above, 0), i => {
-        room = first + u32(i)
-        from_side |= @doors[room][Int(along)]
-        from_above |= @doors[room][Int(down)]
+        room = Room(first + u32(i))
+        from_side |= @doors[room.site()][Int(along)]
+        from_above |= @doors[room.site()][Int(down)]
         visit(room, gone)
       })
     }

@@ -44,7 +44,7 @@ test "a room has the cells that are joined within its tile, and just their groun
       }
     }
 
-    expect race.rooms.kinds[room] == kinds
+    expect race.rooms.kinds[room.site()] == kinds
     seen.add(room)
   }
 

@@ -15,7 +15,7 @@ pub data Move { at: Point, velocity: Velocity }
 pub fn moves_on(terrain: Terrain, group: Group, board: Board) -> Set<Move> {
   var moves = Set<Move>()
   board.each((patch, block) => {
-    corner = terrain.grid.corner(patch.tile)
+    corner = terrain.grid.corner(patch.tile())
     each_bit(patch.speeds, bit => {
       velocity = velocity_at(terrain.groups.first(group), bit)
       expect block[bit / 8][bit % 8] != 0
@@ -63,7 +63,7 @@ pub fn coarse_pile_of(race: Race, moves: [Move]) -> Pile {
   for move in moves {
     (room, cell) = place_of(race, move.at) else continue
     var stash = Stash {}
-    stash.add(room, race.terrain.groups.locate(move.velocity).1, cell)
+    stash.add(room.site(), race.terrain.groups.locate(move.velocity).1, cell)
     pile.add(stash, patch => patch.speeds)
   }
 

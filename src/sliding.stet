@@ -3,16 +3,16 @@
 // The velocities of a group are less than a tile apart, so they all read the same four blocks to
 // make one of the result.
 import cpu/simd512
-import ./block { Board, Patch, Pile, fill }
-import ./grid { Group, Tile, coarseness }
+import ./block { Board, Patch, Pile, Site, fill }
+import ./grid { Group, coarseness }
 import ./rooms { RoomSet, Rooms, stride_of }
 import ./rules { Velocity }
 import ./terrain { Terrain }
 import ./tile { Cells, across, below, side }
 import ./track { Point }
 
-// A tile of the result, and the slots of the 2 by 2 blocks that it's made from.
-pub data Quad { tile: Tile = 0, slots: [u32; 4] = [0; 4] }
+// A site of the result, and the slots of the 2 by 2 blocks that it's made from.
+pub data Quad { site: Site = 0, slots: [u32; 4] = [0; 4] }
 
 // The word of one velocity in each of those blocks.
 data Words { north_west: Cells, north_east: Cells, south_west: Cells, south_east: Cells }
@@ -78,7 +78,7 @@ inline fn Words.window(self, right: Int, down: Int) -> Cells {
   across(below(@north_west, @south_west, down), below(@north_east, @south_east, down), right)
 }
 
-// `pick` makes a quad's word for the velocity in a lane and a row. Tiles that are all wall are left
+// `pick` makes a quad's word for the velocity in a lane and a row. Sites that are all wall are left
 // out.
 inline fn slide(
   open: [Cells],
@@ -95,9 +95,9 @@ inline fn slide(
   blocks = pile.board.blocks
   var end = out.start
   for place in quads[1..count] {
-    (tile, slots) = (place.tile, place.slots)
-    pile.slots[tile] = 0
-    if open[tile] == 0 { continue }
+    (site, slots) = (place.site, place.slots)
+    pile.slots[site] = 0
+    if open[site] == 0 { continue }
 
     (north_west, north_east) = (blocks[slots[0]], blocks[slots[1]])
     (south_west, south_east) = (blocks[slots[2]], blocks[slots[3]])
@@ -112,7 +112,7 @@ inline fn slide(
       pick(words, lane, row)
     })
 
-    out.patches[end] = Patch { speeds, tile }
+    out.patches[end] = Patch { speeds, site }
     end += Int(speeds != 0)
   }
 
@@ -136,7 +136,7 @@ inline fn list_quads(
   for slot in 1..pile.board.end {
     patch = pile.board.patches[slot]
     if patch.speeds == 0 { continue }
-    last = Int(patch.tile) - south * columns - east
+    last = Int(patch.tile()) - south * columns - east
     for corner in 0..4 {
       tile = u32(last - corner / 2 * columns - corner % 2)
       place = place_for(tile, edit pile.slots, edit quads, edit end)
@@ -148,7 +148,7 @@ inline fn list_quads(
 }
 
 // The same for rooms. Each only reads those that its sleds can get to, which may be several in one
-// tile.
+// coarse tile.
 inline fn list_room_quads(
   rooms: Rooms,
   stride: Point,
@@ -163,11 +163,11 @@ inline fn list_room_quads(
   for slot in 1..pile.board.end {
     patch = pile.board.patches[slot]
     if patch.speeds == 0 { continue }
-    rooms.each_ahead(patch.tile, back, edit row, (room, gone) => {
+    rooms.each_ahead(patch.room(), back, edit row, (room, gone) => {
       (x, y) = (-gone.x - east, -gone.y - south)
       if not (0 <= x < 2 and 0 <= y < 2) { return }
       quads.grow_to(end + 1, Quad {})
-      place = place_for(room, edit pile.slots, edit quads, edit end)
+      place = place_for(room.site(), edit pile.slots, edit quads, edit end)
       edit source = quads[place].slots[2 * y + x]
       source = u32(if source == 0 { slot } else { pile.board.add_union(source, slot) })
     })
@@ -176,14 +176,14 @@ inline fn list_room_quads(
   end
 }
 
-// Returns a tile's place in the list, and adds it at the end if it's new. That's hard to predict,
+// Returns a site's place in the list, and adds it at the end if it's new. That's hard to predict,
 // so there's no branch on it.
-inline fn place_for(tile: Tile, edit places: [u32], edit quads: [Quad], edit end: u32) -> u32 {
-  known = places[tile]
+inline fn place_for(site: Site, edit places: [u32], edit quads: [Quad], edit end: u32) -> u32 {
+  known = places[site]
   is_new = u32(known == 0)
   place = known | (end & (0 -% is_new))
   end += is_new
-  places[tile] = place
-  quads[place].tile = tile
+  places[site] = place
+  quads[place].site = site
   place
 }

@@ -73,7 +73,7 @@ test "among thin walls, a coarse cell goes back to the start of every clear move
     starts = Stash.of(out)
     for move in clear {
       (room, cell) = open_place(race, move.at)
-      expect starts.cells(room, race.terrain.groups.locate(move.velocity).1) & cell != 0
+      expect starts.cells(room.site(), race.terrain.groups.locate(move.velocity).1) & cell != 0
     }
 
     expect pile.board.is_empty() and pile.slots.all(slot => slot == 0)

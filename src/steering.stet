@@ -1,4 +1,5 @@
-// Changes the velocities of sleds in every way that the ground under them allows.
+// Changes the velocities of sleds in every way that the ground under them allows. It serves both
+// fine and coarse boards, so it's given the `kinds` of ground at each of their sites.
 import masks { bitmask_x64 }
 import ./block {
   Block, Board, Patch, Pile, Row, Seat, Speeds, empty_block, empty_row, fill, has_sled, only_speeds,
@@ -39,7 +40,7 @@ type Borders { in_deep_snow: [Speeds; 8], on_firm_ground: [Speeds; 8], reached: 
 // It has a Drag for each column of groups and for each row, and Borders for each group.
 pub type Steering { groups: Groups, across: List<Drag>, down: List<Drag>, borders: List<Borders> }
 
-// The slots of a tile's blocks in the 3 by 3 groups around one, in reading order.
+// The slots of a site's blocks in the 3 by 3 groups around one, in reading order.
 pub type Sources = [u32; 9]
 
 const no_sources: Sources = [0; 9]
@@ -146,7 +147,7 @@ pub simd fn Steering.finish(
   var all: Neighbors = 0, speeds: Speeds = 0
   for slot in start..end {
     patch = store.board.patches[slot]
-    in_deep_snow = if kinds[patch.tile].deep_snow != 0 { patch.speeds } else { 0 }
+    in_deep_snow = if kinds[patch.site].deep_snow != 0 { patch.speeds } else { 0 }
     spilling = row_of(
       k => (borders.on_firm_ground[k] & patch.speeds) | (borders.in_deep_snow[k] & in_deep_snow)
     )
@@ -160,7 +161,7 @@ pub simd fn Steering.finish(
   Span { spills: all, store: u32(number), start: u32(start), end: u32(end) }
 }
 
-// The first half of `gather`. It gives the pile a patch for each tile that sleds may come from,
+// The first half of `gather`. It gives the pile a patch for each site that sleds may come from,
 // with the velocities that they may reach. The group's own blocks come first, so that they're read
 // in order.
 pub simd fn Steering.list_sources(
@@ -175,7 +176,7 @@ pub simd fn Steering.list_sources(
   sources.grow_to(1 + own.size(), no_sources)
   for i, patch in layer.stores[own.store].board.patches[own.start..own.end] {
     if patch.speeds != 0 {
-      sources[pile.reach(patch.tile, u64.max_value())][4] = own.start + u32(i)
+      sources[pile.reach(patch.site, u64.max_value())][4] = own.start + u32(i)
     }
   }
 
@@ -194,16 +195,16 @@ pub simd fn Steering.list_sources(
       spills = store.spills[first..first + 64]
       spilling = bitmask_x64(i => spills[i] & toward_here != 0)
       each_bit(spilling & (u64.max_value() >> max(first + 64 - span.end, 0)), i => {
-        sources[pile.reach(store.board.patches[first + i].tile, reached)][source] = u32(first + i)
+        sources[pile.reach(store.board.patches[first + i].site, reached)][source] = u32(first + i)
       })
     }
   }
 }
 
-// The blocks of one tile in three groups, from west to east.
+// The blocks of one site in three groups, from west to east.
 data Band { west: read Block, middle: read Block, east: read Block }
 
-// The blocks of one tile in 3 by 3 groups.
+// The blocks of one site in 3 by 3 groups.
 data Bands { north: Band, middle: Band, south: Band }
 
 // The lists that have the blocks of three groups, from west to east.
@@ -371,7 +372,7 @@ pub simd fn Steering.steer(
       south: under.band(slots, 2),
     }
 
-    steer_block(bands, kinds[patch.tile], across, down, patch.speeds, edit out.blocks[place])
+    steer_block(bands, kinds[patch.site], across, down, patch.speeds, edit out.blocks[place])
   }
 
   if not out.is_empty() { sources[out.start..out.end].fill(no_sources) }

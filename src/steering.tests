@@ -1,13 +1,13 @@
 import random
 import ./block { speeds_in }
-
 import ./rules { Velocity, can_steer }
 import ./samples { random_track }
 import ./sleds { Move, moves_on, pile_of, random_group, random_moves }
+import ./terrain { Terrain }
 
 test "steering agrees with the referee" (seed: u64, way: Way, left_out: Speeds) {
   course = random_track(seed, 90, 60)
-  terrain = terrain.Terrain(course, :drawn)
+  terrain = Terrain(course, :drawn)
   var rng = random.new(seed), pile = Pile(terrain.grid.tile_count()), sources = List<Sources>()
   group = random_group(terrain, edit rng)
   moves = random_moves(terrain, group, 3, edit rng)

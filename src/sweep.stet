@@ -12,7 +12,8 @@ import ./steering { Sources, Steering }
 import ./terrain { Kinds, Terrain }
 import ./tile { each_bit }
 
-// Moves of one group in one turn, by the cells where they start.
+// Moves of one group in one turn, by the cells where they start. Its sites are tiles, except in a
+// guide's goal, where they're rooms.
 pub data Batch { turn: Int, group: Group, moves: Stash }
 
 // It's sorted by turn, and then by group.
@@ -63,7 +64,7 @@ pub fn Sweep.over_rooms<State: Copy + Owned>(
   Sweep(rooms.count(), groups, blank)
 }
 
-fn Sweep.new<State: Copy + Owned>(pile_size: Int, groups: Groups, blank: State) -> Sweep<State> {
+fn Sweep.new<State: Copy + Owned>(site_count: Int, groups: Groups, blank: State) -> Sweep<State> {
   count = groups.count()
   Sweep {
     groups,
@@ -72,7 +73,7 @@ fn Sweep.new<State: Copy + Owned>(pile_size: Int, groups: Groups, blank: State) 
     live: [],
     is_due: List.filled(count, false),
     workers: List.filled_by(part_count, _ => {
-      some(Box.of(Worker { scratch: Scratch { pile: Pile(pile_size) } }))
+      some(Box.of(Worker { scratch: Scratch { pile: Pile(site_count) } }))
     }),
   }
 }
@@ -80,7 +81,7 @@ fn Sweep.new<State: Copy + Owned>(pile_size: Int, groups: Groups, blank: State) 
 pub fn Sweep.is_empty<State>(self) -> Bool { @live.is_empty() }
 
 // Calls `step` for each group that sleds may steer into, and for each of `others`. It has to fill
-// the board that it's given, which is empty.
+// the board that it's given, which is empty. `kinds` has the ground at each site.
 pub inline fn Sweep.advance<State: Owned>(
   edit self,
   kinds: [Kinds],

@@ -28,7 +28,7 @@ pub fn Trail.at(self, turn: Int) -> [Patch] {
 test "it gives back each turn's patches, and none for another turn" {
   var trail = Trail()
   for turn in [-2, 3, 4] {
-    patches = [Patch { speeds: 0, tile: 0 }, Patch { speeds: 1, tile: u32(turn + 2) }]
+    patches = [Patch { speeds: 0, site: 0 }, Patch { speeds: 1, site: u32(turn + 2) }]
     trail.add(turn, Board {
       patches: copy patches[..],
       blocks: [block.empty_block, block.empty_block],
@@ -36,6 +36,6 @@ test "it gives back each turn's patches, and none for another turn" {
     })
   }
 
-  tiles = List.filled_by(9, i => trail.at(i - 3).map(patch => Int(patch.tile)))
+  tiles = List.filled_by(9, i => trail.at(i - 3).map(patch => Int(patch.tile())))
   expect tiles == [[], [0], [], [], [], [], [5], [6], []]
 }

@@ -1,8 +1,8 @@
 import ./block { Pile, Stash }
 import ./tile { Cells }
 
-// With so few tiles, arrivals often meet. They're in three different pages.
-table Spot | tile: Tile {
+// With so few sites, arrivals often meet. They're in three different pages.
+table Spot | site: Site {
   first    | 0
   second   | 1
   middle   | 40
@@ -12,9 +12,9 @@ table Spot | tile: Tile {
 data Arrival { spot: Spot, is_last_speed: Bool, cells: Cells where it != 0 }
 
 test "it keeps just the sleds that haven't been seen" (arrivals: List<Arrival>) {
-  var visits = Visits {}, seen = Map<(Tile, Int), Cells>()
+  var visits = Visits {}, seen = Map<(Site, Int), Cells>()
   for arrival in arrivals {
-    (at, bit) = (arrival.spot.tile, if arrival.is_last_speed { 63 } else { 0 })
+    (at, bit) = (arrival.spot.site, if arrival.is_last_speed { 63 } else { 0 })
     var pile = Pile(128), stash = Stash {}
     stash.add(at, bit, arrival.cells)
     pile.add(stash, patch => patch.speeds)
@@ -28,7 +28,7 @@ test "it keeps just the sleds that haven't been seen" (arrivals: List<Arrival>) 
   }
 }
 
-test "forgetting the oldest tiles frees their blocks, and leaves the rest" {
+test "forgetting the oldest sites frees their blocks, and leaves the rest" {
   var visits = Visits {}, pile = Pile(40), stash = Stash {}
   for at in 0..40 { stash.add(u32(at), 0, 1) }
   pile.add(stash, patch => patch.speeds)

@@ -145,7 +145,7 @@ pub inline fn clear_block(terrain: Terrain, fan: Fan, patch: Patch, edit block: 
   claim if covers(patch.speeds, old block) {
     covers(result, block) and every seat: Seat {
       has_sled(block, seat)
-        == (has_sled(old block, seat) and not stops(terrain, fan, patch.tile, seat))
+        == (has_sled(old block, seat) and not stops(terrain, fan, patch.tile(), seat))
     }
   }
 
@@ -154,11 +154,11 @@ pub inline fn clear_block(terrain: Terrain, fan: Fan, patch: Patch, edit block: 
     invariant if covers(patch.speeds, old block) {
       covers(speeds, block) and every seat: Seat {
         has_sled(block, seat)
-          == (has_sled(old block, seat) and not stops(terrain, fan[..i], patch.tile, seat))
+          == (has_sled(old block, seat) and not stops(terrain, fan[..i], patch.tile(), seat))
       }
     }
 
-    walls = walls_under(terrain, square, patch.tile)
+    walls = walls_under(terrain, square, patch.tile())
     if walls.here | walls.east | walls.south | walls.south_east == 0 { continue }
     speeds = clear_square(square, walls, speeds, edit block)
   }
