@@ -14,25 +14,33 @@ pub data Uncovered { par: Int, shortcuts: List<Shortcut>, line: List<Sled>? }
 // they all stay on it, and that's their racing line.
 type Fastest = stray(List<UsedCell>) | stay(List<Sled>) | do_not_exist
 
-// It only fails if there's no lap with every cell open. With `needs_line`, it gives up and lists no
-// shortcuts if no lap stays on the course.
-pub fn uncover(track: Track, race: Race, needs_line: Bool = false) -> Uncovered {
+// The race with every cell open. Closing cells can take far longer, so a caller may stop here.
+pub type FirstRace { par: Int, fastest: Fastest }
+
+// It fails if the track has no lap.
+pub fn FirstRace.new(track: Track, race: Race) -> FirstRace {
+  laps = Laps.find(race)
+  FirstRace { par: laps.par, fastest: fastest_of(track, laps) }
+}
+
+pub fn FirstRace.has_shortcut(self) -> Bool { @fastest is :stray(_) }
+
+// It only fails if there's no lap with every cell open.
+pub fn uncover(track: Track, race: Race) -> Uncovered {
   claim if succeeds and result.line is some(line) {
     rules.is_lap(track, line) and rules.stays_on_course(track, line)
   }
 
-  claim if succeeds {
-    every shortcut in result.shortcuts {
-      every at in shortcut.cells { track.cell(at.x, at.y).is_off_course }
-    }
-  }
+  claim if succeeds { are_off_course(track, result.shortcuts) }
 
-  laps = Laps.find(race)
-  var fastest = fastest_of(track, laps), closed = List<UsedCell>()
-  if needs_line and fastest is :stray(_) and shortcuts.par_on_course(track, race) is none {
-    return Uncovered { par: laps.par, shortcuts: [], line: none }
-  }
+  uncover_from(track, race, FirstRace(track, race))
+}
 
+// The same, once the first race has been run.
+pub fn uncover_from(track: Track, race: Race, take first: FirstRace) -> Uncovered {
+  claim are_off_course(track, result.shortcuts)
+
+  var fastest = take first.fastest, closed = List<UsedCell>()
   while fastest is :stray(cells) {
     closed.extend(cells)
     closing = race.closing(closed.map(cell => cell.at))
@@ -41,7 +49,13 @@ pub fn uncover(track: Track, race: Race, needs_line: Bool = false) -> Uncovered 
 
   closed.sort_by(cell => (cell.at.y, cell.at.x))
   line = if fastest is :stay(line_on_course) { line_on_course } else { none }
-  Uncovered { par: laps.par, shortcuts: shortcuts.find(track, closed), line }
+  Uncovered { par: first.par, shortcuts: shortcuts.find(track, closed), line }
+}
+
+pub spec fn are_off_course(track: Track, found: [Shortcut]) -> Bool {
+  every shortcut in found {
+    every at in shortcut.cells { track.cell(at.x, at.y).is_off_course }
+  }
 }
 
 // Only cells that are off the course are ever closed. So if the fastest laps all stay on it, they

@@ -1,10 +1,10 @@
 // Walls up a track's shortcuts, and finds the racing line of the track that's left.
-import ./hidden { Uncovered }
+import ./hidden { FirstRace, Uncovered }
 import ./perfect { Laps }
 import ./race { Race }
 import ./rules { Sled }
 import ./search { NoLap }
-import ./shortcuts { par_on_course }
+import ./shortcuts { Shortcut, par_on_course }
 import ./track { Track }
 
 // `line` is the walled track's own racing line. It can only have a shortcut if the new walls slowed
@@ -30,8 +30,7 @@ pub fn wall_up(edit track: Track) -> Walled {
   // Closing cells can take thousands of races, so it never begins unless a lap stays on the course.
   claim before Race.closing(_, _) { par_on_course returned some(_) }
 
-  Uncovered { shortcuts, line, .. } = hidden.uncover(track, Race(track), needs_line: true)
-  on_course = line else fail Refusal.no_lap_on_course
+  (shortcuts, on_course) = shortcuts_and_line(track)
   track.add_walls(shortcuts.flat_map(shortcut => shortcut.cells))
 
   // A wall stops every lap that a closed cell does. So if this line is left, it's still the one to
@@ -41,6 +40,24 @@ pub fn wall_up(edit track: Track) -> Walled {
   } else {
     raced_again(track)
   }
+}
+
+// Returns all of the shortcuts and the racing line on the course.
+fn shortcuts_and_line(track: Track) -> (List<Shortcut>, List<Sled>) {
+  claim if succeeds {
+    rules.is_lap(track, result.1) and rules.stays_on_course(track, result.1)
+  }
+
+  claim if succeeds { hidden.are_off_course(track, result.0) }
+
+  race = Race(track)
+  first = FirstRace(track, race)
+
+  // With no shortcut, the perfect laps are all on the course, so there's no need to race there.
+  if first.has_shortcut() and par_on_course(track, race) is none { fail Refusal.no_lap_on_course }
+
+  Uncovered { shortcuts, line, .. } = hidden.uncover_from(track, race, first)
+  (shortcuts, line else fail Refusal.no_lap_on_course)
 }
 
 fn raced_again(track: Track) -> Walled {
