@@ -123,7 +123,7 @@ fn race_back(
   goal: [Batch],
   edit lanes: Sweep<Lane>,
 ) -> (Guide, Batches) {
-  rooms = race.rooms
+  (rooms, groups) = (outline.rooms, outline.groups)
   starts = if crossed == 0 { race.starts_by_room() } else { Map() }
   var turn = 0, reached = no_score
   while turn < unreached and turn - reached <= (if crossed == 0 { 0 } else { spread + overrun }) {
@@ -134,9 +134,8 @@ fn race_back(
       groups_of(arriving),
       (group, layer, edit lane, edit scratch, edit out) => {
         edit pile = scratch.pile
-        first = outline.groups.first(group)
         race.backward.gather(rooms.kinds, layer, group, edit pile, edit scratch.sources)
-        sliding.coarse_backward(rooms, first, edit pile, edit scratch.quads, edit out)
+        sliding.coarse_backward(rooms, groups, group, edit pile, edit scratch.quads, edit out)
         for batch in in_group(arriving, group) { out.merge(batch.moves, edit pile) }
         lane.keep_new(outline, group, u8(now), edit out)
         if not is_early { return no_score }

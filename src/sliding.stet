@@ -4,9 +4,8 @@
 // make one of the result.
 import cpu/simd512
 import ./block { Board, Patch, Pile, Site, fill }
-import ./grid { Group, coarseness }
+import ./grid { Group, Groups, coarseness }
 import ./rooms { RoomSet, Rooms, stride_of }
-import ./rules { Velocity }
 import ./terrain { Terrain }
 import ./tile { Cells, across, below, side }
 import ./track { Point }
@@ -51,15 +50,19 @@ pub simd fn backward(
   })
 }
 
-// The same on the coarse grid, from room to room, for the group that begins with `first`. Unless a
-// speed is a whole number of coarse cells, a move from one of them can end in either of two.
+// The same on the coarse grid, from room to room. Unless a speed is a whole number of coarse cells,
+// a move from one of them can end in either of two.
 pub simd fn coarse_backward(
   rooms: Rooms,
-  first: Velocity,
+  groups: Groups,
+  group: Group,
   edit pile: Pile,
   edit quads: List<Quad>,
   edit out: Board,
 ) {
+  // The compiler has to see that `first` is a multiple of 8. If the caller passes it in, this
+  // function takes a third longer.
+  first = groups.first(group)
   (x, y) = (first.x / coarseness, first.y / coarseness)
   (right, down) = (x.floor_mod(side), y.floor_mod(side))
   count = list_room_quads(rooms, stride_of(first), edit pile, edit quads)

@@ -53,7 +53,7 @@ test "a coarse cell goes back to wherever any of its cells would" (seed: u64, is
   var pile = coarse_pile_of(race, moves)
   starts = shifted(race.terrain, moves.flat_map(move => from_every_cell(race, move)), -1)
 
-  coarse_backward(race.rooms, race.terrain.groups.first(group), edit pile, edit quads, edit out)
+  coarse_backward(race.rooms, race.terrain.groups, group, edit pile, edit quads, edit out)
   expect Stash.of(out).has_same_sleds(Stash.of(coarse_pile_of(race, starts.keys()).board))
 }
 
@@ -69,7 +69,7 @@ test "among thin walls, a coarse cell goes back to the start of every clear move
     clear = moves.filter(move => rules.is_clear(course, move.at, move.velocity))
     var pile = coarse_pile_of(race, shifted(race.terrain, clear, 1).keys())
 
-    coarse_backward(race.rooms, race.terrain.groups.first(group), edit pile, edit quads, edit out)
+    coarse_backward(race.rooms, race.terrain.groups, group, edit pile, edit quads, edit out)
     starts = Stash.of(out)
     for move in clear {
       (room, cell) = open_place(race, move.at)
