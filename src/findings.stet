@@ -6,47 +6,47 @@ import ./rules { Sled }
 import ./shortcuts { Shortcut }
 import ./track { Track, is_off_course }
 
-// `par_on_course` is none if no lap stays on the course.
-pub data Findings {
+// What the perfect laps do, wherever they go.
+pub data Perfect {
   par: Int,
   line: List<Sled>,
   footprint: List<UsedCell>,
   shortcuts: List<Shortcut>,
-  par_on_course: Int?,
 }
+
+// `par_on_course` is none if no lap stays on the course.
+pub data Findings { perfect: Perfect, par_on_course: Int? }
 
 // The par on the course is only wanted if there's a shortcut. But racing for it from the start
 // keeps the cores busy whenever the other race can't.
 pub fn Findings.new(track: Track) -> Findings {
   // The report is given the line that the referee accepted, with its par and the map's shortcuts.
   claim if succeeds {
-    rules.is_lap(track, result.line) and result.line.size == result.par + 1
+    rules.is_lap(track, result.perfect.line) and result.perfect.line.size == result.perfect.par + 1
   }
 
   claim if succeeds {
-    result.shortcuts.is_empty() == every cell in result.footprint { not cell.is_shortcut(track) }
+    result.perfect.shortcuts.is_empty()
+      == every cell in result.perfect.footprint { not cell.is_shortcut(track) }
   }
 
   race = Race(track)
-  if not has_verges(track) { return without_fences(track, race) }
-  (findings, par_on_course) = parallel.both_complete(
-    () => without_fences(track, race),
-    () => shortcuts.par_on_course(track, race),
-  )
-  Findings { ..findings, par_on_course }
+  if not has_verges(track) {
+    perfect = Perfect(track, race)
+    return Findings { par_on_course: perfect.par, perfect }
+  }
+
+  (perfect, par_on_course) =
+    parallel.both_complete(() => Perfect(track, race), () => shortcuts.par_on_course(track, race))
+
+  Findings { perfect, par_on_course }
 }
 
-fn without_fences(track: Track, race: Race) -> Findings {
+fn Perfect.new(track: Track, race: Race) -> Perfect {
   laps = Laps.find(race)
   footprint = laps.footprint()
   found = shortcuts.find(track, footprint)
-  Findings {
-    par: laps.par,
-    line: laps.racing_line(track),
-    footprint,
-    shortcuts: found,
-    par_on_course: laps.par,
-  }
+  Perfect { par: laps.par, line: laps.racing_line(track), footprint, shortcuts: found }
 }
 
 simd fn has_verges(track: Track) -> Bool { track.symbols.any(symbol => is_off_course(symbol)) }

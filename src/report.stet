@@ -1,6 +1,6 @@
 // Writes what the solver found, for the track's designer.
 import unicode
-import ./findings { Findings }
+import ./findings { Findings, Perfect }
 import ./perfect { UsedCell }
 import ./rules { Sled, Velocity }
 import ./search { NoLap }
@@ -22,7 +22,7 @@ data Mark { at: Point, symbol: u8 }
 
 // Passes the report to `add`, a piece at a time.
 pub fn write<E>(track: Track, findings: Findings, add: fn([u8]) fails E) {
-  Findings { par, line, footprint, .. } = findings
+  Perfect { par, line, footprint, .. } = findings.perfect
   add("Par: {turns(par)}\n\n")
   write_line(track, "A racing line", line, add)
   add("\nPerfect laps use {footprint.size.with_noun("cell", "cells")}. ")
@@ -124,7 +124,7 @@ fn footprint_mark(track: Track, cell: UsedCell) -> Mark {
 }
 
 fn shortcut_list(findings: Findings) -> Text {
-  (found, par) = (findings.shortcuts, findings.par)
+  (found, par) = (findings.perfect.shortcuts, findings.perfect.par)
   if found.is_empty() { return no_shortcuts }
 
   var text =

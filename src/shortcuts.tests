@@ -91,7 +91,7 @@ fn check_against_model(file: Str) {
   }
 
   off_course = expected.touched_in_lap.keys().filter(((x, y)) => ",-:".has(rows[y][x]))
-  expect findings.shortcuts.map(tidied) == plain_shortcuts(off_course)
+  expect findings.perfect.shortcuts.map(tidied) == plain_shortcuts(off_course)
 
   honest = model.solve(course, :on_course).par
   race = Race(course)
@@ -124,7 +124,7 @@ test "it agrees with the plain solver about verges on every side of the finish" 
 test "ground that can only be reached by finishing is never a shortcut, and costs no turns" {
   (road, run_off) = (each(".", "~", "*").repeat(each(0..12)), each(",", "-", ":").repeat(6))
   findings = Findings(drawing.parse("@.{road}F{run_off}\nlap: F east"))
-  expect findings.shortcuts.is_empty() and findings.par_on_course == findings.par
+  expect findings.perfect.shortcuts.is_empty() and findings.par_on_course == findings.perfect.par
 }
 
 // The guide's cells are coarse, so it only notices run-off that a sled slides far into. The sled
