@@ -28,6 +28,9 @@ data Options {
 
 Options is cli.Cli { file as "TRACK" }
 
+// What to print. Only --wall-up needs the track's file, so the others free it before they race.
+type Report = plain | shortcuts | wall_up(file: List<u8>)
+
 const no_lap = 1
 const bad_input = 2
 const lost_output = 3
@@ -37,22 +40,27 @@ fn complain(exit_code: u8, message: Str) -> u8 {
   io.report(exit_code, "laps: {system.unquoted_line(message)}")
 }
 
-// Returns the file too, if it's to be printed again.
-fn read_track(options: Options) -> (Track, List<u8>?) {
+fn read_request(options: Options) -> (Track, Report) {
   file = io.reader_or_stdin(options.file?.path()).read_all()
   course = drawing.parse(file.utf8() else file.utf8_lossy())
-  (course, if options.wall_up { file } else { none })
+  (course, options.report(file))
 }
 
-fn print_report(edit course: Track, file_to_wall_up: List<u8>?, is_on_shortcuts: Bool) {
-  if file_to_wall_up is some(file) {
-    print_walled(edit course, file)
-  } else if is_on_shortcuts {
-    found = Survey(course)
-    io.with_stdout(add => report.write_survey(course, found, add))
-  } else {
-    findings = Findings(course)
-    io.with_stdout(add => report.write(course, findings, add))
+fn Options.report(self, take file: List<u8>) -> Report {
+  if @wall_up { :wall_up(file) } else if @shortcuts { :shortcuts } else { :plain }
+}
+
+fn print_report(edit course: Track, wanted: Report) {
+  match wanted {
+    :plain => {
+      findings = Findings(course)
+      io.with_stdout(add => report.write(course, findings, add))
+    }
+    :shortcuts => {
+      found = Survey(course)
+      io.with_stdout(add => report.write_survey(course, found, add))
+    }
+    :wall_up(file) => print_walled(edit course, file)
   }
 }
 
@@ -66,14 +74,14 @@ fn print_walled(edit course: Track, file: [u8]) {
 
 fn main() -> u8 {
   options = cli.read<Options>("laps") catch e { return cli.report(e) }
-  var (course, file) = read_track(options) catch e {
+  var (course, wanted) = read_request(options) catch e {
     return match e {
       io.Error(reason) => complain(bad_input, "{reason}")
       drawing.Mistake(mistake) => complain(bad_input, mistake.message())
     }
   }
 
-  print_report(edit course, file, options.shortcuts) catch e {
+  print_report(edit course, wanted) catch e {
     return match e {
       NoLap(stuck) => complain(no_lap, report.no_lap(course, stuck))
       Refusal(refusal) => complain(no_lap, refusal.message)
