@@ -1,4 +1,5 @@
 import random
+import ./comparing { race_for }
 import ./drawing
 import ./model { Route, State }
 import ./samples { random_file, with_verges_at_finish }
@@ -8,8 +9,7 @@ import ./rules { Velocity }
 
 // Expects the masks to keep just the moves that the plain solver's sled can make.
 fn check_moves(course: Track, route: Route, crossed: Size, moves: [Move]) {
-  drawn = Race(course)
-  race = if route is :on_course { drawn.fenced(course) } else { drawn }
+  race = race_for(route, course, Race(course))
   var paths: model.Paths = Map(), kept = Set<Move>()
   for group in Set.of(moves.map(move => race.terrain.groups.locate(move.velocity).0)) {
     var pile = pile_of(race.terrain, group, moves)

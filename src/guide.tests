@@ -1,4 +1,5 @@
 import random
+import ./comparing { race_for }
 import ./courses { Layout, random_course, with_laps }
 import ./model { Route, State }
 import ./rules { Sled, Velocity, at_rest }
@@ -67,8 +68,7 @@ test "it overrates none of the plain solver's moves, even when laps share their 
   set_time_limit(120s)
   course = with_laps(random_course(seed, layout), if layout is :circuit { 3 } else { 1 })
   route = each(Route.all)
-  drawn = Race(course)
-  race = if route is :on_course { drawn.fenced(course) } else { drawn }
+  race = race_for(route, course, Race(course))
   guides = Guides(race)
 
   // From each state, the least sum of the turns to a crossing and that crossing's turn in the goal.

@@ -1,9 +1,8 @@
+import ./comparing { check_line, plain_shortcuts, shortcut_of, tidied }
 import ./courses { Layout, course_file }
 import ./drawing
 import ./model
-import ./perfect { check_line }
 import ./samples { random_file, with_gaps, with_verges_at_finish }
-import ./shortcuts { plain_shortcuts, shortcut_of, tidied }
 
 fn shortcuts_on(file: Str) -> List<Shortcut> {
   course = drawing.parse(file)

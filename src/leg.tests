@@ -1,5 +1,6 @@
 // A wrong ghost seldom changes a par, so these tests look at every sled that leaves a leg.
 import ./block { Stash }
+import ./comparing { race_for }
 import ./courses { Layout, random_course, with_laps }
 import ./guide { Guides }
 import ./model { Route, State }
@@ -61,8 +62,7 @@ test "every sled that leaves a leg is either followed, or has a ghost that's no 
   set_time_limit(120s)
   course = random_course(seed, layout)
   route = each(Route.all)
-  drawn = Race(course)
-  race = if route is :on_course { drawn.fenced(course) } else { drawn }
+  race = race_for(route, course, Race(course))
   history = model.moves_by_turn(course, route)
   guides = Guides(race)
   var lanes = Sweep.over_tiles(race.terrain, Lane {})
@@ -116,8 +116,7 @@ test "ghosts do all that their sleds could, or else are handed on as ghosts agai
   // It needs two legs.
   course = with_laps(sketch, if sketch.checkpoints.size == 1 { 2 } else { 1 })
   route = each(Route.all)
-  drawn = Race(course)
-  race = if route is :on_course { drawn.fenced(course) } else { drawn }
+  race = race_for(route, course, Race(course))
   guides = Guides(race)
   var lanes = Sweep.over_tiles(race.terrain, Lane {})
   ghosts = Ghosts { goal: guides.goal_of_leg(0), bound: 20 }

@@ -1,7 +1,8 @@
 import random
+import ./comparing { check_line }
 import ./courses { Layout, course_file, random_course, with_laps }
 import ./drawing
-import ./model { State }
+import ./model
 import ./samples { random_file, random_track, with_verges_at_finish }
 
 const glacier: Str = embed "../tracks/glacier.txt"
@@ -30,32 +31,6 @@ fn check_laps(course: Track, race: Race, margin: Int, expected: model.Answer) {
   })
 
   expect footprint.count(cell => cell.is_stop) == expected.stops.size
-}
-
-// It has to begin at the first start that has a perfect lap, and steer as little as it can.
-pub fn check_line(line: [Sled], expected: model.Answer) {
-  expect expected.par == line.size - 1
-  states = line.map(sled => State {
-    x: sled.at.x,
-    y: sled.at.y,
-    east: sled.velocity.x,
-    south: sled.velocity.y,
-    crossed: sled.crossed,
-  })
-
-  reached = Set.of(expected.perfect_moves.map(move => move.1))
-  starts = expected.perfect_moves.map(move => move.0).filter(state => not reached.has(state))
-  expect starts.sorted_by(start => (start.y, start.x))[0] == states[0]
-  for turn in 1..states.size {
-    taken = (states[turn - 1], states[turn])
-    choices = expected.perfect_moves.filter(move => move.0 == taken.0)
-    expect choices.has(taken) and choices.map(change_in).min() == change_in(taken)
-  }
-}
-
-fn change_in(move: (State, State)) -> Int {
-  (from, to) = move
-  (to.east - from.east).abs() + (to.south - from.south).abs()
 }
 
 test "it marks the same cells as the plain solver, and its line is a perfect lap" (seed: u64) {

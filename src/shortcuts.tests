@@ -1,40 +1,10 @@
+import ./comparing { plain_shortcuts, shortcut_of, tidied }
 import ./courses { Layout, course_file }
 import ./drawing
 import ./findings { Findings }
 import ./model
 import ./perfect { Laps }
 import ./samples { random_file, with_verges_at_finish }
-
-// Each cell starts out named after itself, and keeps taking any earlier name from a cell beside it.
-pub fn plain_shortcuts(cells: [(Int, Int)]) -> List<Shortcut> {
-  var names = Map.of(cells, ((x, y)) => ((x, y), (y, x))), has_changed = true
-  while has_changed {
-    has_changed = false
-    for (x, y) in cells {
-      for beside in [(x - 1, y), (x + 1, y), (x, y - 1), (x, y + 1)] {
-        if names.get(beside) is some(name) and name < names[(x, y)] {
-          names[(x, y)] = name
-          has_changed = true
-        }
-      }
-    }
-  }
-
-  Set.of(names.values()).keys().sorted().map(((y, x)) => {
-    shortcut_of(cells.filter(cell => names[cell] == (y, x)).sorted_by(cell => (cell.1, cell.0)))
-  })
-}
-
-// The cells have to be in reading order.
-pub fn shortcut_of(cells: [(Int, Int)]) -> Shortcut {
-  points = cells.map(((x, y)) => Point { x, y })
-  Shortcut { first: points[0], cells: points }
-}
-
-// Puts its cells in reading order, so that it can be compared.
-pub fn tidied(shortcut: Shortcut) -> Shortcut {
-  Shortcut { ..shortcut, cells: shortcut.cells.sorted_by(at => (at.y, at.x)) }
-}
 
 test "separate stretches off the course are separate shortcuts" {
   course = drawing.parse("@,,.-.:F.,\nlap: F east")

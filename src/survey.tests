@@ -1,8 +1,8 @@
+import ./comparing { plain_shortcuts, shortcut_of, tidied }
 import ./courses { Layout, course_file, with_laps }
 import ./drawing
 import ./model
 import ./samples { random_file, with_gaps, with_verges_at_finish }
-import ./shortcuts { plain_shortcuts, shortcut_of, tidied }
 
 // This is the order in README.md, for figures that are far below a million.
 fn place_of(rating: Rating) -> List<Int> {

@@ -1,8 +1,8 @@
 import random
+import ./comparing { check_line }
 import ./courses { Layout, course_file }
 import ./drawing
 import ./model
-import ./perfect { check_line }
 import ./samples { random_file, with_gaps, with_verges_at_finish }
 
 // What walling up does to the best lap on the course.
