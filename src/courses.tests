@@ -2,6 +2,7 @@
 // that are thinner than its cells, gaps of a cell or two, and wide sheets of ice or deep snow.
 import random
 import ./drawing
+import ./samples { file_of }
 import ./track { Direction, Track }
 
 // A straight is long enough for speeds in several groups, a circuit can have several laps, a
@@ -32,9 +33,7 @@ pub fn course_file(seed: u64, layout: Layout) -> Text {
   }
 
   for _ in 0..sketch.pick(0, 3) { sketch.rotate() }
-  rows = sketch.rows.map(row => row.utf8_lossy())
-  lap = sketch.lap.map(((name, way)) => "{Char(name)} {way.name}")
-  "{rows.join("\n")}\nlap: {lap.join(", ")}\n"
+  file_of(sketch.rows, sketch.lap.map(((name, way)) => "{Char(name)} {way.name}"))
 }
 
 // Two checkpoints are often so close that one move crosses both.

@@ -13,6 +13,14 @@ const styles: List<Text> = [
   "........................,,-:",
 ]
 
+// Returns the track file that has those rows, and those checkpoints in its lap.
+pub fn file_of(rows: [List<u8>], lap: [Text]) -> Text { "{text_of(rows)}\nlap: {lap.join(", ")}\n" }
+
+// The last row is the lap.
+fn rows_of(file: Str) -> List<List<u8>> { file.lines().map(row => copy row.bytes) }
+
+fn text_of(rows: [List<u8>]) -> Text { rows.map(row => row.utf8_lossy()).join("\n") }
+
 // Checkpoints never overlap each other or a start, so the file is always a valid one.
 pub fn random_file(seed: u64, max_width: Int, max_height: Int) -> Text {
   var rng = random.new(seed)
@@ -47,7 +55,7 @@ pub fn random_file(seed: u64, max_width: Int, max_height: Int) -> Text {
   }
 
   rng.shuffle(edit entries)
-  "{rows.map(row => row.utf8_lossy()).join("\n")}\nlap: {entries.join(", ")}\n"
+  file_of(rows, entries)
 }
 
 pub fn random_track(seed: u64, max_width: Int, max_height: Int) -> Track {
@@ -72,14 +80,14 @@ pub fn partitioned_track(seed: u64, width: Int, height: Int) -> Track {
     for column in x..min(x + 1 + rng.below(20), width) { rows[y][column] = name }
   }
 
-  drawing.parse("{rows.map(row => row.utf8_lossy()).join("\n")}\nlap: A south, B north\n")
+  drawing.parse(file_of(rows, ["A south", "B north"]))
 }
 
 // Puts some of the ground that's within three cells of the finish line off the course.
 pub fn with_verges_at_finish(file: Str, seed: u64) -> Text {
   checkpoints = drawing.parse(file).checkpoints
   finish = checkpoints[checkpoints.size - 1]
-  var rng = random.new(seed), rows = file.lines().map(row => copy row.bytes)
+  var rng = random.new(seed), rows = rows_of(file)
   rarity = 2 + rng.below(5)
   for y in max(finish.first.y - 3, 0)..min(finish.last.y + 4, rows.size - 1) {
     for x in max(finish.first.x - 3, 0)..min(finish.last.x + 4, rows[y].size) {
@@ -88,12 +96,12 @@ pub fn with_verges_at_finish(file: Str, seed: u64) -> Text {
     }
   }
 
-  rows.map(row => row.utf8_lossy()).join("\n")
+  text_of(rows)
 }
 
 // Puts some of the walls and some of the ground off the course, so that one shortcut hides another.
 pub fn with_gaps(file: Str, seed: u64) -> Text {
-  var rng = random.new(seed), rows = file.lines().map(row => copy row.bytes)
+  var rng = random.new(seed), rows = rows_of(file)
   rarity = 3 + rng.below(12)
   for y in 0..rows.size - 1 {
     for edit symbol in rows[y] {
@@ -102,5 +110,5 @@ pub fn with_gaps(file: Str, seed: u64) -> Text {
     }
   }
 
-  rows.map(row => row.utf8_lossy()).join("\n")
+  text_of(rows)
 }
