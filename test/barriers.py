@@ -3,14 +3,11 @@
 
 An oval is measured against itself with a thicker barrier, so the machine's speed doesn't matter.
 """
-import collections
 import hashlib
-import math
-import os
 import pathlib
 import random
-import resource
-import subprocess
+
+from program import run
 
 THICK = 40
 MAX_FACTOR = 3
@@ -18,20 +15,11 @@ MAX_FACTOR = 3
 # This is of the wide oval's report from the earlier search, whose guide couldn't see the barrier.
 DIGEST = "b584bad0da92541b50612201f8cbe8f40b791ace8c55a4afdd6884e56fd41ca3"
 
-Run = collections.namedtuple("Run", "report seconds memory")
 
-
-def run(track, max_seconds):
-    """Measures the CPU time and the peak memory. It's killed soon after `max_seconds`."""
+def run_on_file(track, max_seconds):
+    """The other scripts pipe their tracks in, so this one names a file."""
     pathlib.Path("track").write_text(track)
-    limit = math.ceil(max_seconds)
-    child = subprocess.Popen(
-        [os.environ["PROGRAM"], "track"], stdout=subprocess.PIPE,
-        preexec_fn=lambda: resource.setrlimit(resource.RLIMIT_CPU, (limit, limit)))
-    report = child.stdout.read()
-    _, status, usage = os.wait4(child.pid, 0)
-    assert status == 0, f"it failed, or was killed at its limit of {limit} s"
-    return Run(report, usage.ru_utime + usage.ru_stime, usage.ru_maxrss)
+    return run("", "track", max_seconds=max_seconds)
 
 
 def oval(thickness, width, height, left, right, top, symbol="#", is_column=False):
@@ -50,12 +38,12 @@ def oval(thickness, width, height, left, right, top, symbol="#", is_column=False
 def compare(thickness, **shape):
     """Returns the report for the thin barrier."""
     print(f"{thickness} thick, {shape}: ", end="", flush=True)
-    thick = run(oval(THICK, **shape), 600)
-    thin = run(oval(thickness, **shape), MAX_FACTOR * thick.seconds)
+    thick = run_on_file(oval(THICK, **shape), 600)
+    thin = run_on_file(oval(thickness, **shape), MAX_FACTOR * thick.seconds)
     time, memory = thin.seconds / thick.seconds, thin.memory / thick.memory
     print(f"{time:.1f} times the time, and {memory:.1f} times the memory")
     assert time <= MAX_FACTOR and memory <= MAX_FACTOR
-    return thin.report
+    return thin.stdout
 
 
 # A line can lie in any of a coarse cell's four rows or columns, and at either edge of a coarse tile.
@@ -70,5 +58,5 @@ for thickness, offset, symbol in KINDS:
                 is_column=is_column)
 
 wide = compare(2, width=2000, height=1500, left=200, right=1800, top=730)
-assert wide.startswith(b"Par: 502 turns\n")
-assert hashlib.sha256(wide).hexdigest() == DIGEST
+assert wide.startswith("Par: 502 turns\n")
+assert hashlib.sha256(wide.encode()).hexdigest() == DIGEST

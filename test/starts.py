@@ -5,28 +5,18 @@ A track is timed against itself with one start in a hundred. Sleds still cover t
 the machine's speed doesn't matter.
 """
 import itertools
-import os
-import resource
-import subprocess
 import sys
+
+from program import best_of_three
 
 MAX_SLOWDOWN = 8
 
 
-def cpu_seconds(track):
-    before = resource.getrusage(resource.RUSAGE_CHILDREN)
-    subprocess.run([os.environ["PROGRAM"]], input=track.encode(), stdout=subprocess.DEVNULL, check=True)
-    after = resource.getrusage(resource.RUSAGE_CHILDREN)
-    return after.ru_utime + after.ru_stime - before.ru_utime - before.ru_stime
-
-
 def slowdown(rows, lap):
-    """Takes the best of three runs, since other work on the machine can only add to a time."""
     crowded = "\n".join(rows) + f"\nlap: {lap}\n"
     thinned = itertools.cycle("@" + "." * 99)
     sparse = "".join(next(thinned) if symbol == "@" else symbol for symbol in crowded)
-    many, few = (min(cpu_seconds(track) for _ in range(3)) for track in (crowded, sparse))
-    return many / few
+    return best_of_three(crowded).seconds / best_of_three(sparse).seconds
 
 
 def stripes(symbols, length):
