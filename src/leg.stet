@@ -20,10 +20,14 @@ import ./visits { Visits }
 // turn plus its guide's number, and the leg follows those within `margin` of the best entry.
 pub data Plan { crossed: Size, guide: read Guide, entries: [Batch], ghosts: Ghosts, margin: Int }
 
-// There's a trail for each group, whose turns are `delay` too early if it's from an earlier lap.
-// `rise` is how much the best exit's score exceeds the best entry's. Moves with a score beyond the
-// bound may have been dropped, and it's none if none was.
-pub data Leg { trails: Frozen<List<Trail>>, delay: Int, exits: List<Exit>, rise: Int?, bound: Int? }
+// The exits are all of the moves that take sleds out of the leg.
+pub data Leg { trace: Trace, exits: List<Exit> }
+
+// What later legs and the way back need to know of a leg. There's a trail for each group, whose
+// turns are `delay` too early if it's from an earlier lap. `rise` is how much the best exit's score
+// exceeds the best entry's. Moves with a score beyond the bound may have been dropped, and it's
+// none if none was.
+pub data Trace { trails: Frozen<List<Trail>>, delay: Int, rise: Int?, bound: Int? }
 
 // What a group of velocities keeps during a leg.
 pub data Lane { visits: Visits = Visits {}, trail: Trail = Trail(), exits: List<Exit> = [] }
@@ -36,8 +40,8 @@ const unbounded = no_score / 2
 // The last leg has no ghosts after it, so it needs none.
 pub fn race_through(race: Race, plan: Plan, edit lanes: Sweep<Lane>) -> Leg {
   // A leg that may have dropped a sled has an exit that scores better than anything it dropped.
-  claim if plan.margin >= 0 and result.bound is some(bound) {
-    result.rise is some(rise) and best_entry(race, plan) + rise <= bound
+  claim if plan.margin >= 0 and result.trace.bound is some(bound) {
+    result.trace.rise is some(rise) and best_entry(race, plan) + rise <= bound
   }
 
   // What `run` claims holds for the leg that's handed on.
@@ -49,9 +53,9 @@ pub fn race_through(race: Race, plan: Plan, edit lanes: Sweep<Lane>) -> Leg {
   var bound = if plan.guide.is_whole() { start + reach } else { unbounded }
   loop {
     leg = run(race, plan, start, bound, handicap, edit lanes)
-    used = leg.bound else return leg
-    if leg.rise is some(rise) and start + rise + handicap / 3 <= used { return leg }
-    bound = match leg.rise {
+    used = leg.trace.bound else return leg
+    if leg.trace.rise is some(rise) and start + rise + handicap / 3 <= used { return leg }
+    bound = match leg.trace.rise {
       some(rise) => start + rise + handicap * 3 / 5
       none if 2 * (bound - start) < 3 * plan.margin => 2 * bound - start + 1
       none => unbounded
@@ -87,7 +91,7 @@ fn run(
   // The bound that's handed on to the ghosts is no higher than any by which a move was dropped.
   claim every advance(_, _, number, turns_left, _) returned _ {
     turns_left >= plan.guide.most
-      or (result.bound is some(lowest) and lowest <= number + turns_left)
+      or (result.trace.bound is some(lowest) and lowest <= number + turns_left)
   }
 
   // No turn that has entries or ghosts is left out, even if the leg has no sleds just before it.
@@ -127,13 +131,14 @@ fn run(
     exits.append(take lane.exits)
   })
 
-  Leg {
+  trace = Trace {
     trails: Frozen.of(trails),
     delay: 0,
-    exits,
     rise: if best == no_score { none } else { best - start },
     bound: if has_dropped { bound } else { none },
   }
+
+  Leg { trace, exits }
 }
 
 spec fn has_raced(turn: Int) -> Bool {

@@ -77,7 +77,7 @@ test "every sled that leaves a leg is either followed, or has a ghost that's no 
         (move, turn) = (move_between(from, to), i + 1)
         if followed.get(move) == turn { continue }
 
-        bound = leg.bound else panic("a sled is missing from a leg that dropped none")
+        bound = leg.trace.bound else panic("a sled is missing from a leg that dropped none")
         expect ghost_turn(
           race,
           Ghosts { leg: crossed, goal: guides.goal_of_leg(crossed), bound },
@@ -129,7 +129,7 @@ test "ghosts do all that their sleds could, or else are handed on as ghosts agai
     for move, turn in of_sleds {
       if of_ghosts.get(move) is some(sooner) and sooner <= turn { continue }
 
-      bound = haunted.bound else panic("a ghost is missing from a leg that dropped none")
+      bound = haunted.trace.bound else panic("a ghost is missing from a leg that dropped none")
       expect ghost_turn(race, Ghosts { leg: 1, goal: guides.goal_of_leg(1), bound }, move) <= turn
     }
   }

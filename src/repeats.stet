@@ -1,6 +1,6 @@
 // Over several laps, the sleds soon settle into a pattern. A leg that begins just as it did a lap
 // before goes just as it did, so it isn't raced again.
-import ./leg { Leg, Plan }
+import ./leg { Leg, Plan, Trace }
 import ./race { Exit, Race }
 import ./sweep { Batch, Batches }
 
@@ -36,8 +36,8 @@ pub fn Precedent.new(plan: Plan, guides: (Size, Size), take leg: Leg) -> Precede
 pub fn Precedent.repeat(self, race: Race, plan: Plan, guides: (Size, Size)) -> Leg? {
   claim if result is some(leg) {
     guides == @guides
-      and @begins_alike(plan, leg.delay - @leg.delay)
-      and is_moved_on(@leg, leg.delay - @leg.delay, leg)
+      and @begins_alike(plan, leg.trace.delay - @leg.trace.delay)
+      and is_moved_on(@leg, leg.trace.delay - @leg.trace.delay, leg)
   }
 
   // Each exit crosses the same checkpoints, and stops short of the same one or else ends the lap.
@@ -70,14 +70,15 @@ pub fn Precedent.repeat(self, race: Race, plan: Plan, guides: (Size, Size)) -> L
   }
 
   Leg {
-    trails: @leg.trails,
-    delay: @leg.delay + delay,
+    trace: Trace {
+      ..@leg.trace,
+      delay: @leg.trace.delay + delay,
+      bound: @leg.trace.bound.map(bound => bound + delay),
+    },
     exits: @leg.exits.map(exit => Exit {
       ..exit,
       batch: Batch { ..exit.batch, turn: exit.batch.turn + delay },
     }),
-    rise: @leg.rise,
-    bound: @leg.bound.map(bound => bound + delay),
   }
 }
 
@@ -97,13 +98,13 @@ spec fn Precedent.begins_alike(self, plan: Plan, delay: Int) -> Bool {
 
 // Says whether a leg has the same trail, exits and bound, all that many turns later.
 spec fn is_moved_on(earlier: Leg, delay: Int, later: Leg) -> Bool {
-  has_same_bound = match earlier.bound {
-    some(bound) => later.bound is some(moved) and moved == bound + delay
-    none => later.bound is none
+  has_same_bound = match earlier.trace.bound {
+    some(bound) => later.trace.bound is some(moved) and moved == bound + delay
+    none => later.trace.bound is none
   }
 
   has_same_bound
-    and identical(later.trails, earlier.trails)
+    and identical(later.trace.trails, earlier.trace.trails)
     and later.exits.size == earlier.exits.size
     and every i, exit in later.exits {
       exit.gained == earlier.exits[i].gained

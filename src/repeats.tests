@@ -55,7 +55,7 @@ test "a leg is reused only if it begins in just the same way, and then it ends a
   if reused is some(repeated) {
     raced = leg.race_through(race, later, edit lanes)
     expect not raced.exits.is_empty()
-    expect repeated.exits == raced.exits and repeated.bound == raced.bound
+    expect repeated.exits == raced.exits and repeated.trace.bound == raced.trace.bound
   }
 }
 

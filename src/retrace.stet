@@ -7,7 +7,7 @@ import ./block { Board, Patch, Pile, Stash, each_word, keep_speeds }
 import ./crossings { Area, is_in_reach }
 import ./fences
 import ./grid { Group, velocity_at }
-import ./leg { Leg }
+import ./leg { Trace }
 import ./race { Exit, Race }
 import ./sliding
 import ./sweep { Batch, Batches, Sweep, groups_of, in_group, in_turn, no_score }
@@ -19,18 +19,13 @@ type Lane { kept: Batches = [], exits: List<Exit> = [] }
 
 // Both passes return moves for each number of checkpoints crossed before the move.
 
-// The legs' exits have to be those that end the lap.
-pub fn timely_moves(race: Race, legs: [Leg], par: Int) -> List<Batches> {
+// For each leg, `finishes` has the moves from it that end the lap.
+pub fn timely_moves(race: Race, traces: [Trace], finishes: [Batches], par: Int) -> List<Batches> {
   var lanes = Sweep.over_tiles(race.terrain, Lane {})
-  var moves = legs.map(leg => leg.exits.filter_map(exit => if exit.batch.turn == par {
-    exit.batch
-  } else {
-    none
-  }))
-
+  var moves = finishes.map(batches => batches.filter(batch => batch.turn == par))
   for crossed in reverse 0..moves.size {
     sweep.sort(edit moves[crossed])
-    go_back(race, crossed, legs[crossed], moves[crossed], edit lanes)
+    go_back(race, crossed, traces[crossed], moves[crossed], edit lanes)
     moves[crossed] =
       collect(edit lanes, (gained, take batch) => moves[crossed - gained].push(batch))
   }
@@ -66,7 +61,7 @@ fn collect(edit lanes: Sweep<Lane>, pass_on: fn(Size, take Batch)) -> Batches {
 }
 
 // `wanted` has the moves out of this leg that lead to the finish in time.
-fn go_back(race: Race, crossed: Size, leg: Leg, wanted: [Batch], edit lanes: Sweep<Lane>) {
+fn go_back(race: Race, crossed: Size, trace: Trace, wanted: [Batch], edit lanes: Sweep<Lane>) {
   var turn = wanted.last()?.turn else return
   while turn > 0 and (turn >= wanted[0].turn or not lanes.is_empty()) {
     (now, leaving) = (turn, in_turn(wanted, turn))
@@ -85,7 +80,7 @@ fn go_back(race: Race, crossed: Size, leg: Leg, wanted: [Batch], edit lanes: Swe
         race.split_off(crossed, now, group, edit arrivals, edit beyond)
         pile.add_board(arrivals)
         for batch in in_group(leaving, group) { pile.add(batch.moves, patch => patch.speeds) }
-        keep_on_trail(pile, leg.trails[group].at(now - leg.delay), edit out)
+        keep_on_trail(pile, trace.trails[group].at(now - trace.delay), edit out)
         pile.clear()
 
         fences.keep_allowed(race, crossed, group, edit out)

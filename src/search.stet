@@ -5,8 +5,9 @@
 // and otherwise the race is run again with a wider margin.
 import ./ghosts { Ghosts }
 import ./guide { Guide, Guides }
-import ./leg { Lane, Leg, Plan }
-import ./race { Exit, Race }
+import ./leg { Lane, Leg, Plan, Trace }
+import ./race { Race }
+import ./relay { Relay }
 import ./repeats { Precedent }
 import ./retrace
 import ./sweep { Batches, Sweep }
@@ -39,14 +40,15 @@ pub fn explore(race: Race, need: Need, first_margin: Int = usual_margin) -> Outc
   guides = Guides(race)
   var margin = first_margin
   loop {
-    legs = race_legs(race, guides, margin) catch NoLap(hope) {
+    Heat { traces, finishes } = race_legs(race, guides, margin) catch NoLap(hope) {
       fail NoLap { crossed: most_crossed(race, hope.crossed, margin) }
     }
 
-    par = legs.flat_map(leg => leg.exits.map(exit => exit.batch.turn)).min()
+    par = finishes.flat_map(batches => batches.map(batch => batch.turn)).min()
       else panic("some sled or ghost finished")
-    timely = retrace.timely_moves(race, legs, par)
-    if is_real(race, timely) and (need is :one_lap or not is_haunted(race, guides, legs, timely)) {
+    timely = retrace.timely_moves(race, traces, finishes, par)
+    if is_real(race, timely)
+        and (need is :one_lap or not is_haunted(race, guides, traces, timely)) {
       return Outcome { par, timely }
     }
 
@@ -68,30 +70,30 @@ fn most_crossed(race: Race, hope: Size, margin: Int) -> Size {
   hope
 }
 
-// Returns the legs, with only the exits that end the lap.
-fn race_legs(race: Race, guides: Guides, margin: Int) -> List<Leg> {
+// One running of all the legs. For each, it has its trace and the moves from it that end the lap.
+data Heat { traces: List<Trace>, finishes: List<Batches> }
+
+fn race_legs(race: Race, guides: Guides, margin: Int) -> Heat {
   finish = race.checkpoints.size
-  var lanes = Sweep.over_tiles(race.terrain, Lane {}), legs = List<Leg>(), furthest: Size = 0
-  var entries = List.filled_by(finish, i => if i == 0 { race.first_moves() } else { [] })
+  var lanes = Sweep.over_tiles(race.terrain, Lane {}), relay = Relay(race), traces = List<Trace>()
   var precedents = Map<Size, Precedent>(), last_use = Map<Size, Size>()
   var margins = Map<Size, Int>()  // A leg keeps its margin from lap to lap, so that it can repeat.
   for crossed, number in guides.by_leg { last_use[number] = crossed }
 
   for crossed in 0..finish {
-    if furthest < crossed { break }
-    var arrivals = entries[crossed].take()
-    sweep.sort(edit arrivals)
+    if relay.furthest < crossed { break }
+    entries = relay.take_entries(crossed)
     numbers = (guides.by_leg[crossed], guides.by_leg[max(crossed - 1, 0)])
     guide = guides.of_leg(crossed)
     plan = Plan {
       crossed,
       guide,
-      entries: arrivals,
-      ghosts: ghosts_in(guides, legs, crossed),
-      margin: margins.get_or_insert_by(numbers.0, () => margin_for(guide, legs, margin)),
+      entries,
+      ghosts: ghosts_in(guides, traces, crossed),
+      margin: margins.get_or_insert_by(numbers.0, () => margin_for(guide, traces, margin)),
     }
 
-    var raced = precedents.get(numbers.0)?.repeat(race, plan, numbers) else {
+    raced = precedents.get(numbers.0)?.repeat(race, plan, numbers) else {
       fresh = leg.race_through(race, plan, edit lanes)
       if last_use[numbers.0] > crossed {
         precedents.put(numbers.0, Precedent(plan, numbers, fresh))
@@ -101,54 +103,45 @@ fn race_legs(race: Race, guides: Guides, margin: Int) -> List<Leg> {
     }
 
     if last_use[numbers.0] == crossed { _ = precedents.swap_remove(numbers.0) }
-    exits = raced.exits.take()
-    for Exit { gained, batch } in take exits {
-      count = crossed + gained
-      furthest = max(furthest, count)
-      if count == finish {
-        raced.exits.push(Exit { gained, batch })
-      } else {
-        entries[count].push(batch)
-      }
-    }
-
-    legs.push(raced)
+    Leg { trace, exits } = take raced
+    relay.hand_on(crossed, exits)
+    traces.push(trace)
   }
 
-  if furthest < finish { fail NoLap { crossed: furthest } }
-  legs
+  if relay.furthest < finish { fail NoLap { crossed: relay.furthest } }
+  Heat { traces, finishes: relay.into_finishes() }
 }
 
-fn margin_for(guide: Guide, earlier: [Leg], margin: Int) -> Int {
+fn margin_for(guide: Guide, earlier: [Trace], margin: Int) -> Int {
   recent = earlier.last_items(8)
-  rise =
-    (usual_rise + recent.sum(leg => (leg.rise else 0).clamp(0, 4 * usual_rise))) / (recent.size + 1)
+  rise = (usual_rise + recent.sum(trace => (trace.rise else 0).clamp(0, 4 * usual_rise)))
+    / (recent.size + 1)
   (margin + rise) * max(guide.length, usual_length) / usual_length
 }
 
-fn ghosts_in(guides: Guides, legs: [Leg], crossed: Size) -> Ghosts {
+fn ghosts_in(guides: Guides, traces: [Trace], crossed: Size) -> Ghosts {
   claim sweep.is_in_turn_order(result.goal)
-  claim if crossed > 0 and legs[crossed - 1].bound is some(bound) {
+  claim if crossed > 0 and traces[crossed - 1].bound is some(bound) {
     result.leg == crossed - 1
       and result.bound == bound
       and result.goal == guides.goal_of_leg(crossed - 1)
   }
 
   if crossed == 0 { return Ghosts {} }
-  bound = legs[crossed - 1].bound else return Ghosts {}
+  bound = traces[crossed - 1].bound else return Ghosts {}
   Ghosts { leg: crossed - 1, goal: guides.goal_of_leg(crossed - 1), bound }
 }
 
 // Says whether a sled can make one of the timely moves in its first turn.
 fn is_real(race: Race, timely: [Batches]) -> Bool { race.first_start_for(timely[0]) is not none }
 
-fn is_haunted(race: Race, guides: Guides, legs: [Leg], timely: [Batches]) -> Bool {
+fn is_haunted(race: Race, guides: Guides, traces: [Trace], timely: [Batches]) -> Bool {
   claim result == any crossed, batches in timely {
-    any batch in batches { ghosts_in(guides, legs, crossed).make_any(race, batch) }
+    any batch in batches { ghosts_in(guides, traces, crossed).make_any(race, batch) }
   }
 
   for crossed, batches in timely {
-    ghosts = ghosts_in(guides, legs, crossed)
+    ghosts = ghosts_in(guides, traces, crossed)
     if batches.any(batch => ghosts.make_any(race, batch)) { return true }
   }
 

@@ -61,13 +61,13 @@ type Fate = lose | tie | tie_and_hide_a_lap | win | finish_alone
 
 fn fate_of_ghosts(race: Race) -> Fate {
   guides = Guides(race)
-  legs = race_legs(race, guides, 0) catch _ { return :lose }
+  Heat { traces, finishes } = race_legs(race, guides, 0) catch _ { return :lose }
   truth = explore(race, :every_lap, 10_000) catch _ { return :finish_alone }
-  if legs.any(leg => leg.exits.any(exit => exit.batch.turn < truth.par)) { return :win }
+  if finishes.any(batches => batches.any(batch => batch.turn < truth.par)) { return :win }
 
-  timely = retrace.timely_moves(race, legs, truth.par)
+  timely = retrace.timely_moves(race, traces, finishes, truth.par)
   if count_perfect(race, timely) < count_perfect(race, truth.timely) { return :tie_and_hide_a_lap }
-  if is_haunted(race, guides, legs, timely) { :tie } else { :lose }
+  if is_haunted(race, guides, traces, timely) { :tie } else { :lose }
 }
 
 fn count_perfect(race: Race, timely: List<Batches>) -> Int {
@@ -117,10 +117,10 @@ test "the random courses often make ghosts win and tie" {
 }
 
 // Races every leg, with the margins that race_legs would give them.
-fn legs_without_reuse(race: Race, guides: Guides, margin: Int) -> List<Leg> {
+fn legs_without_reuse(race: Race, guides: Guides, margin: Int) -> List<Trace> {
   finish = race.checkpoints.size
   var lanes = Sweep.over_tiles(race.terrain, Lane {})
-  var legs = List<Leg>()
+  var traces = List<Trace>()
   var margins = Map<Size, Int>()
   var entries = List.filled_by(finish + 1, i => if i == 0 { race.first_moves() } else { [] })
   for crossed, number in guides.by_leg {
@@ -130,16 +130,16 @@ fn legs_without_reuse(race: Race, guides: Guides, margin: Int) -> List<Leg> {
       crossed,
       guide,
       entries: entries[crossed],
-      ghosts: ghosts_in(guides, legs, crossed),
-      margin: margins.get_or_insert(number, margin_for(guide, legs, margin)),
+      ghosts: ghosts_in(guides, traces, crossed),
+      margin: margins.get_or_insert(number, margin_for(guide, traces, margin)),
     }
 
     raced = leg.race_through(race, plan, edit lanes)
     for exit in raced.exits { entries[crossed + exit.gained].push(exit.batch) }
-    legs.push(raced)
+    traces.push(raced.trace)
   }
 
-  legs
+  traces
 }
 
 // Expects each leg that's reused to be as if it were raced. Returns how many of those had ghosts.
@@ -147,13 +147,13 @@ fn check_reuse(seed: u64, margin: Int) -> Int {
   course = with_laps(random_course(seed, :circuit), 6)
   race = Race(course)
   guides = Guides(race)
-  legs = race_legs(race, guides, margin) catch _ { return 0 }
-  last_turn = legs.flat_map(leg => leg.exits.map(exit => exit.batch.turn)).max() else 0
+  Heat { traces, finishes } = race_legs(race, guides, margin) catch _ { return 0 }
+  last_turn = finishes.flat_map(batches => batches.map(batch => batch.turn)).max() else 0
   var haunted = 0
   for crossed, raced in legs_without_reuse(race, guides, margin) {
-    reused = legs[crossed]
+    reused = traces[crossed]
     expect reused.bound == raced.bound and reused.rise == raced.rise
-    if reused.delay > 0 and legs[crossed - 1].bound is not none { haunted += 1 }
+    if reused.delay > 0 and traces[crossed - 1].bound is not none { haunted += 1 }
     for group, trail in raced.trails {
       for turn in 0..=last_turn {
         expect Set.of(reused.trails[group].at(turn - reused.delay)) == Set.of(trail.at(turn))
