@@ -77,6 +77,14 @@ pub fn Guides.new(race: Race) -> Guides {
 
 pub fn Guides.of_leg(self, crossed: Size) -> read Guide { @all[@by_leg[crossed]] }
 
+// Says which guide a leg has, and which one the leg before has, whose goal gives it its ghosts. The
+// first leg has its own number for both.
+pub data GuideNumbers { own: Size, before: Size }
+
+pub fn Guides.numbers_of_leg(self, crossed: Size) -> GuideNumbers {
+  GuideNumbers { own: @by_leg[crossed], before: @by_leg[max(crossed - 1, 0)] }
+}
+
 pub fn Guides.goal_of_leg(self, crossed: Size) -> [Batch] {
   claim is_in_turn_order(result)
 

@@ -3,10 +3,11 @@ import masks
 import ./block { Speeds, each_word }
 import ./crossings
 import ./grid { Grid, Tile, velocity_at }
+import ./margins { usual_margin }
 import ./race { Race }
 import ./retrace
 import ./rules { Sled, Velocity, at_rest, max_change }
-import ./search { Outcome, usual_margin }
+import ./search { Outcome }
 import ./sweep { Batches, in_turn }
 import ./tile { Bit, Cells, Spill, each_bit, side }
 import ./track { Point, Track }

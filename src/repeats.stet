@@ -1,20 +1,48 @@
 // Over several laps, the sleds soon settle into a pattern. A leg that begins just as it did a lap
 // before goes just as it did, so it isn't raced again.
-import ./leg { Leg, Plan, Trace }
+import ./guide { GuideNumbers, Guides }
+import ./leg { Lane, Leg, Plan, Trace }
 import ./race { Exit, Race }
-import ./sweep { Batch, Batches }
+import ./sweep { Batch, Batches, Sweep }
 
-// A leg, and all that it depended on. Two legs with the same guide's number have the same guide,
-// and the same goes for the guide to the leg before, which has the ghosts.
-pub type Precedent {
+// By its number, each guide has the latest leg that was raced with it, and the last that uses it.
+pub type Precedents { latest: Map<Size, Precedent>, last_use: Map<Size, Size> }
+
+pub fn Precedents.new(guides: Guides) -> Precedents {
+  var last_use = Map<Size, Size>()
+  for crossed, number in guides.by_leg { last_use[number] = crossed }
+  Precedents { latest: Map(), last_use }
+}
+
+// A precedent has a copy of its entries and exits, so it's only kept while a later leg may use it.
+pub fn Precedents.repeat_or_race(
+  edit self,
+  race: Race,
+  plan: Plan,
+  guides: GuideNumbers,
+  edit lanes: Sweep<Lane>,
+) -> Leg {
+  is_last_use = @last_use[guides.own] == plan.crossed
+  found = @latest.get(guides.own)?.repeat(race, plan, guides) else {
+    fresh = leg.race_through(race, plan, edit lanes)
+    if not is_last_use { @latest.put(guides.own, Precedent(plan, guides, fresh)) }
+    fresh
+  }
+
+  if is_last_use { _ = @latest.swap_remove(guides.own) }
+  found
+}
+
+// A leg, and all that it depended on.
+type Precedent {
   crossed: Size,
-  guides: (Size, Size),
+  guides: GuideNumbers,
   entries: Batches,
   ghost_bound: Int?,
   leg: Leg,
 }
 
-pub fn Precedent.new(plan: Plan, guides: (Size, Size), take leg: Leg) -> Precedent {
+fn Precedent.new(plan: Plan, guides: GuideNumbers, take leg: Leg) -> Precedent {
   // `repeat` only compares a plan with what's recorded here.
   claim result.crossed == plan.crossed and result.guides == guides
   claim result.entries == plan.entries and identical(result.leg, old leg)
@@ -33,7 +61,7 @@ pub fn Precedent.new(plan: Plan, guides: (Size, Size), take leg: Leg) -> Precede
 }
 
 // Returns the planned leg, if it's this one over again.
-pub fn Precedent.repeat(self, race: Race, plan: Plan, guides: (Size, Size)) -> Leg? {
+fn Precedent.repeat(self, race: Race, plan: Plan, guides: GuideNumbers) -> Leg? {
   claim if result is some(leg) {
     guides == @guides
       and @begins_alike(plan, leg.trace.delay - @leg.trace.delay)

@@ -1,14 +1,13 @@
 import ./block { Stash }
 import ./drawing
 import ./ghosts { Ghosts }
-import ./guide { Guides }
-import ./leg { Lane }
-import ./sweep { Sweep }
 import ./rules
 import ./track
 
 // One way in which a leg can begin differently from its precedent.
 type Change = nothing | cell | velocity | turn | guide | ghosts | checkpoint
+
+const numbers = GuideNumbers { own: 0, before: 0 }
 
 fn entry(race: Race, turn: Int, x: Int, speed: Int) -> Batch {
   (group, bit) = race.terrain.groups.locate(rules.Velocity { x: speed, y: 0 })
@@ -25,7 +24,7 @@ test "a leg is reused only if it begins in just the same way, and then it ends a
   var lanes = Sweep.over_tiles(race.terrain, Lane {})
   before: Batches = [entry(race, 1, 0, 1), entry(race, 2, 4, 1)]
   plan = Plan { crossed: 0, guide: guides.of_leg(0), entries: before, ghosts: Ghosts {}, margin: 9 }
-  precedent = Precedent(plan, (0, 0), leg.race_through(race, plan, edit lanes))
+  precedent = Precedent(plan, numbers, leg.race_through(race, plan, edit lanes))
 
   change = each(Change.all)
   entries: Batches = [
@@ -50,7 +49,8 @@ test "a leg is reused only if it begins in just the same way, and then it ends a
     margin: 9,
   }
 
-  reused = precedent.repeat(race, later, if change is :guide { (0, 1) } else { (0, 0) })
+  later_numbers = if change is :guide { GuideNumbers { ..numbers, before: 1 } } else { numbers }
+  reused = precedent.repeat(race, later, later_numbers)
   expect (reused is not none) == (change is :nothing)
   if reused is some(repeated) {
     raced = leg.race_through(race, later, edit lanes)
@@ -70,8 +70,8 @@ test "a leg isn't reused on the last lap if a move that a fence stopped before c
   stopped = leg.race_through(race, plan, edit lanes)
   expect stopped.exits.is_empty()
 
-  (precedent, last) = (Precedent(plan, (0, 0), stopped), Plan { ..plan, crossed: 6 })
-  expect precedent.repeat(race, Plan { ..plan, crossed: 3 }, (0, 0)) is not none
-  expect precedent.repeat(race, last, (0, 0)) is none
+  (precedent, last) = (Precedent(plan, numbers, stopped), Plan { ..plan, crossed: 6 })
+  expect precedent.repeat(race, Plan { ..plan, crossed: 3 }, numbers) is not none
+  expect precedent.repeat(race, last, numbers) is none
   expect leg.race_through(race, last, edit lanes).exits.map(exit => exit.gained) == [3]
 }

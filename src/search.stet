@@ -4,23 +4,14 @@
 // ghosts in place of the rest. The answer stands if the way back from the finish meets no ghost,
 // and otherwise the race is run again with a wider margin.
 import ./ghosts { Ghosts }
-import ./guide { Guide, Guides }
+import ./guide { Guides }
 import ./leg { Lane, Leg, Plan, Trace }
+import ./margins { Margins, usual_margin }
 import ./race { Race }
 import ./relay { Relay }
-import ./repeats { Precedent }
+import ./repeats { Precedents }
 import ./retrace
 import ./sweep { Batches, Sweep }
-
-// A leg's margin is this many turns, plus how much scores have been rising in a leg. Only the speed
-// depends on any of these numbers, which were fitted to some thirty large tracks.
-pub const usual_margin = 9
-
-// The rise that's expected before any has been seen.
-const usual_rise = 4
-
-// The margin is meant for legs of up to this many turns, and grows with a longer one.
-const usual_length = 30
 
 // `timely` has moves from which a sled can finish in the par, for each number of checkpoints
 // crossed before the move.
@@ -52,7 +43,7 @@ pub fn explore(race: Race, need: Need, first_margin: Int = usual_margin) -> Outc
       return Outcome { par, timely }
     }
 
-    margin += margin / 2 + usual_rise
+    margin = margins.widened(margin)
   }
 }
 
@@ -75,48 +66,27 @@ data Heat { traces: List<Trace>, finishes: List<Batches> }
 
 fn race_legs(race: Race, guides: Guides, margin: Int) -> Heat {
   finish = race.checkpoints.size
-  var lanes = Sweep.over_tiles(race.terrain, Lane {}), relay = Relay(race), traces = List<Trace>()
-  var precedents = Map<Size, Precedent>(), last_use = Map<Size, Size>()
-  var margins = Map<Size, Int>()  // A leg keeps its margin from lap to lap, so that it can repeat.
-  for crossed, number in guides.by_leg { last_use[number] = crossed }
-
+  var margins = Margins(margin), precedents = Precedents(guides), relay = Relay(race)
+  var lanes = Sweep.over_tiles(race.terrain, Lane {}), traces = List<Trace>()
   for crossed in 0..finish {
     if relay.furthest < crossed { break }
     entries = relay.take_entries(crossed)
-    numbers = (guides.by_leg[crossed], guides.by_leg[max(crossed - 1, 0)])
-    guide = guides.of_leg(crossed)
     plan = Plan {
       crossed,
-      guide,
+      guide: guides.of_leg(crossed),
       entries,
       ghosts: ghosts_in(guides, traces, crossed),
-      margin: margins.get_or_insert_by(numbers.0, () => margin_for(guide, traces, margin)),
+      margin: margins.after(guides, traces),
     }
 
-    raced = precedents.get(numbers.0)?.repeat(race, plan, numbers) else {
-      fresh = leg.race_through(race, plan, edit lanes)
-      if last_use[numbers.0] > crossed {
-        precedents.put(numbers.0, Precedent(plan, numbers, fresh))
-      }
-
-      fresh
-    }
-
-    if last_use[numbers.0] == crossed { _ = precedents.swap_remove(numbers.0) }
-    Leg { trace, exits } = take raced
+    numbers = guides.numbers_of_leg(crossed)
+    Leg { trace, exits } = precedents.repeat_or_race(race, plan, numbers, edit lanes)
     relay.hand_on(crossed, exits)
     traces.push(trace)
   }
 
   if relay.furthest < finish { fail NoLap { crossed: relay.furthest } }
   Heat { traces, finishes: relay.into_finishes() }
-}
-
-fn margin_for(guide: Guide, earlier: [Trace], margin: Int) -> Int {
-  recent = earlier.last_items(8)
-  rise = (usual_rise + recent.sum(trace => (trace.rise else 0).clamp(0, 4 * usual_rise)))
-    / (recent.size + 1)
-  (margin + rise) * max(guide.length, usual_length) / usual_length
 }
 
 fn ghosts_in(guides: Guides, traces: [Trace], crossed: Size) -> Ghosts {

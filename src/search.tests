@@ -1,5 +1,6 @@
 import ./courses { random_course, with_laps }
 import ./drawing
+import ./margins { margin_for }
 import ./model
 import ./perfect { Laps }
 import ./samples { random_track }
