@@ -45,12 +45,13 @@ pub type Guide { tables: List<Table>, pub readonly most: Int, pub readonly lengt
 pub type Guides { all: List<Guide>, goals: List<Batches>, pub readonly by_leg: List<Size> }
   claim every goal in @goals { is_in_turn_order(goal) }
 
-// `turns` is the table so far, and `entries` has the moves that may begin the leg.
-type Lane { visits: Visits = Visits {}, turns: List<[u8; 64]> = [], entries: Batches = [] }
+// What a group of velocities keeps while a guide is made. `turns` is its table so far, and
+// `entries` has the moves that may begin the leg.
+type Draft { visits: Visits = Visits {}, turns: List<[u8; 64]> = [], entries: Batches = [] }
 
 pub fn Guides.new(race: Race) -> Guides {
   (checkpoints, outline) = (race.checkpoints, Outline(race))
-  var lanes = Sweep.over_rooms(race.rooms, outline.groups, Lane {})
+  var sweeper = Sweep.over_rooms(race.rooms, outline.groups, Draft {})
   var all = List<Guide>(), by_leg = List<Size>(), known = Map<List<Checkpoint>, Size>()
 
   // Guide i ends where goal i + 1 has its sleds cross.
@@ -60,7 +61,7 @@ pub fn Guides.new(race: Race) -> Guides {
     key = if crossed == 0 { [] } else { copy checkpoints[crossed - 1..].first_items(2 + lookahead) }
     number = known.get_or_insert(key, all.size)
     if number == all.size {
-      (guide, entries) = race_back(race, outline, crossed, goals[next], edit lanes)
+      (guide, entries) = race_back(race, outline, crossed, goals[next], edit sweeper)
       all.push(Guide { ..guide, goal: next })
       goals.push(
         if crossed == 0 { [] } else { goal_at(outline, checkpoints[crossed - 1], entries) }
@@ -129,29 +130,29 @@ fn race_back(
   outline: Outline,
   crossed: Size,
   goal: [Batch],
-  edit lanes: Sweep<Lane>,
+  edit sweeper: Sweep<Draft>,
 ) -> (Guide, Batches) {
   (rooms, groups) = (outline.rooms, outline.groups)
   starts = if crossed == 0 { race.starts_by_room() } else { Map() }
   var turn = 0, reached = no_score
   while turn < unreached and turn - reached <= (if crossed == 0 { 0 } else { spread + overrun }) {
     (now, arriving, is_early) = (turn, in_turn(goal, turn), turn - reached < spread)
-    score = lanes.advance(
+    score = sweeper.advance(
       rooms.kinds,
       race.backward,
       groups_of(arriving),
-      (group, layer, edit lane, edit scratch, edit out) => {
+      (group, layer, edit draft, edit scratch, edit out) => {
         edit pile = scratch.pile
         race.backward.gather(rooms.kinds, layer, group, edit pile, edit scratch.sources)
         sliding.coarse_backward(rooms, groups, group, edit pile, edit scratch.quads, edit out)
         for batch in in_group(arriving, group) { out.merge(batch.moves, edit pile) }
-        lane.keep_new(outline, group, u8(now), edit out)
+        draft.keep_new(outline, group, u8(now), edit out)
         if not is_early { return no_score }
 
         has_begun = if crossed == 0 {
           has_start(starts, outline, group, out)
         } else {
-          lane.note_entries(outline, race.checkpoints[crossed - 1], now, group, out)
+          draft.note_entries(outline, race.checkpoints[crossed - 1], now, group, out)
         }
 
         if has_begun { now } else { no_score }
@@ -160,21 +161,21 @@ fn race_back(
 
     reached = min(reached, score)
     turn += 1
-    if lanes.is_empty() and goal.last_items(1).all(batch => batch.turn < turn) { break }
+    if sweeper.is_empty() and goal.last_items(1).all(batch => batch.turn < turn) { break }
   }
 
   var tables = List<Table>(), entries = List<Batch>()
-  lanes.restart(Lane {}, (_, take lane) => {
-    lane.turns.shrink_to_fit()
-    tables.push(Table { index: take lane.visits.index, turns: take lane.turns })
-    entries.append(take lane.entries)
+  sweeper.restart(Draft {}, (_, take draft) => {
+    draft.turns.shrink_to_fit()
+    tables.push(Table { index: take draft.visits.index, turns: take draft.turns })
+    entries.append(take draft.entries)
   })
 
   (Guide { tables, most: turn, length: min(reached, turn), goal: 0 }, entries)
 }
 
 // Removes the moves that have been seen or that can't be made, and puts the others in the table.
-simd fn Lane.keep_new(edit self, outline: Outline, group: Group, turn: u8, edit board: Board) {
+simd fn Draft.keep_new(edit self, outline: Outline, group: Group, turn: u8, edit board: Board) {
   @visits.prepare(board, site => ~outline.possible(group, Room(site)))
   @turns.grow_to(@visits.sites.size, [unreached; 64])
   @visits.keep_new(edit board, (number, speeds) => {
@@ -198,7 +199,7 @@ fn has_start(starts: Map<Room, Cells>, outline: Outline, group: Group, board: Bo
 }
 
 // Keeps the moves that may cross the checkpoint, and says whether any of them crawls.
-simd fn Lane.note_entries(
+simd fn Draft.note_entries(
   edit self,
   outline: Outline,
   checkpoint: Checkpoint,

@@ -30,7 +30,7 @@ pub data Leg { trace: Trace, exits: List<Exit> }
 pub data Trace { trails: Frozen<List<Trail>>, delay: Int, rise: Int?, bound: Int? }
 
 // What a group of velocities keeps during a leg.
-pub data Lane { visits: Visits = Visits {}, trail: Trail = Trail(), exits: List<Exit> = [] }
+pub data LegRecord { visits: Visits = Visits {}, trail: Trail = Trail(), exits: List<Exit> = [] }
 
 // No score is beyond this.
 const unbounded = no_score / 2
@@ -38,7 +38,7 @@ const unbounded = no_score / 2
 // The guide is hopeful, so scores rise along a leg, by an amount that can only be guessed. What's
 // left of the margin then is the ghosts' handicap. If that's too little, the leg is raced again.
 // The last leg has no ghosts after it, so it needs none.
-pub fn race_through(race: Race, plan: Plan, edit lanes: Sweep<Lane>) -> Leg {
+pub fn race_through(race: Race, plan: Plan, edit sweeper: Sweep<LegRecord>) -> Leg {
   // A leg that may have dropped a sled has an exit that scores better than anything it dropped.
   claim if plan.margin >= 0 and result.trace.bound is some(bound) {
     result.trace.rise is some(rise) and best_entry(race, plan) + rise <= bound
@@ -52,7 +52,7 @@ pub fn race_through(race: Race, plan: Plan, edit lanes: Sweep<Lane>) -> Leg {
   (reach, handicap) = if is_last { (plan.margin * 2 / 3, 0) } else { (plan.margin, plan.margin) }
   var bound = if plan.guide.is_whole() { start + reach } else { unbounded }
   loop {
-    leg = run(race, plan, start, bound, handicap, edit lanes)
+    leg = run(race, plan, start, bound, handicap, edit sweeper)
     used = leg.trace.bound else return leg
     if leg.trace.rise is some(rise) and start + rise + handicap / 3 <= used { return leg }
     bound = match leg.trace.rise {
@@ -86,7 +86,7 @@ fn run(
   start: Int,
   first_bound: Int,
   handicap: Int,
-  edit lanes: Sweep<Lane>,
+  edit sweeper: Sweep<LegRecord>,
 ) -> Leg {
   // The bound that's handed on to the ghosts is no higher than any by which a move was dropped.
   claim every advance(_, _, number, turns_left, _) returned _ {
@@ -111,24 +111,24 @@ fn run(
 
   var best = no_score, bound = first_bound, has_dropped = false
   spec first_turn = turn
-  while turn <= last_entry or not lanes.is_empty() {
+  while turn <= last_entry or not sweeper.is_empty() {
     invariant every advance(_, _, number, turns_left, _) returned _ {
       turns_left >= plan.guide.most or (has_dropped and bound <= number + turns_left)
     }
 
     invariant every done in first_turn..turn { has_raced(done) }
 
-    best = min(best, advance(race, plan, turn, bound - turn, edit lanes))
+    best = min(best, advance(race, plan, turn, bound - turn, edit sweeper))
     has_dropped |= bound - turn < plan.guide.most
     bound = min(bound, best + handicap)
     turn += 1
   }
 
   var trails = List<Trail>(), exits = List<Exit>()
-  lanes.restart(Lane {}, (_, take lane) => {
-    lane.trail.shrink_to_fit()
-    trails.push(take lane.trail)
-    exits.append(take lane.exits)
+  sweeper.restart(LegRecord {}, (_, take record) => {
+    record.trail.shrink_to_fit()
+    trails.push(take record.trail)
+    exits.append(take record.exits)
   })
 
   trace = Trace {
@@ -156,19 +156,25 @@ data Turn {
 }
 
 // Returns the best score of an exit.
-fn advance(race: Race, plan: Plan, number: Int, turns_left: Int, edit lanes: Sweep<Lane>) -> Int {
+fn advance(
+  race: Race,
+  plan: Plan,
+  number: Int,
+  turns_left: Int,
+  edit sweeper: Sweep<LegRecord>,
+) -> Int {
   claim before Ghosts.at(_, turn) { turn == number }
 
   (entries, haunting) = (in_turn(plan.entries, number), plan.ghosts.at(number))
   turn = Turn { race, plan, number, turns_left, entries, ghosts: haunting }
   others = groups_of(entries) + groups_of(haunting)
-  lanes.advance(
+  sweeper.advance(
     race.terrain.kinds,
     race.forward,
     others,
-    (group, layer, edit lane, edit scratch, edit out) => {
-      turn.choose_moves(group, layer, edit lane.visits, edit scratch)
-      turn.make_moves(group, edit lane, edit scratch, edit out)
+    (group, layer, edit record, edit scratch, edit out) => {
+      turn.choose_moves(group, layer, edit record.visits, edit scratch)
+      turn.make_moves(group, edit record, edit scratch, edit out)
     },
   )
 }
@@ -223,16 +229,16 @@ simd fn Turn.choose_moves(
 simd fn Turn.make_moves(
   self,
   group: Group,
-  edit lane: Lane,
+  edit record: LegRecord,
   edit scratch: Scratch,
   edit out: Board,
 ) -> Int {
   claim before Guide.within(_, _, _, turns) { turns == @turns_left }
 
   edit pile = scratch.pile
-  lane.trail.add(@number, pile.board)
-  known = lane.exits.size
-  @race.split_off(@plan.crossed, @number, group, edit pile.board, edit lane.exits)
+  record.trail.add(@number, pile.board)
+  known = record.exits.size
+  @race.split_off(@plan.crossed, @number, group, edit pile.board, edit record.exits)
   for batch in in_group(@entries, group) {
     pile.add(batch.moves, patch => @allowed(group, patch.tile()))
   }
@@ -240,7 +246,7 @@ simd fn Turn.make_moves(
   sliding.forward(@race.terrain, group, edit pile, edit scratch.quads, edit out)
 
   var score = no_score
-  for exit in lane.exits[known..] {
+  for exit in record.exits[known..] {
     score = min(score, @number + fewest_turns(@race, @plan.guide, exit.batch))
   }
 

@@ -65,11 +65,11 @@ test "every sled that leaves a leg is either followed, or has a ghost that's no 
   race = race_for(route, course, Race(course))
   history = model.moves_by_turn(course, route)
   guides = Guides(race)
-  var lanes = Sweep.over_tiles(race.terrain, Lane {})
+  var sweeper = Sweep.over_tiles(race.terrain, LegRecord {})
   for crossed in 0..course.checkpoints.size {
     (guide, entries) = (guides.of_leg(crossed), entries_into(race, history, crossed))
     plan = Plan { crossed, guide, entries, ghosts: Ghosts {}, margin: margin % 12 }
-    leg = race_through(race, plan, edit lanes)
+    leg = race_through(race, plan, edit sweeper)
     followed = exit_turns(race, leg)
     for i, moves in history {
       for (from, to) in moves {
@@ -118,13 +118,13 @@ test "ghosts do all that their sleds could, or else are handed on as ghosts agai
   route = each(Route.all)
   race = race_for(route, course, Race(course))
   guides = Guides(race)
-  var lanes = Sweep.over_tiles(race.terrain, Lane {})
+  var sweeper = Sweep.over_tiles(race.terrain, LegRecord {})
   ghosts = Ghosts { goal: guides.goal_of_leg(0), bound: 20 }
   entries = sleds_as_early_as(race, course, route, ghosts)
   plan = Plan { crossed: 1, guide: guides.of_leg(1), entries, ghosts: Ghosts {}, margin: 10_000 }
-  of_sleds = exit_turns(race, race_through(race, plan, edit lanes))
+  of_sleds = exit_turns(race, race_through(race, plan, edit sweeper))
   for margin in [Int(narrow % 12), 10_000] {
-    haunted = race_through(race, Plan { ..plan, entries: [], ghosts, margin }, edit lanes)
+    haunted = race_through(race, Plan { ..plan, entries: [], ghosts, margin }, edit sweeper)
     of_ghosts = exit_turns(race, haunted)
     for move, turn in of_sleds {
       if of_ghosts.get(move) is some(sooner) and sooner <= turn { continue }

@@ -1,7 +1,7 @@
 // Over several laps, the sleds soon settle into a pattern. A leg that begins just as it did a lap
 // before goes just as it did, so it isn't raced again.
 import ./guide { GuideNumbers, Guides }
-import ./leg { Lane, Leg, Plan, Trace }
+import ./leg { LegRecord, Leg, Plan, Trace }
 import ./race { Exit, Race }
 import ./sweep { Batch, Batches, Sweep }
 
@@ -20,11 +20,11 @@ pub fn Precedents.repeat_or_race(
   race: Race,
   plan: Plan,
   guides: GuideNumbers,
-  edit lanes: Sweep<Lane>,
+  edit sweeper: Sweep<LegRecord>,
 ) -> Leg {
   is_last_use = @last_use[guides.own] == plan.crossed
   found = @latest.get(guides.own)?.repeat(race, plan, guides) else {
-    fresh = leg.race_through(race, plan, edit lanes)
+    fresh = leg.race_through(race, plan, edit sweeper)
     if not is_last_use { @latest.put(guides.own, Precedent(plan, guides, fresh)) }
     fresh
   }

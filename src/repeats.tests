@@ -21,10 +21,10 @@ test "a leg is reused only if it begins in just the same way, and then it ends a
   course = drawing.parse("@..............F..\nlap: F east, F west, F east, F west")
   race = Race(course)
   guides = Guides(race)
-  var lanes = Sweep.over_tiles(race.terrain, Lane {})
+  var sweeper = Sweep.over_tiles(race.terrain, LegRecord {})
   before: Batches = [entry(race, 1, 0, 1), entry(race, 2, 4, 1)]
   plan = Plan { crossed: 0, guide: guides.of_leg(0), entries: before, ghosts: Ghosts {}, margin: 9 }
-  precedent = Precedent(plan, numbers, leg.race_through(race, plan, edit lanes))
+  precedent = Precedent(plan, numbers, leg.race_through(race, plan, edit sweeper))
 
   change = each(Change.all)
   entries: Batches = [
@@ -53,7 +53,7 @@ test "a leg is reused only if it begins in just the same way, and then it ends a
   reused = precedent.repeat(race, later, later_numbers)
   expect (reused is not none) == (change is :nothing)
   if reused is some(repeated) {
-    raced = leg.race_through(race, later, edit lanes)
+    raced = leg.race_through(race, later, edit sweeper)
     expect not raced.exits.is_empty()
     expect repeated.exits == raced.exits and repeated.trace.bound == raced.trace.bound
   }
@@ -64,14 +64,14 @@ test "a leg isn't reused on the last lap if a move that a fence stopped before c
   drawn = Race(course)
   race = drawn.fenced(course)
   guides = Guides(race)
-  var lanes = Sweep.over_tiles(race.terrain, Lane {})
+  var sweeper = Sweep.over_tiles(race.terrain, LegRecord {})
   entries: Batches = [entry(race, 1, 8, 4)]
   plan = Plan { crossed: 0, guide: guides.of_leg(6), entries, ghosts: Ghosts {}, margin: 9 }
-  stopped = leg.race_through(race, plan, edit lanes)
+  stopped = leg.race_through(race, plan, edit sweeper)
   expect stopped.exits.is_empty()
 
   (precedent, last) = (Precedent(plan, numbers, stopped), Plan { ..plan, crossed: 6 })
   expect precedent.repeat(race, Plan { ..plan, crossed: 3 }, numbers) is not none
   expect precedent.repeat(race, last, numbers) is none
-  expect leg.race_through(race, last, edit lanes).exits.map(exit => exit.gained) == [3]
+  expect leg.race_through(race, last, edit sweeper).exits.map(exit => exit.gained) == [3]
 }

@@ -15,43 +15,43 @@ import ./tile { each_bit }
 
 // What a group of velocities collects during a leg. Going back, an exit's moves are from the leg
 // that's `gained` before this one.
-type Lane { kept: Batches = [], exits: List<Exit> = [] }
+type Haul { kept: Batches = [], exits: List<Exit> = [] }
 
 // Both passes return moves for each number of checkpoints crossed before the move.
 
 // For each leg, `finishes` has the moves from it that end the lap.
 pub fn timely_moves(race: Race, traces: [Trace], finishes: [Batches], par: Int) -> List<Batches> {
-  var lanes = Sweep.over_tiles(race.terrain, Lane {})
+  var sweeper = Sweep.over_tiles(race.terrain, Haul {})
   var moves = finishes.map(batches => batches.filter(batch => batch.turn == par))
   for crossed in reverse 0..moves.size {
     sweep.sort(edit moves[crossed])
-    go_back(race, crossed, traces[crossed], moves[crossed], edit lanes)
+    go_back(race, crossed, traces[crossed], moves[crossed], edit sweeper)
     moves[crossed] =
-      collect(edit lanes, (gained, take batch) => moves[crossed - gained].push(batch))
+      collect(edit sweeper, (gained, take batch) => moves[crossed - gained].push(batch))
   }
 
   moves
 }
 
 pub fn perfect_moves(race: Race, take moves: List<Batches>) -> List<Batches> {
-  var lanes = Sweep.over_tiles(race.terrain, Lane {})
+  var sweeper = Sweep.over_tiles(race.terrain, Haul {})
   var entries = List.filled_by(moves.size + 1, i => if i == 0 { race.first_moves() } else { [] })
   for crossed in 0..moves.size {
     var arrivals = entries[crossed].take()
     sweep.sort(edit arrivals)
-    go_forward(race, crossed, arrivals, moves[crossed], edit lanes)
+    go_forward(race, crossed, arrivals, moves[crossed], edit sweeper)
     moves[crossed] =
-      collect(edit lanes, (gained, take batch) => entries[crossed + gained].push(batch))
+      collect(edit sweeper, (gained, take batch) => entries[crossed + gained].push(batch))
   }
 
   moves
 }
 
 // Returns the moves that the groups have kept, and passes on their exits.
-fn collect(edit lanes: Sweep<Lane>, pass_on: fn(Size, take Batch)) -> Batches {
+fn collect(edit sweeper: Sweep<Haul>, pass_on: fn(Size, take Batch)) -> Batches {
   var moves = List<Batch>()
-  lanes.restart(Lane {}, (_, take lane) => {
-    Lane { kept, exits } = take lane
+  sweeper.restart(Haul {}, (_, take haul) => {
+    Haul { kept, exits } = take haul
     moves.append(kept)
     for Exit { gained, batch } in take exits { pass_on(gained, batch) }
   })
@@ -61,20 +61,20 @@ fn collect(edit lanes: Sweep<Lane>, pass_on: fn(Size, take Batch)) -> Batches {
 }
 
 // `wanted` has the moves out of this leg that lead to the finish in time.
-fn go_back(race: Race, crossed: Size, trace: Trace, wanted: [Batch], edit lanes: Sweep<Lane>) {
+fn go_back(race: Race, crossed: Size, trace: Trace, wanted: [Batch], edit sweeper: Sweep<Haul>) {
   var turn = wanted.last()?.turn else return
-  while turn > 0 and (turn >= wanted[0].turn or not lanes.is_empty()) {
+  while turn > 0 and (turn >= wanted[0].turn or not sweeper.is_empty()) {
     (now, leaving) = (turn, in_turn(wanted, turn))
-    _ = lanes.advance(
+    _ = sweeper.advance(
       race.terrain.kinds,
       race.backward,
       groups_of(leaving),
-      (group, layer, edit lane, edit scratch, edit out) => {
+      (group, layer, edit haul, edit scratch, edit out) => {
         edit pile = scratch.pile
         edit arrivals = scratch.spare
         race.backward.gather(race.terrain.kinds, layer, group, edit pile, edit scratch.sources)
         sliding.backward(race.terrain, group, edit pile, edit scratch.quads, edit arrivals)
-        from_earlier_legs(race, crossed, now, group, arrivals, edit lane.exits)
+        from_earlier_legs(race, crossed, now, group, arrivals, edit haul.exits)
 
         var beyond = List<Exit>()
         race.split_off(crossed, now, group, edit arrivals, edit beyond)
@@ -86,7 +86,7 @@ fn go_back(race: Race, crossed: Size, trace: Trace, wanted: [Batch], edit lanes:
         fences.keep_allowed(race, crossed, group, edit out)
         out.tidy()
         if not out.is_empty() {
-          lane.kept.push(Batch { turn: now, group, moves: Stash.of(out) })
+          haul.kept.push(Batch { turn: now, group, moves: Stash.of(out) })
         }
 
         no_score
@@ -150,26 +150,26 @@ fn go_forward(
   crossed: Size,
   entries: [Batch],
   timely: [Batch],
-  edit lanes: Sweep<Lane>,
+  edit sweeper: Sweep<Haul>,
 ) {
   var turn = entries.first()?.turn else return
-  while turn <= entries[entries.size - 1].turn or not lanes.is_empty() {
+  while turn <= entries[entries.size - 1].turn or not sweeper.is_empty() {
     (now, entering, choices) = (turn, in_turn(entries, turn), in_turn(timely, turn))
-    _ = lanes.advance(
+    _ = sweeper.advance(
       race.terrain.kinds,
       race.forward,
       groups_of(entering),
-      (group, layer, edit lane, edit scratch, edit out) => {
+      (group, layer, edit haul, edit scratch, edit out) => {
         edit pile = scratch.pile
         for batch in in_group(choices, group) {
           race.forward.gather(race.terrain.kinds, layer, group, edit pile, edit scratch.sources)
           moves = common_moves(pile, batch.moves)
           pile.clear()
           pile.add(moves, patch => patch.speeds)
-          if not moves.patches.is_empty() { lane.kept.push(Batch { turn: now, group, moves }) }
+          if not moves.patches.is_empty() { haul.kept.push(Batch { turn: now, group, moves }) }
         }
 
-        race.split_off(crossed, now, group, edit pile.board, edit lane.exits)
+        race.split_off(crossed, now, group, edit pile.board, edit haul.exits)
         for batch in in_group(entering, group) { pile.add(batch.moves, patch => patch.speeds) }
         sliding.forward(race.terrain, group, edit pile, edit scratch.quads, edit out)
         no_score

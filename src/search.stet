@@ -5,7 +5,7 @@
 // and otherwise the race is run again with a wider margin.
 import ./ghosts { Ghosts }
 import ./guide { Guides }
-import ./leg { Lane, Leg, Plan, Trace }
+import ./leg { LegRecord, Leg, Plan, Trace }
 import ./margins { Margins, usual_margin }
 import ./race { Race }
 import ./relay { Relay }
@@ -67,7 +67,7 @@ data Heat { traces: List<Trace>, finishes: List<Batches> }
 fn race_legs(race: Race, guides: Guides, margin: Int) -> Heat {
   finish = race.checkpoints.size
   var margins = Margins(margin), precedents = Precedents(guides), relay = Relay(race)
-  var lanes = Sweep.over_tiles(race.terrain, Lane {}), traces = List<Trace>()
+  var sweeper = Sweep.over_tiles(race.terrain, LegRecord {}), traces = List<Trace>()
   for crossed in 0..finish {
     if relay.furthest < crossed { break }
     entries = relay.take_entries(crossed)
@@ -80,7 +80,7 @@ fn race_legs(race: Race, guides: Guides, margin: Int) -> Heat {
     }
 
     numbers = guides.numbers_of_leg(crossed)
-    Leg { trace, exits } = precedents.repeat_or_race(race, plan, numbers, edit lanes)
+    Leg { trace, exits } = precedents.repeat_or_race(race, plan, numbers, edit sweeper)
     relay.hand_on(crossed, exits)
     traces.push(trace)
   }

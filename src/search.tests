@@ -120,7 +120,7 @@ test "the random courses often make ghosts win and tie" {
 // Races every leg, with the margins that race_legs would give them.
 fn legs_without_reuse(race: Race, guides: Guides, margin: Int) -> List<Trace> {
   finish = race.checkpoints.size
-  var lanes = Sweep.over_tiles(race.terrain, Lane {})
+  var sweeper = Sweep.over_tiles(race.terrain, LegRecord {})
   var traces = List<Trace>()
   var margins = Map<Size, Int>()
   var entries = List.filled_by(finish + 1, i => if i == 0 { race.first_moves() } else { [] })
@@ -135,7 +135,7 @@ fn legs_without_reuse(race: Race, guides: Guides, margin: Int) -> List<Trace> {
       margin: margins.get_or_insert(number, margin_for(guide, traces, margin)),
     }
 
-    raced = leg.race_through(race, plan, edit lanes)
+    raced = leg.race_through(race, plan, edit sweeper)
     for exit in raced.exits { entries[crossed + exit.gained].push(exit.batch) }
     traces.push(raced.trace)
   }

@@ -30,8 +30,8 @@ pub data Scratch {
   spare: Board = Board {},
 }
 
-// A turn's groups are cut into this many parts, which run side by side.
-const part_count = 4
+// A turn's groups are cut into a share for each of this many workers, which run side by side.
+const worker_count = 4
 
 // A turn with fewer blocks than this isn't worth sharing.
 const min_shared = 48
@@ -40,14 +40,14 @@ const min_shared = 48
 pub type Sweep<State> {
   groups: Groups,
   layer: Layer,
-  lanes: List<Lane<State>>,
+  stations: List<Station<State>>,
   live: List<Group>,
   is_due: List<Bool>,
   workers: List<Box<Worker>?>,
 }
 
-// The first lane of each part is lent a worker for the turn.
-type Lane<State> { state: State, worker: Box<Worker>? = none }
+// There's one for each group. The first of each share is lent a worker for the turn.
+type Station<State> { state: State, worker: Box<Worker>? = none }
 
 // It writes the boards of its groups one after another, and lists where they are.
 type Worker { scratch: Scratch, out: Store = Store {}, spans: List<Span> = [] }
@@ -68,11 +68,14 @@ fn Sweep.new<State: Copy + Owned>(site_count: Int, groups: Groups, blank: State)
   count = groups.count()
   Sweep {
     groups,
-    layer: Layer { stores: List.filled(part_count, Store {}), spans: List.filled(count, Span {}) },
-    lanes: List.filled(count, Lane { state: blank }),
+    layer: Layer {
+      stores: List.filled(worker_count, Store {}),
+      spans: List.filled(count, Span {}),
+    },
+    stations: List.filled(count, Station { state: blank }),
     live: [],
     is_due: List.filled(count, false),
-    workers: List.filled_by(part_count, _ => {
+    workers: List.filled_by(worker_count, _ => {
       some(Box.of(Worker { scratch: Scratch { pile: Pile(site_count) } }))
     }),
   }
@@ -92,38 +95,40 @@ pub inline fn Sweep.advance<State: Owned>(
   due = @plan(others)
   if due.is_empty() { return no_score }
   cuts = @cut(due)
-  bounds = cuts.map(cut => if cut < due.size { Int(due[cut]) } else { @lanes.size })
-  for part in 0..cuts.size - 1 { swap(edit @lanes[bounds[part]].worker, edit @workers[part]) }
+  bounds = cuts.map(cut => if cut < due.size { Int(due[cut]) } else { @stations.size })
+  for share in 0..cuts.size - 1 {
+    swap(edit @stations[bounds[share]].worker, edit @workers[share])
+  }
 
   layer = @layer
-  scores = parallel.map_parts(edit @lanes, bounds, (part, edit lanes) => {
-    var lent = lanes[0].worker.take() else panic("a part has a worker"), score = no_score
+  scores = parallel.map_parts(edit @stations, bounds, (share, edit stations) => {
+    var lent = stations[0].worker.take() else panic("a share has a worker"), score = no_score
     edit worker = lent.value
     worker.spans.clear()
     edit out = worker.out
     out.board.end = 1
-    for group in due[cuts[part]..cuts[part + 1]] {
+    for group in due[cuts[share]..cuts[share + 1]] {
       out.board.start = out.board.end
-      edit state = lanes[group - bounds[part]].state
+      edit state = stations[group - bounds[share]].state
       score = min(score, step(group, layer, edit state, edit worker.scratch, edit out.board))
-      worker.spans.push(steering.finish(kinds, group, part, edit out))
+      worker.spans.push(steering.finish(kinds, group, share, edit out))
     }
 
-    lanes[0].worker = lent
+    stations[0].worker = lent
     score
   })
 
   @live.clear()
-  for part in 0..cuts.size - 1 {
-    var lent = @lanes[bounds[part]].worker.take() else panic("a part gives its worker back")
-    swap(edit lent.out, edit @layer.stores[part])
+  for share in 0..cuts.size - 1 {
+    var lent = @stations[bounds[share]].worker.take() else panic("a share gives its worker back")
+    swap(edit lent.out, edit @layer.stores[share])
     for i, span in lent.spans {
-      group = due[cuts[part] + i]
+      group = due[cuts[share] + i]
       @layer.spans[group] = span
       if span.size() > 0 { @live.push(group) }
     }
 
-    @workers[part] = lent
+    @workers[share] = lent
   }
 
   scores.min() else no_score
@@ -148,8 +153,8 @@ fn Sweep.plan<State>(edit self, others: [Group]) -> List<Group> {
   due
 }
 
-// Returns where each part begins in the list, and where the last one ends. A group is taken to have
-// about as much work as it had blocks in the last turn.
+// Returns where each share begins in the list, and where the last one ends. A group is taken to
+// have about as much work as it had blocks in the last turn.
 fn Sweep.cut<State>(self, due: [Group]) -> List<Size> {
   total = due.sum(group => @layer.spans[group].size() + 1)
   var cuts: List<Size> = [0], before = 0
@@ -157,8 +162,8 @@ fn Sweep.cut<State>(self, due: [Group]) -> List<Size> {
     for i, group in due {
       work = @layer.spans[group].size() + 1
       if i > 0
-          and (2 * before + work) * part_count > 2 * total * cuts.size
-          and cuts.size < part_count {
+          and (2 * before + work) * worker_count > 2 * total * cuts.size
+          and cuts.size < worker_count {
         cuts.push(i)
       }
 
@@ -174,7 +179,7 @@ fn Sweep.cut<State>(self, due: [Group]) -> List<Size> {
 pub fn Sweep.restart<State: Copy + Owned>(edit self, blank: State, keep: fn(Group, take State)) {
   for group in @live { @layer.spans[group] = Span {} }
   @live.clear()
-  for group, edit lane in @lanes { keep(u32(group), replace(edit lane.state, blank)) }
+  for group, edit station in @stations { keep(u32(group), replace(edit station.state, blank)) }
 }
 
 pub spec fn is_in_turn_order(batches: [Batch]) -> Bool {
