@@ -10,7 +10,7 @@ import ./track { Point, Track }
 pub fn race_for(route: Route, course: Track, drawn: Race) -> Race {
   match route {
     :anywhere => drawn
-    :on_course => drawn.fenced(course)
+    :on_course => drawn.on_course(course)
   }
 }
 

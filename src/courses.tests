@@ -1,4 +1,4 @@
-// Random courses that are laid out as a designer's are, with what misleads the coarse guide: fences
+// Random courses that are laid out as a designer's are, with what misleads the coarse guide: walls
 // that are thinner than its cells, gaps of a cell or two, and wide sheets of ice or deep snow.
 import random
 import ./drawing
@@ -54,7 +54,7 @@ fn Sketch.draw_straight(edit self) {
   @paint('@', Area { left: 0, top: 0, width: 1, height: @pick(1, height) })
 }
 
-// The island in the middle may be a mere fence, or a bank that can be cut across.
+// The island in the middle may be a thin wall, or a bank that can be cut across.
 fn Sketch.draw_circuit(edit self) {
   road = @pick(3, 6)
   (width, height) = (@pick(24, 48), 2 * road + @pick(1, 12))

@@ -43,8 +43,8 @@ pub fn uncover_from(track: Track, race: Race, take first: FirstRace) -> Uncovere
   var fastest = take first.fastest, closed = List<UsedCell>()
   while fastest is :stray(cells) {
     closed.extend(cells)
-    closing = race.closing(closed.map(cell => cell.at))
-    fastest = fastest_of(track, Laps.find(closing)) catch NoLap(_) { :do_not_exist }
+    fenced = race.fenced_only_at(closed.map(cell => cell.at))
+    fastest = fastest_of(track, Laps.find(fenced)) catch NoLap(_) { :do_not_exist }
   }
 
   closed.sort_by(cell => (cell.at.y, cell.at.x))

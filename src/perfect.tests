@@ -118,8 +118,8 @@ fn check_with_cells_closed(course: Track, seed: u64) {
   (race, expected) =
     (Race(course), model.solve_closing(course, Set.of(closed.map(at => (at.x, at.y)))))
   for margin in [0, usual_margin] {
-    check_laps(course, race.closing(closed), margin, expected)
-    check_laps(course, race.fenced(course, gaps), margin, expected)
+    check_laps(course, race.fenced_only_at(closed), margin, expected)
+    check_laps(course, race.fenced_except_at(course, gaps), margin, expected)
   }
 }
 

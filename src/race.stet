@@ -47,21 +47,24 @@ pub fn Race.new(track: Track) -> Race {
   }
 }
 
-// The same race, with a fence wherever the track is off the course, except in the gaps.
-pub fn Race.fenced(self, track: Track, gaps: [Point] = []) -> Race {
+// The same race, with a fence wherever the track is off the course.
+pub fn Race.on_course(self, track: Track) -> Race { @fenced_except_at(track, []) }
+
+// The same, but the gaps are left open.
+pub fn Race.fenced_except_at(self, track: Track, gaps: [Point]) -> Race {
   var terrain = Terrain(track, :fenced)
   for at in gaps { terrain.set_ground(at, track.cell(at.x, at.y).ground) }
   @with_fences(terrain)
 }
 
 // The same race, with a fence in just those cells.
-pub fn Race.closing(self, cells: [Point]) -> Race {
+pub fn Race.fenced_only_at(self, cells: [Point]) -> Race {
   var terrain = @terrain
   for at in cells { terrain.set_ground(at, :wall) }
   @with_fences(terrain)
 }
 
-// A fence is a wall to a sled, up to and at the instant when it finishes.
+// A fence is what closes a cell. It's a wall to a sled, up to and at the instant when it finishes.
 fn Race.with_fences(self, take terrain: Terrain) -> Race {
   require @unfenced is none
 

@@ -62,7 +62,7 @@ test "a leg is reused only if it begins in just the same way, and then it ends a
 test "a leg isn't reused on the last lap if a move that a fence stopped before can now finish" {
   course = drawing.parse("@{"~".repeat(16)}ABF,,\nlap: {"A east, B east, F east, ".repeat(3)}")
   drawn = Race(course)
-  race = drawn.fenced(course)
+  race = drawn.on_course(course)
   guides = Guides(race)
   var sweeper = Sweep.over_tiles(race.terrain, LegRecord {})
   entries: Batches = [entry(race, 1, 8, 4)]

@@ -76,7 +76,7 @@ spec fn is_listed(shortcuts: [Shortcut], at: Point) -> Bool {
 }
 
 // Returns the fewest turns of a lap that stays on the course up to its finish, if there is one.
-pub fn par_on_course(track: Track, race: Race) -> Int? { par_of(race.fenced(track)) }
+pub fn par_on_course(track: Track, race: Race) -> Int? { par_of(race.on_course(track)) }
 
 // Returns none if the race has no lap.
 pub fn par_of(race: Race) -> Int? {

@@ -67,7 +67,7 @@ fn check_against_model(file: Str) {
   race = Race(course)
   expect findings.par_on_course == honest and par_on_course(course, race) == honest
   for margin in [0, 3] {
-    par: Int? = search.explore(race.fenced(course), :one_lap, margin).par catch _ { none }
+    par: Int? = search.explore(race.on_course(course), :one_lap, margin).par catch _ { none }
     expect par == honest
   }
 }

@@ -29,8 +29,9 @@ pub fn Survey.new(track: Track) -> Survey {
 
   // Large ones are the likeliest to matter, so this leaves long runs of those that don't.
   by_size = found.sorted_by(shortcut => shortcut.cells.size)
-  alone = par_for_each(by_size, turns_in(line), cells => par_of(race.fenced(track, cells)))
-  without = par_for_each(by_size, par, cells => par_of(race.closing(cells)))
+  alone =
+    par_for_each(by_size, turns_in(line), cells => par_of(race.fenced_except_at(track, cells)))
+  without = par_for_each(by_size, par, cells => par_of(race.fenced_only_at(cells)))
   ratings = List.filled_by(by_size.size, i => {
     Rating { shortcut: by_size[i], alone: alone[i], without: without[i] }
   })

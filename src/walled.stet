@@ -28,7 +28,7 @@ pub fn wall_up(edit track: Track) -> Walled {
   }
 
   // Closing cells can take thousands of races, so it never begins unless a lap stays on the course.
-  claim before Race.closing(_, _) { par_on_course returned some(_) }
+  claim before Race.fenced_only_at(_, _) { par_on_course returned some(_) }
 
   (shortcuts, on_course) = shortcuts_and_line(track)
   track.add_walls(shortcuts.flat_map(shortcut => shortcut.cells))
