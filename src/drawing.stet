@@ -10,7 +10,7 @@ const ground_symbols = ascii_set("# .,~-*:")
 pub type Mistake =
   | unknown_symbol(Point)
   | no_start
-  | no_lap
+  | no_lap_list
   | second_lap(line: Int)
   | checkpoint_in_comment(line: Int)
   | bad_checkpoint(Text)
@@ -22,7 +22,7 @@ pub fn Mistake.message(self) -> Text {
   match self {
     :unknown_symbol(at) => "the symbol at {at.label()} is unknown"
     :no_start => "there's no start: draw one as {start_symbol}"
-    :no_lap => "the drawing needs a line below it such as `lap: A east, F north`"
+    :no_lap_list => "the drawing needs a line below it such as `lap: A east, F north`"
     :second_lap(line) => "line {line} is a second `lap:` line, so remove one or join their lists"
     :checkpoint_in_comment(line) => "the comment on line {line} begins with a checkpoint, "
       + "so use a comma, or put the comment on its own line"
@@ -39,7 +39,7 @@ pub fn Mistake.message(self) -> Text {
 
 pub fn parse(file: Str) -> Track {
   lines = file.trim_prefix("\u{feff}").lines()
-  lap_row = lines.find_where(line => line.starts_with(lap_prefix)) else fail Mistake.no_lap
+  lap_row = lines.find_where(line => line.starts_with(lap_prefix)) else fail Mistake.no_lap_list
   last_row = lines[..lap_row].find_last_where(row => not row.is_blank()) else fail Mistake.no_start
   rows = lines[..last_row + 1]
   width = rows.map(row => row.char_count()).max() else 0
@@ -93,7 +93,7 @@ fn parse_lap(lines: [Str], lap_row: Size, marks: Map<Char, List<Point>>) -> List
     }
   }
 
-  if checkpoints.is_empty() { fail Mistake.no_lap }
+  if checkpoints.is_empty() { fail Mistake.no_lap_list }
   checkpoints
 }
 

@@ -111,7 +111,7 @@ test "the lap is the one list that the designer wrote, or else a real mistake is
   file = "@Ω{"\n".repeat(above)}{lines.map(line => line.text).join(each("\n", "\r\n"))}"
 
   meant = lines.flat_map(line => line.meant)
-  if meant.is_empty() { mistakes.push(:no_lap) }
+  if meant.is_empty() { mistakes.push(:no_lap_list) }
   for i, line in lines {
     if i > 0 and line.has_prefix { mistakes.push(:second_lap(above + i + 1)) }
     if line.hides_checkpoint { mistakes.push(:checkpoint_in_comment(above + i + 1)) }

@@ -2,7 +2,7 @@ import random
 import ./comparing { race_for }
 import ./drawing
 import ./model { Route, State }
-import ./samples { random_file, with_verges_at_finish }
+import ./samples { random_file, off_course_at_finish }
 import ./sleds { Move, moves_on, pile_of, random_group, random_moves }
 import ./track { Point, Track }
 import ./rules { Velocity }
@@ -28,7 +28,7 @@ test "it agrees with the plain solver about fast moves across the finish" (
   seed: u64,
   route: Route,
 ) {
-  course = drawing.parse(with_verges_at_finish(random_file(seed, 90, 60), seed))
+  course = drawing.parse(off_course_at_finish(random_file(seed, 90, 60), seed))
   race = Race(course)
   (terrain, finish) = (race.terrain, race.finish())
   var rng = random.new(seed)

@@ -31,7 +31,7 @@ pub fn Findings.new(track: Track) -> Findings {
   }
 
   race = Race(track)
-  if not has_verges(track) {
+  if not has_ground_off_course(track) {
     perfect = Perfect(track, race)
     return Findings { par_on_course: perfect.par, perfect }
   }
@@ -49,4 +49,6 @@ fn Perfect.new(track: Track, race: Race) -> Perfect {
   Perfect { par: laps.par, line: laps.racing_line(track), footprint, shortcuts: found }
 }
 
-simd fn has_verges(track: Track) -> Bool { track.symbols.any(symbol => is_off_course(symbol)) }
+simd fn has_ground_off_course(track: Track) -> Bool {
+  track.symbols.any(symbol => is_off_course(symbol))
+}

@@ -2,7 +2,7 @@ import ./comparing { check_line, plain_shortcuts, shortcut_of, tidied }
 import ./courses { Layout, course_file }
 import ./drawing
 import ./model
-import ./samples { random_file, with_gaps, with_verges_at_finish }
+import ./samples { random_file, with_gaps, off_course_at_finish }
 
 fn shortcuts_on(file: Str) -> List<Shortcut> {
   course = drawing.parse(file)
@@ -43,13 +43,14 @@ fn check_against_model(file: Str) {
   // However they were found, no shortcut stays hidden once the listed cells are closed.
   listed = found.shortcuts.flat_map(shortcut => shortcut.cells.map(at => (at.x, at.y)))
   rest = model.solve_closing(course, Set.of(listed))
-  expect rest.par == on_course.par and not rest.touched_in_lap.has_any(model.verges(course))
+  expect rest.par == on_course.par
+    and not rest.touched_in_lap.has_any(model.cells_off_course(course))
 }
 
 test "it finds the plain solver's shortcuts and its line on the course" (seed: u64) {
   set_time_limit(120s)
   file = random_file(seed, 14, 10)
-  check_against_model(each(with_gaps(file, seed), with_verges_at_finish(file, seed)))
+  check_against_model(each(with_gaps(file, seed), off_course_at_finish(file, seed)))
 }
 
 test "it agrees with the plain solver on a larger course" (seed: u64, layout: Layout) {

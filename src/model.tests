@@ -145,7 +145,7 @@ pub fn solve_closing(track: Track, closed: Set<(Int, Int)>) -> Answer {
 }
 
 // Returns the cells that are off the course.
-pub fn verges(track: Track) -> Set<(Int, Int)> {
+pub fn cells_off_course(track: Track) -> Set<(Int, Int)> {
   var cells = Set<(Int, Int)>()
   for i, symbol in track.symbols {
     if ",-:".has(symbol) { cells.add((i % track.width, i / track.width)) }
@@ -184,7 +184,7 @@ pub fn solve(track: Track, route: Route = :anywhere) -> Answer {
 pub fn shortcut_cells(track: Track) -> Set<(Int, Int)> {
   var closed = Set<(Int, Int)>()
   loop {
-    touched = solve_closing(track, closed).touched_in_lap.intersection(verges(track))
+    touched = solve_closing(track, closed).touched_in_lap.intersection(cells_off_course(track))
     if touched.is_empty() { return closed }
     closed.add_all(touched)
   }

@@ -3,7 +3,7 @@ import ./comparing { check_line }
 import ./courses { Layout, course_file, random_course, with_laps }
 import ./drawing
 import ./model
-import ./samples { random_file, random_track, with_verges_at_finish }
+import ./samples { random_file, random_track, off_course_at_finish }
 
 const glacier: Str = embed "../tracks/glacier.txt"
 
@@ -111,7 +111,7 @@ test "it agrees with the plain solver when a leg is about as long as a guide can
 fn check_with_cells_closed(course: Track, seed: u64) {
   var rng = random.new(seed), closed = List<Point>(), gaps = List<Point>()
   share = rng.below(4)
-  for (x, y) in model.verges(course) {
+  for (x, y) in model.cells_off_course(course) {
     if rng.below(4) <= share { closed.push(Point { x, y }) } else { gaps.push(Point { x, y }) }
   }
 
@@ -126,7 +126,7 @@ fn check_with_cells_closed(course: Track, seed: u64) {
 test "it agrees with the plain solver when cells are closed around the finish" (seed: u64) {
   set_time_limit(120s)
   file = each(random_file(seed, 14, 10), course_file(seed, :sprint))
-  check_with_cells_closed(drawing.parse(with_verges_at_finish(file, seed)), seed)
+  check_with_cells_closed(drawing.parse(off_course_at_finish(file, seed)), seed)
 }
 
 test "it agrees with the plain solver when cells of a larger course are closed" (seed: u64) {

@@ -33,16 +33,16 @@ pub fn write<E>(track: Track, findings: Findings, add: fn([u8]) fails E) {
 
 // The same for the report on shortcuts.
 pub fn write_survey<E>(track: Track, survey: Survey, add: fn([u8]) fails E) {
-  honest = survey.par_on_course()
+  par_on_course = survey.par_on_course()
   add("Par: {turns(survey.par)}\n")
-  add("Best lap on the course: {honest.map(turns) else "none"}\n\n")
+  add("Best lap on the course: {par_on_course.map(turns) else "none"}\n\n")
   if survey.ratings.is_empty() {
     add(no_shortcuts)
   } else {
     marks = shortcut_marks(survey.ratings)
     add("Shortcuts use {marks.size.with_noun("cell", "cells")}, marked {Char(shortcut_mark)}:\n")
     draw(track, marks, add)
-    add("\n{survey.ratings.map(rating => rating_line(rating, honest)).join("")}")
+    add("\n{survey.ratings.map(rating => rating_line(rating, par_on_course)).join("")}")
   }
 
   if survey.line is some(line) {
@@ -133,10 +133,9 @@ fn shortcut_list(findings: Findings) -> Text {
 
   text + match findings.par_on_course {
     none => "No lap stays on the course.\n"
-    some(honest) if honest == par =>
+    some(on_course) if on_course == par =>
       "They save nothing, since a lap on the course also takes the par.\n"
-    some(honest) =>
-      "They save {turns(honest - par)}. The best lap on the course takes {honest.with_commas()}.\n"
+    some(on_course) => "They save {turns(on_course - par)}. The best lap on the course takes {on_course.with_commas()}.\n"
   }
 }
 
@@ -157,8 +156,8 @@ fn rating_line(rating: Rating, par_on_course: Int?) -> Text {
   alone: Text = match (rating.alone, par_on_course) {
     (none, _) => "gives no lap"
     (some(par), none) => "gives a lap of {turns(par)}"
-    (some(par), some(honest)) if par == honest => "saves nothing"
-    (some(par), some(honest)) => "saves {turns(honest - par)}"
+    (some(par), some(on_course)) if par == on_course => "saves nothing"
+    (some(par), some(on_course)) => "saves {turns(on_course - par)}"
   }
 
   without = rating.without.map(par => "the par is {turns(par)}") else "there's no lap"

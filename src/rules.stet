@@ -414,16 +414,16 @@ pub fn stays_on_course(track: Track, line: [Sled]) -> Bool {
 
 // The same for one move.
 fn is_on_course(track: Track, sled: Sled, move: Velocity) -> Bool {
-  avoids_verges(track, sled.at, move, racing_until(track, sled, move))
+  keeps_to_course(track, sled.at, move, racing_until(track, sled, move))
 }
 
 // Says whether a move touches no cell that's off the course, at or before an instant.
-fn avoids_verges(track: Track, from: Point, move: Velocity, until: Instant) -> Bool {
+fn keeps_to_course(track: Track, from: Point, move: Velocity, until: Instant) -> Bool {
   claim result == every y in min(move.y, 0)..=max(move.y, 0) {
     every x in min(move.x, 0)..=max(move.x, 0) {
       not (touches(move.x, move.y, x, y)
         and has_reached(move, until.part, until.whole, x, y)
-        and is_verge(track, from.x + x, from.y + y))
+        and is_off_course(track, from.x + x, from.y + y))
     }
   }
 
@@ -440,7 +440,7 @@ fn avoids_verges(track: Track, from: Point, move: Velocity, until: Instant) -> B
   true
 }
 
-spec fn is_verge(track: Track, x: Int, y: Int) -> Bool {
+spec fn is_off_course(track: Track, x: Int, y: Int) -> Bool {
   if not (0 <= x < track.width and 0 <= y < track.height) { return false }
   symbol = track.symbols.get(y * track.width + x) else return false
   symbol is ',' | '-' | ':'
@@ -478,7 +478,9 @@ pub proof fn never_strays(
 ) {
   require is_over(move, now.part, now.whole, x, y)
   require until.whole > 0, now.part * until.whole <= until.part * now.whole
-  claim if avoids_verges(track, from, move, until) { not is_verge(track, from.x + x, from.y + y) }
+  claim if keeps_to_course(track, from, move, until) {
+    not is_off_course(track, from.x + x, from.y + y)
+  }
 
   every_touch_is_reached(move, now, until, x, y)
 }

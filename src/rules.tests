@@ -1,6 +1,6 @@
 import ./drawing
 import ./model { State }
-import ./samples { random_file, with_verges_at_finish }
+import ./samples { random_file, off_course_at_finish }
 
 fn choices(ground: Ground, from: Int) -> List<Int> {
   List.filled_by(21, i => i - 10).filter(to => can_change(ground, from, to))
@@ -93,7 +93,7 @@ test stays_on {
 
 test "the referee agrees with the plain solver about which moves stay on the course" (seed: u64) {
   set_time_limit(120s)
-  course = drawing.parse(with_verges_at_finish(random_file(seed, 9, 7), seed))
+  course = drawing.parse(off_course_at_finish(random_file(seed, 9, 7), seed))
   var paths: model.Paths = Map()
   for (from, to) in model.moves_by_turn(course).flat_map(moves => moves) {
     State { x, y, crossed, .. } = from

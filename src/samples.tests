@@ -84,7 +84,7 @@ pub fn partitioned_track(seed: u64, width: Int, height: Int) -> Track {
 }
 
 // Puts some of the ground that's within three cells of the finish line off the course.
-pub fn with_verges_at_finish(file: Str, seed: u64) -> Text {
+pub fn off_course_at_finish(file: Str, seed: u64) -> Text {
   checkpoints = drawing.parse(file).checkpoints
   finish = checkpoints[checkpoints.size - 1]
   var rng = random.new(seed), rows = rows_of(file)

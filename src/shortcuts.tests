@@ -4,7 +4,7 @@ import ./drawing
 import ./findings { Findings }
 import ./model
 import ./perfect { Laps }
-import ./samples { random_file, with_verges_at_finish }
+import ./samples { random_file, off_course_at_finish }
 
 test "separate stretches off the course are separate shortcuts" {
   course = drawing.parse("@,,.-.:F.,\nlap: F east")
@@ -46,9 +46,9 @@ test "a U is one shortcut, and a cell that only meets it at a corner is another"
 
 test "a cell that's only run-off doesn't join two shortcuts" {
   course = drawing.parse(",,,@F\nlap: F east")
-  verge =
+  footprint =
     List.filled_by(3, x => UsedCell { at: Point { x, y: 0 }, is_stop: true, is_run_off: x == 1 })
-  expect find(course, verge) == [shortcut_of([(0, 0)]), shortcut_of([(2, 0)])]
+  expect find(course, footprint) == [shortcut_of([(0, 0)]), shortcut_of([(2, 0)])]
 }
 
 // It goes through Findings, so it checks what the report is given.
@@ -63,12 +63,12 @@ fn check_against_model(file: Str) {
   off_course = expected.touched_in_lap.keys().filter(((x, y)) => ",-:".has(rows[y][x]))
   expect findings.perfect.shortcuts.map(tidied) == plain_shortcuts(off_course)
 
-  honest = model.solve(course, :on_course).par
+  on_course = model.solve(course, :on_course).par
   race = Race(course)
-  expect findings.par_on_course == honest and par_on_course(course, race) == honest
+  expect findings.par_on_course == on_course and par_on_course(course, race) == on_course
   for margin in [0, 3] {
     par: Int? = search.explore(race.on_course(course), :one_lap, margin).par catch _ { none }
-    expect par == honest
+    expect par == on_course
   }
 }
 
@@ -84,10 +84,12 @@ test "it agrees with the plain solver about the banks and gaps of a larger cours
   check_against_model(course_file(seed, layout))
 }
 
-test "it agrees with the plain solver about verges on every side of the finish" (seed: u64) {
+test "it agrees with the plain solver about ground off the course all round the finish" (
+  seed: u64,
+) {
   set_time_limit(120s)
   file = each(random_file(seed, 14, 10), course_file(seed, :sprint))
-  check_against_model(with_verges_at_finish(file, seed))
+  check_against_model(off_course_at_finish(file, seed))
 }
 
 // This asks nothing of the plain solver.

@@ -2,7 +2,7 @@ import ./comparing { plain_shortcuts, shortcut_of, tidied }
 import ./courses { Layout, course_file, with_laps }
 import ./drawing
 import ./model
-import ./samples { random_file, with_gaps, with_verges_at_finish }
+import ./samples { random_file, with_gaps, off_course_at_finish }
 
 // This is the order in README.md, for figures that are far below a million.
 fn place_of(rating: Rating) -> List<Int> {
@@ -18,7 +18,7 @@ fn plain_ratings(course: Track) -> List<Rating> {
       own = Set.of(shortcut.cells.map(at => (at.x, at.y)))
       Rating {
         shortcut,
-        alone: model.solve_closing(course, model.verges(course).difference(own)).par,
+        alone: model.solve_closing(course, model.cells_off_course(course).difference(own)).par,
         without: model.solve_closing(course, own).par,
       }
     })
@@ -40,7 +40,7 @@ fn check_against_model(course: Track) {
 test "it rates shortcuts as the plain solver does" (seed: u64) {
   set_time_limit(120s)
   file = random_file(seed, 12, 9)
-  check_against_model(drawing.parse(each(with_gaps(file, seed), with_verges_at_finish(file, seed))))
+  check_against_model(drawing.parse(each(with_gaps(file, seed), off_course_at_finish(file, seed))))
 }
 
 test "it rates the shortcuts of a sprint or a circuit as the plain solver does" (seed: u64) {

@@ -34,12 +34,12 @@ pub spec fn Terrain.is_open(self, tile: Int, x: Int, y: Int) -> Bool {
 }
 
 // Whether ground that's off the course is as it's drawn, or is wall.
-pub type Verges = drawn | fenced
+pub type OffCourse = drawn | fenced
 
 // A row of the drawing is read this many symbols at a time.
 const run_size = 64
 
-pub simd fn Terrain.new(track: Track, verges: Verges) -> Terrain {
+pub simd fn Terrain.new(track: Track, off_course: OffCourse) -> Terrain {
   grid = Grid(track.width, track.height)
   var tiles = List.filled(grid.tile_count(), Kinds {})
   for y in 0..track.height {
@@ -54,7 +54,7 @@ pub simd fn Terrain.new(track: Track, verges: Verges) -> Terrain {
       }
 
       var open = ~masks.bitmask_x64(i => is_wall(run[i]))
-      if verges is :fenced { open &= ~masks.bitmask_x64(i => is_off_course(run[i])) }
+      if off_course is :fenced { open &= ~masks.bitmask_x64(i => is_off_course(run[i])) }
       if open == 0 { continue }
       ice = open & masks.bitmask_x64(i => is_ice(run[i]))
       deep_snow = open & masks.bitmask_x64(i => is_deep_snow(run[i]))

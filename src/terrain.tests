@@ -15,10 +15,10 @@ fn grounds_at(grid: Grid, tiles: [Kinds], open: [Cells], at: Point) -> Set<Groun
 
 test "a cell has the ground that's drawn, and a coarse one all that it covers" (
   seed: u64,
-  verges: Verges,
+  off_course: OffCourse,
 ) {
   course = random_track(seed, 80, 12)
-  fine = Terrain(course, verges)
+  fine = Terrain(course, off_course)
   (coarse_grid, coarse_open) = (fine.grid.coarse(), fine.coarse_open())
   coarse_kinds = List.filled_by(coarse_grid.tile_count(), at => {
     fine.coarse_kinds(u32(at), fine.open_parts(u32(at)))
@@ -31,7 +31,7 @@ test "a cell has the ground that's drawn, and a coarse one all that it covers" (
       for i in 0..16 {
         at = Point { x: left + i % 4, y: top + i / 4 }
         cell = course.cell(at.x, at.y)
-        is_open = cell.ground is not :wall and not (cell.is_off_course and verges is :fenced)
+        is_open = cell.ground is not :wall and not (cell.is_off_course and off_course is :fenced)
         expect grounds_at(fine.grid, fine.kinds, fine.open, at).keys()
           == if is_open { [cell.ground] } else { [] }
         if is_open { covered.add(cell.ground) }

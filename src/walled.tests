@@ -3,7 +3,7 @@ import ./comparing { check_line }
 import ./courses { Layout, course_file }
 import ./drawing
 import ./model
-import ./samples { random_file, with_gaps, with_verges_at_finish }
+import ./samples { random_file, with_gaps, off_course_at_finish }
 
 // What walling up does to the best lap on the course.
 type Effect = no_lap | none_on_course | same_par | slower | new_shortcut | none_left
@@ -32,7 +32,7 @@ fn check_against_model(file: Str) -> Effect {
   walled = wall_up(edit course)
   expect course == expected
   check_line(walled.line, answer)
-  expect walled.has_new_shortcut == answer.touched_in_lap.has_any(model.verges(expected))
+  expect walled.has_new_shortcut == answer.touched_in_lap.has_any(model.cells_off_course(expected))
   if par == par_on_course {
     :same_par
   } else if walled.has_new_shortcut {
@@ -45,7 +45,7 @@ fn check_against_model(file: Str) -> Effect {
 test "it walls up the plain solver's shortcuts, and gives its line on what's left" (seed: u64) {
   set_time_limit(120s)
   file = random_file(seed, 12, 9)
-  _ = check_against_model(each(with_gaps(file, seed), with_verges_at_finish(file, seed)))
+  _ = check_against_model(each(with_gaps(file, seed), off_course_at_finish(file, seed)))
 }
 
 test "it walls up a sprint or a circuit as the plain solver does" (seed: u64) {

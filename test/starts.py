@@ -28,7 +28,7 @@ TRACKS = {
     "rows, and the first is best": (stripes("F" + "@" * 15, 10_000), "F north"),
     "rows, and the last is best": (stripes("@" * 15 + "F", 10_000), "F south"),
     "columns": (["@" * 15 + "F"] * 10_000, "F east"),
-    "rows with a verge, which are raced twice": (stripes("@" * 15 + "F,", 10_000), "F south"),
+    "rows beside ground off the course, which are raced twice": (stripes("@" * 15 + "F,", 10_000), "F south"),
     "most of a field": (stripes("@" * 900 + "." * 99 + "F", 1000), "F south"),
 }
 
