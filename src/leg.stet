@@ -37,7 +37,9 @@ const unbounded = no_score / 2
 
 // The guide is hopeful, so scores rise along a leg, by an amount that can only be guessed. What's
 // left of the margin then is the ghosts' handicap. If that's too little, the leg is raced again.
-// The last leg has no ghosts after it, so it needs none.
+//
+// The fractions here aren't derived from anything. They were chosen by timing large tracks, as were
+// the numbers in margins.stet, and only the speed depends on them.
 pub fn race_through(race: Race, plan: Plan, edit sweeper: Sweep<LegRecord>) -> Leg {
   // A leg that may have dropped a sled has an exit that scores better than anything it dropped.
   claim if plan.margin >= 0 and result.trace.bound is some(bound) {
@@ -48,15 +50,25 @@ pub fn race_through(race: Race, plan: Plan, edit sweeper: Sweep<LegRecord>) -> L
   claim last run returned raced and identical(result, raced)
 
   start = best_entry(race, plan)
+
+  // The last leg has no ghosts after it, so its reach only has to cover the rise.
   is_last = plan.crossed + 1 == race.checkpoints.size
   (reach, handicap) = if is_last { (plan.margin * 2 / 3, 0) } else { (plan.margin, plan.margin) }
   var bound = if plan.guide.is_whole() { start + reach } else { unbounded }
   loop {
     leg = run(race, plan, start, bound, handicap, edit sweeper)
     used = leg.trace.bound else return leg
+
+    // With less than a third of their handicap, ghosts are likely to win, and then every leg would
+    // have to be raced again. It's cheaper to repeat this one now.
     if leg.trace.rise is some(rise) and start + rise + handicap / 3 <= used { return leg }
     bound = match leg.trace.rise {
+      // The rise is now known, so this can aim between that third and the whole handicap, which
+      // would follow more sleds. It has to be at least the third, or the loop might never end.
       some(rise) => start + rise + handicap * 3 / 5
+
+      // No sled got out, so the reach is doubled. Once it's a margin and a half, the guide is
+      // plainly no use here, and it's quicker to drop nothing than to keep guessing.
       none if 2 * (bound - start) < 3 * plan.margin => 2 * bound - start + 1
       none => unbounded
     }
