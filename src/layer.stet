@@ -27,6 +27,12 @@ pub const neighbors: [(Int, Int); 8] = [
   (1, 1),
 ]
 
+// Returns the neighbor that's the other way. They're in reading order, so it's as far from the end
+// of the list as this one is from the start.
+pub inline fn opposite(neighbor: Int) -> Int { neighbors.size - 1 - neighbor }
+
+expect List.filled_by(8, i => neighbors[opposite(i)]) == neighbors.map(((x, y)) => (-x, -y))
+
 pub inline fn Span.size(self) -> Int { Int(@end) - Int(@start) }
 
 pub inline fn Layer.blocks_of(self, group: Int) -> [Block] {

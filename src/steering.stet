@@ -7,7 +7,7 @@ import ./block {
 }
 import ./grid { Group, Groups }
 import ./terrain { Kinds }
-import ./layer { Layer, Neighbors, Span, Store, edge, neighbors }
+import ./layer { Layer, Neighbors, Span, Store, edge, neighbors, opposite }
 import ./rules { allows, can_change, max_change }
 import ./tile { Cells, Offset, each_bit, has, side }
 import ./track { Ground }
@@ -180,12 +180,10 @@ pub simd fn Steering.list_sources(
     }
   }
 
-  var neighbor = 0
-  while neighbor < 8 {
-    (x, y) = neighbors[neighbor]
-    (span, toward_here) = (layer.spans[group + y * @groups.columns + x], u8(0x80) >> neighbor)
+  for neighbor, (x, y) in neighbors {
+    span = layer.spans[group + y * @groups.columns + x]
+    toward_here = u8(1) << opposite(neighbor)
     (reached, source) = (@borders[group].reached[neighbor], 3 * y + x + 4)
-    neighbor += 1
     if span.spills & toward_here == 0 { continue }
 
     pile.board.make_room(span.size())
