@@ -6,13 +6,13 @@
 // the first turn for which that's so. No dropped sled can beat those, so if none of them finishes
 // in the par, then nothing that was dropped matters.
 import ./block { Board, Patch, Row, Stash, cells_in, each_word, empty_block, fill, row_of }
-import ./grid { Group, coarseness, part_count }
+import ./grid { Group, coarseness, part_count, part_side }
 import ./guide { Guide }
 import ./race { Race }
 import ./rooms { Room }
 import ./rules { Velocity, crosses }
 import ./sweep { Batch, in_group, in_turn, is_in_turn_order }
-import ./terrain { quarter }
+import ./terrain { covered_by }
 import ./tile { Bit, Cells, has, rectangle, side }
 import ./track { Checkpoint, Point }
 
@@ -176,9 +176,14 @@ inline fn enlarged(coarse: Cells, x: Int, y: Int) -> Cells {
     }
   }
 
-  first = u64(1) << (16 * y + 2 * x)
-  (if coarse & first != 0 { quarter(0, 0) } else { 0 })
-    | (if coarse & (first <<% 1) != 0 { quarter(1, 0) } else { 0 })
-    | (if coarse & (first <<% 8) != 0 { quarter(0, 1) } else { 0 })
-    | (if coarse & (first <<% 9) != 0 { quarter(1, 1) } else { 0 })
+  first = u64(1) << (part_side * (side * y + x))
+  var cells: Cells = 0
+  for down in 0..part_side {
+    for right in 0..part_side {
+      is_set = coarse & (first <<% (side * down + right)) != 0
+      cells |= if is_set { covered_by(right, down) } else { 0 }
+    }
+  }
+
+  cells
 }

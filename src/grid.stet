@@ -3,8 +3,13 @@ import ./rules { Velocity }
 import ./tile { Bit, Cells, side }
 import ./track { Point }
 
-// A cell of the coarse grid stands for this many cells along each side.
+// A cell of the coarse grid stands for this many cells along each side. It has to divide a tile's
+// side. outline.max_probe, the 32s in the claims of crossings.stet and some tests suppose that
+// it's 4.
 pub const coarseness = 4
+
+// A tile is this many coarse cells along each side.
+pub const part_side = side / coarseness
 
 // The tiles that a coarse tile covers are its parts, which are numbered row by row.
 pub const part_count = coarseness * coarseness

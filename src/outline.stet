@@ -13,7 +13,8 @@ import ./track { Checkpoint, Point }
 // cells. Its corner is that many tiles and cells on from the cell where the move starts.
 data Probe { tiles: Int, right: Edge, down: Edge, size: Int }
 
-// A probe's square is never larger than this.
+// A probe's square is never larger than this. A group's sleds start up to 3 cells apart and spread
+// by up to 8 more, which reaches into at most 4 coarse cells.
 const max_probe = 4
 
 // For each coarse tile and size, the corners of the squares that aren't all wall.

@@ -65,15 +65,18 @@ pub simd fn coarse_backward(
   first = groups.first(group)
   (x, y) = (first.x / coarseness, first.y / coarseness)
   (right, down) = (x.floor_mod(side), y.floor_mod(side))
+
+  // A sled starts anywhere from the near edge of its coarse cell to this far in.
+  far_edge = coarseness - 1
   count = list_room_quads(rooms, stride_of(first), edit pile, edit quads)
   slide(rooms.open, count, edit pile, edit quads, edit out, (words, lane, row) => {
-    (upper, lower) = (down + row / coarseness, down + (row + 3) / coarseness)
+    (upper, lower) = (down + row / coarseness, down + (row + far_edge) / coarseness)
     west = below(words.north_west, words.south_west, upper)
       | below(words.north_west, words.south_west, lower)
     east = below(words.north_east, words.south_east, upper)
       | below(words.north_east, words.south_east, lower)
     across(west, east, right + lane / coarseness)
-      | across(west, east, right + (lane + 3) / coarseness)
+      | across(west, east, right + (lane + far_edge) / coarseness)
   })
 }
 

@@ -1,6 +1,6 @@
 // A track's ground as masks, a tile at a time.
 import masks
-import ./grid { Grid, Groups, Tile, coarseness, part_count }
+import ./grid { Grid, Groups, Tile, coarseness, part_count, part_side }
 import ./tile { Cells, has, side }
 import ./track { Ground, Point, Track, blank, is_deep_snow, is_ice, is_off_course, is_wall }
 
@@ -129,23 +129,22 @@ pub fn Terrain.coarse_kinds(self, coarse: Tile, parts: Parts) -> Kinds {
 
 // Returns the coarse cells that cover those cells of a part.
 pub inline fn shrunk(cells: Cells, part: Int) -> Cells {
-  quarters(cells) << (2 * (side * (part / coarseness) + part % coarseness))
-}
-
-// Returns 2 by 2 cells, one for each quarter of the tile that isn't empty.
-inline fn quarters(cells: Cells) -> Cells {
-  var found: Cells = 0
-  for y in 0..2 {
-    for x in 0..2 {
-      if cells & quarter(x, y) != 0 { found |= tile.single(x, y) }
+  var coarse: Cells = 0
+  for y in 0..part_side {
+    for x in 0..part_side {
+      if cells & covered_by(x, y) != 0 { coarse |= tile.single(x, y) }
     }
   }
 
-  found
+  coarse << (part_side * (side * (part / coarseness) + part % coarseness))
 }
 
-// Returns the cells of a tile that one coarse cell covers.
-pub inline fn quarter(x: Int, y: Int) -> Cells { u64(0x0f0f_0f0f) << (4 * x + 32 * y) }
+const covered_by_first = tile.rectangle(0, 0, coarseness - 1, coarseness - 1)
+
+// Returns the cells of a tile that its coarse cell at (x, y) covers.
+pub inline fn covered_by(x: Int, y: Int) -> Cells {
+  covered_by_first << (coarseness * (side * y + x))
+}
 
 pub fn open_cells(ground: [Kinds]) -> List<Cells> {
   ground.map(kinds => kinds.packed_snow | kinds.ice | kinds.deep_snow)
