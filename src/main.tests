@@ -162,10 +162,12 @@ test "--wall-up exits with 1 if its walls would leave no lap" with scenarios {
   })
 }
 
+const run_off: Str = embed "../tracks/run_off.txt"
+
 test "--wall-up gives the real par if a new wall is in the run-off" with scenarios {
   with_tool(() => {
     comments = "; Par: 8 turns\n; Racing line: 7,2 7,1 6,1 5,1 5,2 5,3 4,3 4,3 5,3\n"
-    expect run_command("--wall-up", input: "#......\n...#F,@\n###.F#.\nlap: F east\n")
+    expect run_command("--wall-up", input: run_off)
       == CommandResult { stdout: "#......\n...#F#@\n###.F#.\nlap: F east\n{comments}" }
   })
 }

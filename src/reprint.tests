@@ -5,6 +5,7 @@ import ./track { Track }
 import ./walled { Walled, wall_up }
 
 const glacier: Str = embed "../tracks/glacier.txt"
+const two_gaps: Str = embed "../tracks/two_gaps.txt"
 
 fn walled_track(file: Str) -> (Track, Walled) {
   var course = drawing.parse(file)
@@ -22,20 +23,7 @@ fn walled_bytes(file: [u8]) -> List<u8> {
 fn walled_up(file: Str) -> Text { walled_bytes(file).utf8_lossy() }
 
 test "a hidden shortcut is walled up too" {
-  file = """
-    ################################
-    #@............................##
-    #..............................#
-    #######,,#########,,#######....#
-    #######,,#########,,#######....#
-    #F.............................#
-    #F............................##
-    ################################
-    lap: F west
-
-    """
-
-  expect walled_up(file) == """
+  expect walled_up(two_gaps) == """
     ################################
     #@............................##
     #..............................#

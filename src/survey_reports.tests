@@ -1,20 +1,10 @@
 // Whole reports from `laps --shortcuts`.
 import ./report { survey_on }
 
-test "a shortcut that the best one hides is listed and rated too" {
-  file = """
-    ################################
-    #@............................##
-    #..............................#
-    #######,,#########,,#######....#
-    #######,,#########,,#######....#
-    #F.............................#
-    #F............................##
-    ################################
-    lap: F west
-    """
+const two_gaps: Str = embed "../tracks/two_gaps.txt"
 
-  expect survey_on(file) == """
+test "a shortcut that the best one hides is listed and rated too" {
+  expect survey_on(two_gaps) == """
     Par: 9 turns
     Best lap on the course: 18 turns
 

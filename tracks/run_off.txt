@@ -1,0 +1,4 @@
+#......
+...#F,@
+###.F#.
+lap: F east

@@ -1,0 +1,9 @@
+################################
+#@............................##
+#..............................#
+#######,,#########,,#######....#
+#######,,#########,,#######....#
+#F.............................#
+#F............................##
+################################
+lap: F west
