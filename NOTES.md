@@ -27,4 +27,4 @@ None.
 - A comment above the `lap:` line is a mistake, even if it begins `; Par:` or `; Racing line:`.
 - A comment that begins with a checkpoint, after another on its line, is refused even if its letter isn't drawn.
 - A message counts lines from 1 at the top of the file. Like a cell, a line's number has no comma.
-- The designer says what's unintended, by drawing ground as off the course. A gap that's drawn as part of the course only shows on the map of used cells.
+- A gap that's drawn as part of the course isn't a shortcut, and only shows on the map of used cells.

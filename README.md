@@ -1,14 +1,20 @@
 # laps
 
-A solver for grid racing with momentum. Draw a track, and it prints the par (the fewest turns that a lap can take), a racing line, every cell that some perfect lap uses, and the shortcuts that you didn't intend.
+`laps` helps you design a racetrack on squared paper. In this game a sled keeps its velocity from turn to turn, and may only change it a little. You draw the track in a text file, and the program prints its *par*, which is the fewest turns that a lap can take. It also prints a racing line, every cell that some *perfect lap* (one that takes the par) uses, and the shortcuts that you didn't intend.
+
+Build the program, and then run it on a track:
 
     stet build
     tmp/main tracks/hairpin.txt
-    tmp/main < tracks/glacier.txt
-    tmp/main --shortcuts tracks/hairpin.txt
-    tmp/main --wall-up tracks/hairpin.txt > walled.txt
 
-It exits with 1 if the track has no lap or can't be walled up, 2 if the options are wrong or the file can't be read or has a mistake, 3 if the report couldn't be written, and 102 if it's refused the memory that it needs.
+If you name no file, it reads standard input. The option `--shortcuts` finds the shortcuts that better ones hide, and `--wall-up` prints the track with walls in their place.
+
+## How far you can trust it
+- **The rules of the race are proved.** A part of the program called the referee accepts a lap exactly when it starts at rest, touches no wall, steers as the ground allows, and crosses every checkpoint in order and in the right direction.
+- **Every racing line is checked before it's printed.** The referee has to accept it, and it has to take the turns that are printed for it.
+- **It's only tested that no faster lap exists.** The same goes for the map of used cells, the shortcuts and their figures, and the answer that a track has no lap. The tests compare those with a separate, plain solver on many small tracks. Reading your file and writing the report are only tested too.
+
+The last section has the details for programmers, and [INTERNALS.md](INTERNALS.md) explains how the program works.
 
 ## Drawing a track
 This is tracks/hairpin.txt. Its designer means sleds to go round the bend, and not through the snowbank.
@@ -23,6 +29,8 @@ This is tracks/hairpin.txt. Its designer means sleds to go round the bend, and n
     ##############################
     lap: F west
 
+You say what's unintended by drawing that ground as *off the course*. Sleds can still drive on it.
+
 | On the course | Off it | Ground | Each part of the velocity, when a turn starts there |
 |-|-|-|-|
 | `.` | `,` | packed snow | may change by 1 |
@@ -33,15 +41,16 @@ This is tracks/hairpin.txt. Its designer means sleds to go round the bend, and n
 - `@` is a start, where the sled is at rest. If there are several, it takes the best.
 - A checkpoint is an unbroken row or column of one capital letter. Its line runs through the middle of those cells.
 - Below the drawing, `lap:` lists the checkpoints in order, each with the direction to cross it, as in `lap: A south, B west, F east`. The last is the finish, and one can be listed again. The list can go on over more lines, where `;` starts a comment.
+- **A circuit needs checkpoints besides its finish.** Without them, the sled just shuffles back and forth over the line, even if you list the finish three times.
 - Only one line may begin `lap:`. A second is refused, even if either is empty.
 - A comment is refused if a checkpoint comes before it on its line, and its own text, up to any comma or further semicolon, is just a capital letter and a direction, as in `lap: A south; F east`. Use a comma, or put the comment on its own line. Every other comment is allowed.
 
 Each turn, the sled picks its velocity and then moves by it, in a straight line between the centers of two cells. The whole line has to be clear: it may not touch a wall, even at a corner or after the finish. A checkpoint counts when the sled reaches its line from behind, later than it did the one before. One move can cross several.
 
-A lap finishes at the instant when it crosses the last checkpoint in its list, and not at an earlier crossing of the same line. It leaves the course if it touches a cell that's off the course, even at an edge or a corner, at or before that instant. What it touches only later is run-off, so `@.~~~~F,,,,` has no shortcut. But a wall just behind the finish can still raise the par.
+A lap finishes at the instant when it crosses the last checkpoint in its list, and not at an earlier crossing of the same line. It leaves the course if it touches a cell that's off the course, even at an edge or a corner, at or before that instant. What it touches only later is run-off, so the row `@.~~~~F,,,,` with `lap: F east` has no shortcut. But a wall just behind the finish can still raise the par.
 
 ## What it prints
-Cells are given as column,row, counted from 1, and velocities as east,south.
+Cells are given as column,row, counted from 1, and velocities as east,south. `tmp/main tracks/hairpin.txt` prints:
 
     Par: 11 turns
 
@@ -86,7 +95,19 @@ Cells are given as column,row, counted from 1, and velocities as east,south.
 A cell is marked `!` if it's off the course and some perfect lap touches it at or before its finish. Run-off is marked and counted as any other used cell is, and the best lap on the course may slide into it too.
 
 ## Hidden shortcuts, and what each is worth
-That report only has the shortcuts that perfect laps take, so the best one hides the others. `--shortcuts` finds those too, and prints its own report. Here the second gap is hidden by the first:
+That report only has the shortcuts that perfect laps take, so the best one hides the others. `--shortcuts` finds those too, and prints its own report. In tracks/two_gaps.txt, the second gap is hidden by the first:
+
+    ################################
+    #@............................##
+    #..............................#
+    #######,,#########,,#######....#
+    #######,,#########,,#######....#
+    #F.............................#
+    #F............................##
+    ################################
+    lap: F west
+
+`tmp/main --shortcuts tracks/two_gaps.txt` begins its report with:
 
     Par: 9 turns
     Best lap on the course: 18 turns
@@ -113,7 +134,13 @@ A lap may not touch a *closed* cell, even at an edge or a corner, at or before i
 They're sorted by fewest turns alone, then by most turns without it, then in reading order. No lap counts as more than any number of turns. If no lap stays on the course, the second line ends in `none`, each shortcut says what lap it gives alone, and there's no racing line.
 
 ## Walling up the shortcuts
-`--wall-up` prints the track file again, ready to hand to players, with `#` in every cell that `--shortcuts` marks `!`. The two options can't be given together. The track above becomes:
+`--wall-up` prints the track file again, ready to hand to players, with `#` in every cell that `--shortcuts` marks `!`. The two options can't be given together.
+
+    tmp/main --wall-up tracks/two_gaps.txt > tmp/walled.txt
+
+**Always send the output to a different file.** `--wall-up t.txt > t.txt` loses your track, because the shell empties t.txt before the program reads it.
+
+The command above writes:
 
     ################################
     #@............................##
@@ -132,7 +159,7 @@ The two comments give the new track's own par and racing line, which is the star
 - All else is printed as it was given, including other ground off the course. But every line ends in a plain newline, and a byte order mark is dropped.
 - If the track has a lap but none stays on the course, it prints nothing and exits with 1.
 
-A sled may slide into a closed cell after its finish, but not into a wall. So walling up a shortcut just behind the finish can block the racing line on the course, as it does at 6,2 here:
+A sled may slide into a closed cell after its finish, but not into a wall. So walling up a shortcut just behind the finish can block the racing line on the course, as it does at 6,2 in tracks/run_off.txt:
 
     #......
     ...#F,@
@@ -141,48 +168,16 @@ A sled may slide into a closed cell after its finish, but not into a wall. So wa
 
 The walled track is then raced again, and the comments give its real par and line. That's 8 turns here, where `--shortcuts` says 7. A higher par can make a shortcut of other ground off the course, and then a warning on standard error says to wall the track up again. If the walls leave no lap, it prints nothing and exits with 1.
 
-## How it works
-Each velocity has a bitboard of positions, in tiles of 8 by 8 cells to a word, and the words of 8 by 8 velocities are kept together in a block (src/block.stet). A turn merges the boards that can steer into a velocity, masks out the sleds that clip a wall or that an earlier sled has beaten, and shifts the rest. The groups of velocities are shared among the cores (src/sweep.stet).
+## Exit codes
+The program exits with 1 if the track has no lap or can't be walled up, 2 if the options are wrong or the file can't be read or has a mistake, 3 if the report couldn't be written, and 102 if it's refused the memory that it needs.
 
-Most sleds are far too slow to matter, and the search avoids them without changing any answer:
-1. A race backward on a coarse grid says how many turns each move has to leave, at the least, before the next checkpoint (src/guide.stet). So that it sees thin walls, each square of 32 by 32 cells is cut into *rooms*, which a sled can't get between without leaving the square (src/rooms.stet).
-2. Each leg is raced with only the sleds that are within a margin of the best (src/leg.stet). One that begins just as it did a lap before isn't raced again (src/repeats.stet).
-3. At the checkpoint, ghosts that no dropped sled could beat take their place (src/ghosts.stet). If a ghost finishes in the par, the race is run again with a wider margin (src/search.stet).
-4. A pass back from the finish, and one forward again, keep just the moves that are on a perfect lap (src/retrace.stet).
+## When it's slow
+No track is refused for its size. On four cores, three laps of a circuit of 1000 by 1000 take 0.15 s, or 2.7 s with `--shortcuts`. Some shapes cost far more:
+- **`--shortcuts` and `--wall-up` can take minutes where ground off the course is open, scattered or one long row.** Each cell that they close then only moves the fastest laps a little, so they race again and again. With snow off the course in place of that circuit's walls and in one row across its road, `--shortcuts` took 130 s and 1 GB. It helps to draw walls wherever you don't want sleds at all.
+- Wide, open tracks take seconds. Three laps of an open oval of 2000 by 1500 take 7 s and about 1 GB.
+- A track can need gigabytes if two checkpoints are more than about 255 turns apart, if one can't be reached or is very long, or if the rectangle around the drawing is huge.
 
-A track with ground off the course is also raced with that ground fenced off, at the same time. A fence stops any sled that hasn't yet finished (src/fences.stet).
-
-`--shortcuts` closes cells with the same fences (src/hidden.stet). Most shortcuts change nothing by themselves, so it opens or closes a run of them at once, and only cuts up a run that changes the par (src/survey.stet). `--wall-up` finds the shortcuts in the same way, but doesn't rate them (src/walled.stet).
-
-Only memory limits size and speed. These are for the whole report, on four cores with AVX-512. `python3 bench/draw.py KIND` draws the three that have a kind.
-
-| Track | Kind | Par | Time | Memory |
-|-|-|-:|-:|-:|
-| tracks/glacier.txt, 56 by 17 | | 35 | 0.003 s | 3 MB |
-| Three laps of a circuit of 1000 by 1000, 50 cells wide | circuit | 473 | 0.15 s | 45 MB |
-| A circuit of 2000 by 1500, 80 cells wide | wide | 214 | 0.27 s | 85 MB |
-| A snowfield of 600 by 600 | field | 75 | 0.08 s | 35 MB |
-| 1000 by 1000 with no walls at all | | 71 | 0.15 s | 60 MB |
-| Three laps of an open oval of 2000 by 1500, round a barrier of 40 rows | | 502 | 7 s | 0.9 GB |
-| The same, round a barrier of one row | | 502 | 7 s | 1.1 GB |
-| A straight of 200,000 by 3 | | 632 | 7 s | 1.7 GB |
-| A sprint across a track that's 160,000 cells wide | | 3 | 0.6 s | 1.8 GB |
-| 1000 by 1000 of open snow, with the finish walled off | | no lap | 1.5 s | 1 GB |
-
-With `--shortcuts`, the circuit of 1000 by 1000 has 159 shortcuts, and takes 2.7 s and 105 MB. The wider one has 346, and takes 6 s. It's slowest when every shortcut matters: one with 150 that every lap needs takes 22 s. It runs a race on each core, so it can need that many times the memory of one.
-
-`--wall-up` takes 0.6 s and 40 MB on that circuit, and 2 s on the wider one. On a track with no shortcut it runs the same one race as `--shortcuts`. On any other it races on the course before it closes a cell, so if no lap stays there, it refuses about as quickly as the plain report finds that out.
-
-A thin wall costs about what a thick one does, along a row, along a column or on a slant. There are two exceptions, here on an oval of 1000 by 750:
-- If checkpoints are within about 40 cells of the wall's end, the race may have to be run again. That took 1 s and 290 MB, against 0.3 s and 80 MB with a thick wall.
-- A wall isn't seen in a square that has more than 8 rooms, as where it runs beside a checkered patch or a fine maze. That took 2.3 s and 390 MB, against 1 s and 190 MB without the patch.
-
-A race that has to be run again takes about twice as long. Memory can grow much faster than the file:
-- A leg of more than about 255 turns is too long for its guide, so it follows nearly every sled. So does a leg whose checkpoint can't be reached.
-- A checkpoint is tried at every velocity that the drawing has room for, all along its line.
-- The whole rectangle around the drawing is stored, at over a byte a cell. One row of 40,000 cells above 40,000 short ones is a file of 120 KB, and takes 2 GB.
-
-## What's proved, checked and tested
+## For programmers: what's proved, checked and tested
 That the par and the map are exact is **not proved from end to end**. The rules and the steps below are proved, for calls that return, and the way that the search puts them together is only tested.
 
 ### The referee
@@ -194,7 +189,7 @@ It follows one sled (src/rules.stet). It's proved that:
 - It says that a lap stays on the course exactly when no move touches a cell that's off it, even at a corner, at or before the finish.
 
 ### The search
-A *leg* runs from one checkpoint to the next, and its *entries* and *exits* are the moves that bring sleds in and take them out. Its *bound* says how slow a move had to be to be dropped. A *group* is 8 by 8 velocities.
+A *leg* runs from one checkpoint to the next, and its *entries* and *exits* are the moves that bring sleds in and take them out. Its *bound* says how slow a move had to be to be dropped. A *group* is 8 by 8 velocities. INTERNALS.md explains tiles, blocks, the guide, rooms, ghosts and fences.
 
 | Step | Proved | Only tested |
 |-|-|-|
@@ -222,16 +217,6 @@ The referee can't tell whether a faster lap exists. Nor does it check a figure t
 The search makes two checks of its own, which are only tested. A number of turns only stands if the way back from the finish reaches a start, and the map only if the way back meets no ghost.
 
 ### Only tested
-That no legal lap takes fewer turns than the par, that a track said to have no lap has none, and that the map, the choice of racing line, the shortcuts and the best lap on the course are exact. The tests compare those with a plain solver that shares none of the program's rules or geometry (src/model.tests), at the usual margin and with none.
-- The tracks are hand-drawn, or random scatters of up to 18 by 12, or random courses (src/courses.tests). Those are straights of up to 130 by 6, circuits of up to 48 by 24 and five laps, and fields of up to 39 by 20, with thin walls, narrow gaps, banks and sheets of ice. Ovals have a barrier of one line, which may have a gap. Sprints have run-off, and others have ground off the course on every side of the finish.
-- The tests fail unless ghosts do win, tie, hide a perfect lap and finish where no sled can, and legs with ghosts are reused.
-- Each of the plain solver's crossings has to be followed or have a ghost that's no later, and no move on the way there may be overrated. Reused legs are compared with raced ones.
-- On scatters of up to 70 by 50, the search is only compared with itself when it drops no sled. A circuit of 1000 by 1000 is compared with its reflection, and with answers recorded from slower searches (test/large.sh).
-- For `--shortcuts`, the plain solver closes cells round by round, and races twice for each shortcut. It also races with the listed cells closed, to see that none stays hidden. A circuit of 1000 by 1000 with 279 shortcuts is timed against its plain report, and compared with the answer recorded from two races for each (test/shortcuts.py).
-- For `--wall-up`, the plain solver's shortcuts are walled up, and it solves that track afresh. The tests fail unless new walls do change the line, raise the par, make a new shortcut and leave no lap. Printed files, including that circuit's, are read back and walled up again.
-- Rooms are compared with a plain flood fill, among thin walls at any angle. The guide has to follow random clear moves there.
-- Ovals with thin barriers are measured against the same with thick ones, in time and memory (test/barriers.py).
-- Where no lap stays on the course, `--wall-up` is timed against the plain report (test/refusals.py).
-- Tracks with up to 900,000 starts are timed against the same with few (test/starts.py).
+That no legal lap takes fewer turns than the par, that a track said to have no lap has none, and that the map, the choice of racing line, the shortcuts and the best lap on the course are exact. The tests compare those with a plain solver that shares none of the program's rules or geometry (src/model.tests), at the usual margin and with none. INTERNALS.md describes their tracks and helpers.
 
 Reading the file and writing the report are only tested too.
