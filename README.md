@@ -217,6 +217,6 @@ The referee can't tell whether a faster lap exists. Nor does it check a figure t
 The search makes two checks of its own, which are only tested. A number of turns only stands if the way back from the finish reaches a start, and the map only if the way back meets no ghost.
 
 ### Only tested
-That no legal lap takes fewer turns than the par, that a track said to have no lap has none, and that the map, the choice of racing line, the shortcuts and the best lap on the course are exact. The tests compare those with a plain solver that shares none of the program's rules or geometry (src/model.tests), at the usual margin and with none. INTERNALS.md describes their tracks and helpers.
+It's only tested that no legal lap takes fewer turns than the par, that a track said to have no lap has none, and that the map, the choice of racing line, the shortcuts and the best lap on the course are exact. The tests compare those with a plain solver that shares none of the program's rules or geometry (src/model.tests), at the usual margin and with none. That solver is too slow for large, open tracks, so there the search is only compared with itself when it drops no sled, with the track's reflection, or with answers recorded from slower searches. INTERNALS.md describes the tests' tracks and helpers.
 
 Reading the file and writing the report are only tested too.
